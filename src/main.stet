@@ -7,10 +7,15 @@ import server/auth
 import server/config
 import server/http
 import server/members
+import server/private_rows
 import server/saved_state
 import ./routes/accounts
 import ./routes/schools
 import ./state { database }
+import ./access
+
+// A stored row can only be read for someone whom access.stet has let in.
+claim never uses private_rows.read_as except [access.to_read, access.to_change]
 
 fn add_routes(edit router: http.Router<Text>) {
   accounts.add_routes(edit router)
@@ -22,7 +27,7 @@ fn sign_in(request: http.SignInRequest) -> auth.SignIn<Text> {
   members.identify_caller(request, database.members())
 }
 
-fn main() {
+pub fn main() {
   system.private_file_modes()  // so that this machine's other users can't read what it saves
   host = settings.host("HOST") else "127.0.0.1"
   port = settings.port("PORT") else 8080

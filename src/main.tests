@@ -1,16 +1,37 @@
-// These tests run the real server on a simulated network, disk and clock.
-import server/scenarios { TestClient, anonymous, as_user }
+// Tests that cover every route, including any that are added later.
+import server/access_test { Customer }
+import server/request_search
+import server/scenarios
+import ./scenes { admit, new_class, with_server }
 
-fn sign_up(name: Str) -> TestClient {
-  as_user(name).with_login(anonymous().post("/join", "name={name}&password={name}+password", :form))
+with scenarios
+
+// A customer is one school.
+fn set_up_customer(name: Str) -> Customer {
+  class = new_class(name)
+  spare = admit(class.head, class.school, "{name}-spare", "head")
+  Customer {
+    people: [class.head, class.teacher, class.student],
+    refused: [
+      (class.teacher, "PUT DELETE /schools/:school/people/*"),
+      (class.student, "/schools/:school/people/*"),
+    ],
+    leavers: [
+      (spare.client, class.head.new_request("DELETE", "{class.school}/people/{spare.id}", "")),
+    ],
+  }
 }
 
-test "founding a school takes an account and a real time zone" with scenarios {
-  scenarios.run(main, () => {
-    ann = sign_up("ann")
-    school = `{"name":"An-Nur","time_zone":"Africa/Cairo"}`
-    expect anonymous().post("/schools", school).status() == 401
-    expect ann.post("/schools", school.replace("Cairo", "Atlantis")).status() == 400
-    expect ann.post("/schools", school).text_at("name") == "An-Nur"
-  })
+test "each route keeps schools apart" {
+  set_time_limit(5m)
+
+  // Anyone who has been told a school's id may apply to it, even after they were dismissed.
+  access_test.run(with_server, set_up_customer, [
+    :outlives_removal("POST /schools/:school/applications"),
+    :shared_input("POST /schools/:school/applications", "school"),
+  ])
+}
+
+test "no sequence of requests breaks a rule" (seed: request_search.Seed) {
+  request_search.run(with_server, seed, set_up_customer)
 }

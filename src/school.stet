@@ -1,4 +1,4 @@
-// A school, and its calendar.
+// A school, its roles and its calendar.
 import time
 import tzdata
 
@@ -8,6 +8,9 @@ pub type ZoneName = Text
   where tzdata.load(it) is not none, "must be a time zone, such as Africa/Cairo"
 
 pub data School { name: Name, time_zone: ZoneName }
+
+// A head is a teacher who also supplies the text and gives out the roles.
+pub type Role = applicant | student | teacher | head
 
 // A day of study runs from midnight to midnight where the school is.
 pub fn School.day_at(self, now: Moment) -> time.Date {

@@ -2,20 +2,57 @@
 import server/private_rows { Private }
 import server/saved_state { Tx }
 import server/store
-import ./school { School }
+import ./school { Role, School }
 
-pub type State { pub schools: store.Table<Text, Private<School>> = store.Table() }
+const max_schools_per_member = 20
+const max_people_per_school = 10_000
+
+pub data RoleIndexes { member: store.Index<Text> }
+
+pub RoleIndexes is store.Indexes<(Text, Text), Role> {
+  fn add_keys(edit self, key: (Text, Text), _role: Role) { @member.add(key.1) }
+}
+
+// Every key begins with a school's id. Only access.stet can look inside a Private row.
+pub type State {
+  pub schools: store.Table<Text, Private<School>> = store.Table(),
+
+  // By school and member.
+  pub roles: store.Table<(Text, Text), Role, store.InMemory, RoleIndexes> = store.Table(),
+}
+
 pub State is store.Tables
 
 pub const database = saved_state.Database<State>.new()
+
+pub fn State.role(self, school: Str, member: Str) -> Role? { @roles.get((school, member)) }
 
 pub State is saved_state.Stored {
   keeps_members = true
 
   fn rules(before: State, after: State, edit tx: Tx) {
     // A new table won't compile until it's listed here.
-    State { schools } = after
+    State { schools, roles } = after
 
     tx.guard_rule("a school never changes", schools.all_old_rows(before.schools, _ => false))
+
+    roles_are_given = roles.all_changes(before.roles, ((school, member), was, now) => {
+      if member != tx.user_id { return before.role(school, tx.user_id) == :head }
+      was is none and (now == :applicant or not before.schools.has(school))
+    })
+
+    kept_roles = tx.keeps_rule("only a head gives roles, apart from a founder's", roles_are_given)
+    proved require kept_roles
+
+    has_room = roles.all_changes(before.roles, ((school, member), _, _) => {
+      roles.count_under(school) <= max_people_per_school
+        and roles.count_by(it => it.member, member) <= max_schools_per_member
+    })
+
+    tx.guard_rule(
+      "memberships are limited",
+      has_room,
+      message: "The school is full, or you belong to too many.",
+    )
   }
 }

@@ -1,0 +1,57 @@
+// Who may do what. Handlers look inside rows only through these functions.
+import error
+import server/http { SignedIn }
+import server/private_rows { Reader }
+import server/saved_state { Tx }
+import ./school { Role, School }
+import ./state { State }
+
+pub type Action = see_school | study | teach | manage
+
+table may(role: Role, action: Action) -> Bool {
+  _        | :see_school      => true
+  :student | :study           => true
+  :teacher | :study or :teach => true
+  :head    | _                => true
+  _        | _                => false
+}
+
+// A member's right to act in one school.
+pub check InSchool { reader: Reader, pub readonly school: Text, pub readonly role: Role }
+
+// To a stranger, the school doesn't exist.
+fn enter(state: State, member: Str, school: Str, action: Action) -> InSchool {
+  claim if succeeds { state.role(school, member) == result.role }
+  claim if succeeds { result.school == school and result.reader.owner == school }
+  claim if succeeds and action == :teach { result.role is :teacher | :head }
+  claim if succeeds and action == :manage { result.role == :head }
+
+  role = error.found(state.role(school, member))
+  if not may(role, action) {
+    fail error.forbidden("your role doesn't allow this", code: "not_allowed")
+  }
+
+  InSchool { reader: private_rows.read_as(school), school, role }
+}
+
+pub fn to_read(state: State, caller: SignedIn<Text>, school: Str, action: Action) -> InSchool {
+  enter(state, caller.id, school, action)
+}
+
+pub fn to_change(state: State, tx: Tx, school: Str, action: Action) -> InSchool {
+  enter(state, tx.user_id, school, action)
+}
+
+pub fn InSchool.details(self, state: State) -> School {
+  stored = state.schools.get(@school) else panic("a role's school exists")
+  stored.read(@reader) else panic("a school owns its row")
+}
+
+// A head can't change their own role, so a school always has one.
+pub fn permit_role_change(state: State, tx: Tx, school: Str, person: Str) {
+  _ = to_change(state, tx, school, :manage)
+  if state.role(school, person) is none { fail error.not_found() }
+  if person == tx.user_id {
+    fail error.conflict("only another head can change your role", code: "own_role")
+  }
+}

@@ -1,0 +1,50 @@
+// Helpers for tests that run the real server on a simulated network, disk and clock.
+import json
+import server/scenarios { TestClient, anonymous, as_user }
+import ./main
+
+pub fn with_server(scene: fn()) { scenarios.run(main.main, scene) }
+
+pub data Account { id: Text, client: TestClient }
+
+pub fn sign_up(name: Str) -> Account {
+  joined = anonymous().post("/join", "name={name}&password={name}+password", :form)
+  Account { id: joined.text_at("id"), client: as_user(name).with_login(joined) }
+}
+
+// Signs someone up, and has the head admit them to the school at this path.
+pub fn admit(head: TestClient, school: Str, name: Str, role: Str) -> Account {
+  account = sign_up(name)
+  expect account.client.post("{school}/applications", "").status() == 204
+  body = json.object().put("role", role).finish()
+  expect head.put("{school}/people/{account.id}", body).status() == 204
+  account
+}
+
+// A school with one person in each role. `school` is its path.
+pub data Class {
+  school: Text,
+  head: TestClient,
+  teacher: TestClient,
+  student: TestClient,
+  head_id: Text,
+  teacher_id: Text,
+  student_id: Text,
+}
+
+pub fn new_class(name: Str = "nur") -> Class {
+  head = sign_up("{name}-head")
+  details = json.object().put("name", name).put("time_zone", "Africa/Cairo").finish()
+  school = "/schools/{head.client.post("/schools", details).text_at("id")}"
+  teacher = admit(head.client, school, "{name}-teacher", "teacher")
+  student = admit(head.client, school, "{name}-student", "student")
+  Class {
+    school,
+    head: head.client,
+    teacher: teacher.client,
+    student: student.client,
+    head_id: head.id,
+    teacher_id: teacher.id,
+    student_id: student.id,
+  }
+}
