@@ -1,0 +1,74 @@
+// Splits text into words, and reduces a word to the forms by which it's compared. Those forms are
+// only for comparing, and are never shown.
+//
+// A school's text is usually in Uthmani spelling with every mark, while a teacher types in modern
+// spelling with few marks or none. Stored concordances hold these forms, so a change to them needs
+// each concordance to be rebuilt.
+import unicode
+
+const alef = '\u{627}'
+const hamza = '\u{621}'
+const heh = '\u{647}'
+const kaf = '\u{643}'
+const lam = '\u{644}'
+const waw = '\u{648}'
+const yeh = '\u{64a}'
+const dotless_yeh = '\u{649}'
+const dagger_alef = '\u{670}'
+
+// Pause signs, verse numbers and ornaments that stand alone aren't words.
+pub fn split(text: Str) -> List<Str> {
+  unicode.words(text).filter(word => word.chars.any(c => is_full_letter(c)))
+}
+
+// The tatweel, and the small waw and yeh, are modifier letters.
+fn is_full_letter(c: Char) -> Bool {
+  unicode.is_letter(c) and unicode.category(c) is not :modifier_letter
+}
+
+fn base_letter(c: Char) -> Char {
+  match c {
+    '\u{622}' | '\u{623}' | '\u{625}' | '\u{671}' => alef  // with a madda, a hamza or a wasla
+    '\u{624}' => waw                                       // with a hamza
+    '\u{626}' => hamza                                     // on a yeh, which Uthmani often omits
+    '\u{649}' | '\u{6cc}' | '\u{6d2}' => yeh               // dotless, Persian and Urdu
+    '\u{629}' | '\u{6be}' | '\u{6c1}' | '\u{6c3}' => heh   // teh marbuta, and Urdu's forms
+    '\u{6a9}' => kaf                                       // Persian
+    else => unicode.fold_char(c)
+  }
+}
+
+// A word's letters, without its marks. A dagger alef is written out as a full one.
+pub fn spelling(word: Str) -> Text {
+  chars = unicode.nfkc(word).char_list()
+  last_letter = chars.find_last_where(c => is_full_letter(c)) else return ""
+  var letters = "", previous = ' '
+  for at, c in chars {
+    if is_full_letter(c) {
+      letters.push_char(base_letter(c))
+    } else if c == dagger_alef and at < last_letter {
+      // If it sits directly on a waw or a yeh, it's read in place of that letter.
+      if previous == waw or previous == dotless_yeh { _ = letters.pop() }
+      letters.push_char(alef)
+    }
+
+    previous = c
+  }
+
+  letters
+}
+
+// A spelling without the letters that Uthmani and modern spelling disagree about: an alef or a
+// hamza after the first letter, and the second of two lams, waws or yehs.
+pub fn skeleton(spelled: Str) -> Text {
+  var kept = "", last = ' '
+  for c in spelled.chars {
+    letter = if c == hamza { alef } else { c }
+    if letter == alef and not kept.is_empty() { continue }
+    if letter == last and [lam, waw, yeh].has(letter) { continue }
+    kept.push_char(letter)
+    last = letter
+  }
+
+  kept
+}
