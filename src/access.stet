@@ -5,6 +5,7 @@ import server/private_rows { Reader }
 import server/saved_state { Tx }
 import ./school { Role, School }
 import ./state { State }
+import ./mushaf { Mushaf }
 
 pub type Action = see_school | study | teach | manage
 
@@ -45,6 +46,11 @@ pub fn to_change(state: State, tx: Tx, school: Str, action: Action) -> InSchool 
 pub fn InSchool.details(self, state: State) -> School {
   stored = state.schools.get(@school) else panic("a role's school exists")
   stored.read(@reader) else panic("a school owns its row")
+}
+
+pub fn InSchool.text(self, state: State) -> Frozen<Mushaf> {
+  stored = state.texts.get(@school) else fail error.not_found("the school has no text yet")
+  stored.read(@reader) else panic("a school owns its text")
 }
 
 // A head can't change their own role, so a school always has one.

@@ -13,6 +13,7 @@ import ./routes/accounts
 import ./routes/schools
 import ./state { database }
 import ./access
+import ./routes/text
 
 // A stored row can only be read for someone whom access.stet has let in.
 claim never uses private_rows.read_as except [access.to_read, access.to_change]
@@ -20,6 +21,7 @@ claim never uses private_rows.read_as except [access.to_read, access.to_change]
 fn add_routes(edit router: http.Router<Text>) {
   accounts.add_routes(edit router)
   schools.add_routes(edit router)
+  text.add_routes(edit router)
   router.health("/healthz", () => true)
 }
 

@@ -13,6 +13,7 @@ fn set_up_customer(name: Str) -> Customer {
   Customer {
     people: [class.head, class.teacher, class.student],
     refused: [
+      (class.teacher, "PUT /schools/:school/text"),
       (class.teacher, "PUT DELETE /schools/:school/people/*"),
       (class.student, "/schools/:school/people/*"),
     ],

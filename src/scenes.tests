@@ -2,6 +2,7 @@
 import json
 import server/scenarios { TestClient, anonymous, as_user }
 import ./main
+import ./samples { sample_text }
 
 pub fn with_server(scene: fn()) { scenarios.run(main.main, scene) }
 
@@ -21,7 +22,7 @@ pub fn admit(head: TestClient, school: Str, name: Str, role: Str) -> Account {
   account
 }
 
-// A school with one person in each role. `school` is its path.
+// A school with the sample text, and one person in each role. `school` is its path.
 pub data Class {
   school: Text,
   head: TestClient,
@@ -36,6 +37,7 @@ pub fn new_class(name: Str = "nur") -> Class {
   head = sign_up("{name}-head")
   details = json.object().put("name", name).put("time_zone", "Africa/Cairo").finish()
   school = "/schools/{head.client.post("/schools", details).text_at("id")}"
+  expect head.client.put("{school}/text", json.encode(sample_text())).status() == 204
   teacher = admit(head.client, school, "{name}-teacher", "teacher")
   student = admit(head.client, school, "{name}-student", "student")
   Class {

@@ -3,6 +3,7 @@ import server/private_rows { Private }
 import server/saved_state { Tx }
 import server/store
 import ./school { Role, School }
+import ./mushaf { Mushaf }
 
 const max_schools_per_member = 20
 const max_people_per_school = 10_000
@@ -16,6 +17,7 @@ pub RoleIndexes is store.Indexes<(Text, Text), Role> {
 // Every key begins with a school's id. Only access.stet can look inside a Private row.
 pub type State {
   pub schools: store.Table<Text, Private<School>> = store.Table(),
+  pub texts: store.Table<Text, Private<Frozen<Mushaf>>> = store.Table(),
 
   // By school and member.
   pub roles: store.Table<(Text, Text), Role, store.InMemory, RoleIndexes> = store.Table(),
@@ -32,7 +34,7 @@ pub State is saved_state.Stored {
 
   fn rules(before: State, after: State, edit tx: Tx) {
     // A new table won't compile until it's listed here.
-    State { schools, roles } = after
+    State { schools, texts, roles } = after
 
     tx.guard_rule("a school never changes", schools.all_old_rows(before.schools, _ => false))
 
@@ -54,5 +56,12 @@ pub State is saved_state.Stored {
       has_room,
       message: "The school is full, or you belong to too many.",
     )
+
+    is_approved = texts.all_changes(before.texts, (school, _, now) => {
+      now is not none and before.role(school, tx.user_id) == :head
+    })
+
+    kept_approved = tx.keeps_rule("only a head supplies the text", is_approved)
+    proved require kept_approved
   }
 }

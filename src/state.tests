@@ -1,5 +1,6 @@
 // These tests break each rule in `State.rules` on purpose. The routes never do, so nothing else
 // would notice if a rule were weakened.
+import ./samples { sample_text }
 
 // Returns whether the rules let a member make this edit, in a school that has one person in each
 // role, who is named after it.
@@ -29,4 +30,9 @@ test "only a head gives roles" {
 test "a member belongs to at most 20 schools" {
   expect is_allowed("head", state => for i in 1..20 { state.roles.put(("{i}", "head"), :head) })
   expect not is_allowed("head", state => for i in 1..21 { state.roles.put(("{i}", "head"), :head) })
+}
+
+test "only a head supplies the text" {
+  (by, text) = (each(Role.all).name, Private("nur", Frozen.of(sample_text())))
+  expect is_allowed(by, state => state.texts.put("nur", text)) == (by == "head")
 }

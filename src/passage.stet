@@ -1,0 +1,14 @@
+// Places in the text.
+import json { Json }
+
+pub const max_verses = 300  // The longest surah has 285 to 287, depending on who counts.
+
+pub type SurahNumber = Int where 1 <= it <= 114
+pub type VerseNumber = Int where 1 <= it <= max_verses
+
+// Whole verses of one surah, from `first` through `last`. This is the only way to name something
+// to recite, so nothing can be assigned that has a gap, or begins or ends inside a verse.
+pub data Passage { surah: SurahNumber, first: VerseNumber, last: VerseNumber }
+  where first <= last, "can't end before it begins"
+
+pub Passage is Json

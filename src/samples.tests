@@ -1,0 +1,85 @@
+// A few short surahs for tests. This isn't an approved text.
+//
+// 95:6 and 103:3 begin alike, as do 113:1 and 114:1, and 109:3 is the same as 109:5.
+import ./mushaf { Mushaf, Surah }
+import ./passage { Passage }
+
+pub fn verses(surah: Int, first: Int, last: Int) -> Passage { Passage { surah, first, last } }
+
+pub fn sample_text() -> Mushaf {
+  Mushaf {
+    edition: "Sample",
+    surahs: [
+      Surah {
+        number: 95,
+        name: "التين",
+        verses: [
+          "وَٱلتِّينِ وَٱلزَّيْتُونِ",
+          "وَطُورِ سِينِينَ",
+          "وَهَٰذَا ٱلْبَلَدِ ٱلْأَمِينِ",
+          "لَقَدْ خَلَقْنَا ٱلْإِنسَٰنَ فِىٓ أَحْسَنِ تَقْوِيمٍ",
+          "ثُمَّ رَدَدْنَٰهُ أَسْفَلَ سَٰفِلِينَ",
+          "إِلَّا ٱلَّذِينَ ءَامَنُوا۟ وَعَمِلُوا۟ ٱلصَّٰلِحَٰتِ فَلَهُمْ أَجْرٌ غَيْرُ مَمْنُونٍ",
+          "فَمَا يُكَذِّبُكَ بَعْدُ بِٱلدِّينِ",
+          "أَلَيْسَ ٱللَّهُ بِأَحْكَمِ ٱلْحَٰكِمِينَ",
+        ],
+      },
+      Surah {
+        number: 103,
+        name: "العصر",
+        verses: [
+          "وَٱلْعَصْرِ",
+          "إِنَّ ٱلْإِنسَٰنَ لَفِى خُسْرٍ",
+          "إِلَّا ٱلَّذِينَ ءَامَنُوا۟ وَعَمِلُوا۟ ٱلصَّٰلِحَٰتِ وَتَوَاصَوْا۟ بِٱلْحَقِّ وَتَوَاصَوْا۟ بِٱلصَّبْرِ",
+        ],
+      },
+      Surah {
+        number: 109,
+        name: "الكافرون",
+        verses: [
+          "قُلْ يَٰٓأَيُّهَا ٱلْكَٰفِرُونَ",
+          "لَآ أَعْبُدُ مَا تَعْبُدُونَ",
+          "وَلَآ أَنتُمْ عَٰبِدُونَ مَآ أَعْبُدُ",
+          "وَلَآ أَنَا۠ عَابِدٌ مَّا عَبَدتُّمْ",
+          "وَلَآ أَنتُمْ عَٰبِدُونَ مَآ أَعْبُدُ",
+          "لَكُمْ دِينُكُمْ وَلِىَ دِينِ",
+        ],
+      },
+      Surah {
+        number: 113,
+        name: "الفلق",
+        verses: [
+          "قُلْ أَعُوذُ بِرَبِّ ٱلْفَلَقِ",
+          "مِن شَرِّ مَا خَلَقَ",
+          "وَمِن شَرِّ غَاسِقٍ إِذَا وَقَبَ",
+          "وَمِن شَرِّ ٱلنَّفَّٰثَٰتِ فِى ٱلْعُقَدِ",
+          "وَمِن شَرِّ حَاسِدٍ إِذَا حَسَدَ",
+        ],
+      },
+      Surah {
+        number: 114,
+        name: "الناس",
+        verses: [
+          "قُلْ أَعُوذُ بِرَبِّ ٱلنَّاسِ",
+          "مَلِكِ ٱلنَّاسِ",
+          "إِلَٰهِ ٱلنَّاسِ",
+          "مِن شَرِّ ٱلْوَسْوَاسِ ٱلْخَنَّاسِ",
+          "ٱلَّذِى يُوَسْوِسُ فِى صُدُورِ ٱلنَّاسِ",
+          "مِنَ ٱلْجِنَّةِ وَٱلنَّاسِ",
+        ],
+      },
+    ],
+  }
+}
+
+// A made-up text, whose surahs are numbered from 1.
+pub fn text_of(surahs: [List<Text>]) -> Mushaf {
+  Mushaf {
+    edition: "Made up",
+    surahs: List.filled_by(surahs.size, i => Surah {
+      number: i + 1,
+      name: "Surah",
+      verses: surahs[i].map(verse => mushaf.VerseText(verse)),
+    }),
+  }
+}
