@@ -5,7 +5,7 @@ import server/private_rows { Reader }
 import server/saved_state { Tx }
 import ./school { Role, School }
 import ./state { State }
-import ./mushaf { Mushaf }
+import ./concordance { IndexedText }
 
 pub type Action = see_school | study | teach | manage
 
@@ -48,7 +48,7 @@ pub fn InSchool.details(self, state: State) -> School {
   stored.read(@reader) else panic("a school owns its row")
 }
 
-pub fn InSchool.text(self, state: State) -> Frozen<Mushaf> {
+pub fn InSchool.text(self, state: State) -> Frozen<IndexedText> {
   stored = state.texts.get(@school) else fail error.not_found("the school has no text yet")
   stored.read(@reader) else panic("a school owns its text")
 }

@@ -12,3 +12,13 @@ pub data Passage { surah: SurahNumber, first: VerseNumber, last: VerseNumber }
   where first <= last, "can't end before it begins"
 
 pub Passage is Json
+
+pub data Verse { surah: SurahNumber, number: VerseNumber }
+pub Verse is Json { number as "verse" }
+pub Verse is Ordered
+
+// One word. The words of a verse are numbered from 1.
+pub data Place { surah: SurahNumber, verse: VerseNumber, word: Int }
+pub Place is Json
+
+pub fn Place.whole_verse(self) -> Verse { Verse { surah: @surah, number: @verse } }

@@ -3,7 +3,7 @@ import server/private_rows { Private }
 import server/saved_state { Tx }
 import server/store
 import ./school { Role, School }
-import ./mushaf { Mushaf }
+import ./concordance { IndexedText }
 
 const max_schools_per_member = 20
 const max_people_per_school = 10_000
@@ -17,7 +17,7 @@ pub RoleIndexes is store.Indexes<(Text, Text), Role> {
 // Every key begins with a school's id. Only access.stet can look inside a Private row.
 pub type State {
   pub schools: store.Table<Text, Private<School>> = store.Table(),
-  pub texts: store.Table<Text, Private<Frozen<Mushaf>>> = store.Table(),
+  pub texts: store.Table<Text, Private<Frozen<IndexedText>>> = store.Table(),
 
   // By school and member.
   pub roles: store.Table<(Text, Text), Role, store.InMemory, RoleIndexes> = store.Table(),

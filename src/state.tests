@@ -33,6 +33,6 @@ test "a member belongs to at most 20 schools" {
 }
 
 test "only a head supplies the text" {
-  (by, text) = (each(Role.all).name, Private("nur", Frozen.of(sample_text())))
+  (by, text) = (each(Role.all).name, Private("nur", Frozen.of(IndexedText(sample_text()))))
   expect is_allowed(by, state => state.texts.put("nur", text)) == (by == "head")
 }

@@ -50,3 +50,17 @@ test "only a head supplies the text, and it has to be well formed" {
     expect class.head.put(path, `{"edition":"Empty","surahs":[]}`).status() == 400
   })
 }
+
+test "a verse's repeats are listed, and follow a correction of the text" {
+  with_server(() => {
+    class = new_class()
+    path = "{class.school}/text/113/1/repeats"
+    expect class.student.get(path).text_at("repeats.0.other.verses.0.text") == "قُلْ أَعُوذُ بِرَبِّ ٱلنَّاسِ"
+    expect class.student.get("{path}?skip=2").body == `{"total":1,"repeats":[]}`
+    expect class.student.get("{class.school}/text/113/6/repeats").status() == 404
+
+    corrected = json.encode(sample_text()).replace("بِرَبِّ ٱلنَّاسِ", "x")
+    expect class.head.put("{class.school}/text", corrected).status() == 204
+    expect class.student.get(path).int_at("total") == 0
+  })
+}

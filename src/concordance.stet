@@ -1,0 +1,121 @@
+// The index of a text's words, and of the runs of words that it repeats.
+//
+// A position counts words from the start of the text. A run may cross from one verse to the next,
+// as a reciter does, but not from one surah to the next.
+import arrays
+import server/store
+import ./mushaf { Mushaf }
+import ./passage { Place, Verse }
+import ./words
+
+pub const shortest_run = 3
+
+// Equal spellings have equal numbers, and so do equal skeletons.
+data Word { spelling: Size, skeleton: Size, place: Place }
+
+pub type Concordance {
+  words: List<Word> = [],
+  spellings: Map<Text, Size> = Map(),
+  skeletons: Map<Text, Size> = Map(),
+
+  // Where each run of three spellings begins, if the text has it more than once.
+  runs: Map<(Size, Size, Size), List<Int>> = Map(),
+}
+
+pub Concordance is store.Row
+
+pub fn Concordance.new(mushaf: Mushaf) -> Concordance {
+  var index = Concordance {}
+  for surah in mushaf.surahs {
+    for v, verse in surah.verses {
+      for w, word in words.split(verse) {
+        index.add_word(word, Place { surah: surah.number, verse: v + 1, word: w + 1 })
+      }
+    }
+  }
+
+  for at in 0..index.words.size {
+    if index.run_at(at) is some(run) { index.runs.get_or_insert(run, []).push(at) }
+  }
+
+  index.runs.retain((_, starts) => starts.size > 1)
+  index
+}
+
+fn Concordance.add_word(edit self, word: Str, place: Place) {
+  spelled = words.spelling(word)
+  spelling = number_for(edit @spellings, spelled)
+  skeleton = number_for(edit @skeletons, words.skeleton(spelled))
+  @words.push(Word { spelling, skeleton, place })
+}
+
+fn number_for(edit numbers: Map<Text, Size>, form: Str) -> Size {
+  next = numbers.size
+  numbers.get_or_insert(form, next)
+}
+
+// The word that's `offset` words on from a position, unless that's outside its surah.
+fn Concordance.word_near(self, at: Int, offset: Int) -> Word? {
+  word = try @words.get(at + offset)
+  if word.place.surah == @words[at].place.surah { word } else { none }
+}
+
+fn Concordance.run_at(self, at: Int) -> (Size, Size, Size)? {
+  third = try @word_near(at, 2)
+  (@words[at].spelling, @words[at + 1].spelling, third.spelling)
+}
+
+// Whether the same word is `offset` words on from each of two positions.
+fn Concordance.agrees(self, here: Int, there: Int, offset: Int) -> Bool {
+  @word_near(here, offset) is some(word) and @word_near(there, offset)?.spelling == word.spelling
+}
+
+// Where this verse begins. If the surah has no such verse, it's where the next one in the text
+// does.
+fn Concordance.start_of(self, surah: Int, verse: Int) -> Int {
+  @words.partition_point(word => (Int(word.place.surah), Int(word.place.verse)) < (surah, verse))
+}
+
+pub data Span { first: Place, last: Place }
+pub data Repeat { word_count: Int, here: Span, there: Span }
+
+fn Concordance.span(self, at: Int, word_count: Int) -> Span {
+  Span { first: @words[at].place, last: @words[at + word_count - 1].place }
+}
+
+// The runs that include some of this verse and are found elsewhere too, longest first. Each is
+// followed as far as the verses on either side.
+pub fn Concordance.repeats(self, verse: Verse) -> List<Repeat> {
+  [low, start, end, high] =
+    arrays.map([-1, 0, 1, 2], step => @start_of(verse.surah, verse.number + step))
+  var found = List<Repeat>()
+  for here in low..end {
+    run = @run_at(here) else break
+    starts = @runs.get(run) else continue
+    for there in starts {
+      if there == here or (here > low and @agrees(here, there, -1)) { continue }
+
+      var word_count = 0
+      while here + word_count < high and @agrees(here, there, word_count) { word_count += 1 }
+      if word_count < shortest_run or here + word_count <= start { continue }
+      found.push(Repeat {
+        word_count,
+        here: @span(here, word_count),
+        there: @span(there, word_count),
+      })
+    }
+  }
+
+  found.sort_by_int(repeat => -repeat.word_count)
+  found
+}
+
+// A text with its index. They're stored as one row, so that they can't disagree.
+pub type IndexedText { pub readonly mushaf: Mushaf, pub readonly concordance: Concordance }
+pub IndexedText is store.Row
+
+pub fn IndexedText.new(mushaf: Mushaf) -> IndexedText {
+  claim result.mushaf == mushaf
+
+  IndexedText { mushaf, concordance: Concordance(mushaf) }
+}
