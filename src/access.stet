@@ -1,7 +1,7 @@
 // Who may do what. Handlers look inside rows only through these functions.
 import error
 import server/http { SignedIn }
-import server/private_rows { Reader }
+import server/private_rows { Private, Reader }
 import server/saved_state { Tx }
 import ./school { Role, School }
 import ./state { State }
@@ -18,11 +18,19 @@ table may(role: Role, action: Action) -> Bool {
 }
 
 // A member's right to act in one school.
-pub check InSchool { reader: Reader, pub readonly school: Text, pub readonly role: Role }
+pub check InSchool {
+  reader: Reader,
+  member: Text,
+  pub readonly school: Text,
+  pub readonly role: Role,
+}
 
 // To a stranger, the school doesn't exist.
 fn enter(state: State, member: Str, school: Str, action: Action) -> InSchool {
-  claim if succeeds { state.role(school, member) == result.role }
+  claim if succeeds {
+    state.role(school, member) == result.role and result.member == member
+  }
+
   claim if succeeds { result.school == school and result.reader.owner == school }
   claim if succeeds and action == :teach { result.role is :teacher | :head }
   claim if succeeds and action == :manage { result.role == :head }
@@ -32,7 +40,7 @@ fn enter(state: State, member: Str, school: Str, action: Action) -> InSchool {
     fail error.forbidden("your role doesn't allow this", code: "not_allowed")
   }
 
-  InSchool { reader: private_rows.read_as(school), school, role }
+  InSchool { reader: private_rows.read_as(school), member, school, role }
 }
 
 pub fn to_read(state: State, caller: SignedIn<Text>, school: Str, action: Action) -> InSchool {
@@ -60,4 +68,25 @@ pub fn permit_role_change(state: State, tx: Tx, school: Str, person: Str) {
   if person == tx.user_id {
     fail error.conflict("only another head can change your role", code: "own_role")
   }
+}
+
+// The right to work with one student's records.
+pub check Student { reader: Reader, pub readonly school: Text, pub readonly id: Text }
+
+pub fn InSchool.student(self, state: State, id: Str) -> Student {
+  claim if succeeds { id == @member or @role is :teacher | :head }
+  claim if succeeds {
+    result.school == @school and result.id == id and result.reader.owner == id
+  }
+
+  is_allowed = id == @member or may(@role, :teach)
+  if not is_allowed or state.role(@school, id) != :student { fail error.not_found() }
+  Student { reader: private_rows.read_as(id), school: @school, id }
+}
+
+// What the keys of this student's rows begin with.
+pub fn Student.key(self) -> (Text, Text) { (@school, @id) }
+
+pub fn Student.open<T: Copy + Owned>(self, stored: Private<T>) -> T {
+  stored.read(@reader) else panic("a student owns the rows under their key")
 }

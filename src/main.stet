@@ -14,14 +14,20 @@ import ./routes/schools
 import ./state { database }
 import ./access
 import ./routes/text
+import ./routes/plans
 
 // A stored row can only be read for someone whom access.stet has let in.
-claim never uses private_rows.read_as except [access.to_read, access.to_change]
+claim never uses private_rows.read_as except [
+  access.to_read,
+  access.to_change,
+  access.InSchool.student,
+]
 
 fn add_routes(edit router: http.Router<Text>) {
   accounts.add_routes(edit router)
   schools.add_routes(edit router)
   text.add_routes(edit router)
+  plans.add_routes(edit router)
   router.health("/healthz", () => true)
 }
 

@@ -1,8 +1,10 @@
 // Tests that cover every route, including any that are added later.
+import json
 import server/access_test { Customer }
 import server/request_search
 import server/scenarios
 import ./scenes { admit, new_class, with_server }
+import ./samples { sample_text }
 
 with scenarios
 
@@ -10,11 +12,18 @@ with scenarios
 fn set_up_customer(name: Str) -> Customer {
   class = new_class(name)
   spare = admit(class.head, class.school, "{name}-spare", "head")
+
+  // A leak is recognized by the school's name, so put that in every passage.
+  text = json.encode(sample_text()).replace(`"name":"`, `"name":"` + name)
+  expect class.head.put("{class.school}/text", text).status() == 204
+  expect class.set_plan([114, 113]).status() == 200
+
   Customer {
     people: [class.head, class.teacher, class.student],
     refused: [
       (class.teacher, "PUT /schools/:school/text"),
       (class.teacher, "PUT DELETE /schools/:school/people/*"),
+      (class.student, "PUT DELETE /schools/:school/*"),
       (class.student, "/schools/:school/people/*"),
     ],
     leavers: [

@@ -36,6 +36,13 @@ pub fn Mushaf.has(self, passage: Passage) -> Bool {
   @surah(passage.surah) is some(surah) and passage.last <= surah.verses.size
 }
 
+// Whether each verse of an earlier text still has its number, so that records of it stay true.
+pub fn Mushaf.keeps_numbering_of(self, earlier: Mushaf) -> Bool {
+  earlier.surahs.all(
+    surah => @surah(surah.number) is some(now) and now.verses.size == surah.verses.size
+  )
+}
+
 pub data QuotedVerse { number: Int, text: Text }
 
 // A passage with its text. Only `quote` makes one, so no reply can alter a verse that it shows.

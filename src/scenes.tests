@@ -1,6 +1,6 @@
 // Helpers for tests that run the real server on a simulated network, disk and clock.
 import json
-import server/scenarios { TestClient, anonymous, as_user }
+import server/scenarios { Reply, TestClient, anonymous, as_user }
 import ./main
 import ./samples { sample_text }
 
@@ -49,4 +49,17 @@ pub fn new_class(name: Str = "nur") -> Class {
     teacher_id: teacher.id,
     student_id: student.id,
   }
+}
+
+// The path of one of the student's records.
+pub fn Class.path(self, record: Str) -> Text { "{@school}/students/{@student_id}/{record}" }
+
+// The standard allows one hesitation.
+pub fn Class.set_plan(self, surahs: [Int], new_words: Int = 8, max_slips: Int = 0) -> Reply {
+  standard = json.object().put("max_slips", max_slips).put("max_hesitations", 1)
+  plan = json.object()
+    .put("surahs", copy surahs)
+    .put("new_words", new_words)
+    .object("standard", standard)
+  @teacher.put(@path("plan"), plan.finish())
 }

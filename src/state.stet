@@ -4,6 +4,7 @@ import server/saved_state { Tx }
 import server/store
 import ./school { Role, School }
 import ./concordance { IndexedText }
+import ./plan { Plan }
 
 const max_schools_per_member = 20
 const max_people_per_school = 10_000
@@ -21,6 +22,7 @@ pub type State {
 
   // By school and member.
   pub roles: store.Table<(Text, Text), Role, store.InMemory, RoleIndexes> = store.Table(),
+  pub plans: store.Table<(Text, Text), Private<Plan>> = store.Table(),
 }
 
 pub State is store.Tables
@@ -29,12 +31,16 @@ pub const database = saved_state.Database<State>.new()
 
 pub fn State.role(self, school: Str, member: Str) -> Role? { @roles.get((school, member)) }
 
+fn State.is_teacher_of(self, member: Str, school: Str, student: Str) -> Bool {
+  @role(school, member) is some(:teacher | :head) and @role(school, student) == :student
+}
+
 pub State is saved_state.Stored {
   keeps_members = true
 
   fn rules(before: State, after: State, edit tx: Tx) {
     // A new table won't compile until it's listed here.
-    State { schools, texts, roles } = after
+    State { schools, texts, roles, plans } = after
 
     tx.guard_rule("a school never changes", schools.all_old_rows(before.schools, _ => false))
 
@@ -63,5 +69,12 @@ pub State is saved_state.Stored {
 
     kept_approved = tx.keeps_rule("only a head supplies the text", is_approved)
     proved require kept_approved
+
+    teacher_plans = plans.all_changes(before.plans, ((school, student), _, _) => {
+      before.is_teacher_of(tx.user_id, school, student)
+    })
+
+    kept_plans = tx.keeps_rule("only a teacher sets a plan", teacher_plans)
+    proved require kept_plans
   }
 }

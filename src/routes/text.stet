@@ -35,6 +35,14 @@ fn supply(
   text = request.compute(() => Frozen.of(IndexedText(mushaf)))
   database.write(request, caller, (state, tx) => {
     head = access.to_change(state, tx, school, :manage)
+    is_in_use = state.plans.count_under(head.school) > 0
+    if is_in_use and not text.mushaf.keeps_numbering_of(head.text(state).mushaf) {
+      fail error.conflict(
+        "students have plans, so each surah has to keep its number of verses",
+        code: "text_in_use",
+      )
+    }
+
     state.texts.put(head.school, Private(head.school, text))
     http.empty(204)
   })

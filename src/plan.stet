@@ -1,0 +1,19 @@
+// What a teacher sets for one student.
+import json { Json }
+import ./passage { SurahNumber }
+
+// The most that may go wrong in one portion, in one recitation.
+pub data Standard { max_slips: Size, max_hesitations: Size }
+
+// The surahs to learn, in order.
+pub type Course = List<SurahNumber> where Set.of(it).size == it.size, "can't repeat a surah"
+
+pub type WordCount = Int where 1 <= it
+
+pub data Plan {
+  surahs: Course,
+  standard: Standard,
+  new_words: WordCount = 60,  // in a portion, which makes it about half a page
+}
+
+pub Plan is Json
