@@ -15,6 +15,7 @@ import ./state { database }
 import ./access
 import ./routes/text
 import ./routes/plans
+import ./routes/sessions
 
 // A stored row can only be read for someone whom access.stet has let in.
 claim never uses private_rows.read_as except [
@@ -28,6 +29,7 @@ fn add_routes(edit router: http.Router<Text>) {
   schools.add_routes(edit router)
   text.add_routes(edit router)
   plans.add_routes(edit router)
+  sessions.add_routes(edit router)
   router.health("/healthz", () => true)
 }
 

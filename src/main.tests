@@ -17,6 +17,7 @@ fn set_up_customer(name: Str) -> Customer {
   text = json.encode(sample_text()).replace(`"name":"`, `"name":"` + name)
   expect class.head.put("{class.school}/text", text).status() == 204
   expect class.set_plan([114, 113]).status() == 200
+  expect class.begin_session().status() == 200
 
   Customer {
     people: [class.head, class.teacher, class.student],

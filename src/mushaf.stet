@@ -13,6 +13,10 @@ pub type VerseText = Text
 pub type Verses = List<VerseText> where 1 <= it.size <= max_verses
 pub data Surah { number: SurahNumber, name: Name, verses: Verses }
 
+pub fn Surah.whole(self) -> Passage { Passage { surah: @number, first: 1, last: @verses.size } }
+
+pub fn Surah.word_count(self, verse: Int) -> Int { words.split(@verses[verse - 1]).size }
+
 pub type Surahs = List<Surah>
   where is_one_text(it), "must be in ascending order, each once, with 1 to 120000 words in all"
 

@@ -13,6 +13,22 @@ pub data Passage { surah: SurahNumber, first: VerseNumber, last: VerseNumber }
 
 pub Passage is Json
 
+pub fn Passage.has(self, surah: Int, verse: Int) -> Bool {
+  @surah == surah and @first <= verse <= @last
+}
+
+pub fn Passage.contains(self, other: Passage) -> Bool {
+  @surah == other.surah and @first <= other.first and other.last <= @last
+}
+
+pub fn Passage.overlaps(self, other: Passage) -> Bool {
+  @surah == other.surah and @first <= other.last and other.first <= @last
+}
+
+pub fn any_has(passages: [Passage], surah: Int, verse: Int) -> Bool {
+  passages.any(passage => passage.has(surah, verse))
+}
+
 pub data Verse { surah: SurahNumber, number: VerseNumber }
 pub Verse is Json { number as "verse" }
 pub Verse is Ordered

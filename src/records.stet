@@ -1,13 +1,33 @@
 // Loads and saves one student's rows.
+import error
 import server/private_rows { Private }
 import ./access { Student }
 import ./plan { Plan }
 import ./state { State }
+import ./portion { Portion }
 
 pub fn find_plan(state: State, student: Student) -> Plan? {
   student.open(try state.plans.get(student.key()))
 }
 
+pub fn plan(state: State, student: Student) -> Plan {
+  find_plan(state, student)
+    else fail error.conflict("a teacher has to set this student's plan first", code: "no_plan")
+}
+
 pub fn save_plan(edit state: State, student: Student, plan: Plan) {
   state.plans.put(student.key(), Private(student.id, plan))
+}
+
+// In the order of the text.
+pub fn portions(state: State, student: Student) -> List<Portion> {
+  state.portions.all().under(student.key()).values().map(row => student.open(row))
+}
+
+fn portion_key(student: Student, portion: Portion) -> (Text, Text, Int, Int) {
+  (student.school, student.id, portion.passage.surah, portion.passage.first)
+}
+
+pub fn save_portion(edit state: State, student: Student, portion: Portion) {
+  state.portions.put(portion_key(student, portion), Private(student.id, portion))
 }

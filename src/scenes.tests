@@ -63,3 +63,7 @@ pub fn Class.set_plan(self, surahs: [Int], new_words: Int = 8, max_slips: Int = 
     .object("standard", standard)
   @teacher.put(@path("plan"), plan.finish())
 }
+
+pub fn Class.begin_session(self) -> Reply { @student.post(@path("session"), "") }
+
+pub fn Class.session(self) -> Reply { @student.get(@path("session")) }

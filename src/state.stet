@@ -5,6 +5,7 @@ import server/store
 import ./school { Role, School }
 import ./concordance { IndexedText }
 import ./plan { Plan }
+import ./portion { Portion }
 
 const max_schools_per_member = 20
 const max_people_per_school = 10_000
@@ -23,6 +24,9 @@ pub type State {
   // By school and member.
   pub roles: store.Table<(Text, Text), Role, store.InMemory, RoleIndexes> = store.Table(),
   pub plans: store.Table<(Text, Text), Private<Plan>> = store.Table(),
+
+  // By school, student, surah and first verse.
+  pub portions: store.Table<(Text, Text, Int, Int), Private<Portion>> = store.Table(),
 }
 
 pub State is store.Tables
@@ -40,7 +44,7 @@ pub State is saved_state.Stored {
 
   fn rules(before: State, after: State, edit tx: Tx) {
     // A new table won't compile until it's listed here.
-    State { schools, texts, roles, plans } = after
+    State { schools, texts, roles, plans, portions: _ } = after
 
     tx.guard_rule("a school never changes", schools.all_old_rows(before.schools, _ => false))
 

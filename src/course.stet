@@ -1,0 +1,53 @@
+// Cuts the text into the passages that a student learns, one after another.
+import ./mushaf { Mushaf, Surah }
+import ./passage { Passage, VerseNumber }
+import ./plan { Plan }
+
+// The next passage of the course that isn't in any of `taken`, or none if the course is finished.
+pub fn next_passage(mushaf: Mushaf, plan: Plan, taken: [Passage]) -> Passage? {
+  claim if result is some(next) { mushaf.has(next) and plan.surahs.has(next.surah) }
+  claim if result is some(next) {
+    every other in taken { not next.overlaps(other) }
+  }
+
+  for number in plan.surahs {
+    surah = mushaf.surah(number) else panic("a plan's surahs stay in the text")
+    if first_free(surah, surah.whole(), taken, plan.new_words) is some(next) { return next }
+  }
+
+  none
+}
+
+// The first verses of `within` that aren't taken: as many as fit in `max_words`, and at least one.
+pub fn first_free(surah: Surah, within: Passage, taken: [Passage], max_words: Int) -> Passage? {
+  require within.surah == surah.number and within.last <= surah.verses.size
+
+  claim if result is some(free) { within.contains(free) }
+  claim if result is some(free) {
+    every other in taken { not free.overlaps(other) }
+  }
+
+  // No verse is skipped.
+  claim every verse in Int(within.first)..(if result is some(free) {
+    Int(free.first)
+  } else {
+    within.last + 1
+  }) {
+    passage.any_has(taken, surah.number, verse)
+  }
+
+  var first = within.first
+  while passage.any_has(taken, surah.number, first) {
+    if first == within.last { return none }
+    first += 1
+  }
+
+  var last = first, word_count = surah.word_count(first)
+  while last < within.last and not passage.any_has(taken, surah.number, last + 1) {
+    word_count += surah.word_count(last + 1)
+    if word_count > max_words { break }
+    last += 1
+  }
+
+  Passage { surah: surah.number, first, last }
+}

@@ -1,0 +1,48 @@
+// A student's session for today.
+import json { Json }
+import time { Date }
+import server/http { Request, Response, SignedIn }
+import server/verbs { Verbs }
+import ../access { InSchool, Student }
+import ../mushaf { Quote }
+import ../records
+import ../session
+import ../state { State, database }
+
+pub fn add_routes(edit router: http.Router<Text>) {
+  router.write("POST /schools/:school/students/:id/session", begin)
+  router.read("GET /schools/:school/students/:id/session", show)
+}
+
+// Assigns the day's new portion, if one is due.
+fn begin(caller: SignedIn<Text>, request: Request, school: Str, id: Str) -> Response {
+  database.write(request, caller, (state, tx) => {
+    member = access.to_change(state, tx, school, :study)
+    student = member.student(state, id)
+    (plan, portions) = (records.plan(state, student), records.portions(state, student))
+    today = member.details(state).day_at(tx.now)
+    if session.next_portion(member.text(state).mushaf, plan, portions, today) is some(next) {
+      records.save_portion(edit state, student, next)
+    }
+
+    http.json_of(200, view(state, member, student, today))
+  })
+}
+
+fn show(caller: SignedIn<Text>, request: Request, school: Str, id: Str) -> SessionView {
+  now = Clock.now()
+  database.read(request, state => {
+    member = access.to_read(state, caller, school, :study)
+    view(state, member, member.student(state, id), member.details(state).day_at(now))
+  })
+}
+
+data SessionView { date: Date, new: Quote? }
+SessionView is Json { writes_null = true }
+
+fn view(state: State, member: InSchool, student: Student, today: Date) -> SessionView {
+  text = member.text(state)
+  portions = records.portions(state, student)
+  new = portions.first_where(portion => portion.assigned_on == today)?.passage
+  SessionView { date: today, new: new.map(passage => text.mushaf.quote(passage)) }
+}
