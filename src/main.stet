@@ -9,6 +9,7 @@ import server/http
 import server/members
 import server/private_rows
 import server/saved_state
+import server/saved_state_disk
 import ./routes/accounts
 import ./routes/schools
 import ./state { database }
@@ -16,6 +17,7 @@ import ./access
 import ./routes/text
 import ./routes/plans
 import ./routes/sessions
+import ./routes/recitations
 
 // A stored row can only be read for someone whom access.stet has let in.
 claim never uses private_rows.read_as except [
@@ -30,6 +32,7 @@ fn add_routes(edit router: http.Router<Text>) {
   text.add_routes(edit router)
   plans.add_routes(edit router)
   sessions.add_routes(edit router)
+  recitations.add_routes(edit router)
   router.health("/healthz", () => true)
 }
 
@@ -46,7 +49,7 @@ pub fn main() {
 
   // Check the settings first, since opening the data may upgrade it, and that can't be undone.
   http_config.validate(host)
-  with saved_state.Store = database.open() {
+  with saved_state.Store = saved_state_disk.open(database) {
     cores.each(config.core_count(port), _ => {
       http.serve(
         host,

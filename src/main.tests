@@ -4,7 +4,7 @@ import server/access_test { Customer }
 import server/request_search
 import server/scenarios
 import ./scenes { admit, new_class, with_server }
-import ./samples { sample_text }
+import ./samples { clean, hesitating, sample_text, slipping }
 
 with scenarios
 
@@ -18,12 +18,14 @@ fn set_up_customer(name: Str) -> Customer {
   expect class.head.put("{class.school}/text", text).status() == 204
   expect class.set_plan([114, 113]).status() == 200
   expect class.begin_session().status() == 200
+  expect class.hear(hesitating(slipping(clean(114, 1, 3), 1, 4, "الفلق"), 2, 1)).status() == 201
 
   Customer {
     people: [class.head, class.teacher, class.student],
     refused: [
       (class.teacher, "PUT /schools/:school/text"),
       (class.teacher, "PUT DELETE /schools/:school/people/*"),
+      (class.student, "POST /schools/:school/students/:id/recitations"),
       (class.student, "PUT DELETE /schools/:school/*"),
       (class.student, "/schools/:school/people/*"),
     ],

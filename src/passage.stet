@@ -29,6 +29,11 @@ pub fn any_has(passages: [Passage], surah: Int, verse: Int) -> Bool {
   passages.any(passage => passage.has(surah, verse))
 }
 
+// Whether each verse of `wanted` is in one of the passages.
+pub fn cover(passages: [Passage], wanted: Passage) -> Bool {
+  every verse in Int(wanted.first)..wanted.last + 1 { any_has(passages, wanted.surah, verse) }
+}
+
 pub data Verse { surah: SurahNumber, number: VerseNumber }
 pub Verse is Json { number as "verse" }
 pub Verse is Ordered

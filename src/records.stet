@@ -5,6 +5,7 @@ import ./access { Student }
 import ./plan { Plan }
 import ./state { State }
 import ./portion { Portion }
+import ./recitation { Record }
 
 pub fn find_plan(state: State, student: Student) -> Plan? {
   student.open(try state.plans.get(student.key()))
@@ -30,4 +31,8 @@ fn portion_key(student: Student, portion: Portion) -> (Text, Text, Int, Int) {
 
 pub fn save_portion(edit state: State, student: Student, portion: Portion) {
   state.portions.put(portion_key(student, portion), Private(student.id, portion))
+}
+
+pub fn add_to_history(edit state: State, student: Student, id: Str, record: Record) {
+  state.history.insert((student.school, student.id, id), Private(student.id, record))
 }

@@ -3,8 +3,21 @@
 // 95:6 and 103:3 begin alike, as do 113:1 and 114:1, and 109:3 is the same as 109:5.
 import ./mushaf { Mushaf, Surah }
 import ./passage { Passage }
+import ./recitation { Hesitation, Recitation, Slip }
 
 pub fn verses(surah: Int, first: Int, last: Int) -> Passage { Passage { surah, first, last } }
+
+pub fn clean(surah: Int, first: Int, last: Int) -> Recitation {
+  Recitation { passage: verses(surah, first, last) }
+}
+
+pub fn hesitating(recited: Recitation, verse: Int, word: Int) -> Recitation {
+  Recitation { ..recited, hesitations: recited.hesitations + [Hesitation { verse, word }] }
+}
+
+pub fn slipping(recited: Recitation, verse: Int, word: Int, spoken: Str) -> Recitation {
+  Recitation { ..recited, slips: recited.slips + [Slip { verse, word, spoken }] }
+}
 
 pub fn sample_text() -> Mushaf {
   Mushaf {

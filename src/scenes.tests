@@ -3,6 +3,7 @@ import json
 import server/scenarios { Reply, TestClient, anonymous, as_user }
 import ./main
 import ./samples { sample_text }
+import ./recitation { Recitation }
 
 pub fn with_server(scene: fn()) { scenarios.run(main.main, scene) }
 
@@ -67,3 +68,15 @@ pub fn Class.set_plan(self, surahs: [Int], new_words: Int = 8, max_slips: Int = 
 pub fn Class.begin_session(self) -> Reply { @student.post(@path("session"), "") }
 
 pub fn Class.session(self) -> Reply { @student.get(@path("session")) }
+
+// A class whose student has just been assigned the first portion of this course.
+pub fn class_learning(surahs: [Int]) -> Class {
+  class = new_class()
+  expect class.set_plan(surahs).status() == 200
+  expect class.begin_session().status() == 200
+  class
+}
+
+pub fn Class.hear(self, recited: Recitation) -> Reply {
+  @teacher.post(@path("recitations"), json.encode(recited))
+}

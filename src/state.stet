@@ -6,9 +6,11 @@ import ./school { Role, School }
 import ./concordance { IndexedText }
 import ./plan { Plan }
 import ./portion { Portion }
+import ./recitation { Record }
 
 const max_schools_per_member = 20
 const max_people_per_school = 10_000
+const max_recitations_per_student = 200_000
 
 pub data RoleIndexes { member: store.Index<Text> }
 
@@ -27,6 +29,9 @@ pub type State {
 
   // By school, student, surah and first verse.
   pub portions: store.Table<(Text, Text, Int, Int), Private<Portion>> = store.Table(),
+
+  // By school, student and id. It only grows, so it isn't kept in memory.
+  pub history: store.Table<(Text, Text, Text), Private<Record>, store.OnDisk> = store.Table(),
 }
 
 pub State is store.Tables
@@ -44,7 +49,7 @@ pub State is saved_state.Stored {
 
   fn rules(before: State, after: State, edit tx: Tx) {
     // A new table won't compile until it's listed here.
-    State { schools, texts, roles, plans, portions: _ } = after
+    State { schools, texts, roles, plans, portions: _, history } = after
 
     tx.guard_rule("a school never changes", schools.all_old_rows(before.schools, _ => false))
 
@@ -80,5 +85,19 @@ pub State is saved_state.Stored {
 
     kept_plans = tx.keeps_rule("only a teacher sets a plan", teacher_plans)
     proved require kept_plans
+
+    teacher_adds = history.all_changes(before.history, ((school, student, _), was, _) => {
+      was is none and before.is_teacher_of(tx.user_id, school, student)
+    })
+
+    kept_history =
+      tx.keeps_rule("only a teacher adds to a history, and nobody rewrites it", teacher_adds)
+    proved require kept_history
+
+    history_fits = history.all_changes(before.history, ((school, student, _), _, _) => {
+      history.count_under((school, student)) <= max_recitations_per_student
+    })
+
+    tx.guard_rule("a history is limited", history_fits, message: "This student's history is full.")
   }
 }

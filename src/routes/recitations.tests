@@ -1,0 +1,56 @@
+import json
+import tasks
+import server/scenarios
+import ../samples { clean, hesitating, slipping }
+import ../scenes { class_learning, with_server }
+
+with scenarios
+
+test "a teacher's marks are kept in the student's history, latest first" {
+  with_server(() => {
+    class = class_learning([114])
+    recited = clean(114, 1, 3)
+    expect class.student.post(class.path("recitations"), json.encode(recited)).status() == 403
+    expect class.hear(hesitating(slipping(recited, 1, 4, "الفلق"), 2, 2)).status() == 201
+    expect class.hear(recited).status() == 201
+
+    latest = class.student.get(class.path("recitations?limit=1"))
+    expect latest.json_at("recitations.0.slips") == "[]"
+    earlier = class.student.get(class.path("recitations?from={latest.text_at("next")}"))
+    expect earlier.text_at("recitations.0.slips.0.spoken") == "الفلق"
+    expect earlier.json_at("recitations.0.hesitations") == `[{"verse":2,"word":2}]`
+    expect earlier.text_at("recitations.0.teacher") == class.teacher_id
+  })
+}
+
+test "a recitation is of assigned verses, and its marks are on their words" {
+  with_server(() => {
+    class = class_learning([114])
+    expect class.hear(clean(114, 1, 4)).text_at("error") == "not_assigned"
+    expect class.hear(clean(114, 1, 7)).text_at("error") == "not_in_text"
+    expect class.hear(clean(2, 1, 1)).text_at("error") == "not_in_text"
+    for (verse, word) in [(4, 1), (1, 5), (1, 0)] {
+      expect class.hear(hesitating(clean(114, 1, 3), verse, word)).status() == 400
+      expect class.hear(slipping(clean(114, 1, 3), verse, word, "قل")).status() == 400
+    }
+  })
+}
+
+test "whatever fails, an acknowledged recitation is kept, and a retry doesn't save it twice" {
+  set_time_limit(120s)
+  with_server(() => {
+    class = class_learning([114])
+    (path, body) =
+      (class.path("recitations"), json.encode(slipping(clean(114, 1, 3), 1, 4, "الفلق")))
+    teachers = [class.teacher, class.head].map(client => client.with_header("idempotency-key", "k"))
+    replies = simulate(() => tasks.map_index(2, i => teachers[i].post(path, body)))
+
+    saved = class.student.get(path)
+    for reply in replies {
+      if reply.end is :status(201) { expect saved.contains(reply.text_at("id")) }
+    }
+
+    for teacher in teachers { expect teacher.post(path, body).status() == 201 }
+    expect class.student.get(path).int_at("recitations.size") == 2
+  })
+}
