@@ -34,6 +34,22 @@ pub fn cover(passages: [Passage], wanted: Passage) -> Bool {
   every verse in Int(wanted.first)..wanted.last + 1 { any_has(passages, wanted.surah, verse) }
 }
 
+// Joins each passage to the one before it, wherever it carries straight on from that.
+pub fn run_together(passages: [Passage]) -> List<Passage> {
+  var joined = List<Passage>()
+  for next in passages {
+    if joined.last() is some(previous)
+        and previous.surah == next.surah
+        and previous.last + 1 == next.first {
+      joined[joined.size - 1] = Passage { ..previous, last: next.last }
+    } else {
+      joined.push(next)
+    }
+  }
+
+  joined
+}
+
 pub data Verse { surah: SurahNumber, number: VerseNumber }
 pub Verse is Json { number as "verse" }
 pub Verse is Ordered

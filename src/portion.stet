@@ -1,5 +1,54 @@
 // A portion is a passage that a student was given to learn as one piece.
 import time { Date }
 import ./passage { Passage }
+import ./plan { Standard }
+import ./recitation { Recitation }
 
-pub data Portion { passage: Passage, assigned_on: Date }
+// A portion is new until a teacher has heard some of it.
+pub type Stage = new | recent
+
+// How a portion went in one recitation.
+pub data Hearing { on: Date, is_whole: Bool, slips: Size, hesitations: Size }
+
+pub data Portion {
+  passage: Passage,
+  assigned_on: Date,
+  stage: Stage = :new,
+  latest: Hearing? = none,
+}
+
+fn Hearing.is_within(self, standard: Standard) -> Bool {
+  @slips <= standard.max_slips and @hesitations <= standard.max_hesitations
+}
+
+// This goes by the standard as it is now, so a teacher who raises it also raises it for what
+// they've already heard.
+pub fn Portion.meets(self, standard: Standard) -> Bool {
+  @latest is some(hearing) and hearing.is_whole and hearing.is_within(standard)
+}
+
+// Hearing part of a portion can bring it below the standard, but can't bring it up to it.
+pub fn Portion.hear(edit self, recitation: Recitation, standard: Standard, today: Date) {
+  require recitation.passage.overlaps(@passage)
+
+  claim @passage == old @passage
+  claim @stage == if old @stage == :new { Stage.recent } else { old @stage }
+  claim @meets(standard)
+    == (recitation.slips.count(slip => @passage.first <= slip.verse <= @passage.last)
+        <= standard.max_slips
+      and recitation.hesitations.count(mark => @passage.first <= mark.verse <= @passage.last)
+        <= standard.max_hesitations
+      and (recitation.passage.contains(@passage) or (old self).meets(standard)))
+
+  Passage { first, last, .. } = @passage
+  hearing = Hearing {
+    on: today,
+    is_whole: recitation.passage.contains(@passage),
+    slips: recitation.slips.count(slip => first <= slip.verse <= last),
+    hesitations: recitation.hesitations.count(mark => first <= mark.verse <= last),
+  }
+
+  if @stage == :new { @stage = :recent }
+  if not hearing.is_whole and hearing.is_within(standard) { return }
+  @latest = hearing
+}

@@ -1,9 +1,12 @@
 // A few short surahs for tests. This isn't an approved text.
 //
 // 95:6 and 103:3 begin alike, as do 113:1 and 114:1, and 109:3 is the same as 109:5.
+import time { Date }
 import ./mushaf { Mushaf, Surah }
 import ./passage { Passage }
 import ./recitation { Hesitation, Recitation, Slip }
+
+pub fn date(day: Int) -> Date { Date.from_day_number(20_000 + day) }
 
 pub fn verses(surah: Int, first: Int, last: Int) -> Passage { Passage { surah, first, last } }
 

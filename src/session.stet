@@ -2,12 +2,86 @@
 import time { Date }
 import ./course
 import ./mushaf { Mushaf }
-import ./plan { Plan }
+import ./passage { Passage }
+import ./plan { Plan, Standard }
 import ./portion { Portion }
 
-// The portion to assign now, if there is one. A student gets at most one a day.
+// Rule 3, in its own words: each recent portion was last heard whole, with no more slips and
+// hesitations than the teacher allows.
+spec fn is_ready_for_new(portions: [Portion], standard: Standard) -> Bool {
+  every portion in portions {
+    if portion.stage is :recent {
+      portion.latest is some(heard)
+        and heard.is_whole
+        and heard.slips <= standard.max_slips
+        and heard.hesitations <= standard.max_hesitations
+    }
+  }
+}
+
+// The recent portions that new material is waiting for.
+pub fn holding_back(portions: [Portion], standard: Standard) -> List<Passage> {
+  claim result.is_empty() == is_ready_for_new(portions, standard)
+
+  portions
+    .filter(portion => portion.stage == :recent and not portion.meets(standard))
+    .map(portion => portion.passage)
+}
+
+// The portion to assign now, if there is one. A student gets at most one a day, and only once the
+// last has been heard.
 pub fn next_portion(mushaf: Mushaf, plan: Plan, portions: [Portion], today: Date) -> Portion? {
-  if portions.any(portion => portion.assigned_on == today) { return none }
-  passage = try course.next_passage(mushaf, plan, portions.map(portion => portion.passage))
-  Portion { passage, assigned_on: today }
+  claim if result is not none { is_ready_for_new(portions, plan.standard) }
+  claim if result is some(next) {
+    next.stage == :new and next.latest is none and mushaf.has(next.passage)
+  }
+
+  claim if result is some(next) {
+    every other in portions {
+      other.stage != :new and not next.passage.overlaps(other.passage)
+    }
+  }
+
+  if not holding_back(portions, plan.standard).is_empty() { return none }
+  if portions.any(portion => portion.stage == :new or portion.assigned_on == today) { return none }
+  next = try course.next_passage(mushaf, plan, portions.map(portion => portion.passage))
+  Portion { passage: next, assigned_on: today }
+}
+
+pub type Refusal = not_assigned | new_material_waits
+
+// Why a teacher can't hear this passage now, if they can't.
+pub fn refusal(portions: [Portion], standard: Standard, recited: Passage) -> Refusal? {
+  claim if result is none and not is_ready_for_new(portions, standard) {
+    every portion in portions {
+      not (portion.stage == :new and recited.overlaps(portion.passage))
+    }
+  }
+
+  if not passage.cover(portions.map(portion => portion.passage), recited) { return :not_assigned }
+  has_new = portions.any(portion => portion.stage == :new and recited.overlaps(portion.passage))
+  if has_new and not holding_back(portions, standard).is_empty() {
+    :new_material_waits
+  } else {
+    none
+  }
+}
+
+pub data Session { new: Passage?, waiting_for: List<Passage>, recent: List<Passage> }
+
+// `portions` is in the order of the text.
+pub fn build(plan: Plan, portions: [Portion]) -> Session {
+  // A portion that was assigned before a recent one fell waits too.
+  claim (result.new is not none)
+    == (is_ready_for_new(portions, plan.standard)
+      and portions.any(portion => portion.stage == :new))
+
+  waiting_for = holding_back(portions, plan.standard)
+  new = portions.first_where(portion => portion.stage == :new)?.passage
+  recent = portions.filter(portion => portion.stage == :recent).map(portion => portion.passage)
+  Session {
+    new: if waiting_for.is_empty() { new } else { none },
+    waiting_for,
+    recent: passage.run_together(recent),
+  }
 }

@@ -8,6 +8,7 @@ import ../passage { Passage }
 import ../recitation { Hesitation, Recitation, Record, Slip }
 import ../records
 import ../state { database }
+import ../session
 
 pub fn add_routes(edit router: http.Router<Text>) {
   // allow(mass-assignment): The teacher sets every field of a Recitation.
@@ -46,15 +47,30 @@ fn add(
       )
     }
 
+    standard = records.plan(state, student).standard
     portions = records.portions(state, student)
-    if not passage.cover(portions.map(portion => portion.passage), recitation.passage) {
-      fail error.conflict("some of these verses haven't been assigned", code: "not_assigned")
+    if session.refusal(portions, standard, recitation.passage) is some(why) { fail refused(why) }
+
+    today = teacher.details(state).day_at(tx.now)
+    for portion in portions.filter(each => recitation.passage.overlaps(each.passage)) {
+      var heard = copy portion
+      heard.hear(recitation, standard, today)
+      records.save_portion(edit state, student, heard)
     }
 
     (record_id, record) = (tx.new_id(), Record { teacher: tx.user_id, at: tx.now, recitation })
     records.add_to_history(edit state, student, record_id, record)
     Created(view(record_id, record)).respond()
   })
+}
+
+fn refused(why: session.Refusal) -> error.Error {
+  match why {
+    :not_assigned =>
+      error.conflict("some of these verses haven't been assigned", code: "not_assigned")
+    :new_material_waits =>
+      error.conflict("a recent portion has to meet the standard first", code: "new_material_waits")
+  }
 }
 
 type PageSize = Int where 1 <= it <= 100

@@ -1,4 +1,5 @@
 // A student's session for today.
+import format
 import json { Json }
 import time { Date }
 import server/http { Request, Response, SignedIn }
@@ -8,6 +9,8 @@ import ../mushaf { Quote }
 import ../records
 import ../session
 import ../state { State, database }
+import ../passage { Passage }
+import ../portion { Portion }
 
 pub fn add_routes(edit router: http.Router<Text>) {
   router.write("POST /schools/:school/students/:id/session", begin)
@@ -37,12 +40,28 @@ fn show(caller: SignedIn<Text>, request: Request, school: Str, id: Str) -> Sessi
   })
 }
 
-data SessionView { date: Date, new: Quote? }
+// A continuous passage to recite, which may be made of several portions.
+data Assignment { text: format.Flat<Quote>, is_heard_today: Bool }
+
+data SessionView { date: Date, new: Quote?, waiting_for: List<Passage>, recent: List<Assignment> }
 SessionView is Json { writes_null = true }
 
 fn view(state: State, member: InSchool, student: Student, today: Date) -> SessionView {
   text = member.text(state)
-  portions = records.portions(state, student)
-  new = portions.first_where(portion => portion.assigned_on == today)?.passage
-  SessionView { date: today, new: new.map(passage => text.mushaf.quote(passage)) }
+  (plan, portions) = (records.plan(state, student), records.portions(state, student))
+  built = session.build(plan, portions)
+  SessionView {
+    date: today,
+    new: built.new.map(new => text.mushaf.quote(new)),
+    waiting_for: built.waiting_for,
+    recent: built.recent.map(recent => assignment(text.mushaf.quote(recent), portions, today)),
+  }
+}
+
+fn assignment(take quote: Quote, portions: [Portion], today: Date) -> Assignment {
+  is_heard_today = portions
+    .filter(portion => quote.passage.contains(portion.passage))
+    .all(portion => portion.latest is some(hearing) and hearing.is_whole and hearing.on == today)
+
+  Assignment { text: format.Flat(quote), is_heard_today }
 }

@@ -1,6 +1,7 @@
 import tasks
 import server/scenarios { day, wait }
-import ../scenes { new_class, with_server }
+import ../samples { clean, slipping }
+import ../scenes { class_learning, new_class, with_server }
 
 with scenarios
 
@@ -19,5 +20,47 @@ test "a day has one new portion, however many ask for it at once" {
       expect reply.json_at("new.passage") == `{"surah":114,"first":1,"last":3}`
       expect reply.text_at("new.verses.2.text") == "إِلَٰهِ ٱلنَّاسِ"
     }
+  })
+}
+
+test "a portion stays new until it's heard, and recent ones run together" {
+  with_server(() => {
+    class = class_learning([114])
+    wait(day)
+    expect class.begin_session().int_at("new.passage.first") == 1
+    _ = class.hear(clean(114, 1, 3))
+    expect class.begin_session().int_at("new.passage.first") == 4
+    _ = class.hear(clean(114, 4, 4))
+
+    later = class.begin_session()
+    expect later.json_at("new") == "null" and later.int_at("recent.size") == 1
+    expect later.json_at("recent.0.passage") == `{"surah":114,"first":1,"last":4}`
+    expect later.json_at("recent.0.is_heard_today") == "true"
+    wait(day)
+    expect class.session().json_at("recent.0.is_heard_today") == "false"
+  })
+}
+
+test "new material waits while a recent portion is below the standard" {
+  with_server(() => {
+    class = class_learning([114])
+    slipped = slipping(clean(114, 1, 3), 1, 4, "الفلق")
+    _ = class.hear(slipped)
+    wait(day)
+    waiting = class.begin_session()
+    expect waiting.json_at("new") == "null"
+    expect waiting.json_at("waiting_for") == `[{"surah":114,"first":1,"last":3}]`
+    expect class.hear(clean(114, 4, 4)).text_at("error") == "not_assigned"
+
+    _ = class.hear(clean(114, 1, 3))
+    expect class.begin_session().int_at("new.passage.first") == 4
+
+    // It waits even once it's been assigned.
+    _ = class.hear(slipped)
+    expect class.session().json_at("new") == "null"
+    expect class.hear(clean(114, 4, 4)).text_at("error") == "new_material_waits"
+
+    _ = class.set_plan([114], max_slips: 1)
+    expect class.session().int_at("new.passage.first") == 4
   })
 }

@@ -1,0 +1,29 @@
+import ./samples { clean, date, hesitating, slipping, verses }
+
+const strict = Standard { max_slips: 0, max_hesitations: 1 }
+
+fn passes_after(recitations: [Recitation]) -> Bool {
+  var portion = Portion { passage: verses(95, 3, 5), assigned_on: date(0) }
+  for recited in recitations { portion.hear(recited, strict, date(0)) }
+  portion.meets(strict)
+}
+
+test "a portion may have as many marks as the standard allows, and no more" {
+  whole = clean(95, 3, 5)
+  expect not passes_after([])
+  expect passes_after([hesitating(whole, 3, 1)])
+  expect not passes_after([hesitating(hesitating(whole, 3, 1), 5, 2)])
+  expect not passes_after([whole, slipping(whole, 4, 1, "x")])
+  expect passes_after([slipping(whole, 4, 1, "x"), whole])
+}
+
+test "marks in neighboring portions don't count against it" {
+  expect passes_after([slipping(slipping(clean(95, 1, 8), 2, 1, "x"), 6, 1, "x")])
+}
+
+test "part of a portion can fail it, but can't pass it" {
+  part = clean(95, 4, 6)
+  expect not passes_after([part])
+  expect passes_after([clean(95, 3, 5), part])
+  expect not passes_after([clean(95, 3, 5), slipping(part, 4, 1, "x"), part])
+}
