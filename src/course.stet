@@ -18,6 +18,21 @@ pub fn next_passage(mushaf: Mushaf, plan: Plan, taken: [Passage]) -> Passage? {
   none
 }
 
+// Cuts all the verses of `within` that aren't taken.
+pub fn divide(mushaf: Mushaf, within: Passage, taken: [Passage], max_words: Int) -> List<Passage> {
+  require mushaf.has(within)
+
+  claim every part in result { within.contains(part) }
+  claim every i, part in result {
+    every other in taken + result[..i] { not part.overlaps(other) }
+  }
+
+  surah = mushaf.surah(within.surah) else panic("the text has this passage")
+  var all = copy taken
+  while first_free(surah, within, all, max_words) is some(part) { all.push(part) }
+  all[taken.size..]
+}
+
 // The first verses of `within` that aren't taken: as many as fit in `max_words`, and at least one.
 pub fn first_free(surah: Surah, within: Passage, taken: [Passage], max_words: Int) -> Passage? {
   require within.surah == surah.number and within.last <= surah.verses.size

@@ -18,12 +18,14 @@ import ./routes/text
 import ./routes/plans
 import ./routes/sessions
 import ./routes/recitations
+import ./routes/portions
 
 // A stored row can only be read for someone whom access.stet has let in.
 claim never uses private_rows.read_as except [
   access.to_read,
   access.to_change,
   access.InSchool.student,
+  state.State.rules,
 ]
 
 fn add_routes(edit router: http.Router<Text>) {
@@ -33,6 +35,7 @@ fn add_routes(edit router: http.Router<Text>) {
   plans.add_routes(edit router)
   sessions.add_routes(edit router)
   recitations.add_routes(edit router)
+  portions.add_routes(edit router)
   router.health("/healthz", () => true)
 }
 

@@ -19,12 +19,17 @@ fn set_up_customer(name: Str) -> Customer {
   expect class.set_plan([114, 113]).status() == 200
   expect class.begin_session().status() == 200
   expect class.hear(hesitating(slipping(clean(114, 1, 3), 1, 4, "الفلق"), 2, 1)).status() == 201
+  expect class.hear(clean(114, 1, 3)).status() == 201
+  expect class.teacher.put(class.path("portions/114/1/secure"), "").status() == 200
+  expect class.teacher.delete(class.path("portions/114/1/secure")).status() == 200
+  expect class.add_memorized(109, 1, 6).status() == 201
 
   Customer {
     people: [class.head, class.teacher, class.student],
     refused: [
       (class.teacher, "PUT /schools/:school/text"),
       (class.teacher, "PUT DELETE /schools/:school/people/*"),
+      (class.student, "POST /schools/:school/students/:id/portions"),
       (class.student, "POST /schools/:school/students/:id/recitations"),
       (class.student, "PUT DELETE /schools/:school/*"),
       (class.student, "/schools/:school/people/*"),
@@ -46,5 +51,6 @@ test "each route keeps schools apart" {
 }
 
 test "no sequence of requests breaks a rule" (seed: request_search.Seed) {
+  set_time_limit(5m)
   request_search.run(with_server, seed, set_up_customer)
 }

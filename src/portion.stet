@@ -4,15 +4,18 @@ import ./passage { Passage }
 import ./plan { Standard }
 import ./recitation { Recitation }
 
-// A portion is new until a teacher has heard some of it.
-pub type Stage = new | recent
+// A teacher's word that a portion is secure.
+pub data Approval { teacher: Text, on: Date }
+
+// A portion is new until a teacher has heard some of it, and then recent until one secures it.
+pub type Stage = new | recent | secure(Approval)
 
 // How a portion went in one recitation.
 pub data Hearing { on: Date, is_whole: Bool, slips: Size, hesitations: Size }
 
 pub data Portion {
   passage: Passage,
-  assigned_on: Date,
+  assigned_on: Date?,  // none if the student knew it before they came
   stage: Stage = :new,
   latest: Hearing? = none,
 }

@@ -25,6 +25,10 @@ pub fn portions(state: State, student: Student) -> List<Portion> {
   state.portions.all().under(student.key()).values().map(row => student.open(row))
 }
 
+pub fn portion(state: State, student: Student, surah: Int, first: Int) -> Portion {
+  student.open(error.found(state.portions.get((student.school, student.id, surah, first))))
+}
+
 fn portion_key(student: Student, portion: Portion) -> (Text, Text, Int, Int) {
   (student.school, student.id, portion.passage.surah, portion.passage.first)
 }

@@ -2,7 +2,7 @@
 import json
 import server/scenarios { Reply, TestClient, anonymous, as_user }
 import ./main
-import ./samples { sample_text }
+import ./samples { sample_text, verses }
 import ./recitation { Recitation }
 
 pub fn with_server(scene: fn()) { scenarios.run(main.main, scene) }
@@ -79,4 +79,11 @@ pub fn class_learning(surahs: [Int]) -> Class {
 
 pub fn Class.hear(self, recited: Recitation) -> Reply {
   @teacher.post(@path("recitations"), json.encode(recited))
+}
+
+pub fn Class.add_memorized(self, surah: Int, first: Int, last: Int) -> Reply {
+  @teacher.post(
+    @path("portions"),
+    json.object().put("passage", verses(surah, first, last)).finish(),
+  )
 }

@@ -49,7 +49,7 @@ pub State is saved_state.Stored {
 
   fn rules(before: State, after: State, edit tx: Tx) {
     // A new table won't compile until it's listed here.
-    State { schools, texts, roles, plans, portions: _, history } = after
+    State { schools, texts, roles, plans, portions, history } = after
 
     tx.guard_rule("a school never changes", schools.all_old_rows(before.schools, _ => false))
 
@@ -99,5 +99,22 @@ pub State is saved_state.Stored {
     })
 
     tx.guard_rule("a history is limited", history_fits, message: "This student's history is full.")
+
+    // All that a student can do is to begin a portion that's new and unheard.
+    teacher_judges = portions.all_changes(before.portions, ((school, student, _, _), _, now) => {
+      if before.is_teacher_of(tx.user_id, school, student) { return true }
+      row = now else return false
+      portion = row.read(private_rows.read_as(student)) else return false
+      student == tx.user_id and portion.stage == :new and portion.latest is none
+    })
+
+    kept_judging = tx.keeps_rule("only a teacher grades a portion or secures it", teacher_judges)
+    proved require kept_judging
+
+    none_replaced = portions.all_changes(before.portions, ((school, student, _, _), was, _) => {
+      was is none or before.is_teacher_of(tx.user_id, school, student)
+    })
+
+    tx.guard_rule("a new portion doesn't replace another", none_replaced)
   }
 }

@@ -1,6 +1,8 @@
 // These tests break each rule in `State.rules` on purpose. The routes never do, so nothing else
 // would notice if a rule were weakened.
-import ./samples { sample_text }
+import ./plan { Standard }
+import ./portion { Approval, Stage }
+import ./samples { clean, date, sample_text, verses }
 
 // Returns whether the rules let a member make this edit, in a school that has one person in each
 // role, who is named after it.
@@ -8,11 +10,17 @@ fn is_allowed(member: Str, make_edit: fn(edit State)) -> Bool {
   var before = State {}
   before.schools.put("nur", Private("nur", School { name: "An-Nur", time_zone: "UTC" }))
   for role in Role.all { before.roles.put(("nur", role.name), role) }
+  put_portion(edit before, 1, :recent)
 
   var after = copy before, tx = saved_state.fake_tx(member, Moment.epoch())
   make_edit(edit after)
   saved_state.run_rules(before, after, edit tx)
   tx.broken_rule is none
+}
+
+fn put_portion(edit state: State, verse: Int, take stage: Stage) {
+  row = Portion { passage: verses(114, verse, verse), assigned_on: date(0), stage }
+  state.portions.put(("nur", "student", 114, verse), Private("student", row))
 }
 
 test "a school never changes" {
@@ -35,4 +43,27 @@ test "a member belongs to at most 20 schools" {
 test "only a head supplies the text" {
   (by, text) = (each(Role.all).name, Private("nur", Frozen.of(IndexedText(sample_text()))))
   expect is_allowed(by, state => state.texts.put("nur", text)) == (by == "head")
+}
+
+test "only a teacher sets a plan, records a recitation or secures a portion" {
+  by = each("stranger", "applicant", "student", "teacher", "head")
+  is_teacher = by is "teacher" | "head"
+
+  plan =
+    Private("student", Plan { surahs: [], standard: Standard { max_slips: 9, max_hesitations: 9 } })
+  expect is_allowed(by, state => state.plans.put(("nur", "student"), plan)) == is_teacher
+
+  record =
+    Private("student", Record { teacher: by, at: Moment.epoch(), recitation: clean(114, 1, 1) })
+  expect is_allowed(by, state => state.history.put(("nur", "student", "id"), record)) == is_teacher
+
+  secure = Stage.secure(Approval { teacher: "teacher", on: date(0) })
+  expect is_allowed(by, state => put_portion(edit state, 1, secure)) == is_teacher
+  expect is_allowed(by, state => put_portion(edit state, 2, secure)) == is_teacher
+}
+
+test "a student can begin a new portion, but not in place of another" {
+  expect is_allowed("student", state => put_portion(edit state, 2, :new))
+  expect not is_allowed("applicant", state => put_portion(edit state, 2, :new))
+  expect not is_allowed("student", state => put_portion(edit state, 1, :new))
 }
