@@ -40,6 +40,10 @@ pub fn Mushaf.has(self, passage: Passage) -> Bool {
   @surah(passage.surah) is some(surah) and passage.last <= surah.verses.size
 }
 
+pub fn Mushaf.word_count(self, passage: Passage) -> Int {
+  @quote(passage).verses.sum(verse => words.split(verse.text).size)
+}
+
 // Whether each verse of an earlier text still has its number, so that records of it stay true.
 pub fn Mushaf.keeps_numbering_of(self, earlier: Mushaf) -> Bool {
   earlier.surahs.all(

@@ -13,7 +13,8 @@ pub type WordCount = Int where 1 <= it
 pub data Plan {
   surahs: Course,
   standard: Standard,
-  new_words: WordCount = 60,  // in a portion, which makes it about half a page
+  new_words: WordCount = 60,     // in a portion, which makes it about half a page
+  older_words: WordCount = 650,  // to review each day, which is about five pages
 }
 
 pub Plan is Json

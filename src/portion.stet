@@ -18,16 +18,23 @@ pub data Portion {
   assigned_on: Date?,  // none if the student knew it before they came
   stage: Stage = :new,
   latest: Hearing? = none,
+  earlier: Hearing? = none,  // the last one on a day before that of `latest`
 }
 
 fn Hearing.is_within(self, standard: Standard) -> Bool {
   @slips <= standard.max_slips and @hesitations <= standard.max_hesitations
 }
 
+pub fn Hearing.passes(self, standard: Standard) -> Bool { @is_whole and @is_within(standard) }
+
 // This goes by the standard as it is now, so a teacher who raises it also raises it for what
 // they've already heard.
 pub fn Portion.meets(self, standard: Standard) -> Bool {
-  @latest is some(hearing) and hearing.is_whole and hearing.is_within(standard)
+  @latest is some(hearing) and hearing.passes(standard)
+}
+
+pub fn Portion.heard_before(self, today: Date) -> Hearing? {
+  if @latest?.on == today { @earlier } else { @latest }
 }
 
 // Hearing part of a portion can bring it below the standard, but can't bring it up to it.
@@ -53,5 +60,6 @@ pub fn Portion.hear(edit self, recitation: Recitation, standard: Standard, today
 
   if @stage == :new { @stage = :recent }
   if not hearing.is_whole and hearing.is_within(standard) { return }
+  @earlier = @heard_before(today)
   @latest = hearing
 }

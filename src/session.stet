@@ -5,6 +5,7 @@ import ./mushaf { Mushaf }
 import ./passage { Passage }
 import ./plan { Plan, Standard }
 import ./portion { Portion }
+import ./rotation
 
 // Rule 3, in its own words: each recent portion was last heard whole, with no more slips and
 // hesitations than the teacher allows.
@@ -67,10 +68,15 @@ pub fn refusal(portions: [Portion], standard: Standard, recited: Passage) -> Ref
   }
 }
 
-pub data Session { new: Passage?, waiting_for: List<Passage>, recent: List<Passage> }
+pub data Session {
+  new: Passage?,
+  waiting_for: List<Passage>,
+  recent: List<Passage>,
+  older: List<Passage>,
+}
 
 // `portions` is in the order of the text.
-pub fn build(plan: Plan, portions: [Portion]) -> Session {
+pub fn build(mushaf: Mushaf, plan: Plan, portions: [Portion], today: Date) -> Session {
   // A portion that was assigned before a recent one fell waits too.
   claim (result.new is not none)
     == (is_ready_for_new(portions, plan.standard)
@@ -83,5 +89,6 @@ pub fn build(plan: Plan, portions: [Portion]) -> Session {
     new: if waiting_for.is_empty() { new } else { none },
     waiting_for,
     recent: passage.run_together(recent),
+    older: passage.run_together(rotation.due(mushaf, plan, portions, today)),
   }
 }

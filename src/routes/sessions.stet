@@ -43,18 +43,26 @@ fn show(caller: SignedIn<Text>, request: Request, school: Str, id: Str) -> Sessi
 // A continuous passage to recite, which may be made of several portions.
 data Assignment { text: format.Flat<Quote>, is_heard_today: Bool }
 
-data SessionView { date: Date, new: Quote?, waiting_for: List<Passage>, recent: List<Assignment> }
+data SessionView {
+  date: Date,
+  new: Quote?,
+  waiting_for: List<Passage>,
+  recent: List<Assignment>,
+  older: List<Assignment>,
+}
+
 SessionView is Json { writes_null = true }
 
 fn view(state: State, member: InSchool, student: Student, today: Date) -> SessionView {
   text = member.text(state)
   (plan, portions) = (records.plan(state, student), records.portions(state, student))
-  built = session.build(plan, portions)
+  built = session.build(text.mushaf, plan, portions, today)
   SessionView {
     date: today,
     new: built.new.map(new => text.mushaf.quote(new)),
     waiting_for: built.waiting_for,
     recent: built.recent.map(recent => assignment(text.mushaf.quote(recent), portions, today)),
+    older: built.older.map(older => assignment(text.mushaf.quote(older), portions, today)),
   }
 }
 

@@ -64,3 +64,19 @@ test "new material waits while a recent portion is below the standard" {
     expect class.session().int_at("new.passage.first") == 4
   })
 }
+
+test "a secure portion that goes badly comes back, but doesn't hold back new material" {
+  with_server(() => {
+    class = new_class()
+    _ = class.set_plan([114])
+    _ = class.add_memorized(109, 1, 6)
+    expect class.session().json_at("older.0.passage") == `{"surah":109,"first":1,"last":6}`
+    _ = class.hear(slipping(clean(109, 1, 6), 2, 2, "x"))
+    expect class.session().json_at("older.0.is_heard_today") == "true"
+
+    wait(day)
+    next = class.begin_session()
+    expect next.int_at("new.passage.surah") == 114
+    expect next.json_at("older.0.is_heard_today") == "false"
+  })
+}

@@ -1,0 +1,45 @@
+// Chooses which of a student's secure portions to review each day.
+import time { Date }
+import ./mushaf { Mushaf }
+import ./passage { Passage }
+import ./plan { Plan }
+import ./portion { Portion }
+
+// The day's turn starts at the portion that has gone longest without being heard, and carries on
+// through the text for as many words as the plan allows. A portion that was last below the standard
+// is added on top of that, so that it can't keep the others from their turns.
+//
+// Today's hearings are left out of account, so the choice stays put as the student works through
+// it. `portions` is in the order of the text, and so is the result.
+pub fn due(mushaf: Mushaf, plan: Plan, portions: [Portion], today: Date) -> List<Passage> {
+  claim every chosen in result {
+    any portion in portions { portion.passage == chosen and portion.stage is :secure(_) }
+  }
+
+  secure = portions.filter(portion => portion.stage is :secure(_))
+  start = secure.find_min_by(portion => resting_since(portion, today)) else return []
+  var end = start + 1, word_count = mushaf.word_count(secure[start].passage)
+  while end < secure.size {
+    word_count += mushaf.word_count(secure[end].passage)
+    if word_count > plan.older_words { break }
+    end += 1
+  }
+
+  var chosen = List<Passage>()
+  for at, portion in secure {
+    is_weak = portion.heard_before(today) is some(hearing) and not hearing.passes(plan.standard)
+    if start <= at < end or is_weak { chosen.push(portion.passage) }
+  }
+
+  chosen
+}
+
+// Within a day, being vouched for comes before being heard.
+fn resting_since(portion: Portion, today: Date) -> (Date, Bool) {
+  :secure(approval) = portion.stage else panic("only secure portions take turns")
+  if portion.heard_before(today) is some(hearing) {
+    (hearing.on, true)
+  } else {
+    (approval.on, false)
+  }
+}

@@ -1,0 +1,60 @@
+import ./course
+import ./plan { Standard }
+import ./portion { Approval }
+import ./recitation { Recitation }
+import ./samples { date, sample_text, slipping, verses }
+
+const strict = Standard { max_slips: 0, max_hesitations: 0 }
+
+// The whole sample, secured on day 0.
+fn all_secure() -> List<Portion> {
+  text = sample_text()
+  approval = Approval { teacher: "teacher", on: date(0) }
+  text.surahs
+    .flat_map(surah => course.divide(text, surah.whole(), [], 8))
+    .map(part => Portion { passage: part, assigned_on: none, stage: :secure(approval) })
+}
+
+// Recites what's due on a day, with a slip in `weak`, and returns it.
+fn review(
+  edit portions: List<Portion>,
+  older_words: Int,
+  day: Int,
+  weak: Passage? = none,
+) -> List<Passage> {
+  (text, plan) = (sample_text(), Plan { surahs: [], standard: strict, older_words })
+  chosen = due(text, plan, portions, date(day))
+  for edit portion in portions {
+    if not chosen.has(portion.passage) { continue }
+    var recited = Recitation { passage: portion.passage }
+    if weak == portion.passage { recited = slipping(recited, portion.passage.first, 1, "x") }
+    portion.hear(recited, strict, date(day))
+  }
+
+  expect due(text, plan, portions, date(day)) == chosen
+  chosen
+}
+
+test "each day's review carries on from where the last one stopped" {
+  var portions = all_secure()
+  expect passage.run_together(review(edit portions, 20, 0)) == [verses(95, 1, 5)]
+  expect passage.run_together(review(edit portions, 20, 1)) == [verses(95, 6, 8)]
+
+  // Days off skip nothing.
+  expect passage.run_together(review(edit portions, 20, 900)) == [verses(103, 1, 3)]
+}
+
+test "every portion keeps getting its turn, even beside one that fails every day" {
+  (older_words, weak) = (each(1, 9, 20, 50, 999), verses(95, 1, 3))
+  var portions = all_secure()
+  for round in 0..3 {
+    var heard = Set<Passage>()
+    for day in 0..portions.size {
+      chosen = review(edit portions, older_words, round * portions.size + day, weak)
+      expect chosen.has(weak)
+      heard.extend(chosen)
+    }
+
+    expect heard.size == portions.size
+  }
+}
