@@ -11,12 +11,18 @@ import ./words
 pub const shortest_run = 3
 
 // Equal spellings have equal numbers, and so do equal skeletons.
-data Word { spelling: Size, skeleton: Size, place: Place }
+pub data Word { spelling: Size, skeleton: Size, place: Place }
+
+// A word that a teacher typed. It has no number for a form that the text doesn't have.
+pub data HeardWord { spelling: Size?, skeleton: Size? }
 
 pub type Concordance {
   words: List<Word> = [],
   spellings: Map<Text, Size> = Map(),
   skeletons: Map<Text, Size> = Map(),
+
+  // The positions of each skeleton.
+  occurrences: Map<Size, List<Int>> = Map(),
 
   // Where each run of three spellings begins, if the text has it more than once.
   runs: Map<(Size, Size, Size), List<Int>> = Map(),
@@ -46,6 +52,7 @@ fn Concordance.add_word(edit self, word: Str, place: Place) {
   spelled = words.spelling(word)
   spelling = number_for(edit @spellings, spelled)
   skeleton = number_for(edit @skeletons, words.skeleton(spelled))
+  @occurrences.get_or_insert(skeleton, []).push(@words.size)
   @words.push(Word { spelling, skeleton, place })
 }
 
@@ -55,7 +62,7 @@ fn number_for(edit numbers: Map<Text, Size>, form: Str) -> Size {
 }
 
 // The word that's `offset` words on from a position, unless that's outside its surah.
-fn Concordance.word_near(self, at: Int, offset: Int) -> Word? {
+pub fn Concordance.word_near(self, at: Int, offset: Int) -> Word? {
   word = try @words.get(at + offset)
   if word.place.surah == @words[at].place.surah { word } else { none }
 }
@@ -66,7 +73,7 @@ fn Concordance.run_at(self, at: Int) -> (Size, Size, Size)? {
 }
 
 // Whether the same word is `offset` words on from each of two positions.
-fn Concordance.agrees(self, here: Int, there: Int, offset: Int) -> Bool {
+pub fn Concordance.agrees(self, here: Int, there: Int, offset: Int) -> Bool {
   @word_near(here, offset) is some(word) and @word_near(there, offset)?.spelling == word.spelling
 }
 
@@ -74,6 +81,48 @@ fn Concordance.agrees(self, here: Int, there: Int, offset: Int) -> Bool {
 // does.
 fn Concordance.start_of(self, surah: Int, verse: Int) -> Int {
   @words.partition_point(word => (Int(word.place.surah), Int(word.place.verse)) < (surah, verse))
+}
+
+pub fn Concordance.position_of(self, place: Place) -> Int {
+  @start_of(place.surah, place.verse) + place.word - 1
+}
+
+pub fn Concordance.recognize(self, spoken: Str) -> List<HeardWord> {
+  typed = words.split(spoken).map(word => words.spelling(word))
+  var heard = List<HeardWord>(), at = 0
+  while at < typed.size {
+    alone = @look_up(typed[at])
+
+    // Uthmani spelling joins some particles, such as the vocative "ya", to the next word.
+    joined = typed.get(at + 1).map(next => @look_up(typed[at] + next))
+    if alone.skeleton is none and joined is some(both) and both.skeleton is not none {
+      heard.push(both)
+      at += 2
+    } else {
+      heard.push(alone)
+      at += 1
+    }
+  }
+
+  heard
+}
+
+fn Concordance.look_up(self, spelled: Str) -> HeardWord {
+  HeardWord { spelling: @spellings.get(spelled), skeleton: @skeletons.get(words.skeleton(spelled)) }
+}
+
+// Each position from which at least one of the words would fall on the same word of the text.
+pub fn Concordance.alignments(self, heard: [HeardWord]) -> List<Int> {
+  var starts = Set<Int>()
+  for offset, word in heard {
+    skeleton = word.skeleton else continue
+    positions = @occurrences.get(skeleton) else panic("each skeleton occurs")
+    for at in positions {
+      if @word_near(at, -offset) is not none { starts.add(at - offset) }
+    }
+  }
+
+  starts.keys()
 }
 
 pub data Span { first: Place, last: Place }

@@ -1,0 +1,121 @@
+// Works out which passage a student slipped into, from the words that they spoke.
+import ./concordance { Concordance, HeardWord }
+import ./passage { Passage, Place }
+
+const max_competitors = 3
+const longest_lead_in = 10
+
+pub data Competitor {
+  place: Place,        // the first of its words that was spoken in place of the right one
+  matched_words: Int,  // how many of the spoken words it has, in the same order
+  lead_in: Int,        // how many words the two passages share just before the slip
+  is_learned: Bool,
+}
+
+// How well the spoken words fit the text at one position. A word is `matched` by its skeleton, and
+// `exact` if it's spelled alike too.
+data Fit { matched: Int, exact: Int }
+Fit is Ordered
+
+data Candidate { start: Int, fit: Fit, lead_in: Int, place: Place }
+
+// The verses that a slip at `place` may have come from, likeliest first. There are none if the
+// words fit nowhere, or fit the student's own verse as well, as when they skip one of its words.
+pub fn competitors(
+  index: Concordance,
+  place: Place,
+  spoken: Str,
+  learned: [Passage],
+) -> List<Competitor> {
+  heard = index.recognize(spoken)
+  here = index.position_of(place)
+  own_fit = fit_at(index, heard, here)
+  candidates =
+    index.alignments(heard).filter_map(start => candidate_at(index, heard, here, own_fit, start))
+
+  // What was spoken is direct evidence, so only those that have the most of it are ranked.
+  most = candidates.map(each => each.fit.matched).max() else return []
+  learned_by_surah = learned.group_by(each => each.surah)
+  var ranked = candidates.filter(each => each.fit.matched == most).map(each => {
+    is_learned = learned_by_surah.get(each.place.surah) is some(passages)
+      and passage.any_has(passages, each.place.surah, each.place.verse)
+    (each, is_learned)
+  })
+
+  own = place.whole_verse()
+  ranked.sort_by(((each, is_learned)) => Rank {
+    words_short_of_a_shared_run: max(concordance.shortest_run - each.lead_in, 0),
+    is_elsewhere: each.place.whole_verse() != own,
+    is_unlearned: not is_learned,
+    words_short_of_a_full_lead_in: longest_lead_in - each.lead_in,
+    respelled_words: most - each.fit.exact,
+    distance: (each.start - here).abs(),
+  })
+
+  if ranked.first() is some((best, _)) and best.place.whole_verse() == own { return [] }
+
+  var found = List<Competitor>()
+  for (each, is_learned) in ranked {
+    verse = each.place.whole_verse()
+    if verse == own or found.any(other => other.place.whole_verse() == verse) { continue }
+    found.push(Competitor {
+      place: each.place,
+      matched_words: most,
+      lead_in: each.lead_in,
+      is_learned,
+    })
+
+    if found.size == max_competitors { break }
+  }
+
+  found
+}
+
+// The lowest is the likeliest, and each field only settles a tie in those above it.
+data Rank {
+  words_short_of_a_shared_run: Int,
+  is_elsewhere: Bool,
+  is_unlearned: Bool,
+  words_short_of_a_full_lead_in: Int,
+  respelled_words: Int,
+  distance: Int,
+}
+
+Rank is Ordered
+
+// A candidate has most of the spoken words, and fits them better than the right words do. A single
+// word is no evidence, unless the word before it is shared too.
+fn candidate_at(
+  index: Concordance,
+  heard: [HeardWord],
+  here: Int,
+  own_fit: Fit,
+  start: Int,
+) -> Candidate? {
+  fit = fit_at(index, heard, start)
+  if fit.matched * 2 <= heard.size or fit <= own_fit { return none }
+
+  var lead_in = 0
+  while lead_in < longest_lead_in and index.agrees(here, start, -1 - lead_in) { lead_in += 1 }
+  if fit.matched + lead_in < 2 { return none }
+
+  for offset, spoken in heard {
+    word = index.word_near(start, offset) else break
+    if spoken.skeleton == word.skeleton and not index.agrees(here, start, offset) {
+      return Candidate { start, fit, lead_in, place: word.place }
+    }
+  }
+
+  panic("a better fit has a spoken word that the right words lack")
+}
+
+fn fit_at(index: Concordance, heard: [HeardWord], start: Int) -> Fit {
+  var fit = Fit { matched: 0, exact: 0 }
+  for offset, spoken in heard {
+    word = index.word_near(start, offset) else break
+    if spoken.skeleton == word.skeleton { fit.matched += 1 }
+    if spoken.spelling == word.spelling { fit.exact += 1 }
+  }
+
+  fit
+}
