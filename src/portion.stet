@@ -63,3 +63,8 @@ pub fn Portion.hear(edit self, recitation: Recitation, standard: Standard, today
   @earlier = @heard_before(today)
   @latest = hearing
 }
+
+// What the student may be asked to recite, even while new material waits.
+pub fn learned(portions: [Portion]) -> List<Passage> {
+  portions.filter(portion => portion.stage != :new).map(portion => portion.passage)
+}

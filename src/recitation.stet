@@ -1,8 +1,10 @@
 // What a teacher heard.
 import json { Json }
 import ./mushaf { Mushaf }
-import ./passage { Passage, VerseNumber }
+import ./passage { Passage, Place, VerseNumber }
 import ./words
+import ./concordance { Concordance }
+import ./slips { Competitor }
 
 pub type Spoken = Text
   where it.size <= 1_000 and 1 <= words.split(it).size <= 30,
@@ -33,5 +35,23 @@ pub fn Recitation.fits(self, mushaf: Mushaf) -> Bool {
   })
 }
 
+// A slip, with the passages that it may have come from, likeliest first.
+pub data TracedSlip { place: Place, spoken: Text, competitors: List<Competitor> }
+
+// The recitation has to fit the text.
+pub fn Recitation.trace_slips(self, index: Concordance, learned: [Passage]) -> List<TracedSlip> {
+  @slips.map(slip => {
+    place = Place { surah: @passage.surah, verse: slip.verse, word: slip.word }
+    competitors = slips.competitors(index, place, slip.spoken, learned)
+    TracedSlip { place, spoken: slip.spoken, competitors }
+  })
+}
+
 // An entry in a student's history.
-pub data Record { teacher: Text, at: Moment, recitation: Recitation }
+pub data Record {
+  teacher: Text,
+  at: Moment,
+  passage: Passage,
+  hesitations: List<Hesitation>,
+  slips: List<TracedSlip>,
+}

@@ -53,8 +53,14 @@ test "only a teacher sets a plan, records a recitation or secures a portion" {
     Private("student", Plan { surahs: [], standard: Standard { max_slips: 9, max_hesitations: 9 } })
   expect is_allowed(by, state => state.plans.put(("nur", "student"), plan)) == is_teacher
 
-  record =
-    Private("student", Record { teacher: by, at: Moment.epoch(), recitation: clean(114, 1, 1) })
+  record = Private("student", Record {
+    teacher: by,
+    at: Moment.epoch(),
+    passage: verses(114, 1, 1),
+    hesitations: [],
+    slips: [],
+  })
+
   expect is_allowed(by, state => state.history.put(("nur", "student", "id"), record)) == is_teacher
 
   secure = Stage.secure(Approval { teacher: "teacher", on: date(0) })

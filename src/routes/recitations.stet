@@ -1,14 +1,17 @@
 // Recording what a teacher heard, and looking back over it.
 import error
 import json { Json }
+import time { Date }
 import server/http { Created, Reply, Request, Response, SignedIn }
 import server/verbs { Verbs }
-import ../access
+import ../access { Student }
 import ../passage { Passage }
-import ../recitation { Hesitation, Recitation, Record, Slip }
+import ../recitation { Hesitation, Recitation, Record, TracedSlip }
 import ../records
-import ../state { database }
+import ../state { State, database }
 import ../session
+import ../mushaf { Mushaf }
+import ../portion
 
 pub fn add_routes(edit router: http.Router<Text>) {
   // allow(mass-assignment): The teacher sets every field of a Recitation.
@@ -22,12 +25,12 @@ data RecordView is Json {
   at: Moment,
   passage: Passage,
   hesitations: List<Hesitation>,
-  slips: List<Slip>,
+  slips: List<TracedSlip>,
 }
 
 fn view(id: Str, record: Record) -> RecordView {
-  Recitation { passage, hesitations, slips } = record.recitation
-  RecordView { id, teacher: record.teacher, at: record.at, passage, hesitations, slips }
+  Record { teacher, at, passage, hesitations, slips } = record
+  RecordView { id, teacher, at, passage, hesitations, slips }
 }
 
 fn add(
@@ -37,31 +40,56 @@ fn add(
   id: Str,
   recitation: Recitation,
 ) -> Response {
+  // The text is searched before the change, so that other writers don't wait for that. If it's
+  // corrected in between, the verses that were found keep their numbers.
+  slips = database.read(request, state => {
+    teacher = access.to_read(state, caller, school, :teach)
+    student = teacher.student(state, id)
+    text = teacher.text(state)
+    _ = records.plan(state, student)  // It's a plan that fixes those numbers.
+    check_fits(text.mushaf, recitation)
+    learned = portion.learned(records.portions(state, student)) + [recitation.passage]
+    recitation.trace_slips(text.concordance, learned)
+  })
+
   database.write(request, caller, (state, tx) => {
     teacher = access.to_change(state, tx, school, :teach)
     student = teacher.student(state, id)
-    if not recitation.fits(teacher.text(state).mushaf) {
-      fail error.bad_request(
-        "the passage has to be in the text, and each mark on one of its words",
-        code: "not_in_text",
-      )
-    }
-
-    standard = records.plan(state, student).standard
-    portions = records.portions(state, student)
-    if session.refusal(portions, standard, recitation.passage) is some(why) { fail refused(why) }
+    check_can_hear(state, student, recitation)
 
     today = teacher.details(state).day_at(tx.now)
-    for portion in portions.filter(each => recitation.passage.overlaps(each.passage)) {
-      var heard = copy portion
-      heard.hear(recitation, standard, today)
-      records.save_portion(edit state, student, heard)
-    }
+    grade_portions(edit state, student, recitation, today)
 
-    (record_id, record) = (tx.new_id(), Record { teacher: tx.user_id, at: tx.now, recitation })
+    Recitation { passage, hesitations, .. } = recitation
+    record = Record { teacher: tx.user_id, at: tx.now, passage, hesitations, slips }
+    record_id = tx.new_id()
     records.add_to_history(edit state, student, record_id, record)
     Created(view(record_id, record)).respond()
   })
+}
+
+fn grade_portions(edit state: State, student: Student, recitation: Recitation, today: Date) {
+  standard = records.plan(state, student).standard
+  var portions = records.portions(state, student)
+  for edit heard in portions {
+    if not recitation.passage.overlaps(heard.passage) { continue }
+    heard.hear(recitation, standard, today)
+    records.save_portion(edit state, student, heard)
+  }
+}
+
+fn check_fits(mushaf: Mushaf, recitation: Recitation) {
+  if not recitation.fits(mushaf) {
+    fail error.bad_request(
+      "the passage has to be in the text, and each mark on one of its words",
+      code: "not_in_text",
+    )
+  }
+}
+
+fn check_can_hear(state: State, student: Student, recitation: Recitation) {
+  (plan, portions) = (records.plan(state, student), records.portions(state, student))
+  if session.refusal(portions, plan.standard, recitation.passage) is some(why) { fail refused(why) }
 }
 
 fn refused(why: session.Refusal) -> error.Error {

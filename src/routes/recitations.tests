@@ -54,3 +54,13 @@ test "whatever fails, an acknowledged recitation is kept, and a retry doesn't sa
     expect class.student.get(path).int_at("recitations.size") == 2
   })
 }
+
+test "the reply names the passage that each slip came from" {
+  with_server(() => {
+    recited = slipping(slipping(clean(114, 1, 3), 1, 4, "الفلق"), 2, 1, "كلام آخر")
+    reply = class_learning([114]).hear(recited)
+    expect reply.json_at("slips.0.competitors.0.place") == `{"surah":113,"verse":1,"word":4}`
+    expect reply.int_at("slips.0.competitors.0.lead_in") == 3
+    expect reply.json_at("slips.1.competitors") == "[]"
+  })
+}
