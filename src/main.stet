@@ -19,6 +19,7 @@ import ./routes/plans
 import ./routes/sessions
 import ./routes/recitations
 import ./routes/portions
+import ./routes/practice
 
 // A stored row can only be read for someone whom access.stet has let in.
 claim never uses private_rows.read_as except [
@@ -36,6 +37,7 @@ fn add_routes(edit router: http.Router<Text>) {
   sessions.add_routes(edit router)
   recitations.add_routes(edit router)
   portions.add_routes(edit router)
+  practice.add_routes(edit router)
   router.health("/healthz", () => true)
 }
 

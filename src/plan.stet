@@ -9,12 +9,14 @@ pub data Standard { max_slips: Size, max_hesitations: Size }
 pub type Course = List<SurahNumber> where Set.of(it).size == it.size, "can't repeat a surah"
 
 pub type WordCount = Int where 1 <= it
+pub type DrillCount = Int where 1 <= it <= 100
 
 pub data Plan {
   surahs: Course,
   standard: Standard,
   new_words: WordCount = 60,     // in a portion, which makes it about half a page
   older_words: WordCount = 650,  // to review each day, which is about five pages
+  max_joins: DrillCount = 10,    // to practice each day
 }
 
 pub Plan is Json

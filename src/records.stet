@@ -6,6 +6,7 @@ import ./plan { Plan }
 import ./state { State }
 import ./portion { Portion }
 import ./recitation { Record }
+import ./joins { Join, SurahJoins }
 
 pub fn find_plan(state: State, student: Student) -> Plan? {
   student.open(try state.plans.get(student.key()))
@@ -35,6 +36,20 @@ fn portion_key(student: Student, portion: Portion) -> (Text, Text, Int, Int) {
 
 pub fn save_portion(edit state: State, student: Student, portion: Portion) {
   state.portions.put(portion_key(student, portion), Private(student.id, portion))
+}
+
+// Those that have been heard, in the order of the text.
+pub fn all_joins(state: State, student: Student) -> List<Join> {
+  state.joins.all().under(student.key()).values().flat_map(row => student.open(row).in_order())
+}
+
+pub fn joins_in(state: State, student: Student, surah: Int) -> SurahJoins {
+  row = state.joins.get((student.school, student.id, surah)) else return SurahJoins {}
+  student.open(row)
+}
+
+pub fn save_joins(edit state: State, student: Student, surah: Int, take heard: SurahJoins) {
+  state.joins.put((student.school, student.id, surah), Private(student.id, heard))
 }
 
 pub fn add_to_history(edit state: State, student: Student, id: Str, record: Record) {

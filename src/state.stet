@@ -7,6 +7,7 @@ import ./concordance { IndexedText }
 import ./plan { Plan }
 import ./portion { Portion }
 import ./recitation { Record }
+import ./joins { SurahJoins }
 
 const max_schools_per_member = 20
 const max_people_per_school = 10_000
@@ -30,6 +31,9 @@ pub type State {
   // By school, student, surah and first verse.
   pub portions: store.Table<(Text, Text, Int, Int), Private<Portion>> = store.Table(),
 
+  // By school, student and surah.
+  pub joins: store.Table<(Text, Text, Int), Private<SurahJoins>> = store.Table(),
+
   // By school, student and id. It only grows, so it isn't kept in memory.
   pub history: store.Table<(Text, Text, Text), Private<Record>, store.OnDisk> = store.Table(),
 }
@@ -49,7 +53,7 @@ pub State is saved_state.Stored {
 
   fn rules(before: State, after: State, edit tx: Tx) {
     // A new table won't compile until it's listed here.
-    State { schools, texts, roles, plans, portions, history } = after
+    State { schools, texts, roles, plans, portions, joins, history } = after
 
     tx.guard_rule("a school never changes", schools.all_old_rows(before.schools, _ => false))
 
@@ -116,5 +120,11 @@ pub State is saved_state.Stored {
     })
 
     tx.guard_rule("a new portion doesn't replace another", none_replaced)
+
+    teacher_drills = joins.all_changes(before.joins, ((school, student, _), _, _) => {
+      before.is_teacher_of(tx.user_id, school, student)
+    })
+
+    tx.guard_rule("only a teacher changes what a student has to practice", teacher_drills)
   }
 }

@@ -73,3 +73,10 @@ test "a student can begin a new portion, but not in place of another" {
   expect not is_allowed("applicant", state => put_portion(edit state, 2, :new))
   expect not is_allowed("student", state => put_portion(edit state, 1, :new))
 }
+
+test "only a teacher changes what a student has to practice" {
+  by = each("student", "teacher")
+  none_heard = Private("student", SurahJoins {})
+  expect is_allowed(by, state => state.joins.put(("nur", "student", 114), none_heard))
+    == (by == "teacher")
+}

@@ -59,6 +59,7 @@ fn add(
 
     today = teacher.details(state).day_at(tx.now)
     grade_portions(edit state, student, recitation, today)
+    track_joins(edit state, student, recitation, today)
 
     Recitation { passage, hesitations, .. } = recitation
     record = Record { teacher: tx.user_id, at: tx.now, passage, hesitations, slips }
@@ -76,6 +77,12 @@ fn grade_portions(edit state: State, student: Student, recitation: Recitation, t
     heard.hear(recitation, standard, today)
     records.save_portion(edit state, student, heard)
   }
+}
+
+fn track_joins(edit state: State, student: Student, recitation: Recitation, today: Date) {
+  var heard = records.joins_in(state, student, recitation.passage.surah)
+  heard.hear(recitation, today)
+  records.save_joins(edit state, student, recitation.passage.surah, heard)
 }
 
 fn check_fits(mushaf: Mushaf, recitation: Recitation) {

@@ -11,6 +11,7 @@ import ../session
 import ../state { State, database }
 import ../passage { Passage }
 import ../portion { Portion }
+import ../joins
 
 pub fn add_routes(edit router: http.Router<Text>) {
   router.write("POST /schools/:school/students/:id/session", begin)
@@ -43,12 +44,15 @@ fn show(caller: SignedIn<Text>, request: Request, school: Str, id: Str) -> Sessi
 // A continuous passage to recite, which may be made of several portions.
 data Assignment { text: format.Flat<Quote>, is_heard_today: Bool }
 
+data Practice { text: format.Flat<Quote>, clean_days_left: Int }
+
 data SessionView {
   date: Date,
   new: Quote?,
   waiting_for: List<Passage>,
   recent: List<Assignment>,
   older: List<Assignment>,
+  joins: List<Practice>,
 }
 
 SessionView is Json { writes_null = true }
@@ -63,6 +67,10 @@ fn view(state: State, member: InSchool, student: Student, today: Date) -> Sessio
     waiting_for: built.waiting_for,
     recent: built.recent.map(recent => assignment(text.mushaf.quote(recent), portions, today)),
     older: built.older.map(older => assignment(text.mushaf.quote(older), portions, today)),
+    joins: joins.due(records.all_joins(state, student), plan.max_joins).map(join => Practice {
+      text: format.Flat(text.mushaf.quote(join.verses)),
+      clean_days_left: join.clean_days_left(),
+    }),
   }
 }
 
