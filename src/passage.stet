@@ -54,6 +54,8 @@ pub data Verse { surah: SurahNumber, number: VerseNumber }
 pub Verse is Json { number as "verse" }
 pub Verse is Ordered
 
+pub fn Verse.alone(self) -> Passage { Passage { surah: @surah, first: @number, last: @number } }
+
 // One word. The words of a verse are numbered from 1.
 pub data Place { surah: SurahNumber, verse: VerseNumber, word: Int }
 pub Place is Json

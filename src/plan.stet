@@ -16,6 +16,7 @@ pub data Plan {
   standard: Standard,
   new_words: WordCount = 60,     // in a portion, which makes it about half a page
   older_words: WordCount = 650,  // to review each day, which is about five pages
+  max_pairs: DrillCount = 5,     // to practice each day
   max_joins: DrillCount = 10,    // to practice each day
 }
 

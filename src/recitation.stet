@@ -1,7 +1,7 @@
 // What a teacher heard.
 import json { Json }
 import ./mushaf { Mushaf }
-import ./passage { Passage, Place, VerseNumber }
+import ./passage { Passage, Place, Verse, VerseNumber }
 import ./words
 import ./concordance { Concordance }
 import ./slips { Competitor }
@@ -25,6 +25,11 @@ pub Recitation is Json
 // The verse and word of each hesitation and slip.
 fn Recitation.marks(self) -> List<(VerseNumber, Int)> {
   @hesitations.map(mark => (mark.verse, mark.word)) + @slips.map(mark => (mark.verse, mark.word))
+}
+
+// Whether this verse was recited, with no mark on it.
+pub fn Recitation.is_clean_at(self, verse: Verse) -> Bool {
+  @passage.has(verse.surah, verse.number) and @marks().all(((marked, _)) => marked != verse.number)
 }
 
 // Whether the text has the passage, and each mark is on one of its words.

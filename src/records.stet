@@ -7,6 +7,7 @@ import ./state { State }
 import ./portion { Portion }
 import ./recitation { Record }
 import ./joins { Join, SurahJoins }
+import ./confusions { Confusion }
 
 pub fn find_plan(state: State, student: Student) -> Plan? {
   student.open(try state.plans.get(student.key()))
@@ -50,6 +51,26 @@ pub fn joins_in(state: State, student: Student, surah: Int) -> SurahJoins {
 
 pub fn save_joins(edit state: State, student: Student, surah: Int, take heard: SurahJoins) {
   state.joins.put((student.school, student.id, surah), Private(student.id, heard))
+}
+
+// Each with its id.
+pub fn all_confusions(state: State, student: Student) -> List<(Text, Confusion)> {
+  state.confusions.all()
+    .under(student.key())
+    .to_list()
+    .map(((key, row)) => (key.2, student.open(row)))
+}
+
+pub fn find_confusion(state: State, student: Student, id: Str) -> Confusion? {
+  student.open(try state.confusions.get((student.school, student.id, id)))
+}
+
+pub fn save_confusion(edit state: State, student: Student, id: Str, take pair: Confusion) {
+  state.confusions.put((student.school, student.id, id), Private(student.id, pair))
+}
+
+pub fn remove_confusion(edit state: State, student: Student, id: Str) {
+  state.confusions.remove((student.school, student.id, id))
 }
 
 pub fn add_to_history(edit state: State, student: Student, id: Str, record: Record) {

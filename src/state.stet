@@ -8,10 +8,12 @@ import ./plan { Plan }
 import ./portion { Portion }
 import ./recitation { Record }
 import ./joins { SurahJoins }
+import ./confusions { Confusion }
 
 const max_schools_per_member = 20
 const max_people_per_school = 10_000
 const max_recitations_per_student = 200_000
+const max_confusions_per_student = 10_000
 
 pub data RoleIndexes { member: store.Index<Text> }
 
@@ -34,6 +36,9 @@ pub type State {
   // By school, student and surah.
   pub joins: store.Table<(Text, Text, Int), Private<SurahJoins>> = store.Table(),
 
+  // By school, student and `confusions.id_of`.
+  pub confusions: store.Table<(Text, Text, Text), Private<Confusion>> = store.Table(),
+
   // By school, student and id. It only grows, so it isn't kept in memory.
   pub history: store.Table<(Text, Text, Text), Private<Record>, store.OnDisk> = store.Table(),
 }
@@ -53,7 +58,7 @@ pub State is saved_state.Stored {
 
   fn rules(before: State, after: State, edit tx: Tx) {
     // A new table won't compile until it's listed here.
-    State { schools, texts, roles, plans, portions, joins, history } = after
+    State { schools, texts, roles, plans, portions, joins, confusions, history } = after
 
     tx.guard_rule("a school never changes", schools.all_old_rows(before.schools, _ => false))
 
@@ -124,7 +129,20 @@ pub State is saved_state.Stored {
     teacher_drills = joins.all_changes(before.joins, ((school, student, _), _, _) => {
       before.is_teacher_of(tx.user_id, school, student)
     })
+      and confusions.all_changes(before.confusions, ((school, student, _), _, _) => {
+        before.is_teacher_of(tx.user_id, school, student)
+      })
 
     tx.guard_rule("only a teacher changes what a student has to practice", teacher_drills)
+
+    confusions_fit = confusions.all_changes(before.confusions, ((school, student, _), _, _) => {
+      confusions.count_under((school, student)) <= max_confusions_per_student
+    })
+
+    tx.guard_rule(
+      "confusions are limited",
+      confusions_fit,
+      message: "Dismiss some of this student's confusions first.",
+    )
   }
 }

@@ -3,6 +3,7 @@
 import ./plan { Standard }
 import ./portion { Approval, Stage }
 import ./samples { clean, date, sample_text, verses }
+import ./passage { Verse }
 
 // Returns whether the rules let a member make this edit, in a school that has one person in each
 // role, who is named after it.
@@ -78,5 +79,10 @@ test "only a teacher changes what a student has to practice" {
   by = each("student", "teacher")
   none_heard = Private("student", SurahJoins {})
   expect is_allowed(by, state => state.joins.put(("nur", "student", 114), none_heard))
+    == (by == "teacher")
+
+  (one, other) = (Verse { surah: 113, number: 1 }, Verse { surah: 114, number: 1 })
+  pair = Private("student", confusions.after_slip(one, other, 0, date(0)))
+  expect is_allowed(by, state => state.confusions.put(("nur", "student", "id"), pair))
     == (by == "teacher")
 }

@@ -1,6 +1,6 @@
 import tasks
 import server/scenarios { day, wait }
-import ../samples { clean, hesitating }
+import ../samples { clean, hesitating, slipping }
 import ../scenes { class_learning, with_server }
 
 with scenarios
@@ -37,5 +37,47 @@ test "the join between two portions is tracked, and recitations at the same time
     list = class.student.get(class.path("joins"))
     expect list.int_at("joins.size") == 1 and list.int_at("joins.0.passage.first") == 3
     expect list.int_at("joins.0.times_heard") == 3 and list.int_at("joins.0.hesitations") == 3
+  })
+}
+
+test "confused passages are paired until both have been clean on three later days" {
+  with_server(() => {
+    class = class_learning([])
+    _ = class.add_memorized(95, 1, 8)
+    _ = class.add_memorized(103, 1, 3)
+    _ = class.hear(slipping(clean(95, 1, 8), 6, 6, "وتواصوا بالحق"))
+    _ = class.hear(slipping(clean(103, 1, 3), 3, 6, "فلهم أجر"))
+
+    session = class.session()
+    expect session.int_at("pairs.size") == 1 and session.int_at("pairs.0.slips") == 2
+    expect session.json_at("pairs.0.recite.0.passage") == `{"surah":95,"first":5,"last":6}`
+    expect session.json_at("pairs.0.recite.1.passage") == `{"surah":103,"first":2,"last":3}`
+
+    for recited in [clean(95, 5, 6), clean(103, 2, 3)] {
+      for _ in 0..3 {
+        wait(day)
+        expect class.session().int_at("pairs.0.recite.size") == 2
+        _ = class.hear(recited)
+      }
+    }
+
+    expect class.session().json_at("pairs") == "[]"
+  })
+}
+
+test "a verse that isn't learned is only shown for comparison, and a teacher can dismiss the pair" {
+  with_server(() => {
+    class = class_learning([114])
+    _ = class.hear(slipping(clean(114, 1, 3), 1, 4, "الفلق"))
+    session = class.session()
+    expect session.int_at("pairs.0.recite.size") == 1
+    expect session.text_at("pairs.0.compare_with.verses.0.text") == "قُلْ أَعُوذُ بِرَبِّ ٱلْفَلَقِ"
+
+    expect class.student.get(class.path("confusions")).text_at("confusions.0.id") == "113.1-114.1"
+    path = class.path("confusions/113.1-114.1")
+    expect class.student.delete(path).status() == 403
+    expect class.teacher.delete(path).status() == 204
+    expect class.teacher.delete(path).status() == 404
+    expect class.session().json_at("pairs") == "[]"
   })
 }

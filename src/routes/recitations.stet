@@ -12,6 +12,7 @@ import ../state { State, database }
 import ../session
 import ../mushaf { Mushaf }
 import ../portion
+import ../confusions
 
 pub fn add_routes(edit router: http.Router<Text>) {
   // allow(mass-assignment): The teacher sets every field of a Recitation.
@@ -60,6 +61,7 @@ fn add(
     today = teacher.details(state).day_at(tx.now)
     grade_portions(edit state, student, recitation, today)
     track_joins(edit state, student, recitation, today)
+    track_confusions(edit state, student, recitation, slips, today)
 
     Recitation { passage, hesitations, .. } = recitation
     record = Record { teacher: tx.user_id, at: tx.now, passage, hesitations, slips }
@@ -83,6 +85,30 @@ fn track_joins(edit state: State, student: Student, recitation: Recitation, toda
   var heard = records.joins_in(state, student, recitation.passage.surah)
   heard.hear(recitation, today)
   records.save_joins(edit state, student, recitation.passage.surah, heard)
+}
+
+fn track_confusions(
+  edit state: State,
+  student: Student,
+  recitation: Recitation,
+  slips: [TracedSlip],
+  today: Date,
+) {
+  learned = portion.learned(records.portions(state, student))
+  for (id, pair) in records.all_confusions(state, student) {
+    var heard = pair
+    heard.hear(recitation, learned, today)
+    if heard != pair { records.save_confusion(edit state, student, id, heard) }
+  }
+
+  for slip in slips {
+    likeliest = slip.competitors.first() else continue
+    (meant, spoken) = (slip.place.whole_verse(), likeliest.place.whole_verse())
+    id = confusions.id_of(meant, spoken)
+    earlier_slips = records.find_confusion(state, student, id)?.slips else 0
+    pair = confusions.after_slip(meant, spoken, earlier_slips, today)
+    records.save_confusion(edit state, student, id, pair)
+  }
 }
 
 fn check_fits(mushaf: Mushaf, recitation: Recitation) {

@@ -5,13 +5,14 @@ import time { Date }
 import server/http { Request, Response, SignedIn }
 import server/verbs { Verbs }
 import ../access { InSchool, Student }
-import ../mushaf { Quote }
+import ../mushaf { Mushaf, Quote }
 import ../records
 import ../session
 import ../state { State, database }
 import ../passage { Passage }
 import ../portion { Portion }
 import ../joins
+import ../confusions { Confusion }
 
 pub fn add_routes(edit router: http.Router<Text>) {
   router.write("POST /schools/:school/students/:id/session", begin)
@@ -46,12 +47,16 @@ data Assignment { text: format.Flat<Quote>, is_heard_today: Bool }
 
 data Practice { text: format.Flat<Quote>, clean_days_left: Int }
 
+// `compare_with` is the verse that the student slipped into, if they haven't learned it yet.
+data Pair { slips: Int, recite: List<Practice> = [], compare_with: Quote? = none }
+
 data SessionView {
   date: Date,
   new: Quote?,
   waiting_for: List<Passage>,
   recent: List<Assignment>,
   older: List<Assignment>,
+  pairs: List<Pair>,
   joins: List<Practice>,
 }
 
@@ -61,12 +66,16 @@ fn view(state: State, member: InSchool, student: Student, today: Date) -> Sessio
   text = member.text(state)
   (plan, portions) = (records.plan(state, student), records.portions(state, student))
   built = session.build(text.mushaf, plan, portions, today)
+  learned = portion.learned(portions)
+  confused = records.all_confusions(state, student).map(((_, each)) => each)
   SessionView {
     date: today,
     new: built.new.map(new => text.mushaf.quote(new)),
     waiting_for: built.waiting_for,
     recent: built.recent.map(recent => assignment(text.mushaf.quote(recent), portions, today)),
     older: built.older.map(older => assignment(text.mushaf.quote(older), portions, today)),
+    pairs: confusions.due(confused, learned, plan.max_pairs)
+      .map(due => pair(text.mushaf, due, learned)),
     joins: joins.due(records.all_joins(state, student), plan.max_joins).map(join => Practice {
       text: format.Flat(text.mushaf.quote(join.verses)),
       clean_days_left: join.clean_days_left(),
@@ -80,4 +89,19 @@ fn assignment(take quote: Quote, portions: [Portion], today: Date) -> Assignment
     .all(portion => portion.latest is some(hearing) and hearing.is_whole and hearing.on == today)
 
   Assignment { text: format.Flat(quote), is_heard_today }
+}
+
+fn pair(mushaf: Mushaf, confusion: Confusion, learned: [Passage]) -> Pair {
+  var shown = Pair { slips: confusion.slips }
+  for side in confusion.sides {
+    match side.to_recite(learned) {
+      some(asked) => shown.recite.push(Practice {
+        text: format.Flat(mushaf.quote(asked)),
+        clean_days_left: side.drill.clean_days_left,
+      })
+      none => shown.compare_with = mushaf.quote(side.verse.alone())
+    }
+  }
+
+  shown
 }
