@@ -21,3 +21,8 @@ pub data Plan {
 }
 
 pub Plan is Json
+
+// Whether two plans would give the same new portions.
+pub fn Plan.cuts_like(self, other: Plan) -> Bool {
+  @surahs == other.surahs and @new_words == other.new_words
+}

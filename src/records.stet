@@ -39,6 +39,13 @@ pub fn save_portion(edit state: State, student: Student, portion: Portion) {
   state.portions.put(portion_key(student, portion), Private(student.id, portion))
 }
 
+pub fn withdraw_new_portion(edit state: State, student: Student) {
+  all = portions(state, student)
+  if all.first_where(each => each.stage == :new) is some(unheard) {
+    state.portions.remove(portion_key(student, unheard))
+  }
+}
+
 // Those that have been heard, in the order of the text.
 pub fn all_joins(state: State, student: Student) -> List<Join> {
   state.joins.all().under(student.key()).values().flat_map(row => student.open(row).in_order())

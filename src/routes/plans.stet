@@ -22,6 +22,11 @@ fn set(caller: SignedIn<Text>, request: Request, school: Str, id: Str, plan: Pla
       fail error.bad_request("the school's text lacks one of these surahs", code: "not_in_text")
     }
 
+    // An unheard portion would otherwise hold the student to the plan that it was cut for.
+    if records.find_plan(state, student) is some(earlier) and not plan.cuts_like(earlier) {
+      records.withdraw_new_portion(edit state, student)
+    }
+
     records.save_plan(edit state, student, plan)
     http.json_of(200, plan)
   })

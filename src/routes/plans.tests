@@ -1,7 +1,7 @@
 import json
 import server/scenarios
-import ../samples { sample_text }
-import ../scenes { admit, new_class, with_server }
+import ../samples { clean, sample_text }
+import ../scenes { admit, class_learning, new_class, with_server }
 import ../mushaf
 
 with scenarios
@@ -42,5 +42,18 @@ test "once there's a plan, the text can be corrected and extended, but not renum
     expect class.head.put(path, whole.replace("مَلِكِ", "ملك")).status() == 204
     expect class.head.put(path, part).text_at("error") == "text_in_use"
     expect class.head.put(path, whole.replace("مَلِكِ", `one","two`)).text_at("error") == "text_in_use"
+  })
+}
+
+test "a change of course replaces a portion that hasn't been heard, and keeps one that has" {
+  with_server(() => {
+    class = class_learning([114])
+    _ = class.set_plan([113])
+    expect class.begin_session().json_at("new.passage") == `{"surah":113,"first":1,"last":2}`
+    expect class.student.get(class.path("portions")).int_at("portions.size") == 1
+
+    _ = class.hear(clean(113, 1, 2))
+    _ = class.set_plan([114])
+    expect class.session().int_at("recent.0.passage.surah") == 113
   })
 }
