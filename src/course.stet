@@ -3,12 +3,22 @@ import ./mushaf { Mushaf, Surah }
 import ./passage { Passage, VerseNumber }
 import ./plan { Plan }
 
+pub spec fn is_finished(mushaf: Mushaf, plan: Plan, taken: [Passage]) -> Bool {
+  every number in plan.surahs {
+    mushaf.surah(number) is some(surah) and every verse in 1..surah.verses.size + 1 {
+      any known in taken { known.has(number, verse) }
+    }
+  }
+}
+
 // The next passage of the course that isn't in any of `taken`, or none if the course is finished.
 pub fn next_passage(mushaf: Mushaf, plan: Plan, taken: [Passage]) -> Passage? {
   claim if result is some(next) { mushaf.has(next) and plan.surahs.has(next.surah) }
   claim if result is some(next) {
     every other in taken { not next.overlaps(other) }
   }
+
+  claim if result is none { is_finished(mushaf, plan, taken) }
 
   for number in plan.surahs {
     surah = mushaf.surah(number) else panic("a plan's surahs stay in the text")

@@ -22,6 +22,8 @@ pub fn Passage.contains(self, other: Passage) -> Bool {
 }
 
 pub fn Passage.overlaps(self, other: Passage) -> Bool {
+  claim result or every verse: Int { not (@has(@surah, verse) and other.has(@surah, verse)) }
+
   @surah == other.surah and @first <= other.last and other.first <= @last
 }
 
@@ -36,8 +38,21 @@ pub fn cover(passages: [Passage], wanted: Passage) -> Bool {
 
 // Joins each passage to the one before it, wherever it carries straight on from that.
 pub fn run_together(passages: [Passage]) -> List<Passage> {
+  // No verse is gained or lost.
+  claim every surah: Int {
+    every verse: Int {
+      any_has(result, surah, verse) == any_has(passages, surah, verse)
+    }
+  }
+
   var joined = List<Passage>()
-  for next in passages {
+  for at, next in passages {
+    invariant every surah: Int {
+      every verse: Int {
+        any_has(joined, surah, verse) == any_has(passages[..at], surah, verse)
+      }
+    }
+
     if joined.last() is some(previous)
         and previous.surah == next.surah
         and previous.last + 1 == next.first {

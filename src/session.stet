@@ -43,6 +43,12 @@ pub fn next_portion(mushaf: Mushaf, plan: Plan, portions: [Portion], today: Date
     }
   }
 
+  // Nothing else keeps a student waiting.
+  claim result is not none
+    or not is_ready_for_new(portions, plan.standard)
+    or portions.any(portion => portion.stage == :new or portion.assigned_on == today)
+    or course.is_finished(mushaf, plan, portions.map(portion => portion.passage))
+
   if not holding_back(portions, plan.standard).is_empty() { return none }
   if portions.any(portion => portion.stage == :new or portion.assigned_on == today) { return none }
   next = try course.next_passage(mushaf, plan, portions.map(portion => portion.passage))
