@@ -3,7 +3,7 @@ import json
 import server/access_test { Customer }
 import server/request_search
 import server/scenarios
-import ./scenes { admit, new_class, with_server }
+import ./scenes { admit, class_learning, new_class, sign_up, with_server }
 import ./samples { clean, hesitating, sample_text, slipping }
 
 with scenarios
@@ -23,6 +23,16 @@ fn set_up_customer(name: Str) -> Customer {
   expect class.teacher.put(class.path("portions/114/1/secure"), "").status() == 200
   expect class.teacher.delete(class.path("portions/114/1/secure")).status() == 200
   expect class.add_memorized(109, 1, 6).status() == 201
+
+  confused = slipping(clean(109, 1, 6), 4, 1, "لكم")
+  expect class.hear(confused).status() == 201
+  expect class.teacher.delete(class.path("confusions/109.4-109.6")).status() == 204
+  expect class.hear(confused).status() == 201  // so that it can be dismissed again
+
+  passwords = json.object()
+    .put("old_password", "{name}-guest password")
+    .put("new_password", "{name} changed it")
+  expect sign_up("{name}-guest").client.post("/password", passwords.finish()).status() == 200
 
   Customer {
     people: [class.head, class.teacher, class.student],
@@ -48,6 +58,22 @@ test "each route keeps schools apart" {
     :outlives_removal("POST /schools/:school/applications"),
     :shared_input("POST /schools/:school/applications", "school"),
   ])
+}
+
+test "a student's records are only for them and their school's teachers" {
+  with_server(() => {
+    class = class_learning([114])
+    classmate = admit(class.head, class.school, "classmate", "student").client
+    other_head = new_class("other").head
+    for record in ["plan", "session", "portions", "recitations", "joins", "confusions"] {
+      statuses = [class.student, class.teacher, classmate, other_head].map(
+        client => client.get(class.path(record)).status()
+      )
+      expect statuses == [200, 200, 404, 404]
+    }
+
+    expect classmate.post(class.path("session"), "").status() == 404
+  })
 }
 
 test "no sequence of requests breaks a rule" (seed: request_search.Seed) {
