@@ -22,7 +22,8 @@ pub fn next_passage(mushaf: Mushaf, plan: Plan, taken: [Passage]) -> Passage? {
 
   for number in plan.surahs {
     surah = mushaf.surah(number) else panic("a plan's surahs stay in the text")
-    if first_free(surah, surah.whole(), taken, plan.new_words) is some(next) { return next }
+    nearby = taken.filter(other => other.surah == number)
+    if first_free(surah, surah.whole(), nearby, plan.new_words) is some(next) { return next }
   }
 
   none
@@ -38,9 +39,10 @@ pub fn divide(mushaf: Mushaf, within: Passage, taken: [Passage], max_words: Int)
   }
 
   surah = mushaf.surah(within.surah) else panic("the text has this passage")
-  var all = copy taken
+  nearby = taken.filter(other => other.surah == within.surah)
+  var all = copy nearby
   while first_free(surah, within, all, max_words) is some(part) { all.push(part) }
-  all[taken.size..]
+  all[nearby.size..]
 }
 
 // The first verses of `within` that aren't taken: as many as fit in `max_words`, and at least one.

@@ -15,8 +15,11 @@ import ../portion
 import ../confusions
 
 pub fn add_routes(edit router: http.Router<Text>) {
-  // allow(mass-assignment): The teacher sets every field of a Recitation.
-  router.write("POST /schools/:school/students/:id/recitations", add)
+  router.with(http.Options { max_body: 1_000_000 }, group => {
+    // allow(mass-assignment): The teacher sets every field of a Recitation.
+    group.write("POST /schools/:school/students/:id/recitations", add)
+  })
+
   router.read("GET /schools/:school/students/:id/recitations", list)
 }
 
