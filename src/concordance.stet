@@ -35,9 +35,19 @@ pub fn Concordance.new(mushaf: Mushaf) -> Concordance {
   for surah in mushaf.surahs {
     for v, verse in surah.verses {
       for w, word in words.split(verse) {
-        index.add_word(word, Place { surah: surah.number, verse: v + 1, word: w + 1 })
+        index.add_word(words.spelling(word), Place {
+          surah: surah.number,
+          verse: v + 1,
+          word: w + 1,
+        })
       }
     }
+
+    // A student may carry on after a surah's last word, so that place needs a position too. It gets
+    // a spelling that nothing else has.
+    last = surah.verses.size
+    after_last = Place { surah: surah.number, verse: last, word: surah.word_count(last) + 1 }
+    index.add_word("end of {surah.number}", after_last)
   }
 
   for at in 0..index.words.size {
@@ -48,8 +58,7 @@ pub fn Concordance.new(mushaf: Mushaf) -> Concordance {
   index
 }
 
-fn Concordance.add_word(edit self, word: Str, place: Place) {
-  spelled = words.spelling(word)
+fn Concordance.add_word(edit self, spelled: Str, place: Place) {
   spelling = number_for(edit @spellings, spelled)
   skeleton = number_for(edit @skeletons, words.skeleton(spelled))
   @occurrences.get_or_insert(skeleton, []).push(@words.size)

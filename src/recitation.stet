@@ -13,7 +13,8 @@ pub type Spoken = Text
 // The student was slow to reach this word.
 pub data Hesitation { verse: VerseNumber, word: Int }
 
-// From this word on, the student said `spoken` instead.
+// From this word on, the student said `spoken` instead. If they added words to the end of a verse,
+// it's one more than the last.
 pub data Slip { verse: VerseNumber, word: Int, spoken: Spoken }
 
 pub type Hesitations = List<Hesitation> where it.size <= 300
@@ -22,21 +23,24 @@ pub type Slips = List<Slip> where it.size <= 100
 pub data Recitation { passage: Passage, hesitations: Hesitations = [], slips: Slips = [] }
 pub Recitation is Json
 
-// The verse and word of each hesitation and slip.
-fn Recitation.marks(self) -> List<(VerseNumber, Int)> {
-  @hesitations.map(mark => (mark.verse, mark.word)) + @slips.map(mark => (mark.verse, mark.word))
-}
-
 // Whether this verse was recited, with no mark on it.
 pub fn Recitation.is_clean_at(self, verse: Verse) -> Bool {
-  @passage.has(verse.surah, verse.number) and @marks().all(((marked, _)) => marked != verse.number)
+  @passage.has(verse.surah, verse.number)
+    and @hesitations.all(mark => mark.verse != verse.number)
+    and @slips.all(mark => mark.verse != verse.number)
 }
 
-// Whether the text has the passage, and each mark is on one of its words.
+// Whether the text has the passage, and each mark is in it.
 pub fn Recitation.fits(self, mushaf: Mushaf) -> Bool {
   surah = mushaf.surah(@passage.surah) else return false
-  mushaf.has(@passage) and @marks().all(((verse, word)) => {
-    @passage.has(surah.number, verse) and 1 <= word <= surah.word_count(verse)
+  if not mushaf.has(@passage) { return false }
+
+  hesitations_fit = @hesitations.all(mark => {
+    @passage.has(surah.number, mark.verse) and 1 <= mark.word <= surah.word_count(mark.verse)
+  })
+
+  hesitations_fit and @slips.all(mark => {
+    @passage.has(surah.number, mark.verse) and 1 <= mark.word <= surah.word_count(mark.verse) + 1
   })
 }
 

@@ -22,6 +22,11 @@ test "a repeated verse leads into what follows its twin" {
   expect suspects(sample_text(), (109, 6, 1), "ولا") == ["109:4"]
 }
 
+test "words that are added after a verse's last are traced, even at the end of the text" {
+  text = text_of([["a b", "z"], ["a b c"], ["a b"]])
+  expect suspects(text, (each(1, 3), 1, 3), "c") == ["2:1"]
+}
+
 test "a vocative may be typed as a word of its own" {
   expect suspects(sample_text(), (114, 1, 2), "يا أيها الكافرون") == ["109:1"]
 }

@@ -29,10 +29,13 @@ test "a recitation is of assigned verses, and its marks are on their words" {
     expect class.hear(clean(114, 1, 4)).text_at("error") == "not_assigned"
     expect class.hear(clean(114, 1, 7)).text_at("error") == "not_in_text"
     expect class.hear(clean(2, 1, 1)).text_at("error") == "not_in_text"
-    for (verse, word) in [(4, 1), (1, 5), (1, 0)] {
+    for (verse, word) in [(4, 1), (1, 6), (1, 0)] {
       expect class.hear(hesitating(clean(114, 1, 3), verse, word)).status() == 400
       expect class.hear(slipping(clean(114, 1, 3), verse, word, "قل")).status() == 400
     }
+
+    expect class.hear(hesitating(clean(114, 1, 3), 1, 5)).status() == 400
+    expect class.hear(slipping(clean(114, 1, 3), 1, 5, "قل")).status() == 201
   })
 }
 
