@@ -3,9 +3,9 @@ import error
 import server/http { SignedIn }
 import server/private_rows { Private, Reader }
 import server/saved_state { Tx }
+import ./concordance { IndexedText }
 import ./school { Role, School }
 import ./state { State }
-import ./concordance { IndexedText }
 
 pub type Action = see_school | study | teach | manage
 

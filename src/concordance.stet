@@ -2,7 +2,6 @@
 //
 // A position counts words from the start of the text. A run may cross from one verse to the next,
 // as a reciter does, but not from one surah to the next.
-import arrays
 import server/store
 import ./mushaf { Mushaf }
 import ./passage { Place, Verse }
@@ -144,8 +143,9 @@ fn Concordance.span(self, at: Int, word_count: Int) -> Span {
 // The runs that include some of this verse and are found elsewhere too, longest first. Each is
 // followed as far as the verses on either side.
 pub fn Concordance.repeats(self, verse: Verse) -> List<Repeat> {
-  [low, start, end, high] =
-    arrays.map([-1, 0, 1, 2], step => @start_of(verse.surah, verse.number + step))
+  Verse { surah, number } = verse
+  (start, end) = (@start_of(surah, number), @start_of(surah, number + 1))
+  (low, high) = (@start_of(surah, number - 1), @start_of(surah, number + 2))
   var found = List<Repeat>()
   for here in low..end {
     run = @run_at(here) else break

@@ -10,16 +10,16 @@ import server/members
 import server/private_rows
 import server/saved_state
 import server/saved_state_disk
-import ./routes/accounts
-import ./routes/schools
-import ./state { database }
 import ./access
-import ./routes/text
+import ./routes/accounts
 import ./routes/plans
-import ./routes/sessions
-import ./routes/recitations
 import ./routes/portions
 import ./routes/practice
+import ./routes/recitations
+import ./routes/schools
+import ./routes/sessions
+import ./routes/text
+import ./state { database }
 
 // A stored row can only be read for someone whom access.stet has let in.
 claim never uses private_rows.read_as except [

@@ -3,8 +3,8 @@ import json
 import server/access_test { Customer }
 import server/request_search
 import server/scenarios
-import ./scenes { admit, class_learning, new_class, sign_up, with_server }
 import ./samples { clean, hesitating, sample_text, slipping }
+import ./scenes { admit, class_learning, new_class, sign_up, with_server }
 
 with scenarios
 

@@ -1,10 +1,10 @@
 // What a teacher heard.
 import json { Json }
+import ./concordance { Concordance }
 import ./mushaf { Mushaf }
 import ./passage { Passage, Place, Verse, VerseNumber }
-import ./words
-import ./concordance { Concordance }
 import ./slips { Competitor }
+import ./words
 
 pub type Spoken = Text
   where it.size <= 1_000 and 1 <= words.split(it).size <= 30,

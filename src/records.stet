@@ -2,12 +2,12 @@
 import error
 import server/private_rows { Private }
 import ./access { Student }
+import ./confusions { Confusion }
+import ./joins { Join, SurahJoins }
 import ./plan { Plan }
-import ./state { State }
 import ./portion { Portion }
 import ./recitation { Record }
-import ./joins { Join, SurahJoins }
-import ./confusions { Confusion }
+import ./state { State }
 
 pub fn find_plan(state: State, student: Student) -> Plan? {
   student.open(try state.plans.get(student.key()))

@@ -2,8 +2,8 @@
 import json
 import server/scenarios { Reply, TestClient, anonymous, as_user }
 import ./main
-import ./samples { sample_text, verses }
 import ./recitation { Recitation }
+import ./samples { sample_text, verses }
 
 pub fn with_server(scene: fn()) { scenarios.run(main.main, scene) }
 

@@ -2,13 +2,13 @@
 import server/private_rows { Private }
 import server/saved_state { Tx }
 import server/store
-import ./school { Role, School }
 import ./concordance { IndexedText }
+import ./confusions { Confusion }
+import ./joins { SurahJoins }
 import ./plan { Plan }
 import ./portion { Portion }
 import ./recitation { Record }
-import ./joins { SurahJoins }
-import ./confusions { Confusion }
+import ./school { Role, School }
 
 const max_schools_per_member = 20
 const max_people_per_school = 10_000
@@ -126,14 +126,17 @@ pub State is saved_state.Stored {
 
     tx.guard_rule("a new portion doesn't replace another", none_replaced)
 
-    teacher_drills = joins.all_changes(before.joins, ((school, student, _), _, _) => {
+    teacher_joins = joins.all_changes(before.joins, ((school, student, _), _, _) => {
       before.is_teacher_of(tx.user_id, school, student)
     })
-      and confusions.all_changes(before.confusions, ((school, student, _), _, _) => {
-        before.is_teacher_of(tx.user_id, school, student)
-      })
 
-    tx.guard_rule("only a teacher changes what a student has to practice", teacher_drills)
+    tx.guard_rule("only a teacher changes a student's joins", teacher_joins)
+
+    teacher_pairs = confusions.all_changes(before.confusions, ((school, student, _), _, _) => {
+      before.is_teacher_of(tx.user_id, school, student)
+    })
+
+    tx.guard_rule("only a teacher changes a student's confusions", teacher_pairs)
 
     confusions_fit = confusions.all_changes(before.confusions, ((school, student, _), _, _) => {
       confusions.count_under((school, student)) <= max_confusions_per_student

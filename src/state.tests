@@ -1,9 +1,9 @@
 // These tests break each rule in `State.rules` on purpose. The routes never do, so nothing else
 // would notice if a rule were weakened.
+import ./passage { Verse }
 import ./plan { Standard }
 import ./portion { Approval, Stage }
 import ./samples { clean, date, sample_text, verses }
-import ./passage { Verse }
 
 // Returns whether the rules let a member make this edit, in a school that has one person in each
 // role, who is named after it.

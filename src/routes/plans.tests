@@ -1,8 +1,8 @@
 import json
 import server/scenarios
+import ../mushaf
 import ../samples { clean, sample_text }
 import ../scenes { admit, class_learning, new_class, with_server }
-import ../mushaf
 
 with scenarios
 

@@ -4,11 +4,11 @@ import json { Json }
 import server/http { Request, Response, SignedIn }
 import server/verbs { Verbs }
 import ../access
+import ../confusions { Confusion }
 import ../joins { Join }
 import ../passage { Passage }
 import ../records
 import ../state { database }
-import ../confusions { Confusion }
 
 pub fn add_routes(edit router: http.Router<Text>) {
   router.read("GET /schools/:school/students/:id/joins", list_joins)

@@ -5,14 +5,14 @@ import time { Date }
 import server/http { Created, Reply, Request, Response, SignedIn }
 import server/verbs { Verbs }
 import ../access { Student }
+import ../confusions
+import ../mushaf { Mushaf }
 import ../passage { Passage }
+import ../portion
 import ../recitation { Hesitation, Recitation, Record, TracedSlip }
 import ../records
-import ../state { State, database }
 import ../session
-import ../mushaf { Mushaf }
-import ../portion
-import ../confusions
+import ../state { State, database }
 
 pub fn add_routes(edit router: http.Router<Text>) {
   router.with(http.Options { max_body: 1_000_000 }, group => {

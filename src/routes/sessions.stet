@@ -5,14 +5,14 @@ import time { Date }
 import server/http { Request, Response, SignedIn }
 import server/verbs { Verbs }
 import ../access { InSchool, Student }
+import ../confusions { Confusion }
+import ../joins
 import ../mushaf { Mushaf, Quote }
+import ../passage { Passage }
+import ../portion { Portion }
 import ../records
 import ../session
 import ../state { State, database }
-import ../passage { Passage }
-import ../portion { Portion }
-import ../joins
-import ../confusions { Confusion }
 
 pub fn add_routes(edit router: http.Router<Text>) {
   router.write("POST /schools/:school/students/:id/session", begin)

@@ -5,10 +5,10 @@ import server/http { Request, Response, SignedIn }
 import server/private_rows { Private }
 import server/verbs { Verbs }
 import ../access
+import ../concordance { IndexedText, Repeat }
 import ../mushaf { Mushaf, Quote }
 import ../passage { Passage, SurahNumber, Verse, VerseNumber }
 import ../state { database }
-import ../concordance { IndexedText, Repeat }
 
 pub fn add_routes(edit router: http.Router<Text>) {
   // The whole Quran takes about 4 MB if its JSON escapes every letter.
