@@ -4,12 +4,30 @@
 - **Is the head of a school a teacher?** Taken as yes: a head teacher may do all that a teacher may.
 - **Does a secure portion stop being secure when it's recited badly?** Taken as no, since that mark is the teacher's. It comes back every day until it's recited well, but holds back no new material unless a teacher takes the mark away.
 - **What if a student slips into a verse that they haven't learned?** It's shown beside their own for comparison, but they aren't asked to recite it, since that would be new material.
+- **How long are records kept?** For good. Someone who's dismissed loses access at once, and a student's records come back if they're admitted again. Nothing deletes an account, a school or a recitation.
+- **Who may found a school?** Anyone who signs up. A server for one school may want that closed.
 
 ## Rules that must always hold
 1. Our text comes back exactly as we entered it, with every mark.
 2. A passage that I'm assigned is whole verses of our text, one after another, and no verse is in two of my portions.
 3. I'm given nothing new while one of my recent portions is below my teacher's standard.
 4. Only a teacher of my school can mark my portion as secure, or say how I recited.
-5. The passage that I'm said to have slipped into really has the words that I spoke, and I practice it beside the one that I meant.
+5. The passage that I'm said to have slipped into really has most of the words that I spoke, and I practice it beside the one that I meant.
 6. A join that I stumble on stays in my practice until I get it right, however well I know its two verses.
 7. Only I and my school's teachers see my records.
+
+## Other rules
+- Every teacher of a school may teach all of its students. A person has one role in a school, and a head can't change their own.
+- A day runs from midnight to midnight in the school's time zone.
+- A text may have only some surahs. Once any student has a plan, a replacement may change wording and add surahs, but can't drop one or change its number of verses.
+- A passage stays within one surah, and there's no join between two surahs. A basmala is only part of the text if the school puts it in a verse.
+- A new portion is the first unassigned verses of the course: as many as fit in `new_words`, and at least one. Changing `surahs` or `new_words` withdraws one that hasn't been heard.
+- A portion is new until a teacher hears some of it, and then recent, and in every session, until a teacher secures it. It can only be secured while it meets the standard.
+- A recitation may be of any assigned verses. Each mark counts against the portion that has its verse. Hearing part of a portion can fail it, but can't pass it. The latest hearing counts, against the standard as it is now.
+- The older review starts at the secure portion that has gone longest unheard, and goes on through the text for `older_words`, or at least one portion. It moves on the day after a teacher has heard it.
+- A competitor has more than half of the spoken words, in order, and fits them better than the right words do. One word is enough only if the word before it is shared too. Vowel marks aren't compared, so a slip in a vowel alone has no competitor, though it counts as a slip.
+- Of the verses that have the most spoken words, the likeliest shares up to three words before the slip. Ties go to one that the student has learned, then to a longer shared phrase, closer spelling and nearness. If the student's own verse does as well, there's no competitor. Only the likeliest is paired.
+- A mark on a verse's first word is also a stumble at the join, if the verse before it was recited too.
+- A join, or each verse of a pair, is practiced until it's been clean on three later days. Another stumble there, or slip between the two, starts it over. A paired verse is recited from the verse before, if that's learned. If too many are due, those that went wrong most often come first.
+- Sizes: a text has at most 8 MB of JSON and 120,000 words, a surah 300 verses, and a verse 300 words. A recitation has at most 300 hesitations and 100 slips, each of 30 words. A day has at most 100 pairs and 100 joins.
+- Quotas: 20 schools for a person, 10,000 people in a school, and 200,000 recitations and 10,000 confusions for a student.

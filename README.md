@@ -1,3 +1,93 @@
 # Quran Memorization Review
 
-An HTTP service that plans daily recitation. SPEC.md describes it, and NOTES.md has its rules.
+An HTTP service for schools. It plans each student's daily recitation in continuous passages: a new portion, the recent ones, and a turn of the older ones. From the words that a teacher hears at a slip, it finds the similar passage that the student strayed into, and pairs the two for practice. The joins between verses have records and practice of their own.
+
+It comes with no text, since each school supplies its own. NOTES.md has the rules in detail.
+
+## Running it
+    stet build && tmp/main
+
+It listens on `HOST` and `PORT` (127.0.0.1:8080), and keeps its data in the folder `DATA` (data/). To deploy it, put it behind HTTPS and set `HOSTS` to its names.
+
+## A first lesson
+```sh
+call() { curl -s -X "$2" "127.0.0.1:8080$3" ${1:+--oauth2-bearer "$1"} ${4:+--json "$4"}; echo; }
+field() { python3 -c "import json, sys; print(json.load(sys.stdin)['$1'])"; }
+
+# A teacher founds a school, and admits a student who applies to it.
+teacher=$(call "" POST /join '{"name":"maryam","password":"a long password"}' | field token)
+joined=$(call "" POST /join '{"name":"yusuf","password":"another password"}')
+student=$(echo "$joined" | field token) id=$(echo "$joined" | field id)
+school=/schools/$(call $teacher POST /schools '{"name":"An-Nur","time_zone":"Africa/Cairo"}' | field id)
+call $student POST $school/applications
+call $teacher PUT $school/people/$id '{"role":"student"}'
+
+# The text is cut short here, to keep the example small.
+call $teacher PUT $school/text '{"edition":"Example","surahs":[
+  {"number":113,"name":"الفلق","verses":["قُلْ أَعُوذُ بِرَبِّ ٱلْفَلَقِ","مِن شَرِّ مَا خَلَقَ"]},
+  {"number":114,"name":"الناس","verses":["قُلْ أَعُوذُ بِرَبِّ ٱلنَّاسِ","مَلِكِ ٱلنَّاسِ"]}]}'
+call $teacher PUT $school/students/$id/plan '{"surahs":[114,113],"standard":{"max_slips":0,"max_hesitations":1}}'
+
+# The student is assigned 114:1-2. He slips into 113:1, and hesitates between the verses.
+call $student POST $school/students/$id/session
+call $teacher POST $school/students/$id/recitations '{"passage":{"surah":114,"first":1,"last":2},
+  "slips":[{"verse":1,"word":4,"spoken":"الفلق"}],"hesitations":[{"verse":2,"word":1}]}'
+
+# Now new material waits, and he has a pair and a join to practice.
+call $student GET $school/students/$id/session
+```
+
+## Routes
+Bodies are JSON, and callers send a bearer token. A failure is `{"error": CODE, "message": …}`. To retry a write safely, send an `idempotency-key` header. A *passage* is `{"surah", "first", "last"}`, in verses.
+
+| Route | Who | What |
+|-|-|-|
+| `POST /join`, `POST /login` | anyone | `{name, password}` gives an `id` and a `token` |
+| `POST /logout`, `POST /password` | signed in | The second takes `{old_password, new_password}` |
+| `POST /schools`, `GET /schools` | signed in | Found a school with `{name, time_zone}`, as its head, or list yours |
+| `GET /healthz` | anyone | Whether it's up |
+
+Under `/schools/:school`, where a head may do all that a teacher may:
+
+| Route | Who | What |
+|-|-|-|
+| `POST /applications` | signed in | Ask to join |
+| `GET /people` | teacher | Everyone's id, name and role |
+| `PUT`, `DELETE /people/:person` | head | Set `{role}` to `applicant`, `student`, `teacher` or `head`, or dismiss them |
+| `PUT /text` | head | Supply or correct the whole text |
+| `GET /text`, `GET /text/:surah?first=&last=` | student, teacher | All of it, or a passage |
+| `GET /text/:surah/:verse/repeats?skip=` | student, teacher | The verse's runs of three or more words that are found elsewhere, longest first, 100 at a time |
+
+Under `/schools/:school/students/:id`, where the student and the teachers may read, and only teachers may write, apart from `POST /session`:
+
+| Route | What |
+|-|-|
+| `PUT`, `GET /plan` | `surahs` to learn, in order, and the `standard` for one portion. It may also set `new_words` in a portion (60), and each day's `older_words` (650), `max_pairs` (5) and `max_joins` (10) |
+| `POST`, `GET /session` | Today's `new`, `recent`, `older`, `pairs` and `joins`, with their text. `waiting_for` lists the portions that hold back new material. POST first assigns a new portion, if one is due |
+| `POST /recitations` | A `passage`, with its `hesitations` (`{verse, word}`) and `slips` (`{verse, word, spoken}`). Each slip in the reply has up to three `competitors`, likeliest first |
+| `GET /recitations?from=&limit=` | The history, latest first. Pass a page's `next` as `from` |
+| `GET /portions` | Each portion's stage, and how it last went |
+| `POST /portions` | Vouch for a `{passage}` that the student knew already, as secure portions |
+| `PUT`, `DELETE /portions/:surah/:first/secure` | Mark the portion that begins at this verse as secure, or take the mark away |
+| `GET /joins` | Each join that has been heard |
+| `GET /confusions`, `DELETE /confusions/:confusion` | Each pair of confused verses, or dismiss one that's wrong |
+
+**Marking a slip.** A verse's words are what spaces separate, numbered from 1, not counting pause signs, numbers or ornaments that stand alone. `word` is the first one that went wrong, or one past the last if the student ran on. `spoken` is what they said from there, in Uthmani or modern spelling, with or without marks.
+
+## How far it's checked
+**Proved for every route:** only a teacher of the student's school can secure or grade a portion, set a plan or add to a history, and nobody can rewrite a history. Only a head can change the text, or someone else's role.
+
+**Proved of the functions that decide.** That the routes give them the right rows, and send and save their answers, is only tested.
+- A quoted passage has exactly the stored verses, byte for byte.
+- A new portion is whole verses of the text, and shares none with the student's other portions.
+- No new portion is assigned, shown or heard while a recent one is below the standard. Otherwise one is assigned, unless the last is unheard, the day has had one, or the course is finished.
+- A recitation with too many marks on a portion puts it below the standard. Otherwise it brings the portion up to the standard if it covers all of it, and only then.
+- A pair asks only for verses of the learned portions. Picking those portions out is only tested.
+- A stumble at a join sets three days of practice, and no recitation takes off more than one.
+
+**Checked on every write:** only a teacher changes joins and confusions, a student's new portion replaces no other, and the quotas hold.
+
+**Only tested:** that the text survives JSON and the disk unchanged, finding repeats and competing passages, the turns of older portions, counting days of practice, keeping schools and classmates apart, and surviving crashes and retries. The tests use five short surahs, and made-up text of the largest size. It hasn't been tried on a complete Quran, so some Uthmani spellings may not match what a teacher types.
+
+## The code
+src/routes/ has the handlers, src/access.stet says who may do what, and src/state.stet has the tables and their rules. The deciding is done by pure functions: start at src/session.stet for the planning, and src/slips.stet for the tracing.

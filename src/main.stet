@@ -1,4 +1,13 @@
 // Starts the server. Its settings are HOST, PORT, HOSTS and DATA.
+//
+// What enforces each rule in NOTES.md:
+// 1. Exact text: only `Mushaf.quote` makes a Quote, and comparing uses a separate Concordance.
+// 2. Whole verses: the type Passage, and the claims in course.stet.
+// 3. New material waits: the claims in session.stet, and on `Portion.hear` and `Side.to_recite`.
+// 4. Only a teacher secures or grades: `State.rules`, for every route.
+// 5. The competing passage: slips.tests and routes/practice.tests.
+// 6. Weak joins: the claim on `Join.hear`, and routes/practice.tests.
+// 7. Private records: the claim below, those in access.stet, and main.tests.
 
 import cores
 import settings
