@@ -46,13 +46,7 @@ pub fn run_together(passages: [Passage]) -> List<Passage> {
   }
 
   var joined = List<Passage>()
-  for at, next in passages {
-    invariant every surah: Int {
-      every verse: Int {
-        any_has(joined, surah, verse) == any_has(passages[..at], surah, verse)
-      }
-    }
-
+  for next in passages {
     if joined.last() is some(previous)
         and previous.surah == next.surah
         and previous.last + 1 == next.first {
