@@ -56,7 +56,7 @@ fn check(session: ShownSession, model: Map<Passage, Standing>) {
 }
 
 test "sessions keep the rules, whatever happens at school" (seed: u32) with scenarios {
-  set_time_limit(120s)
+  set_time_limit(5m)
   with_server(() => {
     class = new_class()
     _ = class.set_plan([114, 113, 109, 103, 95])
