@@ -66,7 +66,7 @@ Under `/schools/:school/students/:id`, where the student and the teachers may re
 | `POST`, `GET /session` | Today's `new`, `recent`, `older`, `pairs` and `joins`, with their text. `waiting_for` lists the portions that hold back new material. POST first assigns a new portion, if one is due |
 | `POST /recitations` | A `passage`, with its `hesitations` (`{verse, word}`) and `slips` (`{verse, word, spoken}`). Each slip in the reply has up to three `competitors`, likeliest first |
 | `GET /recitations?from=&limit=` | The history, latest first. Pass a page's `next` as `from` |
-| `GET /portions` | Each portion's stage, and how it last went |
+| `GET /portions` | Each portion's stage, and how it last went. Its `later_parts` has the most marks in any part that's been heard since |
 | `POST /portions` | Vouch for a `{passage}` that the student knew already, as secure portions |
 | `PUT`, `DELETE /portions/:surah/:first/secure` | Mark the portion that begins at this verse as secure, or take the mark away |
 | `GET /joins` | Each join that has been heard |

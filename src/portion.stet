@@ -10,8 +10,19 @@ pub data Approval { teacher: Text, on: Date }
 // A portion is new until a teacher has heard some of it, and then recent until one secures it.
 pub type Stage = new | recent | secure(Approval)
 
+pub data Marks { slips: Size = 0, hesitations: Size = 0 }
+
 // How a portion went in one recitation.
-pub data Hearing { on: Date, is_whole: Bool, slips: Size, hesitations: Size }
+pub data Hearing {
+  on: Date,
+  is_whole: Bool,
+  slips: Size,
+  hesitations: Size,
+
+  // The most in any later recitation of only a part. Those were within the standard at the time,
+  // and are kept in case it's raised.
+  later_parts: Marks = Marks {},
+}
 
 pub data Portion {
   passage: Passage,
@@ -22,7 +33,8 @@ pub data Portion {
 }
 
 fn Hearing.is_within(self, standard: Standard) -> Bool {
-  @slips <= standard.max_slips and @hesitations <= standard.max_hesitations
+  max(@slips, @later_parts.slips) <= standard.max_slips
+    and max(@hesitations, @later_parts.hesitations) <= standard.max_hesitations
 }
 
 pub fn Hearing.passes(self, standard: Standard) -> Bool { @is_whole and @is_within(standard) }
@@ -37,6 +49,12 @@ pub fn Portion.heard_before(self, today: Date) -> Hearing? {
   if @latest?.on == today { @earlier } else { @latest }
 }
 
+spec fn is_good_enough(recitation: Recitation, part: Passage, standard: Standard) -> Bool {
+  recitation.slips.count(slip => part.first <= slip.verse <= part.last) <= standard.max_slips
+    and recitation.hesitations.count(mark => part.first <= mark.verse <= part.last)
+      <= standard.max_hesitations
+}
+
 // Hearing part of a portion can bring it below the standard, but can't bring it up to it.
 pub fn Portion.hear(edit self, recitation: Recitation, standard: Standard, today: Date) {
   require recitation.passage.overlaps(@passage)
@@ -44,11 +62,16 @@ pub fn Portion.hear(edit self, recitation: Recitation, standard: Standard, today
   claim @passage == old @passage
   claim @stage == if old @stage == :new { Stage.recent } else { old @stage }
   claim @meets(standard)
-    == (recitation.slips.count(slip => @passage.first <= slip.verse <= @passage.last)
-        <= standard.max_slips
-      and recitation.hesitations.count(mark => @passage.first <= mark.verse <= @passage.last)
-        <= standard.max_hesitations
+    == (is_good_enough(recitation, @passage, standard)
       and (recitation.passage.contains(@passage) or (old self).meets(standard)))
+
+  // Whatever the standard is changed to, no marks are overlooked until the whole is heard again.
+  claim every later: Standard {
+    if @meets(later) {
+      is_good_enough(recitation, @passage, later)
+        and (recitation.passage.contains(@passage) or (old self).meets(later))
+    }
+  }
 
   Passage { first, last, .. } = @passage
   hearing = Hearing {
@@ -59,9 +82,15 @@ pub fn Portion.hear(edit self, recitation: Recitation, standard: Standard, today
   }
 
   if @stage == :new { @stage = :recent }
-  if not hearing.is_whole and hearing.is_within(standard) { return }
-  @earlier = @heard_before(today)
-  @latest = hearing
+  if hearing.is_whole or not hearing.is_within(standard) {
+    @earlier = @heard_before(today)
+    @latest = hearing
+  } else if edit @latest is some(latest) {
+    latest.later_parts = Marks {
+      slips: max(latest.later_parts.slips, hearing.slips),
+      hesitations: max(latest.later_parts.hesitations, hearing.hesitations),
+    }
+  }
 }
 
 // What the student may be asked to recite, even while new material waits.

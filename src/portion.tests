@@ -27,3 +27,16 @@ test "part of a portion can fail it, but can't pass it" {
   expect passes_after([clean(95, 3, 5), part])
   expect not passes_after([clean(95, 3, 5), slipping(part, 4, 1, "x"), part])
 }
+
+test "a raised standard applies to a part that was heard after the whole" {
+  lenient = Standard { max_slips: 1, max_hesitations: 2 }
+  part = clean(95, 4, 4)
+  marked = each(slipping(part, 4, 1, "x"), hesitating(hesitating(part, 4, 1), 4, 2))
+
+  var portion = Portion { passage: verses(95, 3, 5), assigned_on: date(0) }
+  for recited in [clean(95, 3, 5), marked, part] { portion.hear(recited, lenient, date(0)) }
+  expect portion.meets(lenient) and not portion.meets(strict)
+
+  portion.hear(clean(95, 3, 5), strict, date(0))
+  expect portion.meets(strict)
+}

@@ -8,7 +8,7 @@ import ./portion { Portion }
 import ./rotation
 
 // Rule 3, in its own words: each recent portion was last heard whole, with no more slips and
-// hesitations than the teacher allows.
+// hesitations than the teacher allows, either then or in a part of it since.
 spec fn is_ready_for_new(portions: [Portion], standard: Standard) -> Bool {
   every portion in portions {
     if portion.stage is :recent {
@@ -16,6 +16,8 @@ spec fn is_ready_for_new(portions: [Portion], standard: Standard) -> Bool {
         and heard.is_whole
         and heard.slips <= standard.max_slips
         and heard.hesitations <= standard.max_hesitations
+        and heard.later_parts.slips <= standard.max_slips
+        and heard.later_parts.hesitations <= standard.max_hesitations
     }
   }
 }
