@@ -3,11 +3,24 @@ import ./mushaf { Mushaf, Surah }
 import ./passage { Passage, VerseNumber }
 import ./plan { Plan }
 
+spec fn is_all_taken(mushaf: Mushaf, number: Int, taken: [Passage]) -> Bool {
+  mushaf.surah(number) is some(surah) and every verse in 1..surah.verses.size + 1 {
+    any known in taken { known.has(number, verse) }
+  }
+}
+
 pub spec fn is_finished(mushaf: Mushaf, plan: Plan, taken: [Passage]) -> Bool {
-  every number in plan.surahs {
-    mushaf.surah(number) is some(surah) and every verse in 1..surah.verses.size + 1 {
-      any known in taken { known.has(number, verse) }
-    }
+  every number in plan.surahs { is_all_taken(mushaf, number, taken) }
+}
+
+// Whether a passage is in the course, and every verse that comes before it there is taken.
+pub spec fn comes_next(next: Passage, mushaf: Mushaf, plan: Plan, taken: [Passage]) -> Bool {
+  any at, number in plan.surahs {
+    number == next.surah
+      and (every earlier in plan.surahs[..at] { is_all_taken(mushaf, earlier, taken) })
+      and every verse in 1..next.first {
+        any known in taken { known.has(number, verse) }
+      }
   }
 }
 
@@ -18,6 +31,7 @@ pub fn next_passage(mushaf: Mushaf, plan: Plan, taken: [Passage]) -> Passage? {
     every other in taken { not next.overlaps(other) }
   }
 
+  claim if result is some(next) { comes_next(next, mushaf, plan, taken) }
   claim if result is none { is_finished(mushaf, plan, taken) }
 
   for number in plan.surahs {

@@ -18,11 +18,14 @@ pub fn Passage.has(self, surah: Int, verse: Int) -> Bool {
 }
 
 pub fn Passage.contains(self, other: Passage) -> Bool {
+  claim result == (@has(other.surah, other.first) and @has(other.surah, other.last))
+
   @surah == other.surah and @first <= other.first and other.last <= @last
 }
 
 pub fn Passage.overlaps(self, other: Passage) -> Bool {
   claim result or every verse: Int { not (@has(@surah, verse) and other.has(@surah, verse)) }
+  claim if result { @has(other.surah, other.first) or other.has(@surah, @first) }
 
   @surah == other.surah and @first <= other.last and other.first <= @last
 }

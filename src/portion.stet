@@ -95,5 +95,13 @@ pub fn Portion.hear(edit self, recitation: Recitation, standard: Standard, today
 
 // What the student may be asked to recite, even while new material waits.
 pub fn learned(portions: [Portion]) -> List<Passage> {
+  claim every surah: Int {
+    every verse: Int {
+      passage.any_has(result, surah, verse) == any portion in portions {
+        portion.stage is :recent | :secure(_) and portion.passage.has(surah, verse)
+      }
+    }
+  }
+
   portions.filter(portion => portion.stage != :new).map(portion => portion.passage)
 }

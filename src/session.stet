@@ -11,20 +11,27 @@ import ./rotation
 // hesitations than the teacher allows, either then or in a part of it since.
 spec fn is_ready_for_new(portions: [Portion], standard: Standard) -> Bool {
   every portion in portions {
-    if portion.stage is :recent {
-      portion.latest is some(heard)
-        and heard.is_whole
-        and heard.slips <= standard.max_slips
-        and heard.hesitations <= standard.max_hesitations
-        and heard.later_parts.slips <= standard.max_slips
-        and heard.later_parts.hesitations <= standard.max_hesitations
-    }
+    if portion.stage is :recent { is_up_to(standard, portion) }
   }
+}
+
+spec fn is_up_to(standard: Standard, portion: Portion) -> Bool {
+  portion.latest is some(heard)
+    and heard.is_whole
+    and heard.slips <= standard.max_slips
+    and heard.hesitations <= standard.max_hesitations
+    and heard.later_parts.slips <= standard.max_slips
+    and heard.later_parts.hesitations <= standard.max_hesitations
 }
 
 // The recent portions that new material is waiting for.
 pub fn holding_back(portions: [Portion], standard: Standard) -> List<Passage> {
   claim result.is_empty() == is_ready_for_new(portions, standard)
+  claim every part: Passage {
+    result.has(part) == any portion in portions {
+      portion.passage == part and portion.stage is :recent and not is_up_to(standard, portion)
+    }
+  }
 
   portions
     .filter(portion => portion.stage == :recent and not portion.meets(standard))
@@ -40,8 +47,15 @@ pub fn next_portion(mushaf: Mushaf, plan: Plan, portions: [Portion], today: Date
   }
 
   claim if result is some(next) {
+    next.assigned_on == today
+      and course.comes_next(next.passage, mushaf, plan, portions.map(portion => portion.passage))
+  }
+
+  claim if result is some(next) {
     every other in portions {
-      other.stage != :new and not next.passage.overlaps(other.passage)
+      other.stage != :new
+        and other.assigned_on != today
+        and not next.passage.overlaps(other.passage)
     }
   }
 
@@ -59,12 +73,25 @@ pub fn next_portion(mushaf: Mushaf, plan: Plan, portions: [Portion], today: Date
 
 pub type Refusal = not_assigned | new_material_waits
 
+spec fn is_assigned(portions: [Portion], recited: Passage) -> Bool {
+  every verse in Int(recited.first)..recited.last + 1 {
+    any portion in portions { portion.passage.has(recited.surah, verse) }
+  }
+}
+
 // Why a teacher can't hear this passage now, if they can't.
 pub fn refusal(portions: [Portion], standard: Standard, recited: Passage) -> Refusal? {
   claim if result is none and not is_ready_for_new(portions, standard) {
     every portion in portions {
       not (portion.stage == :new and recited.overlaps(portion.passage))
     }
+  }
+
+  // Nothing else is refused, so a student can always recite the portion that's holding them back.
+  claim (result == :not_assigned) == not is_assigned(portions, recited)
+  claim if result == :new_material_waits {
+    not is_ready_for_new(portions, standard)
+      and any portion in portions { portion.stage == :new and recited.overlaps(portion.passage) }
   }
 
   if not passage.cover(portions.map(portion => portion.passage), recited) { return :not_assigned }
@@ -89,6 +116,31 @@ pub fn build(mushaf: Mushaf, plan: Plan, portions: [Portion], today: Date) -> Se
   claim (result.new is not none)
     == (is_ready_for_new(portions, plan.standard)
       and portions.any(portion => portion.stage == :new))
+
+  claim if result.new is some(new) {
+    any portion in portions { portion.stage == :new and portion.passage == new }
+  }
+
+  claim result.waiting_for == holding_back(portions, plan.standard)
+
+  // It has every recent verse, and no new one slips in as review.
+  claim every surah: Int {
+    every verse: Int {
+      passage.any_has(result.recent, surah, verse) == any portion in portions {
+        portion.stage is :recent and portion.passage.has(surah, verse)
+      }
+    }
+  }
+
+  claim every surah: Int {
+    every verse: Int {
+      if passage.any_has(result.older, surah, verse) {
+        any portion in portions {
+          portion.stage is :secure(_) and portion.passage.has(surah, verse)
+        }
+      }
+    }
+  }
 
   waiting_for = holding_back(portions, plan.standard)
   new = portions.first_where(portion => portion.stage == :new)?.passage
