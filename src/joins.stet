@@ -1,6 +1,7 @@
 // A join is the step from the end of one verse to the first word of the next. A student can know
 // both verses and still not know that one follows the other, so each join has a record of its own.
 import time { Date }
+import server/store
 import ./drill { Drill }
 import ./passage { Passage }
 import ./recitation { Recitation }
@@ -16,17 +17,30 @@ pub data Join {
 
 pub fn Join.clean_days_left(self) -> Size { @drill?.clean_days_left else 0 }
 
+spec fn stumbles_into(verse: Int, recitation: Recitation) -> Bool {
+  recitation.slips.any(mark => mark.verse == verse and mark.word == 1)
+    or recitation.hesitations.any(mark => mark.verse == verse and mark.word == 1)
+}
+
+// Rule 6, in its own words: a stumble sets three days of practice, and each later day on which the
+// join is clean takes off one.
+spec fn is_drilled(was: Drill?, now: Drill?, has_stumbled: Bool, today: Date) -> Bool {
+  if has_stumbled {
+    now is some(set) and set.clean_days_left == 3 and set.counted_through == today
+  } else if was is some(owed) and owed.clean_days_left > 0 and today > owed.counted_through {
+    now is some(left)
+      and left.clean_days_left == owed.clean_days_left - 1
+      and left.counted_through == today
+  } else {
+    now == was
+  }
+}
+
 fn Join.hear(edit self, recitation: Recitation, today: Date) {
   require recitation.passage.contains(@verses)
 
-  spec stumbled = recitation.slips.any(mark => mark.verse == (old @verses).last and mark.word == 1)
-    or recitation.hesitations.any(mark => mark.verse == (old @verses).last and mark.word == 1)
-
-  claim if stumbled {
-    @clean_days_left() == 3
-  } else {
-    0 <= (old self).clean_days_left() - @clean_days_left() <= 1
-  }
+  claim @verses == old @verses and @times_heard == old @times_heard + 1
+  claim is_drilled(old @drill, @drill, stumbles_into(@verses.last, recitation), today)
 
   entered = @verses.last
   hesitations = recitation.hesitations.count(mark => mark.verse == entered and mark.word == 1)
@@ -42,10 +56,31 @@ fn Join.hear(edit self, recitation: Recitation, today: Date) {
 }
 
 // The joins that have been heard in one surah, by the first of their verses.
-pub data SurahJoins { by_verse: Map<Int, Join> = Map() }
+pub type SurahJoins { pub readonly by_verse: Map<Int, Join> = Map() }
+  claim every first, join in @by_verse { join.verses.first == first }
+
+pub SurahJoins is store.Row
+pub SurahJoins is Equal
+
+pub fn SurahJoins.new() -> SurahJoins { SurahJoins {} }
 
 // Only a recitation that has both of a join's verses crosses it.
 pub fn SurahJoins.hear(edit self, recitation: Recitation, today: Date) {
+  claim every first: Int {
+    if recitation.passage.first <= first < recitation.passage.last {
+      @by_verse.get(first) is some(join)
+        and join.verses.has(recitation.passage.surah, first)
+        and is_drilled(
+          (old @by_verse).get(first)?.drill,
+          join.drill,
+          stumbles_into(first + 1, recitation),
+          today,
+        )
+    } else {
+      @by_verse.get(first) == (old @by_verse).get(first)
+    }
+  }
+
   recited = recitation.passage
   for first in recited.first..recited.last {
     verses = Passage { surah: recited.surah, first, last: first + 1 }
@@ -54,11 +89,27 @@ pub fn SurahJoins.hear(edit self, recitation: Recitation, today: Date) {
 }
 
 pub fn SurahJoins.in_order(self) -> List<Join> {
+  claim every _, join in @by_verse { result.has(join) }
+
   @by_verse.values().sorted_by(join => join.verses.first)
 }
 
+spec fn Join.is_weak(self) -> Bool { @drill is some(owed) and owed.clean_days_left > 0 }
+
 // The joins to practice, starting with those that have gone wrong most often.
 pub fn due(joins: [Join], at_most: Size) -> List<Join> {
+  claim result.size <= at_most
+  claim every join in result { joins.has(join) and join.is_weak() }
+
+  // A weak join is only left out if the day is full of others that have gone wrong as often.
+  claim every join in joins {
+    if join.is_weak() and not result.has(join) {
+      result.size == at_most and every other in result {
+        other.hesitations + other.slips >= join.hesitations + join.slips
+      }
+    }
+  }
+
   joins
     .filter(join => join.clean_days_left() > 0)
     .sorted_by(join => -(join.hesitations + join.slips))

@@ -52,7 +52,7 @@ pub fn all_joins(state: State, student: Student) -> List<Join> {
 }
 
 pub fn joins_in(state: State, student: Student, surah: Int) -> SurahJoins {
-  row = state.joins.get((student.school, student.id, surah)) else return SurahJoins {}
+  row = state.joins.get((student.school, student.id, surah)) else return SurahJoins()
   student.open(row)
 }
 

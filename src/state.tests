@@ -77,7 +77,7 @@ test "a student can begin a new portion, but not in place of another" {
 
 test "only a teacher changes what a student has to practice" {
   by = each("student", "teacher")
-  none_heard = Private("student", SurahJoins {})
+  none_heard = Private("student", SurahJoins())
   expect is_allowed(by, state => state.joins.put(("nur", "student", 114), none_heard))
     == (by == "teacher")
 
