@@ -69,8 +69,16 @@ fn number_for(edit numbers: Map<Text, Size>, form: Str) -> Size {
   numbers.get_or_insert(form, next)
 }
 
+// The word at one position, if it's in the same surah as another.
+pub spec fn Concordance.word_in_surah(self, at: Int, other: Int) -> Word? {
+  if not (0 <= at < @words.size and 0 <= other < @words.size) { return none }
+  if @words[at].place.surah == @words[other].place.surah { @words[at] } else { none }
+}
+
 // The word that's `offset` words on from a position, unless that's outside its surah.
 pub fn Concordance.word_near(self, at: Int, offset: Int) -> Word? {
+  claim result == @word_in_surah(at + offset, at)
+
   word = try @words.get(at + offset)
   if word.place.surah == @words[at].place.surah { word } else { none }
 }

@@ -19,6 +19,24 @@ Fit is Ordered
 
 data Candidate { start: Int, fit: Fit, lead_in: Int, place: Place }
 
+// How many of the spoken words the text has, each in its turn, from this position on.
+spec fn words_found(index: Concordance, heard: [HeardWord], start: Int) -> Int {
+  range_list(0, heard.size).count(offset => {
+    index.word_in_surah(start + offset, start) is some(word)
+      and heard[offset].skeleton == word.skeleton
+  })
+}
+
+// Rule 5, in its own words: more than half of the spoken words are in the text from this position
+// on, and one of those is at `place`.
+spec fn has_most_words(index: Concordance, heard: [HeardWord], start: Int, place: Place) -> Bool {
+  2 * words_found(index, heard, start) > heard.size and any offset, spoken in heard {
+    index.word_in_surah(start + offset, start) is some(word)
+      and word.place == place
+      and spoken.skeleton == word.skeleton
+  }
+}
+
 // The verses that a slip at `place` may have come from, likeliest first. There are none if the
 // words fit nowhere, or fit the student's own verse as well, as when they skip one of its words.
 pub fn competitors(
@@ -27,6 +45,14 @@ pub fn competitors(
   spoken: Str,
   learned: [Passage],
 ) -> List<Competitor> {
+  claim every found in result {
+    any start: Int {
+      has_most_words(index, index.recognize(spoken), start, found.place)
+    }
+  }
+
+  claim every found in result { found.place.whole_verse() != place.whole_verse() }
+
   heard = index.recognize(spoken)
   here = index.position_of(place)
   own_fit = fit_at(index, heard, here)
@@ -92,6 +118,8 @@ fn candidate_at(
   own_fit: Fit,
   start: Int,
 ) -> Candidate? {
+  claim if result is some(found) { has_most_words(index, heard, found.start, found.place) }
+
   fit = fit_at(index, heard, start)
   if fit.matched * 2 <= heard.size or fit <= own_fit { return none }
 
@@ -110,6 +138,8 @@ fn candidate_at(
 }
 
 fn fit_at(index: Concordance, heard: [HeardWord], start: Int) -> Fit {
+  claim result.matched <= words_found(index, heard, start)
+
   var fit = Fit { matched: 0, exact: 0 }
   for offset, spoken in heard {
     word = index.word_near(start, offset) else break

@@ -1,5 +1,6 @@
 import random
 import ./mushaf { Mushaf }
+import ./passage { Verse }
 import ./samples { sample_text, text_of, verses }
 
 fn suspects(text: Mushaf, at: (Int, Int, Int), spoken: Str, learned: [Passage] = []) -> List<Text> {
@@ -65,4 +66,108 @@ test "a slip is traced just when another verse has its words, and only to verses
   found = competitors(Concordance(text_of(surahs)), place, spoken, [])
   expect found.size == min(3, others.count(verse => verse.contains(spoken)))
   expect found.all(each => others[each.place.surah - 1].contains(spoken))
+}
+
+// The rest is a plain model of the tracing, which tries every word of the text and has no index.
+// Its words are one letter, with or without an alef, so their first byte is their skeleton.
+const vocabulary: List<Text> = ["a", "b", "c", "a\u{627}"]
+
+data PlainWord { text: Text, place: Place }
+
+// `rank` is the order of NOTES.md, with the likeliest lowest.
+data PlainMatch { verse: Verse, matched: Int, rank: List<Int> }
+
+// A blank follows each surah.
+fn plain_words(text: Mushaf) -> List<PlainWord?> {
+  var all = List<PlainWord?>()
+  for surah in text.surahs {
+    for v, verse in surah.verses {
+      for w, word in verse.words().list() {
+        place = Place { surah: surah.number, verse: v + 1, word: w + 1 }
+        all.push(PlainWord { text: word, place })
+      }
+    }
+
+    all.push(none)
+  }
+
+  all
+}
+
+// The words from a position to the end of its surah, or back to its start.
+fn read_on(all: [PlainWord?], from: Int, step: Int) -> List<PlainWord> {
+  var read_so_far = List<PlainWord>()
+  while all.get(from + step * read_so_far.size) is some(some(word)) { read_so_far.push(word) }
+  read_so_far
+}
+
+// How many of the spoken words are matched, and how many exactly.
+fn plain_fit(spoken: [Text], written: [PlainWord]) -> (Int, Int) {
+  offsets = List.filled_by(min(spoken.size, written.size), i => i)
+  matched = offsets.count(i => spoken[i][0] == written[i].text[0])
+  (matched, offsets.count(i => spoken[i] == written[i].text))
+}
+
+fn plain_matches(text: Mushaf, at: Place, spoken: [Text], learned: [Passage]) -> List<PlainMatch> {
+  all = plain_words(text)
+  verse_start = all.find_where(word => word?.place == Place { ..at, word: 1 })
+  here = (verse_start else panic("the text has this verse")) + at.word - 1
+  (meant, said_before) = (read_on(all, here, 1), read_on(all, here - 1, -1))
+
+  var matches = List<PlainMatch>()
+  for there in 0..all.size {
+    (written, before) = (read_on(all, there, 1), read_on(all, there - 1, -1))
+    (matched, exact) = plain_fit(spoken, written)
+    var shared = 0
+    while shared < min(10, before.size) and said_before.get(shared)?.text == before[shared].text {
+      shared += 1
+    }
+
+    has_enough = 2 * matched > spoken.size and (matched > 1 or shared > 0)
+    if not has_enough or (matched, exact) <= plain_fit(spoken, meant) { continue }
+
+    var i = 0
+    while spoken[i][0] != written[i].text[0] or meant.get(i)?.text == written[i].text { i += 1 }
+    verse = written[i].place.whole_verse()
+    is_known = learned.any(part => part.contains(verse.alone()))
+    standing = if verse == at.whole_verse() { 0 } else if is_known { 1 } else { 2 }
+    rank: List<Int> = [-min(shared, 3), standing, -shared, -exact, (there - here).abs()]
+    matches.push(PlainMatch { verse, matched, rank })
+  }
+
+  matches.filter(one => matches.all(other => other.matched <= one.matched)).sorted_by(it => it.rank)
+}
+
+fn random_words(edit rng: random.Rng, at_most: Int) -> List<Text> {
+  List.filled_by(1 + rng.below(at_most), _ => vocabulary[rng.below(vocabulary.size)])
+}
+
+test "slips of any length are traced and ranked as a plain search would" (seed: u32) {
+  var rng = random.new(seed)
+  text =
+    text_of(List.filled_by(3, _ => List.filled_by(4, _ => random_words(edit rng, 5).join(" "))))
+  index = Concordance(text)
+  learned = [verses(1 + rng.below(3), 1, 2), verses(1 + rng.below(3), 3, 3)]
+  for _ in 0..10 {
+    (surah, verse) = (text.surahs[rng.below(3)], 1 + rng.below(4))
+    at = Place { surah: surah.number, verse, word: 1 + rng.below(surah.word_count(verse) + 1) }
+    var spoken = random_words(edit rng, 7)
+    if rng.below(4) == 0 { spoken[rng.below(spoken.size)] = "z" }  // The text never has this.
+
+    var best_of_each = Map<Verse, PlainMatch>()
+    for one in plain_matches(text, at, spoken, learned) {
+      if not best_of_each.has(one.verse) { best_of_each[one.verse] = one }
+    }
+
+    is_own_best = best_of_each.keys().first() == at.whole_verse()
+    expected =
+      best_of_each.values().filter(one => not is_own_best and one.verse != at.whole_verse())
+
+    // Two verses may tie on everything, so this compares their ranks.
+    found = competitors(index, at, spoken.join(" "), learned)
+    expect found.map(one => copy best_of_each[one.place.whole_verse()].rank)
+      == expected.first_items(3).map(one => copy one.rank)
+    expect found.all(one => one.matched_words == expected[0].matched)
+    expect Set.of(found.map(one => one.place.whole_verse())).size == found.size
+  }
 }
