@@ -9,8 +9,16 @@ pub data Side { verse: Verse, drill: Drill }
 // The sides are in the order of the text, so slips in either direction add to the same record.
 pub data Confusion { sides: [Side; 2], slips: Size }
 
+pub spec fn Confusion.is_between(self, one: Verse, other: Verse) -> Bool {
+  (@sides[0].verse == one and @sides[1].verse == other)
+    or (@sides[0].verse == other and @sides[1].verse == one)
+}
+
 // Each slip starts the practice of both verses over.
 pub fn after_slip(meant: Verse, spoken: Verse, earlier_slips: Size, today: Date) -> Confusion {
+  claim result.is_between(meant, spoken) and result.slips == earlier_slips + 1
+  claim every side in result.sides { side.drill.starts_on(today) }
+
   (first, second) = in_order(meant, spoken)
   practice = drill.after_stumble(today)
   Confusion {
@@ -29,6 +37,11 @@ pub fn id_of(one: Verse, other: Verse) -> Text {
   "{first.surah}.{first.number}-{second.surah}.{second.number}"
 }
 
+// So a slip can't overwrite the record of two other verses.
+pub proof fn ids_are_distinct(a: Verse, b: Verse, c: Verse, d: Verse) {
+  claim (id_of(a, b) == id_of(c, d)) == ((a == c and b == d) or (a == d and b == c))
+}
+
 // What to recite for this side, or none if the student hasn't learned its verse. It starts a verse
 // early if it can, because what comes before is how a reciter tells two similar verses apart.
 pub fn Side.to_recite(self, learned: [Passage]) -> Passage? {
@@ -43,8 +56,28 @@ pub fn Side.to_recite(self, learned: [Passage]) -> Passage? {
   Passage { surah, first, last: number }
 }
 
+spec fn Side.is_practiced_by(self, recitation: Recitation, learned: [Passage]) -> Bool {
+  Verse { surah, number } = @verse
+  recitation.passage.has(surah, number)
+    and passage.any_has(learned, surah, number)
+    and (recitation.passage.has(surah, number - 1)
+      or not any known in learned { known.has(surah, number - 1) })
+    and not recitation.slips.any(mark => mark.verse == number)
+    and not recitation.hesitations.any(mark => mark.verse == number)
+}
+
 // A side gains a day when it's recited as it was set, with no mark on its verse.
 pub fn Confusion.hear(edit self, recitation: Recitation, learned: [Passage], today: Date) {
+  claim @slips == old @slips
+  claim every i, side in @sides {
+    side.verse == (old @sides)[i].verse
+      and if side.is_practiced_by(recitation, learned) {
+        side.drill.follows_clean((old @sides)[i].drill, today)
+      } else {
+        side.drill == (old @sides)[i].drill
+      }
+  }
+
   for edit side in @sides {
     if recitation.is_clean_at(side.verse)
         and side.to_recite(learned) is some(asked)
@@ -59,7 +92,24 @@ pub fn Confusion.is_due(self, learned: [Passage]) -> Bool {
   @sides.any(side => side.drill.is_due() and side.to_recite(learned) is not none)
 }
 
+pub spec fn Confusion.is_owed(self, learned: [Passage]) -> Bool {
+  any side in @sides {
+    side.drill.clean_days_left > 0
+      and any known in learned { known.has(side.verse.surah, side.verse.number) }
+  }
+}
+
 // The pairs to practice, starting with those that have been confused most often.
 pub fn due(all: [Confusion], learned: [Passage], at_most: Size) -> List<Confusion> {
+  claim result.size <= at_most
+  claim every pair in result { all.has(pair) and pair.is_owed(learned) }
+
+  // A pair is only left out if the day is full of others that have been confused as often.
+  claim every pair in all {
+    if pair.is_owed(learned) and not result.has(pair) {
+      result.size == at_most and every other in result { other.slips >= pair.slips }
+    }
+  }
+
   all.filter(pair => pair.is_due(learned)).sorted_by(pair => -pair.slips).first_items(at_most)
 }

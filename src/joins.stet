@@ -22,18 +22,10 @@ spec fn stumbles_into(verse: Int, recitation: Recitation) -> Bool {
     or recitation.hesitations.any(mark => mark.verse == verse and mark.word == 1)
 }
 
-// Rule 6, in its own words: a stumble sets three days of practice, and each later day on which the
-// join is clean takes off one.
 spec fn is_drilled(was: Drill?, now: Drill?, has_stumbled: Bool, today: Date) -> Bool {
-  if has_stumbled {
-    now is some(set) and set.clean_days_left == 3 and set.counted_through == today
-  } else if was is some(owed) and owed.clean_days_left > 0 and today > owed.counted_through {
-    now is some(left)
-      and left.clean_days_left == owed.clean_days_left - 1
-      and left.counted_through == today
-  } else {
-    now == was
-  }
+  if has_stumbled { return now is some(set) and set.starts_on(today) }
+  owed = was else return now is none
+  now is some(left) and left.follows_clean(owed, today)
 }
 
 fn Join.hear(edit self, recitation: Recitation, today: Date) {
