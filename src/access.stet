@@ -72,6 +72,7 @@ pub fn permit_role_change(state: State, tx: Tx, school: Str, person: Str) {
 
 // The right to work with one student's records.
 pub check Student { reader: Reader, pub readonly school: Text, pub readonly id: Text }
+  where reader.owner == id
 
 pub fn InSchool.student(self, state: State, id: Str) -> Student {
   claim if succeeds { id == @member or @role is :teacher | :head }
@@ -89,4 +90,10 @@ pub fn Student.key(self) -> (Text, Text) { (@school, @id) }
 
 pub fn Student.open<T: Copy + Owned>(self, stored: Private<T>) -> T {
   stored.read(@reader) else panic("a student owns the rows under their key")
+}
+
+// What `open` gives, for claims, which have to have a value for any row at all.
+pub spec fn Student.content<T: Copy + Owned>(self, stored: Private<T>?) -> T? {
+  row = try stored
+  row.read(@reader)
 }

@@ -56,25 +56,37 @@ pub SurahJoins is Equal
 
 pub fn SurahJoins.new() -> SurahJoins { SurahJoins {} }
 
-// Only a recitation that has both of a join's verses crosses it.
+// What a recitation does to the join after verse `first` of its surah. It only crosses a join if it
+// has both of its verses.
+pub spec fn is_tracked(
+  first: Int,
+  was: Join?,
+  now: Join?,
+  recitation: Recitation,
+  today: Date,
+) -> Bool {
+  if not (recitation.passage.first <= first < recitation.passage.last) { return now == was }
+  now is some(join)
+    and join.verses.surah == recitation.passage.surah
+    and join.verses.first == first
+    and is_drilled(was?.drill, join.drill, stumbles_into(first + 1, recitation), today)
+}
+
 pub fn SurahJoins.hear(edit self, recitation: Recitation, today: Date) {
   claim every first: Int {
-    if recitation.passage.first <= first < recitation.passage.last {
-      @by_verse.get(first) is some(join)
-        and join.verses.has(recitation.passage.surah, first)
-        and is_drilled(
-          (old @by_verse).get(first)?.drill,
-          join.drill,
-          stumbles_into(first + 1, recitation),
-          today,
-        )
-    } else {
-      @by_verse.get(first) == (old @by_verse).get(first)
-    }
+    is_tracked(first, (old @by_verse).get(first), @by_verse.get(first), recitation, today)
   }
 
   recited = recitation.passage
   for first in recited.first..recited.last {
+    invariant every other: Int {
+      if other < first {
+        is_tracked(other, (old @by_verse).get(other), @by_verse.get(other), recitation, today)
+      } else {
+        @by_verse.get(other) == (old @by_verse).get(other)
+      }
+    }
+
     verses = Passage { surah: recited.surah, first, last: first + 1 }
     @by_verse.get_or_insert(first, Join { verses }).hear(recitation, today)
   }
@@ -86,7 +98,7 @@ pub fn SurahJoins.in_order(self) -> List<Join> {
   @by_verse.values().sorted_by(join => join.verses.first)
 }
 
-spec fn Join.is_weak(self) -> Bool { @drill is some(owed) and owed.clean_days_left > 0 }
+pub spec fn Join.is_weak(self) -> Bool { @drill is some(owed) and owed.clean_days_left > 0 }
 
 // The joins to practice, starting with those that have gone wrong most often.
 pub fn due(joins: [Join], at_most: Size) -> List<Join> {

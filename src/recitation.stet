@@ -49,6 +49,13 @@ pub data TracedSlip { place: Place, spoken: Text, competitors: List<Competitor> 
 
 // The recitation has to fit the text.
 pub fn Recitation.trace_slips(self, index: Concordance, learned: [Passage]) -> List<TracedSlip> {
+  claim result.size == @slips.size
+  claim every i, traced in result {
+    traced.place == Place { surah: @passage.surah, verse: @slips[i].verse, word: @slips[i].word }
+      and traced.spoken == @slips[i].spoken
+      and traced.competitors == slips.competitors(index, traced.place, traced.spoken, learned)
+  }
+
   @slips.map(slip => {
     place = Place { surah: @passage.surah, verse: slip.verse, word: slip.word }
     competitors = slips.competitors(index, place, slip.spoken, learned)

@@ -9,6 +9,19 @@ import ./portion { Portion }
 import ./recitation { Record }
 import ./state { State }
 
+spec fn saved_portion(state: State, student: Student, surah: Int, first: Int) -> Portion? {
+  student.content(state.portions.row((student.school, student.id, surah, first)))
+}
+
+pub spec fn saved_join(state: State, student: Student, surah: Int, first: Int) -> Join? {
+  heard = try student.content(state.joins.row((student.school, student.id, surah)))
+  heard.by_verse.get(first)
+}
+
+pub spec fn saved_confusion(state: State, student: Student, id: Text) -> Confusion? {
+  student.content(state.confusions.row((student.school, student.id, id)))
+}
+
 pub fn find_plan(state: State, student: Student) -> Plan? {
   student.open(try state.plans.get(student.key()))
 }
@@ -24,6 +37,12 @@ pub fn save_plan(edit state: State, student: Student, plan: Plan) {
 
 // In the order of the text.
 pub fn portions(state: State, student: Student) -> List<Portion> {
+  claim every surah: Int {
+    every first: Int {
+      if saved_portion(state, student, surah, first) is some(saved) { result.has(saved) }
+    }
+  }
+
   state.portions.all().under(student.key()).values().map(row => student.open(row))
 }
 
@@ -48,6 +67,12 @@ pub fn withdraw_new_portion(edit state: State, student: Student) {
 
 // Those that have been heard, in the order of the text.
 pub fn all_joins(state: State, student: Student) -> List<Join> {
+  claim every surah: Int {
+    every first: Int {
+      if saved_join(state, student, surah, first) is some(join) { result.has(join) }
+    }
+  }
+
   state.joins.all().under(student.key()).values().flat_map(row => student.open(row).in_order())
 }
 
@@ -62,6 +87,10 @@ pub fn save_joins(edit state: State, student: Student, surah: Int, take heard: S
 
 // Each with its id.
 pub fn all_confusions(state: State, student: Student) -> List<(Text, Confusion)> {
+  claim every id: Text {
+    if saved_confusion(state, student, id) is some(pair) { result.has((id, pair)) }
+  }
+
   state.confusions.all()
     .under(student.key())
     .to_list()

@@ -6,6 +6,7 @@ import server/http { Created, Reply, Request, Response, SignedIn }
 import server/verbs { Verbs }
 import ../access { Student }
 import ../confusions
+import ../joins
 import ../mushaf { Mushaf }
 import ../passage { Passage }
 import ../portion
@@ -85,9 +86,30 @@ fn grade_portions(edit state: State, student: Student, recitation: Recitation, t
 }
 
 fn track_joins(edit state: State, student: Student, recitation: Recitation, today: Date) {
+  spec surah = recitation.passage.surah
+  claim every first: Int {
+    joins.is_tracked(
+      first,
+      records.saved_join(old state, student, surah, first),
+      records.saved_join(state, student, surah, first),
+      recitation,
+      today,
+    )
+  }
+
   var heard = records.joins_in(state, student, recitation.passage.surah)
   heard.hear(recitation, today)
   records.save_joins(edit state, student, recitation.passage.surah, heard)
+}
+
+// Whether a slip's likeliest source is saved beside the verse that was meant, with all of their
+// practice still to do.
+spec fn is_paired(state: State, student: Student, slip: TracedSlip, today: Date) -> Bool {
+  likeliest = slip.competitors.first() else return true
+  (meant, spoken) = (slip.place.whole_verse(), likeliest.place.whole_verse())
+  records.saved_confusion(state, student, confusions.id_of(meant, spoken)) is some(pair)
+    and pair.is_between(meant, spoken)
+    and every side in pair.sides { side.drill.starts_on(today) }
 }
 
 fn track_confusions(
@@ -97,6 +119,8 @@ fn track_confusions(
   slips: [TracedSlip],
   today: Date,
 ) {
+  claim every slip in slips { is_paired(state, student, slip, today) }
+
   learned = portion.learned(records.portions(state, student))
   for (id, pair) in records.all_confusions(state, student) {
     var heard = pair
@@ -104,7 +128,9 @@ fn track_confusions(
     if heard != pair { records.save_confusion(edit state, student, id, heard) }
   }
 
-  for slip in slips {
+  for at, slip in slips {
+    invariant every earlier in slips[..at] { is_paired(state, student, earlier, today) }
+
     likeliest = slip.competitors.first() else continue
     (meant, spoken) = (slip.place.whole_verse(), likeliest.place.whole_verse())
     id = confusions.id_of(meant, spoken)

@@ -50,6 +50,14 @@ data Practice { text: format.Flat<Quote>, clean_days_left: Int }
 // `compare_with` is the verse that the student slipped into, if they haven't learned it yet.
 data Pair { slips: Int, recite: List<Practice> = [], compare_with: Quote? = none }
 
+spec fn Pair.has_both(self, confusion: Confusion) -> Bool {
+  every side in confusion.sides {
+    @compare_with?.passage == side.verse.alone() or any asked in @recite {
+      asked.text.value.passage.has(side.verse.surah, side.verse.number)
+    }
+  }
+}
+
 data SessionView {
   date: Date,
   new: Quote?,
@@ -63,6 +71,23 @@ data SessionView {
 SessionView is Json { writes_null = true }
 
 fn view(state: State, member: InSchool, student: Student, today: Date) -> SessionView {
+  // Each weak join and each pair that's owed is shown, unless the day has as many as it may.
+  claim if succeeds and result.joins.size < records.plan(state, student).max_joins {
+    every join in records.all_joins(state, student) {
+      if join.is_weak() {
+        any shown in result.joins { shown.text.value.passage == join.verses }
+      }
+    }
+  }
+
+  claim if succeeds and result.pairs.size < records.plan(state, student).max_pairs {
+    every (_, confusion) in records.all_confusions(state, student) {
+      if confusion.is_owed(portion.learned(records.portions(state, student))) {
+        any shown in result.pairs { shown.has_both(confusion) }
+      }
+    }
+  }
+
   text = member.text(state)
   (plan, portions) = (records.plan(state, student), records.portions(state, student))
   built = session.build(text.mushaf, plan, portions, today)
@@ -92,6 +117,9 @@ fn assignment(take quote: Quote, portions: [Portion], today: Date) -> Assignment
 }
 
 fn pair(mushaf: Mushaf, confusion: Confusion, learned: [Passage]) -> Pair {
+  claim if confusion.is_owed(learned) { result.has_both(confusion) }
+  claim every asked in result.recite { passage.cover(learned, asked.text.value.passage) }
+
   var shown = Pair { slips: confusion.slips }
   for side in confusion.sides {
     match side.to_recite(learned) {
