@@ -4,10 +4,11 @@ import server/private_rows { Private }
 import ./access { Student }
 import ./confusions { Confusion }
 import ./joins { Join, SurahJoins }
+import ./passage { Passage }
 import ./plan { Plan }
 import ./portion { Portion }
 import ./recitation { Record }
-import ./state { State }
+import ./state { PortionKey, State, are_apart, passage_at }
 
 spec fn saved_portion(state: State, student: Student, surah: Int, first: Int) -> Portion? {
   student.content(state.portions.row((student.school, student.id, surah, first)))
@@ -20,6 +21,19 @@ pub spec fn saved_join(state: State, student: Student, surah: Int, first: Int) -
 
 pub spec fn saved_confusion(state: State, student: Student, id: Text) -> Confusion? {
   student.content(state.confusions.row((student.school, student.id, id)))
+}
+
+// Whether none of the student's portions has a verse of this passage.
+pub spec fn is_free(state: State, student: Student, part: Passage) -> Bool {
+  every first: Int {
+    if passage_at(state.portions, (student.school, student.id, part.surah, first)) is some(other) {
+      not part.overlaps(other)
+    }
+  }
+}
+
+pub spec fn is_saved(state: State, student: Student, part: Passage) -> Bool {
+  passage_at(state.portions, (student.school, student.id, part.surah, part.first)) == part
 }
 
 pub fn find_plan(state: State, student: Student) -> Plan? {
@@ -43,18 +57,57 @@ pub fn portions(state: State, student: Student) -> List<Portion> {
     }
   }
 
-  state.portions.all().under(student.key()).values().map(row => student.open(row))
+  claim every part: Passage {
+    if result.all(other => not part.overlaps(other.passage)) { is_free(state, student, part) }
+  }
+
+  claim if are_apart(state.portions) {
+    every found in result { is_saved(state, student, found.passage) }
+  }
+
+  rows = state.portions.all().under(student.key()).values()
+  prove every row in rows {
+    any key: PortionKey {
+      key.0 == student.school and key.1 == student.id and state.portions.row(key) == row
+    }
+  }
+
+  prove if are_apart(state.portions) {
+    every row in rows {
+      if student.content(row) is some(found) { is_saved(state, student, found.passage) }
+    }
+  }
+
+  rows.map(row => student.open(row))
 }
 
 pub fn portion(state: State, student: Student, surah: Int, first: Int) -> Portion {
+  claim if succeeds and are_apart(state.portions) { is_saved(state, student, result.passage) }
+  claim if succeeds { saved_portion(state, student, surah, first) == result }
+
   student.open(error.found(state.portions.get((student.school, student.id, surah, first))))
 }
 
-fn portion_key(student: Student, portion: Portion) -> (Text, Text, Int, Int) {
+fn portion_key(student: Student, portion: Portion) -> PortionKey {
   (student.school, student.id, portion.passage.surah, portion.passage.first)
 }
 
 pub fn save_portion(edit state: State, student: Student, portion: Portion) {
+  spec key = portion_key(student, portion)
+  claim state.portions.differs_only_at(old state.portions, key)
+  claim identical(state.portions.row(key), some(Private(student.id, portion)))
+  claim if are_apart(old state.portions)
+      and (is_free(old state, student, portion.passage)
+        or is_saved(old state, student, portion.passage)) {
+    are_apart(state.portions)
+  }
+
+  claim every other: Passage {
+    if is_free(old state, student, other) and not other.overlaps(portion.passage) {
+      is_free(state, student, other)
+    }
+  }
+
   state.portions.put(portion_key(student, portion), Private(student.id, portion))
 }
 

@@ -5,6 +5,7 @@ import server/store
 import ./concordance { IndexedText }
 import ./confusions { Confusion }
 import ./joins { SurahJoins }
+import ./passage { Passage }
 import ./plan { Plan }
 import ./portion { Portion }
 import ./recitation { Record }
@@ -21,6 +22,9 @@ pub RoleIndexes is store.Indexes<(Text, Text), Role> {
   fn add_keys(edit self, key: (Text, Text), _role: Role) { @member.add(key.1) }
 }
 
+pub type PortionKey = (Text, Text, Int, Int)  // school, student, surah and first verse
+pub type Portions = store.Table<PortionKey, Private<Portion>>
+
 // Every key begins with a school's id. Only access.stet can look inside a Private row.
 pub type State {
   pub schools: store.Table<Text, Private<School>> = store.Table(),
@@ -30,8 +34,7 @@ pub type State {
   pub roles: store.Table<(Text, Text), Role, store.InMemory, RoleIndexes> = store.Table(),
   pub plans: store.Table<(Text, Text), Private<Plan>> = store.Table(),
 
-  // By school, student, surah and first verse.
-  pub portions: store.Table<(Text, Text, Int, Int), Private<Portion>> = store.Table(),
+  pub portions: Portions = store.Table(),
 
   // By school, student and surah.
   pub joins: store.Table<(Text, Text, Int), Private<SurahJoins>> = store.Table(),
@@ -52,6 +55,46 @@ pub fn State.role(self, school: Str, member: Str) -> Role? { @roles.get((school,
 fn State.is_teacher_of(self, member: Str, school: Str, student: Str) -> Bool {
   @role(school, member) is some(:teacher | :head) and @role(school, student) == :student
 }
+
+// The rules look inside every row, whoever owns it.
+fn opened<T: Copy + Owned>(stored: Private<T>?) -> T? {
+  row = try stored
+  row.read(private_rows.read_as(row.owner))
+}
+
+// Whether this portion is filed under its first verse, and shares no verse with those beside it.
+fn State.has_room_for(self, key: PortionKey, part: Passage) -> Bool {
+  (school, student, surah, first) = key
+  previous =
+    @portions.all().under((school, student, surah)).before(key).reversed().limit(1).values()
+  next = @portions.all().under((school, student, surah)).after(key).limit(1).values()
+  (part.surah, part.first) == (surah, first)
+    and (previous + next).all(
+      row => opened(row) is some(other) and not other.passage.overlaps(part)
+    )
+}
+
+pub spec fn passage_at(portions: Portions, key: PortionKey) -> Passage? {
+  opened(portions.row(key))?.passage
+}
+
+// Rule 2, for all of the saved rows. Each portion is filed under its first verse, and shares no
+// verse with another of the same student's.
+pub spec fn are_apart(portions: Portions) -> Bool {
+  opaque
+
+  every key: PortionKey {
+    if passage_at(portions, key) is some(part) {
+      part.surah == key.2 and part.first == key.3 and every first: Int {
+        if first != key.3 and passage_at(portions, (key.0, key.1, key.2, first)) is some(other) {
+          other.last < part.first or part.last < other.first
+        }
+      }
+    }
+  }
+}
+
+pub proof fn new_state_is_valid() { claim are_apart(State {}.portions) }
 
 pub State is saved_state.Stored {
   keeps_members = true
@@ -125,6 +168,16 @@ pub State is saved_state.Stored {
     })
 
     tx.guard_rule("a new portion doesn't replace another", none_replaced)
+
+    none_overlap = portions.all_changes(before.portions, (key, was, now) => {
+      part = opened(now)?.passage else return true
+      opened(was)?.passage == part or after.has_room_for(key, part)
+    })
+
+    tx.guard_rule("no verse is in two of a student's portions", none_overlap)
+    if not tx.skips_proof {
+      proved require if are_apart(before.portions) { are_apart(after.portions) }
+    }
 
     teacher_joins = joins.all_changes(before.joins, ((school, student, _), _, _) => {
       before.is_teacher_of(tx.user_id, school, student)

@@ -8,10 +8,16 @@ import ./samples { clean, date, sample_text, verses }
 // Returns whether the rules let a member make this edit, in a school that has one person in each
 // role, who is named after it.
 fn is_allowed(member: Str, make_edit: fn(edit State)) -> Bool {
+  is_allowed_after(_ => {}, member, make_edit)
+}
+
+// The same, once `set_up` has added to that school.
+fn is_allowed_after(set_up: fn(edit State), member: Str, make_edit: fn(edit State)) -> Bool {
   var before = State {}
   before.schools.put("nur", Private("nur", School { name: "An-Nur", time_zone: "UTC" }))
   for role in Role.all { before.roles.put(("nur", role.name), role) }
   put_portion(edit before, 1, :recent)
+  set_up(edit before)
 
   var after = copy before, tx = saved_state.fake_tx(member, Moment.epoch())
   make_edit(edit after)
@@ -85,4 +91,28 @@ test "only a teacher changes what a student has to practice" {
   pair = Private("student", confusions.after_slip(one, other, 0, date(0)))
   expect is_allowed(by, state => state.confusions.put(("nur", "student", "id"), pair))
     == (by == "teacher")
+}
+
+// Files a recent portion of surah 114 under a verse.
+fn put_verses(edit state: State, first: Int, last: Int, under: Int) {
+  row = Portion { passage: verses(114, first, last), assigned_on: date(0), stage: :recent }
+  state.portions.put(("nur", "student", 114, under), Private("student", row))
+}
+
+test "no verse is in two portions" {
+  // The student has verse 1, and verses 4 and 5. A portion that begins at 1 or 4 replaces that one.
+  first = each(1..=6)
+  last = each(first..=6)
+  expect is_allowed_after(
+    state => put_verses(edit state, 4, 5, under: 4),
+    "teacher",
+    state => put_verses(edit state, first, last, under: first),
+  ) == (last < 4 or first is 4 | 6)
+
+  expect not is_allowed("teacher", state => {
+    put_verses(edit state, 2, 3, under: 2)
+    put_verses(edit state, 3, 4, under: 3)
+  })
+
+  expect not is_allowed("teacher", state => put_verses(edit state, 2, 2, under: 6))
 }

@@ -13,7 +13,7 @@ import ../portion
 import ../recitation { Hesitation, Recitation, Record, TracedSlip }
 import ../records
 import ../session
-import ../state { State, database }
+import ../state { PortionKey, State, are_apart, database, passage_at }
 
 pub fn add_routes(edit router: http.Router<Text>) {
   router.with(http.Options { max_body: 1_000_000 }, group => {
@@ -76,10 +76,22 @@ fn add(
 }
 
 fn grade_portions(edit state: State, student: Student, recitation: Recitation, today: Date) {
+  claim if are_apart(old state.portions) { are_apart(state.portions) }
+  claim every key: PortionKey {
+    (key.0, key.1) == student.key()
+      or identical(state.portions.row(key), (old state).portions.row(key))
+  }
+
   standard = records.plan(state, student).standard
-  var portions = records.portions(state, student)
-  for edit heard in portions {
-    if not recitation.passage.overlaps(heard.passage) { continue }
+  for saved in records.portions(state, student) {
+    invariant if are_apart(old state.portions) {
+      are_apart(state.portions) and every key: PortionKey {
+        passage_at(state.portions, key) == passage_at(old state.portions, key)
+      }
+    }
+
+    if not recitation.passage.overlaps(saved.passage) { continue }
+    var heard = copy saved
     heard.hear(recitation, standard, today)
     records.save_portion(edit state, student, heard)
   }
