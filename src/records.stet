@@ -8,7 +8,7 @@ import ./passage { Passage }
 import ./plan { Plan }
 import ./portion { Portion }
 import ./recitation { Record }
-import ./state { PortionKey, State, are_apart, passage_at }
+import ./state { PortionKey, State, are_apart, passage_at, portion_at }
 
 spec fn saved_portion(state: State, student: Student, surah: Int, first: Int) -> Portion? {
   student.content(state.portions.row((student.school, student.id, surah, first)))
@@ -24,7 +24,7 @@ pub spec fn saved_confusion(state: State, student: Student, id: Text) -> Confusi
 }
 
 // Whether none of the student's portions has a verse of this passage.
-pub spec fn is_free(state: State, student: Student, part: Passage) -> Bool {
+spec fn is_free(state: State, student: Student, part: Passage) -> Bool {
   every first: Int {
     if passage_at(state.portions, (student.school, student.id, part.surah, first)) is some(other) {
       not part.overlaps(other)
@@ -32,7 +32,7 @@ pub spec fn is_free(state: State, student: Student, part: Passage) -> Bool {
   }
 }
 
-pub spec fn is_saved(state: State, student: Student, part: Passage) -> Bool {
+spec fn is_saved(state: State, student: Student, part: Passage) -> Bool {
   passage_at(state.portions, (student.school, student.id, part.surah, part.first)) == part
 }
 
@@ -62,7 +62,9 @@ pub fn portions(state: State, student: Student) -> List<Portion> {
   }
 
   claim if are_apart(state.portions) {
-    every found in result { is_saved(state, student, found.passage) }
+    every found in result {
+      portion_at(state.portions, portion_key(student, found)) == found
+    }
   }
 
   rows = state.portions.all().under(student.key()).values()
@@ -74,7 +76,9 @@ pub fn portions(state: State, student: Student) -> List<Portion> {
 
   prove if are_apart(state.portions) {
     every row in rows {
-      if student.content(row) is some(found) { is_saved(state, student, found.passage) }
+      if student.content(row) is some(found) {
+        portion_at(state.portions, portion_key(student, found)) == found
+      }
     }
   }
 
@@ -82,8 +86,9 @@ pub fn portions(state: State, student: Student) -> List<Portion> {
 }
 
 pub fn portion(state: State, student: Student, surah: Int, first: Int) -> Portion {
-  claim if succeeds and are_apart(state.portions) { is_saved(state, student, result.passage) }
-  claim if succeeds { saved_portion(state, student, surah, first) == result }
+  claim if succeeds and are_apart(state.portions) {
+    portion_at(state.portions, portion_key(student, result)) == result
+  }
 
   student.open(error.found(state.portions.get((student.school, student.id, surah, first))))
 }
@@ -109,6 +114,36 @@ pub fn save_portion(edit state: State, student: Student, portion: Portion) {
   }
 
   state.portions.put(portion_key(student, portion), Private(student.id, portion))
+}
+
+pub fn add_portions(edit state: State, student: Student, added: [Portion]) {
+  spec before = old state.portions
+  spec have_room = are_apart(before) and every i, next in added {
+    is_free(old state, student, next.passage)
+      and every j in 0..i { not next.passage.overlaps(added[j].passage) }
+  }
+
+  claim if have_room { are_apart(state.portions) }
+  claim if have_room {
+    every next in added {
+      before.row(portion_key(student, next)) is none and is_saved(state, student, next.passage)
+    }
+  }
+
+  claim every key: PortionKey {
+    identical(state.portions.row(key), before.row(key)) or any next in added {
+      key == portion_key(student, next) and portion_at(state.portions, key) == next
+    }
+  }
+
+  for at, next in added {
+    invariant if have_room { are_apart(state.portions) }
+    invariant if have_room {
+      every i in at..added.size { is_free(state, student, added[i].passage) }
+    }
+
+    save_portion(edit state, student, next)
+  }
 }
 
 pub fn withdraw_new_portion(edit state: State, student: Student) {

@@ -62,6 +62,10 @@ fn opened<T: Copy + Owned>(stored: Private<T>?) -> T? {
   row.read(private_rows.read_as(row.owner))
 }
 
+fn State.meets_standard(self, school: Str, student: Str, portion: Portion) -> Bool {
+  opened(@plans.get((school, student))) is some(plan) and portion.meets(plan.standard)
+}
+
 // Whether this portion is filed under its first verse, and shares no verse with those beside it.
 fn State.has_room_for(self, key: PortionKey, part: Passage) -> Bool {
   (school, student, surah, first) = key
@@ -74,8 +78,12 @@ fn State.has_room_for(self, key: PortionKey, part: Passage) -> Bool {
     )
 }
 
+pub spec fn portion_at(portions: Portions, key: PortionKey) -> Portion? {
+  opened(portions.row(key))
+}
+
 pub spec fn passage_at(portions: Portions, key: PortionKey) -> Passage? {
-  opened(portions.row(key))?.passage
+  portion_at(portions, key)?.passage
 }
 
 // Rule 2, for all of the saved rows. Each portion is filed under its first verse, and shares no
@@ -175,8 +183,20 @@ pub State is saved_state.Stored {
     })
 
     tx.guard_rule("no verse is in two of a student's portions", none_overlap)
+
+    // One that a teacher vouches for was never assigned, and is secure from the start.
+    is_earned = portions.all_changes(before.portions, ((school, student, _, _), was, now) => {
+      portion = opened(now) else return true
+      if portion.stage is not :secure(_) { return true }
+      earlier = opened(was) else return portion.assigned_on is none
+      earlier.stage is :secure(_) or before.meets_standard(school, student, earlier)
+    })
+
+    tx.guard_rule("a portion is secured only while it meets the standard", is_earned)
+
     if not tx.skips_proof {
       proved require if are_apart(before.portions) { are_apart(after.portions) }
+      proved require if are_apart(before.portions) { is_earned }
     }
 
     teacher_joins = joins.all_changes(before.joins, ((school, student, _), _, _) => {

@@ -1,8 +1,9 @@
 // These tests break each rule in `State.rules` on purpose. The routes never do, so nothing else
 // would notice if a rule were weakened.
+import time { Date }
 import ./passage { Verse }
 import ./plan { Standard }
-import ./portion { Approval, Stage }
+import ./portion { Approval, Hearing, Stage }
 import ./samples { clean, date, sample_text, verses }
 
 // Returns whether the rules let a member make this edit, in a school that has one person in each
@@ -16,7 +17,8 @@ fn is_allowed_after(set_up: fn(edit State), member: Str, make_edit: fn(edit Stat
   var before = State {}
   before.schools.put("nur", Private("nur", School { name: "An-Nur", time_zone: "UTC" }))
   for role in Role.all { before.roles.put(("nur", role.name), role) }
-  put_portion(edit before, 1, :recent)
+  put_plan(edit before, max_slips: 1)
+  put_portion(edit before, 1, :recent, heard_with(1))
   set_up(edit before)
 
   var after = copy before, tx = saved_state.fake_tx(member, Moment.epoch())
@@ -25,10 +27,27 @@ fn is_allowed_after(set_up: fn(edit State), member: Str, make_edit: fn(edit Stat
   tx.broken_rule is none
 }
 
-fn put_portion(edit state: State, verse: Int, take stage: Stage) {
-  row = Portion { passage: verses(114, verse, verse), assigned_on: date(0), stage }
+fn put_plan(edit state: State, max_slips: Int) {
+  plan = Plan { surahs: [114], standard: Standard { max_slips, max_hesitations: 0 } }
+  state.plans.put(("nur", "student"), Private("student", plan))
+}
+
+fn heard_with(slips: Int) -> Hearing {
+  Hearing { on: date(0), is_whole: true, slips, hesitations: 0 }
+}
+
+fn put_portion(
+  edit state: State,
+  verse: Int,
+  take stage: Stage,
+  latest: Hearing? = none,
+  assigned_on: Date? = date(0),
+) {
+  row = Portion { passage: verses(114, verse, verse), assigned_on, stage, latest }
   state.portions.put(("nur", "student", 114, verse), Private("student", row))
 }
+
+fn secure() -> Stage { :secure(Approval { teacher: "teacher", on: date(0) }) }
 
 test "a school never changes" {
   expect not is_allowed("head", state => state.schools.remove("nur"))
@@ -70,9 +89,27 @@ test "only a teacher sets a plan, records a recitation or secures a portion" {
 
   expect is_allowed(by, state => state.history.put(("nur", "student", "id"), record)) == is_teacher
 
-  secure = Stage.secure(Approval { teacher: "teacher", on: date(0) })
-  expect is_allowed(by, state => put_portion(edit state, 1, secure)) == is_teacher
-  expect is_allowed(by, state => put_portion(edit state, 2, secure)) == is_teacher
+  expect is_allowed(by, state => put_portion(edit state, 1, secure(), heard_with(1))) == is_teacher
+  expect is_allowed(by, state => put_portion(edit state, 2, secure(), assigned_on: none))
+    == is_teacher
+}
+
+test "a portion is secured only while it meets the standard, and then stays so however it goes" {
+  (stage, latest, may_be_secure) = each<(Stage, Hearing?, Bool)>(
+    (:recent, heard_with(1), true),
+    (:recent, heard_with(2), false),
+    (:recent, Hearing { ..heard_with(0), is_whole: false }, false),
+    (:new, none, false),
+    (secure(), heard_with(2), true),
+  )
+
+  expect is_allowed_after(
+    state => put_portion(edit state, 1, stage, latest),
+    "teacher",
+    state => put_portion(edit state, 1, secure(), latest),
+  ) == may_be_secure
+
+  expect not is_allowed("teacher", state => put_portion(edit state, 2, secure()))
 }
 
 test "a student can begin a new portion, but not in place of another" {

@@ -9,7 +9,7 @@ import ../passage { Passage }
 import ../plan { Standard }
 import ../portion { Approval, Hearing, Portion }
 import ../records
-import ../state { are_apart, database }
+import ../state { database }
 
 pub fn add_routes(edit router: http.Router<Text>) {
   router.read("GET /schools/:school/students/:id/portions", list)
@@ -72,20 +72,11 @@ fn add_memorized(
 
     approval = Approval { teacher: tx.user_id, on: teacher.details(state).day_at(tx.now) }
     taken = records.portions(state, student).map(each => each.passage)
-    var added = List<PortionView>()
-    parts = course.divide(text.mushaf, known.passage, taken, plan.new_words)
-    spec were_apart = are_apart(state.portions)
-    for at, part in parts {
-      invariant if were_apart { are_apart(state.portions) }
-      invariant every i in at..parts.size { records.is_free(state, student, parts[i]) }
+    added = course.divide(text.mushaf, known.passage, taken, plan.new_words)
+      .map(part => Portion { passage: part, assigned_on: none, stage: :secure(approval) })
 
-      prove every i in at + 1..parts.size { not parts[i].overlaps(part) }
-      secure = Portion { passage: part, assigned_on: none, stage: :secure(approval) }
-      records.save_portion(edit state, student, secure)
-      added.push(view(secure, plan.standard))
-    }
-
-    Created(PortionList { portions: added }).respond()
+    records.add_portions(edit state, student, added)
+    Created(PortionList { portions: added.map(each => view(each, plan.standard)) }).respond()
   })
 }
 

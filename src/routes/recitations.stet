@@ -9,11 +9,11 @@ import ../confusions
 import ../joins
 import ../mushaf { Mushaf }
 import ../passage { Passage }
-import ../portion
+import ../portion { Portion }
 import ../recitation { Hesitation, Recitation, Record, TracedSlip }
 import ../records
 import ../session
-import ../state { PortionKey, State, are_apart, database, passage_at }
+import ../state { PortionKey, State, are_apart, database, portion_at }
 
 pub fn add_routes(edit router: http.Router<Text>) {
   router.with(http.Options { max_body: 1_000_000 }, group => {
@@ -75,8 +75,18 @@ fn add(
   })
 }
 
+// Whether grading left this row with the same verses, and no more secure than it was.
+spec fn is_only_graded(was: Portion?, now: Portion?) -> Bool {
+  now?.passage == was?.passage and if now?.stage is some(:secure(_)) { now?.stage == was?.stage }
+}
+
 fn grade_portions(edit state: State, student: Student, recitation: Recitation, today: Date) {
-  claim if are_apart(old state.portions) { are_apart(state.portions) }
+  claim if are_apart(old state.portions) {
+    are_apart(state.portions) and every key: PortionKey {
+      is_only_graded(portion_at(old state.portions, key), portion_at(state.portions, key))
+    }
+  }
+
   claim every key: PortionKey {
     (key.0, key.1) == student.key()
       or identical(state.portions.row(key), (old state).portions.row(key))
@@ -86,7 +96,7 @@ fn grade_portions(edit state: State, student: Student, recitation: Recitation, t
   for saved in records.portions(state, student) {
     invariant if are_apart(old state.portions) {
       are_apart(state.portions) and every key: PortionKey {
-        passage_at(state.portions, key) == passage_at(old state.portions, key)
+        is_only_graded(portion_at(old state.portions, key), portion_at(state.portions, key))
       }
     }
 
