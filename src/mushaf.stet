@@ -46,6 +46,12 @@ pub fn Mushaf.word_count(self, passage: Passage) -> Int {
 
 // Whether each verse of an earlier text still has its number, so that records of it stay true.
 pub fn Mushaf.keeps_numbering_of(self, earlier: Mushaf) -> Bool {
+  claim if result {
+    every passage: Passage {
+      if earlier.has(passage) { @has(passage) }
+    }
+  }
+
   earlier.surahs.all(
     surah => @surah(surah.number) is some(now) and now.verses.size == surah.verses.size
   )

@@ -66,6 +66,40 @@ fn State.meets_standard(self, school: Str, student: Str, portion: Portion) -> Bo
   opened(@plans.get((school, student))) is some(plan) and portion.meets(plan.standard)
 }
 
+// Whether a student's records may name these verses. It takes a plan, since that's what keeps the
+// text from being renumbered.
+fn State.may_name(self, school: Str, student: Str, named: [Passage]) -> Bool {
+  text = opened(@texts.get(school)) else return false
+  @plans.has((school, student)) and named.all(part => text.mushaf.has(part))
+}
+
+// Whether this change's rows name only verses that are in the text.
+fn State.names_real_verses(self, before: State) -> Bool {
+  in_portions = @portions.all_changes(before.portions, ((school, student, _, _), _, now) => {
+    portion = opened(now) else return true
+    @may_name(school, student, [portion.passage])
+  })
+
+  in_joins = @joins.all_changes(before.joins, ((school, student, _), _, now) => {
+    heard = opened(now) else return true
+    @may_name(school, student, heard.by_verse.map((_, join) => join.verses))
+  })
+
+  in_pairs = @confusions.all_changes(before.confusions, ((school, student, _), _, now) => {
+    pair = opened(now) else return true
+    @may_name(school, student, pair.sides.map(side => side.verse.alone()))
+  })
+
+  in_history = @history.all_changes(before.history, ((school, student, _), _, now) => {
+    record = opened(now) else return true
+    competing =
+      record.slips.flat_map(slip => slip.competitors.map(each => each.place.whole_verse().alone()))
+    @may_name(school, student, competing + [record.passage])
+  })
+
+  in_portions and in_joins and in_pairs and in_history
+}
+
 // Whether this portion is filed under its first verse, and shares no verse with those beside it.
 fn State.has_room_for(self, key: PortionKey, part: Passage) -> Bool {
   (school, student, surah, first) = key
@@ -138,6 +172,28 @@ pub State is saved_state.Stored {
 
     kept_approved = tx.keeps_rule("only a head supplies the text", is_approved)
     proved require kept_approved
+
+    // These three keep every verse that a record names in the text.
+    is_numbered_alike = texts.all_changes(before.texts, (school, was, now) => {
+      earlier = opened(was) else return true
+      plans.count_under(school) == 0
+        or (opened(now) is some(text) and text.mushaf.keeps_numbering_of(earlier.mushaf))
+    })
+
+    kept_numbering =
+      tx.keeps_rule("once there's a plan, the text keeps its verses", is_numbered_alike)
+    proved require kept_numbering
+
+    plans_stay = plans.all_changes(before.plans, ((school, _), _, now) => {
+      opened(now) is some(plan)
+        and opened(texts.get(school)) is some(text)
+        and plan.surahs.all(number => text.mushaf.surah(number) is not none)
+    })
+
+    kept_courses = tx.keeps_rule("a plan stays, and its surahs are in the text", plans_stay)
+    proved require kept_courses
+
+    tx.guard_rule("records name only verses of the text", after.names_real_verses(before))
 
     teacher_plans = plans.all_changes(before.plans, ((school, student), _, _) => {
       before.is_teacher_of(tx.user_id, school, student)

@@ -1,10 +1,13 @@
 // These tests break each rule in `State.rules` on purpose. The routes never do, so nothing else
 // would notice if a rule were weakened.
 import time { Date }
-import ./passage { Verse }
-import ./plan { Standard }
+import ./mushaf { Mushaf, Surah }
+import ./passage { Place, Verse }
+import ./plan { Course, Standard }
 import ./portion { Approval, Hearing, Stage }
+import ./recitation { TracedSlip }
 import ./samples { clean, date, sample_text, verses }
+import ./slips { Competitor }
 
 // Returns whether the rules let a member make this edit, in a school that has one person in each
 // role, who is named after it.
@@ -17,7 +20,8 @@ fn is_allowed_after(set_up: fn(edit State), member: Str, make_edit: fn(edit Stat
   var before = State {}
   before.schools.put("nur", Private("nur", School { name: "An-Nur", time_zone: "UTC" }))
   for role in Role.all { before.roles.put(("nur", role.name), role) }
-  put_plan(edit before, max_slips: 1)
+  put_text(edit before, sample_text().surahs)
+  put_plan(edit before, [114])
   put_portion(edit before, 1, :recent, heard_with(1))
   set_up(edit before)
 
@@ -27,8 +31,13 @@ fn is_allowed_after(set_up: fn(edit State), member: Str, make_edit: fn(edit Stat
   tx.broken_rule is none
 }
 
-fn put_plan(edit state: State, max_slips: Int) {
-  plan = Plan { surahs: [114], standard: Standard { max_slips, max_hesitations: 0 } }
+fn put_text(edit state: State, surahs: [Surah]) {
+  text = IndexedText(Mushaf { edition: "Test", surahs: copy surahs })
+  state.texts.put("nur", Private("nur", Frozen.of(text)))
+}
+
+fn put_plan(edit state: State, take surahs: Course) {
+  plan = Plan { surahs, standard: Standard { max_slips: 1, max_hesitations: 0 } }
   state.plans.put(("nur", "student"), Private("student", plan))
 }
 
@@ -71,6 +80,68 @@ test "only a head supplies the text" {
   expect is_allowed(by, state => state.texts.put("nur", text)) == (by == "head")
 }
 
+test "a text keeps its verses once there's a plan, and the plan stays" {
+  surahs = sample_text().surahs
+  shortened = surahs[..4] + [Surah { ..surahs[4], verses: copy surahs[4].verses[..5] }]
+  renumbered = each(copy surahs[1..], shortened)
+  expect not is_allowed("head", state => put_text(edit state, renumbered))
+  expect is_allowed_after(
+    state => state.plans.remove(("nur", "student")),
+    "head",
+    state => put_text(edit state, renumbered),
+  )
+
+  expect not is_allowed("head", state => state.plans.remove(("nur", "student")))
+  expect not is_allowed("head", state => put_plan(edit state, [114, 2]))
+}
+
+type Kind = portion | join | pair | recitation | competitor
+
+// Saves a record that names this verse of surah 114.
+fn put_record(edit state: State, kind: Kind, verse: Int) {
+  match kind {
+    :portion => put_portion(edit state, verse, :recent)
+    :join => {
+      var heard = SurahJoins()
+      heard.hear(clean(114, 1, verse), date(0))
+      state.joins.put(("nur", "student", 114), Private("student", heard))
+    }
+    :pair => put_pair(edit state, "id", verse)
+    :recitation => put_recitation(edit state, "id", verse)
+    :competitor => {
+      place = Place { surah: 114, verse, word: 1 }
+      competitors: List<Competitor> = [
+        Competitor { place, matched_words: 1, lead_in: 1, is_learned: false },
+      ]
+      slip = TracedSlip { place: Place { ..place, verse: 1 }, spoken: "x", competitors }
+      put_recitation(edit state, "id", 1, [slip])
+    }
+  }
+}
+
+fn put_pair(edit state: State, id: Str, verse: Int = 1) {
+  (one, other) = (Verse { surah: 113, number: 1 }, Verse { surah: 114, number: verse })
+  pair = confusions.after_slip(one, other, 0, date(0))
+  state.confusions.put(("nur", "student", id), Private("student", pair))
+}
+
+fn put_recitation(edit state: State, id: Str, last: Int = 1, take slips: List<TracedSlip> = []) {
+  passage = verses(114, 1, last)
+  record = Record { teacher: "teacher", at: Moment.epoch(), passage, hesitations: [], slips }
+  state.history.put(("nur", "student", id), Private("student", record))
+}
+
+test "a record needs a plan, and names only verses of the text" {
+  kind = each(Kind.all)
+  expect is_allowed("teacher", state => put_record(edit state, kind, 6))
+  expect not is_allowed("teacher", state => put_record(edit state, kind, 7))
+  expect not is_allowed_after(
+    state => state.plans.remove(("nur", "student")),
+    "teacher",
+    state => put_record(edit state, kind, 6),
+  )
+}
+
 test "only a teacher sets a plan, records a recitation or secures a portion" {
   by = each("stranger", "applicant", "student", "teacher", "head")
   is_teacher = by is "teacher" | "head"
@@ -79,16 +150,7 @@ test "only a teacher sets a plan, records a recitation or secures a portion" {
     Private("student", Plan { surahs: [], standard: Standard { max_slips: 9, max_hesitations: 9 } })
   expect is_allowed(by, state => state.plans.put(("nur", "student"), plan)) == is_teacher
 
-  record = Private("student", Record {
-    teacher: by,
-    at: Moment.epoch(),
-    passage: verses(114, 1, 1),
-    hesitations: [],
-    slips: [],
-  })
-
-  expect is_allowed(by, state => state.history.put(("nur", "student", "id"), record)) == is_teacher
-
+  expect is_allowed(by, state => put_recitation(edit state, "id")) == is_teacher
   expect is_allowed(by, state => put_portion(edit state, 1, secure(), heard_with(1))) == is_teacher
   expect is_allowed(by, state => put_portion(edit state, 2, secure(), assigned_on: none))
     == is_teacher
@@ -124,10 +186,7 @@ test "only a teacher changes what a student has to practice" {
   expect is_allowed(by, state => state.joins.put(("nur", "student", 114), none_heard))
     == (by == "teacher")
 
-  (one, other) = (Verse { surah: 113, number: 1 }, Verse { surah: 114, number: 1 })
-  pair = Private("student", confusions.after_slip(one, other, 0, date(0)))
-  expect is_allowed(by, state => state.confusions.put(("nur", "student", "id"), pair))
-    == (by == "teacher")
+  expect is_allowed(by, state => put_pair(edit state, "id")) == (by == "teacher")
 }
 
 // Files a recent portion of surah 114 under a verse.
