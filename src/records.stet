@@ -10,10 +10,6 @@ import ./portion { Portion }
 import ./recitation { Record }
 import ./state { PortionKey, State, are_apart, passage_at, portion_at }
 
-spec fn saved_portion(state: State, student: Student, surah: Int, first: Int) -> Portion? {
-  student.content(state.portions.row((student.school, student.id, surah, first)))
-}
-
 pub spec fn saved_join(state: State, student: Student, surah: Int, first: Int) -> Join? {
   heard = try student.content(state.joins.row((student.school, student.id, surah)))
   heard.by_verse.get(first)
@@ -51,9 +47,9 @@ pub fn save_plan(edit state: State, student: Student, plan: Plan) {
 
 // In the order of the text.
 pub fn portions(state: State, student: Student) -> List<Portion> {
-  claim every surah: Int {
-    every first: Int {
-      if saved_portion(state, student, surah, first) is some(saved) { result.has(saved) }
+  claim every key: PortionKey {
+    if (key.0, key.1) == student.key() and portion_at(state.portions, key) is some(saved) {
+      result.has(saved)
     }
   }
 
@@ -101,6 +97,7 @@ pub fn save_portion(edit state: State, student: Student, portion: Portion) {
   spec key = portion_key(student, portion)
   claim state.portions.differs_only_at(old state.portions, key)
   claim identical(state.portions.row(key), some(Private(student.id, portion)))
+  claim portion_at(state.portions, key) == portion
   claim if are_apart(old state.portions)
       and (is_free(old state, student, portion.passage)
         or is_saved(old state, student, portion.passage)) {

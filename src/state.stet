@@ -66,6 +66,22 @@ fn State.meets_standard(self, school: Str, student: Str, portion: Portion) -> Bo
   opened(@plans.get((school, student))) is some(plan) and portion.meets(plan.standard)
 }
 
+// Whether each of a student's recent portions meets their standard.
+fn State.is_ready_for_new(self, school: Str, student: Str) -> Bool {
+  claim result
+    == (opened(@plans.row((school, student))) is some(plan) and every key: PortionKey {
+      if (key.0, key.1) == (school, student) and portion_at(@portions, key) is some(portion) {
+        portion.stage != :recent or portion.meets(plan.standard)
+      }
+    })
+
+  plan = opened(@plans.get((school, student))) else return false
+  @portions.all().under((school, student)).values().all(row => {
+    portion = opened(row) else return true
+    portion.stage != :recent or portion.meets(plan.standard)
+  })
+}
+
 // Whether a student's records may name these verses. It takes a plan, since that's what keeps the
 // text from being renumbered.
 fn State.may_name(self, school: Str, student: Str, named: [Passage]) -> Bool {
@@ -250,9 +266,21 @@ pub State is saved_state.Stored {
 
     tx.guard_rule("a portion is secured only while it meets the standard", is_earned)
 
+    // A portion is new material when it's assigned, and again when it's first heard.
+    new_waits = portions.all_changes(before.portions, ((school, student, _, _), was, now) => {
+      portion = opened(now) else return true
+      match (opened(was)?.stage, portion.stage) {
+        (none, :new | :recent) | (some(:new), :recent) => before.is_ready_for_new(school, student)
+        else => true
+      }
+    })
+
+    tx.guard_rule("new material waits for the recent portions", new_waits)
+
     if not tx.skips_proof {
       proved require if are_apart(before.portions) { are_apart(after.portions) }
       proved require if are_apart(before.portions) { is_earned }
+      proved require if are_apart(before.portions) { new_waits }
     }
 
     teacher_joins = joins.all_changes(before.joins, ((school, student, _), _, _) => {

@@ -191,7 +191,8 @@ test "only a teacher changes what a student has to practice" {
 
 // Files a recent portion of surah 114 under a verse.
 fn put_verses(edit state: State, first: Int, last: Int, under: Int) {
-  row = Portion { passage: verses(114, first, last), assigned_on: date(0), stage: :recent }
+  passage = verses(114, first, last)
+  row = Portion { passage, assigned_on: date(0), stage: :recent, latest: heard_with(0) }
   state.portions.put(("nur", "student", 114, under), Private("student", row))
 }
 
@@ -211,4 +212,24 @@ test "no verse is in two portions" {
   })
 
   expect not is_allowed("teacher", state => put_verses(edit state, 2, 2, under: 6))
+}
+
+test "a new portion is neither assigned nor heard while a recent one is below the standard" {
+  (stage, slips, is_ready) =
+    each<(Stage, Int, Bool)>((:recent, 1, true), (:recent, 2, false), (secure(), 2, true))
+
+  expect is_allowed_after(
+    state => put_portion(edit state, 1, stage, heard_with(slips)),
+    "student",
+    state => put_portion(edit state, 2, :new),
+  ) == is_ready
+
+  expect is_allowed_after(
+    state => {
+      put_portion(edit state, 1, stage, heard_with(slips))
+      put_portion(edit state, 2, :new)
+    },
+    "teacher",
+    state => put_portion(edit state, 2, :recent, heard_with(0)),
+  ) == is_ready
 }

@@ -75,15 +75,23 @@ fn add(
   })
 }
 
-// Whether grading left this row with the same verses, and no more secure than it was.
-spec fn is_only_graded(was: Portion?, now: Portion?) -> Bool {
-  now?.passage == was?.passage and if now?.stage is some(:secure(_)) { now?.stage == was?.stage }
+// Whether a row keeps its verses, and its stage too, unless it was new and has now been heard.
+spec fn is_only_graded(was: Portion?, now: Portion?, recited: Passage) -> Bool {
+  earlier = was else return now is none
+  now is some(graded)
+    and graded.passage == earlier.passage
+    and (graded.stage == earlier.stage
+      or (earlier.stage == :new and graded.stage == :recent and recited.overlaps(earlier.passage)))
 }
 
 fn grade_portions(edit state: State, student: Student, recitation: Recitation, today: Date) {
   claim if are_apart(old state.portions) {
     are_apart(state.portions) and every key: PortionKey {
-      is_only_graded(portion_at(old state.portions, key), portion_at(state.portions, key))
+      is_only_graded(
+        portion_at(old state.portions, key),
+        portion_at(state.portions, key),
+        recitation.passage,
+      )
     }
   }
 
@@ -96,7 +104,11 @@ fn grade_portions(edit state: State, student: Student, recitation: Recitation, t
   for saved in records.portions(state, student) {
     invariant if are_apart(old state.portions) {
       are_apart(state.portions) and every key: PortionKey {
-        is_only_graded(portion_at(old state.portions, key), portion_at(state.portions, key))
+        is_only_graded(
+          portion_at(old state.portions, key),
+          portion_at(state.portions, key),
+          recitation.passage,
+        )
       }
     }
 
