@@ -281,19 +281,33 @@ pub State is saved_state.Stored {
       proved require if are_apart(before.portions) { are_apart(after.portions) }
       proved require if are_apart(before.portions) { is_earned }
       proved require if are_apart(before.portions) { new_waits }
+      proved require if are_apart(before.portions) { none_replaced }
     }
 
     teacher_joins = joins.all_changes(before.joins, ((school, student, _), _, _) => {
       before.is_teacher_of(tx.user_id, school, student)
     })
 
-    tx.guard_rule("only a teacher changes a student's joins", teacher_joins)
+    kept_joins = tx.keeps_rule("only a teacher changes a student's joins", teacher_joins)
+    proved require kept_joins
+
+    joins_stay = joins.all_changes(before.joins, (_, was, now) => {
+      earlier = opened(was) else return true
+      later = opened(now) else return false
+      earlier.by_verse.all((first, join) => {
+        later.by_verse.get(first) is some(kept)
+          and kept.clean_days_left() >= join.clean_days_left() - 1
+      })
+    })
+
+    tx.guard_rule("a join's practice is only worked off a day at a time", joins_stay)
 
     teacher_pairs = confusions.all_changes(before.confusions, ((school, student, _), _, _) => {
       before.is_teacher_of(tx.user_id, school, student)
     })
 
-    tx.guard_rule("only a teacher changes a student's confusions", teacher_pairs)
+    kept_pairs = tx.keeps_rule("only a teacher changes a student's confusions", teacher_pairs)
+    proved require kept_pairs
 
     confusions_fit = confusions.all_changes(before.confusions, ((school, student, _), _, _) => {
       confusions.count_under((school, student)) <= max_confusions_per_student

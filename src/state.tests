@@ -6,7 +6,7 @@ import ./passage { Place, Verse }
 import ./plan { Course, Standard }
 import ./portion { Approval, Hearing, Stage }
 import ./recitation { TracedSlip }
-import ./samples { clean, date, sample_text, verses }
+import ./samples { clean, date, hesitating, sample_text, verses }
 import ./slips { Competitor }
 
 // Returns whether the rules let a member make this edit, in a school that has one person in each
@@ -232,4 +232,36 @@ test "a new portion is neither assigned nor heard while a recent one is below th
     "teacher",
     state => put_portion(edit state, 2, :recent, heard_with(0)),
   ) == is_ready
+}
+
+// The student stumbled at the first join of surah 114, and has since been clean on this many days.
+fn put_weak_join(edit state: State, clean_days: Int) {
+  var heard = SurahJoins()
+  heard.hear(hesitating(clean(114, 1, 2), 2, 1), date(0))
+  for day in 1..=clean_days { heard.hear(clean(114, 1, 2), date(day)) }
+  state.joins.put(("nur", "student", 114), Private("student", heard))
+}
+
+fn may_change_weak_join(make_edit: fn(edit State)) -> Bool {
+  is_allowed_after(state => put_weak_join(edit state, 0), "teacher", make_edit)
+}
+
+test "a join's practice is only worked off a day at a time" {
+  key = ("nur", "student", 114)
+  expect may_change_weak_join(state => put_weak_join(edit state, 1))
+  expect not may_change_weak_join(state => put_weak_join(edit state, 2))
+  expect not may_change_weak_join(state => state.joins.put(key, Private("student", SurahJoins())))
+  expect not may_change_weak_join(state => state.joins.remove(key))
+}
+
+test "nobody rewrites a history" {
+  expect not is_allowed_after(
+    state => put_recitation(edit state, "id", 1),
+    "head",
+    state => if each(true, false) {
+      put_recitation(edit state, "id", 2)
+    } else {
+      state.history.remove(("nur", "student", "id"))
+    },
+  )
 }

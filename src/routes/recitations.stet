@@ -121,6 +121,7 @@ fn grade_portions(edit state: State, student: Student, recitation: Recitation, t
 
 fn track_joins(edit state: State, student: Student, recitation: Recitation, today: Date) {
   spec surah = recitation.passage.surah
+  claim state.joins.differs_only_at(old state.joins, (student.school, student.id, surah))
   claim every first: Int {
     joins.is_tracked(
       first,
@@ -154,6 +155,10 @@ fn track_confusions(
   today: Date,
 ) {
   claim every slip in slips { is_paired(state, student, slip, today) }
+  claim every key: (Text, Text, Text) {
+    (key.0, key.1) == student.key()
+      or identical(state.confusions.row(key), (old state).confusions.row(key))
+  }
 
   learned = portion.learned(records.portions(state, student))
   for (id, pair) in records.all_confusions(state, student) {
