@@ -9,26 +9,37 @@ import ./recitation { TracedSlip }
 import ./samples { clean, date, hesitating, sample_text, verses }
 import ./slips { Competitor }
 
-// Returns whether the rules let a member make this edit, in a school that has one person in each
-// role, who is named after it.
+// A school that has one person in each role, who is named after it. Its student has a plan that
+// allows one slip, and has passed 114:1.
+fn small_school() -> State {
+  var state = State {}
+  state.schools.put("nur", Private("nur", School { name: "An-Nur", time_zone: "UTC" }))
+  for role in Role.all { state.roles.put(("nur", role.name), role) }
+  put_text(edit state, sample_text().surahs)
+  put_plan(edit state, [114])
+  put_portion(edit state, 1, :recent, heard_with(1))
+  state
+}
+
+fn rules_allow(before: State, after: State, member: Str) -> Bool {
+  var tx = saved_state.fake_tx(member, Moment.epoch())
+  saved_state.run_rules(before, after, edit tx)
+  tx.broken_rule is none
+}
+
+// Returns whether the rules let a member make this edit in the small school.
 fn is_allowed(member: Str, make_edit: fn(edit State)) -> Bool {
   is_allowed_after(_ => {}, member, make_edit)
 }
 
 // The same, once `set_up` has added to that school.
 fn is_allowed_after(set_up: fn(edit State), member: Str, make_edit: fn(edit State)) -> Bool {
-  var before = State {}
-  before.schools.put("nur", Private("nur", School { name: "An-Nur", time_zone: "UTC" }))
-  for role in Role.all { before.roles.put(("nur", role.name), role) }
-  put_text(edit before, sample_text().surahs)
-  put_plan(edit before, [114])
-  put_portion(edit before, 1, :recent, heard_with(1))
+  var before = small_school()
   set_up(edit before)
 
-  var after = copy before, tx = saved_state.fake_tx(member, Moment.epoch())
+  var after = copy before
   make_edit(edit after)
-  saved_state.run_rules(before, after, edit tx)
-  tx.broken_rule is none
+  rules_allow(before, after, member)
 }
 
 fn put_text(edit state: State, surahs: [Surah]) {
@@ -73,6 +84,48 @@ test "only a head gives roles" {
 test "a member belongs to at most 20 schools" {
   expect is_allowed("head", state => for i in 1..20 { state.roles.put(("{i}", "head"), :head) })
   expect not is_allowed("head", state => for i in 1..21 { state.roles.put(("{i}", "head"), :head) })
+}
+
+// Whether the rules take the last row that a quota allows, and refuse one more. `add` is given a
+// new id for each row, and `room` is how many of them there's room for.
+fn has_quota(room: Int, member: Str, add: fn(edit State, Str)) -> Bool {
+  var before = small_school()
+  for i in 1..room { add(edit before, "{i}") }
+
+  var full = copy before
+  add(edit full, "last")
+  var over = copy full
+  add(edit over, "extra")
+  rules_allow(before, full, member) and not rules_allow(full, over, member)
+}
+
+test "a school has at most 10,000 people" {
+  expect has_quota(
+    10_000 - Role.all.size,
+    "head",
+    (state, id) => state.roles.put(("nur", id), :student),
+  )
+}
+
+test "a student has at most 10,000 confusions" {
+  expect has_quota(10_000, "teacher", (state, id) => put_pair(edit state, id))
+}
+
+test "a student has at most 200,000 recitations" {
+  set_time_limit(120s)
+  expect has_quota(200_000, "teacher", (state, id) => put_recitation(edit state, id))
+}
+
+test "one student's confusions don't use up another's quota" {
+  expect is_allowed_after(
+    state => {
+      put_pair(edit state, "id")
+      row = state.confusions.get(("nur", "student", "id")) else panic("it was just put")
+      for i in 0..10_000 { state.confusions.put(("nur", "classmate", "{i}"), row) }
+    },
+    "teacher",
+    state => put_pair(edit state, "second"),
+  )
 }
 
 test "only a head supplies the text" {

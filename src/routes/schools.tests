@@ -45,3 +45,17 @@ test "a school keeps a head, even if two dismiss each other at once" {
     expect statuses.sorted() == [204, 404]
   })
 }
+
+test "at a quota the caller is told why, and nothing is saved" {
+  with_server(() => {
+    (class, ann) = (new_class(), sign_up("ann").client)
+    school = `{"name":"An-Nur","time_zone":"UTC"}`
+    for _ in 0..20 { expect ann.post("/schools", school).status() == 201 }
+
+    for refused in [ann.post("/schools", school), ann.post("{class.school}/applications", "")] {
+      expect refused.status() == 409 and refused.contains("you belong to too many")
+    }
+
+    expect ann.get("/schools").int_at("schools.size") == 20
+  })
+}
