@@ -32,6 +32,7 @@ fn enter(state: State, member: Str, school: Str, action: Action) -> InSchool {
   }
 
   claim if succeeds { result.school == school and result.reader.owner == school }
+  claim succeeds == (state.role(school, member) is some(role) and may(role, action))
   claim if succeeds and action == :teach { result.role is :teacher | :head }
   claim if succeeds and action == :manage { result.role == :head }
 
@@ -75,7 +76,9 @@ pub check Student { reader: Reader, pub readonly school: Text, pub readonly id: 
   where reader.owner == id
 
 pub fn InSchool.student(self, state: State, id: Str) -> Student {
-  claim if succeeds { id == @member or @role is :teacher | :head }
+  claim succeeds
+    == (state.role(@school, id) == :student and (id == @member or @role is :teacher | :head))
+
   claim if succeeds {
     result.school == @school and result.id == id and result.reader.owner == id
   }
@@ -83,6 +86,21 @@ pub fn InSchool.student(self, state: State, id: Str) -> Student {
   is_allowed = id == @member or may(@role, :teach)
   if not is_allowed or state.role(@school, id) != :student { fail error.not_found() }
   Student { reader: private_rows.read_as(id), school: @school, id }
+}
+
+// Rule 7, in its own words. Nothing calls this: it's here to be proved.
+pub fn admits_just_a_student_and_their_teachers(
+  state: State,
+  caller: SignedIn<Text>,
+  school: Str,
+  id: Str,
+) -> Bool fails nothing {
+  claim result
+
+  is_teacher = state.roles.get((school, caller.id)) is some(:teacher | :head)
+  may_see = state.roles.get((school, id)) == :student and (caller.id == id or is_teacher)
+  student = to_read(state, caller, school, :study).student(state, id) catch _ { return not may_see }
+  may_see and student.school == school and student.id == id
 }
 
 // What the keys of this student's rows begin with.

@@ -16,7 +16,12 @@ fn set_up_customer(name: Str) -> Customer {
   // A leak is recognized by the school's name, so put that in every passage.
   text = json.encode(sample_text()).replace(`"name":"`, `"name":"` + name)
   expect class.head.put("{class.school}/text", text).status() == 204
-  expect class.set_plan([114, 113]).status() == 200
+
+  // A plan has no text, so it gets a long number that's only this school's.
+  older_words = 100_000_000_000 + name.bytes.sum(byte => Int(byte))
+  plan =
+    class.set_plan([114, 113]).body.replace(`"older_words":650`, "\"older_words\":{older_words}")
+  expect class.teacher.put(class.path("plan"), plan).int_at("older_words") == older_words
   expect class.begin_session().status() == 200
   expect class.hear(hesitating(slipping(clean(114, 1, 3), 1, 4, "الفلق"), 2, 1)).status() == 201
   expect class.hear(clean(114, 1, 3)).status() == 201

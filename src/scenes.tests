@@ -2,6 +2,7 @@
 import json
 import server/scenarios { Reply, TestClient, anonymous, as_user }
 import ./main
+import ./mushaf { Mushaf }
 import ./recitation { Recitation }
 import ./samples { sample_text, verses }
 
@@ -34,11 +35,11 @@ pub data Class {
   student_id: Text,
 }
 
-pub fn new_class(name: Str = "nur") -> Class {
+pub fn new_class(name: Str = "nur", text: Mushaf = sample_text()) -> Class {
   head = sign_up("{name}-head")
   details = json.object().put("name", name).put("time_zone", "Africa/Cairo").finish()
   school = "/schools/{head.client.post("/schools", details).text_at("id")}"
-  expect head.client.put("{school}/text", json.encode(sample_text())).status() == 204
+  expect head.client.put("{school}/text", json.encode(text)).status() == 204
   teacher = admit(head.client, school, "{name}-teacher", "teacher")
   student = admit(head.client, school, "{name}-student", "student")
   Class {
