@@ -1,101 +1,187 @@
-// Follows a student through random days at school, over HTTP, beside a plain model of what they've
-// been given and how it went.
+// Follows a student through random days at school, over HTTP, beside the plain model in
+// model.tests.
 import json { Json }
-import random
+import random { Rng }
 import server/scenarios { day, wait }
+import ./model { Model, verses_in, verses_of }
 import ./mushaf { QuotedVerse }
 import ./recitation { Recitation }
-import ./samples { hesitating, sample_text, slipping }
-import ./scenes { new_class, with_server }
+import ./samples { hesitating, slipping, verses }
+import ./scenes { Class, new_class, with_server }
 
 data Shown { passage: Passage, verses: List<QuotedVerse> }
 data ShownPair { recite: List<Shown> }
 
 data ShownSession is Json {
   new: Shown?,
+  waiting_for: List<Passage>,
   recent: List<Shown>,
   older: List<Shown>,
   pairs: List<ShownPair>,
   joins: List<Shown>,
 }
 
-type Standing = unheard | weak | good | secure
+fn ShownSession.review(self) -> List<Shown> {
+  @recent + @older + @joins + @pairs.flat_map(pair => pair.recite)
+}
 
-fn verses_in(passages: [Passage]) -> Set<(Int, Int)> {
-  var all = Set<(Int, Int)>()
-  for part in passages {
-    for number in part.first..=part.last { all.add((part.surah, number)) }
+fn verses_shown(shown: [Shown]) -> Set<(Int, Int)> { verses_in(shown.map(each => each.passage)) }
+
+fn check_text(shown: Shown) {
+  Passage { surah, first, last } = shown.passage
+  expect shown.verses == List.filled_by(last - first + 1, i => QuotedVerse {
+    number: first + i,
+    text: verses_of(surah)[first + i - 1],
+  })
+}
+
+fn check(session: ShownSession, model: Model) {
+  waiting_for = model.waiting_for()
+  expect Set.of(session.waiting_for) == Set.of(waiting_for)
+  expect session.new?.passage
+    == if waiting_for.is_empty() { model.passages([:new]).first() } else { none }
+  expect verses_shown(session.recent) == verses_in(model.passages([:recent]))
+  expect verses_in(model.passages([:recent, :secure])).has_all(verses_shown(session.review()))
+
+  // rotation.tests has whose turn it is.
+  secure = model.portions.filter(portion => portion.standing == :secure)
+  failed = secure.filter(portion => model.has_failed(portion) and portion.heard_on != model.today)
+  expect session.older.is_empty() == secure.is_empty()
+  expect verses_in(model.passages([:secure])).has_all(verses_shown(session.older))
+  expect verses_shown(session.older).has_all(verses_in(failed.map(portion => portion.passage)))
+
+  if session.new is some(new) { check_text(new) }
+  for shown in session.review() { check_text(shown) }
+}
+
+const sample_surahs: List<Int> = [114, 113, 109, 103, 95]
+
+fn any_of<T: Copy>(edit rng: Rng, choices: [T]) -> T { choices[rng.below(choices.size)] }
+
+fn part_of(edit rng: Rng, whole: Passage) -> Passage {
+  first = whole.first + rng.below(whole.last - whole.first + 1)
+  verses(whole.surah, first, first + rng.below(whole.last - first + 1))
+}
+
+fn any_passage(edit rng: Rng) -> Passage {
+  surah = any_of(edit rng, sample_surahs)
+  part_of(edit rng, verses(surah, 1, verses_of(surah).size))
+}
+
+// It's mostly the standard that changes.
+fn changed_plan(edit rng: Rng, take plan: Plan) -> Plan {
+  match rng.below(4) {
+    0 => rng.shuffle(edit plan.surahs)
+    1 => plan.new_words = any_of(edit rng, [1, 8, 20])
+    else => plan.standard = Standard { max_slips: rng.below(2), max_hesitations: rng.below(3) }
   }
 
-  all
+  plan
 }
 
-fn verses_that_are(wanted: [Standing], model: Map<Passage, Standing>) -> Set<(Int, Int)> {
-  verses_in(model.keys().filter(part => wanted.has(model[part])))
+// What the session asks for, one portion, a part of that, or verses that may not be assigned.
+fn passage_to_hear(edit rng: Rng, session: ShownSession, model: Model) -> Passage {
+  portion = any_of(edit rng, model.portions).passage
+  match rng.below(8) {
+    0..=2 => session.waiting_for.first() else session.new?.passage else portion
+    3 | 4 => rng.choice(session.review())?.passage else portion
+    5 => portion
+    6 => part_of(edit rng, portion)
+    else => any_passage(edit rng)
+  }
 }
 
-fn check(session: ShownSession, model: Map<Passage, Standing>) {
-  reviewed =
-    session.recent + session.older + session.joins + session.pairs.flat_map(pair => pair.recite)
-  expect verses_that_are([:weak, :good, :secure], model)
-    .has_all(verses_in(reviewed.map(each => each.passage)))
-  expect verses_that_are([:weak, :good], model)
-    == verses_in(session.recent.map(each => each.passage))
-  expect verses_that_are([:secure], model)
-    .has_all(verses_in(session.older.map(each => each.passage)))
+// Half of them are clean. A slip is into the opening words of some verse.
+fn with_marks(edit rng: Rng, passage: Passage) -> Recitation {
+  var recited = Recitation { passage }
+  for _ in 0..any_of(edit rng, [0, 0, 0, 1, 1, 3]) {
+    verse = passage.first + rng.below(passage.last - passage.first + 1)
+    word = 1 + rng.below(min(2, verses_of(passage.surah)[verse - 1].words().count()))
+    source = any_of(edit rng, verses_of(any_of(edit rng, sample_surahs)))
+    recited = if rng.below(2) == 0 {
+      hesitating(recited, verse, word)
+    } else {
+      slipping(recited, verse, word, source.words().list().first_items(3).join(" "))
+    }
+  }
 
-  text = sample_text()
-  for shown in reviewed {
-    surah = text.surahs.first_where(each => each.number == shown.passage.surah)
-      else panic("no such surah")
-    expect shown.verses.size == shown.passage.last - shown.passage.first + 1
-    for i, verse in shown.verses {
-      expect verse.text == surah.verses[shown.passage.first - 1 + i]
+  recited
+}
+
+fn hear(class: Class, edit model: Model, recited: Recitation) {
+  reply = class.hear(recited)
+  if model.refusal(recited.passage) is some(code) {
+    expect reply.status() == 409 and reply.text_at("error") == code
+    return
+  }
+
+  expect reply.status() == 201
+  model.hear(recited)
+}
+
+fn set_plan(class: Class, edit model: Model, plan: Plan) {
+  expect class.teacher.put(class.path("plan"), json.encode(plan)).status() == 200
+  model.set_plan(plan)
+}
+
+fn take_step(class: Class, edit model: Model, session: ShownSession, edit rng: Rng) {
+  at = rng.below(model.portions.size)
+  chosen = model.portions[at].passage
+  mark = class.path("portions/{chosen.surah}/{chosen.first}/secure")
+  match rng.below(20) {
+    0..=3 => {
+      wait(day)
+      model.today += 1
+    }
+    4 | 5 => expect class.teacher.put(mark, "").status() == if model.secure(at) { 200 } else { 409 }
+    6 => {
+      expect class.teacher.delete(mark).status() == 200
+      model.unsecure(at)
+    }
+    7 => {
+      known = any_passage(edit rng)
+      expect class.add_memorized(known.surah, known.first, known.last).status() == 201
+      model.vouch_for(known)
+    }
+    8 | 9 => set_plan(class, edit model, changed_plan(edit rng, model.plan))
+    else => {
+      passage = passage_to_hear(edit rng, session, model)
+      hear(class, edit model, with_marks(edit rng, passage))
     }
   }
 }
+
+data ListedPortion { passage: Passage, stage: Text, meets_standard: Bool }
+data Listed is Json { portions: List<ListedPortion> }
 
 test "sessions keep the rules, whatever happens at school" (seed: u32) with scenarios {
   set_time_limit(5m)
   with_server(() => {
     class = new_class()
-    _ = class.set_plan([114, 113, 109, 103, 95])
-    var rng = random.new(seed), model = Map<Passage, Standing>(), has_had_new_today = false
-    for _ in 0..40 {
-      session = json.decode<ShownSession>(class.begin_session().body)
-      is_finished = verses_in(model.keys()).size == 28
-      is_owed_new = model.values().has(:unheard) or not (has_had_new_today or is_finished)
-      expect (session.new is not none) == (is_owed_new and not model.values().has(:weak))
-      if session.new is some(new) and not model.has(new.passage) {
-        expect not verses_in(model.keys()).has_any(verses_in([new.passage]))
-        model[new.passage] = :unheard
-        has_had_new_today = true
-      }
-
-      check(session, model)
-
-      chosen = model.keys()[if rng.below(2) == 0 { model.size - 1 } else { rng.below(model.size) }]
-      standing = model[chosen]
-      match rng.below(8) {
-        0 => {
-          wait(day)
-          has_had_new_today = false
-        }
-        1 => {
-          _ = class.teacher.put(class.path("portions/{chosen.surah}/{chosen.first}/secure"), "")
-          if standing == :good { model[chosen] = :secure }
-        }
-        outcome => {
-          // One hesitation is within the standard, and a slip isn't.
-          var recited = hesitating(Recitation { passage: chosen }, chosen.last, 1)
-          if outcome == 2 { recited = slipping(recited, chosen.first, 1, "من شر") }
-          is_waiting = standing == :unheard and model.values().has(:weak)
-          expect class.hear(recited).status() == if is_waiting { 409 } else { 201 }
-          if not is_waiting and standing != :secure {
-            model[chosen] = if outcome == 2 { :weak } else { :good }
-          }
-        }
-      }
+    standard = Standard { max_slips: 1, max_hesitations: 1 }
+    plan = Plan {
+      surahs: sample_surahs.map(number => passage.SurahNumber(number)),
+      standard,
+      new_words: 8,
     }
+
+    var rng = random.new(seed), model = Model { plan }
+    set_plan(class, edit model, plan)
+    for _ in 0..60 {
+      session = json.decode<ShownSession>(class.begin_session().body)
+      model.begin_session()
+      check(session, model)
+      take_step(class, edit model, session, edit rng)
+    }
+
+    listed = json.decode<Listed>(class.student.get(class.path("portions")).body).portions
+    expect listed
+      == model.portions
+        .sorted_by(each => (each.passage.surah, each.passage.first))
+        .map(each => ListedPortion {
+          passage: each.passage,
+          stage: each.standing.name,
+          meets_standard: model.passes(each),
+        })
   })
 }

@@ -1,0 +1,144 @@
+// A plain model of one student's progress, written from NOTES.md. It takes only data types from the
+// real code, so that a mistake there isn't repeated here.
+import ./passage { Passage }
+import ./plan { Plan }
+import ./recitation { Recitation }
+import ./samples { sample_text, verses }
+
+pub type VerseId = (Int, Int)  // surah and number
+
+pub fn verses_in(passages: [Passage]) -> Set<VerseId> {
+  var all = Set<VerseId>()
+  for part in passages {
+    for number in part.first..=part.last { all.add((part.surah, number)) }
+  }
+
+  all
+}
+
+const text = sample_text()
+
+pub fn verses_of(surah: Int) -> List<Text> {
+  found = text.surahs.first_where(each => each.number == surah) else panic("no such surah")
+  found.verses.map(verse => Text(verse))
+}
+
+pub type Standing = new | recent | secure
+
+pub data PlainPortion {
+  passage: Passage,
+  standing: Standing,
+  assigned_on: Int? = none,
+  heard_on: Int? = none,
+
+  // The slips and hesitations in its latest whole hearing, and then in each part since.
+  marks: List<(Int, Int)> = [],
+  has_failed_in_part: Bool = false,
+}
+
+pub data Model { plan: Plan, today: Int = 0, portions: List<PlainPortion> = [] }
+
+fn Model.allows(self, marks: (Int, Int)) -> Bool {
+  marks.0 <= @plan.standard.max_slips and marks.1 <= @plan.standard.max_hesitations
+}
+
+pub fn Model.has_failed(self, portion: PlainPortion) -> Bool {
+  portion.has_failed_in_part or portion.marks.any(marks => not @allows(marks))
+}
+
+pub fn Model.passes(self, portion: PlainPortion) -> Bool {
+  not portion.marks.is_empty() and not @has_failed(portion)
+}
+
+pub fn Model.passages(self, wanted: [Standing]) -> List<Passage> {
+  @portions.filter(portion => wanted.has(portion.standing)).map(portion => portion.passage)
+}
+
+pub fn Model.waiting_for(self) -> List<Passage> {
+  @portions.filter(each => each.standing == :recent and not @passes(each)).map(each => each.passage)
+}
+
+// Groups the unassigned verses of a passage into portions.
+fn Model.cut(self, within: Passage) -> List<Passage> {
+  taken = verses_in(@passages(Standing.all))
+  var parts = List<Passage>(), word_count = 0
+  for number in within.first..=within.last {
+    if taken.has((within.surah, number)) { continue }
+    size = verses_of(within.surah)[number - 1].words().count()
+    if parts.last() is some(open)
+        and open.last == number - 1
+        and word_count + size <= @plan.new_words {
+      parts[parts.size - 1] = verses(within.surah, open.first, number)
+      word_count += size
+    } else {
+      parts.push(verses(within.surah, number, number))
+      word_count = size
+    }
+  }
+
+  parts
+}
+
+pub fn Model.begin_session(edit self) {
+  has_had_one = @portions.any(each => each.standing == :new or each.assigned_on == @today)
+  if has_had_one or not @waiting_for().is_empty() { return }
+  course = @plan.surahs.flat_map(surah => @cut(verses(surah, 1, verses_of(surah).size)))
+  if course.first() is some(passage) {
+    @portions.push(PlainPortion { passage, standing: :new, assigned_on: @today })
+  }
+}
+
+pub fn Model.set_plan(edit self, plan: Plan) {
+  if plan.surahs != @plan.surahs or plan.new_words != @plan.new_words {
+    @portions.retain(portion => portion.standing != :new)
+  }
+
+  @plan = plan
+}
+
+pub fn Model.vouch_for(edit self, known: Passage) {
+  for passage in @cut(known) { @portions.push(PlainPortion { passage, standing: :secure }) }
+}
+
+// Returns whether the portion is now secure.
+pub fn Model.secure(edit self, at: Int) -> Bool {
+  if @passes(@portions[at]) { @portions[at].standing = :secure }
+  @portions[at].standing == :secure
+}
+
+pub fn Model.unsecure(edit self, at: Int) {
+  if @portions[at].standing == :secure { @portions[at].standing = :recent }
+}
+
+// The error that a recitation of this passage gets, if any.
+pub fn Model.refusal(self, passage: Passage) -> Text? {
+  recited = verses_in([passage])
+  if not verses_in(@passages(Standing.all)).has_all(recited) { return "not_assigned" }
+  has_new = verses_in(@passages([:new])).has_any(recited)
+  if has_new and not @waiting_for().is_empty() { "new_material_waits" } else { none }
+}
+
+pub fn Model.hear(edit self, recitation: Recitation) {
+  (surah, recited) = (recitation.passage.surah, verses_in([recitation.passage]))
+  for at in 0..@portions.size {
+    own = verses_in([@portions[at].passage])
+    if not recited.has_any(own) { continue }
+    marks = (
+      recitation.slips.count(slip => own.has((surah, slip.verse))),
+      recitation.hesitations.count(mark => own.has((surah, mark.verse))),
+    )
+
+    is_allowed = @allows(marks)
+    edit portion = @portions[at]
+    if portion.standing == :new { portion.standing = :recent }
+    portion.heard_on = @today
+    if recited.has_all(own) {
+      portion.marks = [marks]
+      portion.has_failed_in_part = false
+    } else if not is_allowed {
+      portion.has_failed_in_part = true
+    } else if not portion.marks.is_empty() {
+      portion.marks.push(marks)
+    }
+  }
+}
