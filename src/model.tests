@@ -36,7 +36,24 @@ pub data PlainPortion {
   has_failed_in_part: Bool = false,
 }
 
-pub data Model { plan: Plan, today: Int = 0, portions: List<PlainPortion> = [] }
+// A join that has been stumbled at, or one verse of a pair.
+pub data Practice { stumbles: Int = 0, stumbled_on: Int = 0, clean_days: Set<Int> = Set() }
+
+pub fn Practice.days_left(self) -> Int { max(3 - @clean_days.count(day => day > @stumbled_on), 0) }
+
+fn Practice.start_over(edit self, today: Int) {
+  self = Practice { stumbles: @stumbles + 1, stumbled_on: today }
+}
+
+pub data Model {
+  plan: Plan,
+  today: Int = 0,
+  portions: List<PlainPortion> = [],
+  joins: Map<Passage, Practice> = Map(),
+
+  // By a verse, and the one that it was confused with. So each pair is here both ways round.
+  sides: Map<(VerseId, VerseId), Practice> = Map(),
+}
 
 fn Model.allows(self, marks: (Int, Int)) -> Bool {
   marks.0 <= @plan.standard.max_slips and marks.1 <= @plan.standard.max_hesitations
@@ -118,7 +135,47 @@ pub fn Model.refusal(self, passage: Passage) -> Text? {
   if has_new and not @waiting_for().is_empty() { "new_material_waits" } else { none }
 }
 
-pub fn Model.hear(edit self, recitation: Recitation) {
+// `confused` has the verse that was meant and the likeliest competitor, for each traced slip.
+pub fn Model.hear(edit self, recitation: Recitation, confused: [(VerseId, VerseId)]) {
+  @grade(recitation)
+
+  Passage { surah, first, last } = recitation.passage
+  marks = recitation.slips.map(slip => (Int(slip.verse), slip.word))
+    + recitation.hesitations.map(mark => (Int(mark.verse), mark.word))
+
+  for entered in first + 1..=last {
+    join = verses(surah, entered - 1, entered)
+    if edit @joins.get(join) is some(practice) { practice.clean_days.add(@today) }
+    for _ in 0..marks.count(mark => mark == (entered, 1)) {
+      @joins.get_or_insert(join, Practice {}).start_over(@today)
+    }
+  }
+
+  for key in @sides.keys() {
+    asked = @to_recite(key.0) else continue
+    is_recited = verses_in([recitation.passage]).has_all(verses_in([asked]))
+    if is_recited and marks.all(mark => mark.0 != asked.last) { @sides[key].clean_days.add(@today) }
+  }
+
+  for (meant, spoken) in confused {
+    @sides.get_or_insert((meant, spoken), Practice {}).start_over(@today)
+    @sides.get_or_insert((spoken, meant), Practice {}).start_over(@today)
+  }
+}
+
+// A paired verse is recited from the verse before, as far as the student has learned them.
+pub fn Model.to_recite(self, verse: VerseId) -> Passage? {
+  (surah, number) = verse
+  learned = verses_in(@passages([:recent, :secure]))
+  if not learned.has(verse) { return none }
+  verses(surah, if learned.has((surah, number - 1)) { number - 1 } else { number }, number)
+}
+
+pub fn Model.dismiss(edit self, one: VerseId, other: VerseId) {
+  @sides.retain((key, _) => key != (one, other) and key != (other, one))
+}
+
+fn Model.grade(edit self, recitation: Recitation) {
   (surah, recited) = (recitation.passage.surah, verses_in([recitation.passage]))
   for at in 0..@portions.size {
     own = verses_in([@portions[at].passage])

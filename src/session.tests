@@ -3,14 +3,14 @@
 import json { Json }
 import random { Rng }
 import server/scenarios { day, wait }
-import ./model { Model, verses_in, verses_of }
+import ./model { Model, VerseId, verses_in, verses_of }
 import ./mushaf { QuotedVerse }
-import ./recitation { Recitation }
+import ./recitation { Recitation, TracedSlip }
 import ./samples { hesitating, slipping, verses }
 import ./scenes { Class, new_class, with_server }
 
-data Shown { passage: Passage, verses: List<QuotedVerse> }
-data ShownPair { recite: List<Shown> }
+data Shown { passage: Passage, verses: List<QuotedVerse>, clean_days_left: Int = 0 }
+data ShownPair { slips: Int, recite: List<Shown>, compare_with: Shown? }
 
 data ShownSession is Json {
   new: Shown?,
@@ -51,7 +51,58 @@ fn check(session: ShownSession, model: Model) {
   expect verses_shown(session.older).has_all(verses_in(failed.map(portion => portion.passage)))
 
   if session.new is some(new) { check_text(new) }
-  for shown in session.review() { check_text(shown) }
+  for shown in session.review() + session.pairs.filter_map(pair => pair.compare_with) {
+    check_text(shown)
+  }
+}
+
+// What's shown of a join or a pair. Each passage to recite comes with its days of practice.
+data Drilled { recite: List<(Passage, Int)>, compare_with: Passage? = none }
+
+// `owed` has how often each has gone wrong. The worst come first, and ties may go either way.
+fn check_worst_first(shown: [Drilled], owed: [(Drilled, Int)], at_most: Int) {
+  var left = owed.sorted_by(each => -each.1)
+  expect shown.size == min(at_most, owed.size)
+  for drilled in shown {
+    at = left.find((drilled, left[0].1))
+    expect at is not none
+    left.remove(at else 0)
+  }
+}
+
+fn days_shown(shown: [Shown]) -> List<(Passage, Int)> {
+  shown.map(each => (each.passage, each.clean_days_left))
+}
+
+fn check_practice(session: ShownSession, model: Model) {
+  var weak_joins = List<(Drilled, Int)>(), pairs = List<(Drilled, Int)>()
+  for join, practice in model.joins {
+    if practice.days_left() == 0 { continue }
+    weak_joins.push((Drilled { recite: [(join, practice.days_left())] }, practice.stumbles))
+  }
+
+  for (one, other), practice in model.sides {
+    if other < one { continue }
+    var pair = Drilled { recite: [] }
+    for key in [(one, other), (other, one)] {
+      match model.to_recite(key.0) {
+        some(asked) => pair.recite.push((asked, model.sides[key].days_left()))
+        none => pair.compare_with = verses(key.0.0, key.0.1, key.0.1)
+      }
+    }
+
+    if pair.recite.any(side => side.1 > 0) { pairs.push((pair, practice.stumbles)) }
+  }
+
+  shown_joins = session.joins.map(join => Drilled { recite: days_shown([join]) })
+  check_worst_first(shown_joins, weak_joins, model.plan.max_joins)
+
+  shown_pairs = session.pairs.map(pair => Drilled {
+    recite: days_shown(pair.recite),
+    compare_with: pair.compare_with?.passage,
+  })
+
+  check_worst_first(shown_pairs, pairs, model.plan.max_pairs)
 }
 
 const sample_surahs: List<Int> = [114, 113, 109, 103, 95]
@@ -70,9 +121,11 @@ fn any_passage(edit rng: Rng) -> Passage {
 
 // It's mostly the standard that changes.
 fn changed_plan(edit rng: Rng, take plan: Plan) -> Plan {
-  match rng.below(4) {
+  match rng.below(5) {
     0 => rng.shuffle(edit plan.surahs)
     1 => plan.new_words = any_of(edit rng, [1, 8, 20])
+    2 => (plan.max_joins, plan.max_pairs) =
+      (any_of(edit rng, [1, 2, 10]), any_of(edit rng, [1, 2, 5]))
     else => plan.standard = Standard { max_slips: rng.below(2), max_hesitations: rng.below(3) }
   }
 
@@ -108,6 +161,8 @@ fn with_marks(edit rng: Rng, passage: Passage) -> Recitation {
   recited
 }
 
+data Traced is Json { slips: List<TracedSlip> }
+
 fn hear(class: Class, edit model: Model, recited: Recitation) {
   reply = class.hear(recited)
   if model.refusal(recited.passage) is some(code) {
@@ -116,7 +171,17 @@ fn hear(class: Class, edit model: Model, recited: Recitation) {
   }
 
   expect reply.status() == 201
-  model.hear(recited)
+
+  // slips.tests has whether the competitors are the right ones.
+  traced = json.decode<Traced>(reply.body).slips
+  expect traced.size == recited.slips.size
+  var confused = List<(VerseId, VerseId)>()
+  for i, slip in recited.slips {
+    spoken = traced[i].competitors.first()?.place else continue
+    confused.push(((recited.passage.surah, slip.verse), (spoken.surah, spoken.verse)))
+  }
+
+  model.hear(recited, confused)
 }
 
 fn set_plan(class: Class, edit model: Model, plan: Plan) {
@@ -128,7 +193,7 @@ fn take_step(class: Class, edit model: Model, session: ShownSession, edit rng: R
   at = rng.below(model.portions.size)
   chosen = model.portions[at].passage
   mark = class.path("portions/{chosen.surah}/{chosen.first}/secure")
-  match rng.below(20) {
+  match rng.below(22) {
     0..=3 => {
       wait(day)
       model.today += 1
@@ -144,6 +209,19 @@ fn take_step(class: Class, edit model: Model, session: ShownSession, edit rng: R
       model.vouch_for(known)
     }
     8 | 9 => set_plan(class, edit model, changed_plan(edit rng, model.plan))
+    10 => if rng.choice(model.sides.keys()) is some((one, other)) and one < other {
+      path = class.path("confusions/{one.0}.{one.1}-{other.0}.{other.1}")
+      expect class.teacher.delete(path).status() == 204
+      model.dismiss(one, other)
+    }
+    11 => {
+      // A good day, so that some practice gets finished.
+      wait(day)
+      model.today += 1
+      for shown in session.joins + session.pairs.flat_map(pair => pair.recite) {
+        hear(class, edit model, Recitation { passage: shown.passage })
+      }
+    }
     else => {
       passage = passage_to_hear(edit rng, session, model)
       hear(class, edit model, with_marks(edit rng, passage))
@@ -171,6 +249,7 @@ test "sessions keep the rules, whatever happens at school" (seed: u32) with scen
       session = json.decode<ShownSession>(class.begin_session().body)
       model.begin_session()
       check(session, model)
+      check_practice(session, model)
       take_step(class, edit model, session, edit rng)
     }
 
