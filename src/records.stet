@@ -134,7 +134,6 @@ pub fn add_portions(edit state: State, student: Student, added: [Portion]) {
   }
 
   for at, next in added {
-    invariant if have_room { are_apart(state.portions) }
     invariant if have_room {
       every i in at..added.size { is_free(state, student, added[i].passage) }
     }

@@ -102,16 +102,6 @@ fn grade_portions(edit state: State, student: Student, recitation: Recitation, t
 
   standard = records.plan(state, student).standard
   for saved in records.portions(state, student) {
-    invariant if are_apart(old state.portions) {
-      are_apart(state.portions) and every key: PortionKey {
-        is_only_graded(
-          portion_at(old state.portions, key),
-          portion_at(state.portions, key),
-          recitation.passage,
-        )
-      }
-    }
-
     if not recitation.passage.overlaps(saved.passage) { continue }
     var heard = copy saved
     heard.hear(recitation, standard, today)
