@@ -4,6 +4,7 @@
 - **Is the head of a school a teacher?** Taken as yes: a head teacher may do all that a teacher may.
 - **Does a secure portion stop being secure when it's recited badly?** Taken as no, since that mark is the teacher's. It comes back every day until it's recited well, but holds back no new material unless a teacher takes the mark away.
 - **What if a student slips into a verse that they haven't learned?** It's shown beside their own for comparison, but they aren't asked to recite it, since that would be new material.
+- **Is running on past the end of a verse a stumble at the join?** Taken as no. It's a slip in that verse, and the join counts as clean unless the next verse's first word is marked too.
 - **How long are records kept?** For good. Someone who's dismissed loses access at once, and a student's records come back if they're admitted again. Nothing deletes an account, a school or a recitation.
 - **Who may found a school?** Anyone who signs up. A server for one school may want that closed.
 
@@ -22,10 +23,10 @@
 - A text may have only some surahs. Once any student has a plan, a replacement may change wording and add surahs, but can't drop one or change its number of verses.
 - A passage stays within one surah, and there's no join between two surahs. A basmala is only part of the text if the school puts it in a verse.
 - A new portion is the first unassigned verses of the course: as many as fit in `new_words`, and at least one. Changing `surahs` or `new_words` withdraws one that hasn't been heard.
-- A portion is new until a teacher hears some of it, and then recent, and in every session, until a teacher secures it. It can only be secured while it meets the standard.
+- A portion is new until a teacher hears some of it, and then recent, and in every session, until a teacher secures it. It can only be secured while it meets the standard, though verses that a teacher vouches for are secure from the start.
 - A recitation may be of any assigned verses. Each mark counts against the portion that has its verse. Hearing part of a portion can fail it, but can't pass it. What counts is the latest hearing of the whole and each part since, against the standard as it is now. Once a part has failed it, the whole has to be heard again, even if the standard is lowered.
 - The older review starts at the secure portion that has gone longest unheard, and goes on through the text for `older_words`, or at least one portion. It moves on the day after a teacher has heard it.
-- A competitor has more than half of the spoken words, in order, and fits them better than the right words do. One word is enough only if the word before it is shared too. Vowel marks aren't compared, so a slip in a vowel alone has no competitor, though it counts as a slip.
+- A competitor has more than half of the spoken words, in order, and fits them better than the right words do. They may run across its verses, and the one that's named has the first of them that differs from the right word. One word is enough only if the word before it is shared too. Vowel marks aren't compared, so a slip in a vowel alone has no competitor, though it counts as a slip.
 - Of the verses that have the most spoken words, the likeliest shares up to three words before the slip. Ties go to one that the student has learned, then to a longer shared phrase, closer spelling and nearness. If the student's own verse does as well, there's no competitor. Only the likeliest is paired.
 - A mark on a verse's first word is also a stumble at the join, if the verse before it was recited too.
 - A join, or each verse of a pair, is practiced until it's been clean on three later days. Another stumble there, or slip between the two, starts it over. A paired verse is recited from the verse before, if that's learned. If too many are due, those that went wrong most often come first.

@@ -75,19 +75,36 @@ Under `/schools/:school/students/:id`, where the student and the teachers may re
 **Marking a slip.** A verse's words are what spaces separate, numbered from 1, not counting pause signs, numbers or ornaments that stand alone. `word` is the first one that went wrong, or one past the last if the student ran on. `spoken` is what they said from there, in Uthmani or modern spelling, with or without marks.
 
 ## How far it's checked
-**Proved for every route:** only a teacher of the student's school can secure or grade a portion, set a plan or add to a history, and nobody can rewrite a history. Only a head can change the text, or someone else's role.
+The proofs are about calls that return, and take the store's word for what its tables do.
 
-**Proved of the functions that decide.** That the routes give them the right rows, and send and save their answers, is only tested.
+**Proved for every route,** and also checked on every write:
+- Only a teacher of the student's school can secure or grade a portion, set a plan, change joins or confusions, or add to a history. Nobody can rewrite a history. Only a head can change the text, or someone else's role.
+- No verse is in two of a student's portions, and a student's new portion replaces no other. This starts from an empty store, and the next two rest on it.
+- A portion is secured only while it meets the standard, unless it's added as one that a teacher vouches for.
+- No new portion is assigned or first heard while a recent one is below the standard.
+- Once a school has a plan, its text keeps every verse's number. A plan is never removed, and its surahs are in the text.
+
+**Proved of the functions that decide.** That the routes call them with the right rows, and send and save their answers, is only tested, except where it says so.
 - A quoted passage has exactly the stored verses, byte for byte.
-- A new portion is whole verses of the text, and shares none with the student's other portions.
-- No new portion is assigned, shown or heard while a recent one is below the standard. Otherwise one is assigned, unless the last is unheard, the day has had one, or the course is finished.
-- A recitation with too many marks on a portion puts it below the standard. Otherwise it brings the portion up to the standard if it covers all of it, and only then.
-- A pair asks only for verses of the learned portions. Picking those portions out is only tested.
-- A stumble at a join sets three days of practice, and no recitation takes off more than one.
+- A new portion is whole verses of the text, and begins at the course's first unassigned verse. One is assigned unless a recent one is below the standard, the last is unheard, the day has had one, or the course is finished. How many verses it has is only tested.
+- A session shows the unheard portion just when no recent one is below the standard. Its recent passages are exactly the recent verses, and its older ones have only secure verses.
+- A passage of the text is refused a hearing just when it has an unassigned verse, or a new one that has to wait.
+- A recitation with too many marks on a portion puts it below the standard. Otherwise it brings the portion up to the standard if it covers all of it, and only then. Marks in a part still count if the standard is raised later.
+- A competitor is never the student's own verse. It holds one of the spoken words, in a stretch of the index that has more than half of them in order. That the index has the text's words, and that no competitor is missed, is only tested.
+- Each traced slip is saved as a pair of its verse and its likeliest competitor, with three days of practice for both. A verse gains a day just when it's recited cleanly, as it was set, on a later day. A pair asks only for verses of recent or secure portions.
+- Each join that a recitation crosses is saved, and the surah's others are left alone. A stumble sets three days of practice, and each later day on which the join is clean takes off exactly one.
+- Each saved join with practice left is in the session, and so is each pair with practice left on a learned verse, unless the day is full. Those that are picked for a full day have gone wrong at least as often as any that's left out.
+- The check that opens a student's records admits that student and their school's teachers, and nobody else. That no reply gives them away by some other means is only tested.
 
-**Checked on every write:** only a teacher changes joins and confusions, a student's new portion replaces no other, and the quotas hold.
+**Only checked on every write:** a record needs a plan and names only verses of the text, a join is never forgotten or loses more than a day of practice at once, and the quotas hold. Each of those is tested by breaking it, and each quota at its limit.
 
-**Only tested:** that the text survives JSON and the disk unchanged, finding repeats and competing passages, the turns of older portions, counting days of practice, keeping schools and classmates apart, and surviving crashes and retries. The tests use five short surahs, and made-up text of the largest size. It hasn't been tried on a complete Quran, so some Uthmani spellings may not match what a teacher types.
+**Only tested:**
+- That the text survives JSON and the disk unchanged, the turns of older portions, and surviving crashes and retries.
+- Finding repeats, and finding and ranking competitors, each against a plain search.
+- Sessions, joins and pairs over HTTP, against a plain model of random days at school.
+- That schools are kept apart. Also that a classmate, a former teacher and the head of the student's other school get the same replies whether or not the student has records. That leaves out the four routes for accounts, and how long a reply takes.
+
+The tests use five short surahs, and made-up text up to the largest size. It hasn't been tried on a complete Quran, so some Uthmani spellings may not match what a teacher types.
 
 ## The code
 src/routes/ has the handlers, src/access.stet says who may do what, and src/state.stet has the tables and their rules. The deciding is done by pure functions: start at src/session.stet for the planning, and src/slips.stet for the tracing.

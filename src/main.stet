@@ -2,12 +2,15 @@
 //
 // What enforces each rule in NOTES.md:
 // 1. Exact text: only `Mushaf.quote` makes a Quote, and comparing uses a separate Concordance.
-// 2. Whole verses: the type Passage, and the claims in course.stet.
-// 3. New material waits: the claims in session.stet, and on `Portion.hear` and `Side.to_recite`.
+// 2. Whole verses: the type Passage, the claims in course.stet, and `are_apart` in state.stet.
+// 3. New material waits: `State.rules`, and the claims in session.stet and portion.stet.
 // 4. Only a teacher secures or grades: `State.rules`, for every route.
-// 5. The competing passage: slips.tests and routes/practice.tests.
-// 6. Weak joins: the claim on `Join.hear`, and routes/practice.tests.
-// 7. Private records: the claim below, those in access.stet, and main.tests.
+// 5. The competing passage: the claims in slips.stet and confusions.stet, and slips.tests.
+// 6. Weak joins: the claims in joins.stet, and `State.rules`.
+// 7. Private records: the claim below, those in access.stet, access.tests and main.tests.
+//
+// The claims in routes/recitations.stet and routes/sessions.stet carry rules 5 and 6 through to the
+// saved rows and the session. session.tests tries rules 1 to 3, 5 and 6 together, over HTTP.
 
 import cores
 import settings

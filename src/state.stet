@@ -277,6 +277,7 @@ pub State is saved_state.Stored {
 
     tx.guard_rule("new material waits for the recent portions", new_waits)
 
+    // These need each portion to be filed under its first verse, which the first one keeps true.
     if not tx.skips_proof {
       proved require if are_apart(before.portions) { are_apart(after.portions) }
       proved require if are_apart(before.portions) { is_earned }
