@@ -25,6 +25,27 @@ test "a weak join stays in practice, though its portion is secure and each verse
   })
 }
 
+test "running on past a verse's end is a stumble at the join, and earns no clean day" {
+  with_server(() => {
+    class = class_learning([])
+    _ = class.add_memorized(109, 1, 6)
+    _ = class.hear(slipping(clean(109, 3, 4), 4, 1, "لكم دينكم"))
+
+    // The student does the same each day, but the teacher now marks it after verse 3's last word.
+    for _ in 0..3 {
+      wait(day)
+      expect class.hear(slipping(clean(109, 3, 4), 3, 6, "لكم دينكم")).status() == 201
+    }
+
+    join = class.student.get(class.path("joins"))
+    expect join.int_at("joins.0.clean_days_left") == 3 and join.int_at("joins.0.slips") == 4
+
+    pairs = class.student.get(class.path("confusions"))
+    expect pairs.text_at("confusions.1.id") == "109.4-109.6"
+    expect pairs.int_at("confusions.1.verses.0.clean_days_left") == 3
+  })
+}
+
 test "the join between two portions is tracked, and recitations at the same time all count" {
   with_server(() => {
     class = class_learning([114])
