@@ -23,6 +23,13 @@ pub fn verses_of(surah: Int) -> List<Text> {
   found.verses.map(verse => Text(verse))
 }
 
+pub fn words_in(surah: Int, verse: Int) -> Int { verses_of(surah)[verse - 1].words().count() }
+
+// How many of a surah's words come before this one. A reciter goes by that, and not by verses.
+fn words_before(surah: Int, verse: Int, word: Int) -> Int {
+  verses_of(surah)[..verse - 1].sum(earlier => earlier.words().count()) + word - 1
+}
+
 pub type Standing = new | recent | secure
 
 pub data PlainPortion {
@@ -81,7 +88,7 @@ fn Model.cut(self, within: Passage) -> List<Passage> {
   var parts = List<Passage>(), word_count = 0
   for number in within.first..=within.last {
     if taken.has((within.surah, number)) { continue }
-    size = verses_of(within.surah)[number - 1].words().count()
+    size = words_in(within.surah, number)
     if parts.last() is some(open)
         and open.last == number - 1
         and word_count + size <= @plan.new_words {
@@ -142,11 +149,12 @@ pub fn Model.hear(edit self, recitation: Recitation, confused: [(VerseId, VerseI
   Passage { surah, first, last } = recitation.passage
   marks = recitation.slips.map(slip => (Int(slip.verse), slip.word))
     + recitation.hesitations.map(mark => (Int(mark.verse), mark.word))
+  stops = marks.map(((verse, word)) => words_before(surah, verse, word))
 
   for entered in first + 1..=last {
     join = verses(surah, entered - 1, entered)
     if edit @joins.get(join) is some(practice) { practice.clean_days.add(@today) }
-    for _ in 0..marks.count(mark => mark == (entered, 1)) {
+    for _ in 0..stops.count(stop => stop == words_before(surah, entered, 1)) {
       @joins.get_or_insert(join, Practice {}).start_over(@today)
     }
   }
@@ -154,7 +162,8 @@ pub fn Model.hear(edit self, recitation: Recitation, confused: [(VerseId, VerseI
   for key in @sides.keys() {
     asked = @to_recite(key.0) else continue
     is_recited = verses_in([recitation.passage]).has_all(verses_in([asked]))
-    if is_recited and marks.all(mark => mark.0 != asked.last) { @sides[key].clean_days.add(@today) }
+    if not is_recited or stops.has(words_before(surah, asked.last, 1)) { continue }
+    if marks.all(mark => mark.0 != asked.last) { @sides[key].clean_days.add(@today) }
   }
 
   for (meant, spoken) in confused {

@@ -3,7 +3,7 @@
 import json { Json }
 import random { Rng }
 import server/scenarios { day, wait }
-import ./model { Model, VerseId, verses_in, verses_of }
+import ./model { Model, VerseId, verses_in, verses_of, words_in }
 import ./mushaf { QuotedVerse }
 import ./recitation { Recitation, TracedSlip }
 import ./samples { hesitating, slipping, verses }
@@ -144,14 +144,17 @@ fn passage_to_hear(edit rng: Rng, session: ShownSession, model: Model) -> Passag
   }
 }
 
-// Half of them are clean. A slip is into the opening words of some verse.
+// Half of them are clean. Marks favor the two ends of a verse, and a slip is into the opening words
+// of some verse.
 fn with_marks(edit rng: Rng, passage: Passage) -> Recitation {
   var recited = Recitation { passage }
   for _ in 0..any_of(edit rng, [0, 0, 0, 1, 1, 3]) {
     verse = passage.first + rng.below(passage.last - passage.first + 1)
-    word = 1 + rng.below(min(2, verses_of(passage.surah)[verse - 1].words().count()))
+    last_word = words_in(passage.surah, verse)
+    anywhere = 1 + rng.below(last_word)
+    word = any_of(edit rng, [1, anywhere, last_word + 1])
     source = any_of(edit rng, verses_of(any_of(edit rng, sample_surahs)))
-    recited = if rng.below(2) == 0 {
+    recited = if word <= last_word and rng.below(3) > 0 {
       hesitating(recited, verse, word)
     } else {
       slipping(recited, verse, word, source.words().list().first_items(3).join(" "))
