@@ -4,7 +4,6 @@
 - **Is the head of a school a teacher?** Taken as yes: a head teacher may do all that a teacher may.
 - **Does a secure portion stop being secure when it's recited badly?** Taken as no, since that mark is the teacher's. It comes back every day until it's recited well, but holds back no new material unless a teacher takes the mark away.
 - **What if a student slips into a verse that they haven't learned?** It's shown beside their own for comparison, but they aren't asked to recite it, since that would be new material.
-- **Is running on past the end of a verse a stumble at the join?** Taken as no. It's a slip in that verse, and the join counts as clean unless the next verse's first word is marked too.
 - **How long are records kept?** For good. Someone who's dismissed loses access at once, and a student's records come back if they're admitted again. Nothing deletes an account, a school or a recitation.
 - **Who may found a school?** Anyone who signs up. A server for one school may want that closed.
 
@@ -28,7 +27,7 @@
 - The older review starts at the secure portion that has gone longest unheard, and goes on through the text for `older_words`, or at least one portion. It moves on the day after a teacher has heard it.
 - A competitor has more than half of the spoken words, in order, and fits them better than the right words do. They may run across its verses, and the one that's named has the first of them that differs from the right word. One word is enough only if the word before it is shared too. Vowel marks aren't compared, so a slip in a vowel alone has no competitor, though it counts as a slip.
 - Of the verses that have the most spoken words, the likeliest shares up to three words before the slip. Ties go to one that the student has learned, then to a longer shared phrase, closer spelling and nearness. If the student's own verse does as well, there's no competitor. Only the likeliest is paired.
-- A mark on a verse's first word is also a stumble at the join, if the verse before it was recited too.
+- A mark on a verse's first word, or a slip that runs on past the end of the verse before, is also a stumble at their join, if both were recited. The later verse then gains no clean day in a pair.
 - A join, or each verse of a pair, is practiced until it's been clean on three later days. Another stumble there, or slip between the two, starts it over. A paired verse is recited from the verse before, if that's learned. If too many are due, those that went wrong most often come first.
 - Sizes: a text has at most 8 MB of JSON and 120,000 words, a surah 300 verses, and a verse 300 words. A recitation has at most 300 hesitations and 100 slips, each of 30 words. A day has at most 100 pairs and 100 joins.
 - Quotas: 20 schools for a person, 10,000 people in a school, and 200,000 recitations and 10,000 confusions for a student.

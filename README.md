@@ -91,7 +91,7 @@ The proofs are about calls that return, and take the store's word for what its t
 - A passage of the text is refused a hearing just when it has an unassigned verse, or a new one that has to wait.
 - A recitation with too many marks on a portion puts it below the standard. Otherwise it brings the portion up to the standard if it covers all of it, and only then. Marks in a part still count if the standard is raised later.
 - A competitor is never the student's own verse. It holds one of the spoken words, in a stretch of the index that has more than half of them in order. Reading the typed words, building the index and missing no competitor are only tested.
-- Each traced slip is saved as a pair of its verse and its likeliest competitor, with three days of practice for both. A verse gains a day just when it's recited cleanly, as it was set, on a later day. A pair asks only for verses of recent or secure portions.
+- Each traced slip is saved as a pair of its verse and its likeliest competitor, with three days of practice for both. A verse gains a day just when it's reached and recited cleanly, as it was set, on a later day. A pair asks only for verses of recent or secure portions.
 - Each join that a recitation crosses is saved, and the surah's others are left alone. A stumble sets three days of practice, and each later day on which the join is clean takes off exactly one.
 - Each saved join with practice left is in the session, and so is each pair with practice left on a learned verse, unless the day is full. Those that are picked for a full day have gone wrong at least as often as any that's left out.
 - The check that opens a student's records admits that student and their school's teachers, and nobody else. That no reply gives them away by some other means is only tested.

@@ -1,4 +1,4 @@
-import ./samples { clean, date, hesitating, verses }
+import ./samples { clean, date, hesitating, sample_surah, slipping, verses }
 
 fn confused() -> Confusion {
   after_slip(Verse { surah: 103, number: 3 }, Verse { surah: 95, number: 6 }, 0, date(0))
@@ -9,12 +9,19 @@ test "a side gains a day only if it's clean, and reached from the verse before" 
     (clean(95, 5, 6), 2),
     (hesitating(clean(95, 1, 8), 7, 1), 2),
     (hesitating(clean(95, 1, 8), 6, 6), 3),
+    (slipping(clean(95, 5, 6), 5, 4, "x"), 2),
+    (slipping(clean(95, 5, 6), 5, 5, "x"), 3),
     (clean(95, 6, 8), 3),
     (clean(109, 1, 6), 3),
   )
 
   var pair = confused()
-  pair.hear(recited, [verses(95, 1, 8), verses(103, 1, 3)], date(1))
+  pair.hear(
+    recited,
+    sample_surah(recited.passage.surah),
+    [verses(95, 1, 8), verses(103, 1, 3)],
+    date(1),
+  )
   expect pair.sides.map(side => side.drill.clean_days_left) == [days_left, 3]
 }
 
@@ -23,7 +30,7 @@ test "a pair comes back when its other verse is learned" {
   var pair = confused()
   for day in 1..=3 {
     expect pair.is_due(learned)
-    pair.hear(clean(95, 6, 6), learned, date(day))
+    pair.hear(clean(95, 6, 6), sample_surah(95), learned, date(day))
   }
 
   expect not pair.is_due(learned)

@@ -3,6 +3,7 @@
 import time { Date }
 import server/store
 import ./drill { Drill }
+import ./mushaf { Surah }
 import ./passage { Passage }
 import ./recitation { Recitation }
 
@@ -17,26 +18,21 @@ pub data Join {
 
 pub fn Join.clean_days_left(self) -> Size { @drill?.clean_days_left else 0 }
 
-spec fn stumbles_into(verse: Int, recitation: Recitation) -> Bool {
-  recitation.slips.any(mark => mark.verse == verse and mark.word == 1)
-    or recitation.hesitations.any(mark => mark.verse == verse and mark.word == 1)
-}
-
 spec fn is_drilled(was: Drill?, now: Drill?, has_stumbled: Bool, today: Date) -> Bool {
   if has_stumbled { return now is some(set) and set.starts_on(today) }
   owed = was else return now is none
   now is some(left) and left.follows_clean(owed, today)
 }
 
-fn Join.hear(edit self, recitation: Recitation, today: Date) {
+fn Join.hear(edit self, recitation: Recitation, surah: Surah, today: Date) {
   require recitation.passage.contains(@verses)
 
   claim @verses == old @verses and @times_heard == old @times_heard + 1
-  claim is_drilled(old @drill, @drill, stumbles_into(@verses.last, recitation), today)
+  claim is_drilled(old @drill, @drill, recitation.stumbles_into(@verses.last, surah), today)
 
   entered = @verses.last
   hesitations = recitation.hesitations.count(mark => mark.verse == entered and mark.word == 1)
-  slips = recitation.slips.count(mark => mark.verse == entered and mark.word == 1)
+  slips = recitation.slips.count(mark => mark.is_at_start_of(entered, surah))
   @times_heard += 1
   @hesitations += hesitations
   @slips += slips
@@ -63,32 +59,41 @@ pub spec fn is_tracked(
   was: Join?,
   now: Join?,
   recitation: Recitation,
+  surah: Surah,
   today: Date,
 ) -> Bool {
   if not (recitation.passage.first <= first < recitation.passage.last) { return now == was }
   now is some(join)
     and join.verses.surah == recitation.passage.surah
     and join.verses.first == first
-    and is_drilled(was?.drill, join.drill, stumbles_into(first + 1, recitation), today)
+    and is_drilled(was?.drill, join.drill, recitation.stumbles_into(first + 1, surah), today)
 }
 
-pub fn SurahJoins.hear(edit self, recitation: Recitation, today: Date) {
+// `surah` is the text that was recited.
+pub fn SurahJoins.hear(edit self, recitation: Recitation, surah: Surah, today: Date) {
   claim every first: Int {
-    is_tracked(first, (old @by_verse).get(first), @by_verse.get(first), recitation, today)
+    is_tracked(first, (old @by_verse).get(first), @by_verse.get(first), recitation, surah, today)
   }
 
   recited = recitation.passage
   for first in recited.first..recited.last {
     invariant every other: Int {
       if other < first {
-        is_tracked(other, (old @by_verse).get(other), @by_verse.get(other), recitation, today)
+        is_tracked(
+          other,
+          (old @by_verse).get(other),
+          @by_verse.get(other),
+          recitation,
+          surah,
+          today,
+        )
       } else {
         @by_verse.get(other) == (old @by_verse).get(other)
       }
     }
 
     verses = Passage { surah: recited.surah, first, last: first + 1 }
-    @by_verse.get_or_insert(first, Join { verses }).hear(recitation, today)
+    @by_verse.get_or_insert(first, Join { verses }).hear(recitation, surah, today)
   }
 }
 

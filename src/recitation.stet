@@ -1,7 +1,7 @@
 // What a teacher heard.
 import json { Json }
 import ./concordance { Concordance }
-import ./mushaf { Mushaf }
+import ./mushaf { Mushaf, Surah }
 import ./passage { Passage, Place, Verse, VerseNumber }
 import ./slips { Competitor }
 import ./words
@@ -17,17 +17,33 @@ pub data Hesitation { verse: VerseNumber, word: Int }
 // it's one more than the last.
 pub data Slip { verse: VerseNumber, word: Int, spoken: Spoken }
 
+// The place after a verse's last word is where the next verse's first word was due, so a slip there
+// can be marked in either way.
+pub fn Slip.is_at_start_of(self, verse: Int, surah: Surah) -> Bool {
+  if @verse == verse { return @word == 1 }
+  @verse + 1 == verse and @word == surah.word_count(@verse) + 1
+}
+
 pub type Hesitations = List<Hesitation> where it.size <= 300
 pub type Slips = List<Slip> where it.size <= 100
 
 pub data Recitation { passage: Passage, hesitations: Hesitations = [], slips: Slips = [] }
 pub Recitation is Json
 
-// Whether this verse was recited, with no mark on it.
-pub fn Recitation.is_clean_at(self, verse: Verse) -> Bool {
+// Rule 6's stumble, in its own words: a mark where this verse should have begun.
+pub spec fn Recitation.stumbles_into(self, verse: Int, surah: Surah) -> Bool {
+  @hesitations.any(mark => mark.verse == verse and mark.word == 1)
+    or @slips.any(mark => mark.verse == verse and mark.word == 1)
+    or @slips.any(mark => mark.verse == verse - 1 and mark.word == surah.word_count(mark.verse) + 1)
+}
+
+// Whether this verse was reached and recited with no mark. `surah` is the text that was recited.
+pub fn Recitation.is_clean_at(self, verse: Verse, surah: Surah) -> Bool {
   @passage.has(verse.surah, verse.number)
     and @hesitations.all(mark => mark.verse != verse.number)
-    and @slips.all(mark => mark.verse != verse.number)
+    and @slips.all(
+      mark => mark.verse != verse.number and not mark.is_at_start_of(verse.number, surah)
+    )
 }
 
 // Whether the text has the passage, and each mark is in it.

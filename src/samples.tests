@@ -88,6 +88,10 @@ pub fn sample_text() -> Mushaf {
   }
 }
 
+pub fn sample_surah(number: Int) -> Surah {
+  sample_text().surah(number) else panic("the sample has no such surah")
+}
+
 // A made-up text, whose surahs are numbered from 1.
 pub fn text_of(surahs: [List<Text>]) -> Mushaf {
   Mushaf {

@@ -7,7 +7,7 @@ import server/verbs { Verbs }
 import ../access { Student }
 import ../confusions
 import ../joins
-import ../mushaf { Mushaf }
+import ../mushaf { Mushaf, Surah }
 import ../passage { Passage }
 import ../portion { Portion }
 import ../recitation { Hesitation, Recitation, Record, TracedSlip }
@@ -62,10 +62,12 @@ fn add(
     student = teacher.student(state, id)
     check_can_hear(state, student, recitation)
 
+    text = teacher.text(state)
+    surah = text.mushaf.surah(recitation.passage.surah) else panic("a plan keeps the text's surahs")
     today = teacher.details(state).day_at(tx.now)
     grade_portions(edit state, student, recitation, today)
-    track_joins(edit state, student, recitation, today)
-    track_confusions(edit state, student, recitation, slips, today)
+    track_joins(edit state, student, recitation, surah, today)
+    track_confusions(edit state, student, recitation, surah, slips, today)
 
     Recitation { passage, hesitations, .. } = recitation
     record = Record { teacher: tx.user_id, at: tx.now, passage, hesitations, slips }
@@ -109,7 +111,13 @@ fn grade_portions(edit state: State, student: Student, recitation: Recitation, t
   }
 }
 
-fn track_joins(edit state: State, student: Student, recitation: Recitation, today: Date) {
+fn track_joins(
+  edit state: State,
+  student: Student,
+  recitation: Recitation,
+  text: Surah,
+  today: Date,
+) {
   spec surah = recitation.passage.surah
   claim state.joins.differs_only_at(old state.joins, (student.school, student.id, surah))
   claim every first: Int {
@@ -118,12 +126,13 @@ fn track_joins(edit state: State, student: Student, recitation: Recitation, toda
       records.saved_join(old state, student, surah, first),
       records.saved_join(state, student, surah, first),
       recitation,
+      text,
       today,
     )
   }
 
   var heard = records.joins_in(state, student, recitation.passage.surah)
-  heard.hear(recitation, today)
+  heard.hear(recitation, text, today)
   records.save_joins(edit state, student, recitation.passage.surah, heard)
 }
 
@@ -141,6 +150,7 @@ fn track_confusions(
   edit state: State,
   student: Student,
   recitation: Recitation,
+  text: Surah,
   slips: [TracedSlip],
   today: Date,
 ) {
@@ -153,7 +163,7 @@ fn track_confusions(
   learned = portion.learned(records.portions(state, student))
   for (id, pair) in records.all_confusions(state, student) {
     var heard = pair
-    heard.hear(recitation, learned, today)
+    heard.hear(recitation, text, learned, today)
     if heard != pair { records.save_confusion(edit state, student, id, heard) }
   }
 
