@@ -80,3 +80,22 @@ test "a secure portion that goes badly comes back, but doesn't hold back new mat
     expect next.json_at("older.0.is_heard_today") == "false"
   })
 }
+
+test "a raised standard brings back a vouched portion that was only heard in part" {
+  with_server(() => {
+    class = new_class()
+    _ = class.set_plan([], new_words: 60, max_slips: 1)
+    for (surah, last) in [(95, 8), (114, 6)] { _ = class.add_memorized(surah, 1, last) }
+    expect class.hear(slipping(clean(114, 1, 2), 1, 4, "x")).status() == 201
+
+    // It's the turn of surah 95 alone.
+    raised = `{"surahs":[],"older_words":1,"standard":{"max_slips":0,"max_hesitations":0}}`
+    expect class.teacher.put(class.path("plan"), raised).status() == 200
+    wait(day)
+    expect class.session().int_at("older.size") == 2
+
+    _ = class.hear(clean(114, 1, 6))
+    wait(day)
+    expect class.session().int_at("older.size") == 1
+  })
+}
