@@ -38,8 +38,9 @@ pub data PlainPortion {
   assigned_on: Int? = none,
   heard_on: Int? = none,
 
-  // The slips and hesitations in its latest whole hearing, and then in each part since.
+  // The slips and hesitations in its latest whole hearing, if any, and then in each part since.
   marks: List<(Int, Int)> = [],
+  was_heard_whole: Bool = false,
   has_failed_in_part: Bool = false,
 }
 
@@ -71,7 +72,7 @@ pub fn Model.has_failed(self, portion: PlainPortion) -> Bool {
 }
 
 pub fn Model.passes(self, portion: PlainPortion) -> Bool {
-  not portion.marks.is_empty() and not @has_failed(portion)
+  portion.was_heard_whole and not @has_failed(portion)
 }
 
 pub fn Model.passages(self, wanted: [Standing]) -> List<Passage> {
@@ -200,10 +201,11 @@ fn Model.grade(edit self, recitation: Recitation) {
     portion.heard_on = @today
     if recited.has_all(own) {
       portion.marks = [marks]
+      portion.was_heard_whole = true
       portion.has_failed_in_part = false
     } else if not is_allowed {
       portion.has_failed_in_part = true
-    } else if not portion.marks.is_empty() {
+    } else {
       portion.marks.push(marks)
     }
   }

@@ -49,6 +49,11 @@ pub fn Portion.heard_before(self, today: Date) -> Hearing? {
   if @latest?.on == today { @earlier } else { @latest }
 }
 
+// Whether it went worse than the standard allows, leaving today's hearings out of account.
+pub fn Portion.is_weak(self, standard: Standard, today: Date) -> Bool {
+  @heard_before(today) is some(hearing) and not hearing.passes(standard)
+}
+
 spec fn is_good_enough(recitation: Recitation, part: Passage, standard: Standard) -> Bool {
   recitation.slips.count(slip => part.first <= slip.verse <= part.last) <= standard.max_slips
     and recitation.hesitations.count(mark => part.first <= mark.verse <= part.last)
@@ -70,6 +75,19 @@ pub fn Portion.hear(edit self, recitation: Recitation, standard: Standard, today
     if @meets(later) {
       is_good_enough(recitation, @passage, later)
         and (recitation.passage.contains(@passage) or (old self).meets(later))
+    }
+  }
+
+  // Nor does a later day's review overlook them, even if the portion has never been heard whole.
+  claim every later: Standard {
+    every day: Date {
+      if day > today and (old @latest)?.on != day {
+        @is_weak(later, day)
+          == (not is_good_enough(recitation, @passage, later)
+            or (not recitation.passage.contains(@passage)
+              and ((old self).is_weak(later, day)
+                or not is_good_enough(recitation, @passage, standard))))
+      }
     }
   }
 

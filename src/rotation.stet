@@ -16,6 +16,12 @@ pub fn due(mushaf: Mushaf, plan: Plan, portions: [Portion], today: Date) -> List
     any portion in portions { portion.passage == chosen and portion.stage is :secure(_) }
   }
 
+  claim every portion in portions {
+    if portion.stage is :secure(_) and portion.is_weak(plan.standard, today) {
+      result.has(portion.passage)
+    }
+  }
+
   secure = portions.filter(portion => portion.stage is :secure(_))
   start = secure.find_min_by(portion => resting_since(portion, today)) else return []
   var end = start + 1, word_count = mushaf.word_count(secure[start].passage)
@@ -27,8 +33,7 @@ pub fn due(mushaf: Mushaf, plan: Plan, portions: [Portion], today: Date) -> List
 
   var chosen = List<Passage>()
   for at, portion in secure {
-    is_weak = portion.heard_before(today) is some(hearing) and not hearing.passes(plan.standard)
-    if start <= at < end or is_weak { chosen.push(portion.passage) }
+    if start <= at < end or portion.is_weak(plan.standard, today) { chosen.push(portion.passage) }
   }
 
   chosen

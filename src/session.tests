@@ -121,11 +121,12 @@ fn any_passage(edit rng: Rng) -> Passage {
 
 // It's mostly the standard that changes.
 fn changed_plan(edit rng: Rng, take plan: Plan) -> Plan {
-  match rng.below(5) {
+  match rng.below(6) {
     0 => rng.shuffle(edit plan.surahs)
     1 => plan.new_words = any_of(edit rng, [1, 8, 20])
     2 => (plan.max_joins, plan.max_pairs) =
       (any_of(edit rng, [1, 2, 10]), any_of(edit rng, [1, 2, 5]))
+    3 => plan.older_words = any_of(edit rng, [1, 20, 650])
     else => plan.standard = Standard { max_slips: rng.below(2), max_hesitations: rng.below(3) }
   }
 
@@ -244,6 +245,7 @@ test "sessions keep the rules, whatever happens at school" (seed: u32) with scen
       surahs: sample_surahs.map(number => passage.SurahNumber(number)),
       standard,
       new_words: 8,
+      older_words: 1,
     }
 
     var rng = random.new(seed), model = Model { plan }
