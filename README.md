@@ -87,9 +87,9 @@ The proofs are about calls that return, and take the store's word for what its t
 **Proved of the functions that decide.** That the routes call them with the right rows, and send and save their answers, is only tested, except where it says so.
 - A quoted passage has exactly the stored verses, byte for byte.
 - A new portion is whole verses of the text, and begins at the course's first unassigned verse. One is assigned unless a recent one is below the standard, the last is unheard, the day has had one, or the course is finished. How many verses it has is only tested.
-- A session shows the unheard portion just when no recent one is below the standard. Its recent passages are exactly the recent verses, and its older ones have only secure verses.
+- A session shows the unheard portion just when no recent one is below the standard. Its recent passages are exactly the recent verses, and its older ones have only secure verses. Each secure portion that went badly before today is chosen for review.
 - A passage of the text is refused a hearing just when it has an unassigned verse, or a new one that has to wait.
-- A recitation with too many marks on a portion puts it below the standard. Otherwise it brings the portion up to the standard if it covers all of it, and only then. Marks in a part still count if the standard is raised later.
+- A recitation with too many marks on a portion puts it below the standard. Otherwise it brings the portion up to the standard if it covers all of it, and only then. Marks in a part still count if the standard is raised later, both for new material and for the review.
 - A competitor is never the student's own verse. It holds one of the spoken words, in a stretch of the index that has more than half of them in order. Reading the typed words, building the index and missing no competitor are only tested.
 - Each traced slip is saved as a pair of its verse and its likeliest competitor, with three days of practice for both. A verse gains a day just when it's reached and recited cleanly, as it was set, on a later day. A pair asks only for verses of recent or secure portions.
 - Each join that a recitation crosses is saved, and the surah's others are left alone. A stumble sets three days of practice, and each later day on which the join is clean takes off exactly one.

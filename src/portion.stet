@@ -30,11 +30,23 @@ pub data Portion {
   stage: Stage = :new,
   latest: Hearing? = none,
   earlier: Hearing? = none,  // the last one on a day before that of `latest`
+
+  // Like `later_parts`, for the time before there's a `latest`.
+  early_parts: Marks = Marks {},
+}
+
+fn Marks.are_within(self, standard: Standard) -> Bool {
+  @slips <= standard.max_slips and @hesitations <= standard.max_hesitations
+}
+
+fn Marks.raise_to(edit self, hearing: Hearing) {
+  @slips = max(@slips, hearing.slips)
+  @hesitations = max(@hesitations, hearing.hesitations)
 }
 
 fn Hearing.is_within(self, standard: Standard) -> Bool {
-  max(@slips, @later_parts.slips) <= standard.max_slips
-    and max(@hesitations, @later_parts.hesitations) <= standard.max_hesitations
+  own = Marks { slips: @slips, hesitations: @hesitations }
+  own.are_within(standard) and @later_parts.are_within(standard)
 }
 
 pub fn Hearing.passes(self, standard: Standard) -> Bool { @is_whole and @is_within(standard) }
@@ -51,7 +63,8 @@ pub fn Portion.heard_before(self, today: Date) -> Hearing? {
 
 // Whether it went worse than the standard allows, leaving today's hearings out of account.
 pub fn Portion.is_weak(self, standard: Standard, today: Date) -> Bool {
-  @heard_before(today) is some(hearing) and not hearing.passes(standard)
+  hearing = @heard_before(today) else return not @early_parts.are_within(standard)
+  not hearing.passes(standard)
 }
 
 spec fn is_good_enough(recitation: Recitation, part: Passage, standard: Standard) -> Bool {
@@ -104,10 +117,9 @@ pub fn Portion.hear(edit self, recitation: Recitation, standard: Standard, today
     @earlier = @heard_before(today)
     @latest = hearing
   } else if edit @latest is some(latest) {
-    latest.later_parts = Marks {
-      slips: max(latest.later_parts.slips, hearing.slips),
-      hesitations: max(latest.later_parts.hesitations, hearing.hesitations),
-    }
+    latest.later_parts.raise_to(hearing)
+  } else {
+    @early_parts.raise_to(hearing)
   }
 }
 
