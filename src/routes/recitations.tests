@@ -1,7 +1,7 @@
 import json
 import tasks
 import server/scenarios
-import ../samples { clean, hesitating, slipping }
+import ../samples { clean, hesitating, sample_text, slipping }
 import ../scenes { class_learning, with_server }
 
 with scenarios
@@ -55,6 +55,21 @@ test "whatever fails, an acknowledged recitation is kept, and a retry doesn't sa
 
     for teacher in teachers { expect teacher.post(path, body).status() == 201 }
     expect class.student.get(path).int_at("recitations.size") == 2
+  })
+}
+
+test "a retry gets its first reply, though the text has since lost the word that was marked" {
+  with_server(() => {
+    class = class_learning([114])
+    (path, body) = (class.path("recitations"), json.encode(hesitating(clean(114, 1, 3), 2, 2)))
+    teacher = class.teacher.with_header("idempotency-key", "k")
+    first = teacher.post(path, body)
+
+    corrected = json.encode(sample_text()).replace("مَلِكِ ", "مَلِكِ")
+    expect class.head.put("{class.school}/text", corrected).status() == 204
+    retry = teacher.post(path, body)
+    expect retry.status() == 201 and retry.body == first.body
+    expect class.teacher.post(path, body).text_at("error") == "not_in_text"
   })
 }
 
