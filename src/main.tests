@@ -2,8 +2,9 @@
 import json
 import server/access_test { Customer }
 import server/request_search
-import server/scenarios
-import ./samples { clean, hesitating, sample_text, slipping }
+import server/scenarios { TestClient }
+import ./mushaf { Mushaf, Surah, VerseText }
+import ./samples { clean, hesitating, sample_text, slipping, text_of }
 import ./scenes { admit, class_learning, new_class, sign_up, with_server }
 
 with scenarios
@@ -78,6 +79,58 @@ test "a student's records are only for them and their school's teachers" {
     }
 
     expect classmate.post(class.path("session"), "").status() == 404
+  })
+}
+
+// The sample with one word in each verse, and a surah added.
+fn corrected_text() -> Text {
+  surahs = sample_text().surahs
+    .map(surah => Surah { ..surah, verses: surah.verses.map(_ => VerseText("a")) })
+  json.encode(Mushaf { edition: "Short", surahs: text_of([["a"]]).surahs + surahs })
+}
+
+test "a retry of any write gets its first reply, whatever has changed since" {
+  with_server(() => {
+    class = new_class()
+    (spare, text) = (sign_up("spare"), json.encode(sample_text()))
+    recited = hesitating(slipping(clean(114, 1, 3), 1, 4, "الفلق"), 2, 2)
+    plan = `{"surahs":[114],"new_words":8,"standard":{"max_slips":1,"max_hesitations":1}}`
+    writes: List<(TestClient, Text, Text, Text)> = [
+      (class.head, "POST", "/schools", `{"name":"a","time_zone":"UTC"}`),
+      (class.head, "POST", "{class.school}/applications", ""),
+      (class.head, "PUT", "{class.school}/people/{spare.id}", `{"role":"student"}`),
+      (class.head, "DELETE", "{class.school}/people/{spare.id}", ""),
+      (class.head, "PUT", "{class.school}/text", text),
+      (class.teacher, "PUT", class.path("plan"), plan),
+      (class.student, "POST", class.path("session"), ""),
+      (class.teacher, "POST", class.path("recitations"), json.encode(recited)),
+      (
+        class.teacher,
+        "POST",
+        class.path("portions"),
+        `{"passage":{"surah":95,"first":1,"last":8}}`,
+      ),
+      (class.teacher, "PUT", class.path("portions/114/1/secure"), ""),
+      (class.teacher, "DELETE", class.path("portions/114/1/secure"), ""),
+      (class.teacher, "DELETE", class.path("confusions/113.1-114.1"), ""),
+    ]
+
+    _ = spare.client.post("{class.school}/applications", "")
+    var rounds = List<List<(Int, Text)>>()
+    for _ in 0..2 {
+      rounds.push(List.filled_by(writes.size, i => {
+        (client, method, path, body) = writes[i]
+        reply = client.with_header("idempotency-key", "key {i}").call(method, path, body)
+        (reply.status(), copy reply.body)
+      }))
+
+      // The marked words go, and the portion falls below the standard.
+      expect class.head.put("{class.school}/text", corrected_text()).status() == 204
+      expect class.set_plan([1]).status() == 200
+    }
+
+    expect rounds[0].all(((status, _)) => status < 300)
+    expect rounds[1] == rounds[0]
   })
 }
 
