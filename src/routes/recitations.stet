@@ -7,7 +7,7 @@ import server/verbs { Verbs }
 import ../access { Student }
 import ../confusions
 import ../joins
-import ../mushaf { Mushaf, Surah }
+import ../mushaf { Surah }
 import ../passage { Passage }
 import ../portion { Portion }
 import ../recitation { Hesitation, Recitation, Record, TracedSlip }
@@ -47,23 +47,27 @@ fn add(
 ) -> Response {
   // The text is searched before the change, so that other writers don't wait for that. If it's
   // corrected in between, the verses that were found keep their numbers.
-  slips = database.read(request, state => {
+  traced: List<TracedSlip>? = database.read(request, state => {
     teacher = access.to_read(state, caller, school, :teach)
     student = teacher.student(state, id)
     text = teacher.text(state)
     _ = records.plan(state, student)  // It's a plan that fixes those numbers.
-    check_fits(text.mushaf, recitation)
+    if not recitation.fits(text.mushaf) { return none }
     learned = portion.learned(records.portions(state, student)) + [recitation.passage]
-    recitation.trace_slips(text.concordance, learned)
+    some(recitation.trace_slips(text.concordance, learned))
   })
 
   database.write(request, caller, (state, tx) => {
     teacher = access.to_change(state, tx, school, :teach)
     student = teacher.student(state, id)
+    text = teacher.text(state)
+
+    // It's refused here and not above, since a retry has to get its first reply.
+    slips = traced else fail not_in_text()
+    if not recitation.fits(text.mushaf) { fail not_in_text() }
     check_can_hear(state, student, recitation)
 
-    text = teacher.text(state)
-    surah = text.mushaf.surah(recitation.passage.surah) else panic("a plan keeps the text's surahs")
+    surah = text.mushaf.surah(recitation.passage.surah) else panic("the recitation fits")
     today = teacher.details(state).day_at(tx.now)
     grade_portions(edit state, student, recitation, today)
     track_joins(edit state, student, recitation, surah, today)
@@ -179,13 +183,11 @@ fn track_confusions(
   }
 }
 
-fn check_fits(mushaf: Mushaf, recitation: Recitation) {
-  if not recitation.fits(mushaf) {
-    fail error.bad_request(
-      "the passage has to be in the text, and each mark on one of its words",
-      code: "not_in_text",
-    )
-  }
+fn not_in_text() -> error.Error {
+  error.bad_request(
+    "the passage has to be in the text, and each mark on one of its words",
+    code: "not_in_text",
+  )
 }
 
 fn check_can_hear(state: State, student: Student, recitation: Recitation) {
