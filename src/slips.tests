@@ -43,6 +43,17 @@ test "words that differ only by an alef are told apart" {
   expect suspects(text, (1, 1, 2), "فنجيناه") == ["2:1"]
 }
 
+test "a word is found where the text writes one of its letters small" {
+  // From 2:136, 3:84 and 4:163. Only the first has the small yeh.
+  text = text_of([
+    ["وَمَآ أُنزِلَ إِلَىٰٓ إِبْرَٰهِـۧمَ وَإِسْمَٰعِيلَ"],
+    ["وَمَآ أُنزِلَ عَلَىٰٓ إِبْرَٰهِيمَ وَإِسْمَٰعِيلَ"],
+    ["وَأَوْحَيْنَآ إِلَىٰٓ إِبْرَٰهِيمَ وَإِسْمَٰعِيلَ"],
+  ])
+
+  expect suspects(text, (2, 1, 3), "إلى إبراهيم") == ["1:1", "3:1"]
+}
+
 test "the spoken words count most, then a shared phrase, and then what the student has learned" {
   text = text_of([["a b c d e"], ["x y z"], ["b c d x y"], ["a b c d x y"]])
   expect suspects(text, (1, 1, 5), "x y z") == ["2:1"]
