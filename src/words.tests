@@ -33,3 +33,22 @@ test "words that students confuse keep different spellings" {
 test "a vowel mark never changes a spelling" (word: Text) {
   expect spelling("{word}\u{64e}") == spelling(word)
 }
+
+test "a long vowel inside a word is spelled alike whether it's written small or in full" (
+  before: List<u8>,
+  after: List<u8>,
+) {
+  (small, full) =
+    each(("\u{670}", "ا"), ("\u{6e5}", "و"), ("\u{8f3}", "و"), ("\u{6e6}", "ي"), ("\u{6e7}", "ي"))
+  (start, end, seat) = (syllables(before), syllables(after), each("", "\u{640}"))
+  expect spelling("{start}{seat}{small}{end}") == spelling("{start}{full}{end}")
+
+  // After the last letter it's left out, as modern spelling does for a pronoun's long vowel.
+  expect spelling("{start}{seat}{small}") == spelling(start)
+}
+
+// One Arabic letter and a vowel for each number, and one more.
+fn syllables(numbers: List<u8>) -> Text {
+  letters = "ءابتثجحخدذرزسشصضطظعغفقكلمنهوىي".char_list()
+  (numbers + [1]).map(number => "{letters[number % letters.size]}\u{650}").join("")
+}
