@@ -178,10 +178,22 @@ pub fn Concordance.repeats(self, verse: Verse) -> List<Repeat> {
 
 // A text with its index. They're stored as one row, so that they can't disagree.
 pub type IndexedText { pub readonly mushaf: Mushaf, pub readonly concordance: Concordance }
-pub IndexedText is store.Row
+
+pub IndexedText is store.Row {
+  version = 2
+  fn upgrade(take old: IndexedTextV1) -> IndexedText {
+    _ = old.concordance
+    IndexedText(take old.mushaf)
+  }
+}
+
+// Its concordance has no small waws or yehs.
+data IndexedTextV1 { mushaf: Mushaf, concordance: Concordance }
+pub IndexedTextV1 is store.Row
 
 pub fn IndexedText.new(mushaf: Mushaf) -> IndexedText {
   claim result.mushaf == mushaf
+  claim never panics  // so that any saved text can be indexed again
 
   IndexedText { mushaf, concordance: Concordance(mushaf) }
 }

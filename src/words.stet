@@ -3,7 +3,7 @@
 //
 // A school's text is usually in Uthmani spelling with every mark, while a teacher types in modern
 // spelling with few marks or none. Stored concordances hold these forms, so a change to them needs
-// each concordance to be rebuilt.
+// a new version of IndexedText, whose upgrade rebuilds each concordance.
 import unicode
 
 const alef = '\u{627}'
@@ -14,7 +14,6 @@ const lam = '\u{644}'
 const waw = '\u{648}'
 const yeh = '\u{64a}'
 const dotless_yeh = '\u{649}'
-const dagger_alef = '\u{670}'
 
 // Pause signs, verse numbers and ornaments that stand alone aren't words.
 pub fn split(text: Str) -> List<Str> {
@@ -38,7 +37,15 @@ fn base_letter(c: Char) -> Char {
   }
 }
 
-// A word's letters, without its marks. A dagger alef is written out as a full one.
+// The long vowels that Uthmani spelling may write small.
+table in_full(small: Char) -> Char? {
+  '\u{670}'              => alef
+  '\u{6e5}' or '\u{8f3}' => waw
+  '\u{6e6}' or '\u{6e7}' => yeh
+  else                   => none
+}
+
+// A word's letters, without its marks. A small letter inside it is written out as a full one.
 pub fn spelling(word: Str) -> Text {
   chars = unicode.nfkc(word).char_list()
   last_letter = chars.find_last_where(c => is_full_letter(c)) else return ""
@@ -46,10 +53,10 @@ pub fn spelling(word: Str) -> Text {
   for at, c in chars {
     if is_full_letter(c) {
       letters.push_char(base_letter(c))
-    } else if c == dagger_alef and at < last_letter {
-      // If it sits directly on a waw or a yeh, it's read in place of that letter.
-      if previous == waw or previous == dotless_yeh { _ = letters.pop() }
-      letters.push_char(alef)
+    } else if at < last_letter and in_full(c) is some(letter) {
+      // A dagger alef that sits directly on a waw or a yeh is read in place of that letter.
+      if letter == alef and (previous == waw or previous == dotless_yeh) { _ = letters.pop() }
+      letters.push_char(letter)
     }
 
     previous = c
