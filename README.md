@@ -79,7 +79,8 @@ The proofs are about calls that return, and take the store's word for what its t
 
 **Proved for every route,** and also checked on every write:
 - Only a teacher of the student's school can secure or grade a portion, set a plan, change joins or confusions, or add to a history. Nobody can rewrite a history. Only a head can change the text, or someone else's role.
-- No verse is in two of a student's portions, and a student's new portion replaces no other. This starts from an empty store, and the next two rest on it.
+- No verse is in two of a student's portions, and a student's new portion replaces no other. This starts from an empty store, and the next three rest on it.
+- A portion keeps its verses. Once it's been heard or vouched for, it's never removed or made new again.
 - A portion is secured only while it meets the standard, unless it's added as one that a teacher vouches for.
 - No new portion is assigned or first heard while a recent one is below the standard.
 - Once a school has a plan, its text keeps every verse's number. A plan is never removed, and its surahs are in the text.

@@ -249,6 +249,15 @@ pub State is saved_state.Stored {
 
     tx.guard_rule("a new portion doesn't replace another", none_replaced)
 
+    // Or new verses could come in as review, and a failed portion could stop holding anything back.
+    portions_stay = portions.all_changes(before.portions, (_, was, now) => {
+      earlier = opened(was) else return true
+      later = opened(now) else return earlier.stage == :new
+      later.passage == earlier.passage and (later.stage != :new or earlier.stage == :new)
+    })
+
+    tx.guard_rule("a portion keeps its verses, and once it's heard it stays", portions_stay)
+
     none_overlap = portions.all_changes(before.portions, (key, was, now) => {
       part = opened(now)?.passage else return true
       opened(was)?.passage == part or after.has_room_for(key, part)
@@ -283,6 +292,7 @@ pub State is saved_state.Stored {
       proved require if are_apart(before.portions) { is_earned }
       proved require if are_apart(before.portions) { new_waits }
       proved require if are_apart(before.portions) { none_replaced }
+      proved require if are_apart(before.portions) { portions_stay }
     }
 
     teacher_joins = joins.all_changes(before.joins, ((school, student, _), _, _) => {

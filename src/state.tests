@@ -250,14 +250,15 @@ fn put_verses(edit state: State, first: Int, last: Int, under: Int) {
 }
 
 test "no verse is in two portions" {
-  // The student has verse 1, and verses 4 and 5. A portion that begins at 1 or 4 replaces that one.
+  // The student has verse 1, and verses 4 and 5. A portion that begins at 1 or 4 replaces that one,
+  // so it has to have the same verses.
   first = each(1..=6)
   last = each(first..=6)
   expect is_allowed_after(
     state => put_verses(edit state, 4, 5, under: 4),
     "teacher",
     state => put_verses(edit state, first, last, under: first),
-  ) == (last < 4 or first is 4 | 6)
+  ) == ((first is 2 | 3 and last < 4) or [(1, 1), (4, 5), (6, 6)].has((first, last)))
 
   expect not is_allowed("teacher", state => {
     put_verses(edit state, 2, 3, under: 2)
@@ -265,6 +266,20 @@ test "no verse is in two portions" {
   })
 
   expect not is_allowed("teacher", state => put_verses(edit state, 2, 2, under: 6))
+}
+
+test "a portion keeps its verses, and once it's heard it stays" {
+  stage = each<Stage>(:new, :recent, secure())
+  change = each("remove", "make new", "lengthen")
+  expect is_allowed_after(
+    state => put_portion(edit state, 2, stage, heard_with(0)),
+    "teacher",
+    state => match change {
+      "remove" => state.portions.remove(("nur", "student", 114, 2))
+      "make new" => put_portion(edit state, 2, :new)
+      else => put_verses(edit state, 2, 3, under: 2)
+    },
+  ) == (stage == :new and change != "lengthen")
 }
 
 test "a new portion is neither assigned nor heard while a recent one is below the standard" {
