@@ -83,12 +83,12 @@ The proofs are about calls that return, and take the store's word for what its t
 - A portion keeps its verses. Once it's been heard or vouched for, it's never removed or made new again.
 - A portion is secured only while it meets the standard, unless it's added as one that a teacher vouches for.
 - No new portion is assigned or first heard while a recent one is below the standard.
-- Once a school has a plan, its text keeps every verse's number. A plan is never removed, and its surahs are in the text.
+- Once a school has a plan, each surah of its text keeps its number of verses. A plan is never removed, and its surahs are in the text.
 
 **Proved of the functions that decide.** That the routes call them with the right rows, and send and save their answers, is only tested, except where it says so.
 - A quoted passage has exactly the stored verses, byte for byte.
 - A new portion is whole verses of the text, and begins at the course's first unassigned verse. One is assigned unless a recent one is below the standard, the last is unheard, the day has had one, or the course is finished. How many verses it has is only tested.
-- A session shows the unheard portion just when no recent one is below the standard. Its recent passages are exactly the recent verses, and its older ones have only secure verses. Each secure portion that went badly before today is chosen for review.
+- A session shows the unheard portion just when no recent one is below the standard. Its recent passages are exactly the recent verses, and its older ones have only secure verses. There's an older one whenever a portion is secure, and they include each secure portion whose last hearing was on an earlier day and below the standard.
 - A passage of the text is refused a hearing just when it has an unassigned verse, or a new one that has to wait.
 - A recitation with too many marks on a portion puts it below the standard. Otherwise it brings the portion up to the standard if it covers all of it, and only then. Marks in a part still count if the standard is raised later, both for new material and for the review.
 - A competitor is never the student's own verse. It holds one of the spoken words, in a stretch of the index that has more than half of them in order. Reading the typed words, building the index and missing no competitor are only tested.

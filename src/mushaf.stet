@@ -52,6 +52,13 @@ pub fn Mushaf.keeps_numbering_of(self, earlier: Mushaf) -> Bool {
     }
   }
 
+  // A verse that's split in two would renumber those after it, so a surah can't gain one either.
+  claim if result {
+    every passage: Passage {
+      if earlier.surah(passage.surah) is not none and @has(passage) { earlier.has(passage) }
+    }
+  }
+
   earlier.surahs.all(
     surah => @surah(surah.number) is some(now) and now.verses.size == surah.verses.size
   )

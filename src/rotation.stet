@@ -22,6 +22,8 @@ pub fn due(mushaf: Mushaf, plan: Plan, portions: [Portion], today: Date) -> List
     }
   }
 
+  claim if portions.any(portion => portion.stage is :secure(_)) { not result.is_empty() }
+
   secure = portions.filter(portion => portion.stage is :secure(_))
   start = secure.find_min_by(portion => resting_since(portion, today)) else return []
   var end = start + 1, word_count = mushaf.word_count(secure[start].passage)
@@ -33,6 +35,8 @@ pub fn due(mushaf: Mushaf, plan: Plan, portions: [Portion], today: Date) -> List
 
   var chosen = List<Passage>()
   for at, portion in secure {
+    invariant at <= start or not chosen.is_empty()
+
     if start <= at < end or portion.is_weak(plan.standard, today) { chosen.push(portion.passage) }
   }
 

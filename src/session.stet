@@ -142,6 +142,14 @@ pub fn build(mushaf: Mushaf, plan: Plan, portions: [Portion], today: Date) -> Se
     }
   }
 
+  claim every portion in portions {
+    if portion.stage is :secure(_) and portion.is_weak(plan.standard, today) {
+      passage.cover(result.older, portion.passage)
+    }
+  }
+
+  claim if portions.any(portion => portion.stage is :secure(_)) { not result.older.is_empty() }
+
   waiting_for = holding_back(portions, plan.standard)
   new = portions.first_where(portion => portion.stage == :new)?.passage
   recent = portions.filter(portion => portion.stage == :recent).map(portion => portion.passage)
