@@ -35,9 +35,8 @@ fn set_up_customer(name: Str) -> Customer {
   expect class.teacher.delete(class.path("confusions/109.4-109.6")).status() == 204
   expect class.hear(confused).status() == 201  // so that it can be dismissed again
 
-  passwords = json.object()
-    .put("old_password", "{name}-guest password")
-    .put("new_password", "{name} changed it")
+  passwords =
+    json.object().put("old_password", "a long password").put("new_password", "{name} changed it")
   expect sign_up("{name}-guest").client.post("/password", passwords.finish()).status() == 200
 
   Customer {

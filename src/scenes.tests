@@ -10,8 +10,9 @@ pub fn with_server(scene: fn()) { scenarios.run(main.main, scene) }
 
 pub data Account { id: Text, client: TestClient }
 
+// Everyone has the same password, so that the request search can change anyone's.
 pub fn sign_up(name: Str) -> Account {
-  joined = anonymous().post("/join", "name={name}&password={name}+password", :form)
+  joined = anonymous().post("/join", "name={name}&password=a+long+password", :form)
   Account { id: joined.text_at("id"), client: as_user(name).with_login(joined) }
 }
 
