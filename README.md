@@ -7,7 +7,7 @@ It comes with no text, since each school supplies its own. NOTES.md has the rule
 ## Running it
     stet build && tmp/main
 
-It listens on `HOST` and `PORT` (127.0.0.1:8080), and keeps its data in the folder `DATA` (data/). To deploy it, put it behind HTTPS and set `HOSTS` to its names.
+It listens on `HOST` and `PORT` (127.0.0.1:8080), and keeps its data in the folder `DATA` (data/). To deploy it, put it behind HTTPS and set `HOSTS` to its names. Anyone who can found a school can fill its memory with texts, so on a public server have the proxy refuse `POST /schools` to strangers. Take a backup before an upgrade, since an older build may refuse the newer one's data.
 
 ## A first lesson
 ```sh
@@ -72,7 +72,7 @@ Under `/schools/:school/students/:id`, where the student and the teachers may re
 | `GET /joins` | Each join that has been heard |
 | `GET /confusions`, `DELETE /confusions/:confusion` | Each pair of confused verses, or dismiss one that's wrong |
 
-**Marking a slip.** A verse's words are what spaces separate, numbered from 1, not counting pause signs, numbers or ornaments that stand alone. `word` is the first one that went wrong, or one past the last if the student ran on. `spoken` is what they said from there, in Uthmani or modern spelling, with or without marks.
+**Marking a slip.** A verse's words are what spaces of any width separate, numbered from 1, not counting pause signs, numbers or ornaments that stand alone. `word` is the first one that went wrong, or one past the last if the student ran on. `spoken` is what they said from there, in Uthmani or modern spelling, with or without marks. NOTES.md lists the words whose modern spelling isn't recognized.
 
 ## How far it's checked
 The proofs are about calls that return, and take the store's word for what its tables do.
@@ -93,19 +93,19 @@ The proofs are about calls that return, and take the store's word for what its t
 - A recitation with too many marks on a portion puts it below the standard. Otherwise it brings the portion up to the standard if it covers all of it, and only then. Marks in a part still count if the standard is raised later, both for new material and for the review.
 - A competitor is never the student's own verse. It holds one of the spoken words, in a stretch of the index that has more than half of them in order. Reading the typed words, building the index and missing no competitor are only tested.
 - Each traced slip is saved as a pair of its verse and its likeliest competitor, with three days of practice for both. A verse gains a day just when it's reached and recited cleanly, as it was set, on a later day. A pair asks only for verses of recent or secure portions.
-- Each join that a recitation crosses is saved, and the surah's others are left alone. A stumble sets three days of practice, and each later day on which the join is clean takes off exactly one.
+- Each join that a recitation crosses is saved, and the surah's others are left alone. A stumble, which includes running on past the first verse's end, sets three days of practice, and each later day on which the join is clean takes off exactly one.
 - Each saved join with practice left is in the session, and so is each pair with practice left on a learned verse, unless the day is full. Those that are picked for a full day have gone wrong at least as often as any that's left out.
 - The check that opens a student's records admits that student and their school's teachers, and nobody else. That no reply gives them away by some other means is only tested.
 
 **Only checked on every write:** a record needs a plan and names only verses of the text, a join is never forgotten or loses more than a day of practice at once, and the quotas hold. Each of those is tested by breaking it, and each quota at its limit.
 
 **Only tested:**
-- That the text survives JSON and the disk unchanged, the turns of older portions, and surviving crashes and retries.
+- That the text survives JSON and the disk unchanged, how a verse is split into words, which older portions have their turn, and surviving crashes and retries.
 - Finding repeats, and finding and ranking competitors, each against a plain search.
 - Sessions, joins and pairs over HTTP, against a plain model of random days at school.
 - That schools are kept apart. Also that a classmate, a former teacher and the head of the student's other school get the same replies whether or not the student has records. That leaves out the four routes for accounts, and how long a reply takes.
 
-The tests use five short surahs, and made-up text up to the largest size. It hasn't been tried on a complete Quran, so some Uthmani spellings may not match what a teacher types.
+The tests use five short surahs, and made-up text up to the largest size. It hasn't been tried on a complete Quran, so more Uthmani spellings than those in NOTES.md may not match what a teacher types.
 
 ## The code
 src/routes/ has the handlers, src/access.stet says who may do what, and src/state.stet has the tables and their rules. The deciding is done by pure functions: start at src/session.stet for the planning, and src/slips.stet for the tracing.
