@@ -3,6 +3,7 @@
 ## Open questions
 - **Who may found a school?** Anyone who signs up, and that lets a stranger stop every school's work. Each text is kept in memory for good, and three accounts filled a 1 GB server in 8 seconds. Recitations then failed, even after a restart. A quota only makes that take more accounts. The alternative is for the operator to approve each founder.
 - **Which other spellings are the same word?** Some that a teacher may type don't match the Uthmani ones: رحمة and نعمة for رحمت and نعمت, جزاء and يبدأ for جزؤا and يبدؤا, رأى for رءا, الرؤيا for الرءيا, and a few with a silent letter, such as سأوريكم. A slip of one or two words then gets no competitor, or a wrong one. Looser rules would merge different words, so the alternative is a list of such words that the school approves.
+- **If the spoken words run across two verses, which is paired?** The one where the student first strayed, even if most of the words are in the next. The alternative is to practice both.
 - **Should a slip be traced if a word in it was left out or added?** Taken as no: the spoken words are matched one for one, so those after the gap don't count.
 - **Can a teacher take back a passage that they vouched for by mistake?** Not today. Taking its mark away makes it recent, so new material waits until it's learned.
 - **Can someone leave a school, or withdraw an application?** Not today. Only a head removes people, and an application counts toward both quotas of people until then.
