@@ -1,16 +1,7 @@
 # Notes
 
 ## Open questions
-- **Who may found a school?** Anyone who signs up, and that lets a stranger stop every school's work. Each text is kept in memory for good, and three accounts filled a 1 GB server in 8 seconds. Recitations then failed, even after a restart. A quota only makes that take more accounts. The alternative is for the operator to approve each founder.
 - **Which other spellings are the same word?** Some that a teacher may type don't match the Uthmani ones: رحمة and نعمة for رحمت and نعمت, جزاء and يبدأ for جزؤا and يبدؤا, رأى for رءا, الرؤيا for الرءيا, and a few with a silent letter, such as سأوريكم. A slip of one or two words then gets no competitor, or a wrong one. Looser rules would merge different words, so the alternative is a list of such words that the school approves.
-- **If the spoken words run across two verses, which is paired?** The one where the student first strayed, even if most of the words are in the next. The alternative is to practice both.
-- **Should a slip be traced if a word in it was left out or added?** Taken as no: the spoken words are matched one for one, so those after the gap don't count.
-- **Can a teacher take back a passage that they vouched for by mistake?** Not today. Taking its mark away makes it recent, so new material waits until it's learned.
-- **Can someone leave a school, or withdraw an application?** Not today. Only a head removes people, and an application counts toward both quotas of people until then.
-- **Is the head of a school a teacher?** Taken as yes: a head teacher may do all that a teacher may.
-- **Does a secure portion stop being secure when it's recited badly?** Taken as no, since that mark is the teacher's. It comes back every day until it's recited well, but holds back no new material unless a teacher takes the mark away.
-- **What if a student slips into a verse that they haven't learned?** It's shown beside their own for comparison, but they aren't asked to recite it, since that would be new material.
-- **How long are records kept?** For good. Someone who's dismissed loses access at once, and a student's records come back if they're admitted again. Nothing deletes an account, a school or a recitation.
 
 ## Rules that must always hold
 1. Our text comes back exactly as we entered it, with every mark.
@@ -20,18 +11,22 @@
 5. The passage that I'm said to have slipped into really has most of the words that I spoke, and I practice it beside the one that I meant.
 6. A join that I stumble on stays in my practice until I get it right, however well I know its two verses.
 7. Only I and my school's teachers see my records.
+8. Only someone who has the operator's key can found a school.
 
 ## Other rules
-- Every teacher of a school may teach all of its students. A person has one role in a school, and a head can't change their own.
+- The founding key is checked before the school's name and time zone, and again on a retry. It's never in a reply, a log or the saved data.
+- Every teacher of a school may teach all of its students. A person has one role in a school, and a head can't change their own. Only a head removes people, so an application counts toward both quotas of people until then.
+- Records are kept for good. Someone who's dismissed loses access at once, and a student's records come back if they're admitted again. Nothing deletes an account, a school or a recitation.
 - A day runs from midnight to midnight in the school's time zone.
 - A text may have only some surahs. Once any student has a plan, a replacement may change wording and add surahs, but can't drop one or change its number of verses. Records go by those numbers, even if the wording moves between verses.
 - A passage stays within one surah, and there's no join between two surahs. A basmala is only part of the text if the school puts it in a verse.
 - A new portion is the first unassigned verses of the course: as many as fit in `new_words`, and at least one. Changing `surahs` or `new_words` withdraws one that hasn't been heard.
-- A portion is new until a teacher hears some of it, and then recent, and in every session, until a teacher secures it. It can only be secured while it meets the standard, though verses that a teacher vouches for are secure from the start. Vouching leaves alone any that are already in a portion.
+- A portion is new until a teacher hears some of it, and then recent, and in every session, until a teacher secures it. It can only be secured while it meets the standard, though verses that a teacher vouches for are secure from the start. Vouching leaves alone any that are already in a portion, and isn't taken back.
+- A secure portion stays secure until a teacher takes the mark away, which makes it recent. If it's recited badly, it comes back every day until it's recited well, but holds back no new material.
 - A recitation may be of any assigned verses. Each mark counts against the portion that has its verse. Hearing part of a portion can fail it, but can't pass it. What counts is the latest hearing of the whole, if any, and each part since, against the standard as it is now. Once a part has failed it, the whole has to be heard again, even if the standard is lowered.
 - The older review starts at the secure portion that has gone longest unheard, and goes on through the text for `older_words`, or at least one portion. It moves on the day after a teacher has heard it.
-- A competitor has more than half of the spoken words, in order, and fits them better than the right words do. They may run across its verses, and the one that's named has the first of them that differs from the right word. One word is enough only if the word before it is shared too. Vowel marks aren't compared, so a slip in a vowel alone has no competitor, though it counts as a slip. Words that differ only by an alef, a hamza or a doubled lam, waw or yeh count as the same, and the closer spelling fits better.
-- Of the verses that have the most spoken words, the likeliest shares up to three words before the slip. Ties go to one that the student has learned, then to a longer shared phrase, closer spelling and nearness. If the student's own verse does as well, there's no competitor. Only the likeliest is paired.
+- A competitor has more than half of the spoken words, in order, and fits them better than the right words do. They're matched one for one, so those after a word that's left out or added don't count. They may run across its verses, and the one that's named has the first of them that differs from the right word. One word is enough only if the word before it is shared too. Vowel marks aren't compared, so a slip in a vowel alone has no competitor, though it counts as a slip. Words that differ only by an alef, a hamza or a doubled lam, waw or yeh count as the same, and the closer spelling fits better.
+- Of the verses that have the most spoken words, the likeliest shares up to three words before the slip. Ties go to one that the student has learned, then to a longer shared phrase, closer spelling and nearness. If the student's own verse does as well, there's no competitor. Only the likeliest is paired. If the student hasn't learned it, it's shown beside their own verse, but they aren't asked to recite it.
 - A mark on a verse's first word, or a slip that runs on past the end of the verse before, is also a stumble at their join, if both were recited. The later verse then gains no clean day in a pair.
 - A join, or each verse of a pair, is practiced until it's been clean on three later days. Another stumble there, or slip between the two, starts it over. A paired verse is recited from the verse before, if that's learned. If too many are due, those that went wrong most often come first.
 - Sizes: a text has at most 8 MB of JSON and 120,000 words, a surah 300 verses, and a verse 300 words. A recitation has at most 300 hesitations and 100 slips, each of 30 words. A day has at most 100 pairs and 100 joins.
