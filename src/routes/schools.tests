@@ -15,6 +15,15 @@ test "founding a school takes an account and a real time zone" {
   })
 }
 
+test "signing up isn't enough to found a school" {
+  with_server(() => {
+    stranger = sign_up("stranger").client
+    refused = stranger.post("/schools", `{"name":"An-Nur","time_zone":"UTC"}`)
+    expect refused.status() == 403 and refused.text_at("error") == "founding_not_allowed"
+    expect stranger.get("/schools").json_at("schools") == "[]"
+  })
+}
+
 test "only a head gives roles, and only to those who applied" {
   with_server(() => {
     class = new_class()
