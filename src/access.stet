@@ -1,5 +1,7 @@
 // Who may do what. Handlers look inside rows only through these functions.
 import error
+import settings
+import sha256
 import server/http { SignedIn }
 import server/private_rows { Private, Reader }
 import server/saved_state { Tx }
@@ -15,6 +17,35 @@ table may(role: Role, action: Action) -> Bool {
   :teacher | :study or :teach => true
   :head    | _                => true
   _        | _                => false
+}
+
+const shortest_founding_key = 16
+
+// The operator's key. If they've set none, nobody may found a school.
+pub type FoundingKey { secret: settings.Secret? }
+
+pub fn FoundingKey.from_settings() -> FoundingKey {
+  secret = settings.secret("FOUNDING_KEY")
+  if secret is some(key) and key.expose().char_count() < shortest_founding_key {
+    fail settings.invalid("FOUNDING_KEY", "must have at least {shortest_founding_key} characters")
+  }
+
+  FoundingKey { secret }
+}
+
+pub fn permit_founding(key: FoundingKey, offered: Str?) {
+  claim succeeds
+    == (key.secret is some(secret)
+      and offered is some(sent)
+      and sent.bytes == secret.expose().bytes)
+
+  if key.secret is some(secret)
+      and offered is some(sent)
+      and sha256.constant_time_eq(sent, secret.expose()) {
+    return
+  }
+
+  fail error.forbidden("founding a school takes the operator's key", code: "founding_not_allowed")
 }
 
 // A member's right to act in one school.

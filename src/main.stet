@@ -19,7 +19,7 @@ import server/auth
 import server/config
 import server/http
 import server/members
-import server/private_rows
+import server/private_rows { Private }
 import server/saved_state
 import server/saved_state_disk
 import ./access
@@ -31,6 +31,7 @@ import ./routes/recitations
 import ./routes/schools
 import ./routes/sessions
 import ./routes/text
+import ./school { School }
 import ./state { database }
 
 // A stored row can only be read for someone whom access.stet has let in.
@@ -40,6 +41,9 @@ claim never uses private_rows.read_as except [
   access.InSchool.student,
   state.State.rules,
 ]
+
+// Only one route makes a school's row, and only once that request's key has been accepted.
+claim before Private<School>.new(_, _) inside schools.found { access.permit_founding returned _ }
 
 fn add_routes(edit router: http.Router<Text>) {
   accounts.add_routes(edit router)
