@@ -5,11 +5,16 @@ An HTTP service for schools. It plans each student's daily recitation in continu
 It comes with no text, since each school supplies its own. NOTES.md has the rules in detail.
 
 ## Running it
-    stet build && tmp/main
+    export FOUNDING_KEY=$(python3 -c "import secrets; print(secrets.token_hex(16))")
+    stet build
+    tmp/main &
 
-It listens on `HOST` and `PORT` (127.0.0.1:8080), and keeps its data in the folder `DATA` (data/). To deploy it, put it behind HTTPS and set `HOSTS` to its names. Anyone who can found a school can fill its memory with texts, so on a public server have the proxy refuse `POST /schools` to strangers. Take a backup before an upgrade, since an older build may refuse the newer one's data.
+It listens on `HOST` and `PORT` (127.0.0.1:8080), and keeps its data in the folder `DATA` (data/). To deploy it, put it behind HTTPS and set `HOSTS` to its names. Take a backup before an upgrade, since an older build may refuse the newer one's data.
+
+Founding a school takes `FOUNDING_KEY`. Whoever has the key is trusted with the server's memory, since each school's text stays there, and so is each head that they appoint. If it's unset or empty nobody can found a school, and those that exist carry on. With a key of 1 to 15 characters the server doesn't start.
 
 ## A first lesson
+Run this in the same shell, so that it has the key.
 ```sh
 call() { curl -s -X "$2" "127.0.0.1:8080$3" ${1:+--oauth2-bearer "$1"} ${4:+--json "$4"}; echo; }
 field() { python3 -c "import json, sys; print(json.load(sys.stdin)['$1'])"; }
@@ -18,7 +23,8 @@ field() { python3 -c "import json, sys; print(json.load(sys.stdin)['$1'])"; }
 teacher=$(call "" POST /join '{"name":"maryam","password":"a long password"}' | field token)
 joined=$(call "" POST /join '{"name":"yusuf","password":"another password"}')
 student=$(echo "$joined" | field token) id=$(echo "$joined" | field id)
-school=/schools/$(call $teacher POST /schools '{"name":"An-Nur","time_zone":"Africa/Cairo"}' | field id)
+details='{"name":"An-Nur","time_zone":"Africa/Cairo","founding_key":"'$FOUNDING_KEY'"}'
+school=/schools/$(call $teacher POST /schools "$details" | field id)
 call $student POST $school/applications
 call $teacher PUT $school/people/$id '{"role":"student"}'
 
@@ -44,7 +50,7 @@ Bodies are JSON, and callers send a bearer token. A failure is `{"error": CODE, 
 |-|-|-|
 | `POST /join`, `POST /login` | anyone | `{name, password}` gives an `id` and a `token` |
 | `POST /logout`, `POST /password` | signed in | The second takes `{old_password, new_password}` |
-| `POST /schools`, `GET /schools` | signed in | Found a school with `{name, time_zone}`, as its head, or list yours |
+| `POST /schools`, `GET /schools` | signed in | Found a school with `{name, time_zone, founding_key}`, as its head, or list yours. A missing or wrong key gets 403 `founding_not_allowed` |
 | `GET /healthz` | anyone | Whether it's up |
 
 Under `/schools/:school`, where a head may do all that a teacher may:
@@ -85,6 +91,8 @@ The proofs are about calls that return, and take the store's word for what its t
 - No new portion is assigned or first heard while a recent one is below the standard.
 - Once a school has a plan, each surah of its text keeps its number of verses. A plan is never removed, and its surahs are in the text.
 
+**Also proved for every route:** a school is only made after the founding check has passed in that request, and the check passes just when a key is set and it's given that very key.
+
 **Proved of the functions that decide.** That the routes call them with the right rows, and send and save their answers, is only tested, except where it says so.
 - A quoted passage has exactly the stored verses, byte for byte.
 - A new portion is whole verses of the text, and begins at the course's first unassigned verse. One is assigned unless a recent one is below the standard, the last is unheard, the day has had one, or the course is finished. How many verses it has is only tested.
@@ -103,6 +111,7 @@ The proofs are about calls that return, and take the store's word for what its t
 - That the text survives JSON and the disk unchanged, how a verse is split into words, which older portions have their turn, and surviving crashes and retries.
 - Finding repeats, and finding and ranking competitors, each against a plain search.
 - Sessions, joins and pairs over HTTP, against a plain model of random days at school.
+- Reading the founding key from the setting and the request, and that it's in no reply, log or saved data.
 - That schools are kept apart. Also that a classmate, a former teacher and the head of the student's other school get the same replies whether or not the student has records. That leaves out the four routes for accounts, and how long a reply takes.
 
 The tests use five short surahs, and made-up text up to the largest size. It hasn't been tried on a complete Quran, so more Uthmani spellings than those in NOTES.md may not match what a teacher types.

@@ -6,5 +6,6 @@ limits src/main.stet
   may read $BACKUP_SENT
   // `including` lets an operator link a subfolder to another disk, which they name in MORE_DATA.
   may edit ($DATA or data) including $MORE_DATA
+  only src/access may use settings.Secret.expose
   // It would let a route off the rules that are proved in src/state.stet.
   nobody may use saved_state.Tx.skip_proof

@@ -4,7 +4,7 @@ import json
 import server/scenarios { Reply, TestClient }
 import server/two_worlds
 import ./samples { clean, hesitating, slipping, text_of }
-import ./scenes { Class, admit, new_class, with_server }
+import ./scenes { Class, admit, new_class, new_school, with_server }
 
 with scenarios
 
@@ -45,7 +45,7 @@ fn bring_in(outsider: Outsider, class: Class) -> (TestClient, Class?) {
 // Each of these is only in the scene for its reply to be compared.
 fn try_writes(outsider: TestClient, class: Class) {
   as_outsider = Class { ..class, teacher: outsider, student: outsider }
-  _ = outsider.post("/schools", `{"name":"a","time_zone":"UTC"}`)
+  _ = outsider.post("/schools", new_school("a"))
   _ = outsider.post("{class.school}/applications", "")
   _ = outsider.put("{class.school}/text", json.encode(text_of([["a"]])))
   _ = as_outsider.set_plan([1])

@@ -1,4 +1,4 @@
-// Starts the server. Its settings are HOST, PORT, HOSTS and DATA.
+// Starts the server. Its settings are HOST, PORT, HOSTS, DATA and FOUNDING_KEY.
 //
 // What enforces each rule in NOTES.md:
 // 1. Exact text: only `Mushaf.quote` makes a Quote, and comparing uses a separate Concordance.
@@ -7,7 +7,8 @@
 // 4. Only a teacher secures or grades: `State.rules`, for every route.
 // 5. The competing passage: the claims in slips.stet and confusions.stet, and slips.tests.
 // 6. Weak joins: the claims in joins.stet, and `State.rules`.
-// 7. Private records: the claim below, those in access.stet, access.tests and main.tests.
+// 7. Private records: the first claim below, those in access.stet, access.tests and main.tests.
+// 8. Founding takes the key: the second claim below, and the one on `access.permit_founding`.
 //
 // The claims in routes/recitations.stet and routes/sessions.stet carry rules 5 and 6 through to the
 // saved rows and the session. session.tests tries rules 1 to 3, 5 and 6 together, over HTTP.
@@ -70,7 +71,9 @@ pub fn main() {
 
   // Check the settings first, since opening the data may upgrade it, and that can't be undone.
   http_config.validate(host)
-  with saved_state.Store = saved_state_disk.open(database) {
+  founding_key = access.FoundingKey.from_settings()
+  with settings.Given = settings.give(founding_key),
+      saved_state.Store = saved_state_disk.open(database) {
     cores.each(config.core_count(port), _ => {
       http.serve(
         host,

@@ -5,7 +5,7 @@ import server/request_search
 import server/scenarios { TestClient }
 import ./mushaf { Mushaf, Surah, VerseText }
 import ./samples { clean, hesitating, sample_text, slipping, text_of }
-import ./scenes { admit, class_learning, new_class, sign_up, with_server }
+import ./scenes { admit, class_learning, new_class, new_school, sign_up, with_server }
 
 with scenarios
 
@@ -95,7 +95,7 @@ test "a retry of any write gets its first reply, whatever has changed since" {
     recited = hesitating(slipping(clean(114, 1, 3), 1, 4, "الفلق"), 2, 2)
     plan = `{"surahs":[114],"new_words":8,"standard":{"max_slips":1,"max_hesitations":1}}`
     writes: List<(TestClient, Text, Text, Text)> = [
-      (class.head, "POST", "/schools", `{"name":"a","time_zone":"UTC"}`),
+      (class.head, "POST", "/schools", new_school("a")),
       (class.head, "POST", "{class.school}/applications", ""),
       (class.head, "PUT", "{class.school}/people/{spare.id}", `{"role":"student"}`),
       (class.head, "DELETE", "{class.school}/people/{spare.id}", ""),

@@ -6,7 +6,16 @@ import ./mushaf { Mushaf }
 import ./recitation { Recitation }
 import ./samples { sample_text, verses }
 
-pub fn with_server(scene: fn()) { scenarios.run(main.main, scene) }
+pub const founding_key = "a key of some length"
+
+pub fn with_server(scene: fn()) {
+  scenarios.run(main.main, settings: ["FOUNDING_KEY={founding_key}"], scene)
+}
+
+// The body of a request to found a school.
+pub fn new_school(name: Str = "An-Nur", key: Str = founding_key) -> Text {
+  json.object().put("name", name).put("time_zone", "Africa/Cairo").put("founding_key", key).finish()
+}
 
 pub data Account { id: Text, client: TestClient }
 
@@ -38,8 +47,7 @@ pub data Class {
 
 pub fn new_class(name: Str = "nur", text: Mushaf = sample_text()) -> Class {
   head = sign_up("{name}-head")
-  details = json.object().put("name", name).put("time_zone", "Africa/Cairo").finish()
-  school = "/schools/{head.client.post("/schools", details).text_at("id")}"
+  school = "/schools/{head.client.post("/schools", new_school(name)).text_at("id")}"
   expect head.client.put("{school}/text", json.encode(text)).status() == 204
   teacher = admit(head.client, school, "{name}-teacher", "teacher")
   student = admit(head.client, school, "{name}-student", "student")

@@ -8,6 +8,7 @@ import web
 
 const surah_count = 114
 const verses_per_surah = 300
+const founding_key: Literal = "a key of some length"
 
 data Joined is Json { id: Text, token: Text }
 data Created is Json { id: Text }
@@ -69,9 +70,15 @@ fn worst_recitation() -> Text {
 }
 
 // Starts the server, and waits until it says that it's ready.
-fn start() -> exec.Child {
+fn start(key: exec.EnvVar) -> exec.Child {
   program = settings.program("PROGRAM") else panic("PROGRAM isn't set")
-  options = exec.Start { output: :pipe, error: :inherit, overrides: exec.any_environment() }
+  options = exec.Start {
+    output: :pipe,
+    error: :inherit,
+    settings: [key],
+    overrides: exec.any_environment(),
+  }
+
   :started(server) = exec.start(program, options) else panic("the server didn't start")
   if Exec.stream(server, :output)?.next() is none { panic("the server didn't start") }
   server
@@ -90,11 +97,19 @@ fn sending(method: Str, body: Str) -> web.Request {
   web.Request { method, body: :bytes("application/json", body) }
 }
 
+// Returns the school's id, or none if that's forbidden.
+fn found_school(founder: web.Client, key: Str) -> Text? {
+  details = json.object().put("name", "An-Nur").put("time_zone", "UTC").put("founding_key", key)
+  sent = founder.send("/schools", sending("POST", details.finish()))
+  :response(reply) = sent else panic("the server didn't answer")
+  if reply.status == 403 { none } else { json.decode<Created>(reply.body).id }
+}
+
 fn main() {
-  var server = start()
+  var server = start(exec.EnvVar { name: "FOUNDING_KEY", value: "{founding_key}" })
   (_, head) = sign_up("head")
   (id, student) = sign_up("student")
-  school = head.post_json<Created>("/schools", `{"name":"An-Nur","time_zone":"UTC"}`).id
+  school = found_school(head, founding_key) else panic("the key was refused")
   _ = student.post("/schools/{school}/applications", :empty)
   _ = head.request("/schools/{school}/people/{id}", sending("PUT", `{"role":"student"}`))
   _ = head.request("/schools/{school}/text", sending("PUT", json.encode(largest_text())))
@@ -111,7 +126,11 @@ fn main() {
   _ = student.post("/schools/{school}/students/{id}/session", :empty)
 
   _ = exec.stop(server, :kill, 0s)
-  server = start()
+  server = start(exec.unset("FOUNDING_KEY"))
+  if found_school(head, founding_key) is not none or found_school(head, "") is not none {
+    panic("a school was founded with no key set")
+  }
+
   if student.get_json<Mushaf>("/schools/{school}/text") != largest_text() {
     panic("the text changed")
   }

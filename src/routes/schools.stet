@@ -2,10 +2,11 @@
 // applied to it.
 import error
 import json { Json }
+import settings
 import server/http { Created, Reply, Request, Response, SignedIn }
 import server/private_rows { Private }
 import server/verbs { Verbs }
-import ../access
+import ../access { FoundingKey }
 import ../school { Name, Role, School, ZoneName }
 import ../state { database }
 
@@ -18,12 +19,25 @@ pub fn add_routes(edit router: http.Router<Text>) {
   router.write("DELETE /schools/:school/people/:person", dismiss)
 }
 
-data NewSchool is Json { name: Name, time_zone: ZoneName }
+data NewSchool is Json { name: Name, time_zone: ZoneName, founding_key: Text }
 data SchoolView is Json { id: Text, name: Text, time_zone: Text, role: Role }
 data SchoolList is Json { schools: List<SchoolView> }
 
-fn found(caller: SignedIn<Text>, request: Request, new: NewSchool) -> Response {
-  database.write(request, caller, (state, tx) => {
+fn found(
+  caller: SignedIn<Text>,
+  request: Request,
+  sent: http.Later<json.Doc>,
+  body: http.Later<NewSchool>,
+) -> Response {
+  access.permit_founding(
+    settings.Given<FoundingKey>.get(),
+    sent.read().at("founding_key").as_text(),
+  )
+  new = body.read()
+
+  // A hash of the request is saved for retries, and guesses at the key could be tested against it.
+  without_key = json.object().put("name", new.name).put("time_zone", new.time_zone).finish()
+  database.write(request.with_body(without_key), caller, (state, tx) => {
     id = tx.new_id()
     state.schools.insert(id, Private(id, School { name: new.name, time_zone: new.time_zone }))
     state.roles.insert((id, tx.user_id), :head)
