@@ -87,6 +87,22 @@ pub fn class_learning(surahs: [Int]) -> Class {
   class
 }
 
+// A class whose student has been vouched for in every verse of this text.
+pub fn class_knowing(text: Mushaf, name: Str = "nur") -> Class {
+  class = new_class(name, text)
+  expect class.set_plan([]).status() == 200
+  for surah in text.surahs {
+    expect class.add_memorized(surah.number, 1, surah.verses.size).status() == 201
+  }
+
+  class
+}
+
+pub fn Class.confusion_ids(self) -> List<Text> {
+  list = @student.get(@path("confusions"))
+  List.filled_by(list.int_at("confusions.size"), i => list.text_at("confusions.{i}.id"))
+}
+
 pub fn Class.hear(self, recited: Recitation) -> Reply {
   @teacher.post(@path("recitations"), json.encode(recited))
 }

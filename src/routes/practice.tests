@@ -1,7 +1,7 @@
 import tasks
 import server/scenarios { day, wait }
-import ../samples { clean, hesitating, slipping }
-import ../scenes { class_learning, with_server }
+import ../samples { clean, hesitating, slipping, text_of }
+import ../scenes { Class, class_knowing, class_learning, with_server }
 
 with scenarios
 
@@ -43,6 +43,43 @@ test "running on past a verse's end is a stumble at the join, and earns no clean
     pairs = class.student.get(class.path("confusions"))
     expect pairs.text_at("confusions.1.id") == "109.4-109.6"
     expect pairs.int_at("confusions.1.verses.0.clean_days_left") == 3
+  })
+}
+
+fn class_with_twin_verses() -> Class {
+  class_knowing(text_of([["b c d", "f g h"], ["b c d", "j k l"]]))
+}
+
+test "going on with the wrong verse pairs it with the one that was meant" {
+  with_server(() => {
+    class = class_with_twin_verses()
+    reply = class.hear(slipping(clean(1, 1, 2), 1, 4, "j k l"))
+    expect reply.json_at("slips.0.place") == `{"surah":1,"verse":1,"word":4}`
+    expect reply.int_at("slips.0.competitors.size") == 1
+    expect reply.json_at("slips.0.competitors.0.place") == `{"surah":2,"verse":2,"word":1}`
+    expect class.confusion_ids() == ["1.2-2.2"]
+
+    session = class.session()
+    expect session.json_at("pairs.0.recite.0.passage") == `{"surah":1,"first":1,"last":2}`
+    expect session.json_at("pairs.0.recite.1.passage") == `{"surah":2,"first":1,"last":2}`
+    expect session.json_at("joins.0.passage") == `{"surah":1,"first":1,"last":2}`
+  })
+}
+
+test "dropping the next verse's first word is a stumble at the join, and no confusion" {
+  with_server(() => {
+    class = class_with_twin_verses()
+    expect class.hear(slipping(clean(1, 1, 2), 1, 4, "g h")).json_at("slips.0.competitors") == "[]"
+    expect class.confusion_ids().is_empty()
+    expect class.session().int_at("joins.0.clean_days_left") == 3
+  })
+}
+
+test "running on past the passage's last verse pairs that verse" {
+  with_server(() => {
+    class = class_with_twin_verses()
+    expect class.hear(slipping(clean(1, 1, 1), 1, 4, "j k l")).status() == 201
+    expect class.confusion_ids() == ["1.1-2.2"]
   })
 }
 
