@@ -2,7 +2,7 @@
 // real code, so that a mistake there isn't repeated here.
 import ./passage { Passage }
 import ./plan { Plan }
-import ./recitation { Recitation }
+import ./recitation { Recitation, Slip }
 import ./samples { sample_text, verses }
 
 pub type VerseId = (Int, Int)  // surah and number
@@ -28,6 +28,14 @@ pub fn words_in(surah: Int, verse: Int) -> Int { verses_of(surah)[verse - 1].wor
 // How many of a surah's words come before this one. A reciter goes by that, and not by verses.
 fn words_before(surah: Int, verse: Int, word: Int) -> Int {
   verses_of(surah)[..verse - 1].sum(earlier => earlier.words().count()) + word - 1
+}
+
+// The verse of the word that was due at a slip: the last of those recited to have begun by then.
+pub fn verse_meant(recited: Passage, slip: Slip) -> VerseId {
+  stop = words_before(recited.surah, slip.verse, slip.word)
+  var number = Int(recited.last)
+  while words_before(recited.surah, number, 1) > stop { number -= 1 }
+  (recited.surah, number)
 }
 
 pub type Standing = new | recent | secure

@@ -3,7 +3,7 @@
 import json { Json }
 import random { Rng }
 import server/scenarios { day, wait }
-import ./model { Model, VerseId, verses_in, verses_of, words_in }
+import ./model { Model, VerseId, verse_meant, verses_in, verses_of, words_in }
 import ./mushaf { QuotedVerse }
 import ./recitation { Recitation, TracedSlip }
 import ./samples { hesitating, slipping, verses }
@@ -182,7 +182,7 @@ fn hear(class: Class, edit model: Model, recited: Recitation) {
   var confused = List<(VerseId, VerseId)>()
   for i, slip in recited.slips {
     spoken = traced[i].competitors.first()?.place else continue
-    confused.push(((recited.passage.surah, slip.verse), (spoken.surah, spoken.verse)))
+    confused.push((verse_meant(recited.passage, slip), (spoken.surah, spoken.verse)))
   }
 
   model.hear(recited, confused)

@@ -1,3 +1,4 @@
+import random
 import tasks
 import server/scenarios { day, wait }
 import ../samples { clean, hesitating, slipping, text_of }
@@ -80,6 +81,31 @@ test "running on past the passage's last verse pairs that verse" {
     class = class_with_twin_verses()
     expect class.hear(slipping(clean(1, 1, 1), 1, 4, "j k l")).status() == 201
     expect class.confusion_ids() == ["1.1-2.2"]
+  })
+}
+
+fn random_words(edit rng: random.Rng) -> Text {
+  List.filled_by(1 + rng.below(3), _ => ["b", "c", "d"][rng.below(3)]).join(" ")
+}
+
+test "a slip between two verses gets the same practice, whichever way it's marked" (seed: u32) {
+  set_time_limit(120s)
+  var rng = random.new(seed)
+  text = text_of(List.filled_by(2, _ => List.filled_by(4, _ => random_words(edit rng))))
+  with_server(() => {
+    (one, other) = (class_knowing(text, "one"), class_knowing(text, "other"))
+    for _ in 0..8 {
+      (surah, verse, spoken) = (text.surahs[rng.below(2)], 1 + rng.below(3), random_words(edit rng))
+      recited = clean(surah.number, 1 + rng.below(verse), verse + 1 + rng.below(4 - verse))
+      past_end = one.hear(slipping(recited, verse, surah.word_count(verse) + 1, spoken))
+      at_start = other.hear(slipping(recited, verse + 1, 1, spoken))
+
+      expect past_end.int_at("slips.0.place.verse") == verse
+      expect past_end.json_at("slips.0.competitors") == at_start.json_at("slips.0.competitors")
+      for list in ["confusions", "joins"] {
+        expect one.student.get(one.path(list)).body == other.student.get(other.path(list)).body
+      }
+    }
   })
 }
 
