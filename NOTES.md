@@ -12,6 +12,7 @@
 6. A join that I stumble on stays in my practice until I get it right, however well I know its two verses.
 7. Only I and my school's teachers see my records.
 8. Only someone who has the operator's key can found a school.
+9. When I take the wrong next verse, I practice the verse that I meant beside the one that I said, whichever way my teacher marks it.
 
 ## Other rules
 - The founding key is checked before the school's name and time zone, and again on a retry. It's never in a reply, a log or the saved data.
@@ -28,6 +29,7 @@
 - A competitor has more than half of the spoken words, in order, and fits them better than the right words do. They're matched one for one, so those after a word that's left out or added don't count. They may run across its verses, and the one that's named has the first of them that differs from the right word. One word is enough only if the word before it is shared too. Vowel marks aren't compared, so a slip in a vowel alone has no competitor, though it counts as a slip. Words that differ only by an alef, a hamza or a doubled lam, waw or yeh count as the same, and the closer spelling fits better.
 - Of the verses that have the most spoken words, the likeliest shares up to three words before the slip. Ties go to one that the student has learned, then to a longer shared phrase, closer spelling and nearness. If the student's own verse does as well, there's no competitor. Only the likeliest is paired. If the student hasn't learned it, it's shown beside their own verse, but they aren't asked to recite it.
 - A mark on a verse's first word, or a slip that runs on past the end of the verse before, is also a stumble at their join, if both were recited. The later verse then gains no clean day in a pair.
+- Such a slip gets the competitors and the pair that it would on the later verse's first word, but is shown where it was marked, and counts against that verse's portion. Past the end of the passage's last verse, it's that verse that's paired.
 - A join, or each verse of a pair, is practiced until it's been clean on three later days. Another stumble there, or slip between the two, starts it over. A paired verse is recited from the verse before, if that's learned. If too many are due, those that went wrong most often come first.
 - Sizes: a text has at most 8 MB of JSON and 120,000 words, a surah 300 verses, and a verse 300 words. A recitation has at most 300 hesitations and 100 slips, each of 30 words. A day has at most 100 pairs and 100 joins.
 - Quotas: 20 schools for a person, 10,000 people in a school, and 200,000 recitations and 10,000 confusions for a student.

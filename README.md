@@ -78,7 +78,7 @@ Under `/schools/:school/students/:id`, where the student and the teachers may re
 | `GET /joins` | Each join that has been heard |
 | `GET /confusions`, `DELETE /confusions/:confusion` | Each pair of confused verses, or dismiss one that's wrong |
 
-**Marking a slip.** A verse's words are what spaces of any width separate, numbered from 1, not counting pause signs, numbers or ornaments that stand alone. `word` is the first one that went wrong, or one past the last if the student ran on. `spoken` is what they said from there, in Uthmani or modern spelling, with or without marks. NOTES.md lists the words whose modern spelling isn't recognized.
+**Marking a slip.** A verse's words are what spaces of any width separate, numbered from 1, not counting pause signs, numbers or ornaments that stand alone. `word` is the first one that went wrong, or one past the last if the student ran on. If the next verse was recited too, that's paired just as a slip on its first word is. `spoken` is what they said from there, in Uthmani or modern spelling, with or without marks. NOTES.md lists the words whose modern spelling isn't recognized.
 
 ## How far it's checked
 The proofs are about calls that return, and take the store's word for what its tables do.
@@ -99,8 +99,9 @@ The proofs are about calls that return, and take the store's word for what its t
 - A session shows the unheard portion just when no recent one is below the standard. Its recent passages are exactly the recent verses, and its older ones have only secure verses. There's an older one whenever a portion is secure, and they include each secure portion whose last hearing was on an earlier day and below the standard.
 - A passage of the text is refused a hearing just when it has an unassigned verse, or a new one that has to wait.
 - A recitation with too many marks on a portion puts it below the standard. Otherwise it brings the portion up to the standard if it covers all of it, and only then. Marks in a part still count if the standard is raised later, both for new material and for the review.
-- A competitor is never the student's own verse. It holds one of the spoken words, in a stretch of the index that has more than half of them in order. Reading the typed words, building the index and missing no competitor are only tested.
-- Each traced slip is saved as a pair of its verse and its likeliest competitor, with three days of practice for both. A verse gains a day just when it's reached and recited cleanly, as it was set, on a later day. A pair asks only for verses of recent or secure portions.
+- A competitor is never the verse that the student meant. It holds one of the spoken words, in a stretch of the index that has more than half of them in order. Reading the typed words, building the index and missing no competitor are only tested.
+- A slip between two recited verses is traced from the later one's first word, whichever way it's marked, and keeps the place where it was marked.
+- Each traced slip is saved as a pair of the verse that was meant and its likeliest competitor, with three days of practice for both. A verse gains a day just when it's reached and recited cleanly, as it was set, on a later day. A pair asks only for verses of recent or secure portions.
 - Each join that a recitation crosses is saved, and the surah's others are left alone. A stumble, which includes running on past the first verse's end, sets three days of practice, and each later day on which the join is clean takes off exactly one.
 - Each saved join with practice left is in the session, and so is each pair with practice left on a learned verse, unless the day is full. Those that are picked for a full day have gone wrong at least as often as any that's left out.
 - The check that opens a student's records admits that student and their school's teachers, and nobody else. That no reply gives them away by some other means is only tested.

@@ -9,9 +9,10 @@
 // 6. Weak joins: the claims in joins.stet, and `State.rules`.
 // 7. Private records: the first claim below, those in access.stet, access.tests and main.tests.
 // 8. Founding takes the key: the second claim below, and the one on `access.permit_founding`.
+// 9. The wrong next verse: the claims in recitation.stet, and routes/practice.tests.
 //
-// The claims in routes/recitations.stet and routes/sessions.stet carry rules 5 and 6 through to the
-// saved rows and the session. session.tests tries rules 1 to 3, 5 and 6 together, over HTTP.
+// The claims in routes/recitations.stet and routes/sessions.stet carry rules 5, 6 and 9 through to
+// the saved rows and the session. session.tests tries rules 1 to 3, 5, 6 and 9 together, over HTTP.
 
 import cores
 import settings

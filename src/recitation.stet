@@ -63,19 +63,53 @@ pub fn Recitation.fits(self, mushaf: Mushaf) -> Bool {
 // A slip, with the passages that it may have come from, likeliest first.
 pub data TracedSlip { place: Place, spoken: Text, competitors: List<Competitor> }
 
-// The recitation has to fit the text.
-pub fn Recitation.trace_slips(self, index: Concordance, learned: [Passage]) -> List<TracedSlip> {
-  claim result.size == @slips.size
-  claim every i, traced in result {
-    traced.place == Place { surah: @passage.surah, verse: @slips[i].verse, word: @slips[i].word }
-      and traced.spoken == @slips[i].spoken
-      and traced.competitors == slips.competitors(index, traced.place, traced.spoken, learned)
+// `meant` is the verse that the student should have been reciting, which may follow the marked one.
+pub data Trace { slip: TracedSlip, meant: Verse }
+
+// The word that was due at a slip. Past a verse's end it's the next one's first, if that was
+// recited.
+fn Recitation.due_at(self, slip: Slip, surah: Surah) -> Place {
+  claim result.surah == @passage.surah
+  claim if @passage.has(result.surah, slip.verse) { @passage.has(result.surah, result.verse) }
+
+  // Rule 9: both ways of marking a slip between two recited verses lead to the later one.
+  claim every verse in Int(@passage.first) + 1..@passage.last + 1 {
+    if slip.is_at_start_of(verse, surah) { result.verse == verse and result.word == 1 }
   }
 
-  @slips.map(slip => {
-    place = Place { surah: @passage.surah, verse: slip.verse, word: slip.word }
-    competitors = slips.competitors(index, place, slip.spoken, learned)
-    TracedSlip { place, spoken: slip.spoken, competitors }
+  claim if slip.verse >= @passage.last or slip.word <= surah.word_count(slip.verse) {
+    result.verse == slip.verse and result.word == slip.word
+  }
+
+  if slip.verse < @passage.last and slip.is_at_start_of(slip.verse + 1, surah) {
+    return Place { surah: @passage.surah, verse: slip.verse + 1, word: 1 }
+  }
+
+  Place { surah: @passage.surah, verse: slip.verse, word: slip.word }
+}
+
+// The recitation has to fit the text. `surah` is the part of it that was recited.
+pub fn Recitation.trace_slips(
+  self,
+  surah: Surah,
+  index: Concordance,
+  learned: [Passage],
+) -> List<Trace> {
+  claim result.size == @slips.size
+  claim every i, traced in result {
+    traced.slip.place
+        == Place { surah: @passage.surah, verse: @slips[i].verse, word: @slips[i].word }
+      and traced.slip.spoken == @slips[i].spoken
+      and traced.meant == @due_at(@slips[i], surah).whole_verse()
+      and traced.slip.competitors
+        == slips.competitors(index, @due_at(@slips[i], surah), @slips[i].spoken, learned)
+  }
+
+  @slips.map(mark => {
+    place = Place { surah: @passage.surah, verse: mark.verse, word: mark.word }
+    due = @due_at(mark, surah)
+    competitors = slips.competitors(index, due, mark.spoken, learned)
+    Trace { slip: TracedSlip { place, spoken: mark.spoken, competitors }, meant: due.whole_verse() }
   })
 }
 

@@ -33,17 +33,19 @@ test "running on past a verse's end is a stumble at the join, and earns no clean
     _ = class.hear(slipping(clean(109, 3, 4), 4, 1, "لكم دينكم"))
 
     // The student does the same each day, but the teacher now marks it after verse 3's last word.
+    // Or they go on with words that are found nowhere, and so don't start the pair over.
+    spoken = each("لكم دينكم", "كلام آخر")
     for _ in 0..3 {
       wait(day)
-      expect class.hear(slipping(clean(109, 3, 4), 3, 6, "لكم دينكم")).status() == 201
+      expect class.hear(slipping(clean(109, 3, 4), 3, 6, spoken)).status() == 201
     }
 
     join = class.student.get(class.path("joins"))
     expect join.int_at("joins.0.clean_days_left") == 3 and join.int_at("joins.0.slips") == 4
 
     pairs = class.student.get(class.path("confusions"))
-    expect pairs.text_at("confusions.1.id") == "109.4-109.6"
-    expect pairs.int_at("confusions.1.verses.0.clean_days_left") == 3
+    expect class.confusion_ids() == ["109.4-109.6"]
+    expect pairs.int_at("confusions.0.verses.0.clean_days_left") == 3
   })
 }
 

@@ -10,7 +10,7 @@ import ../joins
 import ../mushaf { Surah }
 import ../passage { Passage }
 import ../portion { Portion }
-import ../recitation { Hesitation, Recitation, Record, TracedSlip }
+import ../recitation { Hesitation, Recitation, Record, Trace, TracedSlip }
 import ../records
 import ../session
 import ../state { PortionKey, State, are_apart, database, portion_at }
@@ -47,14 +47,15 @@ fn add(
 ) -> Response {
   // The text is searched before the change, so that other writers don't wait for that. If it's
   // corrected in between, the verses that were found keep their numbers.
-  traced: List<TracedSlip>? = database.read(request, state => {
+  traced: List<Trace>? = database.read(request, state => {
     teacher = access.to_read(state, caller, school, :teach)
     student = teacher.student(state, id)
     text = teacher.text(state)
     _ = records.plan(state, student)  // It's a plan that fixes those numbers.
     if not recitation.fits(text.mushaf) { return none }
     learned = portion.learned(records.portions(state, student)) + [recitation.passage]
-    some(recitation.trace_slips(text.concordance, learned))
+    surah = text.mushaf.surah(recitation.passage.surah) else panic("the recitation fits")
+    some(recitation.trace_slips(surah, text.concordance, learned))
   })
 
   database.write(request, caller, (state, tx) => {
@@ -63,7 +64,7 @@ fn add(
     text = teacher.text(state)
 
     // It's refused here and not above, since a retry has to get its first reply.
-    slips = traced else fail not_in_text()
+    traces = traced else fail not_in_text()
     if not recitation.fits(text.mushaf) { fail not_in_text() }
     check_can_hear(state, student, recitation)
 
@@ -71,9 +72,10 @@ fn add(
     today = teacher.details(state).day_at(tx.now)
     grade_portions(edit state, student, recitation, today)
     track_joins(edit state, student, recitation, surah, today)
-    track_confusions(edit state, student, recitation, surah, slips, today)
+    track_confusions(edit state, student, recitation, surah, traces, today)
 
     Recitation { passage, hesitations, .. } = recitation
+    slips = traces.map(each => each.slip)
     record = Record { teacher: tx.user_id, at: tx.now, passage, hesitations, slips }
     record_id = tx.new_id()
     records.add_to_history(edit state, student, record_id, record)
@@ -142,9 +144,9 @@ fn track_joins(
 
 // Whether a slip's likeliest source is saved beside the verse that was meant, with all of their
 // practice still to do.
-spec fn is_paired(state: State, student: Student, slip: TracedSlip, today: Date) -> Bool {
-  likeliest = slip.competitors.first() else return true
-  (meant, spoken) = (slip.place.whole_verse(), likeliest.place.whole_verse())
+spec fn is_paired(state: State, student: Student, traced: Trace, today: Date) -> Bool {
+  likeliest = traced.slip.competitors.first() else return true
+  (meant, spoken) = (traced.meant, likeliest.place.whole_verse())
   records.saved_confusion(state, student, confusions.id_of(meant, spoken)) is some(pair)
     and pair.is_between(meant, spoken)
     and every side in pair.sides { side.drill.starts_on(today) }
@@ -155,10 +157,10 @@ fn track_confusions(
   student: Student,
   recitation: Recitation,
   text: Surah,
-  slips: [TracedSlip],
+  traces: [Trace],
   today: Date,
 ) {
-  claim every slip in slips { is_paired(state, student, slip, today) }
+  claim every traced in traces { is_paired(state, student, traced, today) }
   claim every key: (Text, Text, Text) {
     (key.0, key.1) == student.key()
       or identical(state.confusions.row(key), (old state).confusions.row(key))
@@ -171,11 +173,11 @@ fn track_confusions(
     if heard != pair { records.save_confusion(edit state, student, id, heard) }
   }
 
-  for at, slip in slips {
-    invariant every earlier in slips[..at] { is_paired(state, student, earlier, today) }
+  for at, traced in traces {
+    invariant every earlier in traces[..at] { is_paired(state, student, earlier, today) }
 
-    likeliest = slip.competitors.first() else continue
-    (meant, spoken) = (slip.place.whole_verse(), likeliest.place.whole_verse())
+    likeliest = traced.slip.competitors.first() else continue
+    (meant, spoken) = (traced.meant, likeliest.place.whole_verse())
     id = confusions.id_of(meant, spoken)
     earlier_slips = records.find_confusion(state, student, id)?.slips else 0
     pair = confusions.after_slip(meant, spoken, earlier_slips, today)
