@@ -92,6 +92,17 @@ pub fn sample_surah(number: Int) -> Surah {
   sample_text().surah(number) else panic("the sample has no such surah")
 }
 
+// Parts of verses that write one word in two ways. 1:1, 1:2 and 2:1 are from 24:7, 24:9 and 7:44.
+pub fn text_with_two_spellings() -> Mushaf {
+  text_of([
+    ["وَٱلْخَٰمِسَةُ أَنَّ لَعْنَتَ ٱللَّهِ عَلَيْهِ", "وَٱلْخَٰمِسَةَ أَنَّ غَضَبَ ٱللَّهِ عَلَيْهَآ"],
+    ["بَيْنَهُمْ أَن لَّعْنَةُ ٱللَّهِ عَلَى ٱلظَّٰلِمِينَ"],
+    ["وَذَٰلِكَ جَزَآءُ ٱلْمُحْسِنِينَ", "وَذَٰلِكَ جَزَٰٓؤُا۟ ٱلظَّٰلِمِينَ"],
+    ["أَفَبِٱلْبَٰطِلِ يُؤْمِنُونَ وَبِنِعْمَتِ ٱللَّهِ هُمْ يَكْفُرُونَ"],
+    ["أَفَبِٱلْبَٰطِلِ يُؤْمِنُونَ وَبِنِعْمَةِ ٱللَّهِ يَكْفُرُونَ"],
+  ])
+}
+
 // A made-up text, whose surahs are numbered from 1.
 pub fn text_of(surahs: [List<Text>]) -> Mushaf {
   Mushaf {

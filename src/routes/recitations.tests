@@ -1,8 +1,8 @@
 import json
 import tasks
 import server/scenarios
-import ../samples { clean, hesitating, sample_text, slipping }
-import ../scenes { class_learning, with_server }
+import ../samples { clean, hesitating, sample_text, slipping, text_with_two_spellings }
+import ../scenes { class_knowing, class_learning, with_server }
 
 with scenarios
 
@@ -80,5 +80,25 @@ test "the reply names the passage that each slip came from" {
     expect reply.json_at("slips.0.competitors.0.place") == `{"surah":113,"verse":1,"word":4}`
     expect reply.int_at("slips.0.competitors.0.lead_in") == 3
     expect reply.json_at("slips.1.competitors") == "[]"
+  })
+}
+
+test "a word in modern spelling is traced to the verse that writes it the old way" {
+  with_server(() => {
+    class = class_knowing(text_with_two_spellings())
+    reply = class.hear(slipping(clean(1, 2, 2), 2, 3, "لعنة الله"))
+    expect reply.int_at("slips.0.competitors.size") == 2
+    expect reply.json_at("slips.0.competitors.0.place") == `{"surah":1,"verse":1,"word":3}`
+    expect reply.json_at("slips.0.competitors.1.place") == `{"surah":2,"verse":1,"word":3}`
+    expect class.confusion_ids() == ["1.1-1.2"]
+  })
+}
+
+test "the word before a slip is shared, though the text writes it in two ways" {
+  with_server(() => {
+    reply =
+      class_knowing(text_with_two_spellings()).hear(slipping(clean(3, 1, 1), 1, 3, "الظالمين"))
+    expect reply.int_at("slips.0.competitors.size") == 1
+    expect reply.json_at("slips.0.competitors.0.place") == `{"surah":3,"verse":2,"word":3}`
   })
 }

@@ -1,6 +1,6 @@
 import json
 import server/scenarios { power_loss, start }
-import ../samples { sample_text, text_of }
+import ../samples { sample_text, text_of, text_with_two_spellings }
 import ../scenes { new_class, with_server }
 
 with scenarios
@@ -62,5 +62,17 @@ test "a verse's repeats are listed, and follow a correction of the text" {
     corrected = json.encode(sample_text()).replace("بِرَبِّ ٱلنَّاسِ", "x")
     expect class.head.put("{class.school}/text", corrected).status() == 204
     expect class.student.get(path).int_at("total") == 0
+  })
+}
+
+test "a repeat runs through a word that's written in two ways, and the text keeps both" {
+  with_server(() => {
+    class = new_class(text: text_with_two_spellings())
+    found = class.student.get("{class.school}/text/4/1/repeats")
+    expect found.int_at("total") == 1
+    expect found.int_at("repeats.0.run.word_count") == 4
+    expect found.json_at("repeats.0.other.passage") == `{"surah":5,"first":1,"last":1}`
+    expect json.decode<Mushaf>(class.student.get("{class.school}/text").body)
+      == text_with_two_spellings()
   })
 }
