@@ -1,6 +1,7 @@
 // A few short surahs for tests. This isn't an approved text.
 //
 // 95:6 and 103:3 begin alike, as do 113:1 and 114:1, and 109:3 is the same as 109:5.
+import random { Rng }
 import time { Date }
 import ./mushaf { Mushaf, Surah }
 import ./passage { Passage }
@@ -101,6 +102,31 @@ pub fn text_with_two_spellings() -> Mushaf {
     ["أَفَبِٱلْبَٰطِلِ يُؤْمِنُونَ وَبِنِعْمَتِ ٱللَّهِ هُمْ يَكْفُرُونَ"],
     ["أَفَبِٱلْبَٰطِلِ يُؤْمِنُونَ وَبِنِعْمَةِ ٱللَّهِ يَكْفُرُونَ"],
   ])
+}
+
+// The words of README.md's list: the old spelling with and without marks, and then the modern one.
+pub const listed_words: List<List<Text>> = [
+  ["رَحْمَتَ", "رحمت", "رَحْمَةً", "رحمة"],
+  ["نِعْمَتَ", "نعمت", "نِعْمَةَ", "نعمة"],
+  ["لَعْنَتَ", "لعنت", "لَّعْنَةُ", "لعنة"],
+  ["سُنَّتُ", "سنت", "سُنَّةَ", "سنة"],
+  ["ٱمْرَأَتُ", "امرأت", "ٱمْرَأَةٌ", "امرأة"],
+  ["جَزَٰٓؤُا۟", "جزؤا", "جَزَآءُ", "جزاء"],
+  ["يَبْدَؤُا۟", "يبدؤا", "يَبْدَأُ", "يبدأ"],
+  ["رَءَآ", "رءا", "رَأَىٰٓ", "رأى"],
+  ["ٱلرُّءْيَا", "الرءيا", "الرُّؤْيَا", "الرؤيا"],
+  ["لِلرُّءْيَا", "للرءيا", "لِلرُّؤْيَا", "للرؤيا"],
+]
+
+// The forms of one word, after the same few attached letters, which may have a vowel.
+pub fn with_attached_letters(edit rng: Rng, forms: [Text]) -> List<Text> {
+  letters = List.filled_by(rng.below(4), _ => ["و", "ف", "ب", "ل"][rng.below(4)])
+  forms.map(form => (letters + [form]).join(["", "\u{64e}"][rng.below(2)]))
+}
+
+// The plain searches draw one word that has two spellings.
+pub fn is_one_word(one: Str, other: Str) -> Bool {
+  one == other or [one, other].all(word => word == "سنت" or word == "سنة")
 }
 
 // A made-up text, whose surahs are numbered from 1.

@@ -1,7 +1,7 @@
 import random
 import ./mushaf { Mushaf }
 import ./passage { Verse }
-import ./samples { sample_text, text_of, verses }
+import ./samples { is_one_word, listed_words, sample_text, text_of, verses, with_attached_letters }
 
 fn suspects(text: Mushaf, at: (Int, Int, Int), spoken: Str, learned: [Passage] = []) -> List<Text> {
   place = Place { surah: at.0, verse: at.1, word: at.2 }
@@ -54,6 +54,64 @@ test "a word is found where the text writes one of its letters small" {
   expect suspects(text, (2, 1, 3), "إلى إبراهيم") == ["1:1", "3:1"]
 }
 
+// Whether a slip is traced to a verse that has `written` where the teacher typed `typed`.
+fn is_found(typed: Str, written: Str) -> Bool {
+  suspects(text_of([["a b"], ["a {written}"]]), (1, 1, 2), typed) == ["2:1"]
+}
+
+test "a listed word is the same in each of its forms, and the closer one fits better" (seed: u32) {
+  var rng = random.new(seed)
+  for word in listed_words {
+    forms = with_attached_letters(edit rng, word)
+    (one, other) = (forms[rng.below(4)], forms[rng.below(4)])
+    expect is_found(one, other)
+    expect suspects(text_of([["{one} b"], ["{other} c"]]), (1, 1, 2), "c") == ["2:1"]
+
+    // The closer spelling is further away, and may have marks that weren't typed.
+    (close, far) = [(0, 2), (2, 0)][rng.below(2)]
+    typed = forms[close + rng.below(2)]
+    text =
+      text_of([["a b"], ["a {forms[far + rng.below(2)]}"], ["a {forms[close + rng.below(2)]}"]])
+    expect suspects(text, (1, 1, 2), typed) == ["3:1", "2:1"]
+    expect suspects(text, (2, 1, 2), typed) == ["3:1"]
+    expect suspects(text, (3, 1, 2), typed).is_empty()
+  }
+}
+
+test "the list makes no other words the same" {
+  (one, other) = each(
+    ("أنت", "إنه"),
+    ("كلمت", "كلمة"),
+    ("علمؤا", "علماء"),
+    ("حسنت", "حسنة"),
+    ("كرحمت", "كرحمة"),
+    ("أنعمت", "أنعمه"),
+    ("ورحمت", "رحمة"),
+    ("رحمتك", "رحمةك"),
+    ("رحمات", "رحمة"),
+    ("امرأت", "أمره"),
+    ("جزؤا", "جزء"),
+    ("يبدو", "يبدأ"),
+    ("وراء", "ورأى"),
+    ("ورءيا", "ورؤيا"),
+  )
+
+  expect not is_found(one, other) and not is_found(other, one)
+}
+
+test "a listed word still matches one that differs from it only by an alef or a hamza" {
+  expect is_found("يبدؤ", "يَبْدَؤُا۟") and is_found("يبدء", "يَبْدَأُ")
+}
+
+test "the student hasn't strayed yet at a listed word that's only spelled differently" {
+  text = text_of([["a نعمت", "b"], ["a نعمة", "c"]])
+  expect suspects(text, (1, 1, 2), "نعمة c") == ["2:2"]
+}
+
+test "an attached letter may be typed apart from a listed word" {
+  expect is_found("و رحمة", "وَرَحْمَتُ")
+}
+
 test "the spoken words count most, then a shared phrase, and then what the student has learned" {
   text = text_of([["a b c d e"], ["x y z"], ["b c d x y"], ["a b c d x y"]])
   expect suspects(text, (1, 1, 5), "x y z") == ["2:1"]
@@ -80,8 +138,9 @@ test "a slip is traced just when another verse has its words, and only to verses
 }
 
 // The rest is a plain model of the tracing, which tries every word of the text and has no index.
-// Its words are one letter, with or without an alef, so their first byte is their skeleton.
-const vocabulary: List<Text> = ["a", "b", "c", "a\u{627}"]
+// Its words are one letter, with or without an alef, or a listed word in either spelling. So two of
+// them match if their first bytes do.
+const vocabulary: List<Text> = ["a", "b", "سنت", "سنة", "a\u{627}"]
 
 data PlainWord { text: Text, place: Place }
 
@@ -112,6 +171,10 @@ fn read_on(all: [PlainWord?], from: Int, step: Int) -> List<PlainWord> {
   read_so_far
 }
 
+fn is_at(words: [PlainWord], i: Int, word: PlainWord) -> Bool {
+  words.get(i) is some(other) and is_one_word(other.text, word.text)
+}
+
 // How many of the spoken words are matched, and how many exactly.
 fn plain_fit(spoken: [Text], written: [PlainWord]) -> (Int, Int) {
   offsets = List.filled_by(min(spoken.size, written.size), i => i)
@@ -130,16 +193,18 @@ fn plain_matches(text: Mushaf, at: Place, spoken: [Text], learned: [Passage]) ->
     (written, before) = (read_on(all, there, 1), read_on(all, there - 1, -1))
     (matched, exact) = plain_fit(spoken, written)
     var shared = 0
-    while shared < min(10, before.size) and said_before.get(shared)?.text == before[shared].text {
+    while shared < min(10, before.size) and is_at(said_before, shared, before[shared]) {
       shared += 1
     }
 
     has_enough = 2 * matched > spoken.size and (matched > 1 or shared > 0)
     if not has_enough or (matched, exact) <= plain_fit(spoken, meant) { continue }
 
-    var i = 0
-    while spoken[i][0] != written[i].text[0] or meant.get(i)?.text == written[i].text { i += 1 }
-    verse = written[i].place.whole_verse()
+    differing = List
+      .filled_by(min(spoken.size, written.size), i => i)
+      .filter(i => spoken[i][0] == written[i].text[0] and meant.get(i)?.text != written[i].text)
+    strayed = differing.first_where(i => not is_at(meant, i, written[i])) else differing[0]
+    verse = written[strayed].place.whole_verse()
     is_known = learned.any(part => part.contains(verse.alone()))
     standing = if verse == at.whole_verse() { 0 } else if is_known { 1 } else { 2 }
     rank: List<Int> = [-min(shared, 3), standing, -shared, -exact, (there - here).abs()]
