@@ -1,7 +1,7 @@
 # Notes
 
 ## Open questions
-- **Which other spellings are the same word?** Some that a teacher may type don't match the Uthmani ones: رحمة and نعمة for رحمت and نعمت, جزاء and يبدأ for جزؤا and يبدؤا, رأى for رءا, الرؤيا for الرءيا, and a few with a silent letter, such as سأوريكم. A slip of one or two words then gets no competitor, or a wrong one. Looser rules would merge different words, so the alternative is a list of such words that the school approves.
+- **Is it a slip into another verse if only a listed word's spelling differs?** Taken as yes, since the closer spelling fits better. So a teacher who marks a wrong vowel in 24:7's لعنت الله, and types لعنة الله, gets a pair with 7:44, which they can dismiss. The alternative is that spelling only ranks competitors, and never makes one.
 
 ## Rules that must always hold
 1. Our text comes back exactly as we entered it, with every mark.
@@ -27,6 +27,7 @@
 - A recitation may be of any assigned verses. Each mark counts against the portion that has its verse. Hearing part of a portion can fail it, but can't pass it. What counts is the latest hearing of the whole, if any, and each part since, against the standard as it is now. Once a part has failed it, the whole has to be heard again, even if the standard is lowered.
 - The older review starts at the secure portion that has gone longest unheard, and goes on through the text for `older_words`, or at least one portion. It moves on the day after a teacher has heard it.
 - A competitor has more than half of the spoken words, in order, and fits them better than the right words do. They're matched one for one, so those after a word that's left out or added don't count. They may run across its verses, and the one that's named has the first of them that differs from the right word. One word is enough only if the word before it is shared too. Vowel marks aren't compared, so a slip in a vowel alone has no competitor, though it counts as a slip. Words that differ only by an alef, a hamza or a doubled lam, waw or yeh count as the same, and the closer spelling fits better.
+- A word in README.md's list is the same in both spellings, for the spoken words, the words before a slip and repeats. A student hasn't strayed at one that's only spelled differently, unless nothing else differs. Here as everywhere, ة is read as ه, ى as ي and ؤ as و, so لعنه is the same as لعنت too.
 - Of the verses that have the most spoken words, the likeliest shares up to three words before the slip. Ties go to one that the student has learned, then to a longer shared phrase, closer spelling and nearness. If the student's own verse does as well, there's no competitor. Only the likeliest is paired. If the student hasn't learned it, it's shown beside their own verse, but they aren't asked to recite it.
 - A mark on a verse's first word, or a slip that runs on past the end of the verse before, is also a stumble at their join, if both were recited. The later verse then gains no clean day in a pair.
 - Such a slip gets the competitors and the pair that it would on the later verse's first word, but is shown where it was marked, and counts against that verse's portion. Past the end of the passage's last verse, it's that verse that's paired.

@@ -78,7 +78,21 @@ Under `/schools/:school/students/:id`, where the student and the teachers may re
 | `GET /joins` | Each join that has been heard |
 | `GET /confusions`, `DELETE /confusions/:confusion` | Each pair of confused verses, or dismiss one that's wrong |
 
-**Marking a slip.** A verse's words are what spaces of any width separate, numbered from 1, not counting pause signs, numbers or ornaments that stand alone. `word` is the first one that went wrong, or one past the last if the student ran on. If the next verse was recited too, that's paired just as a slip on its first word is. `spoken` is what they said from there, in Uthmani or modern spelling, with or without marks. NOTES.md lists the words whose modern spelling isn't recognized.
+**Marking a slip.** A verse's words are what spaces of any width separate, numbered from 1, not counting pause signs, numbers or ornaments that stand alone. `word` is the first one that went wrong, or one past the last if the student ran on. If the next verse was recited too, that's paired just as a slip on its first word is. `spoken` is what they said from there, in Uthmani or modern spelling, with or without marks.
+
+**Words with two spellings.** These nine are the same word either way, in slips and in repeats, alone or after any of the attached letters و, ف, ب and ل. The closer spelling fits better. Other such words may be missed.
+
+| Uthmani | Modern |
+|-|-|
+| رحمت | رحمة |
+| نعمت | نعمة |
+| لعنت | لعنة |
+| سنت | سنة |
+| امرأت | امرأة |
+| جزؤا | جزاء |
+| يبدؤا | يبدأ |
+| رءا | رأى |
+| الرءيا, للرءيا | الرؤيا, للرؤيا |
 
 ## How far it's checked
 The proofs are about calls that return, and take the store's word for what its tables do.
@@ -110,12 +124,12 @@ The proofs are about calls that return, and take the store's word for what its t
 
 **Only tested:**
 - That the text survives JSON and the disk unchanged, how a verse is split into words, which older portions have their turn, and surviving crashes and retries.
-- Finding repeats, and finding and ranking competitors, each against a plain search.
+- Finding repeats, and finding and ranking competitors, each against a plain search. Which spellings are the same word.
 - Sessions, joins and pairs over HTTP, against a plain model of random days at school.
 - Reading the founding key from the setting and the request, and that it's in no reply, log or saved data.
 - That schools are kept apart. Also that a classmate, a former teacher and the head of the student's other school get the same replies whether or not the student has records. That leaves out the four routes for accounts, and how long a reply takes.
 
-The tests use five short surahs, and made-up text up to the largest size. It hasn't been tried on a complete Quran, so more Uthmani spellings than those in NOTES.md may not match what a teacher types.
+The tests use five short surahs, and made-up text up to the largest size. It hasn't been tried on a complete Quran.
 
 ## The code
 src/routes/ has the handlers, src/access.stet says who may do what, and src/state.stet has the tables and their rules. The deciding is done by pure functions: start at src/session.stet for the planning, and src/slips.stet for the tracing.

@@ -9,11 +9,18 @@ import ./words
 
 pub const shortest_run = 3
 
-// Equal spellings have equal numbers, and so do equal skeletons.
-pub data Word { spelling: Size, skeleton: Size, place: Place }
+// Equal spellings have equal numbers, and so do equal skeletons. `modern` is `spelling`, unless
+// it's a listed word that's written the old way. Its default only lets an old concordance be read.
+pub data Word { spelling: Size, modern: Size = 0, skeleton: Size, place: Place }
 
 // A word that a teacher typed. It has no number for a form that the text doesn't have.
-pub data HeardWord { spelling: Size?, skeleton: Size? }
+pub data HeardWord { spelling: Size?, modern: Size?, skeleton: Size? }
+
+pub fn HeardWord.matches(self, word: Word) -> Bool {
+  @skeleton == word.skeleton or @modern == word.modern
+}
+
+fn HeardWord.is_in_text(self) -> Bool { @skeleton is not none or @modern is not none }
 
 pub type Concordance {
   words: List<Word> = [],
@@ -23,7 +30,10 @@ pub type Concordance {
   // The positions of each skeleton.
   occurrences: Map<Size, List<Int>> = Map(),
 
-  // Where each run of three spellings begins, if the text has it more than once.
+  // The positions of each listed word, by its modern spelling.
+  listed: Map<Size, List<Int>> = Map(),
+
+  // Where each run of three modern spellings begins, if the text has it more than once.
   runs: Map<(Size, Size, Size), List<Int>> = Map(),
 }
 
@@ -59,9 +69,15 @@ pub fn Concordance.new(mushaf: Mushaf) -> Concordance {
 
 fn Concordance.add_word(edit self, spelled: Str, place: Place) {
   spelling = number_for(edit @spellings, spelled)
+  var modern = spelling
+  if words.modern(spelled) is some(form) {
+    modern = number_for(edit @spellings, form)
+    @listed.get_or_insert(modern, []).push(@words.size)
+  }
+
   skeleton = number_for(edit @skeletons, words.skeleton(spelled))
   @occurrences.get_or_insert(skeleton, []).push(@words.size)
-  @words.push(Word { spelling, skeleton, place })
+  @words.push(Word { spelling, modern, skeleton, place })
 }
 
 fn number_for(edit numbers: Map<Text, Size>, form: Str) -> Size {
@@ -85,12 +101,12 @@ pub fn Concordance.word_near(self, at: Int, offset: Int) -> Word? {
 
 fn Concordance.run_at(self, at: Int) -> (Size, Size, Size)? {
   third = try @word_near(at, 2)
-  (@words[at].spelling, @words[at + 1].spelling, third.spelling)
+  (@words[at].modern, @words[at + 1].modern, third.modern)
 }
 
 // Whether the same word is `offset` words on from each of two positions.
 pub fn Concordance.agrees(self, here: Int, there: Int, offset: Int) -> Bool {
-  @word_near(here, offset) is some(word) and @word_near(there, offset)?.spelling == word.spelling
+  @word_near(here, offset) is some(word) and @word_near(there, offset)?.modern == word.modern
 }
 
 // Where this verse begins. If the surah has no such verse, it's where the next one in the text
@@ -111,7 +127,7 @@ pub fn Concordance.recognize(self, spoken: Str) -> List<HeardWord> {
 
     // Uthmani spelling joins some particles, such as the vocative "ya", to the next word.
     joined = typed.get(at + 1).map(next => @look_up(typed[at] + next))
-    if alone.skeleton is none and joined is some(both) and both.skeleton is not none {
+    if not alone.is_in_text() and joined is some(both) and both.is_in_text() {
       heard.push(both)
       at += 2
     } else {
@@ -124,21 +140,34 @@ pub fn Concordance.recognize(self, spoken: Str) -> List<HeardWord> {
 }
 
 fn Concordance.look_up(self, spelled: Str) -> HeardWord {
-  HeardWord { spelling: @spellings.get(spelled), skeleton: @skeletons.get(words.skeleton(spelled)) }
+  HeardWord {
+    spelling: @spellings.get(spelled),
+    modern: @spellings.get(words.modern(spelled) else spelled),
+    skeleton: @skeletons.get(words.skeleton(spelled)),
+  }
 }
 
 // Each position from which at least one of the words would fall on the same word of the text.
 pub fn Concordance.alignments(self, heard: [HeardWord]) -> List<Int> {
   var starts = Set<Int>()
   for offset, word in heard {
-    skeleton = word.skeleton else continue
-    positions = @occurrences.get(skeleton) else panic("each skeleton occurs")
-    for at in positions {
-      if @word_near(at, -offset) is not none { starts.add(at - offset) }
+    if word.skeleton is some(skeleton) {
+      positions = @occurrences.get(skeleton) else panic("each skeleton occurs")
+      @add_starts(edit starts, positions, offset)
+    }
+
+    if word.modern is some(modern) and @listed.get(modern) is some(positions) {
+      @add_starts(edit starts, positions, offset)
     }
   }
 
   starts.keys()
+}
+
+fn Concordance.add_starts(self, edit starts: Set<Int>, positions: [Int], offset: Int) {
+  for at in positions {
+    if @word_near(at, -offset) is not none { starts.add(at - offset) }
+  }
 }
 
 pub data Span { first: Place, last: Place }
@@ -180,10 +209,20 @@ pub fn Concordance.repeats(self, verse: Verse) -> List<Repeat> {
 pub type IndexedText { pub readonly mushaf: Mushaf, pub readonly concordance: Concordance }
 
 pub IndexedText is store.Row {
-  version = 2
-  fn upgrade(take old: IndexedTextV1) -> IndexedText {
+  version = 3
+  fn upgrade(take old: IndexedTextV2) -> IndexedText {
     _ = old.concordance
     IndexedText(take old.mushaf)
+  }
+}
+
+// Its concordance has no listed words.
+data IndexedTextV2 { mushaf: Mushaf, concordance: Concordance }
+
+pub IndexedTextV2 is store.Row {
+  version = 2
+  fn upgrade(take old: IndexedTextV1) -> IndexedTextV2 {
+    IndexedTextV2 { mushaf: take old.mushaf, concordance: take old.concordance }
   }
 }
 

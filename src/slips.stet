@@ -1,5 +1,5 @@
 // Works out which passage a student slipped into, from the words that they spoke.
-import ./concordance { Concordance, HeardWord }
+import ./concordance { Concordance, HeardWord, Word }
 import ./passage { Passage, Place }
 
 const max_competitors = 3
@@ -12,18 +12,21 @@ pub data Competitor {
   is_learned: Bool,
 }
 
-// How well the spoken words fit the text at one position. A word is `matched` by its skeleton, and
-// `exact` if it's spelled alike too.
+// How well the spoken words fit the text at one position. A word is `matched` by its skeleton or
+// as a listed word, and `exact` if it's spelled alike too.
 data Fit { matched: Int, exact: Int }
 Fit is Ordered
 
 data Candidate { start: Int, fit: Fit, lead_in: Int, place: Place }
 
+spec fn is_written_as(spoken: HeardWord, word: Word) -> Bool {
+  spoken.skeleton == word.skeleton or spoken.modern == word.modern
+}
+
 // How many of the spoken words the text has, each in its turn, from this position on.
 spec fn words_found(index: Concordance, heard: [HeardWord], start: Int) -> Int {
   range_list(0, heard.size).count(offset => {
-    index.word_in_surah(start + offset, start) is some(word)
-      and heard[offset].skeleton == word.skeleton
+    index.word_in_surah(start + offset, start) is some(word) and is_written_as(heard[offset], word)
   })
 }
 
@@ -33,7 +36,7 @@ spec fn has_most_words(index: Concordance, heard: [HeardWord], start: Int, place
   2 * words_found(index, heard, start) > heard.size and any offset, spoken in heard {
     index.word_in_surah(start + offset, start) is some(word)
       and word.place == place
-      and spoken.skeleton == word.skeleton
+      and is_written_as(spoken, word)
   }
 }
 
@@ -129,7 +132,15 @@ fn candidate_at(
 
   for offset, spoken in heard {
     word = index.word_near(start, offset) else break
-    if spoken.skeleton == word.skeleton and not index.agrees(here, start, offset) {
+    if spoken.matches(word) and not index.agrees(here, start, offset) {
+      return Candidate { start, fit, lead_in, place: word.place }
+    }
+  }
+
+  // It fits better only by how it spells a listed word.
+  for offset, spoken in heard {
+    word = index.word_near(start, offset) else break
+    if spoken.matches(word) and index.word_near(here, offset)?.spelling != word.spelling {
       return Candidate { start, fit, lead_in, place: word.place }
     }
   }
@@ -143,7 +154,7 @@ fn fit_at(index: Concordance, heard: [HeardWord], start: Int) -> Fit {
   var fit = Fit { matched: 0, exact: 0 }
   for offset, spoken in heard {
     word = index.word_near(start, offset) else break
-    if spoken.skeleton == word.skeleton { fit.matched += 1 }
+    if spoken.matches(word) { fit.matched += 1 }
     if spoken.spelling == word.spelling { fit.exact += 1 }
   }
 

@@ -7,6 +7,8 @@
 import unicode
 
 const alef = '\u{627}'
+const beh = '\u{628}'
+const feh = '\u{641}'
 const hamza = '\u{621}'
 const heh = '\u{647}'
 const kaf = '\u{643}'
@@ -62,7 +64,42 @@ pub fn spelling(word: Str) -> Text {
     previous = c
   }
 
-  letters
+  // This listed word is typed without its dagger alef, and that's still the text's own spelling.
+  respelled(letters, "جزاوا", "جزوا") else letters
+}
+
+// The words that are the same in two spellings, as `spelling` gives them. The modern one is second.
+const listed: List<(Text, Text)> = [
+  ("رحمت", "رحمه"),
+  ("نعمت", "نعمه"),
+  ("لعنت", "لعنه"),
+  ("سنت", "سنه"),
+  ("امرات", "امراه"),
+  ("جزوا", "جزاء"),
+  ("يبدوا", "يبدا"),
+  ("رءا", "راي"),
+  ("الرءيا", "الرويا"),
+  ("للرءيا", "للرويا"),
+]
+
+// The modern spelling of a listed word that's spelled either way, or none for any other word.
+pub fn modern(spelled: Str) -> Text? {
+  for (older, newer) in listed {
+    if respelled(spelled, older, newer) is some(found) { return found }
+    if respelled(spelled, newer, newer) is some(found) { return found }
+  }
+
+  none
+}
+
+// If a spelling is `word`, alone or after attached letters, this puts `replacement` in its place.
+fn respelled(spelled: Str, word: Str, replacement: Str) -> Text? {
+  attached = try spelled.strip_suffix(word)
+  if attached.chars.all(c => [waw, feh, beh, lam].has(c)) {
+    "{attached}{replacement}"
+  } else {
+    none
+  }
 }
 
 // A spelling without the letters that Uthmani and modern spelling disagree about: an alef or a
