@@ -13,11 +13,14 @@ pub const shortest_run = 3
 // it's a listed word that's written the old way. Its default only lets an old concordance be read.
 pub data Word { spelling: Size, modern: Size = 0, skeleton: Size, place: Place }
 
-// A word that a teacher typed. It has no number for a form that the text doesn't have.
+// A word that a teacher typed. It has no number for a form that the text doesn't have, and only a
+// listed word has a modern one.
 pub data HeardWord { spelling: Size?, modern: Size?, skeleton: Size? }
 
 pub fn HeardWord.matches(self, word: Word) -> Bool {
-  @skeleton == word.skeleton or @modern == word.modern
+  // Few words are listed, so this spares the search a branch that's hard to predict.
+  if @modern is none { return @skeleton == word.skeleton }
+  @modern == word.modern or @skeleton == word.skeleton
 }
 
 fn HeardWord.is_in_text(self) -> Bool { @skeleton is not none or @modern is not none }
@@ -142,7 +145,7 @@ pub fn Concordance.recognize(self, spoken: Str) -> List<HeardWord> {
 fn Concordance.look_up(self, spelled: Str) -> HeardWord {
   HeardWord {
     spelling: @spellings.get(spelled),
-    modern: @spellings.get(words.modern(spelled) else spelled),
+    modern: if words.modern(spelled) is some(form) { @spellings.get(form) } else { none },
     skeleton: @skeletons.get(words.skeleton(spelled)),
   }
 }
@@ -156,7 +159,8 @@ pub fn Concordance.alignments(self, heard: [HeardWord]) -> List<Int> {
       @add_starts(edit starts, positions, offset)
     }
 
-    if word.modern is some(modern) and @listed.get(modern) is some(positions) {
+    if word.modern is some(modern) {
+      positions = @listed.get(modern) else panic("each listed word occurs")
       @add_starts(edit starts, positions, offset)
     }
   }
