@@ -30,7 +30,7 @@
 - A word in README.md's list is the same in both spellings, for the spoken words, the words before a slip and repeats. A student hasn't strayed at one that's only spelled differently, unless nothing else differs. Here as everywhere, ة is read as ه, ى as ي and ؤ as و, so لعنه is the same as لعنت too.
 - Of the verses that have the most spoken words, the likeliest shares up to three words before the slip. Ties go to one that the student has learned, then to a longer shared phrase, closer spelling and nearness. If the student's own verse does as well, there's no competitor. Only the likeliest is paired. If the student hasn't learned it, it's shown beside their own verse, but they aren't asked to recite it.
 - A mark on a verse's first word, or a slip that runs on past the end of the verse before, is also a stumble at their join, if both were recited. The later verse then gains no clean day in a pair.
-- Such a slip gets the competitors and the pair that it would on the later verse's first word, but is shown where it was marked, and counts against that verse's portion. Past the end of the passage's last verse, it's that verse that's paired.
+- A slip that runs on into a recited verse gets the competitors and the pair that it would on that verse's first word. It's still shown where it was marked, and counts against the marked verse's portion. Past the end of the passage's last verse, it's that verse that's paired.
 - A join, or each verse of a pair, is practiced until it's been clean on three later days. Another stumble there, or slip between the two, starts it over. A paired verse is recited from the verse before, if that's learned. If too many are due, those that went wrong most often come first.
 - Sizes: a text has at most 8 MB of JSON and 120,000 words, a surah 300 verses, and a verse 300 words. A recitation has at most 300 hesitations and 100 slips, each of 30 words. A day has at most 100 pairs and 100 joins.
 - Quotas: 20 schools for a person, 10,000 people in a school, and 200,000 recitations and 10,000 confusions for a student.
