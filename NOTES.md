@@ -1,7 +1,8 @@
 # Notes
 
 ## Open questions
-- **Is it a slip into another verse if only a listed word's spelling differs?** Taken as yes, since the closer spelling fits better. So a teacher who marks a wrong vowel in 24:7's لعنت الله, and types لعنة الله, gets a pair with 7:44, which they can dismiss. The alternative is that spelling only ranks competitors, and never makes one.
+- **May a listed word's spelling make a competitor when another spoken word is wrong too?** Taken as yes, since those words differ by more than the spelling. So لعنة الله at 24:7, followed by a word that neither verse has, is paired with 7:44. The alternative is that this spelling only ever ranks competitors.
+- **Does a portion that's recent and unheard become new once the later one is gone?** A change of plan can remove the later one. Taken as no: it stays recent, and a withdrawal or a correction only changes the portions that its own passage touches.
 
 ## Rules that must always hold
 1. Our text comes back exactly as we entered it, with every mark.
@@ -9,10 +10,13 @@
 3. I'm given nothing new while one of my recent portions is below my teacher's standard.
 4. Only a teacher of my school can mark my portion as secure, or say how I recited.
 5. The passage that I'm said to have slipped into really has most of the words that I spoke, and I practice it beside the one that I meant.
-6. A join that I stumble on stays in my practice until I get it right, however well I know its two verses.
+6. A join that I stumble on stays in my practice until I get it right, however well I know its two verses. Only withdrawing or correcting a recitation can forget a join, take more than a day off its practice, or make a heard portion new.
 7. Only I and my school's teachers see my records.
 8. Only someone who has the operator's key can found a school.
 9. When I take the wrong next verse, I practice the verse that I meant beside the one that I said, whichever way my teacher marks it.
+10. A withdrawn recitation counts neither for me nor against me, and all my others still count.
+11. My history keeps all that was entered, and shows who withdrew what, and why.
+12. Only a teacher of my school can withdraw or correct my recitation.
 
 ## Other rules
 - The founding key is checked before the school's name and time zone, and again on a retry. It's never in a reply, a log or the saved data.
@@ -27,10 +31,15 @@
 - A recitation may be of any assigned verses. Each mark counts against the portion that has its verse. Hearing part of a portion can fail it, but can't pass it. What counts is the latest hearing of the whole, if any, and each part since, against the standard as it is now. Once a part has failed it, the whole has to be heard again, even if the standard is lowered.
 - The older review starts at the secure portion that has gone longest unheard, and goes on through the text for `older_words`, or at least one portion. It moves on the day after a teacher has heard it.
 - A competitor has more than half of the spoken words, in order, and fits them better than the right words do. They're matched one for one, so those after a word that's left out or added don't count. They may run across its verses, and the one that's named has the first of them that differs from the right word. One word is enough only if the word before it is shared too. Vowel marks aren't compared, so a slip in a vowel alone has no competitor, though it counts as a slip. Words that differ only by an alef, a hamza or a doubled lam, waw or yeh count as the same, and the closer spelling fits better.
-- A word in README.md's list is the same in both spellings, for the spoken words, the words before a slip and repeats. A student hasn't strayed at one that's only spelled differently, unless nothing else differs. Here as everywhere, ة is read as ه, ى as ي and ؤ as و, so لعنه is the same as لعنت too.
+- A word in README.md's list is the same in both spellings, for the spoken words, the words before a slip and repeats. If each spoken word counts as the same as the right one, a verse that only spells a listed word more closely is no competitor, though it still counts as a slip. Otherwise a student hasn't strayed at one that's only spelled differently, unless the competitor fits better in nothing else. Here as everywhere, ة is read as ه, ى as ي and ؤ as و, so لعنه is the same as لعنت too.
 - Of the verses that have the most spoken words, the likeliest shares up to three words before the slip. Ties go to one that the student has learned, then to a longer shared phrase, closer spelling and nearness. If the student's own verse does as well, there's no competitor. Only the likeliest is paired. If the student hasn't learned it, it's shown beside their own verse, but they aren't asked to recite it.
 - A mark on a verse's first word, or a slip that runs on past the end of the verse before, is also a stumble at their join, if both were recited. The later verse then gains no clean day in a pair.
 - A slip that runs on into a recited verse gets the competitors and the pair that it would on that verse's first word. It's still shown where it was marked, and counts against the marked verse's portion. Past the end of the passage's last verse, it's that verse that's paired.
 - A join, or each verse of a pair, is practiced until it's been clean on three later days. Another stumble there, or slip between the two, starts it over. A paired verse is recited from the verse before, if that's learned. If too many are due, those that went wrong most often come first.
+- A recitation can be withdrawn or corrected while it counts for today or one of the six days before, unless it was saved before there were withdrawals. The reason has 1 to 500 Unicode characters, and is kept as it's typed. After access, refusals come in the order 404, `already_withdrawn`, `too_old`, `not_in_text`.
+- After either, grades, joins and confusions are what the remaining recitations make them. Each counts in its order, by the day, standard, text, learned verses and competitors that it was entered with, and none is refused. A dismissal still wipes out the slips that count as before it.
+- A correction is of the same passage, and counts in the old one's place, with its day, standard and learned verses. Its marks are checked and traced by the text and the learned verses of now, and it never waits as new material. It's the history's latest entry, and counts toward the quota. Withdrawing it doesn't bring the old one back.
+- Either takes a secure mark away if the portion couldn't then have been secured, under the standard of that time. Marking a portion that's already secure doesn't renew its mark. A vouching stands, and neither ever makes a portion secure, removes one, or changes its verses or the day that it was assigned.
+- An assigned portion with no recitation left is new again, and a change of plan can then remove it. If the student has one that was assigned after it, it's recent and unheard instead, and holds back new material.
 - Sizes: a text has at most 8 MB of JSON and 120,000 words, a surah 300 verses, and a verse 300 words. A recitation has at most 300 hesitations and 100 slips, each of 30 words. A day has at most 100 pairs and 100 joins.
 - Quotas: 20 schools for a person, 10,000 people in a school, and 200,000 recitations and 10,000 confusions for a student.
