@@ -126,6 +126,12 @@ fn candidate_at(
   fit = fit_at(index, heard, start)
   if fit.matched * 2 <= heard.size or fit <= own_fit { return none }
 
+  // The right words don't become another verse's by how a listed word is spelled.
+  if own_fit.matched == heard.size
+      and spelled_alike(index, heard, start) <= spelled_alike(index, heard, here) {
+    return none
+  }
+
   var lead_in = 0
   while lead_in < longest_lead_in and index.agrees(here, start, -1 - lead_in) { lead_in += 1 }
   if fit.matched + lead_in < 2 { return none }
@@ -159,4 +165,15 @@ fn fit_at(index: Concordance, heard: [HeardWord], start: Int) -> Fit {
   }
 
   fit
+}
+
+// Like a Fit's `exact`, but a listed word counts in either of its spellings.
+fn spelled_alike(index: Concordance, heard: [HeardWord], start: Int) -> Int {
+  var count = 0
+  for offset, spoken in heard {
+    word = index.word_near(start, offset) else break
+    if spoken.spelling == word.spelling or spoken.modern == word.modern { count += 1 }
+  }
+
+  count
 }

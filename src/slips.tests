@@ -1,7 +1,10 @@
 import random
 import ./mushaf { Mushaf }
 import ./passage { Verse }
-import ./samples { is_one_word, listed_words, sample_text, text_of, verses, with_attached_letters }
+import ./samples {
+  is_one_word, listed_words, sample_text, text_of, text_with_two_spellings, verses,
+  with_attached_letters,
+}
 
 fn suspects(text: Mushaf, at: (Int, Int, Int), spoken: Str, learned: [Passage] = []) -> List<Text> {
   place = Place { surah: at.0, verse: at.1, word: at.2 }
@@ -73,7 +76,7 @@ test "a listed word is the same in each of its forms, and the closer one fits be
     text =
       text_of([["a b"], ["a {forms[far + rng.below(2)]}"], ["a {forms[close + rng.below(2)]}"]])
     expect suspects(text, (1, 1, 2), typed) == ["3:1", "2:1"]
-    expect suspects(text, (2, 1, 2), typed) == ["3:1"]
+    expect suspects(text, (2, 1, 2), typed).is_empty()
     expect suspects(text, (3, 1, 2), typed).is_empty()
   }
 }
@@ -106,6 +109,16 @@ test "a listed word still matches one that differs from it only by an alef or a 
 test "the student hasn't strayed yet at a listed word that's only spelled differently" {
   text = text_of([["a نعمت", "b"], ["a نعمة", "c"]])
   expect suspects(text, (1, 1, 2), "نعمة c") == ["2:2"]
+}
+
+test "the right words in modern spelling have no competitor, though one also lacks an alef" {
+  expect suspects(text_with_two_spellings(), (3, 2, 1), "وذلك جزاء").is_empty()
+}
+
+test "words that differ by more than a listed word's spelling still have a competitor" {
+  text = text_of([["نعمت فأنجيناه b"], ["نعمة فنجيناه c"]])
+  expect suspects(text, (1, 1, 1), each("نعمة فنجيناه", "نعمة فأنجيناه c")) == ["2:1"]
+  expect suspects(text_with_two_spellings(), (1, 1, 3), "لعنة الله كلام") == ["2:1"]
 }
 
 test "an attached letter may be typed apart from a listed word" {
@@ -182,6 +195,12 @@ fn plain_fit(spoken: [Text], written: [PlainWord]) -> (Int, Int) {
   (matched, offsets.count(i => spoken[i] == written[i].text))
 }
 
+// How many of the spoken words are written there, in one of their own spellings.
+fn same_words(spoken: [Text], written: [PlainWord]) -> Int {
+  offsets = List.filled_by(min(spoken.size, written.size), i => i)
+  offsets.count(i => is_one_word(spoken[i], written[i].text))
+}
+
 fn plain_matches(text: Mushaf, at: Place, spoken: [Text], learned: [Passage]) -> List<PlainMatch> {
   all = plain_words(text)
   verse_start = all.find_where(word => word?.place == Place { ..at, word: 1 })
@@ -199,6 +218,8 @@ fn plain_matches(text: Mushaf, at: Place, spoken: [Text], learned: [Passage]) ->
 
     has_enough = 2 * matched > spoken.size and (matched > 1 or shared > 0)
     if not has_enough or (matched, exact) <= plain_fit(spoken, meant) { continue }
+    are_right = plain_fit(spoken, meant).0 == spoken.size
+    if are_right and same_words(spoken, written) <= same_words(spoken, meant) { continue }
 
     differing = List
       .filled_by(min(spoken.size, written.size), i => i)

@@ -1,7 +1,7 @@
 import json
 import tasks
 import server/scenarios
-import ../samples { clean, hesitating, sample_text, slipping, text_with_two_spellings }
+import ../samples { clean, hesitating, sample_text, slipping, text_of, text_with_two_spellings }
 import ../scenes { class_knowing, class_learning, with_server }
 
 with scenarios
@@ -100,5 +100,16 @@ test "the word before a slip is shared, though the text writes it in two ways" {
       class_knowing(text_with_two_spellings()).hear(slipping(clean(3, 1, 1), 1, 3, "الظالمين"))
     expect reply.int_at("slips.0.competitors.size") == 1
     expect reply.json_at("slips.0.competitors.0.place") == `{"surah":3,"verse":2,"word":3}`
+  })
+}
+
+test "the right words with a listed word's other spelling are a slip, but have no competitor" {
+  with_server(() => {
+    class =
+      class_knowing(text_of([["وَٱلْخَٰمِسَةُ أَنَّ لَعْنَتَ ٱللَّهِ عَلَيْهِ"], ["بَيْنَهُمْ أَن لَّعْنَةُ ٱللَّهِ عَلَى ٱلظَّٰلِمِينَ"]]))
+    reply = class.hear(slipping(clean(1, 1, 1), 1, 3, "لعنة الله"))
+    expect reply.json_at("slips.0.competitors") == "[]"
+    expect class.confusion_ids().is_empty()
+    expect class.student.get(class.path("portions")).int_at("portions.0.latest.slips") == 1
   })
 }
