@@ -1,9 +1,8 @@
 // Two verses that a student has confused, and practices side by side.
 import time { Date }
 import ./drill { Drill }
-import ./mushaf { Surah }
 import ./passage { Passage, Verse }
-import ./recitation { Recitation }
+import ./recitation { Marked }
 
 pub data Side { verse: Verse, drill: Drill }
 
@@ -57,35 +56,24 @@ pub fn Side.to_recite(self, learned: [Passage]) -> Passage? {
   Passage { surah, first, last: number }
 }
 
-spec fn Side.is_practiced_by(
-  self,
-  recitation: Recitation,
-  text: Surah,
-  learned: [Passage],
-) -> Bool {
+spec fn Side.is_practiced_by(self, recitation: Marked, learned: [Passage]) -> Bool {
   Verse { surah, number } = @verse
   recitation.passage.has(surah, number)
     and passage.any_has(learned, surah, number)
     and (recitation.passage.has(surah, number - 1)
       or not any known in learned { known.has(surah, number - 1) })
-    and not recitation.stumbles_into(number, text)
+    and not recitation.stumbles_into(number)
     and not recitation.slips.any(mark => mark.verse == number)
     and not recitation.hesitations.any(mark => mark.verse == number)
 }
 
 // A side gains a day when it's recited as it was set, with no mark on its verse or on the step into
-// it. `text` is the surah that was recited.
-pub fn Confusion.hear(
-  edit self,
-  recitation: Recitation,
-  text: Surah,
-  learned: [Passage],
-  today: Date,
-) {
+// it.
+pub fn Confusion.hear(edit self, recitation: Marked, learned: [Passage], today: Date) {
   claim @slips == old @slips
   claim every i, side in @sides {
     side.verse == (old @sides)[i].verse
-      and if side.is_practiced_by(recitation, text, learned) {
+      and if side.is_practiced_by(recitation, learned) {
         side.drill.follows_clean((old @sides)[i].drill, today)
       } else {
         side.drill == (old @sides)[i].drill
@@ -93,7 +81,7 @@ pub fn Confusion.hear(
   }
 
   for edit side in @sides {
-    if recitation.is_clean_at(side.verse, text)
+    if recitation.is_clean_at(side.verse)
         and side.to_recite(learned) is some(asked)
         and recitation.passage.contains(asked) {
       side.drill.hear_clean(today)

@@ -1,4 +1,4 @@
-import ./samples { clean, date, hesitating, sample_surah, slipping, verses }
+import ./samples { clean, date, hesitating, in_sample, slipping, verses }
 
 fn confused() -> Confusion {
   after_slip(Verse { surah: 103, number: 3 }, Verse { surah: 95, number: 6 }, 0, date(0))
@@ -16,12 +16,7 @@ test "a side gains a day only if it's clean, and reached from the verse before" 
   )
 
   var pair = confused()
-  pair.hear(
-    recited,
-    sample_surah(recited.passage.surah),
-    [verses(95, 1, 8), verses(103, 1, 3)],
-    date(1),
-  )
+  pair.hear(in_sample(recited), [verses(95, 1, 8), verses(103, 1, 3)], date(1))
   expect pair.sides.map(side => side.drill.clean_days_left) == [days_left, 3]
 }
 
@@ -30,7 +25,7 @@ test "a pair comes back when its other verse is learned" {
   var pair = confused()
   for day in 1..=3 {
     expect pair.is_due(learned)
-    pair.hear(clean(95, 6, 6), sample_surah(95), learned, date(day))
+    pair.hear(in_sample(clean(95, 6, 6)), learned, date(day))
   }
 
   expect not pair.is_due(learned)

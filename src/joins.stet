@@ -3,9 +3,8 @@
 import time { Date }
 import server/store
 import ./drill { Drill }
-import ./mushaf { Surah }
 import ./passage { Passage }
-import ./recitation { Recitation }
+import ./recitation { Marked }
 
 // `verses` is the two that it joins.
 pub data Join {
@@ -24,15 +23,15 @@ spec fn is_drilled(was: Drill?, now: Drill?, has_stumbled: Bool, today: Date) ->
   now is some(left) and left.follows_clean(owed, today)
 }
 
-fn Join.hear(edit self, recitation: Recitation, surah: Surah, today: Date) {
+fn Join.hear(edit self, recitation: Marked, today: Date) {
   require recitation.passage.contains(@verses)
 
   claim @verses == old @verses and @times_heard == old @times_heard + 1
-  claim is_drilled(old @drill, @drill, recitation.stumbles_into(@verses.last, surah), today)
+  claim is_drilled(old @drill, @drill, recitation.stumbles_into(@verses.last), today)
 
   entered = @verses.last
   hesitations = recitation.hesitations.count(mark => mark.verse == entered and mark.word == 1)
-  slips = recitation.slips.count(mark => mark.is_at_start_of(entered, surah))
+  slips = recitation.slips.count(mark => mark.is_at_start_of(entered))
   @times_heard += 1
   @hesitations += hesitations
   @slips += slips
@@ -58,42 +57,33 @@ pub spec fn is_tracked(
   first: Int,
   was: Join?,
   now: Join?,
-  recitation: Recitation,
-  surah: Surah,
+  recitation: Marked,
   today: Date,
 ) -> Bool {
   if not (recitation.passage.first <= first < recitation.passage.last) { return now == was }
   now is some(join)
     and join.verses.surah == recitation.passage.surah
     and join.verses.first == first
-    and is_drilled(was?.drill, join.drill, recitation.stumbles_into(first + 1, surah), today)
+    and is_drilled(was?.drill, join.drill, recitation.stumbles_into(first + 1), today)
 }
 
-// `surah` is the text that was recited.
-pub fn SurahJoins.hear(edit self, recitation: Recitation, surah: Surah, today: Date) {
+pub fn SurahJoins.hear(edit self, recitation: Marked, today: Date) {
   claim every first: Int {
-    is_tracked(first, (old @by_verse).get(first), @by_verse.get(first), recitation, surah, today)
+    is_tracked(first, (old @by_verse).get(first), @by_verse.get(first), recitation, today)
   }
 
   recited = recitation.passage
   for first in recited.first..recited.last {
     invariant every other: Int {
       if other < first {
-        is_tracked(
-          other,
-          (old @by_verse).get(other),
-          @by_verse.get(other),
-          recitation,
-          surah,
-          today,
-        )
+        is_tracked(other, (old @by_verse).get(other), @by_verse.get(other), recitation, today)
       } else {
         @by_verse.get(other) == (old @by_verse).get(other)
       }
     }
 
     verses = Passage { surah: recited.surah, first, last: first + 1 }
-    @by_verse.get_or_insert(first, Join { verses }).hear(recitation, surah, today)
+    @by_verse.get_or_insert(first, Join { verses }).hear(recitation, today)
   }
 }
 

@@ -1,22 +1,20 @@
-import ./samples { clean, date, hesitating, sample_surah, slipping, verses }
-
-const at_tin = sample_surah(95)
+import ./samples { clean, date, hesitating, in_sample, slipping, verses }
 
 test "a join is practiced until it's clean on three later days" {
   var join = Join { verses: verses(95, 1, 2) }
-  join.hear(slipping(clean(95, 1, 3), 2, 1, "x"), at_tin, date(0))
+  join.hear(in_sample(slipping(clean(95, 1, 3), 2, 1, "x")), date(0))
   for (day, left) in [(0, 3), (1, 2), (1, 2), (0, 2), (7, 1), (8, 0), (9, 0)] {
-    join.hear(clean(95, 1, 2), at_tin, date(day))
+    join.hear(in_sample(clean(95, 1, 2)), date(day))
     expect join.clean_days_left() == left
   }
 
-  join.hear(hesitating(clean(95, 1, 2), 2, 1), at_tin, date(9))
+  join.hear(in_sample(hesitating(clean(95, 1, 2), 2, 1)), date(9))
   expect (join.times_heard, join.hesitations, join.slips, join.clean_days_left()) == (9, 1, 1, 3)
 }
 
 test "marks elsewhere in its verses aren't the join's" {
   var join = Join { verses: verses(95, 1, 2) }
-  join.hear(hesitating(slipping(clean(95, 1, 2), 2, 2, "x"), 1, 1), at_tin, date(0))
+  join.hear(in_sample(hesitating(slipping(clean(95, 1, 2), 2, 2, "x"), 1, 1)), date(0))
   expect join == Join { verses: verses(95, 1, 2), times_heard: 1 }
 }
 

@@ -2,7 +2,7 @@
 import time { Date }
 import ./passage { Passage }
 import ./plan { Standard }
-import ./recitation { Recitation }
+import ./recitation { Marked }
 
 // A teacher's word that a portion is secure.
 pub data Approval { teacher: Text, on: Date }
@@ -67,14 +67,14 @@ pub fn Portion.is_weak(self, standard: Standard, today: Date) -> Bool {
   not hearing.passes(standard)
 }
 
-spec fn is_good_enough(recitation: Recitation, part: Passage, standard: Standard) -> Bool {
+spec fn is_good_enough(recitation: Marked, part: Passage, standard: Standard) -> Bool {
   recitation.slips.count(slip => part.first <= slip.verse <= part.last) <= standard.max_slips
     and recitation.hesitations.count(mark => part.first <= mark.verse <= part.last)
       <= standard.max_hesitations
 }
 
 // Hearing part of a portion can bring it below the standard, but can't bring it up to it.
-pub fn Portion.hear(edit self, recitation: Recitation, standard: Standard, today: Date) {
+pub fn Portion.hear(edit self, recitation: Marked, standard: Standard, today: Date) {
   require recitation.passage.overlaps(@passage)
 
   claim @passage == old @passage

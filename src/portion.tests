@@ -1,10 +1,11 @@
-import ./samples { clean, date, hesitating, slipping, verses }
+import ./recitation { Recitation }
+import ./samples { clean, date, hesitating, in_sample, slipping, verses }
 
 const strict = Standard { max_slips: 0, max_hesitations: 1 }
 
 fn passes_after(recitations: [Recitation]) -> Bool {
   var portion = Portion { passage: verses(95, 3, 5), assigned_on: date(0) }
-  for recited in recitations { portion.hear(recited, strict, date(0)) }
+  for recited in recitations { portion.hear(in_sample(recited), strict, date(0)) }
   portion.meets(strict)
 }
 
@@ -34,9 +35,12 @@ test "a raised standard applies to a part that was heard after the whole" {
   marked = each(slipping(part, 4, 1, "x"), hesitating(hesitating(part, 4, 1), 4, 2))
 
   var portion = Portion { passage: verses(95, 3, 5), assigned_on: date(0) }
-  for recited in [clean(95, 3, 5), marked, part] { portion.hear(recited, lenient, date(0)) }
+  for recited in [clean(95, 3, 5), marked, part] {
+    portion.hear(in_sample(recited), lenient, date(0))
+  }
+
   expect portion.meets(lenient) and not portion.meets(strict)
 
-  portion.hear(clean(95, 3, 5), strict, date(0))
+  portion.hear(in_sample(clean(95, 3, 5)), strict, date(0))
   expect portion.meets(strict)
 }

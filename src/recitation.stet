@@ -30,20 +30,50 @@ pub type Slips = List<Slip> where it.size <= 100
 pub data Recitation { passage: Passage, hesitations: Hesitations = [], slips: Slips = [] }
 pub Recitation is Json
 
-// Rule 6's stumble, in its own words: a mark where this verse should have begun.
-pub spec fn Recitation.stumbles_into(self, verse: Int, surah: Surah) -> Bool {
-  @hesitations.any(mark => mark.verse == verse and mark.word == 1)
-    or @slips.any(mark => mark.verse == verse and mark.word == 1)
-    or @slips.any(mark => mark.verse == verse - 1 and mark.word == surah.word_count(mark.verse) + 1)
+// `runs_on` is whether it's past the verse's last word.
+pub data MarkedSlip { verse: VerseNumber, word: Int, runs_on: Bool }
+
+// Where a recitation's marks fell in the text. It counts the same however that's corrected later.
+pub data Marked { passage: Passage, hesitations: List<Hesitation>, slips: List<MarkedSlip> }
+
+// `surah` is the text that was recited.
+pub fn Recitation.marked(self, surah: Surah) -> Marked {
+  claim result.passage == @passage and result.hesitations == @hesitations
+  claim result.slips.size == @slips.size and every i, slip in result.slips {
+    slip.verse == @slips[i].verse and slip.word == @slips[i].word
+  }
+
+  claim every i, slip in result.slips {
+    slip.runs_on == (@slips[i].word == surah.word_count(@slips[i].verse) + 1)
+  }
+
+  Marked {
+    passage: @passage,
+    hesitations: @hesitations,
+    slips: @slips.map(slip => MarkedSlip {
+      verse: slip.verse,
+      word: slip.word,
+      runs_on: slip.word == surah.word_count(slip.verse) + 1,
+    }),
+  }
 }
 
-// Whether this verse was reached and recited with no mark. `surah` is the text that was recited.
-pub fn Recitation.is_clean_at(self, verse: Verse, surah: Surah) -> Bool {
+pub fn MarkedSlip.is_at_start_of(self, verse: Int) -> Bool {
+  (@verse == verse and @word == 1) or (@verse + 1 == verse and @runs_on)
+}
+
+// Rule 6's stumble, in its own words: a mark where this verse should have begun.
+pub spec fn Marked.stumbles_into(self, verse: Int) -> Bool {
+  @hesitations.any(mark => mark.verse == verse and mark.word == 1)
+    or @slips.any(mark => mark.verse == verse and mark.word == 1)
+    or @slips.any(mark => mark.verse == verse - 1 and mark.runs_on)
+}
+
+// Whether this verse was reached and recited with no mark.
+pub fn Marked.is_clean_at(self, verse: Verse) -> Bool {
   @passage.has(verse.surah, verse.number)
     and @hesitations.all(mark => mark.verse != verse.number)
-    and @slips.all(
-      mark => mark.verse != verse.number and not mark.is_at_start_of(verse.number, surah)
-    )
+    and @slips.all(mark => mark.verse != verse.number and not mark.is_at_start_of(verse.number))
 }
 
 // Whether the text has the passage, and each mark is in it.

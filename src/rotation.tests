@@ -2,7 +2,7 @@ import ./course
 import ./plan { Standard }
 import ./portion { Approval }
 import ./recitation { Recitation }
-import ./samples { date, sample_text, slipping, verses }
+import ./samples { date, in_sample, sample_text, slipping, verses }
 
 const strict = Standard { max_slips: 0, max_hesitations: 0 }
 
@@ -28,7 +28,7 @@ fn review(
     if not chosen.has(portion.passage) { continue }
     var recited = Recitation { passage: portion.passage }
     if weak == portion.passage { recited = slipping(recited, portion.passage.first, 1, "x") }
-    portion.hear(recited, strict, date(day))
+    portion.hear(in_sample(recited), strict, date(day))
   }
 
   expect due(text, plan, portions, date(day)) == chosen

@@ -5,7 +5,7 @@ import random { Rng }
 import time { Date }
 import ./mushaf { Mushaf, Surah }
 import ./passage { Passage }
-import ./recitation { Hesitation, Recitation, Slip }
+import ./recitation { Hesitation, Marked, Recitation, Slip }
 
 pub fn date(day: Int) -> Date { Date.from_day_number(20_000 + day) }
 
@@ -91,6 +91,10 @@ pub fn sample_text() -> Mushaf {
 
 pub fn sample_surah(number: Int) -> Surah {
   sample_text().surah(number) else panic("the sample has no such surah")
+}
+
+pub fn in_sample(recited: Recitation) -> Marked {
+  recited.marked(sample_surah(recited.passage.surah))
 }
 
 // Parts of verses that write one word in two ways. 1:1, 1:2 and 2:1 are from 24:7, 24:9 and 7:44.

@@ -6,7 +6,7 @@ import ./passage { Place, Verse }
 import ./plan { Course, Standard }
 import ./portion { Approval, Hearing, Stage }
 import ./recitation { TracedSlip }
-import ./samples { clean, date, hesitating, sample_surah, sample_text, verses }
+import ./samples { clean, date, hesitating, in_sample, sample_text, verses }
 import ./slips { Competitor }
 
 // A school that has one person in each role, who is named after it. Its student has a plan that
@@ -156,7 +156,7 @@ fn put_record(edit state: State, kind: Kind, verse: Int) {
     :portion => put_portion(edit state, verse, :recent)
     :join => {
       var heard = SurahJoins()
-      heard.hear(clean(114, 1, verse), sample_surah(114), date(0))
+      heard.hear(in_sample(clean(114, 1, verse)), date(0))
       state.joins.put(("nur", "student", 114), Private("student", heard))
     }
     :pair => put_pair(edit state, "id", verse)
@@ -305,8 +305,8 @@ test "a new portion is neither assigned nor heard while a recent one is below th
 // The student stumbled at the first join of surah 114, and has since been clean on this many days.
 fn put_weak_join(edit state: State, clean_days: Int) {
   var heard = SurahJoins()
-  heard.hear(hesitating(clean(114, 1, 2), 2, 1), sample_surah(114), date(0))
-  for day in 1..=clean_days { heard.hear(clean(114, 1, 2), sample_surah(114), date(day)) }
+  heard.hear(in_sample(hesitating(clean(114, 1, 2), 2, 1)), date(0))
+  for day in 1..=clean_days { heard.hear(in_sample(clean(114, 1, 2)), date(day)) }
   state.joins.put(("nur", "student", 114), Private("student", heard))
 }
 

@@ -7,10 +7,9 @@ import server/verbs { Verbs }
 import ../access { Student }
 import ../confusions
 import ../joins
-import ../mushaf { Surah }
 import ../passage { Passage }
 import ../portion { Portion }
-import ../recitation { Hesitation, Recitation, Record, Trace, TracedSlip }
+import ../recitation { Hesitation, Marked, Recitation, Record, Trace, TracedSlip }
 import ../records
 import ../session
 import ../state { PortionKey, State, are_apart, database, portion_at }
@@ -70,9 +69,10 @@ fn add(
 
     surah = text.mushaf.surah(recitation.passage.surah) else panic("the recitation fits")
     today = teacher.details(state).day_at(tx.now)
-    grade_portions(edit state, student, recitation, today)
-    track_joins(edit state, student, recitation, surah, today)
-    track_confusions(edit state, student, recitation, surah, traces, today)
+    marked = recitation.marked(surah)
+    grade_portions(edit state, student, marked, today)
+    track_joins(edit state, student, marked, today)
+    track_confusions(edit state, student, marked, traces, today)
 
     Recitation { passage, hesitations, .. } = recitation
     slips = traces.map(each => each.slip)
@@ -92,7 +92,7 @@ spec fn is_only_graded(was: Portion?, now: Portion?, recited: Passage) -> Bool {
       or (earlier.stage == :new and graded.stage == :recent and recited.overlaps(earlier.passage)))
 }
 
-fn grade_portions(edit state: State, student: Student, recitation: Recitation, today: Date) {
+fn grade_portions(edit state: State, student: Student, recitation: Marked, today: Date) {
   claim if are_apart(old state.portions) {
     are_apart(state.portions) and every key: PortionKey {
       is_only_graded(
@@ -117,13 +117,7 @@ fn grade_portions(edit state: State, student: Student, recitation: Recitation, t
   }
 }
 
-fn track_joins(
-  edit state: State,
-  student: Student,
-  recitation: Recitation,
-  text: Surah,
-  today: Date,
-) {
+fn track_joins(edit state: State, student: Student, recitation: Marked, today: Date) {
   spec surah = recitation.passage.surah
   claim state.joins.differs_only_at(old state.joins, (student.school, student.id, surah))
   claim every first: Int {
@@ -132,13 +126,12 @@ fn track_joins(
       records.saved_join(old state, student, surah, first),
       records.saved_join(state, student, surah, first),
       recitation,
-      text,
       today,
     )
   }
 
   var heard = records.joins_in(state, student, recitation.passage.surah)
-  heard.hear(recitation, text, today)
+  heard.hear(recitation, today)
   records.save_joins(edit state, student, recitation.passage.surah, heard)
 }
 
@@ -155,8 +148,7 @@ spec fn is_paired(state: State, student: Student, traced: Trace, today: Date) ->
 fn track_confusions(
   edit state: State,
   student: Student,
-  recitation: Recitation,
-  text: Surah,
+  recitation: Marked,
   traces: [Trace],
   today: Date,
 ) {
@@ -169,7 +161,7 @@ fn track_confusions(
   learned = portion.learned(records.portions(state, student))
   for (id, pair) in records.all_confusions(state, student) {
     var heard = pair
-    heard.hear(recitation, text, learned, today)
+    heard.hear(recitation, learned, today)
     if heard != pair { records.save_confusion(edit state, student, id, heard) }
   }
 
