@@ -4,8 +4,12 @@ import ./passage { Passage }
 import ./plan { Standard }
 import ./recitation { Marked }
 
-// A teacher's word that a portion is secure.
-pub data Approval { teacher: Text, on: Date }
+// Where a mark comes among the steps of the student's ledger, and the standard that it had to meet.
+pub data Basis { position: Text, standard: Standard }
+
+// A teacher's word that a portion is secure. It has no basis if it's a vouching, or was given
+// before there were withdrawals.
+pub data Approval { teacher: Text, on: Date, basis: Basis? = none }
 
 // A portion is new until a teacher has heard some of it, and then recent until one secures it.
 pub type Stage = new | recent | secure(Approval)

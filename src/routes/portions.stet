@@ -1,13 +1,14 @@
 // A student's portions, and a teacher's word that one is secure.
 import error
 import json { Json }
+import time { Date }
 import server/http { Created, Reply, Request, Response, SignedIn }
 import server/verbs { Verbs }
 import ../access
 import ../course
 import ../passage { Passage }
 import ../plan { Standard }
-import ../portion { Approval, Hearing, Portion }
+import ../portion { Approval, Basis, Hearing, Portion }
 import ../records
 import ../state { database }
 
@@ -18,10 +19,12 @@ pub fn add_routes(edit router: http.Router<Text>) {
   router.write("DELETE /schools/:school/students/:id/portions/:surah/:first/secure", unmark_secure)
 }
 
+data ApprovalView { teacher: Text, on: Date }
+
 data PortionView {
   passage: Passage,
   stage: Text,
-  secured: Approval?,
+  secured: ApprovalView?,
   latest: Hearing?,
   meets_standard: Bool,
 }
@@ -37,7 +40,11 @@ fn view(portion: Portion, standard: Standard) -> PortionView {
       :recent => "recent"
       :secure(_) => "secure"
     },
-    secured: if portion.stage is :secure(approval) { approval } else { none },
+    secured: if portion.stage is :secure(approval) {
+      ApprovalView { teacher: approval.teacher, on: approval.on }
+    } else {
+      none
+    },
     latest: portion.latest,
     meets_standard: portion.meets(standard),
   }
@@ -101,8 +108,9 @@ fn mark_secure(
         )
       }
 
-      marked.stage =
-        :secure(Approval { teacher: tx.user_id, on: teacher.details(state).day_at(tx.now) })
+      today = teacher.details(state).day_at(tx.now)
+      basis = Basis { position: tx.new_id(), standard }
+      marked.stage = :secure(Approval { teacher: tx.user_id, on: today, basis })
       records.save_portion(edit state, student, marked)
     }
 

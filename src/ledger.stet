@@ -1,0 +1,142 @@
+// A ledger has a student's records as they stood about a week ago, and each step since. From those,
+// the records can be worked out again with one recitation taken out or replaced.
+import time { Date }
+import ./confusions { Confusion }
+import ./joins { SurahJoins }
+import ./passage { Passage, Verse }
+import ./plan { Standard }
+import ./portion { Portion, Stage }
+import ./recitation { Marked, Trace }
+
+const days_open = 7
+
+pub data Mixup { meant: Verse, spoken: Verse }
+
+pub fn mixups(traces: [Trace]) -> List<Mixup> {
+  traces.filter_map(traced => {
+    likeliest = try traced.slip.competitors.first()
+    Mixup { meant: traced.meant, spoken: likeliest.place.whole_verse() }
+  })
+}
+
+// A recitation, with all that it counts by. `id` is its entry in the history.
+pub data Counted {
+  id: Text,
+  marked: Marked,
+  mixups: List<Mixup>,
+  on: Date,
+  standard: Standard,
+  learned: Passage,
+}
+
+// The learned verses that matter to a recitation: its own, and the one before if that's learned.
+pub fn learned_around(recited: Passage, learned: [Passage]) -> Passage {
+  if not passage.any_has(learned, recited.surah, recited.first - 1) { return recited }
+  Passage { ..recited, first: recited.first - 1 }
+}
+
+fn Counted.age(self, today: Date) -> Int { today.day_number() - @on.day_number() }
+
+// Whether it may be withdrawn or corrected.
+pub fn Counted.is_open(self, today: Date) -> Bool { 0 <= @age(today) < days_open }
+
+// A dismissal has the confusion's id.
+pub type Step = heard(Counted) | dismissed(Text)
+
+pub fn Step.is_final(self, today: Date) -> Bool {
+  :heard(counted) = self else return true
+  counted.age(today) >= days_open
+}
+
+// A student's records at one time, without any portion that was new.
+pub data Progress {
+  portions: Map<Passage, Portion> = Map(),
+  joins: Map<Int, SurahJoins> = Map(),
+  confusions: Map<Text, Confusion> = Map(),
+}
+
+// Each step comes with its position, which is an id that sorts after those of earlier steps.
+pub data Ledger { opening: Progress, steps: List<(Text, Step)> }
+
+// What the recitations make of a portion, or just those before a position. It's only new if none of
+// them touched it.
+fn Ledger.graded(self, part: Passage, before: Str? = none) -> Portion {
+  var portion = @opening.portions.get(part) else Portion { passage: part, assigned_on: none }
+  for (position, step) in @steps {
+    if before is some(end) and position > end { break }
+    if step is :heard(counted) and counted.marked.passage.overlaps(portion.passage) {
+      portion.hear(counted.marked, counted.standard, counted.on)
+    }
+  }
+
+  portion
+}
+
+// Whether a portion was secured after the step that has changed, and now couldn't have been.
+fn Ledger.loses_mark(self, portion: Portion, changed: Str) -> Bool {
+  portion.stage is :secure(approval)
+    and approval.basis is some(basis)
+    and basis.position > changed
+    and not @graded(portion.passage, before: basis.position).meets(basis.standard)
+}
+
+// What becomes of a portion, now that the step at `changed` has been taken out or replaced.
+// `last_assigned` is the latest day on which any of the student's portions was assigned.
+pub fn Ledger.regraded(self, portion: Portion, changed: Str, last_assigned: Date?) -> Portion {
+  graded = @graded(portion.passage)
+  is_last = portion.assigned_on is not none and portion.assigned_on == last_assigned
+  stage: Stage = if graded.stage == :new and is_last {
+    :new
+  } else if @loses_mark(portion, changed) {
+    :recent
+  } else {
+    portion.stage
+  }
+
+  Portion { ..graded, passage: portion.passage, assigned_on: portion.assigned_on, stage }
+}
+
+pub fn Ledger.joins_in(self, surah: Int) -> SurahJoins {
+  var heard = @opening.joins.get(surah) else SurahJoins()
+  for (_, step) in @steps {
+    if step is :heard(counted) and counted.marked.passage.surah == surah {
+      heard.hear(counted.marked, counted.on)
+    }
+  }
+
+  heard
+}
+
+pub fn Ledger.confusions(self) -> Map<Text, Confusion> {
+  var all = copy @opening.confusions
+  for (_, step) in @steps {
+    match step {
+      :dismissed(id) => _ = all.swap_remove(id)
+      :heard(counted) => {
+        for _, edit pair in all { pair.hear(counted.marked, [counted.learned], counted.on) }
+        for Mixup { meant, spoken } in counted.mixups {
+          id = confusions.id_of(meant, spoken)
+          all[id] = confusions.after_slip(meant, spoken, all.get(id)?.slips else 0, counted.on)
+        }
+      }
+    }
+  }
+
+  all
+}
+
+// The records after all of these steps, for a ledger of the later ones to open with.
+pub fn Ledger.closing(self, portions: [Passage]) -> Progress {
+  var progress = Progress { ..@opening, confusions: @confusions() }, recited = Set<Int>()
+  for (_, step) in @steps {
+    if step is :heard(counted) { recited.add(counted.marked.passage.surah) }
+  }
+
+  for surah in recited { progress.joins[surah] = @joins_in(surah) }
+  for part in portions.filter(each => recited.has(each.surah)) {
+    graded = @graded(part)
+    if graded.stage != :new { progress.portions[part] = graded }
+  }
+
+  progress
+}
