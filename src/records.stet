@@ -1,9 +1,11 @@
 // Loads and saves one student's rows.
 import error
+import time { Date }
 import server/private_rows { Private }
 import ./access { Student }
 import ./confusions { Confusion }
 import ./joins { Join, SurahJoins }
+import ./ledger { Ledger, Progress, Step }
 import ./passage { Passage }
 import ./plan { Plan }
 import ./portion { Portion }
@@ -195,4 +197,47 @@ pub fn remove_confusion(edit state: State, student: Student, id: Str) {
 
 pub fn add_to_history(edit state: State, student: Student, id: Str, record: Record) {
   state.history.insert((student.school, student.id, id), Private(student.id, record))
+}
+
+fn progress(state: State, student: Student) -> Progress {
+  learned = portions(state, student).filter(each => each.stage != :new)
+  surahs = state.joins.all().under(student.key()).to_list()
+  Progress {
+    portions: Map.of(learned, each => (each.passage, each)),
+    joins: Map.of(surahs, ((key, row)) => (key.2, student.open(row))),
+    confusions: Map.of_pairs(all_confusions(state, student)),
+  }
+}
+
+fn opening(state: State, student: Student) -> Progress {
+  student.open(state.openings.get(student.key()) else panic("a recitation opens its ledger"))
+}
+
+pub fn save_step(edit state: State, student: Student, position: Str, take step: Step) {
+  state.steps.put((student.school, student.id, position), Private(student.id, step))
+}
+
+// So that one recitation doesn't pay for all of a busy week. Later ones close the rest.
+const steps_closed_at_once = 50
+
+// Call this before a new recitation counts. The first time, it opens a ledger with the records as
+// they are. After that, it moves steps that can no longer change into the opening.
+pub fn advance_ledger(edit state: State, student: Student, today: Date) {
+  if not state.openings.has(student.key()) {
+    state.openings.put(student.key(), Private(student.id, progress(state, student)))
+    return
+  }
+
+  var steps = List<(Text, Step)>()
+  for row in state.steps.all().under(student.key()).limit(steps_closed_at_once) {
+    step = student.open(row.value())
+    if not step.is_final(today) { break }
+    steps.push((row.key().2, step))
+  }
+
+  if steps.is_empty() { return }
+  for (position, _) in steps { state.steps.remove((student.school, student.id, position)) }
+  closed = Ledger { opening: opening(state, student), steps }
+  parts = portions(state, student).map(each => each.passage)
+  state.openings.put(student.key(), Private(student.id, closed.closing(parts)))
 }

@@ -5,6 +5,7 @@ import server/store
 import ./concordance { IndexedText }
 import ./confusions { Confusion }
 import ./joins { SurahJoins }
+import ./ledger { Progress, Step }
 import ./passage { Passage }
 import ./plan { Plan }
 import ./portion { Portion }
@@ -44,6 +45,10 @@ pub type State {
 
   // By school, student and id. It only grows, so it isn't kept in memory.
   pub history: store.Table<(Text, Text, Text), Private<Record>, store.OnDisk> = store.Table(),
+
+  // Each student's Ledger: what it opens with, and its steps by their positions.
+  pub openings: store.Table<(Text, Text), Private<Progress>, store.OnDisk> = store.Table(),
+  pub steps: store.Table<(Text, Text, Text), Private<Step>, store.OnDisk> = store.Table(),
 }
 
 pub State is store.Tables
@@ -159,7 +164,8 @@ pub State is saved_state.Stored {
 
   fn rules(before: State, after: State, edit tx: Tx) {
     // A new table won't compile until it's listed here.
-    State { schools, texts, roles, plans, portions, joins, confusions, history } = after
+    State { schools, texts, roles, plans, portions, joins, confusions, history, openings, steps } =
+      after
 
     tx.guard_rule("a school never changes", schools.all_old_rows(before.schools, _ => false))
 
@@ -231,6 +237,17 @@ pub State is saved_state.Stored {
     })
 
     tx.guard_rule("a history is limited", history_fits, message: "This student's history is full.")
+
+    teacher_opens = openings.all_changes(before.openings, ((school, student), _, _) => {
+      before.is_teacher_of(tx.user_id, school, student)
+    })
+
+    teacher_steps = steps.all_changes(before.steps, ((school, student, _), _, _) => {
+      before.is_teacher_of(tx.user_id, school, student)
+    })
+
+    kept_ledgers = tx.keeps_rule("only a teacher changes a ledger", teacher_opens and teacher_steps)
+    proved require kept_ledgers
 
     // All that a student can do is to begin a portion that's new and unheard.
     teacher_judges = portions.all_changes(before.portions, ((school, student, _, _), _, now) => {

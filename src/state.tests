@@ -333,3 +333,12 @@ test "nobody rewrites a history" {
     },
   )
 }
+
+test "only a teacher changes a ledger" {
+  by = each("student", "teacher")
+  (opening, step) = (Private("student", Progress {}), Private("student", Step.dismissed("id")))
+  expect is_allowed(by, state => state.openings.put(("nur", "student"), opening))
+    == (by == "teacher")
+  expect is_allowed(by, state => state.steps.put(("nur", "student", "1"), step))
+    == (by == "teacher")
+}

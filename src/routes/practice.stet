@@ -83,6 +83,7 @@ fn dismiss(
     student = access.to_change(state, tx, school, :teach).student(state, id)
     if records.find_confusion(state, student, confusion) is none { fail error.not_found() }
     records.remove_confusion(edit state, student, confusion)
+    records.save_step(edit state, student, tx.new_id(), :dismissed(confusion))
     http.empty(204)
   })
 }

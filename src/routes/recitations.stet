@@ -7,6 +7,7 @@ import server/verbs { Verbs }
 import ../access { Student }
 import ../confusions
 import ../joins
+import ../ledger { Counted }
 import ../passage { Passage }
 import ../portion { Portion }
 import ../recitation { Hesitation, Marked, Recitation, Record, Trace, TracedSlip }
@@ -69,7 +70,8 @@ fn add(
 
     surah = text.mushaf.surah(recitation.passage.surah) else panic("the recitation fits")
     today = teacher.details(state).day_at(tx.now)
-    marked = recitation.marked(surah)
+    (record_id, marked) = (tx.new_id(), recitation.marked(surah))
+    enter_in_ledger(edit state, student, record_id, marked, traces, today)
     grade_portions(edit state, student, marked, today)
     track_joins(edit state, student, marked, today)
     track_confusions(edit state, student, marked, traces, today)
@@ -77,10 +79,33 @@ fn add(
     Recitation { passage, hesitations, .. } = recitation
     slips = traces.map(each => each.slip)
     record = Record { teacher: tx.user_id, at: tx.now, passage, hesitations, slips }
-    record_id = tx.new_id()
     records.add_to_history(edit state, student, record_id, record)
     Created(view(record_id, record)).respond()
   })
+}
+
+fn enter_in_ledger(
+  edit state: State,
+  student: Student,
+  id: Str,
+  marked: Marked,
+  traces: [Trace],
+  today: Date,
+) {
+  counted = Counted {
+    id,
+    marked,
+    mixups: ledger.mixups(traces),
+    on: today,
+    standard: records.plan(state, student).standard,
+    learned: ledger.learned_around(
+      marked.passage,
+      portion.learned(records.portions(state, student)),
+    ),
+  }
+
+  records.advance_ledger(edit state, student, today)
+  records.save_step(edit state, student, id, :heard(counted))
 }
 
 // Whether a row keeps its verses, and its stage too, unless it was new and has now been heard.
