@@ -43,7 +43,7 @@ fn bring_in(outsider: Outsider, class: Class) -> (TestClient, Class?) {
 }
 
 // Each of these is only in the scene for its reply to be compared.
-fn try_writes(outsider: TestClient, class: Class) {
+fn try_writes(outsider: TestClient, class: Class, recitation: Str) {
   as_outsider = Class { ..class, teacher: outsider, student: outsider }
   _ = outsider.post("/schools", new_school("a"))
   _ = outsider.post("{class.school}/applications", "")
@@ -51,6 +51,7 @@ fn try_writes(outsider: TestClient, class: Class) {
   _ = as_outsider.set_plan([1])
   _ = as_outsider.begin_session()
   _ = as_outsider.hear(clean(1, 1, 2))
+  _ = as_outsider.withdraw(recitation, "a")
   _ = as_outsider.add_memorized(2, 1, 1)
   _ = outsider.put(class.path("portions/1/1/secure"), "")
   _ = outsider.delete(class.path("portions/2/1/secure"))
@@ -72,6 +73,7 @@ const writes_left_to_the_scene: List<Text> = [
   "PUT /schools/:school/students/:id/plan",
   "POST /schools/:school/students/:id/session",
   "POST /schools/:school/students/:id/recitations",
+  "POST /schools/:school/students/:id/recitations/:recitation/withdrawal",
   "POST /schools/:school/students/:id/portions",
   "PUT /schools/:school/students/:id/portions/:surah/:first/secure",
   "DELETE /schools/:school/students/:id/portions/:surah/:first/secure",
@@ -88,11 +90,12 @@ test "no outsider can tell whether a student has any records" {
     worlds => {
       class = small_class("nur")
       (outsider, their_class) = bring_in(who, class)
-      _ = worlds.secretly(owner: class.student, outsiders: [outsider], () => give_lesson(class))
+      hidden =
+        worlds.secretly(owner: class.student, outsiders: [outsider], () => give_lesson(class))
 
       // The records that they may see mustn't reflect the hidden ones either.
       if their_class is some(own) { expect give_lesson(own).status() == 201 }
-      try_writes(outsider, class)
+      try_writes(outsider, class, hidden.text_at("id"))
     },
     except: writes_left_to_the_scene.map(route => route[..]),
   )

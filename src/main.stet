@@ -25,6 +25,7 @@ import server/private_rows { Private }
 import server/saved_state
 import server/saved_state_disk
 import ./access
+import ./recitation { Withdrawal }
 import ./routes/accounts
 import ./routes/plans
 import ./routes/portions
@@ -33,6 +34,7 @@ import ./routes/recitations
 import ./routes/schools
 import ./routes/sessions
 import ./routes/text
+import ./routes/withdrawals
 import ./school { School }
 import ./state { database }
 
@@ -47,6 +49,10 @@ claim never uses private_rows.read_as except [
 // Only one route makes a school's row, and only once that request's key has been accepted.
 claim before Private<School>.new(_, _) inside schools.found { access.permit_founding returned _ }
 
+// A withdrawal lets its change make a heard portion new and undo a join's practice, so no other
+// route may make one.
+claim never uses Withdrawal.new except [withdrawals.withdraw]
+
 fn add_routes(edit router: http.Router<Text>) {
   accounts.add_routes(edit router)
   schools.add_routes(edit router)
@@ -54,6 +60,7 @@ fn add_routes(edit router: http.Router<Text>) {
   plans.add_routes(edit router)
   sessions.add_routes(edit router)
   recitations.add_routes(edit router)
+  withdrawals.add_routes(edit router)
   portions.add_routes(edit router)
   practice.add_routes(edit router)
   router.health("/healthz", () => true)

@@ -34,6 +34,7 @@ fn set_up_customer(name: Str) -> Customer {
   expect class.hear(confused).status() == 201
   expect class.teacher.delete(class.path("confusions/109.4-109.6")).status() == 204
   expect class.hear(confused).status() == 201  // so that it can be dismissed again
+  expect class.withdraw(class.hear(confused).text_at("id"), name).status() == 200
 
   passwords =
     json.object().put("old_password", "a long password").put("new_password", "{name} changed it")
@@ -45,7 +46,7 @@ fn set_up_customer(name: Str) -> Customer {
       (class.teacher, "PUT /schools/:school/text"),
       (class.teacher, "PUT DELETE /schools/:school/people/*"),
       (class.student, "POST /schools/:school/students/:id/portions"),
-      (class.student, "POST /schools/:school/students/:id/recitations"),
+      (class.student, "POST /schools/:school/students/:id/recitations/*"),
       (class.student, "PUT DELETE /schools/:school/*"),
       (class.student, "/schools/:school/people/*"),
     ],

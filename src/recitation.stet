@@ -1,5 +1,6 @@
 // What a teacher heard.
 import json { Json }
+import server/store
 import ./concordance { Concordance }
 import ./mushaf { Mushaf, Surah }
 import ./passage { Passage, Place, Verse, VerseNumber }
@@ -150,4 +151,20 @@ pub data Record {
   passage: Passage,
   hesitations: List<Hesitation>,
   slips: List<TracedSlip>,
+}
+
+pub type Reason = Text where 1 <= it.char_count() <= 500, "must have 1 to 500 characters"
+
+// A teacher's word that a Record was entered wrongly. main.stet limits who can make one.
+pub type Withdrawal {
+  pub readonly teacher: Text,
+  pub readonly at: Moment,
+  pub readonly reason: Reason,
+}
+
+pub Withdrawal is store.Row
+pub Withdrawal is Equal
+
+pub fn Withdrawal.new(teacher: Str, at: Moment, take reason: Reason) -> Withdrawal {
+  Withdrawal { teacher, at, reason }
 }

@@ -5,11 +5,11 @@ import server/private_rows { Private }
 import ./access { Student }
 import ./confusions { Confusion }
 import ./joins { Join, SurahJoins }
-import ./ledger { Ledger, Progress, Step }
+import ./ledger { Counted, Ledger, Progress, Step }
 import ./passage { Passage }
 import ./plan { Plan }
 import ./portion { Portion }
-import ./recitation { Record }
+import ./recitation { Record, Withdrawal }
 import ./state { PortionKey, State, are_apart, passage_at, portion_at }
 
 pub spec fn saved_join(state: State, student: Student, surah: Int, first: Int) -> Join? {
@@ -195,8 +195,30 @@ pub fn remove_confusion(edit state: State, student: Student, id: Str) {
   state.confusions.remove((student.school, student.id, id))
 }
 
+pub fn replace_confusions(edit state: State, student: Student, pairs: Map<Text, Confusion>) {
+  for (id, _) in all_confusions(state, student) {
+    if not pairs.has(id) { remove_confusion(edit state, student, id) }
+  }
+
+  for id, pair in pairs {
+    if find_confusion(state, student, id) != pair { save_confusion(edit state, student, id, pair) }
+  }
+}
+
+pub fn history_entry(state: State, student: Student, id: Str) -> Record {
+  student.open(error.found(state.history.get((student.school, student.id, id))))
+}
+
 pub fn add_to_history(edit state: State, student: Student, id: Str, record: Record) {
   state.history.insert((student.school, student.id, id), Private(student.id, record))
+}
+
+pub fn find_withdrawal(state: State, student: Student, id: Str) -> Withdrawal? {
+  student.open(try state.withdrawals.get((student.school, student.id, id)))
+}
+
+pub fn add_withdrawal(edit state: State, student: Student, id: Str, withdrawal: Withdrawal) {
+  state.withdrawals.insert((student.school, student.id, id), Private(student.id, withdrawal))
 }
 
 fn progress(state: State, student: Student) -> Progress {
@@ -211,6 +233,28 @@ fn progress(state: State, student: Student) -> Progress {
 
 fn opening(state: State, student: Student) -> Progress {
   student.open(state.openings.get(student.key()) else panic("a recitation opens its ledger"))
+}
+
+pub fn whole_ledger(state: State, student: Student) -> Ledger {
+  steps =
+    state.steps.all().under(student.key()).map(row => (row.key().2, student.open(row.value())))
+  Ledger { opening: opening(state, student), steps }
+}
+
+// The step for an entry of the history, with its position, if it's in the ledger.
+pub fn find_counted(state: State, student: Student, id: Str) -> (Text, Counted)? {
+  steps = state.steps.all().under(student.key())
+  for row in steps.through((student.school, student.id, id)).reversed() {
+    if student.open(row.value()) is :heard(counted) and counted.id == id {
+      return (row.key().2, counted)
+    }
+  }
+
+  none
+}
+
+pub fn remove_step(edit state: State, student: Student, position: Str) {
+  state.steps.remove((student.school, student.id, position))
 }
 
 pub fn save_step(edit state: State, student: Student, position: Str, take step: Step) {
@@ -236,7 +280,7 @@ pub fn advance_ledger(edit state: State, student: Student, today: Date) {
   }
 
   if steps.is_empty() { return }
-  for (position, _) in steps { state.steps.remove((student.school, student.id, position)) }
+  for (position, _) in steps { remove_step(edit state, student, position) }
   closed = Ledger { opening: opening(state, student), steps }
   parts = portions(state, student).map(each => each.passage)
   state.openings.put(student.key(), Private(student.id, closed.closing(parts)))

@@ -107,6 +107,10 @@ pub fn Class.hear(self, recited: Recitation) -> Reply {
   @teacher.post(@path("recitations"), json.encode(recited))
 }
 
+pub fn Class.withdraw(self, id: Str, reason: Str = "a mistake") -> Reply {
+  @teacher.post(@path("recitations/{id}/withdrawal"), json.object().put("reason", reason).finish())
+}
+
 pub fn Class.add_memorized(self, surah: Int, first: Int, last: Int) -> Reply {
   @teacher.post(
     @path("portions"),

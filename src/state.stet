@@ -9,7 +9,7 @@ import ./ledger { Progress, Step }
 import ./passage { Passage }
 import ./plan { Plan }
 import ./portion { Portion }
-import ./recitation { Record }
+import ./recitation { Record, Withdrawal }
 import ./school { Role, School }
 
 const max_schools_per_member = 20
@@ -45,6 +45,10 @@ pub type State {
 
   // By school, student and id. It only grows, so it isn't kept in memory.
   pub history: store.Table<(Text, Text, Text), Private<Record>, store.OnDisk> = store.Table(),
+
+  // By the key of the history's entry, which stays as it was entered.
+  pub withdrawals: store.Table<(Text, Text, Text), Private<Withdrawal>, store.OnDisk> =
+    store.Table(),
 
   // Each student's Ledger: what it opens with, and its steps by their positions.
   pub openings: store.Table<(Text, Text), Private<Progress>, store.OnDisk> = store.Table(),
@@ -85,6 +89,11 @@ fn State.is_ready_for_new(self, school: Str, student: Str) -> Bool {
     portion = opened(row) else return true
     portion.stage != :recent or portion.meets(plan.standard)
   })
+}
+
+// Whether this change withdraws one of a student's recitations. main.stet says which routes can.
+fn State.withdraws(self, before: State, school: Str, student: Str) -> Bool {
+  @withdrawals.count_under((school, student)) > before.withdrawals.count_under((school, student))
 }
 
 // Whether a student's records may name these verses. It takes a plan, since that's what keeps the
@@ -164,8 +173,19 @@ pub State is saved_state.Stored {
 
   fn rules(before: State, after: State, edit tx: Tx) {
     // A new table won't compile until it's listed here.
-    State { schools, texts, roles, plans, portions, joins, confusions, history, openings, steps } =
-      after
+    State {
+      schools,
+      texts,
+      roles,
+      plans,
+      portions,
+      joins,
+      confusions,
+      history,
+      withdrawals,
+      openings,
+      steps,
+    } = after
 
     tx.guard_rule("a school never changes", schools.all_old_rows(before.schools, _ => false))
 
@@ -238,6 +258,16 @@ pub State is saved_state.Stored {
 
     tx.guard_rule("a history is limited", history_fits, message: "This student's history is full.")
 
+    teacher_withdraws = withdrawals.all_changes(before.withdrawals, (key, was, now) => {
+      was is none
+        and before.is_teacher_of(tx.user_id, key.0, key.1)
+        and opened(now)?.teacher == tx.user_id
+    })
+
+    kept_withdrawals =
+      tx.keeps_rule("only a teacher withdraws, in their own name and for good", teacher_withdraws)
+    proved require kept_withdrawals
+
     teacher_opens = openings.all_changes(before.openings, ((school, student), _, _) => {
       before.is_teacher_of(tx.user_id, school, student)
     })
@@ -267,10 +297,13 @@ pub State is saved_state.Stored {
     tx.guard_rule("a new portion doesn't replace another", none_replaced)
 
     // Or new verses could come in as review, and a failed portion could stop holding anything back.
-    portions_stay = portions.all_changes(before.portions, (_, was, now) => {
+    portions_stay = portions.all_changes(before.portions, ((school, student, _, _), was, now) => {
       earlier = opened(was) else return true
       later = opened(now) else return earlier.stage == :new
-      later.passage == earlier.passage and (later.stage != :new or earlier.stage == :new)
+      later.passage == earlier.passage
+        and (later.stage != :new
+          or earlier.stage == :new
+          or after.withdraws(before, school, student))
     })
 
     tx.guard_rule("a portion keeps its verses, and once it's heard it stays", portions_stay)
@@ -319,13 +352,15 @@ pub State is saved_state.Stored {
     kept_joins = tx.keeps_rule("only a teacher changes a student's joins", teacher_joins)
     proved require kept_joins
 
-    joins_stay = joins.all_changes(before.joins, (_, was, now) => {
+    joins_stay = joins.all_changes(before.joins, ((school, student, _), was, now) => {
       earlier = opened(was) else return true
       later = opened(now) else return false
-      earlier.by_verse.all((first, join) => {
+      is_worked_off = earlier.by_verse.all((first, join) => {
         later.by_verse.get(first) is some(kept)
           and kept.clean_days_left() >= join.clean_days_left() - 1
       })
+
+      is_worked_off or after.withdraws(before, school, student)
     })
 
     tx.guard_rule("a join's practice is only worked off a day at a time", joins_stay)

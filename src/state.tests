@@ -342,3 +342,42 @@ test "only a teacher changes a ledger" {
   expect is_allowed(by, state => state.steps.put(("nur", "student", "1"), step))
     == (by == "teacher")
 }
+
+fn put_withdrawal(edit state: State, teacher: Str, student: Str = "student") {
+  row = Withdrawal(teacher, Moment.epoch(), "a mistake")
+  state.withdrawals.put(("nur", student, "id"), Private(student, row))
+}
+
+test "only a teacher withdraws, in their own name and for good" {
+  by = each("stranger", "applicant", "student", "teacher", "head")
+  expect is_allowed(by, state => put_withdrawal(edit state, by)) == (by is "teacher" | "head")
+  expect not is_allowed("head", state => put_withdrawal(edit state, "teacher"))
+  expect not is_allowed_after(
+    state => put_withdrawal(edit state, "teacher"),
+    "head",
+    state => if each(true, false) {
+      put_withdrawal(edit state, "head")
+    } else {
+      state.withdrawals.remove(("nur", "student", "id"))
+    },
+  )
+}
+
+test "a heard portion or a join is only undone along with a withdrawal for the same student" {
+  (whose, change) = (each("student", "classmate"), each("make new", "forget join", "remove"))
+  expect is_allowed_after(
+    state => {
+      state.roles.put(("nur", "classmate"), :student)
+      put_weak_join(edit state, 0)
+    },
+    "teacher",
+    state => {
+      put_withdrawal(edit state, "teacher", whose)
+      match change {
+        "make new" => put_portion(edit state, 1, :new)
+        "forget join" => state.joins.put(("nur", "student", 114), Private("student", SurahJoins()))
+        else => state.portions.remove(("nur", "student", 114, 1))
+      }
+    },
+  ) == (whose == "student" and change != "remove")
+}

@@ -10,7 +10,7 @@ import ../joins
 import ../ledger { Counted }
 import ../passage { Passage }
 import ../portion { Portion }
-import ../recitation { Hesitation, Marked, Recitation, Record, Trace, TracedSlip }
+import ../recitation { Hesitation, Marked, Recitation, Record, Trace, TracedSlip, Withdrawal }
 import ../records
 import ../session
 import ../state { PortionKey, State, are_apart, database, portion_at }
@@ -24,18 +24,25 @@ pub fn add_routes(edit router: http.Router<Text>) {
   router.read("GET /schools/:school/students/:id/recitations", list)
 }
 
-data RecordView is Json {
+pub data WithdrawalView { teacher: Text, at: Moment, reason: Text }
+
+pub data RecordView {
   id: Text,
   teacher: Text,
   at: Moment,
   passage: Passage,
   hesitations: List<Hesitation>,
   slips: List<TracedSlip>,
+  withdrawn: WithdrawalView?,
 }
 
-fn view(id: Str, record: Record) -> RecordView {
+pub RecordView is Json { writes_null = true }
+
+pub fn view(id: Str, record: Record, withdrawal: Withdrawal? = none) -> RecordView {
+  withdrawn =
+    withdrawal.map(it => WithdrawalView { teacher: it.teacher, at: it.at, reason: it.reason })
   Record { teacher, at, passage, hesitations, slips } = record
-  RecordView { id, teacher, at, passage, hesitations, slips }
+  RecordView { id, teacher, at, passage, hesitations, slips, withdrawn }
 }
 
 fn add(
@@ -234,7 +241,10 @@ fn list(caller: SignedIn<Text>, request: Request, school: Str, id: Str, wanted: 
   database.read(request, state => {
     student = access.to_read(state, caller, school, :study).student(state, id)
     rows = state.history.all().under(student.key()).reversed()
-    page = rows.page(wanted.from, wanted.limit, (key, row) => view(key.2, student.open(row)))
+    page = rows.page(wanted.from, wanted.limit, (key, row) => {
+      view(key.2, student.open(row), records.find_withdrawal(state, student, key.2))
+    })
+
     History { recitations: page.items, next: page.next }
   })
 }

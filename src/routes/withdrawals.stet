@@ -1,0 +1,78 @@
+// Taking back a recitation that was entered wrongly.
+import error
+import json { Json }
+import time { Date }
+import server/http { Request, Response, SignedIn }
+import server/verbs { Verbs }
+import ../access { Student }
+import ../ledger { Counted, Ledger }
+import ../passage { Passage }
+import ../recitation { Reason, Withdrawal }
+import ../records
+import ../state { State, database }
+import ./recitations
+
+pub fn add_routes(edit router: http.Router<Text>) {
+  router.write("POST /schools/:school/students/:id/recitations/:recitation/withdrawal", withdraw)
+}
+
+data NewWithdrawal is Json { reason: Reason }
+
+fn withdraw(
+  caller: SignedIn<Text>,
+  request: Request,
+  school: Str,
+  id: Str,
+  recitation: Str,
+  body: NewWithdrawal,
+) -> Response {
+  database.write(request, caller, (state, tx) => {
+    teacher = access.to_change(state, tx, school, :teach)
+    student = teacher.student(state, id)
+    record = records.history_entry(state, student, recitation)
+    today = teacher.details(state).day_at(tx.now)
+    (position, _) = open_step(state, student, recitation, today)
+
+    withdrawal = Withdrawal(tx.user_id, tx.now, body.reason)
+    records.add_withdrawal(edit state, student, recitation, withdrawal)
+    records.remove_step(edit state, student, position)
+    recount(edit state, student, position, record.passage)
+    http.json_of(200, recitations.view(recitation, record, withdrawal))
+  })
+}
+
+// Finds a recitation and its position in the ledger, unless it can no longer be changed.
+fn open_step(state: State, student: Student, id: Str, today: Date) -> (Text, Counted) {
+  if records.find_withdrawal(state, student, id) is not none {
+    fail error.conflict("this recitation has already been withdrawn", code: "already_withdrawn")
+  }
+
+  if records.find_counted(state, student, id) is some(found) and found.1.is_open(today) {
+    return found
+  }
+
+  fail error.conflict("this recitation is too old to be changed", code: "too_old")
+}
+
+// Works out the records again, after the ledger's step for `recited` has changed at `position`.
+fn recount(edit state: State, student: Student, position: Str, recited: Passage) {
+  remaining = records.whole_ledger(state, student)
+  regrade_portions(edit state, student, remaining, position, recited)
+  records.save_joins(edit state, student, recited.surah, remaining.joins_in(recited.surah))
+  records.replace_confusions(edit state, student, remaining.confusions())
+}
+
+fn regrade_portions(
+  edit state: State,
+  student: Student,
+  remaining: Ledger,
+  position: Str,
+  recited: Passage,
+) {
+  portions = records.portions(state, student)
+  last_assigned = portions.filter_map(each => each.assigned_on).max()
+  for saved in portions {
+    if not recited.overlaps(saved.passage) { continue }
+    records.save_portion(edit state, student, remaining.regraded(saved, position, last_assigned))
+  }
+}
