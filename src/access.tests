@@ -52,6 +52,7 @@ fn try_writes(outsider: TestClient, class: Class, recitation: Str) {
   _ = as_outsider.begin_session()
   _ = as_outsider.hear(clean(1, 1, 2))
   _ = as_outsider.withdraw(recitation, "a")
+  _ = as_outsider.correct(recitation, clean(1, 1, 2), "a")
   _ = as_outsider.add_memorized(2, 1, 1)
   _ = outsider.put(class.path("portions/1/1/secure"), "")
   _ = outsider.delete(class.path("portions/2/1/secure"))
@@ -74,6 +75,7 @@ const writes_left_to_the_scene: List<Text> = [
   "POST /schools/:school/students/:id/session",
   "POST /schools/:school/students/:id/recitations",
   "POST /schools/:school/students/:id/recitations/:recitation/withdrawal",
+  "POST /schools/:school/students/:id/recitations/:recitation/correction",
   "POST /schools/:school/students/:id/portions",
   "PUT /schools/:school/students/:id/portions/:surah/:first/secure",
   "DELETE /schools/:school/students/:id/portions/:surah/:first/secure",

@@ -51,7 +51,7 @@ claim before Private<School>.new(_, _) inside schools.found { access.permit_foun
 
 // A withdrawal lets its change make a heard portion new and undo a join's practice, so no other
 // route may make one.
-claim never uses Withdrawal.new except [withdrawals.withdraw]
+claim never uses Withdrawal.new except [withdrawals.withdraw, withdrawals.correct]
 
 fn add_routes(edit router: http.Router<Text>) {
   accounts.add_routes(edit router)

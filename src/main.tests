@@ -34,7 +34,8 @@ fn set_up_customer(name: Str) -> Customer {
   expect class.hear(confused).status() == 201
   expect class.teacher.delete(class.path("confusions/109.4-109.6")).status() == 204
   expect class.hear(confused).status() == 201  // so that it can be dismissed again
-  expect class.withdraw(class.hear(confused).text_at("id"), name).status() == 200
+  corrected = class.correct(class.hear(confused).text_at("id"), confused, name)
+  expect class.withdraw(corrected.text_at("id"), name).status() == 200
 
   passwords =
     json.object().put("old_password", "a long password").put("new_password", "{name} changed it")

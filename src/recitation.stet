@@ -151,6 +151,17 @@ pub data Record {
   passage: Passage,
   hesitations: List<Hesitation>,
   slips: List<TracedSlip>,
+  corrects: Text? = none,  // the id of the entry that it was entered instead of
+}
+
+pub fn Recitation.record(self, traces: [Trace], teacher: Str, at: Moment) -> Record {
+  Record {
+    teacher,
+    at,
+    passage: @passage,
+    hesitations: @hesitations,
+    slips: traces.map(each => each.slip),
+  }
 }
 
 pub type Reason = Text where 1 <= it.char_count() <= 500, "must have 1 to 500 characters"

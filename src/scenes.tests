@@ -1,9 +1,9 @@
 // Helpers for tests that run the real server on a simulated network, disk and clock.
-import json
+import json { Json }
 import server/scenarios { Reply, TestClient, anonymous, as_user }
 import ./main
 import ./mushaf { Mushaf }
-import ./recitation { Recitation }
+import ./recitation { Hesitations, Recitation, Slips }
 import ./samples { sample_text, verses }
 
 pub const founding_key = "a key of some length"
@@ -109,6 +109,14 @@ pub fn Class.hear(self, recited: Recitation) -> Reply {
 
 pub fn Class.withdraw(self, id: Str, reason: Str = "a mistake") -> Reply {
   @teacher.post(@path("recitations/{id}/withdrawal"), json.object().put("reason", reason).finish())
+}
+
+data Correction is Json { reason: Text, hesitations: Hesitations, slips: Slips }
+
+// Sends just the marks of `recited`.
+pub fn Class.correct(self, id: Str, recited: Recitation, reason: Str = "a mistake") -> Reply {
+  body = Correction { reason, hesitations: recited.hesitations, slips: recited.slips }
+  @teacher.post(@path("recitations/{id}/correction"), json.encode(body))
 }
 
 pub fn Class.add_memorized(self, surah: Int, first: Int, last: Int) -> Reply {

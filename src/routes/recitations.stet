@@ -4,10 +4,11 @@ import json { Json }
 import time { Date }
 import server/http { Created, Reply, Request, Response, SignedIn }
 import server/verbs { Verbs }
-import ../access { Student }
+import ../access { InSchool, Student }
 import ../confusions
 import ../joins
 import ../ledger { Counted }
+import ../mushaf { Mushaf }
 import ../passage { Passage }
 import ../portion { Portion }
 import ../recitation { Hesitation, Marked, Recitation, Record, Trace, TracedSlip, Withdrawal }
@@ -15,8 +16,10 @@ import ../records
 import ../session
 import ../state { PortionKey, State, are_apart, database, portion_at }
 
+pub const max_body = 1_000_000
+
 pub fn add_routes(edit router: http.Router<Text>) {
-  router.with(http.Options { max_body: 1_000_000 }, group => {
+  router.with(http.Options { max_body }, group => {
     // allow(mass-assignment): The teacher sets every field of a Recitation.
     group.write("POST /schools/:school/students/:id/recitations", add)
   })
@@ -34,6 +37,7 @@ pub data RecordView {
   hesitations: List<Hesitation>,
   slips: List<TracedSlip>,
   withdrawn: WithdrawalView?,
+  corrects: Text?,
 }
 
 pub RecordView is Json { writes_null = true }
@@ -41,8 +45,8 @@ pub RecordView is Json { writes_null = true }
 pub fn view(id: Str, record: Record, withdrawal: Withdrawal? = none) -> RecordView {
   withdrawn =
     withdrawal.map(it => WithdrawalView { teacher: it.teacher, at: it.at, reason: it.reason })
-  Record { teacher, at, passage, hesitations, slips } = record
-  RecordView { id, teacher, at, passage, hesitations, slips, withdrawn }
+  Record { teacher, at, passage, hesitations, slips, corrects } = record
+  RecordView { id, teacher, at, passage, hesitations, slips, withdrawn, corrects }
 }
 
 fn add(
@@ -52,43 +56,53 @@ fn add(
   id: Str,
   recitation: Recitation,
 ) -> Response {
-  // The text is searched before the change, so that other writers don't wait for that. If it's
-  // corrected in between, the verses that were found keep their numbers.
-  traced: List<Trace>? = database.read(request, state => {
+  traced = database.read(request, state => {
     teacher = access.to_read(state, caller, school, :teach)
-    student = teacher.student(state, id)
-    text = teacher.text(state)
-    _ = records.plan(state, student)  // It's a plan that fixes those numbers.
-    if not recitation.fits(text.mushaf) { return none }
-    learned = portion.learned(records.portions(state, student)) + [recitation.passage]
-    surah = text.mushaf.surah(recitation.passage.surah) else panic("the recitation fits")
-    some(recitation.trace_slips(surah, text.concordance, learned))
+    search_text(state, teacher, teacher.student(state, id), recitation)
   })
 
   database.write(request, caller, (state, tx) => {
     teacher = access.to_change(state, tx, school, :teach)
     student = teacher.student(state, id)
-    text = teacher.text(state)
 
     // It's refused here and not above, since a retry has to get its first reply.
     traces = traced else fail not_in_text()
-    if not recitation.fits(text.mushaf) { fail not_in_text() }
+    marked = place_marks(teacher.text(state).mushaf, recitation)
     check_can_hear(state, student, recitation)
 
-    surah = text.mushaf.surah(recitation.passage.surah) else panic("the recitation fits")
     today = teacher.details(state).day_at(tx.now)
-    (record_id, marked) = (tx.new_id(), recitation.marked(surah))
+    record_id = tx.new_id()
     enter_in_ledger(edit state, student, record_id, marked, traces, today)
     grade_portions(edit state, student, marked, today)
     track_joins(edit state, student, marked, today)
     track_confusions(edit state, student, marked, traces, today)
 
-    Recitation { passage, hesitations, .. } = recitation
-    slips = traces.map(each => each.slip)
-    record = Record { teacher: tx.user_id, at: tx.now, passage, hesitations, slips }
+    record = recitation.record(traces, tx.user_id, tx.now)
     records.add_to_history(edit state, student, record_id, record)
     Created(view(record_id, record)).respond()
   })
+}
+
+// Traces the slips, unless the recitation doesn't fit the text. This is done before the change, so
+// that other writers don't wait for it. If the text is corrected in between, the verses that were
+// found keep their numbers.
+pub fn search_text(
+  state: State,
+  teacher: InSchool,
+  student: Student,
+  recitation: Recitation,
+) -> List<Trace>? {
+  text = teacher.text(state)
+  _ = records.plan(state, student)  // It's a plan that fixes those numbers.
+  if not recitation.fits(text.mushaf) { return none }
+  learned = portion.learned(records.portions(state, student)) + [recitation.passage]
+  surah = text.mushaf.surah(recitation.passage.surah) else panic("the recitation fits")
+  some(recitation.trace_slips(surah, text.concordance, learned))
+}
+
+pub fn place_marks(mushaf: Mushaf, recitation: Recitation) -> Marked {
+  if not recitation.fits(mushaf) { fail not_in_text() }
+  recitation.marked(mushaf.surah(recitation.passage.surah) else panic("the recitation fits"))
 }
 
 fn enter_in_ledger(
@@ -209,7 +223,7 @@ fn track_confusions(
   }
 }
 
-fn not_in_text() -> error.Error {
+pub fn not_in_text() -> error.Error {
   error.bad_request(
     "the passage has to be in the text, and each mark on one of its words",
     code: "not_in_text",

@@ -1,19 +1,22 @@
-// Taking back a recitation that was entered wrongly.
+// Taking back a recitation that was entered wrongly, with or without another in its place.
 import error
 import json { Json }
 import time { Date }
-import server/http { Request, Response, SignedIn }
+import server/http { Created, Reply, Request, Response, SignedIn }
 import server/verbs { Verbs }
 import ../access { Student }
 import ../ledger { Counted, Ledger }
 import ../passage { Passage }
-import ../recitation { Reason, Withdrawal }
+import ../recitation { Hesitations, Reason, Recitation, Record, Slips, Withdrawal }
 import ../records
 import ../state { State, database }
 import ./recitations
 
 pub fn add_routes(edit router: http.Router<Text>) {
   router.write("POST /schools/:school/students/:id/recitations/:recitation/withdrawal", withdraw)
+  router.with(http.Options { max_body: recitations.max_body }, group => {
+    group.write("POST /schools/:school/students/:id/recitations/:recitation/correction", correct)
+  })
 }
 
 data NewWithdrawal is Json { reason: Reason }
@@ -38,6 +41,45 @@ fn withdraw(
     records.remove_step(edit state, student, position)
     recount(edit state, student, position, record.passage)
     http.json_of(200, recitations.view(recitation, record, withdrawal))
+  })
+}
+
+data Correction is Json { reason: Reason, hesitations: Hesitations = [], slips: Slips = [] }
+
+fn correct(
+  caller: SignedIn<Text>,
+  request: Request,
+  school: Str,
+  id: Str,
+  recitation: Str,
+  body: Correction,
+) -> Response {
+  (corrected, traced) = database.read(request, state => {
+    teacher = access.to_read(state, caller, school, :teach)
+    student = teacher.student(state, id)
+    recited = records.history_entry(state, student, recitation).passage
+    again = Recitation { passage: recited, hesitations: body.hesitations, slips: body.slips }
+    (again, recitations.search_text(state, teacher, student, again))
+  })
+
+  database.write(request, caller, (state, tx) => {
+    teacher = access.to_change(state, tx, school, :teach)
+    student = teacher.student(state, id)
+    today = teacher.details(state).day_at(tx.now)
+    (position, replaced) = open_step(state, student, recitation, today)
+    traces = traced else fail recitations.not_in_text()
+    marked = recitations.place_marks(teacher.text(state).mushaf, corrected)
+
+    withdrawal = Withdrawal(tx.user_id, tx.now, body.reason)
+    records.add_withdrawal(edit state, student, recitation, withdrawal)
+    record_id = tx.new_id()
+    counted = Counted { ..replaced, id: record_id, marked, mixups: ledger.mixups(traces) }
+    records.save_step(edit state, student, position, :heard(counted))
+    recount(edit state, student, position, corrected.passage)
+
+    record = Record { ..corrected.record(traces, tx.user_id, tx.now), corrects: recitation }
+    records.add_to_history(edit state, student, record_id, record)
+    Created(recitations.view(record_id, record)).respond()
   })
 }
 

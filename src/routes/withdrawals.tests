@@ -1,7 +1,8 @@
 import json
-import server/scenarios { Reply, day, kill, start, wait }
+import tasks
+import server/scenarios { day, kill, start, wait }
 import ../recitation { Recitation }
-import ../samples { clean, slipping, text_of }
+import ../samples { clean, hesitating, slipping, text_of }
 import ../scenes { Class, admit, new_class, with_server }
 
 with scenarios
@@ -20,7 +21,7 @@ fn strict_class() -> Class {
 
 fn Class.enter(self, recited: Recitation) -> Text { @hear(recited).text_at("id") }
 
-fn Class.list(self, record: Str) -> Reply { @student.get(@path(record)) }
+fn Class.list(self, record: Str) -> scenarios.Reply { @student.get(@path(record)) }
 
 fn Class.secure_first(self) {
   expect @teacher.put(@path("portions/1/1/secure"), "").status() == 200
@@ -50,7 +51,7 @@ test "withdrawing the only recitation leaves nothing but its entry in the histor
     class = strict_class()
     entered = class.hear(the_slip)
     id = entered.text_at("id")
-    expect entered.json_at("withdrawn") == "null"
+    expect entered.json_at("withdrawn") == "null" and entered.json_at("corrects") == "null"
     expect Class { ..class, teacher: class.student }.withdraw(id).status() == 403
     expect class.withdraw(id, "").status() == 400
 
@@ -70,6 +71,7 @@ test "withdrawing the only recitation leaves nothing but its entry in the histor
       expect class.list("joins").json_at("joins") == "[]" and class.confusion_ids().is_empty()
       expect class.list("recitations").json_at("recitations") == "[{reply.body}]"
       expect class.withdraw(id).text_at("error") == "already_withdrawn"
+      expect class.correct(id, no_marks).text_at("error") == "already_withdrawn"
       kill()
       start([])
     }
@@ -151,14 +153,126 @@ test "a recitation still counts by its own text, though that has been corrected 
   })
 }
 
-test "a withdrawal takes this student's recitation, and a reason of up to 500 characters" {
+test "a correction counts on the old one's day, and before all that followed" {
+  with_server(() => {
+    class = strict_class()
+    first = class.enter(no_marks)
+    wait(day)
+    second = class.enter(no_marks)
+
+    reply = Class { ..class, teacher: class.head }.correct(first, the_slip)
+    expect reply.status() == 201 and reply.text_at("corrects") == first
+    expect reply.text_at("teacher") == class.head_id and reply.json_at("withdrawn") == "null"
+    expect reply.json_at("slips.0.competitors.0.place") == `{"surah":2,"verse":2,"word":1}`
+    expect class.standing() == ("recent", true)
+    expect class.first_join() == [2, 1, 2] and class.pair_days() == [2, 3]
+
+    history = class.list("recitations")
+    expect history.int_at("recitations.size") == 3
+      and history.json_at("recitations.0") == reply.body
+    expect history.text_at("recitations.1.id") == second
+      and history.text_at("recitations.2.id") == first
+    expect history.text_at("recitations.2.withdrawn.at") == reply.text_at("at")
+
+    // The old one doesn't come back.
+    expect class.withdraw(reply.text_at("id")).status() == 200 and class.first_join() == [1, 0, 0]
+  })
+}
+
+test "a correction is too old a week after the day that it counts for" {
   with_server(() => {
     class = strict_class()
     id = class.enter(no_marks)
+    first_day = class.session().text_at("date")
+    wait(day * 6)
+    refused = class.correct(id, hesitating(no_marks, 3, 1))
+    expect refused.status() == 400 and refused.text_at("error") == "not_in_text"
+    expect class.list("recitations").json_at("recitations.0.withdrawn") == "null"
+
+    correction = class.correct(id, hesitating(no_marks, 1, 2)).text_at("id")
+    expect class.standing() == ("recent", false)
+    expect class.list("portions").text_at("portions.0.latest.on") == first_day
+
+    wait(day)
+    for reply in [class.withdraw(correction), class.correct(correction, no_marks)] {
+      expect reply.status() == 409 and reply.text_at("error") == "too_old"
+    }
+
+    expect class.withdraw(id).text_at("error") == "already_withdrawn"
+  })
+}
+
+fn with_reason_of(characters: Int) -> Text {
+  json.object().put("reason", "خ".repeat(characters)).finish()
+}
+
+test "each route takes a teacher, this student's recitation, and a reason of 1 to 500 characters" {
+  (route, status) = each(("withdrawal", 200), ("correction", 201))
+  with_server(() => {
+    class = strict_class()
+    path = class.path("recitations/{class.enter(no_marks)}/{route}")
+    longest = with_reason_of(500)
     classmate = admit(class.head, class.school, "classmate", "student")
-    expect Class { ..class, student_id: classmate.id }.withdraw(id).status() == 404
-    expect class.withdraw("unknown").status() == 404
-    expect class.withdraw(id, "خ".repeat(501)).status() == 400
-    expect class.withdraw(id, "خ".repeat(500)).status() == 200
+    expect class.student.post(path, longest).status() == 403
+    expect new_class("other").head.post(path, longest).status() == 404
+    expect class.teacher.post(path.replace(class.student_id, classmate.id), longest).status() == 404
+    expect class.teacher.post(class.path("recitations/unknown/{route}"), longest).status() == 404
+    for body in [with_reason_of(0), with_reason_of(501), `{}`] {
+      expect class.teacher.post(path, body).status() == 400
+    }
+
+    expect class.teacher.post(path, longest).status() == status
+  })
+}
+
+test "a retry gets its first reply, though the recitation is withdrawn and the text has changed" {
+  with_server(() => {
+    class = strict_class()
+    (one, other) = (class.enter(no_marks), class.enter(no_marks))
+    keyed = ["a", "b"].map(key => Class {
+      ..class,
+      teacher: class.teacher.with_header("idempotency-key", key),
+    })
+
+    (withdrawn, corrected) =
+      (keyed[0].withdraw(one), keyed[1].correct(other, hesitating(no_marks, 1, 3)))
+    expect withdrawn.status() == 200 and corrected.status() == 201
+
+    shorter = text_of([["a", "a", "a", "a"], ["a", "a"]])
+    expect class.head.put("{class.school}/text", json.encode(shorter)).status() == 204
+    expect keyed[0].withdraw(one).body == withdrawn.body
+    expect keyed[1].correct(other, hesitating(no_marks, 1, 3)).body == corrected.body
+  })
+}
+
+test "of teachers who change one recitation at the same time just one does, and none is lost" {
+  set_time_limit(120s)
+  with_server(() => {
+    class = strict_class()
+    id = class.enter(no_marks)
+    replies = simulate(only: [], () => tasks.map_index(3, i => match i {
+      0 => class.correct(id, the_slip)
+      1 => class.withdraw(id)
+      else => class.hear(no_marks)
+    }))
+
+    statuses = replies.map(reply => reply.status())
+    expect statuses == [201, 409, 201] or statuses == [409, 200, 201]
+    expect class.first_join() == if statuses[0] == 201 { [2, 1, 3] } else { [1, 0, 0] }
+  })
+}
+
+test "whatever fails, a correction is saved whole or not at all" {
+  set_time_limit(120s)
+  with_server(() => {
+    class = strict_class()
+    id = class.enter(no_marks)
+    keyed = Class { ..class, teacher: class.teacher.with_header("idempotency-key", "k") }
+    reply = simulate(() => keyed.correct(id, the_slip))
+
+    is_saved = class.list("recitations").int_at("recitations.size") == 2
+    expect is_saved or reply.end is not :status(201)
+    expect class.first_join() == if is_saved { [1, 1, 3] } else { [1, 0, 0] }
+    expect keyed.correct(id, the_slip).status() == 201 and class.first_join() == [1, 1, 3]
   })
 }
