@@ -1,7 +1,7 @@
 // A plain model of one student's progress, written from NOTES.md. It takes only data types from the
 // real code, so that a mistake there isn't repeated here.
 import ./passage { Passage }
-import ./plan { Plan }
+import ./plan { Plan, Standard }
 import ./recitation { Recitation, Slip }
 import ./samples { sample_text, verses }
 
@@ -45,6 +45,7 @@ pub data PlainPortion {
   standing: Standing,
   assigned_on: Int? = none,
   heard_on: Int? = none,
+  secured_by: Int? = none,  // which of the events it was
 
   // The slips and hesitations in its latest whole hearing, if any, and then in each part since.
   marks: List<(Int, Int)> = [],
@@ -61,6 +62,13 @@ fn Practice.start_over(edit self, today: Int) {
   self = Practice { stumbles: @stumbles + 1, stumbled_on: today }
 }
 
+// `confused` has the verse that was meant and the likeliest competitor, for each traced slip.
+pub data Entry { id: Text, recitation: Recitation, confused: List<(VerseId, VerseId)> }
+
+// `entry` is none once it's withdrawn.
+pub data Lesson { entry: Entry?, day: Int, standard: Standard, learned: Set<VerseId> }
+pub type Event = lesson(Lesson) | dismissal(VerseId, VerseId) | securing(Standard)
+
 pub data Model {
   plan: Plan,
   today: Int = 0,
@@ -69,6 +77,10 @@ pub data Model {
 
   // By a verse, and the one that it was confused with. So each pair is here both ways round.
   sides: Map<(VerseId, VerseId), Practice> = Map(),
+
+  // All that has happened, and the id of each recitation that was ever entered.
+  events: List<Event> = [],
+  ids: List<Text> = [],
 }
 
 fn Model.allows(self, marks: (Int, Int)) -> Bool {
@@ -135,7 +147,12 @@ pub fn Model.vouch_for(edit self, known: Passage) {
 
 // Returns whether the portion is now secure.
 pub fn Model.secure(edit self, at: Int) -> Bool {
-  if @passes(@portions[at]) { @portions[at].standing = :secure }
+  if @passes(@portions[at]) and @portions[at].standing != :secure {
+    @portions[at].standing = :secure
+    @portions[at].secured_by = @events.size
+    @events.push(:securing(@plan.standard))
+  }
+
   @portions[at].standing == :secure
 }
 
@@ -151,10 +168,22 @@ pub fn Model.refusal(self, passage: Passage) -> Text? {
   if has_new and not @waiting_for().is_empty() { "new_material_waits" } else { none }
 }
 
-// `confused` has the verse that was meant and the likeliest competitor, for each traced slip.
-pub fn Model.hear(edit self, recitation: Recitation, confused: [(VerseId, VerseId)]) {
-  @grade(recitation)
+pub fn Model.learned(self) -> Set<VerseId> { verses_in(@passages([:recent, :secure])) }
 
+pub fn Model.hear(edit self, entry: Entry) {
+  @grade(entry.recitation)
+  @practice(entry, @learned())
+  @ids.push(entry.id)
+  @events.push(:lesson(Lesson {
+    entry,
+    day: @today,
+    standard: @plan.standard,
+    learned: @learned(),
+  }))
+}
+
+fn Model.practice(edit self, entry: Entry, learned: Set<VerseId>) {
+  Entry { recitation, confused, .. } = entry
   Passage { surah, first, last } = recitation.passage
   marks = recitation.slips.map(slip => (Int(slip.verse), slip.word))
     + recitation.hesitations.map(mark => (Int(mark.verse), mark.word))
@@ -169,7 +198,7 @@ pub fn Model.hear(edit self, recitation: Recitation, confused: [(VerseId, VerseI
   }
 
   for key in @sides.keys() {
-    asked = @to_recite(key.0) else continue
+    asked = to_recite(key.0, learned) else continue
     is_recited = verses_in([recitation.passage]).has_all(verses_in([asked]))
     if not is_recited or stops.has(words_before(surah, asked.last, 1)) { continue }
     if marks.all(mark => mark.0 != asked.last) { @sides[key].clean_days.add(@today) }
@@ -182,15 +211,15 @@ pub fn Model.hear(edit self, recitation: Recitation, confused: [(VerseId, VerseI
 }
 
 // A paired verse is recited from the verse before, as far as the student has learned them.
-pub fn Model.to_recite(self, verse: VerseId) -> Passage? {
+pub fn to_recite(verse: VerseId, learned: Set<VerseId>) -> Passage? {
   (surah, number) = verse
-  learned = verses_in(@passages([:recent, :secure]))
   if not learned.has(verse) { return none }
   verses(surah, if learned.has((surah, number - 1)) { number - 1 } else { number }, number)
 }
 
 pub fn Model.dismiss(edit self, one: VerseId, other: VerseId) {
   @sides.retain((key, _) => key != (one, other) and key != (other, one))
+  @events.push(:dismissal(one, other))
 }
 
 fn Model.grade(edit self, recitation: Recitation) {
@@ -215,6 +244,69 @@ fn Model.grade(edit self, recitation: Recitation) {
       portion.has_failed_in_part = true
     } else {
       portion.marks.push(marks)
+    }
+  }
+}
+
+fn Model.find_lesson(self, id: Str) -> (Int, Lesson)? {
+  for at, event in @events {
+    if event is :lesson(lesson) and lesson.entry is some(entry) and entry.id == id {
+      return (at, lesson)
+    }
+  }
+
+  none
+}
+
+// The error that withdrawing or correcting this recitation gets, if any.
+pub fn Model.refusal_to_change(self, id: Str) -> Text? {
+  (_, lesson) = @find_lesson(id) else return "already_withdrawn"
+  if lesson.day < @today - 6 { "too_old" } else { none }
+}
+
+pub fn Model.passage_of(self, id: Str) -> Passage? {
+  (_, lesson) = try @find_lesson(id)
+  (try lesson.entry).recitation.passage
+}
+
+// Withdraws a recitation, and lives through everything again from the first day.
+pub fn Model.withdraw(edit self, id: Str, take correction: Entry?) {
+  (at, lesson) = @find_lesson(id) else panic("it still counts")
+  touched = verses_in([@passage_of(id) else panic("it still counts")])
+  if correction is some(entry) { @ids.push(entry.id) }
+  @events[at] = :lesson(Lesson { ..lesson, entry: correction })
+
+  var again = Model { plan: @plan }
+  for PlainPortion { passage, standing, assigned_on, secured_by, .. } in @portions {
+    again.portions.push(PlainPortion { passage, standing, assigned_on, secured_by })
+  }
+
+  for i, event in @events { again.relive(i, event) }
+  for edit portion in again.portions {
+    day = portion.assigned_on else continue
+    if portion.heard_on is none and touched.has_any(verses_in([portion.passage])) {
+      has_later = @portions.any(other => other.assigned_on is some(later) and later > day)
+      portion.standing = if has_later { :recent } else { :new }
+    }
+  }
+
+  (@portions, @joins, @sides) = (again.portions, again.joins, again.sides)
+}
+
+fn Model.relive(edit self, number: Int, event: Event) {
+  match event {
+    :lesson(lesson) => if lesson.entry is some(entry) {
+      (@today, @plan.standard) = (lesson.day, lesson.standard)
+      @grade(entry.recitation)
+      @practice(entry, lesson.learned)
+    }
+    :dismissal(one, other) => @dismiss(one, other)
+    :securing(standard) => {
+      @plan.standard = standard
+      at = @portions.find_where(portion => portion.secured_by == number) else return
+      if @portions[at].standing == :secure and not @passes(@portions[at]) {
+        @portions[at].standing = :recent
+      }
     }
   }
 }

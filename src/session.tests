@@ -2,8 +2,8 @@
 // model.tests.
 import json { Json }
 import random { Rng }
-import server/scenarios { day, wait }
-import ./model { Model, VerseId, verse_meant, verses_in, verses_of, words_in }
+import server/scenarios { Reply, day, wait }
+import ./model { Entry, Model, VerseId, to_recite, verse_meant, verses_in, verses_of, words_in }
 import ./mushaf { QuotedVerse }
 import ./recitation { Recitation, TracedSlip }
 import ./samples { hesitating, slipping, verses }
@@ -85,7 +85,7 @@ fn check_practice(session: ShownSession, model: Model) {
     if other < one { continue }
     var pair = Drilled { recite: [] }
     for key in [(one, other), (other, one)] {
-      match model.to_recite(key.0) {
+      match to_recite(key.0, model.learned()) {
         some(asked) => pair.recite.push((asked, model.sides[key].days_left()))
         none => pair.compare_with = verses(key.0.0, key.0.1, key.0.1)
       }
@@ -174,6 +174,10 @@ fn hear(class: Class, edit model: Model, recited: Recitation) {
     return
   }
 
+  model.hear(entry_of(recited, reply))
+}
+
+fn entry_of(recited: Recitation, reply: Reply) -> Entry {
   expect reply.status() == 201
 
   // slips.tests has whether the competitors are the right ones.
@@ -185,7 +189,25 @@ fn hear(class: Class, edit model: Model, recited: Recitation) {
     confused.push((verse_meant(recited.passage, slip), (spoken.surah, spoken.verse)))
   }
 
-  model.hear(recited, confused)
+  Entry { id: reply.text_at("id"), recitation: recited, confused }
+}
+
+// Withdraws or corrects a recitation, which is often one of the latest.
+fn take_back(class: Class, edit model: Model, edit rng: Rng) {
+  id = copy (rng.choice(model.ids.last_items(any_of(edit rng, [2, 8, 100]))) else return)
+  recited = with_marks(edit rng, model.passage_of(id) else model.portions[0].passage)
+  corrects = rng.below(2) == 0
+  reply = if corrects { class.correct(id, recited) } else { class.withdraw(id) }
+  if model.refusal_to_change(id) is some(code) {
+    expect reply.status() == 409 and reply.text_at("error") == code
+  } else if corrects {
+    model.withdraw(id, entry_of(recited, reply))
+  } else {
+    expect reply.status() == 200
+    model.withdraw(id, none)
+  }
+
+  check_portions(class, model)
 }
 
 fn set_plan(class: Class, edit model: Model, plan: Plan) {
@@ -197,7 +219,7 @@ fn take_step(class: Class, edit model: Model, session: ShownSession, edit rng: R
   at = rng.below(model.portions.size)
   chosen = model.portions[at].passage
   mark = class.path("portions/{chosen.surah}/{chosen.first}/secure")
-  match rng.below(22) {
+  match rng.below(26) {
     0..=3 => {
       wait(day)
       model.today += 1
@@ -226,6 +248,7 @@ fn take_step(class: Class, edit model: Model, session: ShownSession, edit rng: R
         hear(class, edit model, Recitation { passage: shown.passage })
       }
     }
+    12..=15 => take_back(class, edit model, edit rng)
     else => {
       passage = passage_to_hear(edit rng, session, model)
       hear(class, edit model, with_marks(edit rng, passage))
@@ -235,6 +258,18 @@ fn take_step(class: Class, edit model: Model, session: ShownSession, edit rng: R
 
 data ListedPortion { passage: Passage, stage: Text, meets_standard: Bool }
 data Listed is Json { portions: List<ListedPortion> }
+
+fn check_portions(class: Class, model: Model) {
+  listed = json.decode<Listed>(class.student.get(class.path("portions")).body).portions
+  expect listed
+    == model.portions
+      .sorted_by(each => (each.passage.surah, each.passage.first))
+      .map(each => ListedPortion {
+        passage: each.passage,
+        stage: each.standing.name,
+        meets_standard: model.passes(each),
+      })
+}
 
 test "sessions keep the rules, whatever happens at school" (seed: u32) with scenarios {
   set_time_limit(5m)
@@ -250,7 +285,7 @@ test "sessions keep the rules, whatever happens at school" (seed: u32) with scen
 
     var rng = random.new(seed), model = Model { plan }
     set_plan(class, edit model, plan)
-    for _ in 0..60 {
+    for _ in 0..72 {
       session = json.decode<ShownSession>(class.begin_session().body)
       model.begin_session()
       check(session, model)
@@ -258,14 +293,6 @@ test "sessions keep the rules, whatever happens at school" (seed: u32) with scen
       take_step(class, edit model, session, edit rng)
     }
 
-    listed = json.decode<Listed>(class.student.get(class.path("portions")).body).portions
-    expect listed
-      == model.portions
-        .sorted_by(each => (each.passage.surah, each.passage.first))
-        .map(each => ListedPortion {
-          passage: each.passage,
-          stage: each.standing.name,
-          meets_standard: model.passes(each),
-        })
+    check_portions(class, model)
   })
 }

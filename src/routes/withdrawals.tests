@@ -1,4 +1,5 @@
 import json
+import random
 import tasks
 import server/scenarios { day, kill, start, wait }
 import ../recitation { Recitation }
@@ -153,6 +154,34 @@ test "a recitation still counts by its own text, though that has been corrected 
   })
 }
 
+test "a recitation and its correction count by the verses that had been learned then" {
+  with_server(() => {
+    class = strict_class()
+    _ = class.enter(the_slip)
+    _ = class.add_memorized(2, 2, 2)
+    wait(day)
+    alone = class.enter(clean(2, 2, 2))
+
+    // From here on, 2:2 has to be reached from 2:1.
+    _ = class.add_memorized(2, 1, 1)
+    wait(day)
+    _ = class.enter(clean(2, 2, 2))
+    expect class.correct(alone, clean(2, 2, 2)).status() == 201 and class.pair_days() == [3, 2]
+  })
+}
+
+test "each recitation of a busy day still counts once, after its week is over" {
+  with_server(() => {
+    class = strict_class()
+    for _ in 0..60 { _ = class.enter(the_slip) }
+    wait(day * 7)
+    for _ in 0..3 {
+      expect class.withdraw(class.enter(no_marks)).status() == 200
+      expect class.first_join() == [60, 60, 3] and class.standing() == ("recent", false)
+    }
+  })
+}
+
 test "a correction counts on the old one's day, and before all that followed" {
   with_server(() => {
     class = strict_class()
@@ -199,6 +228,58 @@ test "a correction is too old a week after the day that it counts for" {
     }
 
     expect class.withdraw(id).text_at("error") == "already_withdrawn"
+  })
+}
+
+fn random_marks(edit rng: random.Rng, part: Passage) -> Recitation {
+  (recited, verse) =
+    (Recitation { passage: part }, part.first + rng.below(part.last - part.first + 1))
+  match rng.below(4) {
+    0 => hesitating(recited, verse, 1 + rng.below(2))
+    1 => slipping(recited, verse, [1, 4][rng.below(2)], ["j k l", "f g h"][rng.below(2)])
+    else => recited
+  }
+}
+
+test "a student's records end up as those of a twin for whom nothing was entered wrongly" (
+  seed: u32,
+) {
+  set_time_limit(5m)
+  var rng = random.new(seed)
+  with_server(() => {
+    class = strict_class()
+    account = admit(class.head, class.school, "twin", "student")
+    twin = Class { ..class, student: account.client, student_id: account.id }
+    for one in [class, twin] {
+      plan =
+        `{"surahs":[],"new_words":6,"older_words":6,"standard":{"max_slips":0,"max_hesitations":1}}`
+      expect one.teacher.put(one.path("plan"), plan).status() == 200
+      for (surah, last) in [(1, 4), (2, 2)] { _ = one.add_memorized(surah, 1, last) }
+    }
+
+    for _ in 0..4 {
+      var mistakes = List<(Text, Recitation?)>()
+      for _ in 0..6 {
+        wait(day * rng.below(2))
+        part = [no_marks, clean(1, 1, 4), clean(1, 2, 3), clean(2, 1, 2), clean(2, 2, 2)][rng.below(
+          5
+        )].passage
+        right: Recitation? = if rng.below(4) > 0 { random_marks(edit rng, part) } else { none }
+        if right is some(recited) { _ = twin.enter(recited) }
+        entered = random_marks(edit rng, part)
+        id = class.enter(entered)
+        if right != entered { mistakes.push((id, right)) }
+      }
+
+      rng.shuffle(edit mistakes)
+      for (id, right) in mistakes {
+        _ = if right is some(recited) { class.correct(id, recited) } else { class.withdraw(id) }
+      }
+
+      for record in ["portions", "joins", "confusions", "session"] {
+        expect class.list(record).body == twin.list(record).body
+      }
+    }
   })
 }
 
