@@ -267,6 +267,10 @@ const steps_closed_at_once = 50
 // Call this before a new recitation counts. The first time, it opens a ledger with the records as
 // they are. After that, it moves steps that can no longer change into the opening.
 pub fn advance_ledger(edit state: State, student: Student, today: Date) {
+  // Usually there's nothing to do, and the opening, which is large, needn't be read.
+  oldest = state.steps.all().under(student.key()).limit(1).values()
+  if oldest.any(row => not student.open(row).is_final(today)) { return }
+
   if not state.openings.has(student.key()) {
     state.openings.put(student.key(), Private(student.id, progress(state, student)))
     return

@@ -71,11 +71,17 @@ fn add(
     check_can_hear(state, student, recitation)
 
     today = teacher.details(state).day_at(tx.now)
-    record_id = tx.new_id()
-    enter_in_ledger(edit state, student, record_id, marked, traces, today)
+    records.advance_ledger(edit state, student, today)
     grade_portions(edit state, student, marked, today)
     track_joins(edit state, student, marked, today)
-    track_confusions(edit state, student, marked, traces, today)
+    learned =
+      ledger.learned_around(marked.passage, portion.learned(records.portions(state, student)))
+    track_confusions(edit state, student, marked, traces, [learned], today)
+
+    record_id = tx.new_id()
+    (mixups, standard) = (ledger.mixups(traces), records.plan(state, student).standard)
+    counted = Counted { id: record_id, marked, mixups, on: today, standard, learned }
+    records.save_step(edit state, student, record_id, :heard(counted))
 
     record = recitation.record(traces, tx.user_id, tx.now)
     records.add_to_history(edit state, student, record_id, record)
@@ -103,30 +109,6 @@ pub fn search_text(
 pub fn place_marks(mushaf: Mushaf, recitation: Recitation) -> Marked {
   if not recitation.fits(mushaf) { fail not_in_text() }
   recitation.marked(mushaf.surah(recitation.passage.surah) else panic("the recitation fits"))
-}
-
-fn enter_in_ledger(
-  edit state: State,
-  student: Student,
-  id: Str,
-  marked: Marked,
-  traces: [Trace],
-  today: Date,
-) {
-  counted = Counted {
-    id,
-    marked,
-    mixups: ledger.mixups(traces),
-    on: today,
-    standard: records.plan(state, student).standard,
-    learned: ledger.learned_around(
-      marked.passage,
-      portion.learned(records.portions(state, student)),
-    ),
-  }
-
-  records.advance_ledger(edit state, student, today)
-  records.save_step(edit state, student, id, :heard(counted))
 }
 
 // Whether a row keeps its verses, and its stage too, unless it was new and has now been heard.
@@ -196,6 +178,7 @@ fn track_confusions(
   student: Student,
   recitation: Marked,
   traces: [Trace],
+  learned: [Passage],
   today: Date,
 ) {
   claim every traced in traces { is_paired(state, student, traced, today) }
@@ -204,7 +187,6 @@ fn track_confusions(
       or identical(state.confusions.row(key), (old state).confusions.row(key))
   }
 
-  learned = portion.learned(records.portions(state, student))
   for (id, pair) in records.all_confusions(state, student) {
     var heard = pair
     heard.hear(recitation, learned, today)
