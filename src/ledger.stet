@@ -13,6 +13,12 @@ const days_open = 7
 pub data Mixup { meant: Verse, spoken: Verse }
 
 pub fn mixups(traces: [Trace]) -> List<Mixup> {
+  claim every traced in traces {
+    if traced.slip.competitors.first() is some(likeliest) {
+      result.has(Mixup { meant: traced.meant, spoken: likeliest.place.whole_verse() })
+    }
+  }
+
   traces.filter_map(traced => {
     likeliest = try traced.slip.competitors.first()
     Mixup { meant: traced.meant, spoken: likeliest.place.whole_verse() }
@@ -58,13 +64,41 @@ pub data Progress {
 // Each step comes with its position, which is an id that sorts after those of earlier steps.
 pub data Ledger { opening: Progress, steps: List<(Text, Step)> }
 
+spec fn Step.touches(self, part: Passage) -> Bool {
+  self is :heard(counted) and counted.marked.passage.overlaps(part)
+}
+
+spec fn Step.covers(self, part: Passage) -> Bool {
+  self is :heard(counted) and counted.marked.passage.contains(part)
+}
+
+spec fn Step.crosses(self, surah: Int, first: Int) -> Bool {
+  self is :heard(counted)
+    and counted.marked.passage.has(surah, first)
+    and counted.marked.passage.last > first
+}
+
+spec fn Ledger.has_heard(self, part: Passage) -> Bool {
+  @opening.portions.get(part)?.stage is some(:recent | :secure(_))
+    or any (_, step) in @steps { step.touches(part) }
+}
+
+spec fn Ledger.has_heard_whole(self, part: Passage) -> Bool {
+  @opening.portions.get(part)?.latest?.is_whole == true
+    or any (_, step) in @steps { step.covers(part) }
+}
+
 // What the recitations make of a portion, or just those before a position. It's only new if none of
 // them touched it.
 fn Ledger.graded(self, part: Passage, before: Str? = none) -> Portion {
-  var portion = @opening.portions.get(part) else Portion { passage: part, assigned_on: none }
+  claim if before is none { (result.stage != :new) == @has_heard(part) }
+  claim if result.latest?.is_whole == true { @has_heard_whole(part) }
+
+  var portion = Portion { passage: part, assigned_on: none }
+  if @opening.portions.get(part) is some(earlier) { portion = Portion { ..earlier, passage: part } }
   for (position, step) in @steps {
     if before is some(end) and position > end { break }
-    if step is :heard(counted) and counted.marked.passage.overlaps(portion.passage) {
+    if step is :heard(counted) and counted.marked.passage.overlaps(part) {
       portion.hear(counted.marked, counted.standard, counted.on)
     }
   }
@@ -80,9 +114,34 @@ fn Ledger.loses_mark(self, portion: Portion, changed: Str) -> Bool {
     and not @graded(portion.passage, before: basis.position).meets(basis.standard)
 }
 
+pub spec fn is_only_lowered(was: Stage, now: Stage) -> Bool {
+  now == was or now == :new or (was is :secure(_) and now == :recent)
+}
+
 // What becomes of a portion, now that the step at `changed` has been taken out or replaced.
 // `last_assigned` is the latest day on which any of the student's portions was assigned.
 pub fn Ledger.regraded(self, portion: Portion, changed: Str, last_assigned: Date?) -> Portion {
+  claim result.passage == portion.passage and result.assigned_on == portion.assigned_on
+  claim is_only_lowered(portion.stage, result.stage)
+  claim if portion.stage != :new {
+    (result.stage == :new)
+      == (not @has_heard(portion.passage)
+        and portion.assigned_on is some(day)
+        and last_assigned == day)
+  }
+
+  // A vouching stands.
+  claim if portion.assigned_on is none
+      and portion.stage is :secure(approval)
+      and approval.basis is none {
+    result.stage == portion.stage
+  }
+
+  // Nobody passes a portion that no remaining recitation has all of.
+  claim every standard: Standard {
+    if result.meets(standard) { @has_heard_whole(portion.passage) }
+  }
+
   graded = @graded(portion.passage)
   is_last = portion.assigned_on is not none and portion.assigned_on == last_assigned
   stage: Stage = if graded.stage == :new and is_last {
@@ -97,6 +156,12 @@ pub fn Ledger.regraded(self, portion: Portion, changed: Str, last_assigned: Date
 }
 
 pub fn Ledger.joins_in(self, surah: Int) -> SurahJoins {
+  claim every first: Int {
+    result.by_verse.has(first)
+      == ((@opening.joins.get(surah) is some(earlier) and earlier.by_verse.has(first))
+        or any (_, step) in @steps { step.crosses(surah, first) })
+  }
+
   var heard = @opening.joins.get(surah) else SurahJoins()
   for (_, step) in @steps {
     if step is :heard(counted) and counted.marked.passage.surah == surah {

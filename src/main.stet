@@ -6,13 +6,18 @@
 // 3. New material waits: `State.rules`, and the claims in session.stet and portion.stet.
 // 4. Only a teacher secures or grades: `State.rules`, for every route.
 // 5. The competing passage: the claims in slips.stet and confusions.stet, and slips.tests.
-// 6. Weak joins: the claims in joins.stet, and `State.rules`.
+// 6. Weak joins: the claims in joins.stet, `State.rules`, and the last two claims below.
 // 7. Private records: the first claim below, those in access.stet, access.tests and main.tests.
 // 8. Founding takes the key: the second claim below, and the one on `access.permit_founding`.
 // 9. The wrong next verse: the claims in recitation.stet, and routes/practice.tests.
+// 10. Only the remaining recitations count: the claims in ledger.stet, and
+//     routes/withdrawals.tests.
+// 11. The history keeps everything: `State.rules`, for every route.
+// 12. Only a teacher withdraws or corrects: `State.rules`, for every route.
 //
 // The claims in routes/recitations.stet and routes/sessions.stet carry rules 5, 6 and 9 through to
-// the saved rows and the session. session.tests tries rules 1 to 3, 5, 6 and 9 together, over HTTP.
+// the saved rows and the session. session.tests tries rules 1 to 3, 5, 6, 9 and 10 together, over
+// HTTP.
 
 import cores
 import settings
@@ -26,6 +31,7 @@ import server/saved_state
 import server/saved_state_disk
 import ./access
 import ./recitation { Withdrawal }
+import ./records
 import ./routes/accounts
 import ./routes/plans
 import ./routes/portions
@@ -52,6 +58,7 @@ claim before Private<School>.new(_, _) inside schools.found { access.permit_foun
 // A withdrawal lets its change make a heard portion new and undo a join's practice, so no other
 // route may make one.
 claim never uses Withdrawal.new except [withdrawals.withdraw, withdrawals.correct]
+claim never uses records.add_withdrawal except [withdrawals.withdraw, withdrawals.correct]
 
 fn add_routes(edit router: http.Router<Text>) {
   accounts.add_routes(edit router)

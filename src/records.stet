@@ -196,6 +196,11 @@ pub fn remove_confusion(edit state: State, student: Student, id: Str) {
 }
 
 pub fn replace_confusions(edit state: State, student: Student, pairs: Map<Text, Confusion>) {
+  claim every key: (Text, Text, Text) {
+    (key.0, key.1) == student.key()
+      or identical(state.confusions.row(key), (old state).confusions.row(key))
+  }
+
   for (id, _) in all_confusions(state, student) {
     if not pairs.has(id) { remove_confusion(edit state, student, id) }
   }

@@ -7,9 +7,10 @@ import server/verbs { Verbs }
 import ../access { Student }
 import ../ledger { Counted, Ledger }
 import ../passage { Passage }
+import ../portion { Portion }
 import ../recitation { Hesitations, Reason, Recitation, Record, Slips, Withdrawal }
 import ../records
-import ../state { State, database }
+import ../state { PortionKey, State, are_apart, database, portion_at }
 import ./recitations
 
 pub fn add_routes(edit router: http.Router<Text>) {
@@ -104,6 +105,15 @@ fn recount(edit state: State, student: Student, position: Str, recited: Passage)
   records.replace_confusions(edit state, student, remaining.confusions())
 }
 
+// Whether a row keeps its verses and its day, and goes no higher than the stage that it had.
+spec fn is_only_regraded(was: Portion?, now: Portion?) -> Bool {
+  earlier = was else return now is none
+  now is some(later)
+    and later.passage == earlier.passage
+    and later.assigned_on == earlier.assigned_on
+    and ledger.is_only_lowered(earlier.stage, later.stage)
+}
+
 fn regrade_portions(
   edit state: State,
   student: Student,
@@ -111,6 +121,17 @@ fn regrade_portions(
   position: Str,
   recited: Passage,
 ) {
+  claim if are_apart(old state.portions) {
+    are_apart(state.portions) and every key: PortionKey {
+      is_only_regraded(portion_at(old state.portions, key), portion_at(state.portions, key))
+    }
+  }
+
+  claim every key: PortionKey {
+    (key.0, key.1) == student.key()
+      or identical(state.portions.row(key), (old state).portions.row(key))
+  }
+
   portions = records.portions(state, student)
   last_assigned = portions.filter_map(each => each.assigned_on).max()
   for saved in portions {
