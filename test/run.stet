@@ -1,5 +1,5 @@
-// Runs the largest text, course and recitation that the limits allow through the built server, and
-// then kills it to see that they were saved. PROGRAM is its path, and URL its address.
+// Runs the largest text, course, recitation and correction that the limits allow through the built
+// server, and then kills it to see that they were saved. PROGRAM is its path, and URL its address.
 import exec
 import json { Json }
 import settings
@@ -9,6 +9,7 @@ import web
 const surah_count = 114
 const verses_per_surah = 300
 const founding_key: Literal = "a key of some length"
+const longest_reason = "خ".repeat(500)
 
 data Joined is Json { id: Text, token: Text }
 data Created is Json { id: Text }
@@ -55,18 +56,20 @@ fn largest_plan() -> Text {
 }
 
 // The student hesitates at every verse of surah 1, and slips into surah 2 a hundred times.
-fn worst_recitation() -> Text {
+fn worst_recitation(as_correction: Bool = false) -> Text {
   hesitations = List.filled_by(verses_per_surah, i => Mark { verse: i + 1, word: 1 })
   slips = List.filled_by(100, i => {
     spoken = List.filled_by(8, ahead => verse(2, i + 1 + ahead)).join(" ")
     Mark { verse: i + 1, word: 1, spoken }
   })
 
-  json.object()
-    .put("passage", whole(1))
-    .put("hesitations", hesitations)
-    .put("slips", slips)
-    .finish()
+  body = if as_correction {
+    json.object().put("reason", longest_reason)
+  } else {
+    json.object().put("passage", whole(1))
+  }
+
+  body.put("hesitations", hesitations).put("slips", slips).finish()
 }
 
 // Starts the server, and waits until it says that it's ready.
@@ -105,6 +108,24 @@ fn found_school(founder: web.Client, key: Str) -> Text? {
   if reply.status == 403 { none } else { json.decode<Created>(reply.body).id }
 }
 
+// Enters two recitations, corrects the first and withdraws the second.
+fn recite_and_correct(teacher: web.Client, school: Str, id: Str) {
+  entered = List.filled_by(2, _ => {
+    request = sending("POST", worst_recitation())
+    reply = teacher.request("/schools/{school}/students/{id}/recitations", request)
+    json.decode<Created>(reply.body).id
+  })
+
+  _ = teacher.request(
+    "/schools/{school}/students/{id}/recitations/{entered[0]}/correction",
+    sending("POST", worst_recitation(as_correction: true)),
+  )
+  _ = teacher.request(
+    "/schools/{school}/students/{id}/recitations/{entered[1]}/withdrawal",
+    sending("POST", json.object().put("reason", longest_reason).finish()),
+  )
+}
+
 fn main() {
   var server = start(exec.EnvVar { name: "FOUNDING_KEY", value: "{founding_key}" })
   (_, head) = sign_up("head")
@@ -119,10 +140,7 @@ fn main() {
     _ = head.request("/schools/{school}/students/{id}/portions", sending("POST", known))
   }
 
-  _ = head.request(
-    "/schools/{school}/students/{id}/recitations",
-    sending("POST", worst_recitation()),
-  )
+  recite_and_correct(head, school, id)
   _ = student.post("/schools/{school}/students/{id}/session", :empty)
 
   _ = exec.stop(server, :kill, 0s)
@@ -151,6 +169,7 @@ fn main() {
   for i in 0..100 {
     competing = session.at("pairs").item(i).at("recite").item(1).at("passage")
     if competing.at("surah").int() != 2 { panic("a slip was traced to the wrong surah") }
+    if session.at("pairs").item(i).at("slips").int() != 1 { panic("a withdrawn slip still counts") }
   }
 
   // On Windows, :term is a kill.

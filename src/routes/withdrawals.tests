@@ -1,9 +1,15 @@
 import json
 import random
 import tasks
+import server/saved_state
 import server/scenarios { day, kill, start, wait }
+import ../confusions
+import ../joins { SurahJoins }
+import ../passage { Verse }
+import ../plan { Standard }
+import ../portion { Approval }
 import ../recitation { Recitation }
-import ../samples { clean, hesitating, slipping, text_of }
+import ../samples { clean, date, hesitating, in_sample, slipping, text_of }
 import ../scenes { Class, admit, new_class, with_server }
 
 with scenarios
@@ -229,6 +235,41 @@ test "a correction is too old a week after the day that it counts for" {
 
     expect class.withdraw(id).text_at("error") == "already_withdrawn"
   })
+}
+
+test "a recitation from before there were ledgers is too old, and still counts" {
+  var saved = State {}
+  saved.roles.put(("nur", "teacher"), :teacher)
+  saved.roles.put(("nur", "student"), :student)
+  tx = saved_state.fake_tx("teacher", Moment.epoch())
+  student = access.to_change(saved, tx, "nur", :teach).student(saved, "student")
+
+  // These are the rows that an older build saved for it.
+  recited = hesitating(clean(114, 1, 2), 2, 1)
+  approval = Approval { teacher: "teacher", on: date(0) }
+  var graded = Portion { passage: recited.passage, assigned_on: date(0), stage: :secure(approval) }
+  graded.hear(in_sample(recited), Standard { max_slips: 0, max_hesitations: 1 }, date(0))
+  var heard = SurahJoins()
+  heard.hear(in_sample(recited), date(0))
+  pair = confusions.after_slip(
+    Verse { surah: 113, number: 1 },
+    Verse { surah: 114, number: 1 },
+    0,
+    date(0),
+  )
+  records.save_portion(edit saved, student, graded)
+  records.save_joins(edit saved, student, 114, heard)
+  records.save_confusion(edit saved, student, "113.1-114.1", pair)
+  records.add_to_history(edit saved, student, "1", recited.record([], "teacher", tx.now))
+
+  expect open_step(saved, student, "1", date(0)) fails error.Error { status: 409, .. }
+
+  // Another is entered, and withdrawn.
+  records.advance_ledger(edit saved, student, date(0))
+  recount(edit saved, student, "2", recited.passage)
+  expect records.portions(saved, student) == [graded]
+    and records.joins_in(saved, student, 114) == heard
+  expect records.find_confusion(saved, student, "113.1-114.1") == pair
 }
 
 fn random_marks(edit rng: random.Rng, part: Passage) -> Recitation {
