@@ -25,9 +25,9 @@
 - A day runs from midnight to midnight in the school's time zone.
 - A text may have only some surahs. Once any student has a plan, a replacement may change wording and add surahs, but can't drop one or change its number of verses. Records go by those numbers, even if the wording moves between verses.
 - A passage stays within one surah, and there's no join between two surahs. A basmala is only part of the text if the school puts it in a verse.
-- A new portion is the first unassigned verses of the course: as many as fit in `new_words`, and at least one. Changing `surahs` or `new_words` withdraws one that hasn't been heard.
+- A new portion is the first unassigned verses of the course: as many as fit in `new_words`, and at least one. Changing `surahs` or `new_words` removes one that's still new.
 - A portion is new until a teacher hears some of it, and then recent, and in every session, until a teacher secures it. It can only be secured while it meets the standard, though verses that a teacher vouches for are secure from the start. Vouching leaves alone any that are already in a portion, and isn't taken back.
-- A secure portion stays secure until a teacher takes the mark away, which makes it recent. If it's recited badly, it comes back every day until it's recited well, but holds back no new material.
+- A secure portion stays secure until a teacher takes the mark away, directly or by a withdrawal or a correction, which makes it recent. If it's recited badly, it comes back every day until it's recited well, but holds back no new material.
 - A recitation may be of any assigned verses. Each mark counts against the portion that has its verse. Hearing part of a portion can fail it, but can't pass it. What counts is the latest hearing of the whole, if any, and each part since, against the standard as it is now. Once a part has failed it, the whole has to be heard again, even if the standard is lowered.
 - The older review starts at the secure portion that has gone longest unheard, and goes on through the text for `older_words`, or at least one portion. It moves on the day after a teacher has heard it.
 - A competitor has more than half of the spoken words, in order, and fits them better than the right words do. They're matched one for one, so those after a word that's left out or added don't count. They may run across its verses, and the one that's named has the first of them that differs from the right word. One word is enough only if the word before it is shared too. Vowel marks aren't compared, so a slip in a vowel alone has no competitor, though it counts as a slip. Words that differ only by an alef, a hamza or a doubled lam, waw or yeh count as the same, and the closer spelling fits better.

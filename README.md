@@ -71,7 +71,9 @@ Under `/schools/:school/students/:id`, where the student and the teachers may re
 | `PUT`, `GET /plan` | `surahs` to learn, in order, and the `standard` for one portion. It may also set `new_words` in a portion (60), and each day's `older_words` (650), `max_pairs` (5) and `max_joins` (10) |
 | `POST`, `GET /session` | Today's `new`, `recent`, `older`, `pairs` and `joins`, with their text. `waiting_for` lists the portions that hold back new material. POST first assigns a new portion, if one is due |
 | `POST /recitations` | A `passage`, with its `hesitations` (`{verse, word}`) and `slips` (`{verse, word, spoken}`). Each slip in the reply has up to three `competitors`, likeliest first |
-| `GET /recitations?from=&limit=` | The history, latest first. Pass a page's `next` as `from` |
+| `GET /recitations?from=&limit=` | The history, latest first. Pass a page's `next` as `from`. An entry's `withdrawn` and `corrects` are null where they don't apply |
+| `POST /recitations/:recitation/withdrawal` | `{reason}`. The entry stays in the history, with `withdrawn: {teacher, at, reason}`, and no longer counts |
+| `POST /recitations/:recitation/correction` | `{reason, hesitations, slips}`. Withdraws it, and enters another of the same passage with just these marks, which has the old id as `corrects` and counts in its place |
 | `GET /portions` | Each portion's stage, and how it last went. Its `later_parts` has the most marks in any part that's been heard since |
 | `POST /portions` | Vouch for a `{passage}` that the student knew already, as secure portions |
 | `PUT`, `DELETE /portions/:surah/:first/secure` | Mark the portion that begins at this verse as secure, or take the mark away |
@@ -80,7 +82,9 @@ Under `/schools/:school/students/:id`, where the student and the teachers may re
 
 **Marking a slip.** A verse's words are what spaces of any width separate, numbered from 1, not counting pause signs, numbers or ornaments that stand alone. `word` is the first one that went wrong, or one past the last if the student ran on. If the next verse was recited too, that's paired just as a slip on its first word is. `spoken` is what they said from there, in Uthmani or modern spelling, with or without marks.
 
-**Words with two spellings.** These nine are the same word either way, in slips and in repeats, alone or after any of the attached letters و, ف, ب and ل. The closer spelling fits better. Other such words may be missed.
+**Withdrawing or correcting.** Either takes a reason of 1 to 500 characters. Grades, joins, confusions and the session become what the remaining recitations make them, so a portion may lose its secure mark or be new again. One that's withdrawn gets 409 `already_withdrawn`. One that doesn't count for today or one of the six days before gets 409 `too_old`, and so does any that was saved by a build without these routes.
+
+**Words with two spellings.** These nine are the same word either way, in slips and in repeats, alone or after any of the attached letters و, ف, ب and ل. The closer spelling fits better, but the right words in the other spelling have no competitor. Other such words may be missed.
 
 | Uthmani | Modern |
 |-|-|
@@ -98,9 +102,9 @@ Under `/schools/:school/students/:id`, where the student and the teachers may re
 The proofs are about calls that return, and take the store's word for what its tables do.
 
 **Proved for every route,** and also checked on every write:
-- Only a teacher of the student's school can secure or grade a portion, set a plan, change joins or confusions, or add to a history. Nobody can rewrite a history. Only a head can change the text, or someone else's role.
+- Only a teacher of the student's school can secure or grade a portion, set a plan, change joins or confusions, add to a history, or withdraw or correct a recitation. A withdrawal names the teacher who made it. Nobody can rewrite or remove a history's entry or a withdrawal. Only a head can change the text, or someone else's role.
 - No verse is in two of a student's portions, and a student's new portion replaces no other. This starts from an empty store, and the next three rest on it.
-- A portion keeps its verses. Once it's been heard or vouched for, it's never removed or made new again.
+- A portion keeps its verses. Once it's been heard or vouched for, it isn't removed, and is only made new again by a write that withdraws one of that student's recitations. The compiler checks that only the two routes for that can make a withdrawal.
 - A portion is secured only while it meets the standard, unless it's added as one that a teacher vouches for.
 - No new portion is assigned or first heard while a recent one is below the standard.
 - Once a school has a plan, each surah of its text keeps its number of verses. A plan is never removed, and its surahs are in the text.
@@ -118,18 +122,21 @@ The proofs are about calls that return, and take the store's word for what its t
 - Each traced slip is saved as a pair of the verse that was meant and its likeliest competitor, with three days of practice for both. A verse gains a day just when it's reached and recited cleanly, as it was set, on a later day. A pair asks only for verses of recent or secure portions.
 - Each join that a recitation crosses is saved, and the surah's others are left alone. A stumble, which includes running on past the first verse's end, sets three days of practice, and each later day on which the join is clean takes off exactly one.
 - Each saved join with practice left is in the session, and so is each pair with practice left on a learned verse, unless the day is full. Those that are picked for a full day have gone wrong at least as often as any that's left out.
+- A withdrawal or a correction adds, removes and secures no portion, and leaves each one's verses, its day and any vouching alone.
+- Given the remaining recitations, a portion that's graded again becomes new just when none of them touches it and it was assigned on the latest day, and only meets the standard if one of them has all of it. A join is kept just when one of them crosses it. Which recitations remain is only tested.
 - The check that opens a student's records admits that student and their school's teachers, and nobody else. That no reply gives them away by some other means is only tested.
 
-**Only checked on every write:** a record needs a plan and names only verses of the text, a join is never forgotten or loses more than a day of practice at once, and the quotas hold. Each of those is tested by breaking it, and each quota at its limit.
+**Only checked on every write:** a record needs a plan and names only verses of the text, a join is never forgotten or loses more than a day of practice at once unless that write withdraws one of the student's recitations, and the quotas hold. Each of those is tested by breaking it, and each quota at its limit.
 
 **Only tested:**
 - That the text survives JSON and the disk unchanged, how a verse is split into words, which older portions have their turn, and surviving crashes and retries.
 - Finding repeats, and finding and ranking competitors, each against a plain search. Which spellings are the same word.
 - Sessions, joins and pairs over HTTP, against a plain model of random days at school.
+- The grades, secure marks, practice and confusions after a withdrawal or a correction, and when either is refused, against that model. All but the secure marks and refusals are also compared with a twin student for whom nothing was entered wrongly.
 - Reading the founding key from the setting and the request, and that it's in no reply, log or saved data.
 - That schools are kept apart. Also that a classmate, a former teacher and the head of the student's other school get the same replies whether or not the student has records. That leaves out the four routes for accounts, and how long a reply takes.
 
 The tests use five short surahs, and made-up text up to the largest size. It hasn't been tried on a complete Quran.
 
 ## The code
-src/routes/ has the handlers, src/access.stet says who may do what, and src/state.stet has the tables and their rules. The deciding is done by pure functions: start at src/session.stet for the planning, and src/slips.stet for the tracing.
+src/routes/ has the handlers, src/access.stet says who may do what, and src/state.stet has the tables and their rules. The deciding is done by pure functions: start at src/session.stet for the planning, src/slips.stet for the tracing, and src/ledger.stet for withdrawals.
