@@ -1,8 +1,7 @@
 # Notes
 
 ## Open questions
-- **May a listed word's spelling make a competitor when another spoken word is wrong too?** Taken as yes, since those words differ by more than the spelling. So لعنة الله at 24:7, followed by a word that neither verse has, is paired with 7:44. The alternative is that this spelling only ever ranks competitors.
-- **Does a portion that's recent and unheard become new once the later one is gone?** A change of plan can remove the later one. Taken as no: it stays recent, and a withdrawal or a correction only changes the portions that its own passage touches.
+- **May a teacher name a verse that doesn't have most of the spoken words?** Taken as no. The ticket for `into` says that it needn't be a competitor, but doesn't lift rule 5, so such a verse gets 400 `words_not_there`. The alternative is to trust the teacher, and have rule 5 cover only the service's own guesses.
 
 ## Rules that must always hold
 1. Our text comes back exactly as we entered it, with every mark.
@@ -17,6 +16,8 @@
 10. A withdrawn recitation counts neither for me nor against me, and all my others still count.
 11. My history keeps all that was entered, and shows who withdrew what, and why.
 12. Only a teacher of my school can withdraw or correct my recitation.
+13. When my teacher names the verse that I slipped into, that slip gives me no pair with any other.
+14. A named pair lasts just as a traced one does, whichever of my other recitations is withdrawn or corrected.
 
 ## Other rules
 - The founding key is checked before the school's name and time zone, and again on a retry. It's never in a reply, a log or the saved data.
@@ -31,15 +32,17 @@
 - A recitation may be of any assigned verses. Each mark counts against the portion that has its verse. Hearing part of a portion can fail it, but can't pass it. What counts is the latest hearing of the whole, if any, and each part since, against the standard as it is now. Once a part has failed it, the whole has to be heard again, even if the standard is lowered.
 - The older review starts at the secure portion that has gone longest unheard, and goes on through the text for `older_words`, or at least one portion. It moves on the day after a teacher has heard it.
 - A competitor has more than half of the spoken words, in order, and fits them better than the right words do. They're matched one for one, so those after a word that's left out or added don't count. They may run across its verses, and the one that's named has the first of them that differs from the right word. One word is enough only if the word before it is shared too. Vowel marks aren't compared, so a slip in a vowel alone has no competitor, though it counts as a slip. Words that differ only by an alef, a hamza or a doubled lam, waw or yeh count as the same, and the closer spelling fits better.
-- A word in README.md's list is the same in both spellings, for the spoken words, the words before a slip and repeats. If each spoken word counts as the same as the right one, a verse that only spells a listed word more closely is no competitor, though it still counts as a slip. Otherwise a student hasn't strayed at one that's only spelled differently, unless the competitor fits better in nothing else. Here as everywhere, ة is read as ه, ى as ي and ؤ as و, so لعنه is the same as لعنت too.
+- A word in README.md's list is the same in both spellings, for the spoken words, the words before a slip and repeats. If each spoken word counts as the same as the right one, a verse that only spells a listed word more closely is no competitor, though it still counts as a slip. If another word is wrong too, that spelling may make a competitor. A student hasn't strayed at one that's only spelled differently, unless the competitor fits better in nothing else. Here as everywhere, ة is read as ه, ى as ي and ؤ as و, so لعنه is the same as لعنت too.
 - Of the verses that have the most spoken words, the likeliest shares up to three words before the slip. Ties go to one that the student has learned, then to a longer shared phrase, closer spelling and nearness. If the student's own verse does as well, there's no competitor. Only the likeliest is paired. If the student hasn't learned it, it's shown beside their own verse, but they aren't asked to recite it.
+- A verse that a teacher names as a slip's `into` is paired in place of the likeliest competitor, and needn't be a competitor or learned. The pair is like any other, and competitors, grades and joins don't depend on it.
+- A named verse has to be in the text (else `not_in_text`, whatever its numbers), not be the one that was meant (`same_verse`), and have most of the spoken words (`words_not_there`). Those refusals come in that order, whichever slips they're for, and before `not_assigned` and `new_material_waits`. It has the words if more than half of them are anywhere in it, or if they run into or out of it, one for one, as a competitor's may. Words are compared as for competitors, and one is enough.
 - A mark on a verse's first word, or a slip that runs on past the end of the verse before, is also a stumble at their join, if both were recited. The later verse then gains no clean day in a pair.
 - A slip that runs on into a recited verse gets the competitors and the pair that it would on that verse's first word. It's still shown where it was marked, and counts against the marked verse's portion. Past the end of the passage's last verse, it's that verse that's paired.
 - A join, or each verse of a pair, is practiced until it's been clean on three later days. Another stumble there, or slip between the two, starts it over. A paired verse is recited from the verse before, if that's learned. If too many are due, those that went wrong most often come first.
-- A recitation can be withdrawn or corrected while it counts for today or one of the six days before, unless it was saved before there were withdrawals. The reason has 1 to 500 Unicode characters, and is kept as it's typed. After access, refusals come in the order 404, `already_withdrawn`, `too_old`, `not_in_text`.
-- After either, grades, joins and confusions are what the remaining recitations make them. Each counts in its order, by the day, standard, text, learned verses and competitors that it was entered with, and none is refused. A dismissal still wipes out the slips that count as before it.
+- A recitation can be withdrawn or corrected while it counts for today or one of the six days before, unless it was saved before there were withdrawals. The reason has 1 to 500 Unicode characters, and is kept as it's typed. After access, refusals come in the order 404, `already_withdrawn`, `too_old`, `not_in_text`, and then the others for a named verse.
+- After either, grades, joins and confusions are what the remaining recitations make them. Each counts in its order, by the day, standard, text, learned verses, competitors and named verses that it was entered with, and none is refused. A dismissal still wipes out the slips that count as before it.
 - A correction is of the same passage, and counts in the old one's place, with its day, standard and learned verses. Its marks are checked and traced by the text and the learned verses of now, and it never waits as new material. It's the history's latest entry, and counts toward the quota. Withdrawing it doesn't bring the old one back.
 - Either takes a secure mark away if the portion couldn't then have been secured, under the standard of that time. Marking a portion that's already secure doesn't renew its mark. A vouching stands, and neither ever makes a portion secure, removes one, or changes its verses or the day that it was assigned.
-- An assigned portion with no recitation left is new again, and a change of plan can then remove it. If the student has one that was assigned after it, it's recent and unheard instead, and holds back new material.
+- An assigned portion with no recitation left is new again, and a change of plan can then remove it. If the student has one that was assigned after it, it's recent and unheard instead, and holds back new material. It stays recent if a change of plan removes the later one.
 - Sizes: a text has at most 8 MB of JSON and 120,000 words, a surah 300 verses, and a verse 300 words. A recitation has at most 300 hesitations and 100 slips, each of 30 words. A day has at most 100 pairs and 100 joins.
 - Quotas: 20 schools for a person, 10,000 people in a school, and 200,000 recitations and 10,000 confusions for a student.
