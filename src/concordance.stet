@@ -122,6 +122,11 @@ pub fn Concordance.position_of(self, place: Place) -> Int {
   @start_of(place.surah, place.verse) + place.word - 1
 }
 
+pub fn Concordance.words_in(self, verse: Verse) -> List<Word> {
+  Verse { surah, number } = verse
+  copy @words[@start_of(surah, number)..@start_of(surah, number + 1)]
+}
+
 pub fn Concordance.recognize(self, spoken: Str) -> List<HeardWord> {
   typed = words.split(spoken).map(word => words.spelling(word))
   var heard = List<HeardWord>(), at = 0

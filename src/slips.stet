@@ -1,6 +1,6 @@
 // Works out which passage a student slipped into, from the words that they spoke.
 import ./concordance { Concordance, HeardWord, Word }
-import ./passage { Passage, Place }
+import ./passage { Passage, Place, Verse }
 
 const max_competitors = 3
 const longest_lead_in = 10
@@ -152,6 +152,32 @@ fn candidate_at(
   }
 
   panic("a better fit has a spoken word that the right words lack")
+}
+
+// Rule 5, for a verse of the text that a teacher names. They know where the student went, so the
+// words may be in any order, or run into or out of the verse as a competitor's may.
+pub fn has_spoken_words(index: Concordance, verse: Verse, spoken: Str) -> Bool {
+  (heard, own) = (index.recognize(spoken), index.words_in(verse))
+  if 2 * heard.count(each => own.any(word => each.matches(word))) > heard.size { return true }
+
+  first = index.position_of(Place { surah: verse.surah, verse: verse.number, word: 1 })
+  for offset in 1 - heard.size..own.size {
+    if index.word_near(first, offset) is none { continue }
+    if runs_through(index, heard, first + offset, verse) { return true }
+  }
+
+  false
+}
+
+// Whether the text has most of the spoken words from this position on, with one in this verse.
+fn runs_through(index: Concordance, heard: [HeardWord], start: Int, verse: Verse) -> Bool {
+  if fit_at(index, heard, start).matched * 2 <= heard.size { return false }
+  for offset, spoken in heard {
+    word = index.word_near(start, offset) else break
+    if spoken.matches(word) and word.place.whole_verse() == verse { return true }
+  }
+
+  false
 }
 
 fn fit_at(index: Concordance, heard: [HeardWord], start: Int) -> Fit {

@@ -150,6 +150,31 @@ test "a slip is traced just when another verse has its words, and only to verses
   expect found.all(each => others[each.place.surah - 1].contains(spoken))
 }
 
+test "a named verse has most of the words in any order, or they run into or out of it" {
+  index = Concordance(text_of([["b c", "d f g h j", "k l"], ["m n"]]))
+  (spoken, surah, number, has_them) = each(
+    ("g", 1, 2, true),
+    ("d f h j", 1, 2, true),
+    ("g f x", 1, 2, true),
+    ("b c d", 1, 2, true),
+    ("j k l", 1, 2, true),
+    ("x b c", 1, 1, true),
+    ("d x", 1, 2, false),
+    ("k l", 1, 2, false),
+    ("x k l", 1, 2, false),
+    ("l m n", 1, 3, false),
+    ("k l m", 2, 1, false),
+  )
+
+  expect has_spoken_words(index, Verse { surah, number }, spoken) == has_them
+}
+
+test "a named verse's words are compared without marks, and in either spelling" {
+  (index, verse) = (Concordance(text_with_two_spellings()), Verse { surah: 1, number: 1 })
+  expect has_spoken_words(index, verse, each("والخامسة", "لعنة", "لَعْنَتُ"))
+  expect not has_spoken_words(index, verse, "غضب")
+}
+
 // The rest is a plain model of the tracing, which tries every word of the text and has no index.
 // Its words are one letter, with or without an alef, or a listed word in either spelling. So two of
 // them match if their first bytes do.
@@ -266,5 +291,40 @@ test "slips of any length are traced and ranked as a plain search would" (seed: 
       == expected.first_items(3).map(one => copy one.rank)
     expect found.all(one => one.matched_words == expected[0].matched)
     expect Set.of(found.map(one => one.place.whole_verse())).size == found.size
+  }
+}
+
+fn plainly_has_words(text: Mushaf, verse: Verse, spoken: [Text]) -> Bool {
+  all = plain_words(text)
+  own = all.filter_map(word => word).filter(word => word.place.whole_verse() == verse)
+  for there in 0..all.size {
+    written = read_on(all, there, 1)
+    matched = List
+      .filled_by(min(spoken.size, written.size), i => i)
+      .filter(i => spoken[i][0] == written[i].text[0])
+    if 2 * matched.size > spoken.size and matched.any(i => own.has(written[i])) { return true }
+  }
+
+  2 * spoken.count(said => own.any(word => said[0] == word.text[0])) > spoken.size
+}
+
+test "a named verse has the words just when a plain search says so, as each competitor does" (
+  seed: u32,
+) {
+  var rng = random.new(seed)
+  text =
+    text_of(List.filled_by(2, _ => List.filled_by(4, _ => random_words(edit rng, 3).join(" "))))
+  (index, spoken) = (Concordance(text), random_words(edit rng, 7))
+  for surah in text.surahs {
+    for number in 1..=4 {
+      verse = Verse { surah: surah.number, number }
+      expect has_spoken_words(index, verse, spoken.join(" "))
+        == plainly_has_words(text, verse, spoken)
+
+      at = Place { surah: surah.number, verse: number, word: 1 }
+      for found in competitors(index, at, spoken.join(" "), []) {
+        expect has_spoken_words(index, found.place.whole_verse(), spoken.join(" "))
+      }
+    }
   }
 }
