@@ -14,15 +14,10 @@ pub data Mixup { meant: Verse, spoken: Verse }
 
 pub fn mixups(traces: [Trace]) -> List<Mixup> {
   claim every traced in traces {
-    if traced.slip.competitors.first() is some(likeliest) {
-      result.has(Mixup { meant: traced.meant, spoken: likeliest.place.whole_verse() })
-    }
+    if traced.slip.source() is some(spoken) { result.has(Mixup { meant: traced.meant, spoken }) }
   }
 
-  traces.filter_map(traced => {
-    likeliest = try traced.slip.competitors.first()
-    Mixup { meant: traced.meant, spoken: likeliest.place.whole_verse() }
-  })
+  traces.filter_map(traced => Mixup { meant: traced.meant, spoken: try traced.slip.source() })
 }
 
 // A recitation, with all that it counts by. `id` is its entry in the history.

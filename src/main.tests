@@ -4,7 +4,7 @@ import server/access_test { Customer }
 import server/request_search
 import server/scenarios { TestClient }
 import ./mushaf { Mushaf, Surah, VerseText }
-import ./samples { clean, hesitating, sample_text, slipping, text_of }
+import ./samples { clean, hesitating, naming, sample_text, slipping, text_of }
 import ./scenes { admit, class_learning, new_class, new_school, sign_up, with_server }
 
 with scenarios
@@ -34,7 +34,8 @@ fn set_up_customer(name: Str) -> Customer {
   expect class.hear(confused).status() == 201
   expect class.teacher.delete(class.path("confusions/109.4-109.6")).status() == 204
   expect class.hear(confused).status() == 201  // so that it can be dismissed again
-  corrected = class.correct(class.hear(confused).text_at("id"), confused, name)
+  named = naming(confused, 109, 6)
+  corrected = class.correct(class.hear(named).text_at("id"), named, name)
   expect class.withdraw(corrected.text_at("id"), name).status() == 200
 
   passwords =

@@ -3,7 +3,7 @@ import json { Json }
 import server/store
 import ./concordance { Concordance }
 import ./mushaf { Mushaf, Surah }
-import ./passage { Passage, Place, Verse, VerseNumber }
+import ./passage { Passage, Place, SurahNumber, Verse, VerseNumber }
 import ./slips { Competitor }
 import ./words
 
@@ -14,9 +14,16 @@ pub type Spoken = Text
 // The student was slow to reach this word.
 pub data Hesitation { verse: VerseNumber, word: Int }
 
+// A verse as a teacher sends it. Numbers that no text has are refused like any that this one lacks.
+pub data NamedVerse { surah: Int, verse: Int }
+
+fn NamedVerse.as_verse(self) -> Verse? {
+  Verse { surah: try SurahNumber.of(@surah), number: try VerseNumber.of(@verse) }
+}
+
 // From this word on, the student said `spoken` instead. If they added words to the end of a verse,
-// it's one more than the last.
-pub data Slip { verse: VerseNumber, word: Int, spoken: Spoken }
+// it's one more than the last. `into` is the verse that they slipped into, if the teacher knows.
+pub data Slip { verse: VerseNumber, word: Int, spoken: Spoken, into: NamedVerse? = none }
 
 // The place after a verse's last word is where the next verse's first word was due, so a slip there
 // can be marked in either way.
@@ -77,7 +84,7 @@ pub fn Marked.is_clean_at(self, verse: Verse) -> Bool {
     and @slips.all(mark => mark.verse != verse.number and not mark.is_at_start_of(verse.number))
 }
 
-// Whether the text has the passage, and each mark is in it.
+// Whether the text has the passage and each named verse, and each mark is in the passage.
 pub fn Recitation.fits(self, mushaf: Mushaf) -> Bool {
   surah = mushaf.surah(@passage.surah) else return false
   if not mushaf.has(@passage) { return false }
@@ -86,13 +93,36 @@ pub fn Recitation.fits(self, mushaf: Mushaf) -> Bool {
     @passage.has(surah.number, mark.verse) and 1 <= mark.word <= surah.word_count(mark.verse)
   })
 
-  hesitations_fit and @slips.all(mark => {
+  named_verses_fit = @slips.all(mark => {
+    named = mark.into else return true
+    named.as_verse() is some(verse) and mushaf.has(verse.alone())
+  })
+
+  hesitations_fit and named_verses_fit and @slips.all(mark => {
     @passage.has(surah.number, mark.verse) and 1 <= mark.word <= surah.word_count(mark.verse) + 1
   })
 }
 
-// A slip, with the passages that it may have come from, likeliest first.
-pub data TracedSlip { place: Place, spoken: Text, competitors: List<Competitor> }
+// A slip, with the service's guesses at where it came from, likeliest first.
+pub data TracedSlip {
+  place: Place,
+  spoken: Text,
+  competitors: List<Competitor>,
+  into: Verse? = none,  // the verse that the teacher named
+}
+
+pub TracedSlip is Json { writes_null = true }
+
+// The verse to pair with the one that was meant. A teacher's word comes before any guess.
+pub fn TracedSlip.source(self) -> Verse? {
+  claim if @into is some(named) { result == named }
+  claim if @into is none {
+    result == @competitors.first().map(it => it.place.whole_verse())
+  }
+
+  if @into is not none { return @into }
+  (try @competitors.first()).place.whole_verse()
+}
 
 // `meant` is the verse that the student should have been reciting, which may follow the marked one.
 pub data Trace { slip: TracedSlip, meant: Verse }
@@ -140,8 +170,25 @@ pub fn Recitation.trace_slips(
     place = Place { surah: @passage.surah, verse: mark.verse, word: mark.word }
     due = @due_at(mark, surah)
     competitors = slips.competitors(index, due, mark.spoken, learned)
-    Trace { slip: TracedSlip { place, spoken: mark.spoken, competitors }, meant: due.whole_verse() }
+    into = mark.into.map(named => named.as_verse() else panic("the recitation fits"))
+    Trace {
+      slip: TracedSlip { place, spoken: mark.spoken, competitors, into },
+      meant: due.whole_verse(),
+    }
   })
+}
+
+// A recitation's traces, or why its marks can't be taken.
+pub type Search = found(List<Trace>) | not_in_text | same_verse | words_not_there
+
+// Refuses the traces if a verse that the teacher named can't be paired.
+pub fn check_named_verses(take traces: List<Trace>, index: Concordance) -> Search {
+  if traces.any(traced => traced.slip.into == traced.meant) { return :same_verse }
+  lacks_words = traces.any(traced => {
+    traced.slip.into is some(named) and not slips.has_spoken_words(index, named, traced.slip.spoken)
+  })
+
+  if lacks_words { :words_not_there } else { :found(traces) }
 }
 
 // An entry in a student's history.

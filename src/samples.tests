@@ -5,7 +5,7 @@ import random { Rng }
 import time { Date }
 import ./mushaf { Mushaf, Surah }
 import ./passage { Passage }
-import ./recitation { Hesitation, Marked, Recitation, Slip }
+import ./recitation { Hesitation, Marked, NamedVerse, Recitation, Slip }
 
 pub fn date(day: Int) -> Date { Date.from_day_number(20_000 + day) }
 
@@ -21,6 +21,12 @@ pub fn hesitating(recited: Recitation, verse: Int, word: Int) -> Recitation {
 
 pub fn slipping(recited: Recitation, verse: Int, word: Int, spoken: Str) -> Recitation {
   Recitation { ..recited, slips: recited.slips + [Slip { verse, word, spoken }] }
+}
+
+// The teacher names the verse that the last slip went into.
+pub fn naming(take recited: Recitation, surah: Int, verse: Int) -> Recitation {
+  recited.slips[recited.slips.size - 1].into = NamedVerse { surah, verse }
+  recited
 }
 
 pub fn sample_text() -> Mushaf {

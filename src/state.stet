@@ -124,7 +124,8 @@ fn State.names_real_verses(self, before: State) -> Bool {
     record = opened(now) else return true
     competing =
       record.slips.flat_map(slip => slip.competitors.map(each => each.place.whole_verse().alone()))
-    @may_name(school, student, competing + [record.passage])
+    named = record.slips.filter_map(slip => slip.into.map(verse => verse.alone()))
+    @may_name(school, student, competing + named + [record.passage])
   })
 
   in_portions and in_joins and in_pairs and in_history

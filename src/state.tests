@@ -148,7 +148,7 @@ test "a text keeps its verses once there's a plan, and the plan stays" {
   expect not is_allowed("head", state => put_plan(edit state, [114, 2]))
 }
 
-type Kind = portion | join | pair | recitation | competitor
+type Kind = portion | join | pair | recitation | competitor | named
 
 // Saves a record that names this verse of surah 114.
 fn put_record(edit state: State, kind: Kind, verse: Int) {
@@ -167,6 +167,11 @@ fn put_record(edit state: State, kind: Kind, verse: Int) {
         Competitor { place, matched_words: 1, lead_in: 1, is_learned: false },
       ]
       slip = TracedSlip { place: Place { ..place, verse: 1 }, spoken: "x", competitors }
+      put_recitation(edit state, "id", 1, [slip])
+    }
+    :named => {
+      (place, into) = (Place { surah: 114, verse: 1, word: 1 }, Verse { surah: 114, number: verse })
+      slip = TracedSlip { place, spoken: "x", competitors: [], into }
       put_recitation(edit state, "id", 1, [slip])
     }
   }

@@ -11,7 +11,9 @@ import ../ledger { Counted }
 import ../mushaf { Mushaf }
 import ../passage { Passage }
 import ../portion { Portion }
-import ../recitation { Hesitation, Marked, Recitation, Record, Trace, TracedSlip, Withdrawal }
+import ../recitation {
+  Hesitation, Marked, Recitation, Record, Search, Trace, TracedSlip, Withdrawal, check_named_verses,
+}
 import ../records
 import ../session
 import ../state { PortionKey, State, are_apart, database, portion_at }
@@ -56,7 +58,7 @@ fn add(
   id: Str,
   recitation: Recitation,
 ) -> Response {
-  traced = database.read(request, state => {
+  search = database.read(request, state => {
     teacher = access.to_read(state, caller, school, :teach)
     search_text(state, teacher, teacher.student(state, id), recitation)
   })
@@ -66,7 +68,7 @@ fn add(
     student = teacher.student(state, id)
 
     // It's refused here and not above, since a retry has to get its first reply.
-    traces = traced else fail not_in_text()
+    traces = traces_found(search)
     marked = place_marks(teacher.text(state).mushaf, recitation)
     check_can_hear(state, student, recitation)
 
@@ -89,7 +91,7 @@ fn add(
   })
 }
 
-// Traces the slips, unless the recitation doesn't fit the text. This is done before the change, so
+// Traces the slips, unless the marks don't agree with the text. This is done before the change, so
 // that other writers don't wait for it. If the text is corrected in between, the verses that were
 // found keep their numbers.
 pub fn search_text(
@@ -97,13 +99,24 @@ pub fn search_text(
   teacher: InSchool,
   student: Student,
   recitation: Recitation,
-) -> List<Trace>? {
+) -> Search {
   text = teacher.text(state)
   _ = records.plan(state, student)  // It's a plan that fixes those numbers.
-  if not recitation.fits(text.mushaf) { return none }
+  if not recitation.fits(text.mushaf) { return :not_in_text }
   learned = portion.learned(records.portions(state, student)) + [recitation.passage]
   surah = text.mushaf.surah(recitation.passage.surah) else panic("the recitation fits")
-  some(recitation.trace_slips(surah, text.concordance, learned))
+  check_named_verses(recitation.trace_slips(surah, text.concordance, learned), text.concordance)
+}
+
+pub fn traces_found(search: Search) -> List<Trace> {
+  match search {
+    :found(traces) => traces
+    :not_in_text => fail not_in_text()
+    :same_verse =>
+      fail error.bad_request("`into` can't be the verse that was meant", code: "same_verse")
+    :words_not_there =>
+      fail error.bad_request("`into` has to have most of the spoken words", code: "words_not_there")
+  }
 }
 
 pub fn place_marks(mushaf: Mushaf, recitation: Recitation) -> Marked {
@@ -163,11 +176,11 @@ fn track_joins(edit state: State, student: Student, recitation: Marked, today: D
   records.save_joins(edit state, student, recitation.passage.surah, heard)
 }
 
-// Whether a slip's likeliest source is saved beside the verse that was meant, with all of their
-// practice still to do.
+// Whether a slip's source is saved beside the verse that was meant, with all of their practice
+// still to do.
 spec fn is_paired(state: State, student: Student, traced: Trace, today: Date) -> Bool {
-  likeliest = traced.slip.competitors.first() else return true
-  (meant, spoken) = (traced.meant, likeliest.place.whole_verse())
+  spoken = traced.slip.source() else return true
+  meant = traced.meant
   records.saved_confusion(state, student, confusions.id_of(meant, spoken)) is some(pair)
     and pair.is_between(meant, spoken)
     and every side in pair.sides { side.drill.starts_on(today) }
@@ -196,18 +209,17 @@ fn track_confusions(
   for at, traced in traces {
     invariant every earlier in traces[..at] { is_paired(state, student, earlier, today) }
 
-    likeliest = traced.slip.competitors.first() else continue
-    (meant, spoken) = (traced.meant, likeliest.place.whole_verse())
-    id = confusions.id_of(meant, spoken)
+    spoken = traced.slip.source() else continue
+    id = confusions.id_of(traced.meant, spoken)
     earlier_slips = records.find_confusion(state, student, id)?.slips else 0
-    pair = confusions.after_slip(meant, spoken, earlier_slips, today)
+    pair = confusions.after_slip(traced.meant, spoken, earlier_slips, today)
     records.save_confusion(edit state, student, id, pair)
   }
 }
 
-pub fn not_in_text() -> error.Error {
+fn not_in_text() -> error.Error {
   error.bad_request(
-    "the passage has to be in the text, and each mark on one of its words",
+    "the passage and any `into` have to be in the text, and each mark on one of its words",
     code: "not_in_text",
   )
 }

@@ -55,7 +55,7 @@ fn correct(
   recitation: Str,
   body: Correction,
 ) -> Response {
-  (corrected, traced) = database.read(request, state => {
+  (corrected, search) = database.read(request, state => {
     teacher = access.to_read(state, caller, school, :teach)
     student = teacher.student(state, id)
     recited = records.history_entry(state, student, recitation).passage
@@ -68,7 +68,7 @@ fn correct(
     student = teacher.student(state, id)
     today = teacher.details(state).day_at(tx.now)
     (position, replaced) = open_step(state, student, recitation, today)
-    traces = traced else fail recitations.not_in_text()
+    traces = recitations.traces_found(search)
     marked = recitations.place_marks(teacher.text(state).mushaf, corrected)
 
     withdrawal = Withdrawal(tx.user_id, tx.now, body.reason)
