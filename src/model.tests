@@ -38,6 +38,13 @@ pub fn verse_meant(recited: Passage, slip: Slip) -> VerseId {
   (recited.surah, number)
 }
 
+// Whether a slip names the verse that was meant, which is refused.
+pub fn names_own_verse(recited: Recitation) -> Bool {
+  recited.slips.any(slip => {
+    slip.into is some(named) and (named.surah, named.verse) == verse_meant(recited.passage, slip)
+  })
+}
+
 pub type Standing = new | recent | secure
 
 pub data PlainPortion {
@@ -62,7 +69,7 @@ fn Practice.start_over(edit self, today: Int) {
   self = Practice { stumbles: @stumbles + 1, stumbled_on: today }
 }
 
-// `confused` has the verse that was meant and the likeliest competitor, for each traced slip.
+// `confused` has the verse that was meant, beside each slip's named verse or likeliest competitor.
 pub data Entry { id: Text, recitation: Recitation, confused: List<(VerseId, VerseId)> }
 
 // `entry` is none once it's withdrawn.

@@ -3,10 +3,12 @@
 import json { Json }
 import random { Rng }
 import server/scenarios { Reply, day, wait }
-import ./model { Entry, Model, VerseId, to_recite, verse_meant, verses_in, verses_of, words_in }
+import ./model {
+  Entry, Model, VerseId, names_own_verse, to_recite, verse_meant, verses_in, verses_of, words_in,
+}
 import ./mushaf { QuotedVerse }
 import ./recitation { Recitation, TracedSlip }
-import ./samples { hesitating, slipping, verses }
+import ./samples { hesitating, naming, slipping, verses }
 import ./scenes { Class, new_class, with_server }
 
 data Shown { passage: Passage, verses: List<QuotedVerse>, clean_days_left: Int = 0 }
@@ -146,7 +148,7 @@ fn passage_to_hear(edit rng: Rng, session: ShownSession, model: Model) -> Passag
 }
 
 // Half of them are clean. Marks favor the two ends of a verse, and a slip is into the opening words
-// of some verse.
+// of some verse, which the teacher may name.
 fn with_marks(edit rng: Rng, passage: Passage) -> Recitation {
   var recited = Recitation { passage }
   for _ in 0..any_of(edit rng, [0, 0, 0, 1, 1, 3]) {
@@ -154,11 +156,14 @@ fn with_marks(edit rng: Rng, passage: Passage) -> Recitation {
     last_word = words_in(passage.surah, verse)
     anywhere = 1 + rng.below(last_word)
     word = any_of(edit rng, [1, anywhere, last_word + 1])
-    source = any_of(edit rng, verses_of(any_of(edit rng, sample_surahs)))
+    surah = any_of(edit rng, sample_surahs)
+    source = 1 + rng.below(verses_of(surah).size)
     recited = if word <= last_word and rng.below(3) > 0 {
       hesitating(recited, verse, word)
     } else {
-      slipping(recited, verse, word, source.words().list().first_items(3).join(" "))
+      spoken = verses_of(surah)[source - 1].words().list().first_items(3).join(" ")
+      slipped = slipping(recited, verse, word, spoken)
+      if rng.below(2) == 0 { naming(slipped, surah, source) } else { slipped }
     }
   }
 
@@ -169,12 +174,13 @@ data Traced is Json { slips: List<TracedSlip> }
 
 fn hear(class: Class, edit model: Model, recited: Recitation) {
   reply = class.hear(recited)
-  if model.refusal(recited.passage) is some(code) {
+  if names_own_verse(recited) {
+    expect reply.status() == 400 and reply.text_at("error") == "same_verse"
+  } else if model.refusal(recited.passage) is some(code) {
     expect reply.status() == 409 and reply.text_at("error") == code
-    return
+  } else {
+    model.hear(entry_of(recited, reply))
   }
-
-  model.hear(entry_of(recited, reply))
 }
 
 fn entry_of(recited: Recitation, reply: Reply) -> Entry {
@@ -185,8 +191,12 @@ fn entry_of(recited: Recitation, reply: Reply) -> Entry {
   expect traced.size == recited.slips.size
   var confused = List<(VerseId, VerseId)>()
   for i, slip in recited.slips {
-    spoken = traced[i].competitors.first()?.place else continue
-    confused.push((verse_meant(recited.passage, slip), (spoken.surah, spoken.verse)))
+    meant = verse_meant(recited.passage, slip)
+    if slip.into is some(named) {
+      confused.push((meant, (named.surah, named.verse)))
+    } else if traced[i].competitors.first()?.place is some(spoken) {
+      confused.push((meant, (spoken.surah, spoken.verse)))
+    }
   }
 
   Entry { id: reply.text_at("id"), recitation: recited, confused }
@@ -200,6 +210,8 @@ fn take_back(class: Class, edit model: Model, edit rng: Rng) {
   reply = if corrects { class.correct(id, recited) } else { class.withdraw(id) }
   if model.refusal_to_change(id) is some(code) {
     expect reply.status() == 409 and reply.text_at("error") == code
+  } else if corrects and names_own_verse(recited) {
+    expect reply.status() == 400 and reply.text_at("error") == "same_verse"
   } else if corrects {
     model.withdraw(id, entry_of(recited, reply))
   } else {

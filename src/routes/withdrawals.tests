@@ -9,7 +9,7 @@ import ../passage { Verse }
 import ../plan { Standard }
 import ../portion { Approval }
 import ../recitation { Recitation }
-import ../samples { clean, date, hesitating, in_sample, slipping, text_of }
+import ../samples { clean, date, hesitating, in_sample, naming, slipping, text_of }
 import ../scenes { Class, admit, new_class, with_server }
 
 with scenarios
@@ -275,9 +275,10 @@ test "a recitation from before there were ledgers is too old, and still counts" 
 fn random_marks(edit rng: random.Rng, part: Passage) -> Recitation {
   (recited, verse) =
     (Recitation { passage: part }, part.first + rng.below(part.last - part.first + 1))
-  match rng.below(4) {
+  match rng.below(5) {
     0 => hesitating(recited, verse, 1 + rng.below(2))
     1 => slipping(recited, verse, [1, 4][rng.below(2)], ["j k l", "f g h"][rng.below(2)])
+    2 => naming(slipping(recited, verse, [1, 4][rng.below(2)], "b"), 3 - part.surah, 1)
     else => recited
   }
 }
