@@ -17,6 +17,12 @@ pub fn mixups(traces: [Trace]) -> List<Mixup> {
     if traced.slip.source() is some(spoken) { result.has(Mixup { meant: traced.meant, spoken }) }
   }
 
+  claim every mixup in result {
+    any traced in traces {
+      traced.meant == mixup.meant and traced.slip.source() == mixup.spoken
+    }
+  }
+
   traces.filter_map(traced => Mixup { meant: traced.meant, spoken: try traced.slip.source() })
 }
 

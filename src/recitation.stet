@@ -166,6 +166,10 @@ pub fn Recitation.trace_slips(
         == slips.competitors(index, @due_at(@slips[i], surah), @slips[i].spoken, learned)
   }
 
+  claim every i, traced in result {
+    traced.slip.into.map(it => NamedVerse { surah: it.surah, verse: it.number }) == @slips[i].into
+  }
+
   @slips.map(mark => {
     place = Place { surah: @passage.surah, verse: mark.verse, word: mark.word }
     due = @due_at(mark, surah)
@@ -183,6 +187,15 @@ pub type Search = found(List<Trace>) | not_in_text | same_verse | words_not_ther
 
 // Refuses the traces if a verse that the teacher named can't be paired.
 pub fn check_named_verses(take traces: List<Trace>, index: Concordance) -> Search {
+  claim (result == :same_verse) == any traced in old traces { traced.slip.into == traced.meant }
+  claim if result is :found(kept) {
+    kept == old traces and every traced in kept {
+      if traced.slip.into is some(named) {
+        slips.may_be_named(index, named, index.recognize(traced.slip.spoken))
+      }
+    }
+  }
+
   if traces.any(traced => traced.slip.into == traced.meant) { return :same_verse }
   lacks_words = traces.any(traced => {
     traced.slip.into is some(named) and not slips.has_spoken_words(index, named, traced.slip.spoken)

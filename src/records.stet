@@ -177,6 +177,8 @@ pub fn all_confusions(state: State, student: Student) -> List<(Text, Confusion)>
     if saved_confusion(state, student, id) is some(pair) { result.has((id, pair)) }
   }
 
+  claim every (id, pair) in result { saved_confusion(state, student, id) == pair }
+
   state.confusions.all()
     .under(student.key())
     .to_list()

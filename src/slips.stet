@@ -154,9 +154,23 @@ fn candidate_at(
   panic("a better fit has a spoken word that the right words lack")
 }
 
-// Rule 5, for a verse of the text that a teacher names. They know where the student went, so the
-// words may be in any order, or run into or out of the verse as a competitor's may.
+// Rule 5, for a verse that a teacher names. They know where the student went, so the words may be
+// anywhere in the verse, or run into or out of it as a competitor's may.
+pub spec fn may_be_named(index: Concordance, verse: Verse, heard: [HeardWord]) -> Bool {
+  within = heard.count(spoken => index.words_in(verse).any(word => is_written_as(spoken, word)))
+  2 * within > heard.size or any start: Int { has_run_through(index, heard, start, verse) }
+}
+
+spec fn has_run_through(index: Concordance, heard: [HeardWord], start: Int, verse: Verse) -> Bool {
+  any place: Place {
+    place.whole_verse() == verse and has_most_words(index, heard, start, place)
+  }
+}
+
+// The verse has to be in the text.
 pub fn has_spoken_words(index: Concordance, verse: Verse, spoken: Str) -> Bool {
+  claim if result { may_be_named(index, verse, index.recognize(spoken)) }
+
   (heard, own) = (index.recognize(spoken), index.words_in(verse))
   if 2 * heard.count(each => own.any(word => each.matches(word))) > heard.size { return true }
 
@@ -171,6 +185,8 @@ pub fn has_spoken_words(index: Concordance, verse: Verse, spoken: Str) -> Bool {
 
 // Whether the text has most of the spoken words from this position on, with one in this verse.
 fn runs_through(index: Concordance, heard: [HeardWord], start: Int, verse: Verse) -> Bool {
+  claim if result { has_run_through(index, heard, start, verse) }
+
   if fit_at(index, heard, start).matched * 2 <= heard.size { return false }
   for offset, spoken in heard {
     word = index.word_near(start, offset) else break

@@ -9,7 +9,7 @@ import ../confusions
 import ../joins
 import ../ledger { Counted }
 import ../mushaf { Mushaf }
-import ../passage { Passage }
+import ../passage { Passage, Verse }
 import ../portion { Portion }
 import ../recitation {
   Hesitation, Marked, Recitation, Record, Search, Trace, TracedSlip, Withdrawal, check_named_verses,
@@ -186,6 +186,14 @@ spec fn is_paired(state: State, student: Student, traced: Trace, today: Date) ->
     and every side in pair.sides { side.drill.starts_on(today) }
 }
 
+spec fn slips_at(state: State, student: Student, id: Text) -> Int? {
+  records.saved_confusion(state, student, id)?.slips
+}
+
+spec fn adds_to(traced: Trace, id: Text) -> Bool {
+  traced.slip.source() is some(spoken) and confusions.id_of(traced.meant, spoken) == id
+}
+
 fn track_confusions(
   edit state: State,
   student: Student,
@@ -195,12 +203,23 @@ fn track_confusions(
   today: Date,
 ) {
   claim every traced in traces { is_paired(state, student, traced, today) }
+
+  // Rule 13: no other pair is made, or gains a slip.
+  claim every id: Text {
+    slips_at(state, student, id) == slips_at(old state, student, id)
+      or any traced in traces { adds_to(traced, id) }
+  }
+
   claim every key: (Text, Text, Text) {
     (key.0, key.1) == student.key()
       or identical(state.confusions.row(key), (old state).confusions.row(key))
   }
 
   for (id, pair) in records.all_confusions(state, student) {
+    invariant every other: Text {
+      slips_at(state, student, other) == slips_at(old state, student, other)
+    }
+
     var heard = pair
     heard.hear(recitation, learned, today)
     if heard != pair { records.save_confusion(edit state, student, id, heard) }
@@ -208,13 +227,38 @@ fn track_confusions(
 
   for at, traced in traces {
     invariant every earlier in traces[..at] { is_paired(state, student, earlier, today) }
+    invariant every other: Text {
+      slips_at(state, student, other) == slips_at(old state, student, other)
+        or any earlier in traces { adds_to(earlier, other) }
+    }
 
-    spoken = traced.slip.source() else continue
-    id = confusions.id_of(traced.meant, spoken)
-    earlier_slips = records.find_confusion(state, student, id)?.slips else 0
-    pair = confusions.after_slip(traced.meant, spoken, earlier_slips, today)
-    records.save_confusion(edit state, student, id, pair)
+    pair_slip(edit state, student, traced, today)
   }
+}
+
+fn pair_slip(edit state: State, student: Student, traced: Trace, today: Date) {
+  claim is_paired(state, student, traced, today)
+  claim every other: Trace {
+    if is_paired(old state, student, other, today) { is_paired(state, student, other, today) }
+  }
+
+  claim every id: Text {
+    slips_at(state, student, id) == slips_at(old state, student, id) or adds_to(traced, id)
+  }
+
+  spoken = traced.slip.source() else return
+  id = confusions.id_of(traced.meant, spoken)
+  earlier_slips = records.find_confusion(state, student, id)?.slips else 0
+  pair = confusions.after_slip(traced.meant, spoken, earlier_slips, today)
+
+  // The row that's replaced can only be of these same two verses.
+  prove every one: Verse {
+    every other: Verse {
+      if confusions.id_of(one, other) == id { pair.is_between(one, other) }
+    }
+  }
+
+  records.save_confusion(edit state, student, id, pair)
 }
 
 fn not_in_text() -> error.Error {
