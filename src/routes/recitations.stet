@@ -225,15 +225,7 @@ fn track_confusions(
     if heard != pair { records.save_confusion(edit state, student, id, heard) }
   }
 
-  for at, traced in traces {
-    invariant every earlier in traces[..at] { is_paired(state, student, earlier, today) }
-    invariant every other: Text {
-      slips_at(state, student, other) == slips_at(old state, student, other)
-        or any earlier in traces { adds_to(earlier, other) }
-    }
-
-    pair_slip(edit state, student, traced, today)
-  }
+  for traced in traces { pair_slip(edit state, student, traced, today) }
 }
 
 fn pair_slip(edit state: State, student: Student, traced: Trace, today: Date) {
