@@ -16,7 +16,8 @@ data Created is Json { id: Text }
 data Surah { number: Int, name: Text, verses: List<Text> }
 data Mushaf is Json { edition: Text, surahs: List<Surah> }
 data Passage is Json { surah: Int, first: Int, last: Int }
-data Mark is Json { verse: Int, word: Int, spoken: Text? = none }
+data Named { surah: Int, verse: Int }
+data Mark is Json { verse: Int, word: Int, spoken: Text? = none, into: Named? = none }
 
 // A different made-up word for each number, with a vowel on every letter.
 fn word(number: Int) -> Text {
@@ -55,12 +56,14 @@ fn largest_plan() -> Text {
     .finish()
 }
 
-// The student hesitates at every verse of surah 1, and slips into surah 2 a hundred times.
+// The student hesitates at every verse of surah 1, and slips into surah 2 a hundred times. At
+// each odd verse, the teacher names the verse after the one that the service would guess.
 fn worst_recitation(as_correction: Bool = false) -> Text {
   hesitations = List.filled_by(verses_per_surah, i => Mark { verse: i + 1, word: 1 })
   slips = List.filled_by(100, i => {
     spoken = List.filled_by(8, ahead => verse(2, i + 1 + ahead)).join(" ")
-    Mark { verse: i + 1, word: 1, spoken }
+    into: Named? = if i % 2 == 0 { Named { surah: 2, verse: i + 2 } } else { none }
+    Mark { verse: i + 1, word: 1, spoken, into }
   })
 
   body = if as_correction {
@@ -169,6 +172,8 @@ fn main() {
   for i in 0..100 {
     competing = session.at("pairs").item(i).at("recite").item(1).at("passage")
     if competing.at("surah").int() != 2 { panic("a slip was traced to the wrong surah") }
+    meant = session.at("pairs").item(i).at("recite").item(0).at("passage").at("last").int()
+    if competing.at("last").int() != meant + meant % 2 { panic("the wrong verse was paired") }
     if session.at("pairs").item(i).at("slips").int() != 1 { panic("a withdrawn slip still counts") }
   }
 
