@@ -1,6 +1,6 @@
 # Quran Memorization Review
 
-An HTTP service for schools. It plans each student's daily recitation in continuous passages: a new portion, the recent ones, and a turn of the older ones. From the words that a teacher hears at a slip, it finds the similar passage that the student strayed into, and pairs the two for practice. The joins between verses have records and practice of their own.
+An HTTP service for schools. It plans each student's daily recitation in continuous passages: a new portion, the recent ones, and a turn of the older ones. From the words that a teacher hears at a slip, it finds the similar passage that the student strayed into, and pairs the two for practice. A teacher who knows that verse can name it instead. The joins between verses have records and practice of their own.
 
 It comes with no text, since each school supplies its own. NOTES.md has the rules in detail.
 
@@ -70,7 +70,7 @@ Under `/schools/:school/students/:id`, where the student and the teachers may re
 |-|-|
 | `PUT`, `GET /plan` | `surahs` to learn, in order, and the `standard` for one portion. It may also set `new_words` in a portion (60), and each day's `older_words` (650), `max_pairs` (5) and `max_joins` (10) |
 | `POST`, `GET /session` | Today's `new`, `recent`, `older`, `pairs` and `joins`, with their text. `waiting_for` lists the portions that hold back new material. POST first assigns a new portion, if one is due |
-| `POST /recitations` | A `passage`, with its `hesitations` (`{verse, word}`) and `slips` (`{verse, word, spoken}`). Each slip in the reply has up to three `competitors`, likeliest first |
+| `POST /recitations` | A `passage`, with its `hesitations` (`{verse, word}`) and `slips` (`{verse, word, spoken}`, and optionally `into`). Each slip in the reply has its `into` or null, and up to three `competitors`, likeliest first |
 | `GET /recitations?from=&limit=` | The history, latest first. Pass a page's `next` as `from`. An entry's `withdrawn` and `corrects` are null where they don't apply |
 | `POST /recitations/:recitation/withdrawal` | `{reason}`. The entry stays in the history, with `withdrawn: {teacher, at, reason}`, and no longer counts |
 | `POST /recitations/:recitation/correction` | `{reason, hesitations, slips}`. Withdraws it, and enters another of the same passage with just these marks, which has the old id as `corrects` and counts in its place |
@@ -81,6 +81,14 @@ Under `/schools/:school/students/:id`, where the student and the teachers may re
 | `GET /confusions`, `DELETE /confusions/:confusion` | Each pair of confused verses, or dismiss one that's wrong |
 
 **Marking a slip.** A verse's words are what spaces of any width separate, numbered from 1, not counting pause signs, numbers or ornaments that stand alone. `word` is the first one that went wrong, or one past the last if the student ran on. If the next verse was recited too, that's paired just as a slip on its first word is. `spoken` is what they said from there, in Uthmani or modern spelling, with or without marks.
+
+**Naming the verse.** A slip's `into: {surah, verse}`, in a recitation or a correction, is paired with the verse that was meant, in place of the likeliest competitor. It needn't be learned or among the `competitors`, which are still the service's own guesses. So a slip in a vowel, or in a single word, can be paired too. These get 400, in this order, and change nothing:
+
+| Error | The named verse |
+|-|-|
+| `not_in_text` | Isn't in the text |
+| `same_verse` | Is the one that was meant |
+| `words_not_there` | Doesn't have more than half of the `spoken` words, either anywhere in it or in a run into or out of it. If a word's spelling is missed, type it as the text has it |
 
 **Withdrawing or correcting.** Either takes a reason of 1 to 500 characters. Grades, joins, confusions and the session become what the remaining recitations make them, so a portion may lose its secure mark or be new again. One that's withdrawn gets 409 `already_withdrawn`. One that doesn't count for today or one of the six days before gets 409 `too_old`, and so does any that was saved by a build without these routes.
 
@@ -119,7 +127,9 @@ The proofs are about calls that return, and take the store's word for what its t
 - A recitation with too many marks on a portion puts it below the standard. Otherwise it brings the portion up to the standard if it covers all of it, and only then. Marks in a part still count if the standard is raised later, both for new material and for the review.
 - A competitor is never the verse that the student meant. It holds one of the spoken words, in a stretch of the index that has more than half of them in order. Reading the typed words, building the index and missing no competitor are only tested.
 - A slip between two recited verses is traced from the later one's first word, whichever way it's marked, and keeps the place where it was marked.
-- Each traced slip is saved as a pair of the verse that was meant and its likeliest competitor, with three days of practice for both. A verse gains a day just when it's reached and recited cleanly, as it was set, on a later day. A pair asks only for verses of recent or secure portions.
+- A named verse that's accepted isn't the one that was meant. The index has more than half of the spoken words in that verse, or in order in a stretch with one of them in it. Finding a verse's words in the index, and refusing no verse that has enough, are only tested.
+- Each slip is saved as a pair of the verse that was meant and the one that the teacher named, or else its likeliest competitor, if any, with three days of practice for both. Entering a recitation makes no other pair, and adds a slip to no other. The pairs that are worked out for a withdrawal or a correction to replay are just the same ones.
+- A paired verse gains a day just when it's reached and recited cleanly, as it was set, on a later day. A pair asks only for verses of recent or secure portions.
 - Each join that a recitation crosses is saved, and the surah's others are left alone. A stumble, which includes running on past the first verse's end, sets three days of practice, and each later day on which the join is clean takes off exactly one.
 - Each saved join with practice left is in the session, and so is each pair with practice left on a learned verse, unless the day is full. Those that are picked for a full day have gone wrong at least as often as any that's left out.
 - A withdrawal or a correction adds, removes and secures no portion, and leaves each one's verses, its day and any vouching alone.
@@ -130,8 +140,8 @@ The proofs are about calls that return, and take the store's word for what its t
 
 **Only tested:**
 - That the text survives JSON and the disk unchanged, how a verse is split into words, which older portions have their turn, and surviving crashes and retries.
-- Finding repeats, and finding and ranking competitors, each against a plain search. Which spellings are the same word.
-- Sessions, joins and pairs over HTTP, against a plain model of random days at school.
+- Finding repeats, finding and ranking competitors, and which verses may be named, each against a plain search. Which spellings are the same word.
+- Sessions, joins and pairs, named or traced, over HTTP, against a plain model of random days at school.
 - The grades, secure marks, practice and confusions after a withdrawal or a correction, and when either is refused, against that model. All but the secure marks and refusals are also compared with a twin student for whom nothing was entered wrongly.
 - Reading the founding key from the setting and the request, and that it's in no reply, log or saved data.
 - That schools are kept apart. Also that a classmate, a former teacher and the head of the student's other school get the same replies whether or not the student has records. That leaves out the four routes for accounts, and how long a reply takes.

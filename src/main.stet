@@ -5,7 +5,8 @@
 // 2. Whole verses: the type Passage, the claims in course.stet, and `are_apart` in state.stet.
 // 3. New material waits: `State.rules`, and the claims in session.stet and portion.stet.
 // 4. Only a teacher secures or grades: `State.rules`, for every route.
-// 5. The competing passage: the claims in slips.stet and confusions.stet, and slips.tests.
+// 5. The competing passage: the claims in slips.stet and confusions.stet, and slips.tests. For one
+//    that a teacher names, `check_named_verses` in recitation.stet.
 // 6. Weak joins: the claims in joins.stet, `State.rules`, and the last two claims below.
 // 7. Private records: the first claim below, those in access.stet, access.tests and main.tests.
 // 8. Founding takes the key: the second claim below, and the one on `access.permit_founding`.
@@ -14,10 +15,13 @@
 //     routes/withdrawals.tests.
 // 11. The history keeps everything: `State.rules`, for every route.
 // 12. Only a teacher withdraws or corrects: `State.rules`, for every route.
+// 13. Only the named verse is paired: the claims on `TracedSlip.source`, `ledger.mixups` and
+//     `track_confusions`.
+// 14. A named pair lasts: the claims on `ledger.mixups`, and named_verses.tests.
 //
 // The claims in routes/recitations.stet and routes/sessions.stet carry rules 5, 6 and 9 through to
-// the saved rows and the session. session.tests tries rules 1 to 3, 5, 6, 9 and 10 together, over
-// HTTP.
+// the saved rows and the session. session.tests tries rules 1 to 3, 5, 6, 9, 10, 13 and 14
+// together, over HTTP.
 
 import cores
 import settings
