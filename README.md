@@ -111,29 +111,29 @@ The proofs are about calls that return, and take the store's word for what its t
 
 **Proved for every route,** and also checked on every write:
 - Only a teacher of the student's school can secure or grade a portion, set a plan, change joins or confusions, add to a history, or withdraw or correct a recitation. A withdrawal names the teacher who made it. Nobody can rewrite or remove a history's entry or a withdrawal. Only a head can change the text, or someone else's role.
-- No verse is in two of a student's portions, and a student's new portion replaces no other. This starts from an empty store, and the next three rest on it.
-- A portion keeps its verses. Once it's been heard or vouched for, it isn't removed, and is only made new again by a write that withdraws one of that student's recitations. The compiler checks that only the two routes for that can make a withdrawal.
+- No verse is in two of a student's portions, and a student's new portion replaces no other. This rule and the next three are proved for data that began as an empty store.
+- A portion keeps its verses. Once it's been heard or vouched for, it isn't removed, and is only made new again by a write that withdraws one of that student's recitations. Only the routes for withdrawing and correcting can make such a write.
 - A portion is secured only while it meets the standard, unless it's added as one that a teacher vouches for.
 - No new portion is assigned or first heard while a recent one is below the standard.
 - Once a school has a plan, each surah of its text keeps its number of verses. A plan is never removed, and its surahs are in the text.
 
-**Also proved for every route:** a school is only made after the founding check has passed in that request, and the check passes just when a key is set and it's given that very key.
+**Also proved for every route:** a school is only made after the founding check has passed in that request, and the check passes exactly when a key is set and it's given that key.
 
 **Proved of the functions that decide.** That the routes call them with the right rows, and send and save their answers, is only tested, except where it says so.
 - A quoted passage has exactly the stored verses, byte for byte.
 - A new portion is whole verses of the text, and begins at the course's first unassigned verse. One is assigned unless a recent one is below the standard, the last is unheard, the day has had one, or the course is finished. How many verses it has is only tested.
-- A session shows the unheard portion just when no recent one is below the standard. Its recent passages are exactly the recent verses, and its older ones have only secure verses. There's an older one whenever a portion is secure, and they include each secure portion whose last hearing was on an earlier day and below the standard.
-- A passage of the text is refused a hearing just when it has an unassigned verse, or a new one that has to wait.
+- A session shows the unheard portion exactly when no recent one is below the standard. Its recent passages are exactly the recent verses, and its older ones have only secure verses. There's an older one whenever a portion is secure, and they include each secure portion whose last hearing was on an earlier day and below the standard.
+- A passage of the text is refused a hearing exactly when it has an unassigned verse, or a new one that has to wait.
 - A recitation with too many marks on a portion puts it below the standard. Otherwise it brings the portion up to the standard if it covers all of it, and only then. Marks in a part still count if the standard is raised later, both for new material and for the review.
-- A competitor is never the verse that the student meant. It holds one of the spoken words, in a stretch of the index that has more than half of them in order. Reading the typed words, building the index and missing no competitor are only tested.
-- A slip between two recited verses is traced from the later one's first word, whichever way it's marked, and keeps the place where it was marked.
-- A named verse that's accepted isn't the one that was meant. The index has more than half of the spoken words in that verse, or in order in a stretch with one of them in it. Finding a verse's words in the index, and refusing no verse that has enough, are only tested.
-- Each slip is saved as a pair of the verse that was meant and the one that the teacher named, or else its likeliest competitor, if any, with three days of practice for both. Entering a recitation makes no other pair, and adds a slip to no other. The pairs that are worked out for a withdrawal or a correction to replay are just the same ones.
-- A paired verse gains a day just when it's reached and recited cleanly, as it was set, on a later day. A pair asks only for verses of recent or secure portions.
+- A competitor, or a named verse that's accepted, is never the verse that the student meant.
+- A competitor has more than half of the spoken words, in order, counting any that run into or out of it. So does a named verse, unless it has that many of its own in any order. Reading the typed words, indexing the text and finding every such verse are only tested, and REVIEWS.md has cases where the right verse is missed or refused.
+- A slip between two recited verses is traced from the later one's first word, whichever way it's marked, and keeps the place where it was marked. Recognizing that a mark is between two verses is only tested.
+- Each slip is saved as a pair of the verse that was meant and the one that the teacher named, or else its likeliest competitor, if any, with three days of practice for both. Entering a recitation makes no other pair, and adds a slip to no other. The same pairs are noted for use after a withdrawal or a correction, but rebuilding the confusions from them is only tested.
+- A paired verse gains a day exactly when it's reached and recited cleanly, as it was set, on a later day. A pair asks only for verses of recent or secure portions.
 - Each join that a recitation crosses is saved, and the surah's others are left alone. A stumble, which includes running on past the first verse's end, sets three days of practice, and each later day on which the join is clean takes off exactly one.
-- Each saved join with practice left is in the session, and so is each pair with practice left on a learned verse, unless the day is full. Those that are picked for a full day have gone wrong at least as often as any that's left out.
+- Each saved join with practice left is in the session, and so is each pair with practice left on a learned verse, unless the day is full. A full day has those with the most mistakes on record. Counting the mistakes is only tested.
 - A withdrawal or a correction adds, removes and secures no portion, and leaves each one's verses, its day and any vouching alone.
-- Given the remaining recitations, a portion that's graded again becomes new just when none of them touches it and it was assigned on the latest day, and only meets the standard if one of them has all of it. A join is kept just when one of them crosses it. Which recitations remain is only tested.
+- After a withdrawal or a correction, a portion of that passage becomes new again exactly when no remaining recitation touches it and it's the latest portion assigned. It only meets the standard if a remaining recitation has all of it. A join is kept exactly when one crosses it. Working out which recitations remain, and summing up those that are too old to change, are only tested.
 - The check that opens a student's records admits that student and their school's teachers, and nobody else. That no reply gives them away by some other means is only tested.
 
 **Only checked on every write:** a record needs a plan and names only verses of the text, a join is never forgotten or loses more than a day of practice at once unless that write withdraws one of the student's recitations, and the quotas hold. Each of those is tested by breaking it, and each quota at its limit.
