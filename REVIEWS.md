@@ -50,3 +50,42 @@ I saw each of these. They may be deliberate, but could hurt a user.
 - **One word left out loses the competitor.** For a verse `q r s t u v`, the words `q r t u` had none, though naming it works.
 - **Marks in separate parts aren't added up.** With one slip allowed, a portion that had passed and then had a slip in each half still met the standard, and could be secured.
 - **Two mistakes can't be put right.** Once anyone has a plan, a verse that the text left out can't be added (409 `text_in_use`). And a vouching can't be removed: taking its mark away holds back all new material until the student has learned those verses.
+
+## 2027-01-09, a second review, at 954ba27
+
+This looked where the one above didn't, and the code hasn't changed since. Tried on the built server:
+- Upgrades from the data of three older builds (a578134, bc4a753 and 7d83ea7), followed by retries and withdrawals.
+- Data files cut short, removed or reached through a link, and two servers on one folder. A damaged journal and the second server were both refused.
+- A made-up text with a Quran's size and roughly its word frequencies, a 7.7 MB text, 2,000 recitations in one day, and closing an old week with nearly 10,000 confusions. No timed request took over 0.4 s.
+- Changes of text and role during recitations and withdrawals; misspelled and repeated fields; reused retry keys; odd characters, names and time zones; an applicant; README.md's first lesson.
+
+The older review was followed for up to 65 simulated days. I found one small bug, and no lost data, panic or leak.
+
+### Bug
+**A recitation that's entered while the text is being corrected can be paired by the old text, and have its join marked by the new one.** It's rare, since the correction has to change the number of words in the marked verse at that moment.
+
+Surah 1 is `b c d`, `f g h`, and surah 2 is `b c d`, `j k l`. Both are vouched for. Send these two at once:
+- `PUT /text`, with 1:1 changed to `b c d e`.
+- `POST /recitations` of 1:1–2, with the slip `{"verse":1,"word":4,"spoken":"j k l"}`.
+
+The right answer is that of either order, since NOTES.md has a recitation count by the text that it was entered with.
+
+| | Confusion | The join's days left | In 1,000 tries |
+|-|-|-|-|
+| Right, by the old text | `1.2-2.2` | 3 | 411 |
+| Right, by the new text | `1.1-2.2` | 0 | 13 |
+| Wrong, with a 201 | `1.2-2.2` | 0 | 576 |
+
+So the student is held to have taken the wrong next verse, yet that join gets no practice (rule 6). Correcting the text the other way gave `1.1-2.2` with a stumble at the join, which breaks rule 9, in 598 of 1,000.
+
+### For the owner to decide
+I saw each of these, apart from the last, which is from the list of routes. They may be deliberate, but could hurt a user.
+- **Some joins are never assigned.** The older review settles on the same cuts in every round, and its passages don't overlap. For a vouched surah of 20 verses with 60 words each, and the default plan, it was 1–10 and 11–20 in turn for 25 days. The join from 10 to 11 was never asked for, and had no record.
+- **After a course that runs backward, the older review can crawl.** A student learned 20 surahs of 60 words, last first, one a day, and no older review was entered until the end. It then gave 20, then 19–20, then 18–20, and so on. Surah 1 waited 20 days, while surah 20 was heard on ten days running. It took 30 days to settle. Learned first to last, all 20 came round every two days from the start.
+- **Raising the standard can make one day's review any length.** With 100 secure portions that each last had one hesitation, changing `max_hesitations` from 1 to 0 took it from 600 words to 6,000, with `older_words` at 650.
+- **A withdrawal can bring back a course that was dropped.** Hear 1:1–2 as a new portion, change `surahs` from `[1]` to `[2]`, and withdraw that recitation. The session's `new` is then 1:1–2, and saving the plan again doesn't remove it.
+- **Some editions' characters are misread without warning.** The editions are from memory, so try the school's own text.
+  - A verse number written as a font's glyph from U+FC00 on, as in some King Fahd Complex files, counts as a word. With those, running on from 114:1 at word 5 with من شر ما خلق gave `113.2-114.1` and a clean join. With digits it gave `113.2-114.2` and a stumble.
+  - The swash kaf (U+06AA) of some Indo-Pak texts isn't read as ك, though the Persian one is. So كل شيء found no competitor in a verse with ڪُلِّ شَىْءٍ.
+  - A hair space (U+200A), which some texts put before the dagger alef of ذَٰلِكَ, splits the word. So ذلك لعبرة found no competitor, though it did without that space.
+- **A forgotten password can't be reset,** even by a head. The student's records stay with the old account, and a school whose only head forgets theirs can never admit anyone again.
