@@ -35,6 +35,69 @@ test "a vocative may be typed as a word of its own" {
   expect suspects(sample_text(), (114, 1, 2), "يا أيها الكافرون") == ["109:1"]
 }
 
+// Each vocative as it's typed, as one word and as two.
+const vocatives: List<List<Text>> = [
+  ["يا قوم", "يَٰقَوْمِ", "يَا قَوْمِ"],
+  ["ويا قوم", "وَيَٰقَوْمِ", "وَيَا قَوْمِ"],
+  ["يا أيها", "يَٰٓأَيُّهَا", "يَا أَيُّهَا"],
+  ["ويا آدم", "وَيَٰٓـَٔادَمُ", "وَيَا آدَمُ"],
+]
+
+// Verses that write some of the vocatives in either way, or have words that resemble them.
+fn look_alikes(edit rng: random.Rng) -> List<Text> {
+  all: List<Text> = ["وَإِيَّٰىَ", "يَقُومُ", "وَيَقُومُ", "قَوْمِ"]
+  (all + vocatives.flat_map(forms => copy forms[1..]))
+    .filter(_ => rng.below(3) == 0)
+    .map(word => "x x {word} x x")
+}
+
+// Words with one to four vocatives, as they're typed and as two verses might write them. Each is
+// followed by a word that nothing else has.
+fn phrase_with_vocatives(edit rng: random.Rng) -> List<Text> {
+  var ways = List.filled_by(3, _ => List<Text>())
+  for i in 0..1 + rng.below(4) {
+    forms = vocatives[rng.below(vocatives.size)]
+    for at, edit way in ways {
+      way.push(forms[if at == 0 { 0 } else { 1 + rng.below(2) }])
+      way.push("b{"c".repeat(i)}")
+    }
+  }
+
+  ways.map(way => way.join(" "))
+}
+
+test "vocatives match a verse however it divides each, whatever else the text has" (seed: u32) {
+  var rng = random.new(seed)
+  [typed, written, _] = phrase_with_vocatives(edit rng) else panic("there are three")
+  index = Concordance(text_of([["z z"], [written], look_alikes(edit rng) + ["x"]]))
+  found = competitors(index, Place { surah: 1, verse: 1, word: 1 }, typed, [])
+  expect found.map(each => (each.place, each.matched_words))
+    == [(Place { surah: 2, verse: 1, word: 1 }, written.words().count())]
+
+  // A vocative alone is enough to name a verse, and it counts as the words that are written there.
+  (verse, first) = (Verse { surah: 2, number: 1 }, typed.cut_text(" b").0)
+  is_apart = written.cut_text(" b").0.contains(" ")
+  expect has_spoken_words(index, verse, typed) and has_spoken_words(index, verse, first)
+  expect has_spoken_words(index, verse, "{first} z") == is_apart
+}
+
+test "how two verses divide a vocative is no reason to prefer one, or where they part" (seed: u32) {
+  var rng = random.new(seed)
+  [typed, one, other] = phrase_with_vocatives(edit rng) else panic("there are three")
+  text = text_of([[one, "d"], [other, "f"], ["z z"], look_alikes(edit rng) + ["x"]])
+  expect suspects(text, (1, 1, 1), typed).is_empty()
+  expect suspects(text, (1, 1, 1), "{typed} f") == ["2:2"]
+  expect suspects(text, (3, 1, 1), typed) == ["2:1", "1:1"]
+  expect suspects(text, (3, 1, 1), "{typed} d") == ["1:1"]
+}
+
+test "where a verse lacks a vocative, it counts as the text usually writes it" {
+  (elsewhere, count) = each(("يَٰقَوْمِ", 1), ("يَا قَوْمِ", 2), ("يَا قَوْمِ يَقُومُ", 2))
+  text = text_of([["z z"], ["x x b c d"], [elsewhere]])
+  expect suspects(text, (1, 1, 1), "يا قوم b c d") == ["2:1"]
+  expect suspects(text, (1, 1, 1), "يا قوم b c").is_empty() == (count == 2)
+}
+
 test "no passage is blamed without evidence" {
   spoken = each("كلام آخر تماما", "الناس", "فلهم أجر", "غير ممنون", "وتواصوا كلام آخر")
   expect suspects(sample_text(), (95, 6, 6), spoken).is_empty()
