@@ -32,6 +32,7 @@
 - A recitation may be of any assigned verses. Each mark counts against the portion that has its verse. Hearing part of a portion can fail it, but can't pass it. What counts is the latest hearing of the whole, if any, and each part since, against the standard as it is now. Once a part has failed it, the whole has to be heard again, even if the standard is lowered.
 - The older review starts at the secure portion that has gone longest unheard, and goes on through the text for `older_words`, or at least one portion. It moves on the day after a teacher has heard it.
 - A competitor has more than half of the spoken words, in order, and fits them better than the right words do. They're matched one for one, so those after a word that's left out or added don't count. They may run across its verses, and the one that's named has the first of them that differs from the right word. One word is enough only if the word before it is shared too. Vowel marks aren't compared, so a slip in a vowel alone has no competitor, though it counts as a slip. Words that differ only by an alef, a hamza or a doubled lam, waw or yeh count as the same, and the closer spelling fits better.
+- A typed يا or ويا and the word after it match a verse that writes them as one word or as two, and count as the words that are written there. Against a verse that has neither, they count as one if the text has them joined and never has that يا or ويا alone, and otherwise as two. Verses are compared by how many of the words they lack, so none is preferred for how it divides them.
 - A word in README.md's list is the same in both spellings, for the spoken words, the words before a slip and repeats. If each spoken word counts as the same as the right one, a verse that only spells a listed word more closely is no competitor, though it still counts as a slip. If another word is wrong too, that spelling may make a competitor. A student hasn't strayed at one that's only spelled differently, unless the competitor fits better in nothing else. Here as everywhere, ة is read as ه, ى as ي and ؤ as و, so لعنه is the same as لعنت too.
 - Of the verses that have the most spoken words, the likeliest shares up to three words before the slip. Ties go to one that the student has learned, then to a longer shared phrase, closer spelling and nearness. If the student's own verse does as well, there's no competitor. Only the likeliest is paired. If the student hasn't learned it, it's shown beside their own verse, but they aren't asked to recite it.
 - A verse that a teacher names as a slip's `into` is paired in place of the likeliest competitor, and needn't be a competitor or learned. The pair is like any other, and competitors, grades and joins don't depend on it.

@@ -80,7 +80,7 @@ Under `/schools/:school/students/:id`, where the student and the teachers may re
 | `GET /joins` | Each join that has been heard |
 | `GET /confusions`, `DELETE /confusions/:confusion` | Each pair of confused verses, or dismiss one that's wrong |
 
-**Marking a slip.** A verse's words are what spaces of any width separate, numbered from 1, not counting pause signs, numbers or ornaments that stand alone. `word` is the first one that went wrong, or one past the last if the student ran on. If the next verse was recited too, that's paired just as a slip on its first word is. `spoken` is what they said from there, in Uthmani or modern spelling, with or without marks.
+**Marking a slip.** A verse's words are what spaces of any width separate, numbered from 1, not counting pause signs, numbers or ornaments that stand alone. `word` is the first one that went wrong, or one past the last if the student ran on. If the next verse was recited too, that's paired just as a slip on its first word is. `spoken` is what they said from there, in Uthmani or modern spelling, with or without marks. A typed يا or ويا and the next word match a verse that writes them as one word or as two. Other words that are split differently, such as أو لم for أَوَلَمْ, may be missed.
 
 **Naming the verse.** A slip's `into: {surah, verse}`, in a recitation or a correction, is paired with the verse that was meant, in place of the likeliest competitor. It needn't be learned or among the `competitors`, which are still the service's own guesses. So a slip in a vowel, or in a single word, can be paired too. These get 400, in this order, and change nothing:
 

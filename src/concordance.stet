@@ -13,9 +13,14 @@ pub const shortest_run = 3
 // it's a listed word that's written the old way. Its default only lets an old concordance be read.
 pub data Word { spelling: Size, modern: Size = 0, skeleton: Size, place: Place }
 
-// A word that a teacher typed. It has no number for a form that the text doesn't have, and only a
-// listed word has a modern one.
-pub data HeardWord { spelling: Size?, modern: Size?, skeleton: Size? }
+// What a teacher typed for one word of the text. It has no number for a form that the text doesn't
+// have, and only a listed word has a modern one.
+pub data HeardWord {
+  typed: (Int, Int),  // the first and last of the one or two typed words that it's made of
+  spelling: Size?,
+  modern: Size?,
+  skeleton: Size?,
+}
 
 pub fn HeardWord.matches(self, word: Word) -> Bool {
   // Few words are listed, so this spares the search a branch that's hard to predict.
@@ -24,6 +29,32 @@ pub fn HeardWord.matches(self, word: Word) -> Bool {
 }
 
 fn HeardWord.is_in_text(self) -> Bool { @skeleton is not none or @modern is not none }
+
+// A typed word, and the word that it makes with the next, if a verse may write the two as one.
+pub data TypedWord { alone: HeardWord, joined: HeardWord? = none, is_usually_joined: Bool = false }
+
+// Divides the typed words as one part of the text does. `is_written` is whether that part has a
+// word at an offset. If it has two words in neither way, they're divided in the usual one.
+fn divide(typed: [TypedWord], is_written: fn(Int, HeardWord) -> Bool) -> List<HeardWord> {
+  var heard = List<HeardWord>(), at = 0
+  heard.reserve(typed.size)
+  while at < typed.size {
+    (word, offset) = (typed[at], heard.size)
+    if word.joined is none {
+      heard.push(word.alone)
+    } else if is_written(offset, word.alone) and is_written(offset + 1, typed[at + 1].alone) {
+      heard.extend([word.alone, typed[at + 1].alone])
+    } else if word.joined is some(both) and (word.is_usually_joined or is_written(offset, both)) {
+      heard.push(both)
+    } else {
+      heard.push(word.alone)
+    }
+
+    at = heard[heard.size - 1].typed.1 + 1
+  }
+
+  heard
+}
 
 pub type Concordance {
   words: List<Word> = [],
@@ -127,55 +158,71 @@ pub fn Concordance.words_in(self, verse: Verse) -> List<Word> {
   copy @words[@start_of(surah, number)..@start_of(surah, number + 1)]
 }
 
-pub fn Concordance.recognize(self, spoken: Str) -> List<HeardWord> {
+pub fn Concordance.recognize(self, spoken: Str) -> List<TypedWord> {
   typed = words.split(spoken).map(word => words.spelling(word))
-  var heard = List<HeardWord>(), at = 0
-  while at < typed.size {
-    alone = @look_up(typed[at])
+  List.filled_by(typed.size, at => {
+    alone = @look_up(typed, at, at)
 
-    // Uthmani spelling joins some particles, such as the vocative "ya", to the next word.
-    joined = typed.get(at + 1).map(next => @look_up(typed[at] + next))
-    if not alone.is_in_text() and joined is some(both) and both.is_in_text() {
-      heard.push(both)
-      at += 2
-    } else {
-      heard.push(alone)
-      at += 1
-    }
-  }
-
-  heard
+    // A word that the text doesn't have may be some other particle that's typed apart.
+    may_join = words.is_vocative(typed[at]) or not alone.is_in_text()
+    if at + 1 == typed.size or not may_join { return TypedWord { alone } }
+    joined = @look_up(typed, at, at + 1)
+    if not joined.is_in_text() { return TypedWord { alone } }
+    is_usually_joined = alone.spelling is none and not words.is_vocative(typed[at + 1])
+    TypedWord { alone, joined, is_usually_joined }
+  })
 }
 
-fn Concordance.look_up(self, spelled: Str) -> HeardWord {
+fn Concordance.look_up(self, typed: [Text], first: Int, last: Int) -> HeardWord {
+  spelled = typed[first..last + 1].join("")
   HeardWord {
+    typed: (first, last),
     spelling: @spellings.get(spelled),
     modern: if words.modern(spelled) is some(form) { @spellings.get(form) } else { none },
     skeleton: @skeletons.get(words.skeleton(spelled)),
   }
 }
 
-// Each position from which at least one of the words would fall on the same word of the text.
-pub fn Concordance.alignments(self, heard: [HeardWord]) -> List<Int> {
-  var starts = Set<Int>()
-  for offset, word in heard {
-    if word.skeleton is some(skeleton) {
-      positions = @occurrences.get(skeleton) else panic("each skeleton occurs")
-      @add_starts(edit starts, positions, offset)
-    }
-
-    if word.modern is some(modern) {
-      positions = @listed.get(modern) else panic("each listed word occurs")
-      @add_starts(edit starts, positions, offset)
-    }
-  }
-
-  starts.keys()
+// The typed words, divided as the text is from this position on.
+pub fn Concordance.heard_at(self, typed: [TypedWord], start: Int) -> List<HeardWord> {
+  divide(typed, (offset, heard) => @word_near(start, offset) is some(word) and heard.matches(word))
 }
 
-fn Concordance.add_starts(self, edit starts: Set<Int>, positions: [Int], offset: Int) {
-  for at in positions {
-    if @word_near(at, -offset) is not none { starts.add(at - offset) }
+// The typed words, divided as they are anywhere in this verse.
+pub fn Concordance.heard_in(self, typed: [TypedWord], verse: Verse) -> List<HeardWord> {
+  own = @words_in(verse)
+  divide(typed, (_, heard) => own.any(word => heard.matches(word)))
+}
+
+// Each position from which the text may have most of the words.
+pub fn Concordance.alignments(self, typed: [TypedWord]) -> List<Int> {
+  var hits = Map<Int, Int>()
+  for word in typed {
+    @add_hits(edit hits, word.alone)
+    if word.joined is some(both) { @add_hits(edit hits, both) }
+  }
+
+  // Two words that are written as one bring the later ones a place closer to the start.
+  joins = typed.count(word => word.joined is not none)
+  var most_found = Map<Int, Int>()
+  for start, count in hits {
+    for later in start..=start + joins { most_found.get_or_insert(later, 0) += count }
+  }
+
+  most_found.retain((start, count) => 0 <= start < @words.size and 2 * count > typed.size - joins)
+  most_found.keys()
+}
+
+// Counts a hit for each position from which this word falls on the same one, if none is joined.
+fn Concordance.add_hits(self, edit hits: Map<Int, Int>, word: HeardWord) {
+  if word.skeleton is some(skeleton) {
+    positions = @occurrences.get(skeleton) else panic("each skeleton occurs")
+    for at in positions { hits.increment(at - word.typed.0) }
+  }
+
+  if word.modern is some(modern) {
+    positions = @listed.get(modern) else panic("each listed word occurs")
+    for at in positions { hits.increment(at - word.typed.0) }
   }
 }
 

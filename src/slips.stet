@@ -1,5 +1,5 @@
 // Works out which passage a student slipped into, from the words that they spoke.
-import ./concordance { Concordance, HeardWord, Word }
+import ./concordance { Concordance, HeardWord, TypedWord, Word }
 import ./passage { Passage, Place, Verse }
 
 const max_competitors = 3
@@ -12,12 +12,45 @@ pub data Competitor {
   is_learned: Bool,
 }
 
-// How well the spoken words fit the text at one position. A word is `matched` by its skeleton or
-// as a listed word, and `exact` if it's spelled alike too.
-data Fit { matched: Int, exact: Int }
+// How well the spoken words fit the text at one position, with the best lowest. A word is `missed`
+// unless it's matched by its skeleton or as a listed word, and `inexact` unless it's spelled alike
+// too. It counts what's wrong, so that a verse gains nothing by writing a vocative as two words.
+data Fit { missed: Int, inexact: Int }
 Fit is Ordered
 
-data Candidate { start: Int, fit: Fit, lead_in: Int, place: Place }
+data Candidate { start: Int, fit: Fit, matched: Int, lead_in: Int, place: Place }
+
+// What was heard for one typed word, beside the word that was due.
+data Due { heard: HeardWord, right: Word? }
+
+fn Due.is_right(self) -> Bool { @right is some(word) and @heard.matches(word) }
+
+// The spoken words against the right ones, which begin at `start`. `due` is by typed word.
+data Meant { start: Int, fit: Fit, spelled_otherwise: Int, due: List<Due> }
+
+fn meant_at(index: Concordance, typed: [TypedWord], start: Int) -> Meant {
+  heard = index.heard_at(typed, start)
+  var due = List<Due>()
+  for offset, spoken in heard {
+    due.grow_to(spoken.typed.1 + 1, Due { heard: spoken, right: index.word_near(start, offset) })
+  }
+
+  fit = fit_at(index, heard, start)
+  Meant { start, fit, spelled_otherwise: spelled_otherwise(index, heard, start), due }
+}
+
+// Whether a word that matches a spoken one differs from the right word. It isn't enough that the
+// right words divide it in another way.
+fn Meant.differs_from(self, spoken: HeardWord, word: Word) -> Bool {
+  (first, last) = (@due[spoken.typed.0], @due[spoken.typed.1])
+  if first.heard.typed == spoken.typed { return first.right?.modern != word.modern }
+  not (first.is_right() and last.is_right())
+}
+
+fn Meant.is_written_alike(self, spoken: HeardWord, word: Word) -> Bool {
+  due = @due[spoken.typed.0]
+  due.heard.typed == spoken.typed and due.right?.spelling == word.spelling
+}
 
 spec fn is_written_as(spoken: HeardWord, word: Word) -> Bool {
   spoken.skeleton == word.skeleton or spoken.modern == word.modern
@@ -50,22 +83,22 @@ pub fn competitors(
 ) -> List<Competitor> {
   claim every found in result {
     any start: Int {
-      has_most_words(index, index.recognize(spoken), start, found.place)
+      has_most_words(index, index.heard_at(index.recognize(spoken), start), start, found.place)
     }
   }
 
   claim every found in result { found.place.whole_verse() != place.whole_verse() }
 
-  heard = index.recognize(spoken)
-  here = index.position_of(place)
-  own_fit = fit_at(index, heard, here)
-  candidates =
-    index.alignments(heard).filter_map(start => candidate_at(index, heard, here, own_fit, start))
+  (typed, here) = (index.recognize(spoken), index.position_of(place))
+  meant = meant_at(index, typed, here)
+  candidates = index.alignments(typed).filter_map(start => {
+    candidate_at(index, index.heard_at(typed, start), meant, start)
+  })
 
   // What was spoken is direct evidence, so only those that have the most of it are ranked.
-  most = candidates.map(each => each.fit.matched).max() else return []
+  fewest = candidates.map(each => each.fit.missed).min() else return []
   learned_by_surah = learned.group_by(each => each.surah)
-  var ranked = candidates.filter(each => each.fit.matched == most).map(each => {
+  var ranked = candidates.filter(each => each.fit.missed == fewest).map(each => {
     is_learned = learned_by_surah.get(each.place.surah) is some(passages)
       and passage.any_has(passages, each.place.surah, each.place.verse)
     (each, is_learned)
@@ -77,7 +110,7 @@ pub fn competitors(
     is_elsewhere: each.place.whole_verse() != own,
     is_unlearned: not is_learned,
     words_short_of_a_full_lead_in: longest_lead_in - each.lead_in,
-    respelled_words: most - each.fit.exact,
+    respelled_words: each.fit.inexact - fewest,
     distance: (each.start - here).abs(),
   })
 
@@ -89,7 +122,7 @@ pub fn competitors(
     if verse == own or found.any(other => other.place.whole_verse() == verse) { continue }
     found.push(Competitor {
       place: each.place,
-      matched_words: most,
+      matched_words: each.matched,
       lead_in: each.lead_in,
       is_learned,
     })
@@ -114,40 +147,39 @@ Rank is Ordered
 
 // A candidate has most of the spoken words, and fits them better than the right words do. A single
 // word is no evidence, unless the word before it is shared too.
-fn candidate_at(
-  index: Concordance,
-  heard: [HeardWord],
-  here: Int,
-  own_fit: Fit,
-  start: Int,
-) -> Candidate? {
-  claim if result is some(found) { has_most_words(index, heard, found.start, found.place) }
+fn candidate_at(index: Concordance, heard: [HeardWord], meant: Meant, start: Int) -> Candidate? {
+  claim if result is some(found) {
+    found.start == start and has_most_words(index, heard, start, found.place)
+  }
 
   fit = fit_at(index, heard, start)
-  if fit.matched * 2 <= heard.size or fit <= own_fit { return none }
+  matched = heard.size - fit.missed
+  if matched * 2 <= heard.size or fit >= meant.fit { return none }
 
   // The right words don't become another verse's by how a listed word is spelled.
-  if own_fit.matched == heard.size
-      and spelled_alike(index, heard, start) <= spelled_alike(index, heard, here) {
+  if meant.fit.missed == 0 and spelled_otherwise(index, heard, start) >= meant.spelled_otherwise {
     return none
   }
 
   var lead_in = 0
-  while lead_in < longest_lead_in and index.agrees(here, start, -1 - lead_in) { lead_in += 1 }
-  if fit.matched + lead_in < 2 { return none }
+  while lead_in < longest_lead_in and index.agrees(meant.start, start, -1 - lead_in) {
+    lead_in += 1
+  }
+
+  if matched + lead_in < 2 { return none }
 
   for offset, spoken in heard {
     word = index.word_near(start, offset) else break
-    if spoken.matches(word) and not index.agrees(here, start, offset) {
-      return Candidate { start, fit, lead_in, place: word.place }
+    if spoken.matches(word) and meant.differs_from(spoken, word) {
+      return Candidate { start, fit, matched, lead_in, place: word.place }
     }
   }
 
-  // It fits better only by how it spells a listed word.
+  // It fits better only by how it writes a word.
   for offset, spoken in heard {
     word = index.word_near(start, offset) else break
-    if spoken.matches(word) and index.word_near(here, offset)?.spelling != word.spelling {
-      return Candidate { start, fit, lead_in, place: word.place }
+    if spoken.matches(word) and not meant.is_written_alike(spoken, word) {
+      return Candidate { start, fit, matched, lead_in, place: word.place }
     }
   }
 
@@ -156,9 +188,12 @@ fn candidate_at(
 
 // Rule 5, for a verse that a teacher names. They know where the student went, so the words may be
 // anywhere in the verse, or run into or out of it as a competitor's may.
-pub spec fn may_be_named(index: Concordance, verse: Verse, heard: [HeardWord]) -> Bool {
+pub spec fn may_be_named(index: Concordance, verse: Verse, typed: [TypedWord]) -> Bool {
+  heard = index.heard_in(typed, verse)
   within = heard.count(spoken => index.words_in(verse).any(word => is_written_as(spoken, word)))
-  2 * within > heard.size or any start: Int { has_run_through(index, heard, start, verse) }
+  2 * within > heard.size or any start: Int {
+    has_run_through(index, index.heard_at(typed, start), start, verse)
+  }
 }
 
 spec fn has_run_through(index: Concordance, heard: [HeardWord], start: Int, verse: Verse) -> Bool {
@@ -171,13 +206,15 @@ spec fn has_run_through(index: Concordance, heard: [HeardWord], start: Int, vers
 pub fn has_spoken_words(index: Concordance, verse: Verse, spoken: Str) -> Bool {
   claim if result { may_be_named(index, verse, index.recognize(spoken)) }
 
-  (heard, own) = (index.recognize(spoken), index.words_in(verse))
+  typed = index.recognize(spoken)
+  (heard, own) = (index.heard_in(typed, verse), index.words_in(verse))
   if 2 * heard.count(each => own.any(word => each.matches(word))) > heard.size { return true }
 
   first = index.position_of(Place { surah: verse.surah, verse: verse.number, word: 1 })
-  for offset in 1 - heard.size..own.size {
+  for offset in 1 - typed.size..own.size {
     if index.word_near(first, offset) is none { continue }
-    if runs_through(index, heard, first + offset, verse) { return true }
+    start = first + offset
+    if runs_through(index, index.heard_at(typed, start), start, verse) { return true }
   }
 
   false
@@ -187,7 +224,7 @@ pub fn has_spoken_words(index: Concordance, verse: Verse, spoken: Str) -> Bool {
 fn runs_through(index: Concordance, heard: [HeardWord], start: Int, verse: Verse) -> Bool {
   claim if result { has_run_through(index, heard, start, verse) }
 
-  if fit_at(index, heard, start).matched * 2 <= heard.size { return false }
+  if fit_at(index, heard, start).missed * 2 >= heard.size { return false }
   for offset, spoken in heard {
     word = index.word_near(start, offset) else break
     if spoken.matches(word) and word.place.whole_verse() == verse { return true }
@@ -197,24 +234,24 @@ fn runs_through(index: Concordance, heard: [HeardWord], start: Int, verse: Verse
 }
 
 fn fit_at(index: Concordance, heard: [HeardWord], start: Int) -> Fit {
-  claim result.matched <= words_found(index, heard, start)
+  claim heard.size - result.missed <= words_found(index, heard, start)
 
-  var fit = Fit { matched: 0, exact: 0 }
+  var fit = Fit { missed: heard.size, inexact: heard.size }
   for offset, spoken in heard {
     word = index.word_near(start, offset) else break
-    if spoken.matches(word) { fit.matched += 1 }
-    if spoken.spelling == word.spelling { fit.exact += 1 }
+    if spoken.matches(word) { fit.missed -= 1 }
+    if spoken.spelling == word.spelling { fit.inexact -= 1 }
   }
 
   fit
 }
 
-// Like a Fit's `exact`, but a listed word counts in either of its spellings.
-fn spelled_alike(index: Concordance, heard: [HeardWord], start: Int) -> Int {
-  var count = 0
+// Like a Fit's `inexact`, but a listed word may have either of its spellings.
+fn spelled_otherwise(index: Concordance, heard: [HeardWord], start: Int) -> Int {
+  var count = heard.size
   for offset, spoken in heard {
     word = index.word_near(start, offset) else break
-    if spoken.spelling == word.spelling or spoken.modern == word.modern { count += 1 }
+    if spoken.spelling == word.spelling or spoken.modern == word.modern { count -= 1 }
   }
 
   count

@@ -73,12 +73,32 @@ test "vocatives match a verse however it divides each, whatever else the text ha
   found = competitors(index, Place { surah: 1, verse: 1, word: 1 }, typed, [])
   expect found.map(each => (each.place, each.matched_words))
     == [(Place { surah: 2, verse: 1, word: 1 }, written.words().count())]
+  expect has_spoken_words(index, Verse { surah: 2, number: 1 }, typed)
+}
 
-  // A vocative alone is enough to name a verse, and it counts as the words that are written there.
-  (verse, first) = (Verse { surah: 2, number: 1 }, typed.cut_text(" b").0)
-  is_apart = written.cut_text(" b").0.contains(" ")
-  expect has_spoken_words(index, verse, typed) and has_spoken_words(index, verse, first)
-  expect has_spoken_words(index, verse, "{first} z") == is_apart
+test "a vocative alone names a verse, and counts as the words that are written there" (seed: u32) {
+  var rng = random.new(seed)
+  (forms, word_count) = (vocatives[rng.below(vocatives.size)], 1 + rng.below(2))
+  index = Concordance(text_of([[forms[word_count]], look_alikes(edit rng) + ["x"]]))
+  verse = Verse { surah: 1, number: 1 }
+  expect has_spoken_words(index, verse, forms[0])
+  expect has_spoken_words(index, verse, "z {forms[0]}") == (word_count == 2)
+}
+
+// Words that can be divided in many ways at once.
+test "any mix of particles is traced only to verses that may be named" (seed: u32) {
+  var rng = random.new(seed)
+  pieces: List<Text> = ["يا", "ويا", "و", "ا", "قوم", "يقوم", "ويقوم", "ياقوم", "وإياي", "b", "وb"]
+  phrases = List.filled_by(16, _ => {
+    List.filled_by(1 + rng.below(6), _ => pieces[rng.below(pieces.size)]).join(" ")
+  })
+
+  index = Concordance(text_of([copy phrases[..1 + rng.below(8)]]))
+  for spoken in phrases {
+    for found in competitors(index, Place { surah: 1, verse: 1, word: 1 }, spoken, []) {
+      expect has_spoken_words(index, found.place.whole_verse(), spoken)
+    }
+  }
 }
 
 test "how two verses divide a vocative is no reason to prefer one, or where they part" (seed: u32) {

@@ -68,6 +68,9 @@ pub fn spelling(word: Str) -> Text {
   respelled(letters, "جزاوا", "جزوا") else letters
 }
 
+// Uthmani spelling joins the vocative "ya" to the next word, and modern spelling doesn't.
+pub fn is_vocative(spelled: Str) -> Bool { spelled == "يا" or spelled == "ويا" }
+
 // The words that are the same in two spellings, as `spelling` gives them. The modern one is second.
 const listed: List<(Text, Text)> = [
   ("رحمت", "رحمه"),
