@@ -1,0 +1,84 @@
+// Which secure portions have their turn, over HTTP. Every verse has three words.
+import json { Json }
+import server/scenarios { day, kill, start, wait }
+import ./mushaf { Mushaf }
+import ./passage { Passage }
+import ./plan { Plan, Standard }
+import ./samples { clean, hesitating, text_of, verses }
+import ./scenes { Class, new_class, with_server }
+
+with scenarios
+
+// A portion has six words, and is allowed no marks.
+fn strict_class(text: Mushaf, older_words: Int) -> Class {
+  class = new_class("nur", text)
+  standard = Standard { max_slips: 0, max_hesitations: 0 }
+  plan = Plan { surahs: [], standard, new_words: 6, older_words }
+  expect class.teacher.put(class.path("plan"), json.encode(plan)).status() == 200
+  class
+}
+
+// The student knows 1:1-2, 1:3-4 and 1:5-6, and reviews one of them a day.
+fn class_with_three_portions() -> Class {
+  class = strict_class(text_of([List.filled(6, Text("b c d"))]), 6)
+  expect class.add_memorized(1, 1, 6).status() == 201
+  class
+}
+
+data Assigned { passage: Passage }
+data Review is Json { older: List<Assigned> }
+
+fn Class.older(self) -> List<Passage> {
+  json.decode<Review>(@session().body).older.map(each => each.passage)
+}
+
+test "a portion that's heard in pieces has had its turn, until one is withdrawn" {
+  with_server(() => {
+    class = class_with_three_portions()
+    ids = [1, 2].map(verse => {
+      id = class.hear(clean(1, verse, verse)).text_at("id")
+      expect class.older() == [verses(1, 1, 2)]
+      id
+    })
+
+    wait(day)
+    expect class.older() == [verses(1, 3, 4)]
+    kill()
+    start([])
+    expect class.older() == [verses(1, 3, 4)]
+    expect class.student.get(class.path("portions")).json_at("portions.0.meets_standard") == "false"
+
+    expect class.withdraw(ids[1]).status() == 200
+    expect class.older() == [verses(1, 1, 2)]
+  })
+}
+
+test "a portion that's below the standard still comes back after it's heard in pieces" {
+  with_server(() => {
+    class = class_with_three_portions()
+    _ = class.hear(hesitating(clean(1, 1, 2), 1, 2))
+    wait(day)
+    expect class.older() == [verses(1, 1, 4)]
+    for (first, last) in [(1, 1), (2, 3), (4, 4)] { _ = class.hear(clean(1, first, last)) }
+    wait(day)
+    expect class.older() == [verses(1, 1, 2), verses(1, 5, 6)]
+  })
+}
+
+test "pieces make a turn only within one day, and a correction counts on the old one's" {
+  (days_apart, next) = each((0, verses(1, 3, 4)), (1, verses(1, 1, 2)))
+  with_server(() => {
+    class = class_with_three_portions()
+    first = class.hear(clean(1, 1, 1)).text_at("id")
+    wait(day * days_apart)
+    _ = class.hear(clean(1, 2, 2))
+    wait(day * (1 - days_apart))
+    expect class.correct(first, clean(1, 1, 1)).status() == 201
+    expect class.older() == [next]
+
+    // By now the pieces are in the ledger's opening, which a withdrawal goes back to.
+    wait(day * 8)
+    expect class.withdraw(class.hear(clean(1, 1, 6)).text_at("id")).status() == 200
+    expect class.older() == [next]
+  })
+}
