@@ -52,6 +52,7 @@ pub data PlainPortion {
   standing: Standing,
   assigned_on: Int? = none,
   heard_on: Int? = none,
+  secured_on: Int = 0,
   secured_by: Int? = none,  // which of the events it was
 
   // The slips and hesitations in its latest whole hearing, if any, and then in each part since.
@@ -110,6 +111,50 @@ pub fn Model.waiting_for(self) -> List<Passage> {
   @portions.filter(each => each.standing == :recent and not @passes(each)).map(each => each.passage)
 }
 
+// Whether each of a portion's verses was recited on a day, or it failed in some of them.
+fn Model.had_turn(self, part: Passage, day: Int) -> Bool {
+  var recited = List<Passage>()
+  for event in @events {
+    :lesson(lesson) = event else continue
+    Recitation { passage, slips, hesitations } = lesson.entry?.recitation else continue
+    if lesson.day != day or passage.surah != part.surah { continue }
+    recited.push(passage)
+    if slips.count(slip => part.first <= slip.verse <= part.last) > lesson.standard.max_slips
+        or hesitations.count(mark => part.first <= mark.verse <= part.last)
+          > lesson.standard.max_hesitations {
+      return true
+    }
+  }
+
+  verses_in(recited).has_all(verses_in([part]))
+}
+
+// In half days, since a portion is vouched for before it's heard.
+fn Model.time_unheard(self, portion: PlainPortion) -> Int {
+  for day in reverse 0..@today {
+    if @had_turn(portion.passage, day) { return 2 * (@today - day) - 1 }
+  }
+
+  2 * (@today - portion.secured_on)
+}
+
+// The older review, without the portions that are added for being below the standard.
+pub fn Model.older_turn(self) -> Set<VerseId> {
+  secure = @portions
+    .filter(each => each.standing == :secure)
+    .sorted_by(each => (each.passage.surah, each.passage.first))
+  waits = secure.map(each => @time_unheard(each))
+  start = waits.find(waits.max() else return Set()) else panic("one is the longest")
+  var turn = verses_in([secure[start].passage])
+  for next in secure[start + 1..] {
+    grown = turn.union(verses_in([next.passage]))
+    if grown.keys().sum(verse => words_in(verse.0, verse.1)) > @plan.older_words { break }
+    turn = grown
+  }
+
+  turn
+}
+
 // Groups the unassigned verses of a passage into portions.
 fn Model.cut(self, within: Passage) -> List<Passage> {
   taken = verses_in(@passages(Standing.all))
@@ -149,13 +194,16 @@ pub fn Model.set_plan(edit self, plan: Plan) {
 }
 
 pub fn Model.vouch_for(edit self, known: Passage) {
-  for passage in @cut(known) { @portions.push(PlainPortion { passage, standing: :secure }) }
+  for passage in @cut(known) {
+    @portions.push(PlainPortion { passage, standing: :secure, secured_on: @today })
+  }
 }
 
 // Returns whether the portion is now secure.
 pub fn Model.secure(edit self, at: Int) -> Bool {
   if @passes(@portions[at]) and @portions[at].standing != :secure {
     @portions[at].standing = :secure
+    @portions[at].secured_on = @today
     @portions[at].secured_by = @events.size
     @events.push(:securing(@plan.standard))
   }
@@ -284,8 +332,8 @@ pub fn Model.withdraw(edit self, id: Str, take correction: Entry?) {
   @events[at] = :lesson(Lesson { ..lesson, entry: correction })
 
   var again = Model { plan: @plan }
-  for PlainPortion { passage, standing, assigned_on, secured_by, .. } in @portions {
-    again.portions.push(PlainPortion { passage, standing, assigned_on, secured_by })
+  for PlainPortion { passage, standing, assigned_on, secured_on, secured_by, .. } in @portions {
+    again.portions.push(PlainPortion { passage, standing, assigned_on, secured_on, secured_by })
   }
 
   for i, event in @events { again.relive(i, event) }

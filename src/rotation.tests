@@ -1,8 +1,9 @@
+import random
 import ./course
 import ./plan { Standard }
 import ./portion { Approval }
 import ./recitation { Recitation }
-import ./samples { date, in_sample, sample_text, slipping, verses }
+import ./samples { date, in_pieces, in_sample, sample_text, slipping, verses }
 
 const strict = Standard { max_slips: 0, max_hesitations: 0 }
 
@@ -56,5 +57,22 @@ test "every portion keeps getting its turn, even beside one that fails every day
     }
 
     expect heard.size == portions.size
+  }
+}
+
+test "the review moves on alike, however each day's is divided" (seed: u32) {
+  var rng = random.new(seed), whole = all_secure(), divided = all_secure()
+  (text, older_words) = (sample_text(), 1 + rng.below(50))
+  plan = Plan { surahs: [], standard: strict, older_words }
+  for day in 0..8 {
+    chosen = review(edit whole, older_words, day)
+    for piece in passage.run_together(chosen).flat_map(part => in_pieces(edit rng, part)) {
+      expect due(text, plan, divided, date(day)) == chosen
+      for edit portion in divided {
+        if piece.passage.overlaps(portion.passage) {
+          portion.hear(in_sample(piece), strict, date(day))
+        }
+      }
+    }
   }
 }

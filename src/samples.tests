@@ -15,6 +15,20 @@ pub fn clean(surah: Int, first: Int, last: Int) -> Recitation {
   Recitation { passage: verses(surah, first, last) }
 }
 
+// Clean recitations that have each verse of a passage between them. They're in any order, and may
+// overlap.
+pub fn in_pieces(edit rng: Rng, whole: Passage) -> List<Recitation> {
+  var pieces = List<Recitation>(), first = Int(whole.first)
+  while first <= whole.last {
+    last = min(first + rng.below(2), whole.last)
+    pieces.push(clean(whole.surah, max(first - rng.below(4) / 3, whole.first), last))
+    first = last + 1
+  }
+
+  rng.shuffle(edit pieces)
+  pieces
+}
+
 pub fn hesitating(recited: Recitation, verse: Int, word: Int) -> Recitation {
   Recitation { ..recited, hesitations: recited.hesitations + [Hesitation { verse, word }] }
 }

@@ -8,7 +8,7 @@ import ./model {
 }
 import ./mushaf { QuotedVerse }
 import ./recitation { Recitation, TracedSlip }
-import ./samples { hesitating, naming, slipping, verses }
+import ./samples { hesitating, in_pieces, naming, slipping, verses }
 import ./scenes { Class, new_class, with_server }
 
 data Shown { passage: Passage, verses: List<QuotedVerse>, clean_days_left: Int = 0 }
@@ -45,12 +45,17 @@ fn check(session: ShownSession, model: Model) {
   expect verses_shown(session.recent) == verses_in(model.passages([:recent]))
   expect verses_in(model.passages([:recent, :secure])).has_all(verses_shown(session.review()))
 
-  // rotation.tests has whose turn it is.
   secure = model.portions.filter(portion => portion.standing == :secure)
   failed = secure.filter(portion => model.has_failed(portion) and portion.heard_on != model.today)
   expect session.older.is_empty() == secure.is_empty()
   expect verses_in(model.passages([:secure])).has_all(verses_shown(session.older))
   expect verses_shown(session.older).has_all(verses_in(failed.map(portion => portion.passage)))
+
+  // The model only has grades as they are now, so one that was heard today may have been weak.
+  weak = secure.filter(portion => model.has_failed(portion) or portion.heard_on == model.today)
+  turn = model.older_turn()
+  expect verses_shown(session.older).has_all(turn)
+  expect turn.union(verses_in(weak.map(each => each.passage))).has_all(verses_shown(session.older))
 
   if session.new is some(new) { check_text(new) }
   for shown in session.review() + session.pairs.filter_map(pair => pair.compare_with) {
@@ -231,7 +236,7 @@ fn take_step(class: Class, edit model: Model, session: ShownSession, edit rng: R
   at = rng.below(model.portions.size)
   chosen = model.portions[at].passage
   mark = class.path("portions/{chosen.surah}/{chosen.first}/secure")
-  match rng.below(26) {
+  match rng.below(28) {
     0..=3 => {
       wait(day)
       model.today += 1
@@ -261,6 +266,9 @@ fn take_step(class: Class, edit model: Model, session: ShownSession, edit rng: R
       }
     }
     12..=15 => take_back(class, edit model, edit rng)
+    16 | 17 => if session.older.first() is some(shown) {
+      for piece in in_pieces(edit rng, shown.passage) { hear(class, edit model, piece) }
+    }
     else => {
       passage = passage_to_hear(edit rng, session, model)
       hear(class, edit model, with_marks(edit rng, passage))
