@@ -1,4 +1,4 @@
-import ./portion { Approval, Basis }
+import ./portion { Approval, Basis, Coverage }
 import ./recitation { Recitation }
 import ./samples { clean, date, hesitating, in_sample, verses }
 
@@ -48,7 +48,10 @@ test "a portion is new again only if it's the last assigned, and not even a part
   expect elsewhere.regraded(recent, "1", date(0)).stage == :new
   expect elsewhere.regraded(recent, "1", date(1)) == recent
   expect elsewhere.regraded(Portion { ..recent, assigned_on: none }, "1", none).stage == :recent
-  expect ledger_of([heard(clean(95, 3, 4), 0)]).regraded(recent, "1", date(0)) == recent
+
+  coverage = Coverage { on: date(0), verses_left: [1, 2], last_complete: none }
+  expect ledger_of([heard(clean(95, 3, 4), 0)]).regraded(recent, "1", date(0))
+    == Portion { ..recent, coverage }
 }
 
 test "closing the first steps doesn't change what a ledger comes to" {

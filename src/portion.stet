@@ -28,6 +28,13 @@ pub data Hearing {
   later_parts: Marks = Marks {},
 }
 
+// How much of a portion was recited on the last day that any of it was, whatever its marks.
+pub data Coverage {
+  on: Date,
+  verses_left: List<Int>,
+  last_complete: Date?,  // the last day before `on` that left none
+}
+
 pub data Portion {
   passage: Passage,
   assigned_on: Date?,  // none if the student knew it before they came
@@ -37,6 +44,8 @@ pub data Portion {
 
   // Like `later_parts`, for the time before there's a `latest`.
   early_parts: Marks = Marks {},
+
+  coverage: Coverage? = none,
 }
 
 fn Marks.are_within(self, standard: Standard) -> Bool {
@@ -63,6 +72,31 @@ pub fn Portion.meets(self, standard: Standard) -> Bool {
 
 pub fn Portion.heard_before(self, today: Date) -> Hearing? {
   if @latest?.on == today { @earlier } else { @latest }
+}
+
+// The last day before today on which each of its verses was recited, in however many recitations.
+pub fn Portion.completed_before(self, today: Date) -> Date? {
+  last = try @coverage
+  if last.on != today and last.verses_left.is_empty() { last.on } else { last.last_complete }
+}
+
+spec fn Portion.was_recited(self, verse: Int, day: Date) -> Bool {
+  @coverage is some(last) and last.on == day and not last.verses_left.has(verse)
+}
+
+fn Portion.coverage_after(self, recited: Passage, today: Date) -> Coverage {
+  Passage { surah, first, last } = @passage
+  owed = if @coverage is some(so_far) and so_far.on == today {
+    so_far.verses_left
+  } else {
+    List.filled_by(last - first + 1, i => first + i)
+  }
+
+  Coverage {
+    on: today,
+    verses_left: owed.filter(verse => not recited.has(surah, verse)),
+    last_complete: @completed_before(today),
+  }
 }
 
 // Whether it went worse than the standard allows, leaving today's hearings out of account.
@@ -108,6 +142,14 @@ pub fn Portion.hear(edit self, recitation: Marked, standard: Standard, today: Da
     }
   }
 
+  // A day's recitations add up, and they only count for the review on later days.
+  claim every verse in Int(@passage.first)..@passage.last + 1 {
+    @was_recited(verse, today)
+      == ((old self).was_recited(verse, today) or recitation.passage.has(@passage.surah, verse))
+  }
+
+  claim @completed_before(today) == (old self).completed_before(today)
+
   Passage { first, last, .. } = @passage
   hearing = Hearing {
     on: today,
@@ -116,6 +158,7 @@ pub fn Portion.hear(edit self, recitation: Marked, standard: Standard, today: Da
     hesitations: recitation.hesitations.count(mark => first <= mark.verse <= last),
   }
 
+  @coverage = @coverage_after(recitation.passage, today)
   if @stage == :new { @stage = :recent }
   if hearing.is_whole or not hearing.is_within(standard) {
     @earlier = @heard_before(today)

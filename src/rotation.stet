@@ -46,9 +46,6 @@ pub fn due(mushaf: Mushaf, plan: Plan, portions: [Portion], today: Date) -> List
 // Within a day, being vouched for comes before being heard.
 fn resting_since(portion: Portion, today: Date) -> (Date, Bool) {
   :secure(approval) = portion.stage else panic("only secure portions take turns")
-  if portion.heard_before(today) is some(hearing) {
-    (hearing.on, true)
-  } else {
-    (approval.on, false)
-  }
+  days = [portion.heard_before(today)?.on, portion.completed_before(today)]
+  if days.filter_map(day => day).max() is some(day) { (day, true) } else { (approval.on, false) }
 }
