@@ -82,3 +82,45 @@ test "pieces make a turn only within one day, and a correction counts on the old
     expect class.older() == [next]
   })
 }
+
+fn six_short_surahs() -> List<List<Text>> { List.filled_by(6, _ => ["b c d"]) }
+
+fn Class.older_surahs(self) -> List<Int> { @older().map(each => Int(each.surah)) }
+
+test "the review grows backward after a course that ran backward" {
+  with_server(() => {
+    class = strict_class(text_of(six_short_surahs()), 9)
+    for surah in reverse 1..7 {
+      _ = class.add_memorized(surah, 1, 1)
+      wait(day)
+    }
+
+    expect class.older_surahs() == [4, 5, 6]
+    for surah in 4..=6 { _ = class.hear(clean(surah, 1, 1)) }
+    wait(day)
+    expect class.older_surahs() == [1, 2, 3]
+  })
+}
+
+test "the review takes the neighbor that has gone longer unheard, or stops if that doesn't fit" {
+  cases: List<(Int, Text, List<Int>)> = [
+    (3, "b c d", [3, 4]),
+    (2, "b c d", [2, 3]),
+    (2, "b c d e", [3]),
+  ]
+  (second_vouched_on, second, expected) = each(cases)
+  var surahs = six_short_surahs()
+  surahs[1] = [second]
+  with_server(() => {
+    class = strict_class(text_of(surahs), 6)
+    for today in 1..=3 {
+      for i, vouched_on in [3, second_vouched_on, 1, 3, 3, 3] {
+        if vouched_on == today { _ = class.add_memorized(i + 1, 1, 1) }
+      }
+
+      wait(day)
+    }
+
+    expect class.older_surahs() == expected
+  })
+}
