@@ -145,11 +145,13 @@ pub fn Model.older_turn(self) -> Set<VerseId> {
     .sorted_by(each => (each.passage.surah, each.passage.first))
   waits = secure.map(each => @time_unheard(each))
   start = waits.find(waits.max() else return Set()) else panic("one is the longest")
-  var turn = verses_in([secure[start].passage])
-  for next in secure[start + 1..] {
-    grown = turn.union(verses_in([next.passage]))
+  var turn = verses_in([secure[start].passage]), taken: List<Int> = [start]
+  loop {
+    neighbors = [taken[taken.size - 1] + 1, taken[0] - 1].filter(at => 0 <= at < secure.size)
+    next = neighbors.first_where(at => neighbors.all(other => waits[other] <= waits[at])) else break
+    grown = turn.union(verses_in([secure[next].passage]))
     if grown.keys().sum(verse => words_in(verse.0, verse.1)) > @plan.older_words { break }
-    turn = grown
+    (turn, taken) = (grown, (taken + [next]).sorted())
   }
 
   turn

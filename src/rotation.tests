@@ -1,9 +1,9 @@
 import random
 import ./course
 import ./plan { Standard }
-import ./portion { Approval }
-import ./recitation { Recitation }
-import ./samples { date, in_pieces, in_sample, sample_text, slipping, verses }
+import ./portion { Approval, Stage }
+import ./recitation { Marked, Recitation }
+import ./samples { date, in_pieces, in_sample, sample_text, slipping, text_of, verses }
 
 const strict = Standard { max_slips: 0, max_hesitations: 0 }
 
@@ -75,4 +75,48 @@ test "the review moves on alike, however each day's is divided" (seed: u32) {
       }
     }
   }
+}
+
+// A student is vouched for in one surah of 60 words a day, and recites each day's review, which has
+// to be as full as it can be. This returns the most days that a surah waited.
+fn longest_wait(surahs: [Int], per_day: Int) -> Int {
+  text = text_of(surahs.map(_ => [" b".repeat(60)]))
+  plan = Plan { surahs: [], standard: strict, older_words: 60 * per_day }
+  var portions = List<Portion>(), waiting_since = Map<Int, Int>(), longest = 0
+  for day in 0..3 * surahs.size {
+    if surahs.get(day) is some(surah) {
+      stage = Stage.secure(Approval { teacher: "teacher", on: date(day) })
+      portions.push(Portion { passage: verses(surah, 1, 1), assigned_on: none, stage })
+      portions.sort_by(portion => portion.passage.surah)
+      waiting_since[surah] = day
+    }
+
+    for _, since in waiting_since { longest = max(longest, day - since) }
+    chosen = due(text, plan, portions, date(day))
+    expect chosen.size == min(per_day, portions.size)
+    for edit portion in portions {
+      if not chosen.has(portion.passage) { continue }
+      portion.hear(
+        Marked { passage: portion.passage, hesitations: [], slips: [] },
+        strict,
+        date(day),
+      )
+      waiting_since[portion.passage.surah] = day
+    }
+  }
+
+  longest
+}
+
+test "no surah waits much longer than a round takes, whichever way the course runs" {
+  (forward, per_day) = (List.filled_by(40, i => i + 1), each(1..=12))
+  for surahs in [forward, forward.reversed()] {
+    expect 2 * longest_wait(surahs, per_day) <= 3 * surahs.size.ceil_div(per_day)
+  }
+}
+
+test "each day's review is full, whatever the order of the course" (seed: u32) {
+  var rng = random.new(seed), surahs = List.filled_by(1 + rng.below(6), i => i + 1)
+  rng.shuffle(edit surahs)
+  expect longest_wait(surahs, 1 + rng.below(4)) <= surahs.size
 }
