@@ -31,7 +31,7 @@
 - A portion is new until a teacher hears some of it, and then recent, and in every session, until a teacher secures it. It can only be secured while it meets the standard, though verses that a teacher vouches for are secure from the start. Vouching leaves alone any that are already in a portion, and isn't taken back.
 - A secure portion stays secure until a teacher takes the mark away, directly or by a withdrawal or a correction, which makes it recent. If it's recited badly, it comes back every day until it's recited well, but holds back no new material.
 - A recitation may be of any assigned verses. Each mark counts against the portion that has its verse. Hearing part of a portion can fail it, but can't pass it. What counts is the latest hearing of the whole, if any, and each part since, against the standard as it is now. Once a part has failed it, the whole has to be heard again, even if the standard is lowered.
-- The older review starts at the secure portion that has gone longest unheard, and goes on through the text for `older_words`, or at least one portion. It moves on the day after a teacher has heard it.
+- The older review starts with the secure portion that has gone longest unheard. On one day, being vouched for comes before being heard, and other ties go to the first in the text. It grows by one portion at a time: of the nearest secure ones before and after it, the one that has gone longer unheard, or on a tie the one after. It stops when that one would take it past `older_words`, or none is left, and always has the first. Portions below the standard are added on top, and today's recitations don't move it.
 - For its turn in the older review, a portion was heard on a day when each of its verses was recited, in however many recitations, or when a part failed it. Pieces don't pass it or set a session's `is_heard_today`, so one that's below the standard comes back daily until it's heard well whole. Pieces that were saved by a build without this rule may not count.
 - A competitor has more than half of the spoken words, in order, and fits them better than the right words do. They're matched one for one, so those after a word that's left out or added don't count. They may run across its verses, and the one that's named has the first of them that differs from the right word. One word is enough only if the word before it is shared too. Vowel marks aren't compared, so a slip in a vowel alone has no competitor, though it counts as a slip. Words that differ only by an alef, a hamza or a doubled lam, waw or yeh count as the same, and the closer spelling fits better.
 - A typed يا or ويا and the word after it match a verse that writes them as one word or as two, and count as the words that are written there. Against a verse that has neither, they count as one if the text has them joined and never has that يا or ويا alone, and otherwise as two. Verses are compared by how many of the words they lack, so none is preferred for how it divides them.

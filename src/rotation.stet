@@ -5,9 +5,9 @@ import ./passage { Passage }
 import ./plan { Plan }
 import ./portion { Portion }
 
-// The day's turn starts at the portion that has gone longest without being heard, and carries on
-// through the text for as many words as the plan allows. A portion that was last below the standard
-// is added on top of that, so that it can't keep the others from their turns.
+// The day's turn starts at the portion that has gone longest without being heard, and grows toward
+// whichever neighbor has gone longer, for as many words as the plan allows. A portion that was last
+// below the standard is added on top of that, so that it can't keep the others from their turns.
 //
 // Today's hearings are left out of account, so the choice stays put as the student works through
 // it. `portions` is in the order of the text, and so is the result.
@@ -25,12 +25,14 @@ pub fn due(mushaf: Mushaf, plan: Plan, portions: [Portion], today: Date) -> List
   claim if portions.any(portion => portion.stage is :secure(_)) { not result.is_empty() }
 
   secure = portions.filter(portion => portion.stage is :secure(_))
-  start = secure.find_min_by(portion => resting_since(portion, today)) else return []
+  rests = secure.map(portion => resting_since(portion, today))
+  var start = rests.find_min_by(since => since) else return []
   var end = start + 1, word_count = mushaf.word_count(secure[start].passage)
-  while end < secure.size {
-    word_count += mushaf.word_count(secure[end].passage)
+  while end - start < secure.size {
+    goes_back = end == secure.size or (start > 0 and rests[start - 1] < rests[end])
+    word_count += mushaf.word_count(secure[if goes_back { start - 1 } else { end }].passage)
     if word_count > plan.older_words { break }
-    end += 1
+    if goes_back { start -= 1 } else { end += 1 }
   }
 
   var chosen = List<Passage>()
