@@ -46,3 +46,33 @@ test "a vocative is traced to the verse that writes it apart, though it resemble
     expect class.confusion_ids() == ["1.1-3.1"]
   })
 }
+
+// A verse, another that begins alike, the word at which they part, and the first one's next words.
+const with_fewer_marks: List<(Text, Text, Int, Text)> = [
+  (
+    "وَأَقِيمُوا۟ ٱلصَّلَوٰةَ وَءَاتُوا۟ ٱلزَّكَوٰةَ وَٱرْكَعُوا۟ مَعَ ٱلرَّٰكِعِينَ",
+    "وَأَقِيمُوا۟ ٱلْوَزْنَ بِٱلْقِسْطِ",
+    2,
+    "الصلوة وءاتوا الزكوة",
+  ),
+  (
+    "وَأَقِيمُوا۟ ٱلصَّلَوٰةَ وَءَاتُوا۟ ٱلزَّكَوٰةَ وَٱرْكَعُوا۟ مَعَ ٱلرَّٰكِعِينَ",
+    "وَأَقِيمُوا۟ ٱلْوَزْنَ بِٱلْقِسْطِ",
+    2,
+    "الصلاة وآتوا الزكاة",
+  ),
+  ("وَمَا ٱلْحَيَوٰةُ ٱلدُّنْيَآ إِلَّا لَعِبٌ", "وَمَا كَانَ لِنَفْسٍ", 2, "الحيوة الدنيا"),
+  ("لِلَّهِ مَا فِى ٱلسَّمَٰوَٰتِ وَٱلْأَرْضِ", "لِلَّهِ مَا فِى ٱلْبَرِّ وَٱلْبَحْرِ", 4, "السَّمٰوٰتِ وَالْاَرْضِ"),
+  ("لِلّٰهِ مَا فِی السَّمٰوٰتِ وَالْاَرْضِ", "لِلّٰهِ مَا فِی الْبَرِّ وَالْبَحْرِ", 4, "السماوات والأرض"),
+]
+
+test "a verse's words are traced or named, though they're typed with other marks" {
+  (source, meant, word, spoken) = each(with_fewer_marks)
+  slipped = slipping(clean(2, 1, 1), 1, word, spoken)
+  recited = each(slipped, naming(slipped, 1, 1))
+  with_server(() => {
+    class = class_knowing(text_of([[source], [meant]]))
+    expect class.hear(recited).status() == 201
+    expect class.confusion_ids() == ["1.1-2.1"]
+  })
+}
