@@ -1,6 +1,7 @@
 import random
 import ./mushaf { Mushaf }
 import ./passage { Verse }
+import ./words
 import ./samples {
   is_one_word, listed_words, sample_text, text_of, text_with_two_spellings, verses,
   with_attached_letters,
@@ -145,6 +146,63 @@ fn is_found(typed: Str, written: Str) -> Bool {
   suspects(text_of([["a b"], ["a {written}"]]), (1, 1, 2), typed) == ["2:1"]
 }
 
+const marks = "\u{64e}\u{651}\u{653}\u{654}\u{6df}\u{640}"
+const small_letters = "\u{670}\u{670}\u{6e5}\u{6e6}\u{6e7}\u{8f3}"
+
+// It favors the letters that a mark can change the reading of.
+fn random_letters(edit rng: random.Rng) -> Text {
+  letters = "اءوويىیلتة".char_list()
+  List.filled_by(1 + rng.below(4), _ => "{letters[rng.below(letters.size)]}").join("")
+}
+
+fn with_marks(edit rng: random.Rng, letters: Str) -> Text {
+  signs = "{marks}{small_letters}".char_list()
+  var word = ""
+  for letter in letters.chars {
+    word.push_char(letter)
+    for _ in 0..rng.below(3) { word.push_char(signs[rng.below(signs.size)]) }
+  }
+
+  word
+}
+
+test "a word with the text's own letters is recognized, whichever marks each has" (seed: u32) {
+  var rng = random.new(seed)
+  letters = random_letters(edit rng)
+  (typed, written) = (with_marks(edit rng, letters), with_marks(edit rng, letters))
+  (index, verse) = (Concordance(text_of([[written]])), Verse { surah: 1, number: 1 })
+  for spoken in [typed, letters] {
+    expect is_found(spoken, written) and is_found(spoken, letters)
+    expect has_spoken_words(index, verse, spoken)
+  }
+}
+
+fn is_spelled_alike(one: Str, other: Str) -> Bool {
+  (a, b) = (words.spelling(one), words.spelling(other))
+  words.skeleton(a) == words.skeleton(b)
+    or (words.modern(a) is some(form) and words.modern(b) == form)
+}
+
+test "two words are the same just if they're alike with their marks, or with none" (seed: u32) {
+  var rng = random.new(seed)
+  forms = listed_words[rng.below(listed_words.size)]
+  (one, other) = if rng.below(4) == 0 {
+    (forms[1 + 2 * rng.below(2)], forms[1 + 2 * rng.below(2)])
+  } else {
+    (random_letters(edit rng), random_letters(edit rng))
+  }
+
+  (typed, written) = (with_marks(edit rng, one), with_marks(edit rng, other))
+  expect is_found(typed, written)
+    == (is_spelled_alike(typed, written) or is_spelled_alike(one, other))
+}
+
+test "a word's letters may be another verse's, though the right word is read the same" {
+  text = text_of([["a ٱلصَّلَاةَ"], ["a ٱلصَّلَوٰةَ"]])
+  expect suspects(text, (1, 1, 2), "الصلوة") == ["2:1"]
+  expect suspects(text, (2, 1, 2), "الصلوة").is_empty()
+}
+
 test "a listed word is the same in each of its forms, and the closer one fits better" (seed: u32) {
   var rng = random.new(seed)
   for word in listed_words {
@@ -206,6 +264,11 @@ test "words that differ by more than a listed word's spelling still have a compe
 
 test "an attached letter may be typed apart from a listed word" {
   expect is_found("و رحمة", "وَرَحْمَتُ")
+}
+
+test "two words are still read as one where the first is another word's bare letters" {
+  text = text_of([["a b"], ["a مَوْلَاهُمْ"], ["مَوٰل"]])
+  expect suspects(text, (1, 1, 2), "مول هم") == ["2:1"]
 }
 
 test "the spoken words count most, then a shared phrase, and then what the student has learned" {
