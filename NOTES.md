@@ -19,6 +19,7 @@
 13. When my teacher names the verse that I slipped into, that slip gives me no pair with any other.
 14. A named pair lasts just as a traced one does, whichever of my other recitations is withdrawn or corrected.
 15. A portion that I recite in full within a day has had its turn, however it was divided.
+16. A word that's typed with the text's own letters is recognized, whichever marks it has.
 
 ## Other rules
 - The founding key is checked before the school's name and time zone, and again on a retry. It's never in a reply, a log or the saved data.
@@ -34,6 +35,7 @@
 - The older review starts with the secure portion that has gone longest unheard. On one day, being vouched for comes before being heard, and other ties go to the first in the text. It grows by one portion at a time: of the nearest secure ones before and after it, the one that has gone longer unheard, or on a tie the one after. It stops when that one would take it past `older_words`, or none is left, and always has the first. Portions below the standard are added on top, and today's recitations don't move it.
 - For its turn in the older review, a portion was heard on a day when each of its verses was recited, in however many recitations, or when a part failed it. Pieces don't pass it or set a session's `is_heard_today`, so one that's below the standard comes back daily until it's heard well whole. Pieces that were saved by a build without this rule may not count.
 - A competitor has more than half of the spoken words, in order, and fits them better than the right words do. They're matched one for one, so those after a word that's left out or added don't count. They may run across its verses, and the one that's named has the first of them that differs from the right word. One word is enough only if the word before it is shared too. Vowel marks aren't compared, so a slip in a vowel alone has no competitor, though it counts as a slip. Words that differ only by an alef, a hamza or a doubled lam, waw or yeh count as the same, and the closer spelling fits better.
+- A typed word and a word of the text also count as the same if they would with all marks and small letters taken off both. That makes no spelling closer, and isn't used between two words of the text, as in repeats and the words before a slip.
 - A typed يا or ويا and the word after it match a verse that writes them as one word or as two, and count as the words that are written there. Against a verse that has neither, they count as one if the text has them joined and never has that يا or ويا alone, and otherwise as two. Verses are compared by how many of the words they lack, so none is preferred for how it divides them.
 - A word in README.md's list is the same in both spellings, for the spoken words, the words before a slip and repeats. If each spoken word counts as the same as the right one, a verse that only spells a listed word more closely is no competitor, though it still counts as a slip. If another word is wrong too, that spelling may make a competitor. A student hasn't strayed at one that's only spelled differently, unless the competitor fits better in nothing else. Here as everywhere, ة is read as ه, ى as ي and ؤ as و, so لعنه is the same as لعنت too.
 - Of the verses that have the most spoken words, the likeliest shares up to three words before the slip. Ties go to one that the student has learned, then to a longer shared phrase, closer spelling and nearness. If the student's own verse does as well, there's no competitor. Only the likeliest is paired. If the student hasn't learned it, it's shown beside their own verse, but they aren't asked to recite it.

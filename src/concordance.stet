@@ -10,8 +10,16 @@ import ./words
 pub const shortest_run = 3
 
 // Equal spellings have equal numbers, and so do equal skeletons. `modern` is `spelling`, unless
-// it's a listed word that's written the old way. Its default only lets an old concordance be read.
-pub data Word { spelling: Size, modern: Size = 0, skeleton: Size, place: Place }
+// it's a listed word that's written the old way. The bare forms are those of its full letters
+// alone. The defaults only let an old concordance be read.
+pub data Word {
+  spelling: Size,
+  modern: Size = 0,
+  skeleton: Size,
+  bare_modern: Size? = none,  // only for a listed word
+  bare_skeleton: Size = 0,
+  place: Place,
+}
 
 // What a teacher typed for one word of the text. It has no number for a form that the text doesn't
 // have, and only a listed word has a modern one.
@@ -20,15 +28,15 @@ pub data HeardWord {
   spelling: Size?,
   modern: Size?,
   skeleton: Size?,
+  bare_modern: Size?,
+  bare_skeleton: Size?,
 }
 
 pub fn HeardWord.matches(self, word: Word) -> Bool {
-  // Few words are listed, so this spares the search a branch that's hard to predict.
-  if @modern is none { return @skeleton == word.skeleton }
-  @modern == word.modern or @skeleton == word.skeleton
+  if @modern is some(form) and form == word.modern { return true }
+  if @bare_modern is some(form) and form == word.bare_modern { return true }
+  @skeleton == word.skeleton or @bare_skeleton == word.bare_skeleton
 }
-
-fn HeardWord.is_in_text(self) -> Bool { @skeleton is not none or @modern is not none }
 
 // A typed word, and the word that it makes with the next, if a verse may write the two as one.
 pub data TypedWord { alone: HeardWord, joined: HeardWord? = none, is_usually_joined: Bool = false }
@@ -61,10 +69,10 @@ pub type Concordance {
   spellings: Map<Text, Size> = Map(),
   skeletons: Map<Text, Size> = Map(),
 
-  // The positions of each skeleton.
+  // The positions of each skeleton, bare or not.
   occurrences: Map<Size, List<Int>> = Map(),
 
-  // The positions of each listed word, by its modern spelling.
+  // The positions of each listed word, by its modern spelling, bare or not.
   listed: Map<Size, List<Int>> = Map(),
 
   // Where each run of three modern spellings begins, if the text has it more than once.
@@ -78,7 +86,7 @@ pub fn Concordance.new(mushaf: Mushaf) -> Concordance {
   for surah in mushaf.surahs {
     for v, verse in surah.verses {
       for w, word in words.split(verse) {
-        index.add_word(words.spelling(word), Place {
+        index.add_word(words.spelling(word), words.bare(word), Place {
           surah: surah.number,
           verse: v + 1,
           word: w + 1,
@@ -90,7 +98,8 @@ pub fn Concordance.new(mushaf: Mushaf) -> Concordance {
     // a spelling that nothing else has.
     last = surah.verses.size
     after_last = Place { surah: surah.number, verse: last, word: surah.word_count(last) + 1 }
-    index.add_word("end of {surah.number}", after_last)
+    ending = "end of {surah.number}"
+    index.add_word(ending, ending, after_last)
   }
 
   for at in 0..index.words.size {
@@ -101,17 +110,31 @@ pub fn Concordance.new(mushaf: Mushaf) -> Concordance {
   index
 }
 
-fn Concordance.add_word(edit self, spelled: Str, place: Place) {
+fn Concordance.add_word(edit self, spelled: Str, bare: Str, place: Place) {
   spelling = number_for(edit @spellings, spelled)
-  var modern = spelling
-  if words.modern(spelled) is some(form) {
-    modern = number_for(edit @spellings, form)
-    @listed.get_or_insert(modern, []).push(@words.size)
-  }
+  modern = words.modern(spelled).map(form => number_for(edit @spellings, form))
+  bare_modern = words.modern(bare).map(form => number_for(edit @spellings, form))
+  for form in distinct(modern, bare_modern) { @listed.get_or_insert(form, []).push(@words.size) }
 
   skeleton = number_for(edit @skeletons, words.skeleton(spelled))
-  @occurrences.get_or_insert(skeleton, []).push(@words.size)
-  @words.push(Word { spelling, modern, skeleton, place })
+  bare_skeleton = number_for(edit @skeletons, words.skeleton(bare))
+  for form in distinct(skeleton, bare_skeleton) {
+    @occurrences.get_or_insert(form, []).push(@words.size)
+  }
+
+  @words.push(Word {
+    spelling,
+    modern: modern else spelling,
+    skeleton,
+    bare_modern,
+    bare_skeleton,
+    place,
+  })
+}
+
+// A word's bare form is usually the same as its other one.
+fn distinct(form: Size?, bare_form: Size?) -> List<Size> {
+  [form, if bare_form == form { none } else { bare_form }].filter_map(each => each)
 }
 
 fn number_for(edit numbers: Map<Text, Size>, form: Str) -> Size {
@@ -159,28 +182,52 @@ pub fn Concordance.words_in(self, verse: Verse) -> List<Word> {
 }
 
 pub fn Concordance.recognize(self, spoken: Str) -> List<TypedWord> {
-  typed = words.split(spoken).map(word => words.spelling(word))
+  typed = words.split(spoken)
   List.filled_by(typed.size, at => {
     alone = @look_up(typed, at, at)
 
     // A word that the text doesn't have may be some other particle that's typed apart.
-    may_join = words.is_vocative(typed[at]) or not alone.is_in_text()
+    may_join = words.is_vocative(typed[at]) or not @has_as_spelled(alone)
     if at + 1 == typed.size or not may_join { return TypedWord { alone } }
     joined = @look_up(typed, at, at + 1)
-    if not joined.is_in_text() { return TypedWord { alone } }
+    if not @has(joined) { return TypedWord { alone } }
     is_usually_joined = alone.spelling is none and not words.is_vocative(typed[at + 1])
     TypedWord { alone, joined, is_usually_joined }
   })
 }
 
-fn Concordance.look_up(self, typed: [Text], first: Int, last: Int) -> HeardWord {
-  spelled = typed[first..last + 1].join("")
+fn Concordance.look_up(self, typed: [Str], first: Int, last: Int) -> HeardWord {
+  spelled = typed[first..last + 1].map(word => words.spelling(word)).join("")
+  bare = typed[first..last + 1].map(word => words.bare(word)).join("")
   HeardWord {
     typed: (first, last),
     spelling: @spellings.get(spelled),
-    modern: if words.modern(spelled) is some(form) { @spellings.get(form) } else { none },
+    modern: @modern_number(spelled),
     skeleton: @skeletons.get(words.skeleton(spelled)),
+    bare_modern: @modern_number(bare),
+    bare_skeleton: @skeletons.get(words.skeleton(bare)),
   }
+}
+
+fn Concordance.modern_number(self, spelled: Str) -> Size? {
+  @spellings.get(try words.modern(spelled))
+}
+
+// Every position at which this word matches, and perhaps a few more.
+fn Concordance.positions(self, word: HeardWord) -> List<[Int]> {
+  by_skeleton = distinct(word.skeleton, word.bare_skeleton)
+    .map(form => (@occurrences.get(form) else panic("each skeleton occurs"))[..])
+  as_listed = distinct(word.modern, word.bare_modern)
+    .map(form => (@listed.get(form) else panic("each listed word occurs"))[..])
+  by_skeleton + as_listed
+}
+
+fn Concordance.has(self, word: HeardWord) -> Bool {
+  @positions(word).any(all => all.any(at => word.matches(@words[at])))
+}
+
+fn Concordance.has_as_spelled(self, word: HeardWord) -> Bool {
+  @has(HeardWord { ..word, bare_modern: none, bare_skeleton: none })
 }
 
 // The typed words, divided as the text is from this position on.
@@ -196,34 +243,30 @@ pub fn Concordance.heard_in(self, typed: [TypedWord], verse: Verse) -> List<Hear
 
 // Each position from which the text may have most of the words.
 pub fn Concordance.alignments(self, typed: [TypedWord]) -> List<Int> {
-  var hits = Map<Int, Int>()
-  for word in typed {
-    @add_hits(edit hits, word.alone)
-    if word.joined is some(both) { @add_hits(edit hits, both) }
+  // How many words fall on the same one from each start, if none is joined. A start may be before
+  // the text, so `hits` begins `typed.size` earlier.
+  var hits = List.filled(typed.size + @words.size, 0), starts = List<Int>()
+  for word in typed.flat_map(each => [some(each.alone), each.joined].filter_map(form => form)) {
+    for all in @positions(word) {
+      for at in all {
+        start = at - word.typed.0
+        if hits[typed.size + start] == 0 { starts.push(start) }
+        hits[typed.size + start] += 1
+      }
+    }
   }
 
   // Two words that are written as one bring the later ones a place closer to the start.
   joins = typed.count(word => word.joined is not none)
-  var most_found = Map<Int, Int>()
-  for start, count in hits {
-    for later in start..=start + joins { most_found.get_or_insert(later, 0) += count }
+  var found = Set<Int>()
+  for start in starts {
+    for later in max(start, 0)..min(start + joins + 1, @words.size) {
+      most = hits[typed.size + later - joins..typed.size + later + 1].sum()
+      if 2 * most > typed.size - joins { found.add(later) }
+    }
   }
 
-  most_found.retain((start, count) => 0 <= start < @words.size and 2 * count > typed.size - joins)
-  most_found.keys()
-}
-
-// Counts a hit for each position from which this word falls on the same one, if none is joined.
-fn Concordance.add_hits(self, edit hits: Map<Int, Int>, word: HeardWord) {
-  if word.skeleton is some(skeleton) {
-    positions = @occurrences.get(skeleton) else panic("each skeleton occurs")
-    for at in positions { hits.increment(at - word.typed.0) }
-  }
-
-  if word.modern is some(modern) {
-    positions = @listed.get(modern) else panic("each listed word occurs")
-    for at in positions { hits.increment(at - word.typed.0) }
-  }
+  found.keys()
 }
 
 pub data Span { first: Place, last: Place }
@@ -265,10 +308,20 @@ pub fn Concordance.repeats(self, verse: Verse) -> List<Repeat> {
 pub type IndexedText { pub readonly mushaf: Mushaf, pub readonly concordance: Concordance }
 
 pub IndexedText is store.Row {
-  version = 3
-  fn upgrade(take old: IndexedTextV2) -> IndexedText {
+  version = 4
+  fn upgrade(take old: IndexedTextV3) -> IndexedText {
     _ = old.concordance
     IndexedText(take old.mushaf)
+  }
+}
+
+// Its concordance has no bare forms.
+data IndexedTextV3 { mushaf: Mushaf, concordance: Concordance }
+
+pub IndexedTextV3 is store.Row {
+  version = 3
+  fn upgrade(take old: IndexedTextV2) -> IndexedTextV3 {
+    IndexedTextV3 { mushaf: take old.mushaf, concordance: take old.concordance }
   }
 }
 

@@ -91,3 +91,8 @@ test "the index finds just the runs that a plain search does" (seed: u32) {
     }
   }
 }
+
+test "a saved text is indexed again, whatever its old index has" {
+  saved = IndexedTextV3 { mushaf: sample_text(), concordance: Concordance {} }
+  expect IndexedText.upgrade(saved) == IndexedText(sample_text())
+}

@@ -13,8 +13,8 @@ pub data Competitor {
 }
 
 // How well the spoken words fit the text at one position, with the best lowest. A word is `missed`
-// unless it's matched by its skeleton or as a listed word, and `inexact` unless it's spelled alike
-// too. It counts what's wrong, so that a verse gains nothing by writing a vocative as two words.
+// unless it matches, and `inexact` unless it's spelled alike too.
+// It counts what's wrong, so that a verse gains nothing by writing a vocative as two words.
 data Fit { missed: Int, inexact: Int }
 Fit is Ordered
 
@@ -49,11 +49,14 @@ fn Meant.differs_from(self, spoken: HeardWord, word: Word) -> Bool {
 
 fn Meant.is_written_alike(self, spoken: HeardWord, word: Word) -> Bool {
   due = @due[spoken.typed.0]
-  due.heard.typed == spoken.typed and due.right?.spelling == word.spelling
+  due.heard.typed == spoken.typed and due.is_right() and due.right?.spelling == word.spelling
 }
 
 spec fn is_written_as(spoken: HeardWord, word: Word) -> Bool {
-  spoken.skeleton == word.skeleton or spoken.modern == word.modern
+  spoken.skeleton == word.skeleton
+    or spoken.modern == word.modern
+    or spoken.bare_skeleton == word.bare_skeleton
+    or (spoken.bare_modern is not none and spoken.bare_modern == word.bare_modern)
 }
 
 // How many of the spoken words the text has, each in its turn, from this position on.

@@ -89,7 +89,9 @@ test "a vocative alone names a verse, and counts as the words that are written t
 // Words that can be divided in many ways at once.
 test "any mix of particles is traced only to verses that may be named" (seed: u32) {
   var rng = random.new(seed)
-  pieces: List<Text> = ["يا", "ويا", "و", "ا", "قوم", "يقوم", "ويقوم", "ياقوم", "وإياي", "b", "وb"]
+  pieces: List<Text> = [
+    "يا", "ويا", "و", "ا", "قوم", "يقوم", "ويقوم", "ياقوم", "وإياي", "b", "وb", "يَوٰb", "ياb", "يوb",
+  ]
   phrases = List.filled_by(16, _ => {
     List.filled_by(1 + rng.below(6), _ => pieces[rng.below(pieces.size)]).join(" ")
   })

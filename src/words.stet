@@ -68,8 +68,18 @@ pub fn spelling(word: Str) -> Text {
   respelled(letters, "جزاوا", "جزوا") else letters
 }
 
+// A word's spelling once all of its marks and small letters are taken off.
+pub fn bare(word: Str) -> Text {
+  var letters = ""
+  for c in word.chars {
+    if is_full_letter(c) { letters.push_char(c) }
+  }
+
+  spelling(letters)
+}
+
 // Uthmani spelling joins the vocative "ya" to the next word, and modern spelling doesn't.
-pub fn is_vocative(spelled: Str) -> Bool { spelled == "يا" or spelled == "ويا" }
+pub fn is_vocative(word: Str) -> Bool { bare(word) is "يا" | "ويا" }
 
 // The words that are the same in two spellings, as `spelling` gives them. The modern one is second.
 const listed: List<(Text, Text)> = [
