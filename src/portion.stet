@@ -85,6 +85,11 @@ spec fn Portion.was_recited(self, verse: Int, day: Date) -> Bool {
 }
 
 fn Portion.coverage_after(self, recited: Passage, today: Date) -> Coverage {
+  claim every verse in Int(@passage.first)..@passage.last + 1 {
+    result.verses_left.has(verse)
+      == not (@was_recited(verse, today) or recited.has(@passage.surah, verse))
+  }
+
   Passage { surah, first, last } = @passage
   owed = if @coverage is some(so_far) and so_far.on == today {
     so_far.verses_left
