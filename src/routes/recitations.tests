@@ -1,8 +1,9 @@
 import json
 import tasks
 import server/scenarios
+import ../mushaf { Mushaf }
 import ../samples { clean, hesitating, sample_text, slipping, text_of, text_with_two_spellings }
-import ../scenes { class_knowing, class_learning, with_server }
+import ../scenes { Class, class_knowing, class_learning, with_server }
 
 with scenarios
 
@@ -111,5 +112,35 @@ test "the right words with a listed word's other spelling are a slip, but have n
     expect reply.json_at("slips.0.competitors") == "[]"
     expect class.confusion_ids().is_empty()
     expect class.student.get(class.path("portions")).int_at("portions.0.latest.slips") == 1
+  })
+}
+
+fn text_beginning(first_verse: Str) -> Mushaf {
+  text_of([[first_verse, "f g h"], ["b c d", "j k l"]])
+}
+
+// Sends a recitation, or the same as a correction of a clean one, while the head sends a new text.
+// It returns the status.
+fn Class.enter_during(self, new_text: Mushaf, recited: Recitation, corrects: Bool) -> Int {
+  id = if corrects { @hear(Recitation { passage: recited.passage }).text_at("id") } else { "" }
+  replies = simulate(only: [], () => tasks.map_index(2, i => {
+    if i == 0 { return @head.put("{@school}/text", json.encode(new_text)) }
+    if corrects { @correct(id, recited) } else { @hear(recited) }
+  }))
+
+  expect replies[0].status() == 204
+  replies[1].status()
+}
+
+test "a slip's pair and its join go by one text, though it's being corrected" {
+  (before, after) = each(("b c d", "b c d e"), ("b c d e", "b c d"))
+  corrects = each(false, true)
+  with_server(() => {
+    class = class_knowing(text_beginning(before))
+    recited = slipping(clean(1, 1, 2), 1, 4, "j k l")
+    expect class.enter_during(text_beginning(after), recited, corrects) == 201
+
+    days_left = class.student.get(class.path("joins")).int_at("joins.0.clean_days_left")
+    expect (class.confusion_ids().join(" "), days_left) is ("1.2-2.2", 3) | ("1.1-2.2", 0)
   })
 }
