@@ -58,6 +58,9 @@ fn add(
   id: Str,
   recitation: Recitation,
 ) -> Response {
+  // Rule 17: only the search looks at the text, so nothing goes by a later one.
+  claim never uses access.InSchool.text except [search_text]
+
   search = database.read(request, state => {
     teacher = access.to_read(state, caller, school, :teach)
     search_text(state, teacher, teacher.student(state, id), recitation)

@@ -55,6 +55,9 @@ fn correct(
   recitation: Str,
   body: Correction,
 ) -> Response {
+  // Rule 17, as for a recitation.
+  claim never uses access.InSchool.text except [recitations.search_text]
+
   (corrected, search) = database.read(request, state => {
     teacher = access.to_read(state, caller, school, :teach)
     student = teacher.student(state, id)
