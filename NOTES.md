@@ -20,6 +20,7 @@
 14. A named pair lasts just as a traced one does, whichever of my other recitations is withdrawn or corrected.
 15. A portion that I recite in full within a day has had its turn, however it was divided.
 16. A word that's typed with the text's own letters is recognized, whichever marks it has.
+17. My recitation's grades, joins and pairs all go by the same text.
 
 ## Other rules
 - The founding key is checked before the school's name and time zone, and again on a retry. It's never in a reply, a log or the saved data.
@@ -27,6 +28,7 @@
 - Records are kept for good. Someone who's dismissed loses access at once, and a student's records come back if they're admitted again. Nothing deletes an account, a school or a recitation.
 - A day runs from midnight to midnight in the school's time zone.
 - A text may have only some surahs. Once any student has a plan, a replacement may change wording and add surahs, but can't drop one or change its number of verses. Records go by those numbers, even if the wording moves between verses.
+- A recitation or a correction that's entered while the text is replaced is checked and counted wholly by the old text or wholly by the new one. The change itself refuses nothing.
 - A passage stays within one surah, and there's no join between two surahs. A basmala is only part of the text if the school puts it in a verse.
 - A new portion is the first unassigned verses of the course: as many as fit in `new_words`, and at least one. Changing `surahs` or `new_words` removes one that's still new.
 - A portion is new until a teacher hears some of it, and then recent, and in every session, until a teacher secures it. It can only be secured while it meets the standard, though verses that a teacher vouches for are secure from the start. Vouching leaves alone any that are already in a portion, and isn't taken back.

@@ -20,6 +20,8 @@
 // 14. A named pair lasts: the claims on `ledger.mixups`, and named_verses.tests.
 // 15. Pieces make a turn: the claims on `Portion.hear`, rotation.tests and older_review.tests.
 // 16. The text's own letters: `words.bare`, slips.tests and spoken_words.tests.
+// 17. One text for a recitation: the claims on `recitations.add` and `withdrawals.correct`, and
+//     routes/recitations.tests.
 //
 // The claims in routes/recitations.stet and routes/sessions.stet carry rules 5, 6 and 9 through to
 // the saved rows and the session. session.tests tries rules 1 to 3, 5, 6, 9, 10 and 13 to 15

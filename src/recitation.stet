@@ -182,26 +182,31 @@ pub fn Recitation.trace_slips(
   })
 }
 
-// A recitation's traces, or why its marks can't be taken.
-pub type Search = found(List<Trace>) | not_in_text | same_verse | words_not_there
+// All that a recitation takes from the text.
+pub data Findings { marked: Marked, traces: List<Trace> }
 
-// Refuses the traces if a verse that the teacher named can't be paired.
-pub fn check_named_verses(take traces: List<Trace>, index: Concordance) -> Search {
-  claim (result == :same_verse) == any traced in old traces { traced.slip.into == traced.meant }
+// A recitation's findings, or why its marks can't be taken.
+pub type Search = found(Findings) | not_in_text | same_verse | words_not_there
+
+// Refuses the findings if a verse that the teacher named can't be paired.
+pub fn check_named_verses(findings: Findings, index: Concordance) -> Search {
+  claim (result == :same_verse)
+    == any traced in findings.traces { traced.slip.into == traced.meant }
+
   claim if result is :found(kept) {
-    kept == old traces and every traced in kept {
+    kept == findings and every traced in kept.traces {
       if traced.slip.into is some(named) {
         slips.may_be_named(index, named, index.recognize(traced.slip.spoken))
       }
     }
   }
 
-  if traces.any(traced => traced.slip.into == traced.meant) { return :same_verse }
-  lacks_words = traces.any(traced => {
+  if findings.traces.any(traced => traced.slip.into == traced.meant) { return :same_verse }
+  lacks_words = findings.traces.any(traced => {
     traced.slip.into is some(named) and not slips.has_spoken_words(index, named, traced.slip.spoken)
   })
 
-  if lacks_words { :words_not_there } else { :found(traces) }
+  if lacks_words { :words_not_there } else { :found(findings) }
 }
 
 // An entry in a student's history.

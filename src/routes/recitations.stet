@@ -8,11 +8,11 @@ import ../access { InSchool, Student }
 import ../confusions
 import ../joins
 import ../ledger { Counted }
-import ../mushaf { Mushaf }
 import ../passage { Passage, Verse }
 import ../portion { Portion }
 import ../recitation {
-  Hesitation, Marked, Recitation, Record, Search, Trace, TracedSlip, Withdrawal, check_named_verses,
+  Findings, Hesitation, Marked, Recitation, Record, Search, Trace, TracedSlip, Withdrawal,
+  check_named_verses,
 }
 import ../records
 import ../session
@@ -71,9 +71,8 @@ fn add(
     student = teacher.student(state, id)
 
     // It's refused here and not above, since a retry has to get its first reply.
-    traces = traces_found(search)
-    marked = place_marks(teacher.text(state).mushaf, recitation)
-    check_can_hear(state, student, recitation)
+    Findings { marked, traces } = findings_of(search)
+    check_can_hear(state, student, marked.passage)
 
     today = teacher.details(state).day_at(tx.now)
     records.advance_ledger(edit state, student, today)
@@ -94,9 +93,9 @@ fn add(
   })
 }
 
-// Traces the slips, unless the marks don't agree with the text. This is done before the change, so
-// that other writers don't wait for it. If the text is corrected in between, the verses that were
-// found keep their numbers.
+// Places the marks and traces the slips, unless they don't agree with the text. This is done before
+// the change, so that other writers don't wait for it. If the text is corrected in between, the
+// recitation counts by the old one, whose verses keep their numbers.
 pub fn search_text(
   state: State,
   teacher: InSchool,
@@ -108,23 +107,19 @@ pub fn search_text(
   if not recitation.fits(text.mushaf) { return :not_in_text }
   learned = portion.learned(records.portions(state, student)) + [recitation.passage]
   surah = text.mushaf.surah(recitation.passage.surah) else panic("the recitation fits")
-  check_named_verses(recitation.trace_slips(surah, text.concordance, learned), text.concordance)
+  traces = recitation.trace_slips(surah, text.concordance, learned)
+  check_named_verses(Findings { marked: recitation.marked(surah), traces }, text.concordance)
 }
 
-pub fn traces_found(search: Search) -> List<Trace> {
+pub fn findings_of(search: Search) -> Findings {
   match search {
-    :found(traces) => traces
+    :found(findings) => findings
     :not_in_text => fail not_in_text()
     :same_verse =>
       fail error.bad_request("`into` can't be the verse that was meant", code: "same_verse")
     :words_not_there =>
       fail error.bad_request("`into` has to have most of the spoken words", code: "words_not_there")
   }
-}
-
-pub fn place_marks(mushaf: Mushaf, recitation: Recitation) -> Marked {
-  if not recitation.fits(mushaf) { fail not_in_text() }
-  recitation.marked(mushaf.surah(recitation.passage.surah) else panic("the recitation fits"))
 }
 
 // Whether a row keeps its verses, and its stage too, unless it was new and has now been heard.
@@ -263,9 +258,9 @@ fn not_in_text() -> error.Error {
   )
 }
 
-fn check_can_hear(state: State, student: Student, recitation: Recitation) {
+fn check_can_hear(state: State, student: Student, recited: Passage) {
   (plan, portions) = (records.plan(state, student), records.portions(state, student))
-  if session.refusal(portions, plan.standard, recitation.passage) is some(why) { fail refused(why) }
+  if session.refusal(portions, plan.standard, recited) is some(why) { fail refused(why) }
 }
 
 fn refused(why: session.Refusal) -> error.Error {

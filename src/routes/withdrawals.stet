@@ -8,7 +8,7 @@ import ../access { Student }
 import ../ledger { Counted, Ledger }
 import ../passage { Passage }
 import ../portion { Portion }
-import ../recitation { Hesitations, Reason, Recitation, Record, Slips, Withdrawal }
+import ../recitation { Findings, Hesitations, Reason, Recitation, Record, Slips, Withdrawal }
 import ../records
 import ../state { PortionKey, State, are_apart, database, portion_at }
 import ./recitations
@@ -71,8 +71,7 @@ fn correct(
     student = teacher.student(state, id)
     today = teacher.details(state).day_at(tx.now)
     (position, replaced) = open_step(state, student, recitation, today)
-    traces = recitations.traces_found(search)
-    marked = recitations.place_marks(teacher.text(state).mushaf, corrected)
+    Findings { marked, traces } = recitations.findings_of(search)
 
     withdrawal = Withdrawal(tx.user_id, tx.now, body.reason)
     records.add_withdrawal(edit state, student, recitation, withdrawal)
