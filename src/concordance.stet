@@ -213,7 +213,7 @@ fn Concordance.modern_number(self, spelled: Str) -> Size? {
   @spellings.get(try words.modern(spelled))
 }
 
-// Every position at which this word matches, and perhaps a few more.
+// Lists that have every position at which this word matches, and perhaps others.
 fn Concordance.positions(self, word: HeardWord) -> List<[Int]> {
   by_skeleton = distinct(word.skeleton, word.bare_skeleton)
     .map(form => (@occurrences.get(form) else panic("each skeleton occurs"))[..])
@@ -259,10 +259,12 @@ pub fn Concordance.alignments(self, typed: [TypedWord]) -> List<Int> {
   // Two words that are written as one bring the later ones a place closer to the start.
   joins = typed.count(word => word.joined is not none)
   var found = Set<Int>()
-  for start in starts {
-    for later in max(start, 0)..min(start + joins + 1, @words.size) {
-      most = hits[typed.size + later - joins..typed.size + later + 1].sum()
-      if 2 * most > typed.size - joins { found.add(later) }
+  for shift in 0..=joins {
+    for start in starts {
+      later = start + shift
+      if not (0 <= later < @words.size) { continue }
+      at_most = hits[typed.size + later - joins..typed.size + later + 1].sum()
+      if 2 * at_most > typed.size - joins { found.add(later) }
     }
   }
 

@@ -13,8 +13,8 @@ pub data Competitor {
 }
 
 // How well the spoken words fit the text at one position, with the best lowest. A word is `missed`
-// unless it matches, and `inexact` unless it's spelled alike too.
-// It counts what's wrong, so that a verse gains nothing by writing a vocative as two words.
+// unless it matches, and `inexact` unless it's spelled alike too. It counts what's wrong, so that a
+// verse gains nothing by writing a vocative as two words.
 data Fit { missed: Int, inexact: Int }
 Fit is Ordered
 
