@@ -1,7 +1,7 @@
 # Notes
 
 ## Open questions
-- **May a teacher name a verse that doesn't have most of the spoken words?** Taken as no. The ticket for `into` says that it needn't be a competitor, but doesn't lift rule 5, so such a verse gets 400 `words_not_there`. The alternative is to trust the teacher, and have rule 5 cover only the service's own guesses.
+None.
 
 ## Rules that must always hold
 1. Our text comes back exactly as we entered it, with every mark.

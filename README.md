@@ -90,6 +90,8 @@ Under `/schools/:school/students/:id`, where the student and the teachers may re
 | `same_verse` | Is the one that was meant |
 | `words_not_there` | Doesn't have more than half of the `spoken` words, either anywhere in it or in a run into or out of it. If a word's spelling is missed, type it as the text has it |
 
+**The older review** starts with the secure portion that has gone longest unheard, and grows to either side as far as `older_words` allows. A portion has had its turn once each of its verses is recited within a day, even in pieces, but only a recitation of all of it can pass it.
+
 **Withdrawing or correcting.** Either takes a reason of 1 to 500 characters. Grades, joins, confusions and the session become what the remaining recitations make them, so a portion may lose its secure mark or be new again. One that's withdrawn gets 409 `already_withdrawn`. One that doesn't count for today or one of the six days before gets 409 `too_old`, and so does any that was saved by a build without these routes.
 
 **Words with two spellings.** These nine are the same word either way, in slips and in repeats, alone or after any of the attached letters و, ف, ب and ل. The closer spelling fits better, but the right words in the other spelling have no competitor. Other such words may be missed.
@@ -119,14 +121,17 @@ The proofs are about calls that return, and take the store's word for what its t
 
 **Also proved for every route:** a school is only made after the founding check has passed in that request, and the check passes exactly when a key is set and it's given that key.
 
+**Checked by the compiler:** entering or correcting a recitation looks at the text only in one search, which both places the marks and traces the slips. That a change of text at the same moment refuses nothing is only tested.
+
 **Proved of the functions that decide.** That the routes call them with the right rows, and send and save their answers, is only tested, except where it says so.
 - A quoted passage has exactly the stored verses, byte for byte.
 - A new portion is whole verses of the text, and begins at the course's first unassigned verse. One is assigned unless a recent one is below the standard, the last is unheard, the day has had one, or the course is finished. How many verses it has is only tested.
 - A session shows the unheard portion exactly when no recent one is below the standard. Its recent passages are exactly the recent verses, and its older ones have only secure verses. There's an older one whenever a portion is secure, and they include each secure portion whose last hearing was on an earlier day and below the standard.
 - A passage of the text is refused a hearing exactly when it has an unassigned verse, or a new one that has to wait.
 - A recitation with too many marks on a portion puts it below the standard. Otherwise it brings the portion up to the standard if it covers all of it, and only then. Marks in a part still count if the standard is raised later, both for new material and for the review.
+- A recitation adds exactly its own verses to those of a portion that have been recited that day, and doesn't change the last earlier day on which all of them were. That such a day gives the portion its turn is only tested.
 - A competitor, or a named verse that's accepted, is never the verse that the student meant.
-- A competitor has more than half of the spoken words, in order, counting any that run into or out of it. So does a named verse, unless it has that many of its own in any order. Reading the typed words, indexing the text and finding every such verse are only tested, and REVIEWS.md has cases where the right verse is missed or refused.
+- A competitor has more than half of the spoken words, in order, counting any that run into or out of it. So does a named verse, unless it has that many of its own in any order. Reading the typed words, counting two of them as one, indexing the text and finding every such verse are only tested.
 - A slip between two recited verses is traced from the later one's first word, whichever way it's marked, and keeps the place where it was marked. Recognizing that a mark is between two verses is only tested.
 - Each slip is saved as a pair of the verse that was meant and the one that the teacher named, or else its likeliest competitor, if any, with three days of practice for both. Entering a recitation makes no other pair, and adds a slip to no other. The same pairs are noted for use after a withdrawal or a correction, but rebuilding the confusions from them is only tested.
 - A paired verse gains a day exactly when it's reached and recited cleanly, as it was set, on a later day. A pair asks only for verses of recent or secure portions.
@@ -139,9 +144,9 @@ The proofs are about calls that return, and take the store's word for what its t
 **Only checked on every write:** a record needs a plan and names only verses of the text, a join is never forgotten or loses more than a day of practice at once unless that write withdraws one of the student's recitations, and the quotas hold. Each of those is tested by breaking it, and each quota at its limit.
 
 **Only tested:**
-- That the text survives JSON and the disk unchanged, how a verse is split into words, which older portions have their turn, and surviving crashes and retries.
-- Finding repeats, finding and ranking competitors, and which verses may be named, each against a plain search. Which spellings are the same word.
-- Sessions, joins and pairs, named or traced, over HTTP, against a plain model of random days at school.
+- That the text survives JSON and the disk unchanged, how a verse is split into words, and surviving crashes and retries.
+- Finding repeats, finding and ranking competitors, and which verses may be named, each against a plain search. Which spellings are the same word, with random marks, and vocatives that are written in either way.
+- Sessions, whose turn it is in the older review, and joins and pairs, named or traced, over HTTP, against a plain model of random days at school. Also that the review moves on alike however it's divided, and how long a portion waits after a course that runs forward or backward.
 - The grades, secure marks, practice and confusions after a withdrawal or a correction, and when either is refused, against that model. All but the secure marks and refusals are also compared with a twin student for whom nothing was entered wrongly.
 - Reading the founding key from the setting and the request, and that it's in no reply, log or saved data.
 - That schools are kept apart. Also that a classmate, a former teacher and the head of the student's other school get the same replies whether or not the student has records. That leaves out the four routes for accounts, and how long a reply takes.

@@ -1,5 +1,7 @@
 # Reviews
 
+Each describes the commit that it names. The three bugs have since been mended, as have the older review's stall and its crawl. The owner has decided that the other findings stay as they are.
+
 ## 2027-01-09, at 51fb9a9
 
 Tried on the built server: Quranic phrases in several spellings, with and without `into`; odd text, numbers and cursors; a made-up text of a Quran's size, with 8,000 confusions and 100 slips of 30 words (no timed request took over 0.2 s); 16 callers repeating, correcting and withdrawing at once; a kill and a restart; a classmate and a dismissed teacher. The older review was followed over 15 simulated days. The bugs are all in reading the spoken words. I found no lost data, panic or leak. No complete Quran was to hand, so the verses below are excerpts, renumbered.
