@@ -131,7 +131,7 @@ The proofs are about calls that return, and take the store's word for what its t
 - A recitation with too many marks on a portion puts it below the standard. Otherwise it brings the portion up to the standard if it covers all of it, and only then. Marks in a part still count if the standard is raised later, both for new material and for the review.
 - A recitation adds exactly its own verses to those of a portion that have been recited that day, and doesn't change the last earlier day on which all of them were. That such a day gives the portion its turn is only tested.
 - A competitor, or a named verse that's accepted, is never the verse that the student meant.
-- A competitor has more than half of the spoken words, in order, counting any that run into or out of it. So does a named verse, unless it has that many of its own in any order. Reading the typed words, counting two of them as one, indexing the text and finding every such verse are only tested.
+- A competitor has more than half of the spoken words, in order, counting any that run into or out of it. So does a named verse, unless it has that many of its own in any order. Reading the typed words, counting two of them as one, indexing the text and finding every such verse are only tested, and REVIEWS.md has cases where the right verse is still missed or refused.
 - A slip between two recited verses is traced from the later one's first word, whichever way it's marked, and keeps the place where it was marked. Recognizing that a mark is between two verses is only tested.
 - Each slip is saved as a pair of the verse that was meant and the one that the teacher named, or else its likeliest competitor, if any, with three days of practice for both. Entering a recitation makes no other pair, and adds a slip to no other. The same pairs are noted for use after a withdrawal or a correction, but rebuilding the confusions from them is only tested.
 - A paired verse gains a day exactly when it's reached and recited cleanly, as it was set, on a later day. A pair asks only for verses of recent or secure portions.
