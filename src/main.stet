@@ -4,28 +4,25 @@
 // 1. Exact text: only `Mushaf.quote` makes a Quote, and comparing uses a separate Concordance.
 // 2. Whole verses: the type Passage, the claims in course.stet, and `are_apart` in state.stet.
 // 3. New material waits: `State.rules`, and the claims in session.stet and portion.stet.
-// 4. Only a teacher secures or grades: `State.rules`, for every route.
+// 4. Only a teacher secures, grades, withdraws or corrects: `State.rules`, for every route.
 // 5. The competing passage: the claims in slips.stet and confusions.stet, and slips.tests. For one
-//    that a teacher names, `check_named_verses` in recitation.stet.
+//    that a teacher names, those on `check_named_verses`, `TracedSlip.source`, `ledger.mixups` and
+//    `track_confusions`.
 // 6. Weak joins: the claims in joins.stet, `State.rules`, and the last two claims below.
 // 7. Private records: the first claim below, those in access.stet, access.tests and main.tests.
 // 8. Founding takes the key: the second claim below, and the one on `access.permit_founding`.
 // 9. The wrong next verse: the claims in recitation.stet, and routes/practice.tests.
-// 10. Only the remaining recitations count: the claims in ledger.stet, and
-//     routes/withdrawals.tests.
+// 10. Only the remaining recitations count: the claims in ledger.stet, routes/withdrawals.tests
+//     and named_verses.tests.
 // 11. The history keeps everything: `State.rules`, for every route.
-// 12. Only a teacher withdraws or corrects: `State.rules`, for every route.
-// 13. Only the named verse is paired: the claims on `TracedSlip.source`, `ledger.mixups` and
-//     `track_confusions`.
-// 14. A named pair lasts: the claims on `ledger.mixups`, and named_verses.tests.
-// 15. Pieces make a turn: the claims on `Portion.hear`, rotation.tests and older_review.tests.
-// 16. The text's own letters: `words.bare`, slips.tests and spoken_words.tests.
-// 17. One text for a recitation: the claims on `recitations.add` and `withdrawals.correct`, and
+// 12. Pieces make a turn: the claims on `Portion.hear`, rotation.tests and older_review.tests.
+// 13. The text's own letters: `words.bare`, slips.tests and spoken_words.tests.
+// 14. One text for a recitation: the claims on `recitations.add` and `withdrawals.correct`, and
 //     routes/recitations.tests.
 //
 // The claims in routes/recitations.stet and routes/sessions.stet carry rules 5, 6 and 9 through to
-// the saved rows and the session. session.tests tries rules 1 to 3, 5, 6, 9, 10 and 13 to 15
-// together, over HTTP.
+// the saved rows and the session. session.tests tries rules 1 to 3, 5, 6, 9, 10 and 12 together,
+// over HTTP.
 
 import cores
 import settings

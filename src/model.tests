@@ -1,5 +1,5 @@
-// A plain model of one student's progress, written from NOTES.md. It takes only data types from the
-// real code, so that a mistake there isn't repeated here.
+// A plain model of one student's progress, written from NOTES.md and README.md. It takes only data
+// types from the real code, so that a mistake there isn't repeated here.
 import ./passage { Passage }
 import ./plan { Plan, Standard }
 import ./recitation { Recitation, Slip }

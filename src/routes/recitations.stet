@@ -58,7 +58,7 @@ fn add(
   id: Str,
   recitation: Recitation,
 ) -> Response {
-  // Rule 17: only the search looks at the text, so nothing goes by a later one.
+  // Rule 14: only the search looks at the text, so nothing goes by a later one.
   claim never uses access.InSchool.text except [search_text]
 
   search = database.read(request, state => {
@@ -202,7 +202,7 @@ fn track_confusions(
 ) {
   claim every traced in traces { is_paired(state, student, traced, today) }
 
-  // Rule 13: no other pair is made, or gains a slip.
+  // Rule 5: no other pair is made, or gains a slip.
   claim every id: Text {
     slips_at(state, student, id) == slips_at(old state, student, id)
       or any traced in traces { adds_to(traced, id) }

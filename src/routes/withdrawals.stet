@@ -55,7 +55,7 @@ fn correct(
   recitation: Str,
   body: Correction,
 ) -> Response {
-  // Rule 17, as for a recitation.
+  // Rule 14, as for a recitation.
   claim never uses access.InSchool.text except [recitations.search_text]
 
   (corrected, search) = database.read(request, state => {
