@@ -1,8 +1,8 @@
-import ./plan { Standard }
-import ./samples { sample_text, verses }
+import ./plan
+import ./samples { sample_text, strict, verses }
 
 fn whole_course(take surahs: plan.Course, new_words: Int, known: [Passage]) -> List<Passage> {
-  chosen = Plan { surahs, standard: Standard { max_slips: 0, max_hesitations: 0 }, new_words }
+  chosen = Plan { surahs, standard: strict, new_words }
   text = sample_text()
   var taken = copy known
   while next_passage(text, chosen, taken) is some(next) { taken.push(next) }

@@ -1,9 +1,7 @@
 import ./portion { Approval, Basis, Coverage }
 import ./recitation { Recitation }
-import ./samples { clean, date, hesitating, in_sample, verses }
+import ./samples { clean, date, hesitating, in_sample, one_hesitation, strict, verses }
 
-const strict = Standard { max_slips: 0, max_hesitations: 0 }
-const lenient = Standard { max_slips: 0, max_hesitations: 1 }
 const whole = clean(95, 1, 3)
 const stumbling = hesitating(whole, 2, 1)
 
@@ -31,7 +29,7 @@ fn secured(take basis: Basis?) -> Portion {
 
 test "a secure mark goes by the recitations before it, and the standard of its own time" {
   (position, standard, stays) =
-    each(("3", strict, false), ("3", lenient, true), ("5", strict, true))
+    each(("3", strict, false), ("3", one_hesitation, true), ("5", strict, true))
   ledger = ledger_of([whole, stumbling, whole, stumbling].map(recited => heard(recited, 0)))
   portion = secured(Basis { position, standard })
   expect ledger.regraded(portion, "1", date(0)).stage == if stays { portion.stage } else { :recent }

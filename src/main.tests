@@ -35,7 +35,7 @@ fn set_up_customer(name: Str) -> Customer {
   expect class.teacher.delete(class.path("confusions/109.4-109.6")).status() == 204
   expect class.hear(confused).status() == 201  // so that it can be dismissed again
   named = naming(confused, 109, 6)
-  corrected = class.correct(class.hear(named).text_at("id"), named, name)
+  corrected = class.correct(class.enter(named), named, name)
   expect class.withdraw(corrected.text_at("id"), name).status() == 200
 
   passwords =

@@ -3,42 +3,20 @@ import json
 import server/scenarios { Reply, day, kill, start, wait }
 import ./mushaf { Mushaf }
 import ./recitation { Recitation }
-import ./samples { clean, naming, slipping, text_of }
-import ./scenes { Class, class_knowing, new_class, with_server }
+import ./samples { clean, naming, no_marks, slipping, text_of, the_slip }
+import ./scenes { Class, class_knowing, class_knowing_first_surah, new_class, with_server }
 
 with scenarios
 
-const no_marks = clean(1, 1, 2)
-const the_slip = slipping(no_marks, 2, 1, "j k l")
 const named_slip = naming(the_slip, 3, 2)
 
 fn three_surahs() -> Mushaf {
   text_of([["b c d", "f g h"], ["b c d", "j k l"], ["x y z", "j k l"]])
 }
 
-// The student knows only surah 1, and is allowed no marks.
-fn strict_class() -> Class {
-  class = new_class("nur", three_surahs())
-  plan = `{"surahs":[],"standard":{"max_slips":0,"max_hesitations":0}}`
-  expect class.teacher.put(class.path("plan"), plan).status() == 200
-  expect class.add_memorized(1, 1, 2).status() == 201
-  class
-}
-
-fn Class.list(self, record: Str) -> Reply { @student.get(@path(record)) }
-
-// The slips and each verse's days left, of a confusion that has to be the only one.
-fn Class.only_pair(self, id: Str) -> List<Int> {
-  expect @confusion_ids() == [id]
-  list = @list("confusions")
-  ["slips", "verses.0.clean_days_left", "verses.1.clean_days_left"].map(
-    field => list.int_at("confusions.0.{field}")
-  )
-}
-
 test "a named verse is paired in place of the likeliest competitor" {
   with_server(() => {
-    class = strict_class()
+    class = class_knowing_first_surah(three_surahs())
     reply = class.hear(named_slip)
     expect reply.status() == 201 and reply.json_at("slips.0.into") == `{"surah":3,"verse":2}`
     expect reply.int_at("slips.0.competitors.size") == 2
@@ -64,7 +42,7 @@ test "a named verse is paired in place of the likeliest competitor" {
 test "a named slip adds to the same confusion as one whose `into` is missing or null" {
   into = each("", `,"into":null`)
   with_server(() => {
-    class = strict_class()
+    class = class_knowing_first_surah(three_surahs())
     body = json.encode(the_slip).replace(`"j k l"`, `"j k l"` + into)
     expect class.teacher.post(class.path("recitations"), body).json_at("slips.0.into") == "null"
     expect class.hear(naming(the_slip, 2, 2)).status() == 201
@@ -75,10 +53,10 @@ test "a named slip adds to the same confusion as one whose `into` is missing or 
 
 test "a named pair outlasts another recitation's withdrawal, and goes with its own" {
   with_server(() => {
-    class = strict_class()
-    first = class.hear(naming(slipping(no_marks, 1, 4, "j k l"), 3, 2)).text_at("id")
+    class = class_knowing_first_surah(three_surahs())
+    first = class.enter(naming(slipping(no_marks, 1, 4, "j k l"), 3, 2))
     expect class.confusion_ids() == ["1.2-3.2"]
-    expect class.withdraw(class.hear(no_marks).text_at("id")).status() == 200
+    expect class.withdraw(class.enter(no_marks)).status() == 200
     expect class.confusion_ids() == ["1.2-3.2"]
     expect class.withdraw(first).json_at("slips.0.into") == `{"surah":3,"verse":2}`
     expect class.confusion_ids().is_empty()
@@ -87,8 +65,8 @@ test "a named pair outlasts another recitation's withdrawal, and goes with its o
 
 test "a correction can name the verse, and its pair counts from the old one's day" {
   with_server(() => {
-    class = strict_class()
-    first = class.hear(the_slip).text_at("id")
+    class = class_knowing_first_surah(three_surahs())
+    first = class.enter(the_slip)
     wait(day)
     _ = class.hear(no_marks)
     expect class.correct(first, named_slip).json_at("slips.0.into") == `{"surah":3,"verse":2}`
@@ -118,7 +96,7 @@ test "a recitation or a correction that's refused over a named verse changes not
   ]
 
   with_server(() => {
-    class = strict_class()
+    class = class_knowing_first_surah(three_surahs())
     var before = class.records()
     for (recited, code) in refusals {
       reply = class.hear(recited)
@@ -126,7 +104,7 @@ test "a recitation or a correction that's refused over a named verse changes not
       expect class.records() == before
     }
 
-    id = class.hear(the_slip).text_at("id")
+    id = class.enter(the_slip)
     before = class.records()
     for (recited, code) in refusals {
       reply = class.correct(id, recited)
@@ -149,7 +127,7 @@ test "a named verse is refused after access and a correction's own checks, and b
     expect class.hear(named_slip).text_at("error") == "not_assigned"
 
     _ = class.add_memorized(1, 1, 2)
-    ids = List.filled_by(2, _ => class.hear(no_marks).text_at("id"))
+    ids = List.filled_by(2, _ => class.enter(no_marks))
     _ = class.withdraw(ids[0])
     wait(day * 7)
     expect class.correct("unknown", recited).status() == 404
@@ -160,7 +138,7 @@ test "a named verse is refused after access and a correction's own checks, and b
 
 test "a retry and the pair stand, though the named verse has since lost the spoken words" {
   with_server(() => {
-    class = strict_class()
+    class = class_knowing_first_surah(three_surahs())
     keyed = Class { ..class, teacher: class.teacher.with_header("idempotency-key", "k") }
     first = keyed.hear(named_slip)
     reworded = text_of([["b c d", "f g h"], ["b c d", "j k l"], ["x y z", "m n p"]])
@@ -170,7 +148,7 @@ test "a retry and the pair stand, though the named verse has since lost the spok
 
     // After a week, the pair is in the ledger's opening.
     wait(day * each(0, 7))
-    expect class.withdraw(class.hear(no_marks).text_at("id")).status() == 200
+    expect class.withdraw(class.enter(no_marks)).status() == 200
     expect class.only_pair("1.2-3.2") == [1, 3, 3]
   })
 }

@@ -4,23 +4,19 @@ import server/scenarios { day, kill, start, wait }
 import ./mushaf { Mushaf }
 import ./passage { Passage }
 import ./plan { Plan, Standard }
-import ./samples { clean, hesitating, text_of, verses }
-import ./scenes { Class, new_class, with_server }
+import ./samples { clean, hesitating, strict_plan, text_of, verses }
+import ./scenes { Class, class_with, with_server }
 
 with scenarios
 
-// A portion has six words, and is allowed no marks.
-fn strict_class(text: Mushaf, older_words: Int) -> Class {
-  class = new_class("nur", text)
-  standard = Standard { max_slips: 0, max_hesitations: 0 }
-  plan = Plan { surahs: [], standard, new_words: 6, older_words }
-  expect class.teacher.put(class.path("plan"), json.encode(plan)).status() == 200
-  class
+// A portion has six words.
+fn class_reviewing(text: Mushaf, older_words: Int) -> Class {
+  class_with(text, Plan { ..strict_plan, new_words: 6, older_words })
 }
 
 // The student knows 1:1-2, 1:3-4 and 1:5-6, and reviews one of them a day.
 fn class_with_three_portions() -> Class {
-  class = strict_class(text_of([List.filled(6, Text("b c d"))]), 6)
+  class = class_reviewing(text_of([List.filled(6, Text("b c d"))]), 6)
   expect class.add_memorized(1, 1, 6).status() == 201
   class
 }
@@ -36,7 +32,7 @@ test "a portion that's heard in pieces has had its turn, until one is withdrawn"
   with_server(() => {
     class = class_with_three_portions()
     ids = [1, 2].map(verse => {
-      id = class.hear(clean(1, verse, verse)).text_at("id")
+      id = class.enter(clean(1, verse, verse))
       expect class.older() == [verses(1, 1, 2)]
       id
     })
@@ -46,7 +42,7 @@ test "a portion that's heard in pieces has had its turn, until one is withdrawn"
     kill()
     start([])
     expect class.older() == [verses(1, 3, 4)]
-    expect class.student.get(class.path("portions")).json_at("portions.0.meets_standard") == "false"
+    expect class.list("portions").json_at("portions.0.meets_standard") == "false"
 
     expect class.withdraw(ids[1]).status() == 200
     expect class.older() == [verses(1, 1, 2)]
@@ -69,7 +65,7 @@ test "pieces make a turn only within one day, and a correction counts on the old
   (days_apart, next) = each((0, verses(1, 3, 4)), (1, verses(1, 1, 2)))
   with_server(() => {
     class = class_with_three_portions()
-    first = class.hear(clean(1, 1, 1)).text_at("id")
+    first = class.enter(clean(1, 1, 1))
     wait(day * days_apart)
     _ = class.hear(clean(1, 2, 2))
     wait(day * (1 - days_apart))
@@ -78,7 +74,7 @@ test "pieces make a turn only within one day, and a correction counts on the old
 
     // By now the pieces are in the ledger's opening, which a withdrawal goes back to.
     wait(day * 8)
-    expect class.withdraw(class.hear(clean(1, 1, 6)).text_at("id")).status() == 200
+    expect class.withdraw(class.enter(clean(1, 1, 6))).status() == 200
     expect class.older() == [next]
   })
 }
@@ -89,7 +85,7 @@ fn Class.older_surahs(self) -> List<Int> { @older().map(each => Int(each.surah))
 
 test "the review grows backward after a course that ran backward" {
   with_server(() => {
-    class = strict_class(text_of(six_short_surahs()), 9)
+    class = class_reviewing(text_of(six_short_surahs()), 9)
     for surah in reverse 1..7 {
       _ = class.add_memorized(surah, 1, 1)
       wait(day)
@@ -112,7 +108,7 @@ test "the review takes the neighbor that has gone longer unheard, or stops if th
   var surahs = six_short_surahs()
   surahs[1] = [second]
   with_server(() => {
-    class = strict_class(text_of(surahs), 6)
+    class = class_reviewing(text_of(surahs), 6)
     for today in 1..=3 {
       for i, vouched_on in [3, second_vouched_on, 1, 3, 3, 3] {
         if vouched_on == today { _ = class.add_memorized(i + 1, 1, 1) }

@@ -1,12 +1,10 @@
 import ./recitation { Recitation }
-import ./samples { clean, date, hesitating, in_sample, slipping, verses }
-
-const strict = Standard { max_slips: 0, max_hesitations: 1 }
+import ./samples { clean, date, hesitating, in_sample, one_hesitation, slipping, verses }
 
 fn passes_after(recitations: [Recitation]) -> Bool {
   var portion = Portion { passage: verses(95, 3, 5), assigned_on: date(0) }
-  for recited in recitations { portion.hear(in_sample(recited), strict, date(0)) }
-  portion.meets(strict)
+  for recited in recitations { portion.hear(in_sample(recited), one_hesitation, date(0)) }
+  portion.meets(one_hesitation)
 }
 
 test "a portion may have as many marks as the standard allows, and no more" {
@@ -39,8 +37,8 @@ test "a raised standard applies to a part that was heard after the whole" {
     portion.hear(in_sample(recited), lenient, date(0))
   }
 
-  expect portion.meets(lenient) and not portion.meets(strict)
+  expect portion.meets(lenient) and not portion.meets(one_hesitation)
 
-  portion.hear(in_sample(clean(95, 3, 5)), strict, date(0))
-  expect portion.meets(strict)
+  portion.hear(in_sample(clean(95, 3, 5)), one_hesitation, date(0))
+  expect portion.meets(one_hesitation)
 }

@@ -3,9 +3,7 @@ import ./course
 import ./plan { Standard }
 import ./portion { Approval, Stage }
 import ./recitation { Marked, Recitation }
-import ./samples { date, in_pieces, in_sample, sample_text, slipping, text_of, verses }
-
-const strict = Standard { max_slips: 0, max_hesitations: 0 }
+import ./samples { date, in_pieces, in_sample, sample_text, slipping, strict, text_of, verses }
 
 // The whole sample, secured on day 0.
 fn all_secure() -> List<Portion> {

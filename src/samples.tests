@@ -5,7 +5,14 @@ import random { Rng }
 import time { Date }
 import ./mushaf { Mushaf, Surah }
 import ./passage { Passage }
+import ./plan { Plan, Standard }
 import ./recitation { Hesitation, Marked, NamedVerse, Recitation, Slip }
+
+pub const strict = Standard { max_slips: 0, max_hesitations: 0 }
+pub const one_hesitation = Standard { max_slips: 0, max_hesitations: 1 }
+
+// It has no course, so the student is only given what they're vouched for in.
+pub const strict_plan = Plan { surahs: [], standard: strict }
 
 pub fn date(day: Int) -> Date { Date.from_day_number(20_000 + day) }
 
@@ -152,6 +159,13 @@ pub fn with_attached_letters(edit rng: Rng, forms: [Text]) -> List<Text> {
 pub fn is_one_word(one: Str, other: Str) -> Bool {
   one == other or [one, other].all(word => word == "سنت" or word == "سنة")
 }
+
+// Two surahs that begin with the same verse.
+pub fn text_with_twin_verses() -> Mushaf { text_of([["b c d", "f g h"], ["b c d", "j k l"]]) }
+
+// Two recitations of 1:1-2 in that text, or one that extends it. The second goes on with 2:2.
+pub const no_marks = clean(1, 1, 2)
+pub const the_slip = slipping(no_marks, 2, 1, "j k l")
 
 // A made-up text, whose surahs are numbered from 1.
 pub fn text_of(surahs: [List<Text>]) -> Mushaf {

@@ -3,8 +3,9 @@ import json { Json }
 import server/scenarios { Reply, TestClient, anonymous, as_user }
 import ./main
 import ./mushaf { Mushaf }
+import ./plan { Plan }
 import ./recitation { Hesitations, Recitation, Slips }
-import ./samples { sample_text, verses }
+import ./samples { sample_text, strict_plan, verses }
 
 pub const founding_key = "a key of some length"
 
@@ -65,7 +66,14 @@ pub fn new_class(name: Str = "nur", text: Mushaf = sample_text()) -> Class {
 // The path of one of the student's records.
 pub fn Class.path(self, record: Str) -> Text { "{@school}/students/{@student_id}/{record}" }
 
-// The standard allows one hesitation.
+// One of the student's records, as they're shown it.
+pub fn Class.list(self, record: Str) -> Reply { @student.get(@path(record)) }
+
+pub fn Class.save_plan(self, plan: Plan) {
+  expect @teacher.put(@path("plan"), json.encode(plan)).status() == 200
+}
+
+// Sends any surahs at all, with a standard that allows one hesitation.
 pub fn Class.set_plan(self, surahs: [Int], new_words: Int = 8, max_slips: Int = 0) -> Reply {
   standard = json.object().put("max_slips", max_slips).put("max_hesitations", 1)
   plan = json.object()
@@ -77,7 +85,13 @@ pub fn Class.set_plan(self, surahs: [Int], new_words: Int = 8, max_slips: Int = 
 
 pub fn Class.begin_session(self) -> Reply { @student.post(@path("session"), "") }
 
-pub fn Class.session(self) -> Reply { @student.get(@path("session")) }
+pub fn Class.session(self) -> Reply { @list("session") }
+
+pub fn class_with(text: Mushaf, plan: Plan = strict_plan) -> Class {
+  class = new_class("nur", text)
+  class.save_plan(plan)
+  class
+}
 
 // A class whose student has just been assigned the first portion of this course.
 pub fn class_learning(surahs: [Int]) -> Class {
@@ -98,14 +112,34 @@ pub fn class_knowing(text: Mushaf, name: Str = "nur") -> Class {
   class
 }
 
+// A class whose student has been vouched for in the first surah alone.
+pub fn class_knowing_first_surah(text: Mushaf, plan: Plan = strict_plan) -> Class {
+  class = class_with(text, plan)
+  first = text.surahs[0]
+  expect class.add_memorized(first.number, 1, first.verses.size).status() == 201
+  class
+}
+
 pub fn Class.confusion_ids(self) -> List<Text> {
-  list = @student.get(@path("confusions"))
+  list = @list("confusions")
   List.filled_by(list.int_at("confusions.size"), i => list.text_at("confusions.{i}.id"))
+}
+
+// The slips and each verse's days left, of a confusion that has to be the only one.
+pub fn Class.only_pair(self, id: Str) -> List<Int> {
+  expect @confusion_ids() == [id]
+  list = @list("confusions")
+  ["slips", "verses.0.clean_days_left", "verses.1.clean_days_left"].map(
+    field => list.int_at("confusions.0.{field}")
+  )
 }
 
 pub fn Class.hear(self, recited: Recitation) -> Reply {
   @teacher.post(@path("recitations"), json.encode(recited))
 }
+
+// Hears a recitation that has to be accepted, and returns its id.
+pub fn Class.enter(self, recited: Recitation) -> Text { @hear(recited).text_at("id") }
 
 pub fn Class.withdraw(self, id: Str, reason: Str = "a mistake") -> Reply {
   @teacher.post(@path("recitations/{id}/withdrawal"), json.object().put("reason", reason).finish())

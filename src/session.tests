@@ -154,7 +154,7 @@ fn passage_to_hear(edit rng: Rng, session: ShownSession, model: Model) -> Passag
 
 // Half of them are clean. Marks favor the two ends of a verse, and a slip is into the opening words
 // of some verse, which the teacher may name.
-fn with_marks(edit rng: Rng, passage: Passage) -> Recitation {
+fn random_recitation(edit rng: Rng, passage: Passage) -> Recitation {
   var recited = Recitation { passage }
   for _ in 0..any_of(edit rng, [0, 0, 0, 1, 1, 3]) {
     verse = passage.first + rng.below(passage.last - passage.first + 1)
@@ -210,7 +210,7 @@ fn entry_of(recited: Recitation, reply: Reply) -> Entry {
 // Withdraws or corrects a recitation, which is often one of the latest.
 fn take_back(class: Class, edit model: Model, edit rng: Rng) {
   id = copy (rng.choice(model.ids.last_items(any_of(edit rng, [2, 8, 100]))) else return)
-  recited = with_marks(edit rng, model.passage_of(id) else model.portions[0].passage)
+  recited = random_recitation(edit rng, model.passage_of(id) else model.portions[0].passage)
   corrects = rng.below(2) == 0
   reply = if corrects { class.correct(id, recited) } else { class.withdraw(id) }
   if model.refusal_to_change(id) is some(code) {
@@ -228,7 +228,7 @@ fn take_back(class: Class, edit model: Model, edit rng: Rng) {
 }
 
 fn set_plan(class: Class, edit model: Model, plan: Plan) {
-  expect class.teacher.put(class.path("plan"), json.encode(plan)).status() == 200
+  class.save_plan(plan)
   model.set_plan(plan)
 }
 
@@ -271,7 +271,7 @@ fn take_step(class: Class, edit model: Model, session: ShownSession, edit rng: R
     }
     else => {
       passage = passage_to_hear(edit rng, session, model)
-      hear(class, edit model, with_marks(edit rng, passage))
+      hear(class, edit model, random_recitation(edit rng, passage))
     }
   }
 }
@@ -280,7 +280,7 @@ data ListedPortion { passage: Passage, stage: Text, meets_standard: Bool }
 data Listed is Json { portions: List<ListedPortion> }
 
 fn check_portions(class: Class, model: Model) {
-  listed = json.decode<Listed>(class.student.get(class.path("portions")).body).portions
+  listed = json.decode<Listed>(class.list("portions").body).portions
   expect listed
     == model.portions
       .sorted_by(each => (each.passage.surah, each.passage.first))

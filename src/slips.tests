@@ -157,7 +157,7 @@ fn random_letters(edit rng: random.Rng) -> Text {
   List.filled_by(1 + rng.below(4), _ => "{letters[rng.below(letters.size)]}").join("")
 }
 
-fn with_marks(edit rng: random.Rng, letters: Str) -> Text {
+fn with_vowel_signs(edit rng: random.Rng, letters: Str) -> Text {
   signs = "{marks}{small_letters}".char_list()
   var word = ""
   for letter in letters.chars {
@@ -171,7 +171,7 @@ fn with_marks(edit rng: random.Rng, letters: Str) -> Text {
 test "a word with the text's own letters is recognized, whichever marks each has" (seed: u32) {
   var rng = random.new(seed)
   letters = random_letters(edit rng)
-  (typed, written) = (with_marks(edit rng, letters), with_marks(edit rng, letters))
+  (typed, written) = (with_vowel_signs(edit rng, letters), with_vowel_signs(edit rng, letters))
   (index, verse) = (Concordance(text_of([[written]])), Verse { surah: 1, number: 1 })
   for spoken in [typed, letters] {
     expect is_found(spoken, written) and is_found(spoken, letters)
@@ -194,7 +194,7 @@ test "two words are the same just if they're alike with their marks, or with non
     (random_letters(edit rng), random_letters(edit rng))
   }
 
-  (typed, written) = (with_marks(edit rng, one), with_marks(edit rng, other))
+  (typed, written) = (with_vowel_signs(edit rng, one), with_vowel_signs(edit rng, other))
   expect is_found(typed, written)
     == (is_spelled_alike(typed, written) or is_spelled_alike(one, other))
 }

@@ -50,7 +50,7 @@ test "a change of course replaces a portion that hasn't been heard, and keeps on
     class = class_learning([114])
     _ = class.set_plan([113])
     expect class.begin_session().json_at("new.passage") == `{"surah":113,"first":1,"last":2}`
-    expect class.student.get(class.path("portions")).int_at("portions.size") == 1
+    expect class.list("portions").int_at("portions.size") == 1
 
     _ = class.hear(clean(113, 1, 2))
     _ = class.set_plan([114])

@@ -18,7 +18,7 @@ test "only a teacher marks a portion as secure, once it meets the standard" {
     }
 
     expect class.student.put(mark, "").status() == 403
-    expect class.student.get(class.path("portions")).text_at("portions.0.stage") == "recent"
+    expect class.list("portions").text_at("portions.0.stage") == "recent"
     expect class.teacher.put(mark, "").text_at("stage") == "secure"
     expect class.head.put(mark, "").text_at("secured.teacher") == class.teacher_id
     expect class.session().json_at("recent") == "[]"
@@ -43,7 +43,7 @@ test "verses that were memorized earlier are secure, and the course passes over 
     class = class_learning([114, 113])
     added = class.add_memorized(114, 2, 6)
     expect added.int_at("portions.size") == 2 and added.int_at("portions.0.passage.first") == 4
-    expect class.student.get(class.path("portions")).text_at("portions.0.stage") == "new"
+    expect class.list("portions").text_at("portions.0.stage") == "new"
     expect class.add_memorized(114, 1, 7).text_at("error") == "not_in_text"
 
     wait(day)

@@ -1,7 +1,7 @@
 import random
 import tasks
 import server/scenarios { day, wait }
-import ../samples { clean, hesitating, slipping, text_of }
+import ../samples { clean, hesitating, slipping, text_of, text_with_twin_verses }
 import ../scenes { Class, class_knowing, class_learning, with_server }
 
 with scenarios
@@ -40,22 +40,18 @@ test "running on past a verse's end is a stumble at the join, and earns no clean
       expect class.hear(slipping(clean(109, 3, 4), 3, 6, spoken)).status() == 201
     }
 
-    join = class.student.get(class.path("joins"))
+    join = class.list("joins")
     expect join.int_at("joins.0.clean_days_left") == 3 and join.int_at("joins.0.slips") == 4
 
-    pairs = class.student.get(class.path("confusions"))
+    pairs = class.list("confusions")
     expect class.confusion_ids() == ["109.4-109.6"]
     expect pairs.int_at("confusions.0.verses.0.clean_days_left") == 3
   })
 }
 
-fn class_with_twin_verses() -> Class {
-  class_knowing(text_of([["b c d", "f g h"], ["b c d", "j k l"]]))
-}
-
 test "going on with the wrong verse pairs it with the one that was meant" {
   with_server(() => {
-    class = class_with_twin_verses()
+    class = class_knowing(text_with_twin_verses())
     reply = class.hear(slipping(clean(1, 1, 2), 1, 4, "j k l"))
     expect reply.json_at("slips.0.place") == `{"surah":1,"verse":1,"word":4}`
     expect reply.int_at("slips.0.competitors.size") == 1
@@ -71,7 +67,7 @@ test "going on with the wrong verse pairs it with the one that was meant" {
 
 test "dropping the next verse's first word is a stumble at the join, and no confusion" {
   with_server(() => {
-    class = class_with_twin_verses()
+    class = class_knowing(text_with_twin_verses())
     expect class.hear(slipping(clean(1, 1, 2), 1, 4, "g h")).json_at("slips.0.competitors") == "[]"
     expect class.confusion_ids().is_empty()
     expect class.session().int_at("joins.0.clean_days_left") == 3
@@ -80,7 +76,7 @@ test "dropping the next verse's first word is a stumble at the join, and no conf
 
 test "running on past the passage's last verse pairs that verse" {
   with_server(() => {
-    class = class_with_twin_verses()
+    class = class_knowing(text_with_twin_verses())
     expect class.hear(slipping(clean(1, 1, 1), 1, 4, "j k l")).status() == 201
     expect class.confusion_ids() == ["1.1-2.2"]
   })
@@ -104,9 +100,7 @@ test "a slip between two verses gets the same practice, whichever way it's marke
 
       expect past_end.int_at("slips.0.place.verse") == verse
       expect past_end.json_at("slips.0.competitors") == at_start.json_at("slips.0.competitors")
-      for list in ["confusions", "joins"] {
-        expect one.student.get(one.path(list)).body == other.student.get(other.path(list)).body
-      }
+      for list in ["confusions", "joins"] { expect one.list(list).body == other.list(list).body }
     }
   })
 }
@@ -120,7 +114,7 @@ test "the join between two portions is tracked, and recitations at the same time
       () => tasks.map_index(3, _ => class.hear(hesitating(clean(114, 3, 4), 4, 1))),
     )
 
-    list = class.student.get(class.path("joins"))
+    list = class.list("joins")
     expect list.int_at("joins.size") == 1 and list.int_at("joins.0.passage.first") == 3
     expect list.int_at("joins.0.times_heard") == 3 and list.int_at("joins.0.hesitations") == 3
   })
@@ -159,7 +153,7 @@ test "a verse that isn't learned is only shown for comparison, and a teacher can
     expect session.int_at("pairs.0.recite.size") == 1
     expect session.text_at("pairs.0.compare_with.verses.0.text") == "قُلْ أَعُوذُ بِرَبِّ ٱلْفَلَقِ"
 
-    expect class.student.get(class.path("confusions")).text_at("confusions.0.id") == "113.1-114.1"
+    expect class.list("confusions").text_at("confusions.0.id") == "113.1-114.1"
     path = class.path("confusions/113.1-114.1")
     expect class.student.delete(path).status() == 403
     expect class.teacher.delete(path).status() == 204

@@ -15,7 +15,7 @@ test "a teacher's marks are kept in the student's history, latest first" {
     expect class.hear(hesitating(slipping(recited, 1, 4, "الفلق"), 2, 2)).status() == 201
     expect class.hear(recited).status() == 201
 
-    latest = class.student.get(class.path("recitations?limit=1"))
+    latest = class.list("recitations?limit=1")
     expect latest.json_at("recitations.0.slips") == "[]"
     earlier = class.student.get(class.path("recitations?from={latest.text_at("next")}"))
     expect earlier.text_at("recitations.0.slips.0.spoken") == "الفلق"
@@ -111,7 +111,7 @@ test "the right words with a listed word's other spelling are a slip, but have n
     reply = class.hear(slipping(clean(1, 1, 1), 1, 3, "لعنة الله"))
     expect reply.json_at("slips.0.competitors") == "[]"
     expect class.confusion_ids().is_empty()
-    expect class.student.get(class.path("portions")).int_at("portions.0.latest.slips") == 1
+    expect class.list("portions").int_at("portions.0.latest.slips") == 1
   })
 }
 
@@ -140,7 +140,7 @@ test "a slip's pair and its join go by one text, though it's being corrected" {
     recited = slipping(clean(1, 1, 2), 1, 4, "j k l")
     expect class.enter_during(text_beginning(after), recited, corrects) == 201
 
-    days_left = class.student.get(class.path("joins")).int_at("joins.0.clean_days_left")
+    days_left = class.list("joins").int_at("joins.0.clean_days_left")
     expect (class.confusion_ids().join(" "), days_left) is ("1.2-2.2", 3) | ("1.1-2.2", 0)
   })
 }

@@ -6,29 +6,24 @@ import server/scenarios { day, kill, start, wait }
 import ../confusions
 import ../joins { SurahJoins }
 import ../passage { Verse }
-import ../plan { Standard }
+import ../plan { Plan }
 import ../portion { Approval }
 import ../recitation { Recitation }
-import ../samples { clean, date, hesitating, in_sample, naming, slipping, text_of }
-import ../scenes { Class, admit, new_class, with_server }
+import ../samples {
+  clean, date, hesitating, in_sample, naming, no_marks, one_hesitation, slipping, strict, text_of,
+  the_slip, verses,
+}
+import ../scenes { Class, admit, class_with, new_class, with_server }
 
 with scenarios
 
-const no_marks = clean(1, 1, 2)
-const the_slip = slipping(no_marks, 2, 1, "j k l")
-
-// The student has just been assigned 1:1-2, and is allowed no marks.
-fn strict_class() -> Class {
-  class = new_class("nur", text_of([["b c d", "f g h", "m n p", "q r s"], ["b c d", "j k l"]]))
-  plan = `{"surahs":[1,2],"new_words":6,"standard":{"max_slips":0,"max_hesitations":0}}`
-  expect class.teacher.put(class.path("plan"), plan).status() == 200
+// The student has just been assigned 1:1-2, and 1:3-4 comes next.
+fn class_starting_out() -> Class {
+  text = text_of([["b c d", "f g h", "m n p", "q r s"], ["b c d", "j k l"]])
+  class = class_with(text, Plan { surahs: [1, 2], standard: strict, new_words: 6 })
   expect class.begin_session().status() == 200
   class
 }
-
-fn Class.enter(self, recited: Recitation) -> Text { @hear(recited).text_at("id") }
-
-fn Class.list(self, record: Str) -> scenarios.Reply { @student.get(@path(record)) }
 
 fn Class.secure_first(self) {
   expect @teacher.put(@path("portions/1/1/secure"), "").status() == 200
@@ -46,16 +41,9 @@ fn Class.first_join(self) -> List<Int> {
   ["times_heard", "slips", "clean_days_left"].map(field => list.int_at("joins.0.{field}"))
 }
 
-// The days left for 1:2 and for 2:2.
-fn Class.pair_days(self) -> List<Int> {
-  expect @confusion_ids() == ["1.2-2.2"]
-  list = @list("confusions")
-  [0, 1].map(side => list.int_at("confusions.0.verses.{side}.clean_days_left"))
-}
-
 test "withdrawing the only recitation leaves nothing but its entry in the history" {
   with_server(() => {
-    class = strict_class()
+    class = class_starting_out()
     entered = class.hear(the_slip)
     id = entered.text_at("id")
     expect entered.json_at("withdrawn") == "null" and entered.json_at("corrects") == "null"
@@ -87,7 +75,7 @@ test "withdrawing the only recitation leaves nothing but its entry in the histor
 
 test "a clean day that only the withdrawn recitation earned is owed again" {
   with_server(() => {
-    class = strict_class()
+    class = class_starting_out()
     first = class.enter(the_slip)
     wait(day)
     second = class.enter(no_marks)
@@ -95,7 +83,7 @@ test "a clean day that only the withdrawn recitation earned is owed again" {
     _ = class.enter(no_marks)
 
     expect class.withdraw(second).status() == 200
-    expect class.first_join() == [2, 1, 2] and class.pair_days() == [2, 3]
+    expect class.first_join() == [2, 1, 2] and class.only_pair("1.2-2.2") == [1, 2, 3]
     expect class.withdraw(first).status() == 200
     expect class.first_join() == [1, 0, 0] and class.confusion_ids().is_empty()
     expect class.standing() == ("recent", true)
@@ -104,7 +92,7 @@ test "a clean day that only the withdrawn recitation earned is owed again" {
 
 test "a portion with no recitation left holds back one that was assigned after it" {
   with_server(() => {
-    class = strict_class()
+    class = class_starting_out()
     id = class.enter(no_marks)
     class.secure_first()
     wait(day)
@@ -125,7 +113,7 @@ test "a portion with no recitation left holds back one that was assigned after i
 
 test "a secure mark is lost with the recitation that earned it, and never comes back" {
   with_server(() => {
-    class = strict_class()
+    class = class_starting_out()
     ids = [no_marks, the_slip, no_marks].map(recited => class.enter(recited))
     class.secure_first()
     if each(true, false) {
@@ -139,7 +127,7 @@ test "a secure mark is lost with the recitation that earned it, and never comes 
 
 test "a dismissal still wipes out the slips before it" {
   with_server(() => {
-    class = strict_class()
+    class = class_starting_out()
     _ = class.enter(the_slip)
     expect class.teacher.delete(class.path("confusions/1.2-2.2")).status() == 204
     expect class.withdraw(class.enter(the_slip)).status() == 200
@@ -149,20 +137,20 @@ test "a dismissal still wipes out the slips before it" {
 
 test "a recitation still counts by its own text, though that has been corrected since" {
   with_server(() => {
-    class = strict_class()
+    class = class_starting_out()
     _ = class.enter(slipping(no_marks, 1, 4, "j k l"))
     corrected = text_of([["a", "a", "a", "a"], ["a", "a"]])
     expect class.head.put("{class.school}/text", json.encode(corrected)).status() == 204
 
     wait(day * each(0, 7))
     expect class.withdraw(class.enter(no_marks)).status() == 200
-    expect class.first_join() == [1, 1, 3] and class.pair_days() == [3, 3]
+    expect class.first_join() == [1, 1, 3] and class.only_pair("1.2-2.2") == [1, 3, 3]
   })
 }
 
 test "a recitation and its correction count by the verses that had been learned then" {
   with_server(() => {
-    class = strict_class()
+    class = class_starting_out()
     _ = class.enter(the_slip)
     _ = class.add_memorized(2, 2, 2)
     wait(day)
@@ -172,13 +160,14 @@ test "a recitation and its correction count by the verses that had been learned 
     _ = class.add_memorized(2, 1, 1)
     wait(day)
     _ = class.enter(clean(2, 2, 2))
-    expect class.correct(alone, clean(2, 2, 2)).status() == 201 and class.pair_days() == [3, 2]
+    expect class.correct(alone, clean(2, 2, 2)).status() == 201
+      and class.only_pair("1.2-2.2") == [1, 3, 2]
   })
 }
 
 test "each recitation of a busy day still counts once, after its week is over" {
   with_server(() => {
-    class = strict_class()
+    class = class_starting_out()
     for _ in 0..60 { _ = class.enter(the_slip) }
     wait(day * 7)
     for _ in 0..3 {
@@ -190,7 +179,7 @@ test "each recitation of a busy day still counts once, after its week is over" {
 
 test "a correction counts on the old one's day, and before all that followed" {
   with_server(() => {
-    class = strict_class()
+    class = class_starting_out()
     first = class.enter(no_marks)
     wait(day)
     second = class.enter(no_marks)
@@ -200,7 +189,7 @@ test "a correction counts on the old one's day, and before all that followed" {
     expect reply.text_at("teacher") == class.head_id and reply.json_at("withdrawn") == "null"
     expect reply.json_at("slips.0.competitors.0.place") == `{"surah":2,"verse":2,"word":1}`
     expect class.standing() == ("recent", true)
-    expect class.first_join() == [2, 1, 2] and class.pair_days() == [2, 3]
+    expect class.first_join() == [2, 1, 2] and class.only_pair("1.2-2.2") == [1, 2, 3]
 
     history = class.list("recitations")
     expect history.int_at("recitations.size") == 3
@@ -216,7 +205,7 @@ test "a correction counts on the old one's day, and before all that followed" {
 
 test "a correction is too old a week after the day that it counts for" {
   with_server(() => {
-    class = strict_class()
+    class = class_starting_out()
     id = class.enter(no_marks)
     first_day = class.session().text_at("date")
     wait(day * 6)
@@ -248,7 +237,7 @@ test "a recitation from before there were ledgers is too old, and still counts" 
   recited = hesitating(clean(114, 1, 2), 2, 1)
   approval = Approval { teacher: "teacher", on: date(0) }
   var graded = Portion { passage: recited.passage, assigned_on: date(0), stage: :secure(approval) }
-  graded.hear(in_sample(recited), Standard { max_slips: 0, max_hesitations: 1 }, date(0))
+  graded.hear(in_sample(recited), one_hesitation, date(0))
   var heard = SurahJoins()
   heard.hear(in_sample(recited), date(0))
   pair = confusions.after_slip(
@@ -288,14 +277,13 @@ test "a student's records end up as those of a twin for whom nothing was entered
 ) {
   set_time_limit(5m)
   var rng = random.new(seed)
+  parts = [verses(1, 1, 2), verses(1, 1, 4), verses(1, 2, 3), verses(2, 1, 2), verses(2, 2, 2)]
   with_server(() => {
-    class = strict_class()
+    class = class_starting_out()
     account = admit(class.head, class.school, "twin", "student")
     twin = Class { ..class, student: account.client, student_id: account.id }
     for one in [class, twin] {
-      plan =
-        `{"surahs":[],"new_words":6,"older_words":6,"standard":{"max_slips":0,"max_hesitations":1}}`
-      expect one.teacher.put(one.path("plan"), plan).status() == 200
+      one.save_plan(Plan { surahs: [], standard: one_hesitation, new_words: 6, older_words: 6 })
       for (surah, last) in [(1, 4), (2, 2)] { _ = one.add_memorized(surah, 1, last) }
     }
 
@@ -303,9 +291,7 @@ test "a student's records end up as those of a twin for whom nothing was entered
       var mistakes = List<(Text, Recitation?)>()
       for _ in 0..6 {
         wait(day * rng.below(2))
-        part = [no_marks, clean(1, 1, 4), clean(1, 2, 3), clean(2, 1, 2), clean(2, 2, 2)][rng.below(
-          5
-        )].passage
+        part = parts[rng.below(parts.size)]
         right: Recitation? = if rng.below(4) > 0 { random_marks(edit rng, part) } else { none }
         if right is some(recited) { _ = twin.enter(recited) }
         entered = random_marks(edit rng, part)
@@ -332,7 +318,7 @@ fn with_reason_of(characters: Int) -> Text {
 test "each route takes a teacher, this student's recitation, and a reason of 1 to 500 characters" {
   (route, status) = each(("withdrawal", 200), ("correction", 201))
   with_server(() => {
-    class = strict_class()
+    class = class_starting_out()
     path = class.path("recitations/{class.enter(no_marks)}/{route}")
     longest = with_reason_of(500)
     classmate = admit(class.head, class.school, "classmate", "student")
@@ -350,7 +336,7 @@ test "each route takes a teacher, this student's recitation, and a reason of 1 t
 
 test "a retry gets its first reply, though the recitation is withdrawn and the text has changed" {
   with_server(() => {
-    class = strict_class()
+    class = class_starting_out()
     (one, other) = (class.enter(no_marks), class.enter(no_marks))
     keyed = ["a", "b"].map(key => Class {
       ..class,
@@ -371,7 +357,7 @@ test "a retry gets its first reply, though the recitation is withdrawn and the t
 test "of teachers who change one recitation at the same time just one does, and none is lost" {
   set_time_limit(120s)
   with_server(() => {
-    class = strict_class()
+    class = class_starting_out()
     id = class.enter(no_marks)
     replies = simulate(only: [], () => tasks.map_index(3, i => match i {
       0 => class.correct(id, the_slip)
@@ -388,7 +374,7 @@ test "of teachers who change one recitation at the same time just one does, and 
 test "whatever fails, a correction is saved whole or not at all" {
   set_time_limit(120s)
   with_server(() => {
-    class = strict_class()
+    class = class_starting_out()
     id = class.enter(no_marks)
     keyed = Class { ..class, teacher: class.teacher.with_header("idempotency-key", "k") }
     reply = simulate(() => keyed.correct(id, the_slip))
