@@ -174,3 +174,14 @@ test "a slip in a vowel, or in one word with no shared word before it, can be pa
     }
   })
 }
+
+test "a slip that leaves out a word has no competitor, but its verse can be named" {
+  slipped = slipping(clean(1, 1, 1), 1, 1, "q r t u")
+  with_server(() => {
+    class = class_knowing_first_surah(text_of([["b c d"], ["q r s t u v"]]))
+    expect class.hear(slipped).json_at("slips.0.competitors") == "[]"
+    expect class.confusion_ids().is_empty()
+    _ = class.enter(naming(slipped, 2, 1))
+    expect class.confusion_ids() == ["1.1-2.1"]
+  })
+}

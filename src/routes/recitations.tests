@@ -2,8 +2,11 @@ import json
 import tasks
 import server/scenarios
 import ../mushaf { Mushaf }
-import ../samples { clean, hesitating, sample_text, slipping, text_of, text_with_two_spellings }
-import ../scenes { Class, class_knowing, class_learning, with_server }
+import ../samples {
+  clean, hesitating, no_marks, sample_text, slipping, text_of, text_with_twin_verses,
+  text_with_two_spellings,
+}
+import ../scenes { Class, class_knowing, class_knowing_first_surah, class_learning, with_server }
 
 with scenarios
 
@@ -21,6 +24,26 @@ test "a teacher's marks are kept in the student's history, latest first" {
     expect earlier.text_at("recitations.0.slips.0.spoken") == "الفلق"
     expect earlier.json_at("recitations.0.hesitations") == `[{"verse":2,"word":2}]`
     expect earlier.text_at("recitations.0.teacher") == class.teacher_id
+  })
+}
+
+fn ids_in(page: scenarios.Reply) -> List<Text> {
+  List.filled_by(page.int_at("recitations.size"), i => page.text_at("recitations.{i}.id"))
+}
+
+test "a history comes 20 at a time, or as many as are asked for, from 1 to 100" {
+  with_server(() => {
+    class = class_knowing_first_surah(text_with_twin_verses())
+    latest_first = List.filled_by(21, _ => class.enter(no_marks)).reversed()
+    page = class.list("recitations")
+    expect ids_in(page) == latest_first[..20]
+    rest = class.list("recitations?from={page.text_at("next")}")
+    expect ids_in(rest) == latest_first[20..] and rest.json_at("next") == "null"
+
+    expect ids_in(class.list("recitations?limit=100")) == latest_first
+    for limit in [0, 101] {
+      expect class.list("recitations?limit={limit}").status() == 400
+    }
   })
 }
 

@@ -2,8 +2,10 @@ import tasks
 import server/scenarios {
   anonymous, checkpoint, count_writes_containing, run_command, send_sigterm, start,
 }
-import ../samples { sample_text }
-import ../scenes { admit, founding_key, new_class, new_school, sign_up, with_server }
+import ../samples { sample_text, text_with_twin_verses, the_slip }
+import ../scenes {
+  admit, class_knowing_first_surah, founding_key, new_class, new_school, sign_up, with_server,
+}
 
 with scenarios
 
@@ -120,6 +122,29 @@ test "only a head gives roles, and only to those who applied" {
 
     expect class.head.delete("{people}/{class.teacher_id}").status() == 204
     expect class.teacher.get(people).status() == 404
+  })
+}
+
+test "a dismissed student's records are shut, and come back when they're admitted again" {
+  records = ["plan", "portions", "joins", "confusions", "recitations"]
+  with_server(() => {
+    class = class_knowing_first_surah(text_with_twin_verses())
+    _ = class.enter(the_slip)
+    before = records.map(record => class.list(record))
+    person = "{class.school}/people/{class.student_id}"
+    expect class.head.delete(person).status() == 204
+    for client in [class.student, class.head] {
+      expect records.all(record => client.get(class.path(record)).status() == 404)
+    }
+
+    expect class.student.post("{class.school}/applications", "").status() == 204
+    expect class.head.put(person, `{"role":"student"}`).status() == 204
+    for client in [class.student, class.head] {
+      for i, record in records {
+        reply = client.get(class.path(record))
+        expect reply.status() == 200 and reply.body == before[i].body
+      }
+    }
   })
 }
 

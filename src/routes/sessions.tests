@@ -1,7 +1,8 @@
 import tasks
 import server/scenarios { day, wait }
-import ../samples { clean, slipping }
-import ../scenes { class_learning, new_class, with_server }
+import ../plan { Plan }
+import ../samples { clean, no_marks, slipping, strict_plan, text_with_twin_verses }
+import ../scenes { class_knowing_first_surah, class_learning, new_class, with_server }
 
 with scenarios
 
@@ -97,5 +98,28 @@ test "a raised standard brings back a vouched portion that was only heard in par
     _ = class.hear(clean(114, 1, 6))
     wait(day)
     expect class.session().int_at("older.size") == 1
+  })
+}
+
+test "a passage is heard today once it's recited whole, and not in pieces" {
+  with_server(() => {
+    class = class_knowing_first_surah(text_with_twin_verses())
+    for verse in [1, 2] { _ = class.enter(clean(1, verse, verse)) }
+    expect class.session().json_at("older.0.is_heard_today") == "false"
+    _ = class.enter(no_marks)
+    expect class.session().json_at("older.0.is_heard_today") == "true"
+  })
+}
+
+test "a vouched portion that loses its mark holds back new material until it's heard" {
+  with_server(() => {
+    class = class_knowing_first_surah(text_with_twin_verses(), Plan { ..strict_plan, surahs: [2] })
+    expect class.teacher.delete(class.path("portions/1/1/secure")).text_at("stage") == "recent"
+    waiting = class.begin_session()
+    expect waiting.json_at("new") == "null"
+    expect waiting.json_at("waiting_for") == `[{"surah":1,"first":1,"last":2}]`
+
+    _ = class.enter(no_marks)
+    expect class.begin_session().json_at("new.passage") == `{"surah":2,"first":1,"last":2}`
   })
 }

@@ -65,6 +65,20 @@ test "a verse's repeats are listed, and follow a correction of the text" {
   })
 }
 
+test "repeats come a hundred at a time, and each comes once" {
+  with_server(() => {
+    class = new_class(text: text_of(List.filled_by(103, _ => ["b c d"])))
+    var surahs = List<Int>()
+    for (query, size) in [("", 100), ("?skip=100", 2)] {
+      page = class.student.get("{class.school}/text/1/1/repeats{query}")
+      expect page.int_at("total") == 102 and page.int_at("repeats.size") == size
+      for i in 0..size { surahs.push(page.int_at("repeats.{i}.other.passage.surah")) }
+    }
+
+    expect surahs.sorted() == List.filled_by(102, i => i + 2)
+  })
+}
+
 test "a repeat runs through a word that's written in two ways, and the text keeps both" {
   with_server(() => {
     class = new_class(text: text_with_two_spellings())

@@ -10,10 +10,10 @@ import ../plan { Plan }
 import ../portion { Approval }
 import ../recitation { Recitation }
 import ../samples {
-  clean, date, hesitating, in_sample, naming, no_marks, one_hesitation, slipping, strict, text_of,
-  the_slip, verses,
+  clean, date, hesitating, in_sample, naming, no_marks, one_hesitation, slipping, strict,
+  strict_plan, text_of, text_with_twin_verses, the_slip, verses,
 }
-import ../scenes { Class, admit, class_with, new_class, with_server }
+import ../scenes { Class, admit, class_knowing_first_surah, class_with, new_class, with_server }
 
 with scenarios
 
@@ -111,6 +111,24 @@ test "a portion with no recitation left holds back one that was assigned after i
   })
 }
 
+test "a portion of a dropped course is new again, until the plan would cut it otherwise" {
+  (dropped, next) = (`{"surah":1,"first":1,"last":2}`, `{"surah":2,"first":1,"last":2}`)
+  with_server(() => {
+    class = class_with(text_with_twin_verses(), Plan { ..strict_plan, surahs: [1] })
+    expect class.begin_session().json_at("new.passage") == dropped
+    id = class.enter(no_marks)
+    changed = Plan { ..strict_plan, surahs: [2] }
+    class.save_plan(changed)
+    expect class.withdraw(id).status() == 200
+    expect class.begin_session().json_at("new.passage") == dropped
+
+    class.save_plan(changed)
+    expect class.begin_session().json_at("new.passage") == dropped
+    class.save_plan(Plan { ..changed, new_words: 61 })
+    expect class.begin_session().json_at("new.passage") == next
+  })
+}
+
 test "a secure mark is lost with the recitation that earned it, and never comes back" {
   with_server(() => {
     class = class_starting_out()
@@ -132,6 +150,20 @@ test "a dismissal still wipes out the slips before it" {
     expect class.teacher.delete(class.path("confusions/1.2-2.2")).status() == 204
     expect class.withdraw(class.enter(the_slip)).status() == 200
     expect class.confusion_ids().is_empty() and class.first_join() == [1, 1, 3]
+  })
+}
+
+test "a correction can't bring back a dismissed pair, but a new recitation can" {
+  with_server(() => {
+    class = class_knowing_first_surah(text_with_twin_verses())
+    id = class.enter(the_slip)
+    expect class.teacher.delete(class.path("confusions/1.2-2.2")).status() == 204
+    reply = class.correct(id, naming(the_slip, 2, 2))
+    expect reply.status() == 201 and reply.json_at("slips.0.into") == `{"surah":2,"verse":2}`
+    expect class.confusion_ids().is_empty()
+
+    _ = class.enter(the_slip)
+    expect class.only_pair("1.2-2.2") == [1, 3, 3]
   })
 }
 
