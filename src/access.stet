@@ -5,7 +5,7 @@ import sha256
 import server/http { SignedIn }
 import server/private_rows { Private, Reader }
 import server/saved_state { Tx }
-import ./concordance { IndexedText }
+import ./indexed_text { IndexedText }
 import ./school { Role, School }
 import ./state { State }
 

@@ -65,7 +65,7 @@ fn divide(typed: [TypedWord], is_written: fn(Int, HeardWord) -> Bool) -> List<He
 }
 
 pub type Concordance {
-  words: List<Word> = [],
+  pub readonly words: List<Word> = [],
   spellings: Map<Text, Size> = Map(),
   skeletons: Map<Text, Size> = Map(),
 
@@ -161,6 +161,9 @@ fn Concordance.run_at(self, at: Int) -> (Size, Size, Size)? {
   (@words[at].modern, @words[at + 1].modern, third.modern)
 }
 
+// Each position at which the run that begins at this one does, or none if it's nowhere else.
+pub fn Concordance.starts_of_run(self, at: Int) -> read List<Int>? { @runs.get(try @run_at(at)) }
+
 // Whether the same word is `offset` words on from each of two positions.
 pub fn Concordance.agrees(self, here: Int, there: Int, offset: Int) -> Bool {
   @word_near(here, offset) is some(word) and @word_near(there, offset)?.modern == word.modern
@@ -168,7 +171,7 @@ pub fn Concordance.agrees(self, here: Int, there: Int, offset: Int) -> Bool {
 
 // Where this verse begins. If the surah has no such verse, it's where the next one in the text
 // does.
-fn Concordance.start_of(self, surah: Int, verse: Int) -> Int {
+pub fn Concordance.start_of(self, surah: Int, verse: Int) -> Int {
   @words.partition_point(word => (Int(word.place.surah), Int(word.place.verse)) < (surah, verse))
 }
 
@@ -269,81 +272,4 @@ pub fn Concordance.alignments(self, typed: [TypedWord]) -> List<Int> {
   }
 
   found.keys()
-}
-
-pub data Span { first: Place, last: Place }
-pub data Repeat { word_count: Int, here: Span, there: Span }
-
-fn Concordance.span(self, at: Int, word_count: Int) -> Span {
-  Span { first: @words[at].place, last: @words[at + word_count - 1].place }
-}
-
-// The runs that include some of this verse and are found elsewhere too, longest first. Each is
-// followed as far as the verses on either side.
-pub fn Concordance.repeats(self, verse: Verse) -> List<Repeat> {
-  Verse { surah, number } = verse
-  (start, end) = (@start_of(surah, number), @start_of(surah, number + 1))
-  (low, high) = (@start_of(surah, number - 1), @start_of(surah, number + 2))
-  var found = List<Repeat>()
-  for here in low..end {
-    run = @run_at(here) else break
-    starts = @runs.get(run) else continue
-    for there in starts {
-      if there == here or (here > low and @agrees(here, there, -1)) { continue }
-
-      var word_count = 0
-      while here + word_count < high and @agrees(here, there, word_count) { word_count += 1 }
-      if word_count < shortest_run or here + word_count <= start { continue }
-      found.push(Repeat {
-        word_count,
-        here: @span(here, word_count),
-        there: @span(there, word_count),
-      })
-    }
-  }
-
-  found.sort_by_int(repeat => -repeat.word_count)
-  found
-}
-
-// A text with its index. They're stored as one row, so that they can't disagree.
-pub type IndexedText { pub readonly mushaf: Mushaf, pub readonly concordance: Concordance }
-
-pub IndexedText is store.Row {
-  version = 4
-  fn upgrade(take old: IndexedTextV3) -> IndexedText {
-    _ = old.concordance
-    IndexedText(take old.mushaf)
-  }
-}
-
-// Its concordance has no bare forms.
-data IndexedTextV3 { mushaf: Mushaf, concordance: Concordance }
-
-pub IndexedTextV3 is store.Row {
-  version = 3
-  fn upgrade(take old: IndexedTextV2) -> IndexedTextV3 {
-    IndexedTextV3 { mushaf: take old.mushaf, concordance: take old.concordance }
-  }
-}
-
-// Its concordance has no listed words.
-data IndexedTextV2 { mushaf: Mushaf, concordance: Concordance }
-
-pub IndexedTextV2 is store.Row {
-  version = 2
-  fn upgrade(take old: IndexedTextV1) -> IndexedTextV2 {
-    IndexedTextV2 { mushaf: take old.mushaf, concordance: take old.concordance }
-  }
-}
-
-// Its concordance has no small waws or yehs.
-data IndexedTextV1 { mushaf: Mushaf, concordance: Concordance }
-pub IndexedTextV1 is store.Row
-
-pub fn IndexedText.new(mushaf: Mushaf) -> IndexedText {
-  claim result.mushaf == mushaf
-  claim never panics  // so that any saved text can be indexed again
-
-  IndexedText { mushaf, concordance: Concordance(mushaf) }
 }

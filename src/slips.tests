@@ -1,11 +1,11 @@
 import random
 import ./mushaf { Mushaf }
 import ./passage { Verse }
-import ./words
 import ./samples {
   is_one_word, listed_words, sample_text, text_of, text_with_two_spellings, verses,
   with_attached_letters,
 }
+import ./words
 
 fn suspects(text: Mushaf, at: (Int, Int, Int), spoken: Str, learned: [Passage] = []) -> List<Text> {
   place = Place { surah: at.0, verse: at.1, word: at.2 }

@@ -2,8 +2,8 @@
 import server/private_rows { Private }
 import server/saved_state { Tx }
 import server/store
-import ./concordance { IndexedText }
 import ./confusions { Confusion }
+import ./indexed_text { IndexedText }
 import ./joins { SurahJoins }
 import ./ledger { Progress, Step }
 import ./passage { Passage }

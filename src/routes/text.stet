@@ -5,9 +5,10 @@ import server/http { Request, Response, SignedIn }
 import server/private_rows { Private }
 import server/verbs { Verbs }
 import ../access
-import ../concordance { IndexedText, Repeat }
+import ../indexed_text { IndexedText }
 import ../mushaf { Mushaf, Quote }
 import ../passage { Passage, SurahNumber, Verse, VerseNumber }
+import ../repeats { Repeat }
 import ../state { database }
 
 pub fn add_routes(edit router: http.Router<Text>) {
@@ -91,13 +92,13 @@ fn list_repeats(
     text = access.to_read(state, caller, school, :study).text(state)
     if not text.mushaf.has(Passage { surah, first: verse, last: verse }) { fail error.not_found() }
 
-    all = text.concordance.repeats(Verse { surah, number: verse })
-    repeats = all[min(wanted.skip, all.size)..].first_items(repeats_per_page).map(run => {
+    all = repeats.of_verse(text.concordance, Verse { surah, number: verse })
+    page = all[min(wanted.skip, all.size)..].first_items(repeats_per_page).map(run => {
       (first, last) = (run.there.first, run.there.last)
       other = Passage { surah: first.surah, first: first.verse, last: last.verse }
       RepeatView { run, other: text.mushaf.quote(other) }
     })
 
-    RepeatList { total: all.size, repeats }
+    RepeatList { total: all.size, repeats: page }
   })
 }

@@ -1,4 +1,5 @@
 import random
+import ./mushaf { Mushaf }
 import ./samples { is_one_word, listed_words, sample_text, text_of, with_attached_letters }
 
 fn described(repeat: Repeat) -> Text {
@@ -7,7 +8,7 @@ fn described(repeat: Repeat) -> Text {
 }
 
 fn repeats_of(surah: Int, number: Int) -> List<Text> {
-  Concordance(sample_text()).repeats(Verse { surah, number }).map(repeat => described(repeat))
+  of_verse(Concordance(sample_text()), Verse { surah, number }).map(repeat => described(repeat))
 }
 
 expect repeats_of(95, 6) == ["5 from 6.1 at 103:3.1"]
@@ -17,7 +18,7 @@ expect repeats_of(113, 4).is_empty()  // It shares only two words with its neigh
 
 fn runs_through(one: Str, other: Str) -> Bool {
   index = Concordance(text_of([["a {one} b"], ["a {other} b"]]))
-  index.repeats(Verse { surah: 1, number: 1 }).map(repeat => repeat.word_count) == [3]
+  of_verse(index, Verse { surah: 1, number: 1 }).map(repeat => repeat.word_count) == [3]
 }
 
 test "a repeat runs through any two forms of a listed word" (seed: u32) {
@@ -86,13 +87,8 @@ test "the index finds just the runs that a plain search does" (seed: u32) {
   for surah in mushaf.surahs {
     for number in 1..=surah.verses.size {
       verse = Verse { surah: surah.number, number }
-      found = index.repeats(verse).map(repeat => described(repeat))
+      found = of_verse(index, verse).map(repeat => described(repeat))
       expect found.sorted() == plain_repeats(mushaf, verse).sorted()
     }
   }
-}
-
-test "a saved text is indexed again, whatever its old index has" {
-  saved = IndexedTextV3 { mushaf: sample_text(), concordance: Concordance {} }
-  expect IndexedText.upgrade(saved) == IndexedText(sample_text())
 }
