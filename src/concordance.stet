@@ -5,13 +5,13 @@
 import server/store
 import ./mushaf { Mushaf }
 import ./passage { Place, Verse }
-import ./words
+import ./words { Forms }
 
 pub const shortest_run = 3
 
-// Equal spellings have equal numbers, and so do equal skeletons. `modern` is `spelling`, unless
-// it's a listed word that's written the old way. The bare forms are those of its full letters
-// alone. The defaults only let an old concordance be read.
+// A word of the text, with a number for each of its Forms. Equal spellings have equal numbers,
+// whether they're modern or not, and so do equal skeletons. The defaults only let an old
+// concordance be read.
 pub data Word {
   spelling: Size,
   modern: Size = 0,
@@ -21,10 +21,9 @@ pub data Word {
   place: Place,
 }
 
-// What a teacher typed for one word of the text. It has no number for a form that the text doesn't
-// have, and only a listed word has a modern one.
-pub data HeardWord {
-  typed: (Int, Int),  // the first and last of the one or two typed words that it's made of
+// A word that's looked for in the text. Its fields mean what a Word's do, but it has no number for
+// a form that the text doesn't have.
+pub data Sought {
   spelling: Size?,
   modern: Size?,
   skeleton: Size?,
@@ -32,36 +31,12 @@ pub data HeardWord {
   bare_skeleton: Size?,
 }
 
-pub fn HeardWord.matches(self, word: Word) -> Bool {
-  if @modern is some(form) and form == word.modern { return true }
-  if @bare_modern is some(form) and form == word.bare_modern { return true }
-  @skeleton == word.skeleton or @bare_skeleton == word.bare_skeleton
-}
-
-// A typed word, and the word that it makes with the next, if a verse may write the two as one.
-pub data TypedWord { alone: HeardWord, joined: HeardWord? = none, is_usually_joined: Bool = false }
-
-// Divides the typed words as one part of the text does. `is_written` is whether that part has a
-// word at an offset. If it has two words in neither way, they're divided in the usual one.
-fn divide(typed: [TypedWord], is_written: fn(Int, HeardWord) -> Bool) -> List<HeardWord> {
-  var heard = List<HeardWord>(), at = 0
-  heard.reserve(typed.size)
-  while at < typed.size {
-    (word, offset) = (typed[at], heard.size)
-    if word.joined is none {
-      heard.push(word.alone)
-    } else if is_written(offset, word.alone) and is_written(offset + 1, typed[at + 1].alone) {
-      heard.extend([word.alone, typed[at + 1].alone])
-    } else if word.joined is some(both) and (word.is_usually_joined or is_written(offset, both)) {
-      heard.push(both)
-    } else {
-      heard.push(word.alone)
-    }
-
-    at = heard[heard.size - 1].typed.1 + 1
-  }
-
-  heard
+// Whether a typed word is the same as one of the text's.
+pub fn Sought.matches(self, word: Word) -> Bool {
+  @skeleton == word.skeleton
+    or @bare_skeleton == word.bare_skeleton
+    or @modern == word.modern
+    or (@bare_modern is not none and @bare_modern == word.bare_modern)
 }
 
 pub type Concordance {
@@ -86,11 +61,7 @@ pub fn Concordance.new(mushaf: Mushaf) -> Concordance {
   for surah in mushaf.surahs {
     for v, verse in surah.verses {
       for w, word in words.split(verse) {
-        index.add_word(words.spelling(word), words.bare(word), Place {
-          surah: surah.number,
-          verse: v + 1,
-          word: w + 1,
-        })
+        index.add_word(Forms([word]), Place { surah: surah.number, verse: v + 1, word: w + 1 })
       }
     }
 
@@ -99,7 +70,7 @@ pub fn Concordance.new(mushaf: Mushaf) -> Concordance {
     last = surah.verses.size
     after_last = Place { surah: surah.number, verse: last, word: surah.word_count(last) + 1 }
     ending = "end of {surah.number}"
-    index.add_word(ending, ending, after_last)
+    index.add_word(Forms.of_spellings(ending, ending), after_last)
   }
 
   for at in 0..index.words.size {
@@ -110,26 +81,25 @@ pub fn Concordance.new(mushaf: Mushaf) -> Concordance {
   index
 }
 
-fn Concordance.add_word(edit self, spelled: Str, bare: Str, place: Place) {
-  spelling = number_for(edit @spellings, spelled)
-  modern = words.modern(spelled).map(form => number_for(edit @spellings, form))
-  bare_modern = words.modern(bare).map(form => number_for(edit @spellings, form))
-  for form in distinct(modern, bare_modern) { @listed.get_or_insert(form, []).push(@words.size) }
+fn Concordance.add_word(edit self, forms: Forms, place: Place) {
+  word = Word {
+    spelling: number_for(edit @spellings, forms.spelling),
+    modern: number_for(edit @spellings, forms.modern()),
+    skeleton: number_for(edit @skeletons, forms.skeleton),
+    bare_modern: forms.bare_modern.map(form => number_for(edit @spellings, form)),
+    bare_skeleton: number_for(edit @skeletons, forms.bare_skeleton),
+    place,
+  }
 
-  skeleton = number_for(edit @skeletons, words.skeleton(spelled))
-  bare_skeleton = number_for(edit @skeletons, words.skeleton(bare))
-  for form in distinct(skeleton, bare_skeleton) {
+  for form in distinct(word.skeleton, word.bare_skeleton) {
     @occurrences.get_or_insert(form, []).push(@words.size)
   }
 
-  @words.push(Word {
-    spelling,
-    modern: modern else spelling,
-    skeleton,
-    bare_modern,
-    bare_skeleton,
-    place,
-  })
+  for form in distinct(forms.as_listed.map(_ => word.modern), word.bare_modern) {
+    @listed.get_or_insert(form, []).push(@words.size)
+  }
+
+  @words.push(word)
 }
 
 // A word's bare form is usually the same as its other one.
@@ -184,92 +154,26 @@ pub fn Concordance.words_in(self, verse: Verse) -> List<Word> {
   copy @words[@start_of(surah, number)..@start_of(surah, number + 1)]
 }
 
-pub fn Concordance.recognize(self, spoken: Str) -> List<TypedWord> {
-  typed = words.split(spoken)
-  List.filled_by(typed.size, at => {
-    alone = @look_up(typed, at, at)
-
-    // A word that the text doesn't have may be some other particle that's typed apart.
-    may_join = words.is_vocative(typed[at]) or not @has_as_spelled(alone)
-    if at + 1 == typed.size or not may_join { return TypedWord { alone } }
-    joined = @look_up(typed, at, at + 1)
-    if not @has(joined) { return TypedWord { alone } }
-    is_usually_joined = alone.spelling is none and not words.is_vocative(typed[at + 1])
-    TypedWord { alone, joined, is_usually_joined }
-  })
-}
-
-fn Concordance.look_up(self, typed: [Str], first: Int, last: Int) -> HeardWord {
-  spelled = typed[first..last + 1].map(word => words.spelling(word)).join("")
-  bare = typed[first..last + 1].map(word => words.bare(word)).join("")
-  HeardWord {
-    typed: (first, last),
-    spelling: @spellings.get(spelled),
-    modern: @modern_number(spelled),
-    skeleton: @skeletons.get(words.skeleton(spelled)),
-    bare_modern: @modern_number(bare),
-    bare_skeleton: @skeletons.get(words.skeleton(bare)),
+pub fn Concordance.look_up(self, forms: Forms) -> Sought {
+  Sought {
+    spelling: @spellings.get(forms.spelling),
+    modern: @spellings.get(forms.modern()),
+    skeleton: @skeletons.get(forms.skeleton),
+    bare_modern: if forms.bare_modern is some(form) { @spellings.get(form) } else { none },
+    bare_skeleton: @skeletons.get(forms.bare_skeleton),
   }
 }
 
-fn Concordance.modern_number(self, spelled: Str) -> Size? {
-  @spellings.get(try words.modern(spelled))
-}
-
-// Lists that have every position at which this word matches, and perhaps others.
-fn Concordance.positions(self, word: HeardWord) -> List<[Int]> {
+// Lists that have every position at which this word matches, and perhaps others. Two words with the
+// same modern spelling have the same skeleton too, unless they're listed.
+pub fn Concordance.positions(self, word: Sought) -> List<[Int]> {
   by_skeleton = distinct(word.skeleton, word.bare_skeleton)
     .map(form => (@occurrences.get(form) else panic("each skeleton occurs"))[..])
-  as_listed = distinct(word.modern, word.bare_modern)
-    .map(form => (@listed.get(form) else panic("each listed word occurs"))[..])
+  as_listed =
+    distinct(word.modern, word.bare_modern).filter_map(form => (try @listed.get(form))[..])
   by_skeleton + as_listed
 }
 
-fn Concordance.has(self, word: HeardWord) -> Bool {
+pub fn Concordance.has(self, word: Sought) -> Bool {
   @positions(word).any(all => all.any(at => word.matches(@words[at])))
-}
-
-fn Concordance.has_as_spelled(self, word: HeardWord) -> Bool {
-  @has(HeardWord { ..word, bare_modern: none, bare_skeleton: none })
-}
-
-// The typed words, divided as the text is from this position on.
-pub fn Concordance.heard_at(self, typed: [TypedWord], start: Int) -> List<HeardWord> {
-  divide(typed, (offset, heard) => @word_near(start, offset) is some(word) and heard.matches(word))
-}
-
-// The typed words, divided as they are anywhere in this verse.
-pub fn Concordance.heard_in(self, typed: [TypedWord], verse: Verse) -> List<HeardWord> {
-  own = @words_in(verse)
-  divide(typed, (_, heard) => own.any(word => heard.matches(word)))
-}
-
-// Each position from which the text may have most of the words.
-pub fn Concordance.alignments(self, typed: [TypedWord]) -> List<Int> {
-  // How many words fall on the same one from each start, if none is joined. A start may be before
-  // the text, so `hits` begins `typed.size` earlier.
-  var hits = List.filled(typed.size + @words.size, 0), starts = List<Int>()
-  for word in typed.flat_map(each => [some(each.alone), each.joined].filter_map(form => form)) {
-    for all in @positions(word) {
-      for at in all {
-        start = at - word.typed.0
-        if hits[typed.size + start] == 0 { starts.push(start) }
-        hits[typed.size + start] += 1
-      }
-    }
-  }
-
-  // Two words that are written as one bring the later ones a place closer to the start.
-  joins = typed.count(word => word.joined is not none)
-  var found = Set<Int>()
-  for shift in 0..=joins {
-    for start in starts {
-      later = start + shift
-      if not (0 <= later < @words.size) { continue }
-      at_most = hits[typed.size + later - joins..typed.size + later + 1].sum()
-      if 2 * at_most > typed.size - joins { found.add(later) }
-    }
-  }
-
-  found.keys()
 }

@@ -5,6 +5,7 @@ import ./concordance { Concordance }
 import ./mushaf { Mushaf, Surah }
 import ./passage { Passage, Place, SurahNumber, Verse, VerseNumber }
 import ./slips { Competitor }
+import ./spoken_words
 import ./words
 
 pub type Spoken = Text
@@ -196,7 +197,7 @@ pub fn check_named_verses(findings: Findings, index: Concordance) -> Search {
   claim if result is :found(kept) {
     kept == findings and every traced in kept.traces {
       if traced.slip.into is some(named) {
-        slips.may_be_named(index, named, index.recognize(traced.slip.spoken))
+        slips.may_be_named(index, named, spoken_words.recognize(index, traced.slip.spoken))
       }
     }
   }

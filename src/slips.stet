@@ -1,6 +1,7 @@
 // Works out which passage a student slipped into, from the words that they spoke.
-import ./concordance { Concordance, HeardWord, TypedWord, Word }
+import ./concordance { Concordance, Word }
 import ./passage { Passage, Place, Verse }
+import ./spoken_words { HeardWord, TypedWord, alignments, heard_at, heard_in, recognize }
 
 const max_competitors = 3
 const longest_lead_in = 10
@@ -29,7 +30,7 @@ fn Due.is_right(self) -> Bool { @right is some(word) and @heard.matches(word) }
 data Meant { start: Int, fit: Fit, spelled_otherwise: Int, due: List<Due> }
 
 fn meant_at(index: Concordance, typed: [TypedWord], start: Int) -> Meant {
-  heard = index.heard_at(typed, start)
+  heard = heard_at(index, typed, start)
   var due = List<Due>()
   for offset, spoken in heard {
     due.grow_to(spoken.typed.1 + 1, Due { heard: spoken, right: index.word_near(start, offset) })
@@ -53,10 +54,10 @@ fn Meant.is_written_alike(self, spoken: HeardWord, word: Word) -> Bool {
 }
 
 spec fn is_written_as(spoken: HeardWord, word: Word) -> Bool {
-  spoken.skeleton == word.skeleton
-    or spoken.modern == word.modern
-    or spoken.bare_skeleton == word.bare_skeleton
-    or (spoken.bare_modern is not none and spoken.bare_modern == word.bare_modern)
+  spoken.forms.skeleton == word.skeleton
+    or spoken.forms.modern == word.modern
+    or spoken.forms.bare_skeleton == word.bare_skeleton
+    or (spoken.forms.bare_modern is not none and spoken.forms.bare_modern == word.bare_modern)
 }
 
 // How many of the spoken words the text has, each in its turn, from this position on.
@@ -86,16 +87,16 @@ pub fn competitors(
 ) -> List<Competitor> {
   claim every found in result {
     any start: Int {
-      has_most_words(index, index.heard_at(index.recognize(spoken), start), start, found.place)
+      has_most_words(index, heard_at(index, recognize(index, spoken), start), start, found.place)
     }
   }
 
   claim every found in result { found.place.whole_verse() != place.whole_verse() }
 
-  (typed, here) = (index.recognize(spoken), index.position_of(place))
+  (typed, here) = (recognize(index, spoken), index.position_of(place))
   meant = meant_at(index, typed, here)
-  candidates = index.alignments(typed).filter_map(start => {
-    candidate_at(index, index.heard_at(typed, start), meant, start)
+  candidates = alignments(index, typed).filter_map(start => {
+    candidate_at(index, heard_at(index, typed, start), meant, start)
   })
 
   // What was spoken is direct evidence, so only those that have the most of it are ranked.
@@ -192,10 +193,10 @@ fn candidate_at(index: Concordance, heard: [HeardWord], meant: Meant, start: Int
 // Rule 5, for a verse that a teacher names. They know where the student went, so the words may be
 // anywhere in the verse, or run into or out of it as a competitor's may.
 pub spec fn may_be_named(index: Concordance, verse: Verse, typed: [TypedWord]) -> Bool {
-  heard = index.heard_in(typed, verse)
+  heard = heard_in(index, typed, verse)
   within = heard.count(spoken => index.words_in(verse).any(word => is_written_as(spoken, word)))
   2 * within > heard.size or any start: Int {
-    has_run_through(index, index.heard_at(typed, start), start, verse)
+    has_run_through(index, heard_at(index, typed, start), start, verse)
   }
 }
 
@@ -207,17 +208,17 @@ spec fn has_run_through(index: Concordance, heard: [HeardWord], start: Int, vers
 
 // The verse has to be in the text.
 pub fn has_spoken_words(index: Concordance, verse: Verse, spoken: Str) -> Bool {
-  claim if result { may_be_named(index, verse, index.recognize(spoken)) }
+  claim if result { may_be_named(index, verse, recognize(index, spoken)) }
 
-  typed = index.recognize(spoken)
-  (heard, own) = (index.heard_in(typed, verse), index.words_in(verse))
+  typed = recognize(index, spoken)
+  (heard, own) = (heard_in(index, typed, verse), index.words_in(verse))
   if 2 * heard.count(each => own.any(word => each.matches(word))) > heard.size { return true }
 
   first = index.position_of(Place { surah: verse.surah, verse: verse.number, word: 1 })
   for offset in 1 - typed.size..own.size {
     if index.word_near(first, offset) is none { continue }
     start = first + offset
-    if runs_through(index, index.heard_at(typed, start), start, verse) { return true }
+    if runs_through(index, heard_at(index, typed, start), start, verse) { return true }
   }
 
   false
@@ -243,7 +244,7 @@ fn fit_at(index: Concordance, heard: [HeardWord], start: Int) -> Fit {
   for offset, spoken in heard {
     word = index.word_near(start, offset) else break
     if spoken.matches(word) { fit.missed -= 1 }
-    if spoken.spelling == word.spelling { fit.inexact -= 1 }
+    if spoken.forms.spelling == word.spelling { fit.inexact -= 1 }
   }
 
   fit
@@ -254,7 +255,7 @@ fn spelled_otherwise(index: Concordance, heard: [HeardWord], start: Int) -> Int 
   var count = heard.size
   for offset, spoken in heard {
     word = index.word_near(start, offset) else break
-    if spoken.spelling == word.spelling or spoken.modern == word.modern { count -= 1 }
+    if spoken.forms.modern == word.modern { count -= 1 }
   }
 
   count

@@ -129,3 +129,40 @@ pub fn skeleton(spelled: Str) -> Text {
 
   kept
 }
+
+// All the forms by which a word is compared, whether it's the text's or a teacher typed it.
+pub data Forms {
+  spelling: Text,
+  as_listed: Text?,  // the modern spelling, if it's a listed word
+  skeleton: Text,
+
+  // The last two again, for its full letters alone.
+  bare_modern: Text?,
+  bare_skeleton: Text,
+}
+
+// The forms of the one word that these pieces make when they're written together.
+pub fn Forms.new(pieces: [Str]) -> Forms {
+  var spelled = "", letters = ""
+  for piece in pieces {
+    spelled.add(spelling(piece))
+    letters.add(bare(piece))
+  }
+
+  Forms.of_spellings(spelled, letters)
+}
+
+pub fn Forms.of_spellings(take spelled: Text, letters: Str) -> Forms {
+  Forms {
+    as_listed: modern(spelled),
+    skeleton: skeleton(spelled),
+    bare_modern: modern(letters),
+    bare_skeleton: skeleton(letters),
+    spelling: spelled,
+  }
+}
+
+// Only a listed word has a second spelling, so any other is its own modern one.
+pub fn Forms.modern(self) -> Str {
+  if @as_listed is some(form) { form } else { @spelling }
+}
