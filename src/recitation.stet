@@ -3,6 +3,7 @@ import json { Json }
 import server/store
 import ./concordance { Concordance }
 import ./mushaf { Mushaf, Surah }
+import ./named_verses
 import ./passage { Passage, Place, SurahNumber, Verse, VerseNumber }
 import ./slips { Competitor }
 import ./spoken_words
@@ -197,14 +198,15 @@ pub fn check_named_verses(findings: Findings, index: Concordance) -> Search {
   claim if result is :found(kept) {
     kept == findings and every traced in kept.traces {
       if traced.slip.into is some(named) {
-        slips.may_be_named(index, named, spoken_words.recognize(index, traced.slip.spoken))
+        named_verses.may_be_named(index, named, spoken_words.recognize(index, traced.slip.spoken))
       }
     }
   }
 
   if findings.traces.any(traced => traced.slip.into == traced.meant) { return :same_verse }
   lacks_words = findings.traces.any(traced => {
-    traced.slip.into is some(named) and not slips.has_spoken_words(index, named, traced.slip.spoken)
+    traced.slip.into is some(named)
+      and not named_verses.has_spoken_words(index, named, traced.slip.spoken)
   })
 
   if lacks_words { :words_not_there } else { :found(findings) }

@@ -1,5 +1,6 @@
 import random
 import ./mushaf { Mushaf }
+import ./named_verses { has_spoken_words }
 import ./passage { Verse }
 import ./samples {
   is_one_word, listed_words, sample_text, text_of, text_with_two_spellings, verses,
@@ -119,6 +120,12 @@ test "where a verse lacks a vocative, it counts as the text usually writes it" {
   text = text_of([["z z"], ["x x b c d"], [elsewhere]])
   expect suspects(text, (1, 1, 1), "يا قوم b c d") == ["2:1"]
   expect suspects(text, (1, 1, 1), "يا قوم b c").is_empty() == (count == 2)
+}
+
+// Surah 2 reads the last vocative as one word, and so has one fewer that's spelled inexactly.
+test "a verse is no competitor if it has no spoken word that the right one lacks" {
+  text = text_of([["يا وإياي x d f g"], ["يا z d f g"], ["يوي", "ويقوم"]])
+  expect suspects(text, (1, 1, 1), "يا ويا قوم d f g").is_empty()
 }
 
 test "no passage is blamed without evidence" {
