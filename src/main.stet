@@ -15,8 +15,8 @@
 // 10. Only the remaining recitations count: the claims in ledger.stet, routes/withdrawals.tests
 //     and named_verses.tests.
 // 11. The history keeps everything: `State.rules`, for every route.
-// 12. Pieces make a turn: the claims on `Portion.hear`, rotation.tests and older_review.tests.
-// 13. The text's own letters: `words.bare`, slips.tests and spoken_words.tests.
+// 12. Pieces make a turn: the claims on `Portion.hear`, rotation.tests and routes/sessions.tests.
+// 13. The text's own letters: `Sought.matches`, and concordance.tests.
 // 14. One text for a recitation: the claims on `recitations.add` and `withdrawals.correct`, and
 //     routes/recitations.tests.
 //

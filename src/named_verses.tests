@@ -1,12 +1,59 @@
-// Slips whose teacher names the verse that the student went into, over HTTP.
+// Slips whose teacher names the verse that the student went into.
 import json
+import random
 import server/scenarios { Reply, day, kill, start, wait }
 import ./mushaf { Mushaf }
+import ./plain_search { plainly_has_words, random_words }
 import ./recitation { Recitation }
-import ./samples { clean, naming, no_marks, slipping, text_of, the_slip }
+import ./samples { clean, naming, no_marks, slipping, text_of, text_with_two_spellings, the_slip }
 import ./scenes { Class, class_knowing, class_knowing_first_surah, new_class, with_server }
+import ./slips { competitors }
 
-with scenarios
+test "a named verse has most of the words in any order, or they run into or out of it" {
+  index = Concordance(text_of([["b c", "d f g h j", "k l"], ["m n"]]))
+  (spoken, surah, number, has_them) = each(
+    ("g", 1, 2, true),
+    ("d f h j", 1, 2, true),
+    ("g f x", 1, 2, true),
+    ("b c d", 1, 2, true),
+    ("j k l", 1, 2, true),
+    ("x b c", 1, 1, true),
+    ("d x", 1, 2, false),
+    ("k l", 1, 2, false),
+    ("x k l", 1, 2, false),
+    ("l m n", 1, 3, false),
+    ("k l m", 2, 1, false),
+  )
+
+  expect has_spoken_words(index, Verse { surah, number }, spoken) == has_them
+}
+
+test "a named verse's words are compared without marks, and in either spelling" {
+  (index, verse) = (Concordance(text_with_two_spellings()), Verse { surah: 1, number: 1 })
+  expect has_spoken_words(index, verse, each("والخامسة", "لعنة", "لَعْنَتُ"))
+  expect not has_spoken_words(index, verse, "غضب")
+}
+
+test "a named verse has the words just when a plain search says so, as each competitor does" (
+  seed: u32,
+) {
+  var rng = random.new(seed)
+  text =
+    text_of(List.filled_by(2, _ => List.filled_by(4, _ => random_words(edit rng, 3).join(" "))))
+  (index, spoken) = (Concordance(text), random_words(edit rng, 7))
+  for surah in text.surahs {
+    for number in 1..=4 {
+      verse = Verse { surah: surah.number, number }
+      expect has_spoken_words(index, verse, spoken.join(" "))
+        == plainly_has_words(text, verse, spoken)
+
+      at = Place { surah: surah.number, verse: number, word: 1 }
+      for found in competitors(index, at, spoken.join(" "), []) {
+        expect has_spoken_words(index, found.place.whole_verse(), spoken.join(" "))
+      }
+    }
+  }
+}
 
 const named_slip = naming(the_slip, 3, 2)
 
@@ -14,7 +61,7 @@ fn three_surahs() -> Mushaf {
   text_of([["b c d", "f g h"], ["b c d", "j k l"], ["x y z", "j k l"]])
 }
 
-test "a named verse is paired in place of the likeliest competitor" {
+test "a named verse is paired in place of the likeliest competitor" with scenarios {
   with_server(() => {
     class = class_knowing_first_surah(three_surahs())
     reply = class.hear(named_slip)
@@ -39,7 +86,8 @@ test "a named verse is paired in place of the likeliest competitor" {
   })
 }
 
-test "a named slip adds to the same confusion as one whose `into` is missing or null" {
+test "a named slip adds to the same confusion as one whose `into` is missing or null"
+    with scenarios {
   into = each("", `,"into":null`)
   with_server(() => {
     class = class_knowing_first_surah(three_surahs())
@@ -51,7 +99,7 @@ test "a named slip adds to the same confusion as one whose `into` is missing or 
   })
 }
 
-test "a named pair outlasts another recitation's withdrawal, and goes with its own" {
+test "a named pair outlasts another recitation's withdrawal, and goes with its own" with scenarios {
   with_server(() => {
     class = class_knowing_first_surah(three_surahs())
     first = class.enter(naming(slipping(no_marks, 1, 4, "j k l"), 3, 2))
@@ -63,7 +111,7 @@ test "a named pair outlasts another recitation's withdrawal, and goes with its o
   })
 }
 
-test "a correction can name the verse, and its pair counts from the old one's day" {
+test "a correction can name the verse, and its pair counts from the old one's day" with scenarios {
   with_server(() => {
     class = class_knowing_first_surah(three_surahs())
     first = class.enter(the_slip)
@@ -78,7 +126,8 @@ fn Class.records(self) -> List<Text> {
   ["recitations", "portions", "joins", "confusions"].map(record => copy @list(record).body)
 }
 
-test "a recitation or a correction that's refused over a named verse changes nothing" {
+test "a recitation or a correction that's refused over a named verse changes nothing"
+    with scenarios {
   (same, unlike) = (naming(slipping(no_marks, 1, 4, "g h"), 1, 2), naming(the_slip, 3, 1))
   refusals: List<(Recitation, Text)> = [
     (naming(the_slip, 3, 9), "not_in_text"),
@@ -114,7 +163,8 @@ test "a recitation or a correction that's refused over a named verse changes not
   })
 }
 
-test "a named verse is refused after access and a correction's own checks, and before the rest" {
+test "a named verse is refused after access and a correction's own checks, and before the rest"
+    with scenarios {
   (surah, verse, code) =
     each((4, 1, "not_in_text"), (1, 2, "same_verse"), (3, 1, "words_not_there"))
   recited = naming(the_slip, surah, verse)
@@ -136,7 +186,8 @@ test "a named verse is refused after access and a correction's own checks, and b
   })
 }
 
-test "a retry and the pair stand, though the named verse has since lost the spoken words" {
+test "a retry and the pair stand, though the named verse has since lost the spoken words"
+    with scenarios {
   with_server(() => {
     class = class_knowing_first_surah(three_surahs())
     keyed = Class { ..class, teacher: class.teacher.with_header("idempotency-key", "k") }
@@ -153,7 +204,8 @@ test "a retry and the pair stand, though the named verse has since lost the spok
   })
 }
 
-test "a slip in a vowel, or in one word with no shared word before it, can be paired" {
+test "a slip in a vowel, or in one word with no shared word before it, can be paired"
+    with scenarios {
   text =
     text_of([["وَٱلْخَٰمِسَةُ أَنَّ لَعْنَتَ ٱللَّهِ عَلَيْهِ", "وَٱلْخَٰمِسَةَ أَنَّ غَضَبَ ٱللَّهِ عَلَيْهَآ"], ["سَبَّحَ لِلَّهِ"], ["يُسَبِّحُ لِلَّهِ"]])
 
@@ -175,7 +227,7 @@ test "a slip in a vowel, or in one word with no shared word before it, can be pa
   })
 }
 
-test "a slip that leaves out a word has no competitor, but its verse can be named" {
+test "a slip that leaves out a word has no competitor, but its verse can be named" with scenarios {
   slipped = slipping(clean(1, 1, 1), 1, 1, "q r t u")
   with_server(() => {
     class = class_knowing_first_surah(text_of([["b c d"], ["q r s t u v"]]))

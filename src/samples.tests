@@ -1,12 +1,12 @@
-// A few short surahs for tests. This isn't an approved text.
-//
-// 95:6 and 103:3 begin alike, as do 113:1 and 114:1, and 109:3 is the same as 109:5.
+// Texts, plans and recitations for tests, and helpers for those that need no server.
 import random { Rng }
 import time { Date }
+import ./concordance { Concordance }
 import ./mushaf { Mushaf, Surah }
-import ./passage { Passage }
+import ./passage { Passage, Place }
 import ./plan { Plan, Standard }
 import ./recitation { Hesitation, Marked, NamedVerse, Recitation, Slip }
+import ./slips { competitors }
 
 pub const strict = Standard { max_slips: 0, max_hesitations: 0 }
 pub const one_hesitation = Standard { max_slips: 0, max_hesitations: 1 }
@@ -50,6 +50,9 @@ pub fn naming(take recited: Recitation, surah: Int, verse: Int) -> Recitation {
   recited
 }
 
+// A few short surahs. This isn't an approved text.
+//
+// 95:6 and 103:3 begin alike, as do 113:1 and 114:1, and 109:3 is the same as 109:5.
 pub fn sample_text() -> Mushaf {
   Mushaf {
     edition: "Sample",
@@ -177,4 +180,21 @@ pub fn text_of(surahs: [List<Text>]) -> Mushaf {
       verses: surahs[i].map(verse => mushaf.VerseText(verse)),
     }),
   }
+}
+
+// The verses that a slip at a surah, verse and word is traced to, likeliest first.
+pub fn suspects(
+  text: Mushaf,
+  at: (Int, Int, Int),
+  spoken: Str,
+  learned: [Passage] = [],
+) -> List<Text> {
+  place = Place { surah: at.0, verse: at.1, word: at.2 }
+  competitors(Concordance(text), place, spoken, learned)
+    .map(each => "{each.place.surah}:{each.place.verse}")
+}
+
+// Whether a slip is traced to a verse that has `written` where the teacher typed `typed`.
+pub fn is_found(typed: Str, written: Str) -> Bool {
+  suspects(text_of([["a b"], ["a {written}"]]), (1, 1, 2), typed) == ["2:1"]
 }

@@ -82,18 +82,18 @@ test "running on past the passage's last verse pairs that verse" {
   })
 }
 
-fn random_words(edit rng: random.Rng) -> Text {
+fn short_phrase(edit rng: random.Rng) -> Text {
   List.filled_by(1 + rng.below(3), _ => ["b", "c", "d"][rng.below(3)]).join(" ")
 }
 
 test "a slip between two verses gets the same practice, whichever way it's marked" (seed: u32) {
   set_time_limit(120s)
   var rng = random.new(seed)
-  text = text_of(List.filled_by(2, _ => List.filled_by(4, _ => random_words(edit rng))))
+  text = text_of(List.filled_by(2, _ => List.filled_by(4, _ => short_phrase(edit rng))))
   with_server(() => {
     (one, other) = (class_knowing(text, "one"), class_knowing(text, "other"))
     for _ in 0..8 {
-      (surah, verse, spoken) = (text.surahs[rng.below(2)], 1 + rng.below(3), random_words(edit rng))
+      (surah, verse, spoken) = (text.surahs[rng.below(2)], 1 + rng.below(3), short_phrase(edit rng))
       recited = clean(surah.number, 1 + rng.below(verse), verse + 1 + rng.below(4 - verse))
       past_end = one.hear(slipping(recited, verse, surah.word_count(verse) + 1, spoken))
       at_start = other.hear(slipping(recited, verse + 1, 1, spoken))
