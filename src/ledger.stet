@@ -2,11 +2,12 @@
 // the records can be worked out again with one recitation taken out or replaced.
 import time { Date }
 import ./confusions { Confusion }
+import ./findings { Trace }
 import ./joins { SurahJoins }
 import ./passage { Passage, Verse }
 import ./plan { Standard }
 import ./portion { Portion, Stage }
-import ./recitation { Marked, Trace }
+import ./recitation { Marked }
 
 const days_open = 7
 

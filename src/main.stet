@@ -11,7 +11,8 @@
 // 6. Weak joins: the claims in joins.stet, `State.rules`, and the last two claims below.
 // 7. Private records: the first claim below, those in access.stet, access.tests and main.tests.
 // 8. Founding takes the key: the second claim below, and the one on `access.permit_founding`.
-// 9. The wrong next verse: the claims in recitation.stet, and routes/practice.tests.
+// 9. The wrong next verse: the claims in recitation.stet and findings.stet, and
+//    routes/practice.tests.
 // 10. Only the remaining recitations count: the claims in ledger.stet, routes/withdrawals.tests
 //     and named_verses.tests.
 // 11. The history keeps everything: `State.rules`, for every route.

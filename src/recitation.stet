@@ -1,12 +1,9 @@
 // What a teacher heard.
 import json { Json }
 import server/store
-import ./concordance { Concordance }
 import ./mushaf { Mushaf, Surah }
-import ./named_verses
 import ./passage { Passage, Place, SurahNumber, Verse, VerseNumber }
 import ./slips { Competitor }
-import ./spoken_words
 import ./words
 
 pub type Spoken = Text
@@ -19,20 +16,13 @@ pub data Hesitation { verse: VerseNumber, word: Int }
 // A verse as a teacher sends it. Numbers that no text has are refused like any that this one lacks.
 pub data NamedVerse { surah: Int, verse: Int }
 
-fn NamedVerse.as_verse(self) -> Verse? {
+pub fn NamedVerse.as_verse(self) -> Verse? {
   Verse { surah: try SurahNumber.of(@surah), number: try VerseNumber.of(@verse) }
 }
 
 // From this word on, the student said `spoken` instead. If they added words to the end of a verse,
 // it's one more than the last. `into` is the verse that they slipped into, if the teacher knows.
 pub data Slip { verse: VerseNumber, word: Int, spoken: Spoken, into: NamedVerse? = none }
-
-// The place after a verse's last word is where the next verse's first word was due, so a slip there
-// can be marked in either way.
-pub fn Slip.is_at_start_of(self, verse: Int, surah: Surah) -> Bool {
-  if @verse == verse { return @word == 1 }
-  @verse + 1 == verse and @word == surah.word_count(@verse) + 1
-}
 
 pub type Hesitations = List<Hesitation> where it.size <= 300
 pub type Slips = List<Slip> where it.size <= 100
@@ -68,8 +58,34 @@ pub fn Recitation.marked(self, surah: Surah) -> Marked {
   }
 }
 
+// The place after a verse's last word is where the next verse's first word was due, so a slip there
+// can be marked in either way.
 pub fn MarkedSlip.is_at_start_of(self, verse: Int) -> Bool {
   (@verse == verse and @word == 1) or (@verse + 1 == verse and @runs_on)
+}
+
+// The word that was due at a slip. Past a verse's end it's the next one's first, if that was
+// recited.
+pub fn Marked.due_at(self, slip: MarkedSlip) -> Place {
+  proved require not (slip.runs_on and slip.word == 1)  // Every verse has a word.
+
+  claim result.surah == @passage.surah
+  claim if @passage.has(result.surah, slip.verse) { @passage.has(result.surah, result.verse) }
+
+  // Rule 9: both ways of marking a slip between two recited verses lead to the later one.
+  claim every verse in Int(@passage.first) + 1..@passage.last + 1 {
+    if slip.is_at_start_of(verse) { result.verse == verse and result.word == 1 }
+  }
+
+  claim if slip.verse >= @passage.last or not slip.runs_on {
+    result.verse == slip.verse and result.word == slip.word
+  }
+
+  if slip.runs_on and slip.verse < @passage.last {
+    return Place { surah: @passage.surah, verse: slip.verse + 1, word: 1 }
+  }
+
+  Place { surah: @passage.surah, verse: slip.verse, word: slip.word }
 }
 
 // Rule 6's stumble, in its own words: a mark where this verse should have begun.
@@ -126,92 +142,6 @@ pub fn TracedSlip.source(self) -> Verse? {
   (try @competitors.first()).place.whole_verse()
 }
 
-// `meant` is the verse that the student should have been reciting, which may follow the marked one.
-pub data Trace { slip: TracedSlip, meant: Verse }
-
-// The word that was due at a slip. Past a verse's end it's the next one's first, if that was
-// recited.
-fn Recitation.due_at(self, slip: Slip, surah: Surah) -> Place {
-  claim result.surah == @passage.surah
-  claim if @passage.has(result.surah, slip.verse) { @passage.has(result.surah, result.verse) }
-
-  // Rule 9: both ways of marking a slip between two recited verses lead to the later one.
-  claim every verse in Int(@passage.first) + 1..@passage.last + 1 {
-    if slip.is_at_start_of(verse, surah) { result.verse == verse and result.word == 1 }
-  }
-
-  claim if slip.verse >= @passage.last or slip.word <= surah.word_count(slip.verse) {
-    result.verse == slip.verse and result.word == slip.word
-  }
-
-  if slip.verse < @passage.last and slip.is_at_start_of(slip.verse + 1, surah) {
-    return Place { surah: @passage.surah, verse: slip.verse + 1, word: 1 }
-  }
-
-  Place { surah: @passage.surah, verse: slip.verse, word: slip.word }
-}
-
-// The recitation has to fit the text. `surah` is the part of it that was recited.
-pub fn Recitation.trace_slips(
-  self,
-  surah: Surah,
-  index: Concordance,
-  learned: [Passage],
-) -> List<Trace> {
-  claim result.size == @slips.size
-  claim every i, traced in result {
-    traced.slip.place
-        == Place { surah: @passage.surah, verse: @slips[i].verse, word: @slips[i].word }
-      and traced.slip.spoken == @slips[i].spoken
-      and traced.meant == @due_at(@slips[i], surah).whole_verse()
-      and traced.slip.competitors
-        == slips.competitors(index, @due_at(@slips[i], surah), @slips[i].spoken, learned)
-  }
-
-  claim every i, traced in result {
-    traced.slip.into.map(it => NamedVerse { surah: it.surah, verse: it.number }) == @slips[i].into
-  }
-
-  @slips.map(mark => {
-    place = Place { surah: @passage.surah, verse: mark.verse, word: mark.word }
-    due = @due_at(mark, surah)
-    competitors = slips.competitors(index, due, mark.spoken, learned)
-    into = mark.into.map(named => named.as_verse() else panic("the recitation fits"))
-    Trace {
-      slip: TracedSlip { place, spoken: mark.spoken, competitors, into },
-      meant: due.whole_verse(),
-    }
-  })
-}
-
-// All that a recitation takes from the text.
-pub data Findings { marked: Marked, traces: List<Trace> }
-
-// A recitation's findings, or why its marks can't be taken.
-pub type Search = found(Findings) | not_in_text | same_verse | words_not_there
-
-// Refuses the findings if a verse that the teacher named can't be paired.
-pub fn check_named_verses(findings: Findings, index: Concordance) -> Search {
-  claim (result == :same_verse)
-    == any traced in findings.traces { traced.slip.into == traced.meant }
-
-  claim if result is :found(kept) {
-    kept == findings and every traced in kept.traces {
-      if traced.slip.into is some(named) {
-        named_verses.may_be_named(index, named, spoken_words.recognize(index, traced.slip.spoken))
-      }
-    }
-  }
-
-  if findings.traces.any(traced => traced.slip.into == traced.meant) { return :same_verse }
-  lacks_words = findings.traces.any(traced => {
-    traced.slip.into is some(named)
-      and not named_verses.has_spoken_words(index, named, traced.slip.spoken)
-  })
-
-  if lacks_words { :words_not_there } else { :found(findings) }
-}
-
 // An entry in a student's history.
 pub data Record {
   teacher: Text,
@@ -220,16 +150,6 @@ pub data Record {
   hesitations: List<Hesitation>,
   slips: List<TracedSlip>,
   corrects: Text? = none,  // the id of the entry that it was entered instead of
-}
-
-pub fn Recitation.record(self, traces: [Trace], teacher: Str, at: Moment) -> Record {
-  Record {
-    teacher,
-    at,
-    passage: @passage,
-    hesitations: @hesitations,
-    slips: traces.map(each => each.slip),
-  }
 }
 
 pub type Reason = Text where 1 <= it.char_count() <= 500, "must have 1 to 500 characters"

@@ -6,49 +6,24 @@ import server/http { Created, Reply, Request, Response, SignedIn }
 import server/verbs { Verbs }
 import ../access { InSchool, Student }
 import ../confusions
+import ../findings { Findings, Trace }
 import ../joins
 import ../ledger { Counted }
 import ../passage { Passage, Verse }
 import ../portion { Portion }
-import ../recitation {
-  Findings, Hesitation, Marked, Recitation, Record, Search, Trace, TracedSlip, Withdrawal,
-  check_named_verses,
-}
+import ../recitation { Marked, Recitation }
 import ../records
 import ../session
 import ../state { PortionKey, State, are_apart, database, portion_at }
-
-pub const max_body = 1_000_000
+import ./entries { RecordView }
 
 pub fn add_routes(edit router: http.Router<Text>) {
-  router.with(http.Options { max_body }, group => {
+  router.with(http.Options { max_body: entries.max_body }, group => {
     // allow(mass-assignment): The teacher sets every field of a Recitation.
     group.write("POST /schools/:school/students/:id/recitations", add)
   })
 
   router.read("GET /schools/:school/students/:id/recitations", list)
-}
-
-pub data WithdrawalView { teacher: Text, at: Moment, reason: Text }
-
-pub data RecordView {
-  id: Text,
-  teacher: Text,
-  at: Moment,
-  passage: Passage,
-  hesitations: List<Hesitation>,
-  slips: List<TracedSlip>,
-  withdrawn: WithdrawalView?,
-  corrects: Text?,
-}
-
-pub RecordView is Json { writes_null = true }
-
-pub fn view(id: Str, record: Record, withdrawal: Withdrawal? = none) -> RecordView {
-  withdrawn =
-    withdrawal.map(it => WithdrawalView { teacher: it.teacher, at: it.at, reason: it.reason })
-  Record { teacher, at, passage, hesitations, slips, corrects } = record
-  RecordView { id, teacher, at, passage, hesitations, slips, withdrawn, corrects }
 }
 
 fn add(
@@ -58,20 +33,19 @@ fn add(
   id: Str,
   recitation: Recitation,
 ) -> Response {
-  // Rule 14: only the search looks at the text, so nothing goes by a later one.
-  claim never uses access.InSchool.text except [search_text]
+  // Rule 14: only one call looks at the text, so nothing goes by a later one.
+  claim never uses access.InSchool.text except [entries.examine]
 
-  search = database.read(request, state => {
+  verdict = database.read(request, state => {
     teacher = access.to_read(state, caller, school, :teach)
-    search_text(state, teacher, teacher.student(state, id), recitation)
+    entries.examine(state, teacher, teacher.student(state, id), recitation)
   })
 
   database.write(request, caller, (state, tx) => {
     teacher = access.to_change(state, tx, school, :teach)
     student = teacher.student(state, id)
-
-    // It's refused here and not above, since a retry has to get its first reply.
-    Findings { marked, traces } = findings_of(search)
+    found = entries.accept(verdict)
+    Findings { marked, traces } = found
     check_can_hear(state, student, marked.passage)
 
     today = teacher.details(state).day_at(tx.now)
@@ -87,39 +61,10 @@ fn add(
     counted = Counted { id: record_id, marked, mixups, on: today, standard, learned }
     records.save_step(edit state, student, record_id, :heard(counted))
 
-    record = recitation.record(traces, tx.user_id, tx.now)
+    record = found.record(tx.user_id, tx.now)
     records.add_to_history(edit state, student, record_id, record)
-    Created(view(record_id, record)).respond()
+    Created(entries.view(record_id, record)).respond()
   })
-}
-
-// Places the marks and traces the slips, unless they don't agree with the text. This is done before
-// the change, so that other writers don't wait for it. If the text is corrected in between, the
-// recitation counts by the old one, whose verses keep their numbers.
-pub fn search_text(
-  state: State,
-  teacher: InSchool,
-  student: Student,
-  recitation: Recitation,
-) -> Search {
-  text = teacher.text(state)
-  _ = records.plan(state, student)  // It's a plan that fixes those numbers.
-  if not recitation.fits(text.mushaf) { return :not_in_text }
-  learned = portion.learned(records.portions(state, student)) + [recitation.passage]
-  surah = text.mushaf.surah(recitation.passage.surah) else panic("the recitation fits")
-  traces = recitation.trace_slips(surah, text.concordance, learned)
-  check_named_verses(Findings { marked: recitation.marked(surah), traces }, text.concordance)
-}
-
-pub fn findings_of(search: Search) -> Findings {
-  match search {
-    :found(findings) => findings
-    :not_in_text => fail not_in_text()
-    :same_verse =>
-      fail error.bad_request("`into` can't be the verse that was meant", code: "same_verse")
-    :words_not_there =>
-      fail error.bad_request("`into` has to have most of the spoken words", code: "words_not_there")
-  }
 }
 
 // Whether a row keeps its verses, and its stage too, unless it was new and has now been heard.
@@ -251,13 +196,6 @@ fn pair_slip(edit state: State, student: Student, traced: Trace, today: Date) {
   records.save_confusion(edit state, student, id, pair)
 }
 
-fn not_in_text() -> error.Error {
-  error.bad_request(
-    "the passage and any `into` have to be in the text, and each mark on one of its words",
-    code: "not_in_text",
-  )
-}
-
 fn check_can_hear(state: State, student: Student, recited: Passage) {
   (plan, portions) = (records.plan(state, student), records.portions(state, student))
   if session.refusal(portions, plan.standard, recited) is some(why) { fail refused(why) }
@@ -284,7 +222,7 @@ fn list(caller: SignedIn<Text>, request: Request, school: Str, id: Str, wanted: 
     student = access.to_read(state, caller, school, :study).student(state, id)
     rows = state.history.all().under(student.key()).reversed()
     page = rows.page(wanted.from, wanted.limit, (key, row) => {
-      view(key.2, student.open(row), records.find_withdrawal(state, student, key.2))
+      entries.view(key.2, student.open(row), records.find_withdrawal(state, student, key.2))
     })
 
     History { recitations: page.items, next: page.next }

@@ -5,17 +5,18 @@ import time { Date }
 import server/http { Created, Reply, Request, Response, SignedIn }
 import server/verbs { Verbs }
 import ../access { Student }
+import ../findings { Findings }
 import ../ledger { Counted, Ledger }
 import ../passage { Passage }
 import ../portion { Portion }
-import ../recitation { Findings, Hesitations, Reason, Recitation, Record, Slips, Withdrawal }
+import ../recitation { Hesitations, Reason, Recitation, Record, Slips, Withdrawal }
 import ../records
 import ../state { PortionKey, State, are_apart, database, portion_at }
-import ./recitations
+import ./entries
 
 pub fn add_routes(edit router: http.Router<Text>) {
   router.write("POST /schools/:school/students/:id/recitations/:recitation/withdrawal", withdraw)
-  router.with(http.Options { max_body: recitations.max_body }, group => {
+  router.with(http.Options { max_body: entries.max_body }, group => {
     group.write("POST /schools/:school/students/:id/recitations/:recitation/correction", correct)
   })
 }
@@ -41,7 +42,7 @@ fn withdraw(
     records.add_withdrawal(edit state, student, recitation, withdrawal)
     records.remove_step(edit state, student, position)
     recount(edit state, student, position, record.passage)
-    http.json_of(200, recitations.view(recitation, record, withdrawal))
+    http.json_of(200, entries.view(recitation, record, withdrawal))
   })
 }
 
@@ -56,14 +57,14 @@ fn correct(
   body: Correction,
 ) -> Response {
   // Rule 14, as for a recitation.
-  claim never uses access.InSchool.text except [recitations.search_text]
+  claim never uses access.InSchool.text except [entries.examine]
 
-  (corrected, search) = database.read(request, state => {
+  verdict = database.read(request, state => {
     teacher = access.to_read(state, caller, school, :teach)
     student = teacher.student(state, id)
     recited = records.history_entry(state, student, recitation).passage
     again = Recitation { passage: recited, hesitations: body.hesitations, slips: body.slips }
-    (again, recitations.search_text(state, teacher, student, again))
+    entries.examine(state, teacher, student, again)
   })
 
   database.write(request, caller, (state, tx) => {
@@ -71,18 +72,19 @@ fn correct(
     student = teacher.student(state, id)
     today = teacher.details(state).day_at(tx.now)
     (position, replaced) = open_step(state, student, recitation, today)
-    Findings { marked, traces } = recitations.findings_of(search)
+    found = entries.accept(verdict)
+    Findings { marked, traces } = found
 
     withdrawal = Withdrawal(tx.user_id, tx.now, body.reason)
     records.add_withdrawal(edit state, student, recitation, withdrawal)
     record_id = tx.new_id()
     counted = Counted { ..replaced, id: record_id, marked, mixups: ledger.mixups(traces) }
     records.save_step(edit state, student, position, :heard(counted))
-    recount(edit state, student, position, corrected.passage)
+    recount(edit state, student, position, marked.passage)
 
-    record = Record { ..corrected.record(traces, tx.user_id, tx.now), corrects: recitation }
+    record = Record { ..found.record(tx.user_id, tx.now), corrects: recitation }
     records.add_to_history(edit state, student, record_id, record)
-    Created(recitations.view(record_id, record)).respond()
+    Created(entries.view(record_id, record)).respond()
   })
 }
 

@@ -281,7 +281,8 @@ test "a recitation from before there were ledgers is too old, and still counts" 
   records.save_portion(edit saved, student, graded)
   records.save_joins(edit saved, student, 114, heard)
   records.save_confusion(edit saved, student, "113.1-114.1", pair)
-  records.add_to_history(edit saved, student, "1", recited.record([], "teacher", tx.now))
+  found = Findings { marked: in_sample(recited), traces: [] }
+  records.add_to_history(edit saved, student, "1", found.record("teacher", tx.now))
 
   expect open_step(saved, student, "1", date(0)) fails error.Error { status: 409, .. }
 
