@@ -42,6 +42,18 @@ pub proof fn ids_are_distinct(a: Verse, b: Verse, c: Verse, d: Verse) {
   claim (id_of(a, b) == id_of(c, d)) == ((a == c and b == d) or (a == d and b == c))
 }
 
+// One slip from the verse that was meant into another.
+pub data Mixup { meant: Verse, spoken: Verse }
+
+pub fn Mixup.id(self) -> Text { id_of(@meant, @spoken) }
+
+// Whether this is the pair of its two verses, with all of their practice still to do.
+pub spec fn Mixup.is_paired_in(self, saved: Confusion?, today: Date) -> Bool {
+  saved is some(pair)
+    and pair.is_between(@meant, @spoken)
+    and every side in pair.sides { side.drill.starts_on(today) }
+}
+
 // What to recite for this side, or none if the student hasn't learned its verse. It starts a verse
 // early if it can, because what comes before is how a reciter tells two similar verses apart.
 pub fn Side.to_recite(self, learned: [Passage]) -> Passage? {
@@ -67,10 +79,18 @@ spec fn Side.is_practiced_by(self, recitation: Marked, learned: [Passage]) -> Bo
     and not recitation.hesitations.any(mark => mark.verse == number)
 }
 
+// A quick test that rules out most of a student's pairs, since `hear` would leave them as they are.
+pub fn Confusion.may_gain_from(self, recited: Passage, today: Date) -> Bool {
+  @sides.any(
+    side => recited.has(side.verse.surah, side.verse.number) and side.drill.can_gain(today)
+  )
+}
+
 // A side gains a day when it's recited as it was set, with no mark on its verse or on the step into
 // it.
 pub fn Confusion.hear(edit self, recitation: Marked, learned: [Passage], today: Date) {
   claim @slips == old @slips
+  claim (old self).may_gain_from(recitation.passage, today) or self == old self
   claim every i, side in @sides {
     side.verse == (old @sides)[i].verse
       and if side.is_practiced_by(recitation, learned) {

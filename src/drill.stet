@@ -27,8 +27,10 @@ pub fn after_stumble(today: Date) -> Drill {
 pub fn Drill.is_due(self) -> Bool { @clean_days_left > 0 }
 
 // Getting it right straight after a correction shows little, so only a later day counts, and once.
+pub fn Drill.can_gain(self, today: Date) -> Bool { @is_due() and today > @counted_through }
+
 pub fn Drill.hear_clean(edit self, today: Date) {
-  if @is_due() and today > @counted_through {
+  if @can_gain(today) {
     @clean_days_left -= 1
     @counted_through = today
   }

@@ -1,5 +1,6 @@
 // All that a recitation takes from the text: where its marks fell, and where its slips came from.
 import ./concordance { Concordance }
+import ./confusions { Mixup }
 import ./indexed_text { IndexedText }
 import ./mushaf { Surah }
 import ./named_verses
@@ -85,6 +86,21 @@ fn check_named_verses(findings: Findings, index: Concordance) -> Verdict {
   })
 
   if lacks_words { :refused(:words_not_there) } else { :accepted(findings) }
+}
+
+// The verses to pair: one mixup for each slip that has a named verse or a competitor.
+pub fn Findings.mixups(self) -> List<Mixup> {
+  claim every traced in @traces {
+    if traced.slip.source() is some(spoken) { result.has(Mixup { meant: traced.meant, spoken }) }
+  }
+
+  claim every mixup in result {
+    any traced in @traces {
+      traced.meant == mixup.meant and traced.slip.source() == mixup.spoken
+    }
+  }
+
+  @traces.filter_map(traced => Mixup { meant: traced.meant, spoken: try traced.slip.source() })
 }
 
 // The history's entry for this recitation.

@@ -1,31 +1,14 @@
 // A ledger has a student's records as they stood about a week ago, and each step since. From those,
 // the records can be worked out again with one recitation taken out or replaced.
 import time { Date }
-import ./confusions { Confusion }
-import ./findings { Trace }
+import ./confusions { Confusion, Mixup }
 import ./joins { SurahJoins }
-import ./passage { Passage, Verse }
+import ./passage { Passage }
 import ./plan { Standard }
 import ./portion { Portion, Stage }
 import ./recitation { Marked }
 
 const days_open = 7
-
-pub data Mixup { meant: Verse, spoken: Verse }
-
-pub fn mixups(traces: [Trace]) -> List<Mixup> {
-  claim every traced in traces {
-    if traced.slip.source() is some(spoken) { result.has(Mixup { meant: traced.meant, spoken }) }
-  }
-
-  claim every mixup in result {
-    any traced in traces {
-      traced.meant == mixup.meant and traced.slip.source() == mixup.spoken
-    }
-  }
-
-  traces.filter_map(traced => Mixup { meant: traced.meant, spoken: try traced.slip.source() })
-}
 
 // A recitation, with all that it counts by. `id` is its entry in the history.
 pub data Counted {
@@ -47,6 +30,40 @@ fn Counted.age(self, today: Date) -> Int { today.day_number() - @on.day_number()
 
 // Whether it may be withdrawn or corrected.
 pub fn Counted.is_open(self, today: Date) -> Bool { 0 <= @age(today) < days_open }
+
+// The confusions that this recitation makes or changes, of all of a student's by their ids. It
+// earns its clean days first, and then each of its slips starts a pair's practice over.
+pub fn Counted.changed_pairs(self, all: Map<Text, Confusion>) -> Map<Text, Confusion> {
+  claim every mixup in @mixups { mixup.is_paired_in(result.get(mixup.id()), @on) }
+
+  // Rule 5: no other pair is made, or gains a slip.
+  claim every id, pair in result {
+    pair.slips == all.get(id)?.slips or any mixup in @mixups { mixup.id() == id }
+  }
+
+  var changed = Map<Text, Confusion>()
+  for id, pair in all {
+    if not pair.may_gain_from(@marked.passage, @on) { continue }
+    var heard = pair
+    heard.hear(@marked, [@learned], @on)
+    if heard != pair { changed[id] = heard }
+  }
+
+  for mixup in @mixups {
+    id = mixup.id()
+    earlier_slips = (changed.get(id) else all.get(id))?.slips else 0
+    pair = confusions.after_slip(mixup.meant, mixup.spoken, earlier_slips, @on)
+
+    // The pair that's replaced can only be of these same two verses.
+    prove every other: Mixup {
+      if other.id() == id { other.is_paired_in(pair, @on) }
+    }
+
+    changed[id] = pair
+  }
+
+  changed
+}
 
 // A dismissal has the confusion's id.
 pub type Step = heard(Counted) | dismissed(Text)
@@ -179,13 +196,7 @@ pub fn Ledger.confusions(self) -> Map<Text, Confusion> {
   for (_, step) in @steps {
     match step {
       :dismissed(id) => _ = all.swap_remove(id)
-      :heard(counted) => {
-        for _, edit pair in all { pair.hear(counted.marked, [counted.learned], counted.on) }
-        for Mixup { meant, spoken } in counted.mixups {
-          id = confusions.id_of(meant, spoken)
-          all[id] = confusions.after_slip(meant, spoken, all.get(id)?.slips else 0, counted.on)
-        }
-      }
+      :heard(counted) => for id, pair in counted.changed_pairs(all) { all[id] = pair }
     }
   }
 

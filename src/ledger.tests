@@ -1,3 +1,4 @@
+import ./passage { Verse }
 import ./portion { Approval, Basis, Coverage }
 import ./recitation { Recitation }
 import ./samples { clean, date, hesitating, in_sample, one_hesitation, strict, verses }

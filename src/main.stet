@@ -6,12 +6,11 @@
 // 3. New material waits: `State.rules`, and the claims in session.stet and portion.stet.
 // 4. Only a teacher secures, grades, withdraws or corrects: `State.rules`, for every route.
 // 5. The competing passage: the claims in slips.stet and confusions.stet, and slips.tests. For one
-//    that a teacher names, those on `check_named_verses`, `TracedSlip.source`, `ledger.mixups` and
-//    `track_confusions`.
+//    that a teacher names, those in findings.stet and on `Counted.changed_pairs`.
 // 6. Weak joins: the claims in joins.stet, `State.rules`, and the last two claims below.
 // 7. Private records: the first claim below, those in access.stet, access.tests and main.tests.
 // 8. Founding takes the key: the second claim below, and the one on `access.permit_founding`.
-// 9. The wrong next verse: the claims in recitation.stet and findings.stet, and
+// 9. The wrong next verse: the claims on `Marked.due_at` and in findings.stet, and
 //    routes/practice.tests.
 // 10. Only the remaining recitations count: the claims in ledger.stet, routes/withdrawals.tests
 //     and named_verses.tests.
@@ -21,9 +20,8 @@
 // 14. One text for a recitation: the claims on `recitations.add` and `withdrawals.correct`, and
 //     routes/recitations.tests.
 //
-// The claims in routes/recitations.stet and routes/sessions.stet carry rules 5, 6 and 9 through to
-// the saved rows and the session. session.tests tries rules 1 to 3, 5, 6, 9, 10 and 12 together,
-// over HTTP.
+// The claims in counting.stet and routes/sessions.stet carry rules 5, 6 and 9 through to the saved
+// rows and the session. session.tests tries rules 1 to 3, 5, 6, 9, 10 and 12 together, over HTTP.
 
 import cores
 import settings

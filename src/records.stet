@@ -144,7 +144,7 @@ pub fn add_portions(edit state: State, student: Student, added: [Portion]) {
   }
 }
 
-pub fn withdraw_new_portion(edit state: State, student: Student) {
+pub fn remove_new_portion(edit state: State, student: Student) {
   all = portions(state, student)
   if all.first_where(each => each.stage == :new) is some(unheard) {
     state.portions.remove(portion_key(student, unheard))
@@ -185,12 +185,44 @@ pub fn all_confusions(state: State, student: Student) -> List<(Text, Confusion)>
     .map(((key, row)) => (key.2, student.open(row)))
 }
 
+pub fn confusions_by_id(state: State, student: Student) -> Map<Text, Confusion> {
+  claim every id: Text { result.get(id) == saved_confusion(state, student, id) }
+
+  var pairs = Map<Text, Confusion>()
+  for row in state.confusions.all().under(student.key()) {
+    invariant every id, pair in pairs { saved_confusion(state, student, id) == pair }
+    invariant every id: Text {
+      if saved_confusion(state, student, id) is not none {
+        pairs.has(id) or _rest.rows_left().has((student.school, student.id, id))
+      }
+    }
+
+    pairs[row.key().2] = student.open(row.value())
+  }
+
+  pairs
+}
+
 pub fn find_confusion(state: State, student: Student, id: Str) -> Confusion? {
   student.open(try state.confusions.get((student.school, student.id, id)))
 }
 
 pub fn save_confusion(edit state: State, student: Student, id: Str, take pair: Confusion) {
   state.confusions.put((student.school, student.id, id), Private(student.id, pair))
+}
+
+pub fn save_confusions(edit state: State, student: Student, pairs: Map<Text, Confusion>) {
+  claim every id: Text {
+    saved_confusion(state, student, id)
+      == (pairs.get(id) else saved_confusion(old state, student, id))
+  }
+
+  claim every key: (Text, Text, Text) {
+    (key.0, key.1) == student.key()
+      or identical(state.confusions.row(key), (old state).confusions.row(key))
+  }
+
+  for id, pair in pairs { save_confusion(edit state, student, id, pair) }
 }
 
 pub fn remove_confusion(edit state: State, student: Student, id: Str) {
@@ -234,7 +266,7 @@ fn progress(state: State, student: Student) -> Progress {
   Progress {
     portions: Map.of(learned, each => (each.passage, each)),
     joins: Map.of(surahs, ((key, row)) => (key.2, student.open(row))),
-    confusions: Map.of_pairs(all_confusions(state, student)),
+    confusions: confusions_by_id(state, student),
   }
 }
 

@@ -24,7 +24,7 @@ fn set(caller: SignedIn<Text>, request: Request, school: Str, id: Str, plan: Pla
 
     // An unheard portion would otherwise hold the student to the plan that it was cut for.
     if records.find_plan(state, student) is some(earlier) and not plan.cuts_like(earlier) {
-      records.withdraw_new_portion(edit state, student)
+      records.remove_new_portion(edit state, student)
     }
 
     records.save_plan(edit state, student, plan)

@@ -5,7 +5,7 @@ import time { Date }
 import server/http { Created, Reply, Request, Response, SignedIn }
 import server/verbs { Verbs }
 import ../access { Student }
-import ../findings { Findings }
+import ../counting
 import ../ledger { Counted, Ledger }
 import ../passage { Passage }
 import ../portion { Portion }
@@ -41,7 +41,7 @@ fn withdraw(
     withdrawal = Withdrawal(tx.user_id, tx.now, body.reason)
     records.add_withdrawal(edit state, student, recitation, withdrawal)
     records.remove_step(edit state, student, position)
-    recount(edit state, student, position, record.passage)
+    counting.recount(edit state, student, position, record.passage)
     http.json_of(200, entries.view(recitation, record, withdrawal))
   })
 }
@@ -73,14 +73,13 @@ fn correct(
     today = teacher.details(state).day_at(tx.now)
     (position, replaced) = open_step(state, student, recitation, today)
     found = entries.accept(verdict)
-    Findings { marked, traces } = found
 
     withdrawal = Withdrawal(tx.user_id, tx.now, body.reason)
     records.add_withdrawal(edit state, student, recitation, withdrawal)
     record_id = tx.new_id()
-    counted = Counted { ..replaced, id: record_id, marked, mixups: ledger.mixups(traces) }
+    counted = Counted { ..replaced, id: record_id, marked: found.marked, mixups: found.mixups() }
     records.save_step(edit state, student, position, :heard(counted))
-    recount(edit state, student, position, marked.passage)
+    counting.recount(edit state, student, position, found.marked.passage)
 
     record = Record { ..found.record(tx.user_id, tx.now), corrects: recitation }
     records.add_to_history(edit state, student, record_id, record)
@@ -99,47 +98,4 @@ fn open_step(state: State, student: Student, id: Str, today: Date) -> (Text, Cou
   }
 
   fail error.conflict("this recitation is too old to be changed", code: "too_old")
-}
-
-// Works out the records again, after the ledger's step for `recited` has changed at `position`.
-fn recount(edit state: State, student: Student, position: Str, recited: Passage) {
-  remaining = records.whole_ledger(state, student)
-  regrade_portions(edit state, student, remaining, position, recited)
-  records.save_joins(edit state, student, recited.surah, remaining.joins_in(recited.surah))
-  records.replace_confusions(edit state, student, remaining.confusions())
-}
-
-// Whether a row keeps its verses and its day, and goes no higher than the stage that it had.
-spec fn is_only_regraded(was: Portion?, now: Portion?) -> Bool {
-  earlier = was else return now is none
-  now is some(later)
-    and later.passage == earlier.passage
-    and later.assigned_on == earlier.assigned_on
-    and ledger.is_only_lowered(earlier.stage, later.stage)
-}
-
-fn regrade_portions(
-  edit state: State,
-  student: Student,
-  remaining: Ledger,
-  position: Str,
-  recited: Passage,
-) {
-  claim if are_apart(old state.portions) {
-    are_apart(state.portions) and every key: PortionKey {
-      is_only_regraded(portion_at(old state.portions, key), portion_at(state.portions, key))
-    }
-  }
-
-  claim every key: PortionKey {
-    (key.0, key.1) == student.key()
-      or identical(state.portions.row(key), (old state).portions.row(key))
-  }
-
-  portions = records.portions(state, student)
-  last_assigned = portions.filter_map(each => each.assigned_on).max()
-  for saved in portions {
-    if not recited.overlaps(saved.passage) { continue }
-    records.save_portion(edit state, student, remaining.regraded(saved, position, last_assigned))
-  }
 }

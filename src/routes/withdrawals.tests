@@ -4,10 +4,11 @@ import tasks
 import server/saved_state
 import server/scenarios { day, kill, start, wait }
 import ../confusions
+import ../findings { Findings }
 import ../joins { SurahJoins }
-import ../passage { Verse }
+import ../passage { Passage, Verse }
 import ../plan { Plan }
-import ../portion { Approval }
+import ../portion { Approval, Portion }
 import ../recitation { Recitation }
 import ../samples {
   clean, date, hesitating, in_sample, naming, no_marks, one_hesitation, slipping, strict,
@@ -288,7 +289,7 @@ test "a recitation from before there were ledgers is too old, and still counts" 
 
   // Another is entered, and withdrawn.
   records.advance_ledger(edit saved, student, date(0))
-  recount(edit saved, student, "2", recited.passage)
+  counting.recount(edit saved, student, "2", recited.passage)
   expect records.portions(saved, student) == [graded]
     and records.joins_in(saved, student, 114) == heard
   expect records.find_confusion(saved, student, "113.1-114.1") == pair
