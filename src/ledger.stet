@@ -103,7 +103,7 @@ spec fn Ledger.has_heard(self, part: Passage) -> Bool {
 }
 
 spec fn Ledger.has_heard_whole(self, part: Passage) -> Bool {
-  @opening.portions.get(part)?.latest?.is_whole == true
+  @opening.portions.get(part)?.grade.latest?.is_whole == true
     or any (_, step) in @steps { step.covers(part) }
 }
 
@@ -111,7 +111,7 @@ spec fn Ledger.has_heard_whole(self, part: Passage) -> Bool {
 // them touched it.
 fn Ledger.graded(self, part: Passage, before: Str? = none) -> Portion {
   claim if before is none { (result.stage != :new) == @has_heard(part) }
-  claim if result.latest?.is_whole == true { @has_heard_whole(part) }
+  claim if result.grade.latest?.is_whole == true { @has_heard_whole(part) }
 
   var portion = Portion { passage: part, assigned_on: none }
   if @opening.portions.get(part) is some(earlier) { portion = Portion { ..earlier, passage: part } }

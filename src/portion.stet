@@ -1,5 +1,7 @@
 // A portion is a passage that a student was given to learn as one piece.
 import time { Date }
+import server/store
+import ./grade { Grade, Hearing, Marks }
 import ./passage { Passage }
 import ./plan { Standard }
 import ./recitation { Marked }
@@ -14,20 +16,6 @@ pub data Approval { teacher: Text, on: Date, basis: Basis? = none }
 // A portion is new until a teacher has heard some of it, and then recent until one secures it.
 pub type Stage = new | recent | secure(Approval)
 
-pub data Marks { slips: Size = 0, hesitations: Size = 0 }
-
-// How a portion went in one recitation.
-pub data Hearing {
-  on: Date,
-  is_whole: Bool,
-  slips: Size,
-  hesitations: Size,
-
-  // The most in any later recitation of only a part. Those were within the standard at the time,
-  // and are kept in case it's raised.
-  later_parts: Marks = Marks {},
-}
-
 // How much of a portion was recited on the last day that any of it was, whatever its marks.
 pub data Coverage {
   on: Date,
@@ -39,43 +27,27 @@ pub data Portion {
   passage: Passage,
   assigned_on: Date?,  // none if the student knew it before they came
   stage: Stage = :new,
-  latest: Hearing? = none,
-  earlier: Hearing? = none,  // the last one on a day before that of `latest`
 
-  // Like `later_parts`, for the time before there's a `latest`.
-  early_parts: Marks = Marks {},
-
+  // Its past. `grade` alone says whether it meets the standard, and the two together say when it
+  // last had its turn in the older review.
+  grade: Grade = Grade {},
   coverage: Coverage? = none,
 }
 
-fn Marks.are_within(self, standard: Standard) -> Bool {
-  @slips <= standard.max_slips and @hesitations <= standard.max_hesitations
+pub fn Portion.meets(self, standard: Standard) -> Bool { @grade.meets(standard) }
+
+pub fn Portion.is_weak(self, standard: Standard, today: Date) -> Bool {
+  @grade.is_weak(standard, today)
 }
 
-fn Marks.raise_to(edit self, hearing: Hearing) {
-  @slips = max(@slips, hearing.slips)
-  @hesitations = max(@hesitations, hearing.hesitations)
-}
-
-fn Hearing.is_within(self, standard: Standard) -> Bool {
-  own = Marks { slips: @slips, hesitations: @hesitations }
-  own.are_within(standard) and @later_parts.are_within(standard)
-}
-
-pub fn Hearing.passes(self, standard: Standard) -> Bool { @is_whole and @is_within(standard) }
-
-// This goes by the standard as it is now, so a teacher who raises it also raises it for what
-// they've already heard.
-pub fn Portion.meets(self, standard: Standard) -> Bool {
-  @latest is some(hearing) and hearing.passes(standard)
-}
-
-pub fn Portion.heard_before(self, today: Date) -> Hearing? {
-  if @latest?.on == today { @earlier } else { @latest }
+// The last day before today on which it had its turn: it was graded, or all of it was recited. A
+// part that fails counts only by the grade, and pieces that pass count only by the coverage.
+pub fn Portion.last_turn_before(self, today: Date) -> Date? {
+  [@grade.decided_before(today)?.on, @completed_before(today)].filter_map(day => day).max()
 }
 
 // The last day before today on which each of its verses was recited, in however many recitations.
-pub fn Portion.completed_before(self, today: Date) -> Date? {
+fn Portion.completed_before(self, today: Date) -> Date? {
   last = try @coverage
   if last.on != today and last.verses_left.is_empty() { last.on } else { last.last_complete }
 }
@@ -102,12 +74,6 @@ fn Portion.coverage_after(self, recited: Passage, today: Date) -> Coverage {
     verses_left: owed.filter(verse => not recited.has(surah, verse)),
     last_complete: @completed_before(today),
   }
-}
-
-// Whether it went worse than the standard allows, leaving today's hearings out of account.
-pub fn Portion.is_weak(self, standard: Standard, today: Date) -> Bool {
-  hearing = @heard_before(today) else return not @early_parts.are_within(standard)
-  not hearing.passes(standard)
 }
 
 spec fn is_good_enough(recitation: Marked, part: Passage, standard: Standard) -> Bool {
@@ -137,7 +103,7 @@ pub fn Portion.hear(edit self, recitation: Marked, standard: Standard, today: Da
   // Nor does a later day's review overlook them, even if the portion has never been heard whole.
   claim every later: Standard {
     every day: Date {
-      if day > today and (old @latest)?.on != day {
+      if day > today and (old @grade).latest?.on != day {
         @is_weak(later, day)
           == (not is_good_enough(recitation, @passage, later)
             or (not recitation.passage.contains(@passage)
@@ -156,23 +122,17 @@ pub fn Portion.hear(edit self, recitation: Marked, standard: Standard, today: Da
   claim @completed_before(today) == (old self).completed_before(today)
 
   Passage { first, last, .. } = @passage
-  hearing = Hearing {
-    on: today,
-    is_whole: recitation.passage.contains(@passage),
+  marks = Marks {
     slips: recitation.slips.count(slip => first <= slip.verse <= last),
     hesitations: recitation.hesitations.count(mark => first <= mark.verse <= last),
   }
 
+  @grade.add(
+    Hearing { on: today, is_whole: recitation.passage.contains(@passage), marks },
+    standard,
+  )
   @coverage = @coverage_after(recitation.passage, today)
   if @stage == :new { @stage = :recent }
-  if hearing.is_whole or not hearing.is_within(standard) {
-    @earlier = @heard_before(today)
-    @latest = hearing
-  } else if edit @latest is some(latest) {
-    latest.later_parts.raise_to(hearing)
-  } else {
-    @early_parts.raise_to(hearing)
-  }
 }
 
 // What the student may be asked to recite, even while new material waits.
@@ -186,4 +146,47 @@ pub fn learned(portions: [Portion]) -> List<Passage> {
   }
 
   portions.filter(portion => portion.stage != :new).map(portion => portion.passage)
+}
+
+pub Portion is store.Row {
+  version = 2
+  fn upgrade(take old: PortionV1) -> Portion {
+    Portion {
+      passage: old.passage,
+      assigned_on: old.assigned_on,
+      stage: take old.stage,
+      grade: Grade {
+        latest: old.latest.map(hearing => hearing.upgraded()),
+        earlier: old.earlier.map(hearing => hearing.upgraded()),
+        early_parts: old.early_parts,
+      },
+      coverage: take old.coverage,
+    }
+  }
+}
+
+// A portion as it was saved before its grade was a record of its own.
+data PortionV1 {
+  passage: Passage,
+  assigned_on: Date?,
+  stage: Stage = :new,
+  latest: HearingV1? = none,
+  earlier: HearingV1? = none,
+  early_parts: Marks = Marks {},
+  coverage: Coverage? = none,
+}
+
+pub PortionV1 is store.Row
+
+data HearingV1 {
+  on: Date,
+  is_whole: Bool,
+  slips: Size,
+  hesitations: Size,
+  later_parts: Marks = Marks {},
+}
+
+fn HearingV1.upgraded(self) -> Hearing {
+  HearingV1 { on, is_whole, slips, hesitations, later_parts } = self
+  Hearing { on, is_whole, marks: Marks { slips, hesitations }, later_parts }
 }

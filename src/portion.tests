@@ -42,3 +42,38 @@ test "a raised standard applies to a part that was heard after the whole" {
   portion.hear(in_sample(clean(95, 3, 5)), one_hesitation, date(0))
   expect portion.meets(one_hesitation)
 }
+
+test "a portion that an earlier build saved keeps all of its past" {
+  (passage, stage) = (verses(95, 3, 5), Stage.secure(Approval { teacher: "ann", on: date(1) }))
+  coverage = Coverage { on: date(4), verses_left: [5], last_complete: date(3) }
+  marks = List.filled_by(5, i => Marks { slips: 2 * i, hesitations: 2 * i + 1 })
+  saved = PortionV1 {
+    passage,
+    assigned_on: date(0),
+    stage,
+    latest: HearingV1 {
+      on: date(3),
+      is_whole: true,
+      slips: 0,
+      hesitations: 1,
+      later_parts: marks[1],
+    },
+    earlier: HearingV1 {
+      on: date(2),
+      is_whole: false,
+      slips: 4,
+      hesitations: 5,
+      later_parts: marks[3],
+    },
+    early_parts: marks[4],
+    coverage,
+  }
+
+  grade = Grade {
+    latest: Hearing { on: date(3), is_whole: true, marks: marks[0], later_parts: marks[1] },
+    earlier: Hearing { on: date(2), is_whole: false, marks: marks[2], later_parts: marks[3] },
+    early_parts: marks[4],
+  }
+
+  expect Portion.upgrade(saved) == Portion { passage, assigned_on: date(0), stage, grade, coverage }
+}

@@ -25,8 +25,8 @@ pub fn due(mushaf: Mushaf, plan: Plan, portions: [Portion], today: Date) -> List
   claim if portions.any(portion => portion.stage is :secure(_)) { not result.is_empty() }
 
   secure = portions.filter(portion => portion.stage is :secure(_))
-  rests = secure.map(portion => resting_since(portion, today))
-  var start = rests.find_min_by(since => since) else return []
+  rests = secure.map(portion => rest_of(portion, today))
+  var start = rests.find_min_by(rest => rest) else return []
   var end = start + 1, word_count = mushaf.word_count(secure[start].passage)
   while end - start < secure.size {
     goes_back = end == secure.size or (start > 0 and rests[start - 1] < rests[end])
@@ -45,9 +45,13 @@ pub fn due(mushaf: Mushaf, plan: Plan, portions: [Portion], today: Date) -> List
   chosen
 }
 
-// Within a day, being vouched for comes before being heard.
-fn resting_since(portion: Portion, today: Date) -> (Date, Bool) {
+// How long a secure portion has gone unheard, with the longest lowest. One that has had no turn
+// rests from the day that it was secured, and comes before any that had its turn on that day.
+data Rest { since: Date, has_had_turn: Bool }
+Rest is Ordered
+
+fn rest_of(portion: Portion, today: Date) -> Rest {
   :secure(approval) = portion.stage else panic("only secure portions take turns")
-  days = [portion.heard_before(today)?.on, portion.completed_before(today)]
-  if days.filter_map(day => day).max() is some(day) { (day, true) } else { (approval.on, false) }
+  turn = portion.last_turn_before(today)
+  Rest { since: turn else approval.on, has_had_turn: turn is not none }
 }

@@ -16,10 +16,10 @@ spec fn is_ready_for_new(portions: [Portion], standard: Standard) -> Bool {
 }
 
 spec fn is_up_to(standard: Standard, portion: Portion) -> Bool {
-  portion.latest is some(heard)
+  portion.grade.latest is some(heard)
     and heard.is_whole
-    and heard.slips <= standard.max_slips
-    and heard.hesitations <= standard.max_hesitations
+    and heard.marks.slips <= standard.max_slips
+    and heard.marks.hesitations <= standard.max_hesitations
     and heard.later_parts.slips <= standard.max_slips
     and heard.later_parts.hesitations <= standard.max_hesitations
 }
@@ -43,7 +43,7 @@ pub fn holding_back(portions: [Portion], standard: Standard) -> List<Passage> {
 pub fn next_portion(mushaf: Mushaf, plan: Plan, portions: [Portion], today: Date) -> Portion? {
   claim if result is not none { is_ready_for_new(portions, plan.standard) }
   claim if result is some(next) {
-    next.stage == :new and next.latest is none and mushaf.has(next.passage)
+    next.stage == :new and next.grade.latest is none and mushaf.has(next.passage)
   }
 
   claim if result is some(next) {

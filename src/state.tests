@@ -1,10 +1,11 @@
 // These tests break each rule in `State.rules` on purpose. The routes never do, so nothing else
 // would notice if a rule were weakened.
 import time { Date }
+import ./grade { Grade, Hearing, Marks }
 import ./mushaf { Mushaf, Surah }
 import ./passage { Place, Verse }
 import ./plan { Course, Standard }
-import ./portion { Approval, Hearing, Stage }
+import ./portion { Approval, Stage }
 import ./recitation { TracedSlip }
 import ./samples { clean, date, hesitating, in_sample, sample_text, verses }
 import ./slips { Competitor }
@@ -53,7 +54,7 @@ fn put_plan(edit state: State, take surahs: Course) {
 }
 
 fn heard_with(slips: Int) -> Hearing {
-  Hearing { on: date(0), is_whole: true, slips, hesitations: 0 }
+  Hearing { on: date(0), is_whole: true, marks: Marks { slips } }
 }
 
 fn put_portion(
@@ -63,7 +64,7 @@ fn put_portion(
   latest: Hearing? = none,
   assigned_on: Date? = date(0),
 ) {
-  row = Portion { passage: verses(114, verse, verse), assigned_on, stage, latest }
+  row = Portion { passage: verses(114, verse, verse), assigned_on, stage, grade: Grade { latest } }
   state.portions.put(("nur", "student", 114, verse), Private("student", row))
 }
 
@@ -250,7 +251,13 @@ test "only a teacher changes what a student has to practice" {
 // Files a recent portion of surah 114 under a verse.
 fn put_verses(edit state: State, first: Int, last: Int, under: Int) {
   passage = verses(114, first, last)
-  row = Portion { passage, assigned_on: date(0), stage: :recent, latest: heard_with(0) }
+  row = Portion {
+    passage,
+    assigned_on: date(0),
+    stage: :recent,
+    grade: Grade { latest: heard_with(0) },
+  }
+
   state.portions.put(("nur", "student", 114, under), Private("student", row))
 }
 

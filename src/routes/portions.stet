@@ -1,14 +1,16 @@
 // A student's portions, and a teacher's word that one is secure.
 import error
+import format
 import json { Json }
 import time { Date }
 import server/http { Created, Reply, Request, Response, SignedIn }
 import server/verbs { Verbs }
 import ../access
 import ../course
+import ../grade { Hearing, Marks }
 import ../passage { Passage }
 import ../plan { Standard }
-import ../portion { Approval, Basis, Hearing, Portion }
+import ../portion { Approval, Basis, Portion }
 import ../records
 import ../state { database }
 
@@ -20,12 +22,13 @@ pub fn add_routes(edit router: http.Router<Text>) {
 }
 
 data ApprovalView { teacher: Text, on: Date }
+data HearingView { on: Date, is_whole: Bool, marks: format.Flat<Marks>, later_parts: Marks }
 
 data PortionView {
   passage: Passage,
   stage: Text,
   secured: ApprovalView?,
-  latest: Hearing?,
+  latest: HearingView?,
   meets_standard: Bool,
 }
 
@@ -45,9 +48,14 @@ fn view(portion: Portion, standard: Standard) -> PortionView {
     } else {
       none
     },
-    latest: portion.latest,
+    latest: portion.grade.latest.map(hearing => hearing_view(hearing)),
     meets_standard: portion.meets(standard),
   }
+}
+
+fn hearing_view(hearing: Hearing) -> HearingView {
+  Hearing { on, is_whole, marks, later_parts } = hearing
+  HearingView { on, is_whole, marks: format.Flat(marks), later_parts }
 }
 
 fn list(caller: SignedIn<Text>, request: Request, school: Str, id: Str) -> PortionList {

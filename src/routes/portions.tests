@@ -1,5 +1,5 @@
 import server/scenarios { day, wait }
-import ../samples { clean, slipping }
+import ../samples { clean, hesitating, slipping }
 import ../scenes { class_learning, with_server }
 
 with scenarios
@@ -49,5 +49,16 @@ test "verses that were memorized earlier are secure, and the course passes over 
     wait(day)
     _ = class.hear(clean(114, 1, 3))
     expect class.begin_session().int_at("new.passage.surah") == 113
+  })
+}
+
+test "a portion shows its latest hearing, and the most marks in any part since" {
+  with_server(() => {
+    class = class_learning([114])
+    _ = class.enter(slipping(clean(114, 1, 3), 1, 4, "الفلق"))
+    _ = class.enter(hesitating(clean(114, 1, 2), 2, 2))
+    expect class.list("portions").json_at("portions.0.latest")
+      == `{"on":"2027-03-01","is_whole":true,"slips":1,"hesitations":0,`
+        + `"later_parts":{"slips":0,"hesitations":1}}`
   })
 }

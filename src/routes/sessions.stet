@@ -111,7 +111,9 @@ fn view(state: State, member: InSchool, student: Student, today: Date) -> Sessio
 fn assignment(take quote: Quote, portions: [Portion], today: Date) -> Assignment {
   is_heard_today = portions
     .filter(portion => quote.passage.contains(portion.passage))
-    .all(portion => portion.latest is some(hearing) and hearing.is_whole and hearing.on == today)
+    .all(
+      portion => portion.grade.latest is some(hearing) and hearing.is_whole and hearing.on == today
+    )
 
   Assignment { text: format.Flat(quote), is_heard_today }
 }

@@ -7,7 +7,7 @@ fn teacher_grades(before: State, after: State, tx: Tx) -> Bool {
     if before.is_teacher_of(tx.user_id, school, student) { return true }
     row = now else return false
     portion = row.read(private_rows.read_as(student)) else return false
-    student == tx.user_id and portion.stage == :new and portion.latest is none
+    student == tx.user_id and portion.stage == :new and portion.grade.latest is none
   })
 }
 
