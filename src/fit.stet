@@ -49,7 +49,8 @@ pub fn Fit.new(index: Concordance, heard: [HeardWord], start: Int) -> Fit {
   var fit = Fit { word_count: all, missed: all, misspelled: all, inexact: all }
   for offset, spoken in heard {
     word = index.word_near(start, offset) else break
-    if spoken.matches(word) { fit.missed -= 1 }
+    if not spoken.matches(word) { continue }
+    fit.missed -= 1
     if spoken.forms.modern == word.modern { fit.misspelled -= 1 }
     if spoken.forms.spelling == word.spelling { fit.inexact -= 1 }
   }
@@ -70,6 +71,8 @@ pub fn Fit.beats(self, right: Fit) -> Bool {
 
 // What a typed word was heard as part of, beside the word that was due there.
 data Due { heard: HeardWord, right: Word? }
+
+fn Due.is_right(self) -> Bool { @right is some(word) and @heard.matches(word) }
 
 // The spoken words against the right ones, which begin at `start`.
 pub type Meant {
@@ -110,13 +113,13 @@ type Likeness = alike | written_otherwise | another_word
 // How a word that matches a spoken one compares with what was due in its place.
 fn Meant.compare(self, spoken: HeardWord, word: Word) -> Likeness {
   (first, last) = (@due[spoken.typed.0], @due[spoken.typed.1])
-  was_right = [first, last].all(due => due.right is some(right) and due.heard.matches(right))
 
   // The right words divide it in another way, so there's no one word to compare it with.
   if first.heard.typed != spoken.typed {
-    return if was_right { :written_otherwise } else { :another_word }
+    return if first.is_right() and last.is_right() { :written_otherwise } else { :another_word }
   }
 
   if first.right?.modern != word.modern { return :another_word }
-  if was_right and first.right?.spelling == word.spelling { :alike } else { :written_otherwise }
+  is_alike = first.is_right() and first.right?.spelling == word.spelling
+  if is_alike { :alike } else { :written_otherwise }
 }
