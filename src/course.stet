@@ -1,6 +1,6 @@
 // Cuts the text into the passages that a student learns, one after another.
 import ./mushaf { Mushaf, Surah }
-import ./passage { Passage, VerseNumber }
+import ./passage { Passage }
 import ./plan { Plan }
 
 spec fn is_all_taken(mushaf: Mushaf, number: Int, taken: [Passage]) -> Bool {

@@ -1,6 +1,5 @@
 import random
 import ./course
-import ./plan { Standard }
 import ./portion { Approval, Stage }
 import ./recitation { Marked, Recitation }
 import ./samples { date, in_pieces, in_sample, sample_text, slipping, strict, text_of, verses }

@@ -2,7 +2,7 @@ import random
 import tasks
 import server/scenarios { day, wait }
 import ../samples { clean, hesitating, slipping, text_of, text_with_twin_verses }
-import ../scenes { Class, class_knowing, class_learning, with_server }
+import ../scenes { class_knowing, class_learning, with_server }
 
 with scenarios
 

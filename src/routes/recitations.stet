@@ -3,13 +3,13 @@ import error
 import json { Json }
 import server/http { Created, Reply, Request, Response, SignedIn }
 import server/verbs { Verbs }
-import ../access { InSchool, Student }
+import ../access { Student }
 import ../counting
-import ../passage { Passage, Verse }
-import ../recitation { Marked, Recitation }
+import ../passage { Passage }
+import ../recitation { Recitation }
 import ../records
 import ../session
-import ../state { PortionKey, State, are_apart, database, portion_at }
+import ../state { State, database }
 import ./entries { RecordView }
 
 pub fn add_routes(edit router: http.Router<Text>) {

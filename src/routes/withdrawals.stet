@@ -6,12 +6,10 @@ import server/http { Created, Reply, Request, Response, SignedIn }
 import server/verbs { Verbs }
 import ../access { Student }
 import ../counting
-import ../ledger { Counted, Ledger }
-import ../passage { Passage }
-import ../portion { Portion }
+import ../ledger { Counted }
 import ../recitation { Hesitations, Reason, Recitation, Record, Slips, Withdrawal }
 import ../records
-import ../state { PortionKey, State, are_apart, database, portion_at }
+import ../state { State, database }
 import ./entries
 
 pub fn add_routes(edit router: http.Router<Text>) {
