@@ -29,7 +29,7 @@
 ### Portions
 - A portion is new until a teacher hears some of it, and then recent, and in every session, until a teacher secures it.
 - A new portion has as many verses as fit in `new_words`, and at least one. Changing `surahs` or `new_words` removes one that's still new.
-- Verses that a teacher vouches for are secure from the start, apart from any that are already in a portion. A vouching can't be taken back.
+- Verses that a teacher vouches for are secure from the start, apart from any that are already in a portion.
 - A secure portion stays secure until a teacher takes the mark away, directly or by a withdrawal or a correction, which makes it recent. Marking it again while it's secure doesn't renew its mark. If it's recited badly, it comes back every day until it's recited well whole, but holds back no new material.
 - Each mark counts against the portion that has its verse. A portion's grade goes by the latest hearing of the whole, if any, and each part since, against the standard as it is now. Once a part has failed it, the whole has to be heard again, even if the standard is lowered.
 - The older review grows by one portion at a time: of the nearest secure ones before and after it, the one that has gone longer unheard, or on a tie the one after. It stops when that one would take it past `older_words`, or none is left, and always has its first portion. On one day, being vouched for comes before being heard, and other ties for the first portion go to the earliest in the text. Portions below the standard are added on top, and today's recitations don't move it.

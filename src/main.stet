@@ -2,11 +2,11 @@
 //
 // What enforces each rule in NOTES.md:
 // 1. Exact text: only `Mushaf.quote` makes a Quote, and comparing uses a separate Concordance.
-// 2. Whole verses: the type Passage, the claims in course.stet, and `are_apart` in state.stet.
+// 2. Whole verses: the type Passage, the claims in course.stet, and `are_apart` in `State.rules`.
 // 3. New material waits: `State.rules`, and the claims in session.stet and portion.stet.
 // 4. Only a teacher secures, grades, withdraws or corrects: `State.rules`, for every route.
 // 5. The competing passage: the claims in slips.stet and confusions.stet, and slips.tests. For one
-//    that a teacher names, those in findings.stet and on `Counted.changed_pairs`.
+//    that a teacher names, those in named_verses.stet, findings.stet and `Counted.changed_pairs`.
 // 6. Weak joins: the claims in joins.stet, `State.rules`, and the last two claims below.
 // 7. Private records: the first claim below, those in access.stet, access.tests and main.tests.
 // 8. Founding takes the key: the second claim below, and the one on `access.permit_founding`.
